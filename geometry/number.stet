@@ -1,0 +1,105 @@
+// Whole numbers that never overflow. Geometry multiplies coordinates many times over, but most of
+// the products are small, so a number only goes on the heap once it has outgrown an Int.
+
+import big
+
+// A number is large only if it doesn't fit in an Int, so equal numbers are stored alike.
+pub type Number = small(Int) | large(Frozen<big.Integer>)
+
+pub spec fn Number.value(self) -> Int {
+  match self {
+    :small(n) => n
+    :large(n) => n.value.value()
+  }
+}
+
+pub fn Number.new(n: Int) -> Number {
+  claim result.value() == n
+
+  :small(n)
+}
+
+fn from_big(take n: big.Integer) -> Number {
+  claim result.value() == (old n).value()
+
+  if n.to_int() is some(small) { :small(small) } else { :large(Frozen.of(n)) }
+}
+
+pub fn Number.to_big(self) -> big.Integer {
+  claim result.value() == @value()
+
+  match self {
+    :small(n) => big.Integer.from_int(n)
+    :large(n) => n.value
+  }
+}
+
+pub fn Number.plus(self, other: Number) -> Number {
+  claim result.value() == @value() + other.value()
+
+  if self is :small(a) and other is :small(b) and a.checked_add(b) is some(sum) {
+    return :small(sum)
+  }
+
+  from_big(@to_big().add(other.to_big()))
+}
+
+pub fn Number.minus(self, other: Number) -> Number {
+  claim result.value() == @value() - other.value()
+
+  if self is :small(a) and other is :small(b) and a.checked_sub(b) is some(difference) {
+    return :small(difference)
+  }
+
+  from_big(@to_big().sub(other.to_big()))
+}
+
+pub fn Number.times(self, other: Number) -> Number {
+  claim result.value() == @value() * other.value()
+
+  if self is :small(a) and other is :small(b) and a.checked_mul(b) is some(product) {
+    return :small(product)
+  }
+
+  from_big(@to_big().mul(other.to_big()))
+}
+
+pub fn Number.negated(self) -> Number {
+  claim result.value() == -@value()
+
+  Number(0).minus(self)
+}
+
+// Returns -1, 0 or 1, as this number is less than, equal to or greater than the other.
+pub fn Number.compare(self, other: Number) -> Int {
+  claim result == sign_of(@value() - other.value())
+
+  if self is :small(a) and other is :small(b) { return Int(a > b) - Int(a < b) }
+  @to_big().compare(other.to_big())
+}
+
+pub fn Number.sign(self) -> Int {
+  claim result == sign_of(@value())
+
+  @compare(Number(0))
+}
+
+pub spec fn sign_of(n: Int) -> Int {
+  if n < 0 { -1 } else if n == 0 { 0 } else { 1 }
+}
+
+// Divides, and rounds down.
+pub fn Number.floor_div(self, divisor: Number) -> Number {
+  if self is :small(a) and divisor is :small(b) and b > 0 { return :small(a.floor_div(b)) }
+  division = @to_big().div_rem_floor(divisor.to_big()) else panic("a divisor is never zero")
+  from_big(division.quotient)
+}
+
+// Returns the greatest common divisor, which is never negative.
+pub fn Number.gcd(self, other: Number) -> Number {
+  if self is :small(a) and other is :small(b) and min(a, b) > Int.min_value() {
+    return :small(a.gcd(b))
+  }
+
+  from_big(@to_big().magnitude.gcd(other.to_big().magnitude).to_integer())
+}
