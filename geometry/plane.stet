@@ -1,0 +1,147 @@
+// Exact directions, points and lines. The y axis points up, which is what "left" and
+// "counterclockwise" assume.
+
+import ./number { Number, sign_of }
+
+pub data Vector { x: Number, y: Number }
+
+pub fn Vector.new(x: Int, y: Int) -> Vector { Vector { x: Number(x), y: Number(y) } }
+
+pub fn Vector.plus(self, other: Vector) -> Vector {
+  Vector { x: @x.plus(other.x), y: @y.plus(other.y) }
+}
+
+pub fn Vector.minus(self, other: Vector) -> Vector {
+  claim result.x.value() == @x.value() - other.x.value()
+  claim result.y.value() == @y.value() - other.y.value()
+
+  Vector { x: @x.minus(other.x), y: @y.minus(other.y) }
+}
+
+pub fn Vector.times(self, factor: Number) -> Vector {
+  claim result.x.value() == @x.value() * factor.value()
+  claim result.y.value() == @y.value() * factor.value()
+
+  Vector { x: @x.times(factor), y: @y.times(factor) }
+}
+
+pub fn Vector.negated(self) -> Vector { Vector { x: @x.negated(), y: @y.negated() } }
+
+pub fn Vector.turned_left(self) -> Vector {
+  claim result.x.value() == -@y.value() and result.y.value() == @x.value()
+
+  Vector { x: @y.negated(), y: @x }
+}
+
+pub fn Vector.dot(self, other: Vector) -> Number {
+  claim result.value() == @x.value() * other.x.value() + @y.value() * other.y.value()
+
+  @x.times(other.x).plus(@y.times(other.y))
+}
+
+// This is positive if the other vector points to the left of this one.
+pub fn Vector.cross(self, other: Vector) -> Number {
+  claim result.value() == @x.value() * other.y.value() - @y.value() * other.x.value()
+
+  @x.times(other.y).minus(@y.times(other.x))
+}
+
+// Returns the shortest whole vector that points the same way.
+pub fn Vector.reduced(self) -> Vector { @divided_by(@x.gcd(@y)) }
+
+fn Vector.divided_by(self, divisor: Number) -> Vector {
+  Vector { x: @x.floor_div(divisor), y: @y.floor_div(divisor) }
+}
+
+// The point at scaled / scale. Slanted edges cross between whole coordinates, and rounding those
+// points would move a feature across its limit.
+pub data Point { scaled: Vector, scale: Number } where scale.sign() > 0
+
+pub fn Point.new(x: Int, y: Int) -> Point { Point { scaled: Vector(x, y), scale: Number(1) } }
+
+// Returns the same point in lowest terms. Only such points can be compared by == or used as keys.
+pub fn Point.reduced(self) -> Point {
+  if @scale == Number(1) { return self }
+  divisor = @scale.gcd(@scaled.x).gcd(@scaled.y)
+  Point { scaled: @scaled.divided_by(divisor), scale: @scale.floor_div(divisor) }
+}
+
+// Orders points by x and then by y, which also puts the points of any line in order along it.
+pub fn Point.compare(self, other: Point) -> Int {
+  by_x = @scaled.x.times(other.scale).compare(other.scaled.x.times(@scale))
+  if by_x != 0 {
+    by_x
+  } else {
+    @scaled.y.times(other.scale).compare(other.scaled.y.times(@scale))
+  }
+}
+
+pub fn Point.is_before(self, other: Point) -> Bool { @compare(other) < 0 }
+
+// Returns the way to the other point, multiplied by both points' scales.
+pub fn Point.direction_to(self, other: Point) -> Vector {
+  other.scaled.times(@scale).minus(@scaled.times(other.scale))
+}
+
+pub fn Point.halfway_to(self, other: Point) -> Point {
+  Point {
+    scaled: @scaled.times(other.scale).plus(other.scaled.times(@scale)),
+    scale: @scale.times(other.scale).times(Number(2)),
+  }
+}
+
+// The points p where cross(direction, p) + offset is 0.
+pub data Line { direction: Vector, offset: Number }
+
+pub fn Line.through(point: Point, direction: Vector) -> Line {
+  claim result.height(point) == 0
+
+  Line { direction: direction.times(point.scale), offset: point.scaled.cross(direction) }
+}
+
+pub fn Line.reversed(self) -> Line {
+  Line { direction: @direction.negated(), offset: @offset.negated() }
+}
+
+// A positive multiple of how far the point is to the left of the line.
+pub spec fn Line.height(self, point: Point) -> Int {
+  @direction.x.value() * point.scaled.y.value()
+    - @direction.y.value() * point.scaled.x.value()
+    + @offset.value() * point.scale.value()
+}
+
+fn Line.height_of(self, point: Point) -> Number {
+  claim result.value() == @height(point)
+
+  @direction.cross(point.scaled).plus(@offset.times(point.scale))
+}
+
+// Returns 1 for a point to the left of the line, 0 for one on it, and -1 for one to its right.
+pub fn Line.side_of(self, point: Point) -> Int {
+  claim result == sign_of(@height(point))
+
+  @height_of(point).sign()
+}
+
+// Returns the point where two lines cross. They must not be parallel.
+pub fn Line.crossing(self, other: Line) -> Point {
+  claim @height(result) == 0 and other.height(result) == 0
+
+  scaled = @direction.times(other.offset).minus(other.direction.times(@offset))
+  scale = @direction.cross(other.direction)
+  if scale.sign() < 0 {
+    return Point { scaled: scaled.negated(), scale: scale.negated() }
+  }
+
+  Point { scaled, scale }
+}
+
+// Returns the foot of the perpendicular from a point to this line.
+pub fn Line.foot_of(self, point: Point) -> Point {
+  claim @height(result) == 0
+  claim point.direction_to(result).dot(@direction).value() == 0
+
+  norm = @direction.dot(@direction)
+  drop = @direction.turned_left().times(@height_of(point))
+  Point { scaled: point.scaled.times(norm).minus(drop), scale: point.scale.times(norm) }
+}
