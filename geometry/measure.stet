@@ -1,0 +1,56 @@
+// Measuring lines, whose lengths are compared exactly.
+
+import ./number { Number }
+import ./plane { Point }
+
+// A straight line from one point to another. Its length is usually irrational, so it keeps the
+// square of the length, as a fraction.
+pub type Measure {
+  pub readonly from: Point,
+  pub readonly to: Point,
+  pub readonly numerator: Number,
+  pub readonly denominator: Number,
+}
+  claim @numerator.value() == scaled_square(@from, @to)
+  claim @denominator.value() == square(@from.scale.value() * @to.scale.value())
+
+pub fn Measure.new(take from: Point, take to: Point) -> Measure {
+  claim result.from == old from and result.to == old to
+
+  way = from.direction_to(to)
+  scale = from.scale.times(to.scale)
+  Measure { from, to, numerator: way.dot(way), denominator: scale.times(scale) }
+}
+
+pub fn Measure.reversed(self) -> Measure { Measure { ..self, from: @to, to: @from } }
+
+pub fn Measure.is_under(self, limit: Int) -> Bool {
+  claim result == are_closer_than(@from, @to, limit)
+
+  @numerator.compare(Number(limit).times(Number(limit)).times(@denominator)) < 0
+}
+
+pub fn Measure.is_shorter_than(self, other: Measure) -> Bool {
+  claim result == is_shorter(self, other)
+
+  @numerator.times(other.denominator).compare(other.numerator.times(@denominator)) < 0
+}
+
+// The claims above are written in these terms. They're Pythagoras' theorem on fractions, with both
+// sides multiplied by the denominators.
+
+pub spec fn are_closer_than(a: Point, b: Point, limit: Int) -> Bool {
+  scaled_square(a, b) < square(limit * a.scale.value() * b.scale.value())
+}
+
+pub spec fn is_shorter(a: Measure, b: Measure) -> Bool {
+  scaled_square(a.from, a.to) * square(b.from.scale.value() * b.to.scale.value())
+    < scaled_square(b.from, b.to) * square(a.from.scale.value() * a.to.scale.value())
+}
+
+spec fn scaled_square(a: Point, b: Point) -> Int {
+  square(b.scaled.x.value() * a.scale.value() - a.scaled.x.value() * b.scale.value())
+    + square(b.scaled.y.value() * a.scale.value() - a.scaled.y.value() * b.scale.value())
+}
+
+spec fn square(n: Int) -> Int { n * n }
