@@ -1,0 +1,155 @@
+// Works out the boundary of what some closed loops cover.
+//
+// A boundary is a list of edges with the region on their left. They meet only at their ends, and
+// each is as long as it can be: it ends only where the boundary turns or touches itself. They're
+// sorted by position. So a region has just one boundary, however it was drawn.
+
+import ./nearby { Bounds, Index }
+import ./plane { Point }
+import ./segment { Segment }
+
+// How many times the solid loops, and the cutting loops, go counterclockwise around a place.
+data Winding { solid: Int = 0, cut: Int = 0 }
+
+fn Winding.plus(self, other: Winding) -> Winding {
+  Winding { solid: @solid + other.solid, cut: @cut + other.cut }
+}
+
+fn Winding.is_filled(self) -> Bool { @solid != 0 and @cut == 0 }
+
+// A forward segment that nothing crosses. Stepping from its right to its left adds the change.
+data Piece { segment: Segment, change: Winding }
+
+// A piece that the sweep has begun and not finished. If it's on the boundary, it's part of the edge
+// at that position.
+data OpenPiece { piece: Size, left: Winding, edge: Size? }
+
+// Returns the boundary of the area that the loops go around, in either direction.
+pub fn fill(loops: [Segment]) -> List<Segment> { subtract(loops, []) }
+
+// Returns the boundary of the area that the solid loops go around and the cutting loops don't.
+pub fn subtract(solids: [Segment], cutters: [Segment]) -> List<Segment> {
+  pieces = without_overlaps(cut_into_pieces(solids, cutters))
+
+  // A vertical line sweeps from left to right. It leans a little, so that it meets the points in
+  // their sorted order, and the left of a forward piece is always above it.
+  var sweep = Sweep {}
+  for vertex in vertices_of(pieces) { sweep.pass(vertex, pieces) }
+  sweep.edges
+}
+
+// Cuts the segments wherever they meet each other.
+fn cut_into_pieces(solids: [Segment], cutters: [Segment]) -> List<Piece> {
+  segments = solids + cutters
+  index = Index(segments)
+
+  var pieces = List<Piece>()
+  for i, segment in segments {
+    var stops: List<Point> = [segment.start, segment.end]
+    for j in index.find(Bounds.of(segment)) {
+      if j != i { stops.append(segment.contacts(segments[j])) }
+    }
+
+    stops.sort_with((a, b) => a.is_before(b))
+    stops.dedup()
+
+    step = if segment.is_forward() { 1 } else { -1 }
+    change = if i < solids.size { Winding { solid: step } } else { Winding { cut: step } }
+    line = segment.forward().line
+    for k in 1..stops.size {
+      pieces.push(Piece { segment: Segment { start: stops[k - 1], end: stops[k], line }, change })
+    }
+  }
+
+  pieces
+}
+
+// Sorts the pieces by their start and then from bottom to top, and adds up those that coincide.
+fn without_overlaps(take pieces: List<Piece>) -> List<Piece> {
+  pieces.sort_with((a, b) => {
+    order = a.segment.start.compare(b.segment.start)
+    order < 0 or (order == 0 and a.segment.direction().cross(b.segment.direction()).sign() > 0)
+  })
+
+  var merged = List<Piece>()
+  for piece in take pieces {
+    if edit merged.last() is some(last)
+        and last.segment.start == piece.segment.start
+        and last.segment.end == piece.segment.end {
+      last.change = last.change.plus(piece.change)
+    } else {
+      merged.push(piece)
+    }
+  }
+
+  merged
+}
+
+fn vertices_of(pieces: [Piece]) -> List<Point> {
+  var vertices = List<Point>()
+  for piece in pieces {
+    vertices.push(piece.segment.start)
+    vertices.push(piece.segment.end)
+  }
+
+  vertices.sort_with((a, b) => a.is_before(b))
+  vertices.dedup()
+  vertices
+}
+
+type Sweep {
+  next_piece: Size = 0,
+  open: List<OpenPiece> = [],  // These are in order from bottom to top.
+  edges: List<Segment> = [],
+}
+
+// Replaces the open pieces that end at a vertex with those that start there.
+fn Sweep.pass(edit self, vertex: Point, pieces: [Piece]) {
+  first = @open.partition_point(open => pieces[open.piece].segment.line.side_of(vertex) > 0)
+  var end = first, arriving = List<Size>()
+  while end < @open.size and pieces[@open[end].piece].segment.end == vertex {
+    if @open[end].edge is some(edge) { arriving.push(edge) }
+    end += 1
+  }
+
+  var winding = if first == 0 { Winding {} } else { @open[first - 1].left }
+  var starting = List<OpenPiece>(), leaving = List<Segment>()
+  while pieces.get(@next_piece) is some(piece) and piece.segment.start == vertex {
+    left = winding.plus(piece.change)
+    var edge: Size? = none
+    if left.is_filled() != winding.is_filled() {
+      edge = @edges.size + leaving.size
+      leaving.push(if left.is_filled() { piece.segment } else { piece.segment.reversed() })
+    }
+
+    starting.push(OpenPiece { piece: @next_piece, left, edge })
+    winding = left
+    @next_piece += 1
+  }
+
+  if arriving is [edge] and leaving is [next] and try_extend(edit @edges[edge], next) {
+    for edit open in starting { open.edge = open.edge.map(_ => edge) }
+  } else {
+    @edges.append(leaving)
+  }
+
+  @open.replace_range(first, end, starting)
+}
+
+// Lengthens an edge by the next piece of the boundary, if that carries straight on.
+fn try_extend(edit edge: Segment, next: Segment) -> Bool {
+  if edge.direction().cross(next.direction()).sign() != 0 { return false }
+  if edge.is_forward() { edge.end = next.end } else { edge.start = next.start }
+  true
+}
+
+// Returns the closed loop through some points, skipping any that repeats the one before it.
+pub fn loop_through(points: [Point]) -> List<Segment> {
+  var segments = List<Segment>()
+  for i, point in points {
+    next = points[(i + 1) % points.size]
+    if next != point { segments.push(Segment(point, next)) }
+  }
+
+  segments
+}
