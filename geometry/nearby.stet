@@ -64,6 +64,8 @@ pub fn Index.new(segments: [Segment]) -> Index {
 
 // Each level has at most a quarter of the entries of the one above, so the recursion is shallow.
 fn divide(edit entries: [Entry]) -> Content {
+  decreases entries.size
+
   if entries.size <= max_children { return :entries(copy entries) }
   sort_along_longer_side(edit entries)
 

@@ -1,0 +1,138 @@
+// Finds the shortest line along which two edges see each other.
+//
+// A sight line leaves the front (the left) of one edge, and goes to the nearest point of the other.
+// A third edge may block some of those lines, and the pair is then measured along the rest. So if
+// the edges are a region's boundary, a clear line runs through that region and nothing else.
+
+import ../geometry/measure { Measure, are_closer_than }
+import ../geometry/plane { Line, Point }
+import ../geometry/segment { Segment }
+
+// The sight lines that leave from a window, which is a part of one edge.
+data Beam { window: Segment, aim: Aim }
+
+// They either converge on one end of the other edge, or drop at right angles onto its line.
+type Aim = toward(Point) | onto(Line)
+
+// Whether two edges' fronts are less than 90° from opposite.
+pub fn are_opposed(a: Segment, b: Segment) -> Bool { a.direction().dot(b.direction()).sign() < 0 }
+
+// Returns the shortest clear line from a to b, if it's under the limit. It may graze a blocker, but
+// only if the lines just beside it are clear. The edges must be opposed, and must not touch.
+pub fn shortest_line(a: Segment, b: Segment, blockers: [Segment], limit: Int) -> Measure? {
+  claim if result is some(line) { are_closer_than(line.from, line.to, limit) }
+
+  var best: Measure? = none
+  for beam in beams(a, b) {
+    if beam.shorter_line(best, blockers, limit) is some(line) { best = line }
+  }
+
+  for beam in beams(b, a) {
+    if beam.shorter_line(best, blockers, limit) is some(line) { best = line.reversed() }
+  }
+
+  best
+}
+
+// Divides the source by which part of the target is nearest. The middle comes first, so that it
+// wins a tie, and two parallel edges are measured away from their ends.
+fn beams(source: Segment, target: Segment) -> List<Beam> {
+  front = target.direction().turned_left()
+  at_start = Line.through(target.start, front)
+  at_end = Line.through(target.end, front)
+
+  var found = List<Beam>()
+  if part_within(source, target.line, at_start.reversed(), at_end) is some(window) {
+    found.push(Beam { window, aim: :onto(target.line) })
+  }
+
+  if source.line.side_of(target.start) > 0 and source.left_of(at_start) is some(window) {
+    found.push(Beam { window, aim: :toward(target.start) })
+  }
+
+  if source.line.side_of(target.end) > 0 and source.left_of(at_end.reversed()) is some(window) {
+    found.push(Beam { window, aim: :toward(target.end) })
+  }
+
+  found
+}
+
+// Returns the part of a segment that's to the left of three lines.
+fn part_within(segment: Segment, first: Line, second: Line, third: Line) -> Segment? {
+  (try (try segment.left_of(first)).left_of(second)).left_of(third)
+}
+
+// Returns the beam's shortest clear line, if that beats both the best so far and the limit.
+fn Beam.shorter_line(self, best: Measure?, blockers: [Segment], limit: Int) -> Measure? {
+  claim if result is some(line) { are_closer_than(line.from, line.to, limit) }
+
+  if not beats(@shortest_from(@window), best, limit) { return none }
+
+  var shortest: Measure? = none
+  for part in @clear_parts(blockers) {
+    line = @shortest_from(part)
+    if beats(line, best, limit) and beats(line, shortest, limit) { shortest = line }
+  }
+
+  shortest
+}
+
+fn beats(line: Measure, rival: Measure?, limit: Int) -> Bool {
+  line.is_under(limit) and (rival.map(other => line.is_shorter_than(other)) else true)
+}
+
+// Returns the shortest sight line from a part of the window.
+fn Beam.shortest_from(self, part: Segment) -> Measure {
+  match @aim {
+    :toward(corner) => part.measure_from(corner).reversed()
+    :onto(line) => {
+      from = match line.direction.cross(part.direction()).sign() {
+        0 => part.start.halfway_to(part.end).reduced()
+        1 => part.start
+        else => part.end
+      }
+
+      Measure(from, line.foot_of(from).reduced())
+    }
+  }
+}
+
+// Returns the parts of the window that are in no blocker's shadow.
+fn Beam.clear_parts(self, blockers: [Segment]) -> List<Segment> {
+  var shadows = blockers.filter_map(blocker => @shadow_of(blocker).map(shadow => shadow.forward()))
+  shadows.sort_with((a, b) => a.start.is_before(b.start))
+
+  var rest = @window.forward(), parts = List<Segment>()
+  for shadow in shadows {
+    if rest.start.is_before(shadow.start) { parts.push(Segment { ..rest, end: shadow.start }) }
+    if rest.start.is_before(shadow.end) { rest.start = shadow.end }
+  }
+
+  if rest.start.is_before(rest.end) { parts.push(rest) }
+  parts
+}
+
+// Returns the part of the window whose sight lines the blocker cuts. A blocker that lies along the
+// window hides the part that it covers.
+fn Beam.shadow_of(self, blocker: Segment) -> Segment? {
+  match @aim {
+    :toward(corner) => {
+      side = blocker.line.side_of(corner)
+      if side == 0 { return none }
+      wall = if side < 0 { blocker } else { blocker.reversed() }
+      at_start = Line.through(corner, wall.start.direction_to(corner))
+      at_end = Line.through(corner, corner.direction_to(wall.end))
+      part_within(@window, wall.line, at_start, at_end)
+    }
+    :onto(line) => {
+      along = blocker.direction().dot(line.direction).sign()
+      if along == 0 { return none }
+      part = try blocker.left_of(line)
+      wall = if along > 0 { part } else { part.reversed() }
+      front = line.direction.turned_left()
+      at_start = Line.through(wall.start, front.negated())
+      at_end = Line.through(wall.end, front)
+      part_within(@window, wall.line, at_start, at_end)
+    }
+  }
+}
