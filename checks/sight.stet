@@ -14,11 +14,17 @@ data Beam { window: Segment, aim: Aim }
 // They either converge on one end of the other edge, or drop at right angles onto its line.
 type Aim = toward(Point) | onto(Line)
 
-// Whether two edges' fronts are less than 90° from opposite.
-pub fn are_opposed(a: Segment, b: Segment) -> Bool { a.direction().dot(b.direction()).sign() < 0 }
+// Whether two edges' fronts are less than 90° from opposite, and one reaches in front of the other.
+pub fn face_each_other(a: Segment, b: Segment) -> Bool {
+  a.direction().dot(b.direction()).sign() < 0 and (is_in_front(a, b) or is_in_front(b, a))
+}
+
+fn is_in_front(edge: Segment, other: Segment) -> Bool {
+  other.line.side_of(edge.start) > 0 or other.line.side_of(edge.end) > 0
+}
 
 // Returns the shortest clear line from a to b, if it's under the limit. It may graze a blocker, but
-// only if the lines just beside it are clear. The edges must be opposed, and must not touch.
+// only if the lines just beside it are clear. The edges must face each other, and not touch.
 pub fn shortest_line(a: Segment, b: Segment, blockers: [Segment], limit: Int) -> Measure? {
   claim if result is some(line) { are_closer_than(line.from, line.to, limit) }
 

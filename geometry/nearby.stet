@@ -32,6 +32,15 @@ pub fn Bounds.joined(self, other: Bounds) -> Bounds {
   }
 }
 
+pub fn Bounds.within(self, other: Bounds) -> Bounds {
+  Bounds {
+    left: max(@left, other.left),
+    bottom: max(@bottom, other.bottom),
+    right: min(@right, other.right),
+    top: min(@top, other.top),
+  }
+}
+
 // It stops at the ends of Int's range, since nothing lies beyond them.
 pub fn Bounds.grown(self, margin: Int) -> Bounds {
   Bounds {
@@ -98,9 +107,12 @@ fn sort_along_longer_side(edit entries: [Entry]) {
 
 // Returns the positions of the segments whose bounds meet the area, in rising order.
 pub fn Index.find(self, area: Bounds) -> List<Size> {
+  claim every i in 1..result.size { result[i - 1] < result[i] }
+
   var found = List<Size>()
   collect(@root, area, edit found)
   found.sort()
+  found.dedup()
   found
 }
 

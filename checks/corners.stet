@@ -1,0 +1,51 @@
+// Says which of a boundary's edges form corners. Usually two edges meet at a vertex, but more do
+// where the boundary touches itself, and then only neighbors around the vertex form a corner.
+
+import ../geometry/angle
+import ../geometry/plane { Point, Vector }
+import ../geometry/segment { Segment }
+
+// For each edge, these give the next edge counterclockwise around its start, and around its end.
+// The region lies in the first of those corners, and not in the second.
+pub type Corners { around_start: List<Size>, around_end: List<Size> }
+
+// An edge as it's seen from one of its ends.
+data Spoke { hub: Point, direction: Vector, edge: Size, is_start: Bool }
+
+pub fn Corners.new(edges: [Segment]) -> Corners {
+  var spokes = List<Spoke>()
+  for edge, segment in edges {
+    spokes.push(Spoke { hub: segment.start, direction: segment.direction(), edge, is_start: true })
+    spokes.push(Spoke {
+      hub: segment.end,
+      direction: segment.direction().negated(),
+      edge,
+      is_start: false,
+    })
+  }
+
+  spokes.sort_with((a, b) => {
+    order = a.hub.compare(b.hub)
+    order < 0 or (order == 0 and angle.comes_before(a.direction, b.direction))
+  })
+
+  var around_start = List.filled(edges.size, Size(0)), around_end = List.filled(edges.size, Size(0))
+  for wheel in spokes.chunks_by(spoke => spoke.hub) {
+    for i, spoke in wheel {
+      next = wheel[(i + 1) % wheel.size].edge
+      if spoke.is_start { around_start[spoke.edge] = next } else { around_end[spoke.edge] = next }
+    }
+  }
+
+  Corners { around_start, around_end }
+}
+
+// Whether the boundary arrives by one edge and leaves by the other, with the region between them.
+pub fn Corners.is_inner(self, arriving: Size, leaving: Size) -> Bool {
+  @around_start[leaving] == arriving
+}
+
+// Whether two edges form a corner that the region isn't in.
+pub fn Corners.is_outer(self, a: Size, b: Size) -> Bool {
+  @around_end[a] == b or @around_end[b] == a
+}

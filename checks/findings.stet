@@ -1,0 +1,124 @@
+// Finds the pairs of edges that break a rule.
+
+import ../geometry/angle { Degrees }
+import ../geometry/measure { Measure, are_closer_than }
+import ../geometry/nearby { Bounds, Index }
+import ../geometry/plane { Point }
+import ../geometry/segment { Segment }
+import ./corners { Corners }
+import ./sight
+
+pub type Distance = Int where 0 <= it
+
+pub type Reason = too_close | sharp_corner | touching
+
+// A pair of edges, by their positions, and a line from the first to the second.
+pub data Finding { first: Size, second: Size, reason: Reason, line: Measure }
+
+data Verdict { reason: Reason, line: Measure }
+
+// The edges that one rule looks at. The space that it measures is on their left.
+pub type Scene { pub readonly edges: List<Segment>, index: Index }
+
+pub fn Scene.new(take edges: List<Segment>) -> Scene {
+  index = Index(edges)
+  Scene { edges, index }
+}
+
+// Finds where the region that the edges bound is narrower than the limit, or too sharp.
+pub fn Scene.narrows(self, limit: Distance, min_angle: Degrees) -> List<Finding> {
+  claim has_each_pair_once(result)
+  claim every finding in result { is_justified(finding.reason, finding.line, limit) }
+
+  corners = Corners(@edges)
+  @judge_pairs(limit, (first, second) => @judge(first, second, corners, limit, min_angle))
+}
+
+// Gives each pair of edges that might be under the limit to judge, once.
+fn Scene.judge_pairs(self, limit: Distance, judge: fn(Size, Size) -> Verdict?) -> List<Finding> {
+  claim has_each_pair_once(result)
+
+  var found = List<Finding>()
+  for first, edge in @edges {
+    invariant has_each_pair_once(found) and every finding in found { finding.first < first }
+
+    neighbors = @index.find(reach_of(edge, limit))
+    for at, second in neighbors {
+      invariant has_each_pair_once(found)
+      invariant every finding in found {
+        finding.first < first
+          or (finding.first == first and at > 0 and finding.second <= neighbors[at - 1])
+      }
+
+      if first < second and judge(first, second) is some(Verdict { reason, line }) {
+        found.push(Finding { first, second, reason, line })
+      }
+    }
+  }
+
+  found
+}
+
+fn Scene.judge(
+  self,
+  first: Size,
+  second: Size,
+  corners: Corners,
+  limit: Distance,
+  min_angle: Degrees,
+) -> Verdict? {
+  claim if result is some(verdict) { is_justified(verdict.reason, verdict.line, limit) }
+
+  if corners.is_inner(first, second) {
+    return judge_corner(@edges[first], @edges[second], min_angle)
+  }
+
+  if corners.is_inner(second, first) {
+    return judge_corner(@edges[second], @edges[first], min_angle)
+  }
+
+  if corners.is_outer(first, second) { return none }
+  @judge_distance(first, second, limit)
+}
+
+fn judge_corner(arriving: Segment, leaving: Segment, min_angle: Degrees) -> Verdict? {
+  if not angle.is_under(leaving.direction(), arriving.direction().negated(), min_angle) {
+    return none
+  }
+
+  Verdict { reason: :sharp_corner, line: Measure(arriving.end, arriving.end) }
+}
+
+fn Scene.judge_distance(self, first: Size, second: Size, limit: Distance) -> Verdict? {
+  claim if result is some(verdict) { are_closer_than(verdict.line.from, verdict.line.to, limit) }
+
+  if limit == 0 { return none }
+  a = @edges[first]
+  b = @edges[second]
+  if a.contacts(b) is [point, ..] {
+    return Verdict { reason: :touching, line: Measure(point, point) }
+  }
+
+  if not sight.face_each_other(a, b) { return none }
+
+  // A line that's under the limit stays within reach of both edges.
+  area = Bounds.of(a).joined(Bounds.of(b)).within(reach_of(a, limit)).within(reach_of(b, limit))
+  blockers = @index.find(area).filter(i => i != first and i != second).map(i => @edges[i])
+  Verdict { reason: :too_close, line: try sight.shortest_line(a, b, blockers, limit) }
+}
+
+// Returns an area that meets the bounds of every edge that touches this one or is under the limit
+// from it. Bounds are whole numbers, so one less than the limit is enough.
+fn reach_of(edge: Segment, limit: Distance) -> Bounds { Bounds.of(edge).grown(max(limit - 1, 0)) }
+
+pub spec fn has_each_pair_once(findings: [Finding]) -> Bool {
+  every i in 0..findings.size {
+    findings[i].first < findings[i].second and every j in 0..i {
+      findings[j].first != findings[i].first or findings[j].second != findings[i].second
+    }
+  }
+}
+
+pub spec fn is_justified(reason: Reason, line: Measure, limit: Int) -> Bool {
+  reason is :sharp_corner or are_closer_than(line.from, line.to, limit)
+}
