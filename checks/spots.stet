@@ -1,0 +1,118 @@
+// Merges findings that adjoin.
+//
+// A finding marks a stretch of each of its edges. The stretch takes in its measuring line, and the
+// shortest line from each end of either edge to the other, if that's under the limit too. Two
+// findings adjoin if their stretches share a point.
+
+import graph { UnionFind }
+import ../geometry/measure { Measure, is_shorter }
+import ../geometry/plane { Point }
+import ../geometry/segment { Segment }
+import ./findings { Distance, Finding }
+
+// The points of an edge from low to high, in their sorted order.
+data Stretch { finding: Size, edge: Size, low: Point, high: Point }
+
+// Divides findings into groups that are linked by adjoining, in the order of their first findings.
+pub fn merge(findings: [Finding], edges: [Segment], limit: Distance) -> List<List<Finding>> {
+  // No finding is lost, repeated or made up.
+  claim every one: Finding {
+    result.sum(group => group.count_of(one)) == findings.count_of(one)
+  }
+
+  claim every group in result { group.size > 0 }
+
+  var stretches = List<Stretch>()
+  for i, finding in findings { stretches.extend(stretches_of(i, finding, edges, limit)) }
+
+  var links = UnionFind.new()
+  link_at_ends(stretches, edit links)
+  link_along_edges(stretches, edit links)
+
+  var groups = Map<Size, List<Finding>>()
+  for i, finding in findings {
+    invariant every one: Finding {
+      groups.values().sum(group => group.count_of(one)) == findings[..i].count_of(one)
+    }
+
+    groups.get_or_insert(links.find(i), []).push(finding)
+  }
+
+  groups.values()
+}
+
+fn stretches_of(
+  position: Size,
+  finding: Finding,
+  edges: [Segment],
+  limit: Distance,
+) -> [Stretch; 2] {
+  Finding { first, second, line, .. } = finding
+  var on_first = Stretch { finding: position, edge: first, low: line.from, high: line.from }
+  var on_second = Stretch { finding: position, edge: second, low: line.to, high: line.to }
+  take_in_ends(edit on_first, edit on_second, edges, limit)
+  take_in_ends(edit on_second, edit on_first, edges, limit)
+  [on_first, on_second]
+}
+
+fn take_in_ends(edit near: Stretch, edit far: Stretch, edges: [Segment], limit: Distance) {
+  for end in [edges[near.edge].start, edges[near.edge].end] {
+    line = edges[far.edge].measure_from(end)
+    if line.is_under(limit) {
+      near.take_in(line.from)
+      far.take_in(line.to)
+    }
+  }
+}
+
+fn Stretch.take_in(edit self, point: Point) {
+  if point.is_before(@low) { @low = point }
+  if @high.is_before(point) { @high = point }
+}
+
+// Links stretches that end at the same point, as those of two edges do at their corner.
+fn link_at_ends(stretches: [Stretch], edit links: UnionFind) {
+  var first_at = Map<Point, Size>()
+  for stretch in stretches {
+    for point in [stretch.low, stretch.high] {
+      _ = links.union(stretch.finding, first_at.get_or_insert(point, stretch.finding))
+    }
+  }
+}
+
+// Links stretches of one edge that overlap.
+fn link_along_edges(take stretches: List<Stretch>, edit links: UnionFind) {
+  stretches.sort_with((a, b) => if a.edge == b.edge {
+    a.low.is_before(b.low)
+  } else {
+    a.edge < b.edge
+  })
+
+  for along in stretches.chunks_by(stretch => stretch.edge) {
+    var reach = along[0].high
+    for i in 1..along.size {
+      if not reach.is_before(along[i].low) {
+        _ = links.union(along[i - 1].finding, along[i].finding)
+      }
+
+      if reach.is_before(along[i].high) { reach = along[i].high }
+    }
+  }
+}
+
+// Returns the shortest measuring line of a group, or the first of those that tie.
+pub fn shortest_line(group: [Finding]) -> Measure {
+  require group.size > 0
+  claim any finding in group { finding.line == result }
+  claim every finding in group { not is_shorter(finding.line, result) }
+
+  var best = group[0].line
+  for at, finding in group {
+    invariant any other in group { other.line == best }
+    invariant every other in group[..at] { not is_shorter(other.line, best) }
+
+    if finding.line.is_shorter_than(best) { best = finding.line }
+  }
+
+  best
+}
