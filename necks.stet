@@ -3,12 +3,19 @@
 
 pub module
 
-part layers
+part layers, lines
 
+import big
+import ./checks/findings
+import ./geometry/measure { Measure }
 import ./geometry/nearby { Index }
+import ./geometry/number { Number }
 import ./geometry/plane
 import ./geometry/region
 import ./geometry/segment { Segment }
+
+// A length in the polygons' own unit. It's never negative.
+pub type Distance = findings.Distance
 
 // Input that can't be checked. A polygon's position counts from 0 in its layer.
 pub type Problem = unknown_layer(Text) | duplicate_layer(Text) | no_area(EmptyPolygon)
