@@ -3,19 +3,18 @@
 
 pub module
 
-part layers, lines
+part layers, rules, lines, trouble
 
 import big
-import ./checks/findings
-import ./geometry/measure { Measure }
+import ./checks/findings as judging
+import ./checks/spots
+import ./geometry/angle
+import ./geometry/measure { Measure, is_shorter }
 import ./geometry/nearby { Index }
 import ./geometry/number { Number }
 import ./geometry/plane
 import ./geometry/region
 import ./geometry/segment { Segment }
-
-// A length in the polygons' own unit. It's never negative.
-pub type Distance = findings.Distance
 
 // Input that can't be checked. A polygon's position counts from 0 in its layer.
 pub type Problem = unknown_layer(Text) | duplicate_layer(Text) | no_area(EmptyPolygon)
@@ -30,6 +29,48 @@ Problem is Shown {
       :no_area(EmptyPolygon { layer, position, label }) => {
         "polygon {position} of the layer \"{layer}\", labeled \"{label}\", has no area"
       }
+    }
+  }
+}
+
+// Returns the trouble spots of each rule in turn. It's empty if the layers pass.
+pub fn check(layers: [Layer], rules: [Rule]) -> List<Spot> fails Problem {
+  materials = fuse_layers(layers, rules)
+  rules.flat_map(rule => check_rule(rule, materials))
+}
+
+// Fuses each layer that a rule names, once.
+fn fuse_layers(layers: [Layer], rules: [Rule]) -> Map<Text, Material> {
+  var positions = Map<Text, Size>()
+  for position, layer in layers {
+    if positions.has(layer.name) { fail Problem.duplicate_layer(layer.name) }
+    positions[layer.name] = position
+  }
+
+  var materials = Map<Text, Material>()
+  for name in rules.flat_map(rule => rule.layer_names()) {
+    position = positions.get(name) else fail Problem.unknown_layer(name)
+    if not materials.has(name) { materials[name] = Material(layers[position]) }
+  }
+
+  materials
+}
+
+fn material_named(materials: Map<Text, Material>, name: Str) -> read Material {
+  materials.get(name) else panic("every layer that a rule names has been fused")
+}
+
+// A gap is a neck of the empty space, whose boundary is the material's with each edge turned
+// around.
+fn check_rule(rule: Rule, materials: Map<Text, Material>) -> List<Spot> {
+  match rule {
+    :width(Minimum { layer, distance, angle: min_angle }) => {
+      scene = judging.Scene(material_named(materials, layer).boundary)
+      spots_of(rule, scene.narrows(distance, min_angle), scene.edges, materials)
+    }
+    :spacing(Minimum { layer, distance, angle: min_angle }) => {
+      scene = judging.Scene(material_named(materials, layer).boundary.map(edge => edge.reversed()))
+      spots_of(rule, scene.narrows(distance, min_angle), scene.edges, materials)
     }
   }
 }

@@ -1,0 +1,84 @@
+// The trouble spots that a check returns.
+
+part of necks
+
+// Why a finding breaks its rule:
+// - too_close: its edges face each other at less than the rule's distance.
+// - sharp_corner: they meet at a corner that's sharper than the rule's angle.
+// - touching: they touch without forming a corner, so they're 0 apart.
+pub type Reason = judging.Reason
+
+pub type Medium = material | empty_space
+
+// A pair of edges that breaks a rule. Its line goes from the first of them to the second.
+pub data Finding { reason: Reason, between: Medium, edges: List<Edge>, line: MeasuringLine }
+
+// Findings of one rule that adjoin each other, with the shortest of their lines. The labels are
+// those of the polygons that any of the lines end on, sorted and without repeats.
+pub type Spot {
+  pub readonly rule: Rule,
+  pub readonly line: MeasuringLine,
+  pub readonly labels: List<Text>,
+  pub readonly findings: List<Finding>,
+}
+  claim any finding in @findings { finding.line.measure == @line.measure }
+  claim every finding in @findings { not is_shorter(finding.line.measure, @line.measure) }
+  claim every finding in @findings {
+    judging.is_justified(finding.reason, finding.line.measure, @rule.distance())
+  }
+
+Spot is Equal
+
+Spot is Shown {
+  fn text(self) -> Text {
+    "{@rule}: {@line.length().to_fixed(2)} from {@line}, at {@labels.join(", ")}"
+  }
+}
+
+// Merges a rule's findings into spots.
+fn spots_of(
+  rule: Rule,
+  found: [judging.Finding],
+  edges: [Segment],
+  materials: Map<Text, Material>,
+) -> List<Spot> {
+  proved require every finding in found {
+    judging.is_justified(finding.reason, finding.line, rule.distance())
+  }
+
+  spots.merge(found, edges, rule.distance()).map(group => Spot {
+    rule,
+    line: MeasuringLine { measure: spots.shortest_line(group) },
+    labels: labels_of(rule, group, materials),
+    findings: group.map(finding => describe(rule, finding, edges)),
+  })
+}
+
+fn labels_of(rule: Rule, group: [judging.Finding], materials: Map<Text, Material>) -> List<Text> {
+  var labels = Set<Text>()
+  for name in rule.layer_names() {
+    drawn = material_named(materials, name).drawn
+    for finding in group {
+      labels.extend(drawn.labels_at(finding.line.from))
+      labels.extend(drawn.labels_at(finding.line.to))
+    }
+  }
+
+  labels.keys().sorted()
+}
+
+// Edges that were turned to face empty space are turned back, so that the material is on their
+// left.
+fn describe(rule: Rule, finding: judging.Finding, edges: [Segment]) -> Finding {
+  claim result.reason == finding.reason and result.line.measure == finding.line
+
+  first = edges[finding.first]
+  second = edges[finding.second]
+  (between, pair) = match rule {
+    :width(_) => (Medium.material, [first, second])
+    :spacing(_) => (Medium.empty_space, [first.reversed(), second.reversed()])
+  }
+
+  line = MeasuringLine { measure: finding.line }
+  Finding { reason: finding.reason, between, edges: pair.map(edge => Edge.of(edge)), line }
+}
