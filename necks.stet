@@ -72,5 +72,10 @@ fn check_rule(rule: Rule, materials: Map<Text, Material>) -> List<Spot> {
       scene = judging.Scene(material_named(materials, layer).boundary.map(edge => edge.reversed()))
       spots_of(rule, scene.narrows(distance, min_angle), scene.edges, materials)
     }
+    :enclosure(Enclosure { inner, outer, margin }) => {
+      inside = material_named(materials, inner).boundary
+      (scene, found) = judging.margins(inside, material_named(materials, outer).boundary, margin)
+      spots_of(rule, found, scene.edges, materials)
+    }
   }
 }

@@ -8,11 +8,13 @@ pub type Distance = judging.Distance
 // A whole number of degrees, from 0 to 180.
 pub type Degrees = angle.Degrees
 
-pub type Rule = width(Minimum) | spacing(Minimum)
+pub type Rule = width(Minimum) | spacing(Minimum) | enclosure(Enclosure)
 
 // Edges that meet at a corner break the rule if it's sharper than the angle, whatever the distance.
 // Any others break it if they face each other at less than the distance.
 pub data Minimum { layer: Text, distance: Distance, angle: Degrees }
+
+pub data Enclosure { inner: Text, outer: Text, margin: Distance }
 
 // No part of the layer's material may be thinner than the distance, and no tip sharper than the
 // angle.
@@ -25,15 +27,22 @@ pub fn min_spacing(take layer: Text, distance: Distance, angle: Degrees = 90) ->
   :spacing(Minimum { layer, distance, angle })
 }
 
+// The outer layer has to cover the inner one, and reach at least the margin beyond it on all sides.
+pub fn min_margin(take inner: Text, take outer: Text, margin: Distance) -> Rule {
+  :enclosure(Enclosure { inner, outer, margin })
+}
+
 pub fn Rule.distance(self) -> Distance {
   match self {
     :width(minimum) | :spacing(minimum) => minimum.distance
+    :enclosure(enclosure) => enclosure.margin
   }
 }
 
 fn Rule.layer_names(self) -> List<Text> {
   match self {
     :width(minimum) | :spacing(minimum) => [minimum.layer]
+    :enclosure(enclosure) => [enclosure.inner, enclosure.outer]
   }
 }
 
@@ -42,6 +51,7 @@ Rule is Shown {
     match self {
       :width(minimum) => "width {minimum.distance} of {minimum.layer}"
       :spacing(minimum) => "spacing {minimum.distance} of {minimum.layer}"
+      :enclosure(Enclosure { inner, outer, margin }) => "margin {margin} of {outer} around {inner}"
     }
   }
 }

@@ -6,11 +6,14 @@ part of necks
 // - too_close: its edges face each other at less than the rule's distance.
 // - sharp_corner: they meet at a corner that's sharper than the rule's angle.
 // - touching: they touch without forming a corner, so they're 0 apart.
+// - uncovered: its one edge bounds a part of an inner layer that the outer layer doesn't cover.
 pub type Reason = judging.Reason
 
+// What lies between a finding's edges. For a margin, this refers to the outer layer.
 pub type Medium = material | empty_space
 
-// A pair of edges that breaks a rule. Its line goes from the first of them to the second.
+// A pair of edges that breaks a rule. Its line goes from the first of them to the second. For a
+// margin, the inner layer's edge is first.
 pub data Finding { reason: Reason, between: Medium, edges: List<Edge>, line: MeasuringLine }
 
 // Findings of one rule that adjoin each other, with the shortest of their lines. The labels are
@@ -74,11 +77,14 @@ fn describe(rule: Rule, finding: judging.Finding, edges: [Segment]) -> Finding {
 
   first = edges[finding.first]
   second = edges[finding.second]
-  (between, pair) = match rule {
-    :width(_) => (Medium.material, [first, second])
-    :spacing(_) => (Medium.empty_space, [first.reversed(), second.reversed()])
+  shown: (Medium, List<Segment>) = match rule {
+    :width(_) => (:material, [first, second])
+    :spacing(_) => (:empty_space, [first.reversed(), second.reversed()])
+    :enclosure(_) if finding.reason is :uncovered => (:empty_space, [first])
+    :enclosure(_) => (:material, [first.reversed(), second])
   }
 
+  (between, pair) = shown
   line = MeasuringLine { measure: finding.line }
   Finding { reason: finding.reason, between, edges: pair.map(edge => Edge.of(edge)), line }
 }

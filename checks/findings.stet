@@ -4,15 +4,17 @@ import ../geometry/angle { Degrees }
 import ../geometry/measure { Measure, are_closer_than }
 import ../geometry/nearby { Bounds, Index }
 import ../geometry/plane { Point }
+import ../geometry/region
 import ../geometry/segment { Segment }
 import ./corners { Corners }
 import ./sight
 
 pub type Distance = Int where 0 <= it
 
-pub type Reason = too_close | sharp_corner | touching
+pub type Reason = too_close | sharp_corner | touching | uncovered
 
-// A pair of edges, by their positions, and a line from the first to the second.
+// A pair of edges, by their positions, and a line from the first to the second. An edge that's
+// uncovered has no partner, so it's both the first and the second.
 pub data Finding { first: Size, second: Size, reason: Reason, line: Measure }
 
 data Verdict { reason: Reason, line: Measure }
@@ -32,6 +34,38 @@ pub fn Scene.narrows(self, limit: Distance, min_angle: Degrees) -> List<Finding>
 
   corners = Corners(@edges)
   @judge_pairs(limit, (first, second) => @judge(first, second, corners, limit, min_angle))
+}
+
+// Finds where an outer region fails to surround an inner one by the margin, given their boundaries.
+// The scene has the inner edges, turned to face outward, then the outer edges, and then the
+// boundary of what's uncovered. Those last ones keep any line from being measured outside the
+// margin.
+pub fn margins(inner: [Segment], outer: [Segment], margin: Distance) -> (Scene, List<Finding>) {
+  claim every finding in result.1 { is_justified(finding.reason, finding.line, margin) }
+
+  uncovered = region.subtract(inner, outer)
+  scene = Scene(inner.map(edge => edge.reversed()) + outer + uncovered)
+  outer_end = inner.size + outer.size
+
+  var found = scene.judge_pairs(margin, (first, second) => {
+    if first < inner.size <= second < outer_end {
+      scene.judge_distance(first, second, margin)
+    } else {
+      none
+    }
+  })
+
+  for i, edge in uncovered {
+    middle = edge.start.halfway_to(edge.end).reduced()
+    found.push(Finding {
+      first: outer_end + i,
+      second: outer_end + i,
+      reason: :uncovered,
+      line: Measure(middle, middle),
+    })
+  }
+
+  (scene, found)
 }
 
 // Gives each pair of edges that might be under the limit to judge, once.
@@ -120,5 +154,5 @@ pub spec fn has_each_pair_once(findings: [Finding]) -> Bool {
 }
 
 pub spec fn is_justified(reason: Reason, line: Measure, limit: Int) -> Bool {
-  reason is :sharp_corner or are_closer_than(line.from, line.to, limit)
+  reason is :sharp_corner | :uncovered or are_closer_than(line.from, line.to, limit)
 }

@@ -1,5 +1,3 @@
-import ../geometry/region
-
 fn shape(rings: [List<(Int, Int)>]) -> Scene {
   Scene(region.fill(rings.flat_map(ring => region.loop_through(ring.map(((x, y)) => Point(x, y))))))
 }

@@ -1,8 +1,8 @@
 // Merges findings that adjoin.
 //
 // A finding marks a stretch of each of its edges. The stretch takes in its measuring line, and the
-// shortest line from each end of either edge to the other, if that's under the limit too. Two
-// findings adjoin if their stretches share a point.
+// shortest line from each end of either edge to the other, if that's under the limit too. An
+// uncovered edge is marked whole. Two findings adjoin if their stretches share a point.
 
 import graph { UnionFind }
 import ../geometry/measure { Measure, is_shorter }
@@ -26,7 +26,7 @@ pub fn merge(findings: [Finding], edges: [Segment], limit: Distance) -> List<Lis
   for i, finding in findings { stretches.extend(stretches_of(i, finding, edges, limit)) }
 
   var links = UnionFind.new()
-  link_at_ends(stretches, edit links)
+  link_at_ends(stretches, findings, edit links)
   link_along_edges(stretches, edit links)
 
   var groups = Map<Size, List<Finding>>()
@@ -50,6 +50,11 @@ fn stretches_of(
   Finding { first, second, line, .. } = finding
   var on_first = Stretch { finding: position, edge: first, low: line.from, high: line.from }
   var on_second = Stretch { finding: position, edge: second, low: line.to, high: line.to }
+  if finding.reason is :uncovered {
+    on_first.take_in(edges[first].start)
+    on_first.take_in(edges[first].end)
+  }
+
   take_in_ends(edit on_first, edit on_second, edges, limit)
   take_in_ends(edit on_second, edit on_first, edges, limit)
   [on_first, on_second]
@@ -70,11 +75,12 @@ fn Stretch.take_in(edit self, point: Point) {
   if @high.is_before(point) { @high = point }
 }
 
-// Links stretches that end at the same point, as those of two edges do at their corner.
-fn link_at_ends(stretches: [Stretch], edit links: UnionFind) {
+// Links stretches that end at the same point, as those of two edges do at their corner. The
+// point where two layers' edges cross counts too, since an uncovered edge ends there.
+fn link_at_ends(stretches: [Stretch], findings: [Finding], edit links: UnionFind) {
   var first_at = Map<Point, Size>()
   for stretch in stretches {
-    for point in [stretch.low, stretch.high] {
+    for point in [stretch.low, stretch.high, findings[stretch.finding].line.from] {
       _ = links.union(stretch.finding, first_at.get_or_insert(point, stretch.finding))
     }
   }

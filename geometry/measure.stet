@@ -40,6 +40,8 @@ pub fn Measure.is_shorter_than(self, other: Measure) -> Bool {
 // sides multiplied by the denominators.
 
 pub spec fn are_closer_than(a: Point, b: Point, limit: Int) -> Bool {
+  opaque
+
   scaled_square(a, b) < square(limit * a.scale.value() * b.scale.value())
 }
 
