@@ -1,0 +1,54 @@
+// Random drawings for the tests. Their grid is small, so edges often cross, touch, line up or lie
+// right at a limit.
+
+import necks { Layer, Point, Polygon, Rule }
+import random
+
+pub type Kind = width | spacing | margin
+
+pub fn rule_of(kind: Kind, distance: necks.Distance, angle: necks.Degrees) -> Rule {
+  match kind {
+    :width => necks.min_width("ink", distance, angle)
+    :spacing => necks.min_spacing("ink", distance, angle)
+    :margin => necks.min_margin("ink", "card", distance)
+  }
+}
+
+// Returns the layers "ink" and "card".
+pub fn random_layers(edit rng: random.Rng) -> List<Layer> {
+  ink = List.filled_by(1 + rng.below(4), i => random_polygon(edit rng, "ink {i}"))
+  var card = List.filled_by(rng.below(3), i => random_polygon(edit rng, "card {i}"))
+  if rng.chance(0.6) {
+    hole = List.filled_by(3, _ => (rng.below(16), rng.below(16)))
+    card.push(Polygon.rectangle("sheet", -1, 0, 17, 18).with_hole(hole))
+  }
+
+  [Layer { name: "ink", polygons: ink }, Layer { name: "card", polygons: card }]
+}
+
+fn random_polygon(edit rng: random.Rng, label: Str) -> Polygon {
+  (x, y) = (rng.below(9), rng.below(9))
+  if rng.chance(0.4) {
+    return Polygon.rectangle(label, x, y, x + 1 + rng.below(7), y + 1 + rng.below(7))
+  }
+
+  // A triangle with one more corner may cross itself, but still has some area, unless the new
+  // corner repeats an old one.
+  var outline = random_triangle(edit rng, x, y, 8)
+  extra = Point(x + rng.below(8), y + rng.below(8))
+  if rng.chance(0.5) and not outline.has(extra) { outline.push(extra) }
+  Polygon { label, outline }
+}
+
+// Its corners are less than size to the right of (x, y), and above it.
+pub fn random_triangle(edit rng: random.Rng, x: Int, y: Int, size: Int) -> List<Point> {
+  loop {
+    corners = List.filled_by(3, _ => Point(x + rng.below(size), y + rng.below(size)))
+    if turn(corners[0], corners[1], corners[2]) != 0 { return corners }
+  }
+}
+
+// This is positive if c is to the left of the line from a to b.
+pub fn turn(a: Point, b: Point, c: Point) -> Int {
+  (b.x - a.x) * (c.y - a.y) - (b.y - a.y) * (c.x - a.x)
+}

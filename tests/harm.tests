@@ -1,0 +1,68 @@
+// What a user relies on, said without any notion of edges that face each other: two separate shapes
+// are reported exactly when they're too close, and the report gives their true distance.
+
+import necks { Layer, Point, Polygon }
+import random
+import ./drawings { Kind, random_triangle, rule_of, turn }
+
+// Returns the square of the distance from p to the edge from a to b, as a fraction.
+fn squared_distance(p: Point, a: Point, b: Point) -> (Int, Int) {
+  along = (p.x - a.x) * (b.x - a.x) + (p.y - a.y) * (b.y - a.y)
+  if along <= 0 { return (span(p, a), 1) }
+  if along >= span(a, b) { return (span(p, b), 1) }
+  (turn(a, b, p) * turn(a, b, p), span(a, b))
+}
+
+fn span(a: Point, b: Point) -> Int { (b.x - a.x).pow(2) + (b.y - a.y).pow(2) }
+
+// Whether one of the triangle's edges has all of the other triangle beyond it.
+fn shuts_out(triangle: [Point], other: [Point]) -> Bool {
+  [0, 1, 2].any(i => {
+    (a, b, c) = (triangle[i], triangle[(i + 1) % 3], triangle[(i + 2) % 3])
+    other.all(p => turn(a, b, p) * turn(a, b, c) < 0)
+  })
+}
+
+// The two triangles are the pieces for a spacing, the holes for a width, and one of each for a
+// margin.
+fn layers_for(kind: Kind, a: [Point], b: [Point]) -> List<Layer> {
+  sheet = Polygon.rectangle("sheet", -99, -99, 99, 99)
+  ink: List<Polygon> = match kind {
+    :width => [Polygon { ..sheet, holes: [copy a, copy b] }]
+    :spacing => [Polygon { label: "a", outline: a }, Polygon { label: "b", outline: b }]
+    :margin => [Polygon { label: "a", outline: a }]
+  }
+
+  card = Polygon { ..sheet, holes: [copy b] }
+  [Layer { name: "ink", polygons: ink }, Layer { name: "card", polygons: [card] }]
+}
+
+test "two triangles fail just when they're too close, by their true distance" (
+  seed: u32,
+  kind: Kind,
+) {
+  var rng = random.new(seed)
+  a = random_triangle(edit rng, 0, 0, 20)
+  var b = copy a
+  while not shuts_out(a, b) and not shuts_out(b, a) {
+    b = random_triangle(edit rng, rng.between(-12, 12), rng.between(-12, 12), 20)
+  }
+
+  var distances = List<(Int, Int)>()
+  for i in 0..3 {
+    for p in a { distances.push(squared_distance(p, b[i], b[(i + 1) % 3])) }
+    for p in b { distances.push(squared_distance(p, a[i], a[(i + 1) % 3])) }
+  }
+
+  distances.sort_with((x, y) => x.0 * y.1 < y.0 * x.1)
+  (numerator, denominator) = distances[0]
+  passing = (numerator / denominator).isqrt()
+  layers = layers_for(kind, a, b)
+  expect necks.check(layers, [rule_of(kind, passing, 0)]).is_empty()
+
+  var found = necks.check(layers, [rule_of(kind, passing + 1 + rng.below(3), 0)])
+  found.sort_with((x, y) => x.line.is_shorter_than(y.line))
+  expect found.size > 0
+  square = found[0].line.squared_length()
+  expect square.numerator.mul_int(denominator) == square.denominator.mul_int(numerator)
+}
