@@ -22,3 +22,7 @@
 6. A trouble spot's measuring line is the shortest of all its findings.
 7. The same material gives the same trouble spots, however it's drawn. Redundant vertices never
    create a new one.
+
+## Other rules that a user would notice
+- Where an inner edge and an outer edge run together, they're reported as touching, and no margin
+  is measured from or to that stretch.

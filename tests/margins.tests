@@ -73,3 +73,10 @@ test "a hole under the inner shape leaves it uncovered" {
   found = spots([Polygon.rectangle("logo", 20, 20, 80, 80)], [punched], 5)
   expect found.map(spot => count(spot, :uncovered)) == [3]
 }
+
+test "a shape that abuts the outer layer from outside is uncovered, and has no margin to measure" {
+  logo = Polygon.rectangle("logo", 2, 0, 9, 7)
+  [spot] = spots([logo], [Polygon.rectangle("card", 6, 7, 9, 9)], 3) else panic("it's one spot")
+  expect count(spot, :uncovered) == 4 and count(spot, :touching) > 0
+  expect count(spot, :too_close) == 0
+}

@@ -1,0 +1,218 @@
+// Compares the package with a model that tries every pair of edges, and many lines between them.
+
+import necks { Finding, Layer, Polygon, Position, Reason, Spot }
+import random
+import ./drawings { Kind, random_layers, rule_of }
+import ./plain_geometry { Place, Side, boundary, covers, distance, drawn_sides, is_same, tolerance }
+
+// The edges all face the space that's measured. For a margin, the inner layer's come first.
+data Model {
+  kind: Kind,
+  limit: F64,
+  angle: F64,
+  ink: List<Polygon>,
+  card: List<Polygon>,
+  edges: List<Side>,
+  ink_count: Size,
+}
+
+fn Model.new(layers: [Layer], kind: Kind, limit: Int, angle: Int) -> Model {
+  (ink, card) = (layers[0].polygons, layers[1].polygons)
+  var edges = boundary(drawn_sides(ink), place => covers(ink, place) == (kind == :width))
+  ink_count = edges.size
+  if kind == :margin {
+    edges.append(boundary(drawn_sides(card), place => covers(card, place)))
+  }
+
+  Model { kind, limit: F64(limit), angle: F64(angle), ink, card, edges, ink_count }
+}
+
+fn Model.is_measured(self, place: Place) -> Bool {
+  match @kind {
+    :width => covers(@ink, place)
+    :spacing => not covers(@ink, place)
+    :margin => covers(@card, place) and not covers(@ink, place)
+  }
+}
+
+// Returns the length of the line from a place on one edge to the nearest on another, if it's clear.
+fn Model.clear_length(self, source: Side, share: F64, target: Side) -> F64? {
+  line = Side { from: source.at(share), to: target.nearest(source.at(share)) }
+  if not 0.0 < share < 1.0 or source.height(line.to) < tolerance { return none }
+  if @is_on_seam(source, line.from) or @is_on_seam(target, line.to) { return none }
+  is_blocked = @edges.any(edge => {
+    edge.divides(line) and line.height(edge.from) * line.height(edge.to) <= 0.0
+  })
+
+  if is_blocked or not @is_measured(line.at(0.5)) { none } else { line.length() }
+}
+
+// Where two layers' edges run together, they're reported as touching, and no margin is measured.
+fn Model.is_on_seam(self, edge: Side, place: Place) -> Bool {
+  not is_same(place, edge.from)
+    and not is_same(place, edge.to)
+    and @edges.count(other => other.has(place)) > 1
+}
+
+// Returns the angle from one edge to another around a place, if no third edge comes between them.
+fn Model.wedge(self, from: Side, to: Side, hub: Place) -> F64? {
+  opening = turn_between(from, to, hub)
+  is_split = @edges.any(
+    edge => edge.has(hub) and tolerance < turn_between(from, edge, hub) < opening - tolerance
+  )
+  if is_split { none } else { opening }
+}
+
+fn turn_between(from: Side, to: Side, hub: Place) -> F64 {
+  (heading_from(to, hub) - heading_from(from, hub) + 720.0) % 360.0
+}
+
+fn heading_from(edge: Side, hub: Place) -> F64 {
+  if is_same(edge.from, hub) { edge.heading() } else { edge.reversed().heading() }
+}
+
+// Returns why a pair of edges that touch is a finding, or none if it isn't one.
+fn Model.contact_reason(self, a: Side, b: Side, hub: Place) -> Reason? {
+  if @kind != :margin and is_same(a.from, hub) != is_same(b.from, hub) {
+    (leaving, arriving) = if is_same(a.from, hub) { (a, b) } else { (b, a) }
+    if @wedge(leaving, arriving, hub) is some(opening) {
+      return if opening < @angle - tolerance { :sharp_corner } else { none }
+    }
+
+    if @wedge(arriving, leaving, hub) is not none { return none }
+  }
+
+  if @limit > 0.0 { :touching } else { none }
+}
+
+fn place_of(position: Position) -> Place { Place { x: position.x(), y: position.y() } }
+
+fn line_of(finding: Finding) -> Side {
+  Side { from: place_of(finding.line.from()), to: place_of(finding.line.to()) }
+}
+
+// Returns a finding's edges, turned to face the way that the model's do.
+fn Model.sides_of(self, finding: Finding) -> List<Side> {
+  var sides = finding.edges.map(edge => Side { from: place_of(edge.start), to: place_of(edge.end) })
+  if @kind != :width and finding.reason != :uncovered { sides[0] = sides[0].reversed() }
+  if @kind == :spacing { sides[1] = sides[1].reversed() }
+  sides
+}
+
+// Checks what was reported of a pair of edges, and returns how many findings that was.
+fn Model.check_pair(self, a: Side, b: Side, findings: [Finding]) -> Int {
+  reported = findings.filter(finding => {
+    @sides_of(finding) is [first, second]
+      and (first.matches(a) and second.matches(b)
+        or @kind != :margin and first.matches(b) and second.matches(a))
+  })
+
+  expect reported.size <= 1
+  if a.contacts(b) is [hub, ..] {
+    expect reported.first()?.reason == @contact_reason(a, b, hub)
+    expect reported.all(finding => finding.line.length() == 0.0)
+  } else if a.dot(b) < -tolerance {
+    @check_facing(a, b, reported)
+    @check_facing(b, a, reported)
+    for finding in reported { @check_is_clear(finding) }
+  } else {
+    expect reported.is_empty()
+  }
+
+  reported.size
+}
+
+// No clear line may be shorter than the one that was reported, or than the limit if none was.
+fn Model.check_facing(self, source: Side, target: Side, reported: [Finding]) {
+  least = reported.first().map(finding => finding.line.length()) else @limit
+  for share in [1e-5, 1.0 - 1e-5].map(end => end)
+      + List.filled_by(12, i => (F64(i) + 0.37) / 12.0) {
+    if distance(source.at(share), target.nearest(source.at(share))) < least - tolerance {
+      expect @clear_length(source, share, target) is none
+    }
+  }
+}
+
+// A reported line may graze something, but there has to be a clear one right beside it.
+fn Model.check_is_clear(self, finding: Finding) {
+  [a, b] = @sides_of(finding) else panic("it's a pair")
+  line = line_of(finding)
+  lengths = [-1e-6, 1e-6].flat_map(nudge => {
+    [
+      @clear_length(a, a.share(line.from) + nudge, b),
+      @clear_length(b, b.share(line.to) + nudge, a),
+    ].filter_map(length => length)
+  })
+
+  expect finding.reason == :too_close and line.length() < @limit
+  expect lengths.any(length => (length - line.length()).abs() < 1e-4)
+}
+
+fn Model.check_findings(self, findings: [Finding]) {
+  var explained = 0
+  for i, a in @edges {
+    for j in i + 1..@edges.size {
+      if @kind != :margin or i < @ink_count <= j {
+        explained += @check_pair(a, @edges[j], findings)
+      }
+    }
+  }
+
+  if @kind == :margin {
+    bare =
+      boundary(drawn_sides(@ink + @card), place => covers(@ink, place) and not covers(@card, place))
+    for edge in bare {
+      expect findings.any(finding => @sides_of(finding) is [side] and side.matches(edge))
+    }
+
+    explained += bare.size
+  }
+
+  expect explained == findings.size
+  for finding in findings {
+    sides = @sides_of(finding)
+    expect sides[0].has(line_of(finding).from) and sides[sides.size - 1].has(line_of(finding).to)
+  }
+}
+
+// Returns the stretch that a finding marks on each of its edges.
+fn Model.stretches(self, finding: Finding) -> List<Side> {
+  [a, b] = @sides_of(finding) else return @sides_of(finding)
+  var rungs = [a.from, a.to].map(end => Side { from: end, to: b.nearest(end) })
+    + [b.from, b.to].map(end => Side { from: a.nearest(end), to: end })
+  rungs.retain(rung => rung.length() < @limit - tolerance)
+  rungs.push(line_of(finding))
+
+  on_a = rungs.map(rung => rung.from).sorted_by(place => a.share(place))
+  on_b = rungs.map(rung => rung.to).sorted_by(place => b.share(place))
+  [on_a, on_b].map(places => Side { from: places[0], to: places[places.size - 1] })
+}
+
+fn adjoin(a: [Side], b: [Side]) -> Bool { a.any(x => b.any(y => not x.contacts(y).is_empty())) }
+
+// Each spot has to be connected, and none may adjoin another.
+fn Model.check_merging(self, spots: [Spot]) {
+  var earlier = List<Side>()
+  for spot in spots {
+    var waiting = spot.findings.map(finding => @stretches(finding))
+    var reached = waiting.remove(0)
+    while waiting.find_where(stretches => adjoin(stretches, reached)) is some(next) {
+      reached.append(waiting.remove(next))
+    }
+
+    expect waiting.is_empty() and not adjoin(reached, earlier)
+    earlier.append(reached)
+  }
+}
+
+test "findings and spots agree with the model" (seed: u32, kind: Kind) {
+  set_time_limit(120s)
+  var rng = random.new(seed)
+  layers = random_layers(edit rng)
+  (limit, angle) = (rng.below(8), if rng.chance(0.5) { 90 } else { rng.below(181) })
+  spots = necks.check(layers, [rule_of(kind, limit, angle)])
+
+  model = Model(layers, kind, limit, angle)
+  model.check_findings(spots.flat_map(spot => spot.findings))
+  model.check_merging(spots)
+}
