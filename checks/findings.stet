@@ -135,6 +135,10 @@ fn Scene.judge_distance(self, first: Size, second: Size, limit: Distance) -> Ver
 
   if not sight.face_each_other(a, b) { return none }
 
+  // Long slanted edges can be far apart though their bounds overlap. Ruling those out here saves
+  // gathering everything that lies between them.
+  if a.stays_away_from(b.line, limit) or b.stays_away_from(a.line, limit) { return none }
+
   // A line that's under the limit stays within reach of both edges.
   area = Bounds.of(a).joined(Bounds.of(b)).within(reach_of(a, limit)).within(reach_of(b, limit))
   blockers = @index.find(area).filter(i => i != first and i != second).map(i => @edges[i])

@@ -123,6 +123,13 @@ pub fn Line.side_of(self, point: Point) -> Int {
   @height_of(point).sign()
 }
 
+// Whether a point is at least the distance away from the line, on either side.
+pub fn Line.is_far_from(self, point: Point, distance: Int) -> Bool {
+  height = @height_of(point)
+  reach = Number(distance).times(point.scale)
+  height.times(height).compare(reach.times(reach).times(@direction.dot(@direction))) >= 0
+}
+
 // Returns the point where two lines cross. They must not be parallel.
 pub fn Line.crossing(self, other: Line) -> Point {
   claim @height(result) == 0 and other.height(result) == 0

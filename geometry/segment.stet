@@ -44,6 +44,7 @@ pub fn Segment.left_of(self, line: Line) -> Segment? {
 
 // Returns the point where two segments cross, or else each end of one that lies on the other.
 pub fn Segment.contacts(self, other: Segment) -> List<Point> {
+  if @line.side_of(other.start) * @line.side_of(other.end) > 0 { return [] }
   if @straddles(other.line) and other.straddles(@line) {
     return [@line.crossing(other.line).reduced()]
   }
@@ -57,6 +58,13 @@ pub fn Segment.contacts(self, other: Segment) -> List<Point> {
 }
 
 fn Segment.straddles(self, line: Line) -> Bool { line.side_of(@start) * line.side_of(@end) < 0 }
+
+// Whether all of the segment is on one side of a line, and at least the distance away from it.
+pub fn Segment.stays_away_from(self, line: Line, distance: Int) -> Bool {
+  line.side_of(@start) * line.side_of(@end) > 0
+    and line.is_far_from(@start, distance)
+    and line.is_far_from(@end, distance)
+}
 
 // Returns the segment's nearest point to the given one.
 pub fn Segment.nearest_to(self, point: Point) -> Point {

@@ -27,3 +27,10 @@ test "no point of a segment is nearer than its nearest" (x: i8, y: i8, step_x: i
     expect not Measure(Point(x, y), Point(i * step_x, i * step_y)).is_shorter_than(shortest)
   }
 }
+
+test "a segment stays away from a line only if it's all far enough to one side" {
+  slope = segment(0, 0, 4, 3).line
+  expect segment(-3, 4, 0, 90).stays_away_from(slope, 5)
+  expect not segment(-3, 4, 0, 90).stays_away_from(slope, 6)
+  expect not segment(0, -90, 0, 90).stays_away_from(slope, 5)
+}
