@@ -8,6 +8,8 @@ import ./nearby { Bounds, Index }
 import ./plane { Point }
 import ./segment { Segment }
 
+const max_block_size = 256
+
 // How many times the solid loops, and the cutting loops, go counterclockwise around a place.
 data Winding { solid: Int = 0, cut: Int = 0 }
 
@@ -99,20 +101,24 @@ fn vertices_of(pieces: [Piece]) -> List<Point> {
 
 type Sweep {
   next_piece: Size = 0,
-  open: List<OpenPiece> = [],  // These are in order from bottom to top.
+  // The open pieces, from bottom to top. They're kept in blocks, so that a change doesn't have to
+  // shift them all. Only the first block may be empty.
+  blocks: List<List<OpenPiece>> = [[]],
   edges: List<Segment> = [],
 }
 
 // Replaces the open pieces that end at a vertex with those that start there.
 fn Sweep.pass(edit self, vertex: Point, pieces: [Piece]) {
-  first = @open.partition_point(open => pieces[open.piece].segment.line.side_of(vertex) > 0)
+  block = @gather_block(vertex, pieces)
+  edit open = @blocks[block]
+  first = open.partition_point(other => other.is_below(vertex, pieces))
   var end = first, arriving = List<Size>()
-  while end < @open.size and pieces[@open[end].piece].segment.end == vertex {
-    if @open[end].edge is some(edge) { arriving.push(edge) }
+  while end < open.size and pieces[open[end].piece].segment.end == vertex {
+    if open[end].edge is some(edge) { arriving.push(edge) }
     end += 1
   }
 
-  var winding = if first == 0 { Winding {} } else { @open[first - 1].left }
+  var winding = if first == 0 { Winding {} } else { open[first - 1].left }
   var starting = List<OpenPiece>(), leaving = List<Segment>()
   while pieces.get(@next_piece) is some(piece) and piece.segment.start == vertex {
     left = winding.plus(piece.change)
@@ -128,12 +134,32 @@ fn Sweep.pass(edit self, vertex: Point, pieces: [Piece]) {
   }
 
   if arriving is [edge] and leaving is [next] and try_extend(edit @edges[edge], next) {
-    for edit open in starting { open.edge = open.edge.map(_ => edge) }
+    for edit started in starting { started.edge = started.edge.map(_ => edge) }
   } else {
     @edges.append(leaving)
   }
 
-  @open.replace_range(first, end, starting)
+  open.replace_range(first, end, starting)
+  if open.size > max_block_size {
+    upper = open.split_off(open.size / 2)
+    @blocks.insert(block + 1, upper)
+  }
+}
+
+// Returns the block that has the piece just below a vertex, after moving into it all the pieces
+// that end there.
+fn Sweep.gather_block(edit self, vertex: Point, pieces: [Piece]) -> Size {
+  block = @blocks[1..].partition_point(open => open[0].is_below(vertex, pieces))
+  while block + 1 < @blocks.size and pieces[@blocks[block + 1][0].piece].segment.end == vertex {
+    next = @blocks.remove(block + 1)
+    @blocks[block].append(next)
+  }
+
+  block
+}
+
+fn OpenPiece.is_below(self, vertex: Point, pieces: [Piece]) -> Bool {
+  pieces[@piece].segment.line.side_of(vertex) > 0
 }
 
 // Lengthens an edge by the next piece of the boundary, if that carries straight on.
