@@ -77,5 +77,5 @@ fn inside_of(corners: [Point]) -> List<Segment> {
 
 // Returns the labels of the polygons that have the point on an edge.
 fn DrawnEdges.labels_at(self, point: plane.Point) -> List<Text> {
-  @index.find(nearby.around(point)).filter(i => @edges[i].has(point)).map(i => @labels[@owners[i]])
+  @index.find(Area.at(point)).filter(i => @edges[i].has(point)).map(i => @labels[@owners[i]])
 }

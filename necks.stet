@@ -10,7 +10,7 @@ import ./checks/findings as judging
 import ./checks/spots
 import ./geometry/angle
 import ./geometry/measure { Measure, is_shorter }
-import ./geometry/nearby { Index }
+import ./geometry/nearby { Area, Index }
 import ./geometry/number { Number }
 import ./geometry/plane
 import ./geometry/region

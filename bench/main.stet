@@ -59,11 +59,11 @@ fn shards(edges: Int) -> List<Polygon> {
   })
 }
 
-// Long diagonal stripes, whose bounding boxes all overlap. This is the slowest kind, so it's
+// Long diagonal stripes, whose bounding boxes all overlap.
 // smaller.
 fn hatch(edges: Int) -> List<Polygon> {
-  length = edges
-  List.filled_by(edges / 100, i => {
+  length = 7 * edges
+  List.filled_by(edges / 4, i => {
     x = 28 * i
     Polygon("stripe {i}", [(x, 0), (x + 15, 0), (x + 15 + length, length), (x + length, length)])
   })

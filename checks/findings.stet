@@ -2,7 +2,7 @@
 
 import ../geometry/angle { Degrees }
 import ../geometry/measure { Measure, are_closer_than }
-import ../geometry/nearby { Bounds, Index }
+import ../geometry/nearby { Area, Index }
 import ../geometry/plane { Point }
 import ../geometry/region
 import ../geometry/segment { Segment }
@@ -76,7 +76,7 @@ fn Scene.judge_pairs(self, limit: Distance, judge: fn(Size, Size) -> Verdict?) -
   for first, edge in @edges {
     invariant has_each_pair_once(found) and every finding in found { finding.first < first }
 
-    neighbors = @index.find(reach_of(edge, limit))
+    neighbors = @index.find(Area.near(edge, limit))
     for at, second in neighbors {
       invariant has_each_pair_once(found)
       invariant every finding in found {
@@ -139,15 +139,10 @@ fn Scene.judge_distance(self, first: Size, second: Size, limit: Distance) -> Ver
   // gathering everything that lies between them.
   if a.stays_away_from(b.line, limit) or b.stays_away_from(a.line, limit) { return none }
 
-  // A line that's under the limit stays within reach of both edges.
-  area = Bounds.of(a).joined(Bounds.of(b)).within(reach_of(a, limit)).within(reach_of(b, limit))
+  area = Area.between(a, b, limit)
   blockers = @index.find(area).filter(i => i != first and i != second).map(i => @edges[i])
   Verdict { reason: :too_close, line: try sight.shortest_line(a, b, blockers, limit) }
 }
-
-// Returns an area that meets the bounds of every edge that touches this one or is under the limit
-// from it. Bounds are whole numbers, so one less than the limit is enough.
-fn reach_of(edge: Segment, limit: Distance) -> Bounds { Bounds.of(edge).grown(max(limit - 1, 0)) }
 
 pub spec fn has_each_pair_once(findings: [Finding]) -> Bool {
   every i in 0..findings.size {

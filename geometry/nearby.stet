@@ -1,73 +1,43 @@
-// An index of segments by their bounding boxes, so that only nearby ones have to be compared.
+// An index of segments, so that only nearby ones have to be compared.
 
-import ./number { Number }
+import ./bounds { Bounds, Diagonal, Strip, around }
 import ./plane { Point }
 import ./segment { Segment }
 
-const max_children = 8
+const max_entries = 8
 
-// A rectangle that includes its border.
-pub data Bounds { left: Int, bottom: Int, right: Int, top: Int }
+// The points that are on a segment or less than a distance from it, and are inside the bounds.
+pub type Area { diagonal: Diagonal, strip: Strip, distance: Int, bounds: Bounds }
 
-pub fn Bounds.of(segment: Segment) -> Bounds { around(segment.start).joined(around(segment.end)) }
+pub fn Area.near(segment: Segment, distance: Int) -> Area { Area(Diagonal.of(segment), distance) }
 
-pub fn around(point: Point) -> Bounds {
-  (left, right) = floor_and_ceiling(point.scaled.x, point.scale)
-  (bottom, top) = floor_and_ceiling(point.scaled.y, point.scale)
-  Bounds { left, bottom, right, top }
+fn Area.new(diagonal: Diagonal, distance: Int) -> Area {
+  // Bounds are whole numbers, so a gap that's less than the distance is at least 1 less.
+  bounds = diagonal.bounds.grown(max(distance - 1, 0))
+  Area { diagonal, strip: Strip.along(diagonal), distance, bounds }
 }
 
-fn floor_and_ceiling(scaled: Number, scale: Number) -> (Int, Int) {
-  floor = scaled.floor_div(scale)
-  :small(low) = floor else panic("every point lies between the caller's coordinates")
-  (low, if floor.times(scale) == scaled { low } else { low + 1 })
+pub fn Area.at(point: Point) -> Area {
+  Area(Diagonal { bounds: around(point), is_rising: true }, 0)
 }
 
-pub fn Bounds.joined(self, other: Bounds) -> Bounds {
-  Bounds {
-    left: min(@left, other.left),
-    bottom: min(@bottom, other.bottom),
-    right: max(@right, other.right),
-    top: max(@top, other.top),
-  }
+// Holds every line from one segment to the other that's shorter than the distance.
+pub fn Area.between(a: Segment, b: Segment, distance: Int) -> Area {
+  (near_a, near_b) = (Area.near(a, distance), Area.near(b, distance))
+  both = near_a.diagonal.bounds.joined(near_b.diagonal.bounds)
+  Area { ..near_a, bounds: both.within(near_a.bounds).within(near_b.bounds) }
 }
 
-pub fn Bounds.within(self, other: Bounds) -> Bounds {
-  Bounds {
-    left: max(@left, other.left),
-    bottom: max(@bottom, other.bottom),
-    right: min(@right, other.right),
-    top: min(@top, other.top),
-  }
-}
-
-// It stops at the ends of Int's range, since nothing lies beyond them.
-pub fn Bounds.grown(self, margin: Int) -> Bounds {
-  Bounds {
-    left: @left.saturating_sub(margin),
-    bottom: @bottom.saturating_sub(margin),
-    right: @right.saturating_add(margin),
-    top: @top.saturating_add(margin),
-  }
-}
-
-fn Bounds.meets(self, other: Bounds) -> Bool {
-  @left <= other.right and other.left <= @right and @bottom <= other.top and other.bottom <= @top
-}
-
-// Rounding may put this off by one, which only affects how well the index is balanced.
-fn Bounds.center(self) -> (Int, Int) { (@left / 2 + @right / 2, @bottom / 2 + @top / 2) }
-
-// A tree in which each node's bounds cover all that's below it.
+// A tree in which each branch's bounds and strip cover all that's below it.
 pub type Index { root: Content }
 
 type Content = entries(List<Entry>) | branches(List<Branch>)
-type Entry { bounds: Bounds, position: Size }
-type Branch { bounds: Bounds, content: Content }
+type Entry { diagonal: Diagonal, position: Size }
+type Branch { bounds: Bounds, strip: Strip, content: Content }
 
 pub fn Index.new(segments: [Segment]) -> Index {
   var entries =
-    List.filled_by(segments.size, i => Entry { bounds: Bounds.of(segments[i]), position: i })
+    List.filled_by(segments.size, i => Entry { diagonal: Diagonal.of(segments[i]), position: i })
   Index { root: divide(edit entries) }
 }
 
@@ -75,38 +45,54 @@ pub fn Index.new(segments: [Segment]) -> Index {
 fn divide(edit entries: [Entry]) -> Content {
   decreases entries.size
 
-  if entries.size <= max_children { return :entries(copy entries) }
+  if entries.size <= max_entries { return :entries(copy entries) }
   sort_along_longer_side(edit entries)
 
   var branches = List<Branch>()
   for part in 0..4 {
     edit share = entries[entries.size * part / 4..entries.size * (part + 1) / 4]
-    var bounds = share[0].bounds
-    for entry in share { bounds = bounds.joined(entry.bounds) }
-    branches.push(Branch { bounds, content: divide(edit share) })
+    (bounds, strip) = outline_of(share)
+    branches.push(Branch { bounds, strip, content: divide(edit share) })
   }
 
   :branches(branches)
 }
 
-fn sort_along_longer_side(edit entries: [Entry]) {
-  var low = entries[0].bounds.center(), high = low
+// The strip follows the entry whose bounds are the most wasteful.
+fn outline_of(entries: [Entry]) -> (Bounds, Strip) {
+  leader = entries.max_by(entry => {
+    (width, height) = entry.diagonal.bounds.extent()
+    min(width, height)
+  }) else panic("no branch is empty")
+
+  var bounds = leader.diagonal.bounds, strip = Strip.along(leader.diagonal)
   for entry in entries {
-    (x, y) = entry.bounds.center()
+    bounds = bounds.joined(entry.diagonal.bounds)
+    strip.take_in(entry.diagonal)
+  }
+
+  (bounds, strip)
+}
+
+fn sort_along_longer_side(edit entries: [Entry]) {
+  var low = entries[0].diagonal.bounds.center(), high = low
+  for entry in entries {
+    (x, y) = entry.diagonal.bounds.center()
     low = (min(low.0, x), min(low.1, y))
     high = (max(high.0, x), max(high.1, y))
   }
 
   is_wide = i128(high.0) - low.0 > i128(high.1) - low.1
   entries.sort_by_int(entry => if is_wide {
-    entry.bounds.center().0
+    entry.diagonal.bounds.center().0
   } else {
-    entry.bounds.center().1
+    entry.diagonal.bounds.center().1
   })
 }
 
-// Returns the positions of the segments whose bounds meet the area, in rising order.
-pub fn Index.find(self, area: Bounds) -> List<Size> {
+// Returns the positions of the segments that reach into the area, and perhaps of some others that
+// are near it, in rising order.
+pub fn Index.find(self, area: Area) -> List<Size> {
   claim every i in 1..result.size { result[i - 1] < result[i] }
 
   var found = List<Size>()
@@ -116,13 +102,19 @@ pub fn Index.find(self, area: Bounds) -> List<Size> {
   found
 }
 
-fn collect(content: Content, area: Bounds, edit found: List<Size>) {
+fn collect(content: Content, area: Area, edit found: List<Size>) {
   match content {
     :entries(entries) => for entry in entries {
-      if entry.bounds.meets(area) { found.push(entry.position) }
+      if entry.diagonal.bounds.meets(area.bounds) { found.push(entry.position) }
     }
     :branches(branches) => for branch in branches {
-      if branch.bounds.meets(area) { collect(branch.content, area, edit found) }
+      if branch.may_reach(area) { collect(branch.content, area, edit found) }
     }
   }
+}
+
+fn Branch.may_reach(self, area: Area) -> Bool {
+  @bounds.meets(area.bounds)
+    and @strip.may_be_near(area.diagonal, area.distance)
+    and area.strip.may_be_near_bounds(@bounds, area.distance)
 }

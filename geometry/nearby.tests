@@ -1,20 +1,45 @@
 import random
 
+// Its ends are at halves, and most of these segments run roughly the same way.
 fn random_segment(edit rng: random.Rng) -> Segment {
   (x, y) = (rng.below(100), rng.below(100))
-  Segment(Point(x, y), Point(x + 1 + rng.below(20), y - 10 + rng.below(20)))
+  rise = if rng.chance(0.9) { 20 + rng.below(4) } else { rng.between(-20, 20) }
+  half = Point(0, 0).halfway_to(Point(2 * x + rng.below(2), 2 * y + rng.below(2))).reduced()
+  Segment(half, Point(x + 1 + rng.below(30), y + rise))
 }
 
-test "the index finds what a scan finds" (seed: u32, count: u8) {
+fn are_within(a: Segment, b: Segment, distance: Int) -> Bool {
+  not a.contacts(b).is_empty()
+    or [a.start, a.end].any(end => b.measure_from(end).is_under(distance))
+    or [b.start, b.end].any(end => a.measure_from(end).is_under(distance))
+}
+
+test "the index finds all that a scan finds, and nothing out of bounds" (seed: u32, count: u8) {
   var rng = random.new(seed)
   segments = List.filled_by(count, _ => random_segment(edit rng))
-  area = Bounds.of(random_segment(edit rng))
-  var expected = List<Size>()
+  index = Index(segments)
+  (probe, distance) = (random_segment(edit rng), rng.below(6))
+  area = Area.near(probe, distance)
+  found = index.find(area)
   for i, segment in segments {
-    if Bounds.of(segment).meets(area) { expected.push(i) }
+    if are_within(probe, segment, distance) { expect found.has(i) }
+    if found.has(i) { expect Bounds.of(segment).meets(area.bounds) }
+    expect index.find(Area.at(segment.start.halfway_to(segment.end))).has(i)
   }
+}
 
-  expect Index(segments).find(area) == expected
+test "long slanted segments are told apart" {
+  lean = each(-9000, 9000)
+  segments = List.filled_by(500, i => Segment(Point(10 * i, 0), Point(10 * i + lean, 7000)))
+  found = Index(segments).find(Area.near(segments[250], 7))
+  expect found.has(249) and found.has(251) and found.size <= 3 * max_entries
+}
+
+test "a long slanted segment isn't near all the short ones that are inside its bounds" {
+  segments = List.filled_by(500, i => Segment(Point(10 * i, 0), Point(10 * i + 5, 0)))
+  found =
+    Index(segments).find(Area.near(Segment(Point(2500, 0), Point(each(-9000, 9000), 7000)), 7))
+  expect found.has(249) and found.has(250) and found.size <= 3 * max_entries
 }
 
 test "bounds are rounded outward" {
@@ -29,5 +54,8 @@ test "segments may lie at the ends of Int's range" {
     Segment(Point(x, low), Point(x, high))
   })
 
-  expect Index(segments).find(around(Point(high, high)).grown(high)).size == 10
+  expect Index(segments).find(Area.near(segments[1], high)).size == 10
+
+  crosses = segments + [Segment(Point(low, high), Point(high, low))]
+  expect Index(crosses).find(Area.near(crosses[20], high)).size == 21
 }

@@ -1,0 +1,114 @@
+// Rough outlines of segments in whole numbers, which tell quickly that two are far apart.
+
+import ./number { Number }
+import ./plane { Point }
+import ./segment { Segment }
+
+// A rectangle that includes its border.
+pub data Bounds { left: Int, bottom: Int, right: Int, top: Int }
+
+pub fn Bounds.of(segment: Segment) -> Bounds { around(segment.start).joined(around(segment.end)) }
+
+pub fn around(point: Point) -> Bounds {
+  (left, right) = floor_and_ceiling(point.scaled.x, point.scale)
+  (bottom, top) = floor_and_ceiling(point.scaled.y, point.scale)
+  Bounds { left, bottom, right, top }
+}
+
+fn floor_and_ceiling(scaled: Number, scale: Number) -> (Int, Int) {
+  floor = scaled.floor_div(scale)
+  :small(low) = floor else panic("every point lies between the caller's coordinates")
+  (low, if floor.times(scale) == scaled { low } else { low + 1 })
+}
+
+pub fn Bounds.joined(self, other: Bounds) -> Bounds {
+  Bounds {
+    left: min(@left, other.left),
+    bottom: min(@bottom, other.bottom),
+    right: max(@right, other.right),
+    top: max(@top, other.top),
+  }
+}
+
+pub fn Bounds.within(self, other: Bounds) -> Bounds {
+  Bounds {
+    left: max(@left, other.left),
+    bottom: max(@bottom, other.bottom),
+    right: min(@right, other.right),
+    top: min(@top, other.top),
+  }
+}
+
+// It stops at the ends of Int's range, since nothing lies beyond them.
+pub fn Bounds.grown(self, margin: Int) -> Bounds {
+  Bounds {
+    left: @left.saturating_sub(margin),
+    bottom: @bottom.saturating_sub(margin),
+    right: @right.saturating_add(margin),
+    top: @top.saturating_add(margin),
+  }
+}
+
+pub fn Bounds.meets(self, other: Bounds) -> Bool {
+  @left <= other.right and other.left <= @right and @bottom <= other.top and other.bottom <= @top
+}
+
+pub fn Bounds.extent(self) -> (i128, i128) { (i128(@right) - @left, i128(@top) - @bottom) }
+
+// Rounding may put this off by one, which only affects how well the index is balanced.
+pub fn Bounds.center(self) -> (Int, Int) { (@left / 2 + @right / 2, @bottom / 2 + @top / 2) }
+
+// A diagonal of a segment's bounds, whose ends are within 1 of the segment's in x and in y.
+pub data Diagonal { bounds: Bounds, is_rising: Bool }
+
+pub fn Diagonal.of(segment: Segment) -> Diagonal {
+  is_rising = segment.direction().x.sign() == segment.direction().y.sign()
+  Diagonal { bounds: Bounds.of(segment), is_rising }
+}
+
+// A slanted strip, in which run * y - rise * x is between low and high. Long slanted segments that
+// run side by side have nearly the same bounds, but they're in different strips.
+pub type Strip { run: Int, rise: Int, low: i128, high: i128 }
+
+// Returns the strip that runs along a diagonal and just holds it.
+pub fn Strip.along(diagonal: Diagonal) -> Strip {
+  // The slope only has to be close, and keeping it short lets the products fit.
+  (width, height) = diagonal.bounds.extent()
+  shrink = max(width, height) / (1 << 30) + 1
+  rise = Int(height / shrink)
+  var strip = Strip {
+    run: Int(width / shrink),
+    rise: if diagonal.is_rising { rise } else { -rise },
+    low: 0,
+    high: 0,
+  }
+
+  (strip.low, strip.high) = strip.range_of(diagonal)
+  strip
+}
+
+pub fn Strip.take_in(edit self, diagonal: Diagonal) {
+  (low, high) = @range_of(diagonal)
+  (@low, @high) = (min(@low, low), max(@high, high))
+}
+
+// This is true if the diagonal's segment is within the distance of a segment that was taken in.
+pub fn Strip.may_be_near(self, diagonal: Diagonal, distance: Int) -> Bool {
+  // Each of the two diagonals may be 1 away from its segment.
+  slack = (i128(distance) + 2) * (@run + @rise.abs())
+  (low, high) = @range_of(diagonal)
+  low - slack <= @high and @low <= high + slack
+}
+
+// The same for any segment inside the bounds. The diagonal that leans against the strip spans them.
+pub fn Strip.may_be_near_bounds(self, bounds: Bounds, distance: Int) -> Bool {
+  @may_be_near(Diagonal { bounds, is_rising: @rise < 0 }, distance)
+}
+
+fn Strip.range_of(self, diagonal: Diagonal) -> (i128, i128) {
+  Bounds { left, bottom, right, top } = diagonal.bounds
+  (left_y, right_y) = if diagonal.is_rising { (bottom, top) } else { (top, bottom) }
+  at_left = i128(@run) * left_y - i128(@rise) * left
+  at_right = i128(@run) * right_y - i128(@rise) * right
+  (min(at_left, at_right), max(at_left, at_right))
+}
