@@ -26,3 +26,7 @@
 ## Other rules that a user would notice
 - Where an inner edge and an outer edge run together, they're reported as touching, and no margin
   is measured from or to that stretch.
+- Edges of different layers never form a corner, so a margin has no angle limit.
+- Two parallel edges are measured in the middle of the first stretch where they see each other.
+- A rule's spots are in a fixed order, roughly from left to right, whatever order the polygons are in.
+- A layer that no rule names isn't looked at, apart from its name.
