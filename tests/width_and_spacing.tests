@@ -98,3 +98,16 @@ test "bad input is refused, and says why" {
   expect spots([Polygon("dot", [(1, 1)])], min_width("ink", 5)) fails :no_area(_)
   expect "{necks.Problem.unknown_layer("inc")}" == `a rule names the layer "inc", which isn't given`
 }
+
+test "a refusal names the layer and the polygon" {
+  empty = necks.EmptyPolygon { layer: "ink", position: 2, label: "dot" }
+  expect "{necks.Problem.no_area(empty)}"
+    == `polygon 2 of the layer "ink", labeled "dot", has no area`
+  expect "{necks.Problem.duplicate_layer("ink")}" == `more than one layer is named "ink"`
+}
+
+test "a pair appears once for each rule that it breaks" {
+  ink = Layer { name: "ink", polygons: [Polygon.rectangle("bar", 0, 0, 40, 4)] }
+  found = necks.check([ink], [min_width("ink", 9), min_width("ink", 4), min_width("ink", 5)])
+  expect found.map(spot => (spot.rule.distance(), spot.findings.size)) == [(9, 1), (5, 1)]
+}
