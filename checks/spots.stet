@@ -26,8 +26,11 @@ pub fn merge(findings: [Finding], edges: [Segment], limit: Distance) -> List<Lis
   for i, finding in findings { stretches.extend(stretches_of(i, finding, edges, limit)) }
 
   var links = UnionFind.new()
-  link_at_ends(stretches, findings, edit links)
-  link_along_edges(stretches, edit links)
+  link_at_ends(stretches, edit links)
+
+  // An uncovered edge lies along one of a layer's edges, so stretches are compared by their lines.
+  by_line = stretches.group_by(stretch => edges[stretch.edge].forward().line)
+  for _, along in by_line { link_overlaps(along, edit links) }
 
   var groups = Map<Size, List<Finding>>()
   for i, finding in findings {
@@ -75,34 +78,23 @@ fn Stretch.take_in(edit self, point: Point) {
   if @high.is_before(point) { @high = point }
 }
 
-// Links stretches that end at the same point, as those of two edges do at their corner. The
-// point where two layers' edges cross counts too, since an uncovered edge ends there.
-fn link_at_ends(stretches: [Stretch], findings: [Finding], edit links: UnionFind) {
+// Links stretches that end at the same point, as those of two edges do at their corner.
+fn link_at_ends(stretches: [Stretch], edit links: UnionFind) {
   var first_at = Map<Point, Size>()
   for stretch in stretches {
-    for point in [stretch.low, stretch.high, findings[stretch.finding].line.from] {
+    for point in [stretch.low, stretch.high] {
       _ = links.union(stretch.finding, first_at.get_or_insert(point, stretch.finding))
     }
   }
 }
 
-// Links stretches of one edge that overlap.
-fn link_along_edges(take stretches: List<Stretch>, edit links: UnionFind) {
-  stretches.sort_with((a, b) => if a.edge == b.edge {
-    a.low.is_before(b.low)
-  } else {
-    a.edge < b.edge
-  })
-
-  for along in stretches.chunks_by(stretch => stretch.edge) {
-    var reach = along[0].high
-    for i in 1..along.size {
-      if not reach.is_before(along[i].low) {
-        _ = links.union(along[i - 1].finding, along[i].finding)
-      }
-
-      if reach.is_before(along[i].high) { reach = along[i].high }
-    }
+// Links the stretches of one line that overlap.
+fn link_overlaps(take along: List<Stretch>, edit links: UnionFind) {
+  along.sort_with((a, b) => a.low.is_before(b.low))
+  var reach = along[0].high
+  for i in 1..along.size {
+    if not reach.is_before(along[i].low) { _ = links.union(along[i - 1].finding, along[i].finding) }
+    if reach.is_before(along[i].high) { reach = along[i].high }
   }
 }
 

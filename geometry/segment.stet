@@ -7,6 +7,8 @@ import ./plane { Line, Point, Vector }
 // numbers stay small however often the segment is cut.
 pub data Segment { start: Point, end: Point, line: Line }
 
+// If start is whole, the line is in lowest terms, so forward segments that are in line have equal
+// lines.
 pub fn Segment.new(take start: Point, take end: Point) -> Segment {
   line = Line.through(start, start.direction_to(end).reduced())
   Segment { start, end, line }

@@ -80,3 +80,9 @@ test "a shape that abuts the outer layer from outside is uncovered, and has no m
   expect count(spot, :uncovered) == 4 and count(spot, :touching) > 0
   expect count(spot, :too_close) == 0
 }
+
+test "a corner that touches the middle of an uncovered edge is in the same spot" {
+  tooth = Polygon("tooth", [(7, 7), (4, 7), (5, 4)])
+  found = spots([Polygon.rectangle("logo", 7, 5, 9, 12)], [tooth], 1)
+  expect found.map(spot => (count(spot, :uncovered), count(spot, :touching))) == [(4, 2)]
+}
