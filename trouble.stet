@@ -45,16 +45,26 @@ fn spots_of(
   edges: [Segment],
   materials: Map<Text, Material>,
 ) -> List<Spot> {
-  proved require every finding in found {
-    judging.is_justified(finding.reason, finding.line, rule.distance())
-  }
+  proved require judging.are_justified(found, rule.distance())
 
-  spots.merge(found, edges, rule.distance()).map(group => Spot {
+  spots.merge(found, edges, rule.distance()).map(group => spot_of(rule, group, edges, materials))
+}
+
+fn spot_of(
+  rule: Rule,
+  group: [judging.Finding],
+  edges: [Segment],
+  materials: Map<Text, Material>,
+) -> Spot {
+  proved require judging.are_justified(group, rule.distance())
+  claim result.findings.size == group.size
+
+  Spot {
     rule,
     line: MeasuringLine { measure: spots.shortest_line(group) },
     labels: labels_of(rule, group, materials),
     findings: group.map(finding => describe(rule, finding, edges)),
-  })
+  }
 }
 
 fn labels_of(rule: Rule, group: [judging.Finding], materials: Map<Text, Material>) -> List<Text> {

@@ -30,7 +30,7 @@ pub fn Scene.new(take edges: List<Segment>) -> Scene {
 // Finds where the region that the edges bound is narrower than the limit, or too sharp.
 pub fn Scene.narrows(self, limit: Distance, min_angle: Degrees) -> List<Finding> {
   claim has_each_pair_once(result)
-  claim every finding in result { is_justified(finding.reason, finding.line, limit) }
+  claim are_justified(result, limit)
 
   corners = Corners(@edges)
   @judge_pairs(limit, (first, second) => @judge(first, second, corners, limit, min_angle))
@@ -41,7 +41,7 @@ pub fn Scene.narrows(self, limit: Distance, min_angle: Degrees) -> List<Finding>
 // boundary of what's uncovered. Those last ones keep any line from being measured outside the
 // margin.
 pub fn margins(inner: [Segment], outer: [Segment], margin: Distance) -> (Scene, List<Finding>) {
-  claim every finding in result.1 { is_justified(finding.reason, finding.line, margin) }
+  claim are_justified(result.1, margin)
 
   uncovered = region.subtract(inner, outer)
   scene = Scene(inner.map(edge => edge.reversed()) + outer + uncovered)
@@ -152,6 +152,11 @@ pub spec fn has_each_pair_once(findings: [Finding]) -> Bool {
   }
 }
 
+pub spec fn are_justified(findings: [Finding], limit: Int) -> Bool {
+  every finding in findings { is_justified(finding.reason, finding.line, limit) }
+}
+
+// A finding that's about distance has to be under the limit.
 pub spec fn is_justified(reason: Reason, line: Measure, limit: Int) -> Bool {
   reason is :sharp_corner | :uncovered or are_closer_than(line.from, line.to, limit)
 }

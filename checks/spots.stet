@@ -20,7 +20,9 @@ pub fn merge(findings: [Finding], edges: [Segment], limit: Distance) -> List<Lis
     result.sum(group => group.count_of(one)) == findings.count_of(one)
   }
 
-  claim every group in result { group.size > 0 }
+  claim every group in result {
+    group.size > 0 and every one in group { findings.has(one) }
+  }
 
   var stretches = List<Stretch>()
   for i, finding in findings { stretches.extend(stretches_of(i, finding, edges, limit)) }
