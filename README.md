@@ -77,7 +77,7 @@ ends, the ends of any line under the limit from an end of one edge to the neares
 other, and what lies between those on each edge. So a thin wire is one spot, even around its bends.
 
 ## Speed
-Three rules take 1 to 3 seconds on 100,000 edges, and 10 to 35 seconds and up to 2 GB on a million,
+Three rules take 1 to 2 seconds on 100,000 edges, and 8 to 25 seconds and about 2 GB on a million,
 even with trouble everywhere (bench/main.stet). The work grows with the number of pairs of edges
 that are within a limit of each other, so a limit that spans hundreds of edges is much slower.
 
