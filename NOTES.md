@@ -1,18 +1,5 @@
 # Notes
 
-## Open questions about the spec
-- **Do polygons that overlap or abut in one layer count as one piece?** We say yes, whatever their
-  labels, since that's what the process makes of them.
-- **Are two pieces that touch at a single point "edges that meet at a corner"?** We say that only
-  edges that are next to each other around the point are. The others are 0 apart, so the point
-  breaks any positive width or spacing. Otherwise two squares would fail when they're 1 apart or
-  overlap by 1, and pass in between.
-- **Does the angle limit also apply to edges that don't meet?** We say no. They can face each other
-  whenever they're less than 90° from opposite. Otherwise, lowering the limit to allow sharp tips
-  would also hide a tip that nearly touches a wall.
-- **What if a shape isn't inside what should enclose it at all?** We report it, even with a margin
-  of 0.
-
 ## Rules that must always hold
 1. A feature right at its limit passes, and one that's under it by any amount fails.
 2. No neck, gap or margin that's too small is missed.
@@ -22,6 +9,12 @@
 6. A trouble spot's measuring line is the shortest of all its findings.
 7. The same material gives the same trouble spots, however it's drawn. Redundant vertices never
    create a new one.
+8. Polygons of one layer that overlap or abut are fused into one piece, whatever their labels.
+9. A touch at a point breaks any positive width or spacing. Only edges that are next to each other
+   around the point form a corner, and the others are 0 apart.
+10. The angle limit applies only to corners. Edges that don't meet can face each other whenever
+    they're less than 90° from opposite.
+11. What the outer layer doesn't cover is reported, even at a margin of 0.
 
 ## Other rules that a user would notice
 - Where an inner edge and an outer edge run together, they're reported as touching, and no margin
