@@ -1,6 +1,7 @@
 // Random drawings for the tests. Their grid is small, so edges often cross, touch, line up or lie
 // right at a limit.
 
+import math { tau }
 import necks { Layer, Point, Polygon, Rule }
 import random
 
@@ -51,4 +52,25 @@ pub fn random_triangle(edit rng: random.Rng, x: Int, y: Int, size: Int) -> List<
 // This is positive if c is to the left of the line from a to b.
 pub fn turn(a: Point, b: Point, c: Point) -> Int {
   (b.x - a.x) * (c.y - a.y) - (b.y - a.y) * (c.x - a.x)
+}
+
+// Returns the point of a circle at a share of a full turn, rounded to the nearest whole point.
+fn on_circle(center: Point, radius: Int, share: F64) -> Point {
+  (x, y) = (F64(radius) * (tau * share).cos(), F64(radius) * (tau * share).sin())
+  Point(center.x + nearest_whole(x), center.y + nearest_whole(y))
+}
+
+fn nearest_whole(x: F64) -> Int { x.round().to_int() else panic("a radius is small") }
+
+// The first corner is at the given share of a full turn.
+pub fn circle(center: Point, radius: Int, sides: Int, first: F64 = 0.0) -> List<Point> {
+  List.filled_by(sides, i => on_circle(center, radius, first + F64(i) / F64(sides)))
+}
+
+// Each end is a half circle with the given number of sides.
+pub fn stroke(from: Point, to: Point, radius: Int, sides: Int) -> List<Point> {
+  heading = F64(to.y - from.y).atan2(F64(to.x - from.x)) / tau
+  shares = List.filled_by(sides + 1, i => heading + F64(i) / F64(2 * sides))
+  shares.map(share => on_circle(to, radius, share - 0.25))
+    + shares.map(share => on_circle(from, radius, share + 0.25))
 }
