@@ -1,9 +1,11 @@
 // What a user relies on, said without any notion of edges that face each other: two separate shapes
-// are reported exactly when they're too close, and the report gives their true distance.
+// are reported exactly when they're too close, and the report gives their true distance. A pad is
+// judged by its width across.
 
-import necks { Layer, Point, Polygon }
+import math { pi }
+import necks { Layer, Point, Polygon, Spot }
 import random
-import ./drawings { Kind, random_triangle, rule_of, turn }
+import ./drawings { Kind, circle, random_triangle, rule_of, stroke, turn }
 
 // Returns the square of the distance from p to the edge from a to b, as a fraction.
 fn squared_distance(p: Point, a: Point, b: Point) -> (Int, Int) {
@@ -65,4 +67,55 @@ test "two triangles fail just when they're too close, by their true distance" (
   expect found.size > 0
   square = found[0].line.squared_length()
   expect square.numerator.mul_int(denominator) == square.denominator.mul_int(numerator)
+}
+
+// Checks the width of a pad with this outline, or else the spacing inside a hole with it.
+fn spots_across(outline: [Point], is_hole: Bool, limit: necks.Distance) -> List<Spot> {
+  shape = if is_hole {
+    Polygon {
+      ..Polygon.rectangle("sheet", -99_999, -99_999, 99_999, 99_999),
+      holes: [copy outline],
+    }
+  } else {
+    Polygon { label: "pad", outline }
+  }
+
+  rule = rule_of(if is_hole { :spacing } else { :width }, limit, 0)
+  necks.check([Layer { name: "ink", polygons: [shape] }], [rule])
+}
+
+test "a round pad, hole or stroke is judged by its diameter" (
+  seed: u32,
+  is_stroke: Bool,
+  is_hole: Bool,
+) {
+  var rng = random.new(seed)
+  radius = rng.between(1000, 5000)
+  outline = if is_stroke {
+    end = Point(rng.between(50, 20_000), rng.between(-20_000, 20_000))
+    stroke(Point(0, 0), end, radius, rng.between(16, 24))
+  } else {
+    circle(Point(0, 0), radius, rng.between(32, 48), rng.float())
+  }
+
+  // With at least 32 sides to a circle, their flatness and the rounding cost less than 2%.
+  (low, high) = (2 * radius * 98 / 100, 2 * radius + 2)
+  expect spots_across(outline, is_hole, low).is_empty()
+  [spot] = spots_across(outline, is_hole, high + rng.below(3 * radius)) else panic("it's one spot")
+  expect spot.line.is_under(high) and not spot.line.is_under(low)
+}
+
+test "a regular pad or hole passes right up to its width across the flats" (
+  seed: u32,
+  is_hole: Bool,
+) {
+  var rng = random.new(seed)
+  (radius, sides) = (rng.between(50_000, 90_000), 2 * rng.between(2, 12))
+  outline = circle(Point(0, 0), radius, sides, rng.float())
+
+  // Rounding moves the corners and tilts the sides, which costs a hexagon the most, and under 10.
+  flats = 2.0 * F64(radius) * (pi / F64(sides)).cos()
+  width = flats.to_int() else panic("it's small")
+  expect spots_across(outline, is_hole, width - 10).is_empty()
+  expect spots_across(outline, is_hole, width + 3).size == 1
 }
