@@ -2,7 +2,8 @@
 
 ## Rules that must always hold
 1. A feature right at its limit passes, and one that's under it by any amount fails.
-2. No neck, gap or margin that's too small is missed.
+2. No neck, gap or margin that's too small is missed. Two separate pieces, or two holes, that are too
+   close are reported at their true distance, exactly.
 3. A neck is measured through material and a gap through empty space, never across a third edge.
 4. Edges that meet at a corner are judged by the angle limit alone.
 5. Each violating pair of edges appears once per rule, in exactly one trouble spot.
@@ -15,11 +16,15 @@
 10. The angle limit applies only to corners. Edges that don't meet can face each other whenever
     they're less than 90° from opposite.
 11. What the outer layer doesn't cover is reported, even at a margin of 0.
+12. A width or a gap is measured straight across, by a line that stands square to the outline at one
+    end or both. So a round pad, hole or stroke end is judged by its width across.
 
 ## Other rules that a user would notice
 - Where an inner edge and an outer edge run together, they're reported as touching, and no margin
   is measured from or to that stretch.
 - Edges of different layers never form a corner, so a margin has no angle limit.
+- Where the outline touches itself, a line that ends there is square or not by one corner: the one
+  that its edge forms around the material (for a width) or the empty space (for a spacing).
 - Two parallel edges are measured in the middle of the first stretch where they see each other.
 - A rule's spots are in a fixed order, roughly from left to right, whatever order the polygons are in.
 - A layer that no rule names isn't looked at, apart from its name.

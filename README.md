@@ -69,12 +69,30 @@ ends may lie between whole coordinates. `x()`, `y()` and `length()` are floats f
 
 Two edges **face each other** if they're less than 90° from opposite, and a line from a point on one
 to the nearest point on the other runs through just material (for a width), just empty space (for a
-spacing) or just the margin. The finding's line is the shortest of those, so a pair that's partly
-hidden by a third edge is measured where it isn't.
+spacing) or just the margin. For a width or a spacing, that line also has to go straight across. The
+finding's line is the shortest of those, so a pair that's partly hidden by a third edge is measured
+where it isn't.
 
 Findings **adjoin** if the stretches of edge that they mark share a point. A finding marks its line's
 ends, the ends of any line under the limit from an end of one edge to the nearest point of the
 other, and what lies between those on each edge. So a thin wire is one spot, even around its bends.
+
+## Straight across
+**A width or a gap is measured only by lines that stand square to the outline at one end or both.**
+On an edge, square means at a right angle. At a corner, it means along the perpendicular of either
+edge, or anywhere between those two. There's no tolerance. Any other line only cuts off a bend. A
+margin is a plain distance, and doesn't use this rule.
+
+- **A round pad, hole or stroke end** is measured from a side to the far side, through about its
+  middle. An octagon that's 1000 across its flats measures exactly 1000. A circle that's drawn as a
+  polygon measures a little under its diameter, since its sides are flat and its corners are rounded
+  to whole points. Keep its sides several units long, or that rounding tilts them, and the lines
+  miss the middle.
+- **A cut-off tip** is measured from a corner of the tip, square to the side that ends there, over to
+  the other side. If the sides spread evenly, that's longer than the tip: by 1% when they're 10°
+  apart, 12% at 30° and 73% at 60°. Sides that are 90° or more apart don't face each other.
+- **Two corners that point at each other** are measured from one to the other. The shortest line
+  between two separate pieces, or two holes, is always square, so it gives their true distance.
 
 ## Speed
 Three rules take 1 to 2 seconds on 100,000 edges, and 8 to 25 seconds and about 2 GB on a million,
@@ -91,8 +109,10 @@ These hold for every call that returns:
 
 ## What's only tested
 The rest is tested by examples and on random drawings:
-- Fusing, which pairs are reported, that a line is clear and the shortest for its pair, and which
-  findings adjoin are compared with a separate, slow model.
+- Fusing, which pairs are reported, that a line is clear, straight across and the shortest for its
+  pair, and which findings adjoin are compared with a separate, slow model.
+- Round pads, holes and strokes measure within 2% of their diameter, with 32 to 48 sides to a circle
+  of radius 1000 or more. Regular ones with an even number of sides measure across their flats.
 - That nothing is missed: two separate triangles fail just when they're too close, by their true
   distance.
 - Angles are compared exactly, and a corner is judged by its angle alone.

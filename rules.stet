@@ -11,7 +11,7 @@ pub type Degrees = angle.Degrees
 pub type Rule = width(Minimum) | spacing(Minimum) | enclosure(Enclosure)
 
 // Edges that meet at a corner break the rule if it's sharper than the angle, whatever the distance.
-// Any others break it if they face each other at less than the distance.
+// Any others break it if they face each other at less than the distance, measured straight across.
 pub data Minimum { layer: Text, distance: Distance, angle: Degrees }
 
 pub data Enclosure { inner: Text, outer: Text, margin: Distance }

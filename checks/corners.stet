@@ -4,10 +4,12 @@
 import ../geometry/angle
 import ../geometry/plane { Point, Vector }
 import ../geometry/segment { Segment }
+import ./square { Side }
 
 // For each edge, these give the next edge counterclockwise around its start, and around its end.
-// The region lies in the first of those corners, and not in the second.
-pub type Corners { around_start: List<Size>, around_end: List<Size> }
+// The region lies in the first of those corners, and not in the second. The following edge is the
+// next one clockwise around its end, so the region lies in that corner too.
+pub type Corners { around_start: List<Size>, around_end: List<Size>, following: List<Size> }
 
 // An edge as it's seen from one of its ends.
 data Spoke { hub: Point, direction: Vector, edge: Size, is_start: Bool }
@@ -37,7 +39,18 @@ pub fn Corners.new(edges: [Segment]) -> Corners {
     }
   }
 
-  Corners { around_start, around_end }
+  var following = List.filled(edges.size, Size(0))
+  for leaving, arriving in around_start { following[arriving] = leaving }
+  Corners { around_start, around_end, following }
+}
+
+// Returns an edge with the corners that the region has at its ends.
+pub fn Corners.side(self, edge: Size, edges: [Segment]) -> Side {
+  Side {
+    edge: edges[edge],
+    before: edges[@around_start[edge]].direction(),
+    after: edges[@following[edge]].direction(),
+  }
 }
 
 // Whether the boundary arrives by one edge and leaves by the other, with the region between them.

@@ -8,6 +8,7 @@ import ../geometry/region
 import ../geometry/segment { Segment }
 import ./corners { Corners }
 import ./sight
+import ./square { Side }
 
 pub type Distance = Int where 0 <= it
 
@@ -39,7 +40,7 @@ pub fn Scene.narrows(self, limit: Distance, min_angle: Degrees) -> List<Finding>
 // Finds where an outer region fails to surround an inner one by the margin, given their boundaries.
 // The scene has the inner edges, turned to face outward, then the outer edges, and then the
 // boundary of what's uncovered. Those last ones keep any line from being measured outside the
-// margin.
+// margin. A margin is a plain distance, so each edge is taken alone, without its corners.
 pub fn margins(inner: [Segment], outer: [Segment], margin: Distance) -> (Scene, List<Finding>) {
   claim are_justified(result.1, margin)
 
@@ -49,7 +50,7 @@ pub fn margins(inner: [Segment], outer: [Segment], margin: Distance) -> (Scene, 
 
   var found = scene.judge_pairs(margin, (first, second) => {
     if first < inner.size <= second < outer_end {
-      scene.judge_distance(first, second, margin)
+      scene.judge_distance(first, second, margin, i => Side.alone(scene.edges[i]))
     } else {
       none
     }
@@ -112,7 +113,7 @@ fn Scene.judge(
   }
 
   if corners.is_outer(first, second) { return none }
-  @judge_distance(first, second, limit)
+  @judge_distance(first, second, limit, i => corners.side(i, @edges))
 }
 
 fn judge_corner(arriving: Segment, leaving: Segment, min_angle: Degrees) -> Verdict? {
@@ -123,13 +124,20 @@ fn judge_corner(arriving: Segment, leaving: Segment, min_angle: Degrees) -> Verd
   Verdict { reason: :sharp_corner, line: Measure(arriving.end, arriving.end) }
 }
 
-fn Scene.judge_distance(self, first: Size, second: Size, limit: Distance) -> Verdict? {
+fn Scene.judge_distance(
+  self,
+  first: Size,
+  second: Size,
+  limit: Distance,
+  side_at: fn(Size) -> Side,
+) -> Verdict? {
   claim if result is some(verdict) { are_closer_than(verdict.line.from, verdict.line.to, limit) }
 
   if limit == 0 { return none }
   a = @edges[first]
   b = @edges[second]
   if a.contacts(b) is [point, ..] {
+    prove are_closer_than(point, point, limit)
     return Verdict { reason: :touching, line: Measure(point, point) }
   }
 
@@ -141,7 +149,9 @@ fn Scene.judge_distance(self, first: Size, second: Size, limit: Distance) -> Ver
 
   area = Area.between(a, b, limit)
   blockers = @index.find(area).filter(i => i != first and i != second).map(i => @edges[i])
-  Verdict { reason: :too_close, line: try sight.shortest_line(a, b, blockers, limit) }
+  line = try sight.shortest_line(side_at(first), side_at(second), blockers, limit)
+  prove are_closer_than(line.from, line.to, limit)
+  Verdict { reason: :too_close, line }
 }
 
 pub spec fn has_each_pair_once(findings: [Finding]) -> Bool {

@@ -2,16 +2,18 @@
 //
 // A sight line leaves the front (the left) of one edge, and goes to the nearest point of the other.
 // A third edge may block some of those lines, and the pair is then measured along the rest. So if
-// the edges are a region's boundary, a clear line runs through that region and nothing else.
+// the edges are a region's boundary, a clear line runs through that region and nothing else. Of the
+// clear lines, only those that go straight across count.
 
 import ../geometry/measure { Measure, are_closer_than }
 import ../geometry/plane { Line, Point }
 import ../geometry/segment { Segment }
+import ./square { Side, is_straight_across }
 
-// The sight lines that leave from a window, which is a part of one edge.
-data Beam { window: Segment, aim: Aim }
+// The sight lines that leave from a window, which is a part of the source.
+data Beam { source: read Side, target: read Side, window: Segment, aim: Aim }
 
-// They either converge on one end of the other edge, or drop at right angles onto its line.
+// They either converge on one end of the target, or drop at right angles onto its line.
 type Aim = toward(Point) | onto(Line)
 
 // Whether two edges' fronts are less than 90° from opposite, and one reaches in front of the other.
@@ -25,7 +27,7 @@ fn is_in_front(edge: Segment, other: Segment) -> Bool {
 
 // Returns the shortest clear line from a to b, if it's under the limit. It may graze a blocker, but
 // only if the lines just beside it are clear. The edges must face each other, and not touch.
-pub fn shortest_line(a: Segment, b: Segment, blockers: [Segment], limit: Int) -> Measure? {
+pub fn shortest_line(a: Side, b: Side, blockers: [Segment], limit: Int) -> Measure? {
   claim if result is some(line) { are_closer_than(line.from, line.to, limit) }
 
   var best: Measure? = none
@@ -42,22 +44,23 @@ pub fn shortest_line(a: Segment, b: Segment, blockers: [Segment], limit: Int) ->
 
 // Divides the source by which part of the target is nearest. The middle comes first, so that it
 // wins a tie, and two parallel edges are measured away from their ends.
-fn beams(source: Segment, target: Segment) -> List<Beam> {
-  front = target.direction().turned_left()
-  at_start = Line.through(target.start, front)
-  at_end = Line.through(target.end, front)
+fn beams(source: Side, target: Side) -> List<Beam> {
+  Segment { start, end, line } = target.edge
+  front = line.direction.turned_left()
+  at_start = Line.through(start, front)
+  at_end = Line.through(end, front)
 
   var found = List<Beam>()
-  if part_within(source, target.line, at_start.reversed(), at_end) is some(window) {
-    found.push(Beam { window, aim: :onto(target.line) })
+  if part_within(source.edge, line, at_start.reversed(), at_end) is some(window) {
+    found.push(Beam { source, target, window, aim: :onto(line) })
   }
 
-  if source.line.side_of(target.start) > 0 and source.left_of(at_start) is some(window) {
-    found.push(Beam { window, aim: :toward(target.start) })
+  if source.edge.line.side_of(start) > 0 and source.edge.left_of(at_start) is some(window) {
+    found.push(Beam { source, target, window, aim: :toward(start) })
   }
 
-  if source.line.side_of(target.end) > 0 and source.left_of(at_end.reversed()) is some(window) {
-    found.push(Beam { window, aim: :toward(target.end) })
+  if source.edge.line.side_of(end) > 0 and source.edge.left_of(at_end.reversed()) is some(window) {
+    found.push(Beam { source, target, window, aim: :toward(end) })
   }
 
   found
@@ -72,11 +75,11 @@ fn part_within(segment: Segment, first: Line, second: Line, third: Line) -> Segm
 fn Beam.shorter_line(self, best: Measure?, blockers: [Segment], limit: Int) -> Measure? {
   claim if result is some(line) { are_closer_than(line.from, line.to, limit) }
 
-  if not beats(@shortest_from(@window), best, limit) { return none }
+  if not beats(try @shortest_from(@window), best, limit) { return none }
 
   var shortest: Measure? = none
   for part in @clear_parts(blockers) {
-    line = @shortest_from(part)
+    line = @shortest_from(part) else continue
     if beats(line, best, limit) and beats(line, shortest, limit) { shortest = line }
   }
 
@@ -87,10 +90,10 @@ fn beats(line: Measure, rival: Measure?, limit: Int) -> Bool {
   line.is_under(limit) and (rival.map(other => line.is_shorter_than(other)) else true)
 }
 
-// Returns the shortest sight line from a part of the window.
-fn Beam.shortest_from(self, part: Segment) -> Measure {
+// Returns the shortest sight line that goes straight across from a part of the window, if any does.
+fn Beam.shortest_from(self, part: Segment) -> Measure? {
   match @aim {
-    :toward(corner) => part.measure_from(corner).reversed()
+    :toward(corner) => @shortest_toward(corner, part)
     :onto(line) => {
       from = match line.direction.cross(part.direction()).sign() {
         0 => part.start.halfway_to(part.end).reduced()
@@ -101,6 +104,24 @@ fn Beam.shortest_from(self, part: Segment) -> Measure {
       Measure(from, line.foot_of(from).reduced())
     }
   }
+}
+
+fn Beam.shortest_toward(self, corner: Point, part: Segment) -> Measure? {
+  nearest = part.measure_from(corner).reversed()
+  if is_straight_across(nearest, @source, @target) { return nearest }
+
+  // Lines get longer away from the nearest, so the best is the first that's square. That's at an
+  // end of the part, or on the perpendicular to the corner's other edge.
+  other = if corner == @target.edge.start { @target.before } else { @target.after }
+  var starts: List<Point> = [part.start, part.end]
+  if part.left_of(Line.through(corner, other.turned_left())) is some(cut) {
+    starts.extend([cut.start, cut.end])
+  }
+
+  var lines = starts.map(start => Measure(start, corner))
+  lines.retain(line => is_straight_across(line, @source, @target))
+  lines.sort_with((a, b) => a.is_shorter_than(b))
+  lines.first()
 }
 
 // Returns the parts of the window that are in no blocker's shadow.

@@ -3,7 +3,7 @@
 import necks { Finding, Layer, Polygon, Position, Reason, Spot }
 import random
 import ./drawings { Kind, random_layers, rule_of }
-import ./plain_geometry { Place, Side, boundary, covers, distance, drawn_sides, is_same, tolerance }
+import ./plain_geometry { Place, Side, boundary, covers, drawn_sides, is_same, tolerance }
 
 // The edges all face the space that's measured. For a margin, the inner layer's come first.
 data Model {
@@ -71,6 +71,28 @@ fn heading_from(edge: Side, hub: Place) -> F64 {
   if is_same(edge.from, hub) { edge.heading() } else { edge.reversed().heading() }
 }
 
+// Whether a line from one edge to another counts. Any does for a margin.
+fn Model.counts(self, line: Side, source: Side, target: Side) -> Bool {
+  @kind == :margin or @is_square(line, source) or @is_square(line.reversed(), target)
+}
+
+// Whether a line leaves an edge at a right angle. At a corner, it may lie anywhere from the edge's
+// perpendicular to its neighbor's.
+fn Model.is_square(self, line: Side, edge: Side) -> Bool {
+  hub = line.from
+  neighbor = @edges.first_where(other => {
+    (is_same(edge.from, hub) and is_same(other.to, hub) and @wedge(edge, other, hub) is not none)
+      or (is_same(edge.to, hub)
+        and is_same(other.from, hub)
+        and @wedge(other, edge, hub) is not none)
+  }) else edge
+
+  (own, next, way) = (edge.heading() + 90.0, neighbor.heading() + 90.0, line.heading())
+  degrees_apart(own, way) + degrees_apart(way, next) < degrees_apart(own, next) + tolerance
+}
+
+fn degrees_apart(a: F64, b: F64) -> F64 { ((a - b + 900.0) % 360.0 - 180.0).abs() }
+
 // Returns why a pair of edges that touch is a finding, or none if it isn't one.
 fn Model.contact_reason(self, a: Side, b: Side, hub: Place) -> Reason? {
   if @kind != :margin and is_same(a.from, hub) != is_same(b.from, hub) {
@@ -122,13 +144,17 @@ fn Model.check_pair(self, a: Side, b: Side, findings: [Finding]) -> Int {
   reported.size
 }
 
-// No clear line may be shorter than the one that was reported, or than the limit if none was.
+// No clear line that counts may be shorter than the one that was reported, or than the limit if
+// none was. A line from the very end of an edge is clear if the one beside it is.
 fn Model.check_facing(self, source: Side, target: Side, reported: [Finding]) {
   least = reported.first().map(finding => finding.line.length()) else @limit
-  for share in [1e-5, 1.0 - 1e-5].map(end => end)
+  for share in [0.0, 1e-5, 1.0 - 1e-5, 1.0].map(end => end)
       + List.filled_by(12, i => (F64(i) + 0.37) / 12.0) {
-    if distance(source.at(share), target.nearest(source.at(share))) < least - tolerance {
-      expect @clear_length(source, share, target) is none
+    line = Side { from: source.at(share), to: target.nearest(source.at(share)) }
+    if line.length() < least - tolerance
+        and source.height(line.to) > tolerance
+        and @counts(line, source, target) {
+      expect @clear_length(source, share.clamp(1e-6, 1.0 - 1e-6), target) is none
     }
   }
 }
@@ -144,7 +170,7 @@ fn Model.check_is_clear(self, finding: Finding) {
     ].filter_map(length => length)
   })
 
-  expect finding.reason == :too_close and line.length() < @limit
+  expect finding.reason == :too_close and line.length() < @limit and @counts(line, a, b)
   expect lengths.any(length => (length - line.length()).abs() < 1e-4)
 }
 
