@@ -114,7 +114,8 @@ The rest is tested by examples and on random drawings:
 - Round pads, holes and strokes measure within 2% of their diameter, with 32 to 48 sides to a circle
   of radius 1000 or more. Regular ones with an even number of sides measure across their flats.
 - That nothing is missed: two separate triangles fail just when they're too close, by their true
-  distance.
+  distance. Ragged pieces and holes are reported at their true distance too. A convex pad with four
+  or more corners is reported if it fits a slot that's narrower than the limit.
 - Angles are compared exactly, and a corner is judged by its angle alone.
 - Redundant vertices and polygons change nothing. Nor does turning or enlarging a drawing change
   the spots' lengths or how many findings they have.

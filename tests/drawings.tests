@@ -49,6 +49,32 @@ pub fn random_triangle(edit rng: random.Rng, x: Int, y: Int, size: Int) -> List<
   }
 }
 
+// Returns a convex outline with at least four corners, by pushing out a triangle's sides.
+pub fn random_convex(edit rng: random.Rng) -> List<Point> {
+  loop {
+    var corners = random_triangle(edit rng, 0, 0, 40)
+    for _ in 0..rng.below(200) {
+      var grown = copy corners
+      grown.insert(rng.below(corners.size), Point(rng.below(40), rng.below(40)))
+      if is_convex(grown) { corners = grown }
+    }
+
+    if corners.size > 3 { return corners }
+  }
+}
+
+// Whether each side has all the other corners to its left.
+fn is_convex(corners: [Point]) -> Bool {
+  size = corners.size
+  for i in 0..size {
+    for j in i + 2..i + size {
+      if turn(corners[i], corners[(i + 1) % size], corners[j % size]) <= 0 { return false }
+    }
+  }
+
+  true
+}
+
 // This is positive if c is to the left of the line from a to b.
 pub fn turn(a: Point, b: Point, c: Point) -> Int {
   (b.x - a.x) * (c.y - a.y) - (b.y - a.y) * (c.x - a.x)

@@ -5,7 +5,7 @@
 import math { pi }
 import necks { Layer, Point, Polygon, Spot }
 import random
-import ./drawings { Kind, circle, random_triangle, rule_of, stroke, turn }
+import ./drawings { Kind, circle, random_convex, random_triangle, rule_of, stroke, turn }
 
 // Returns the square of the distance from p to the edge from a to b, as a fraction.
 fn squared_distance(p: Point, a: Point, b: Point) -> (Int, Int) {
@@ -16,6 +16,22 @@ fn squared_distance(p: Point, a: Point, b: Point) -> (Int, Int) {
 }
 
 fn span(a: Point, b: Point) -> Int { (b.x - a.x).pow(2) + (b.y - a.y).pow(2) }
+
+// Returns the square of the distance from each corner of either triangle to each edge of the other.
+fn squared_distances(a: [Point], b: [Point]) -> List<(Int, Int)> {
+  var distances = List<(Int, Int)>()
+  for i in 0..3 {
+    for p in a { distances.push(squared_distance(p, b[i], b[(i + 1) % 3])) }
+    for p in b { distances.push(squared_distance(p, a[i], a[(i + 1) % 3])) }
+  }
+
+  distances
+}
+
+fn least(take fractions: List<(Int, Int)>) -> (Int, Int) {
+  fractions.sort_with((x, y) => x.0 * y.1 < y.0 * x.1)
+  fractions[0]
+}
 
 // Whether one of the triangle's edges has all of the other triangle beyond it.
 fn shuts_out(triangle: [Point], other: [Point]) -> Bool {
@@ -50,14 +66,7 @@ test "two triangles fail just when they're too close, by their true distance" (
     b = random_triangle(edit rng, rng.between(-12, 12), rng.between(-12, 12), 20)
   }
 
-  var distances = List<(Int, Int)>()
-  for i in 0..3 {
-    for p in a { distances.push(squared_distance(p, b[i], b[(i + 1) % 3])) }
-    for p in b { distances.push(squared_distance(p, a[i], a[(i + 1) % 3])) }
-  }
-
-  distances.sort_with((x, y) => x.0 * y.1 < y.0 * x.1)
-  (numerator, denominator) = distances[0]
+  (numerator, denominator) = least(squared_distances(a, b))
   passing = (numerator / denominator).isqrt()
   layers = layers_for(kind, a, b)
   expect necks.check(layers, [rule_of(kind, passing, 0)]).is_empty()
@@ -67,6 +76,30 @@ test "two triangles fail just when they're too close, by their true distance" (
   expect found.size > 0
   square = found[0].line.squared_length()
   expect square.numerator.mul_int(denominator) == square.denominator.mul_int(numerator)
+}
+
+// Each piece is some triangles fused together, so it may have dents, flat corners and touches.
+test "two ragged pieces or holes are reported at their true distance" (seed: u32, is_hole: Bool) {
+  var rng = random.new(seed)
+  left = List.filled_by(1 + rng.below(4), _ => random_triangle(edit rng, 0, 0, 9))
+  (x, y) = (rng.between(9, 12), rng.between(-9, 9))
+  right = List.filled_by(1 + rng.below(4), _ => random_triangle(edit rng, x, y, 9))
+  (numerator, denominator) = least(left.flat_map(a => right.flat_map(b => squared_distances(a, b))))
+
+  polygons: List<Polygon> = if is_hole {
+    [Polygon { ..Polygon.rectangle("sheet", -99, -99, 99, 99), holes: left + right }]
+  } else {
+    (left + right).map(outline => Polygon { label: "piece", outline })
+  }
+
+  limit = (numerator / denominator).isqrt() + 1 + rng.below(3)
+  rule = rule_of(if is_hole { :width } else { :spacing }, limit, 0)
+  found = necks.check([Layer { name: "ink", polygons }], [rule]).flat_map(spot => spot.findings)
+  expect found.any(finding => {
+    square = finding.line.squared_length()
+    square.numerator.mul_int(denominator) == square.denominator.mul_int(numerator)
+      and (finding.line.from().x() < 8.5) != (finding.line.to().x() < 8.5)
+  })
 }
 
 // Checks the width of a pad with this outline, or else the spacing inside a hole with it.
@@ -118,4 +151,21 @@ test "a regular pad or hole passes right up to its width across the flats" (
   width = flats.to_int() else panic("it's small")
   expect spots_across(outline, is_hole, width - 10).is_empty()
   expect spots_across(outline, is_hole, width + 3).size == 1
+}
+
+// A triangle is left out, since all of its edges meet at corners.
+test "a convex pad or hole that fits a slot under the limit is reported" (
+  seed: u32,
+  is_hole: Bool,
+) {
+  var rng = random.new(seed)
+  outline = random_convex(edit rng)
+
+  // The narrowest slot that it fits has one wall along a side.
+  (numerator, denominator) = least(List.filled_by(outline.size, i => {
+    (a, b) = (outline[i], outline[(i + 1) % outline.size])
+    (outline.map(p => turn(a, b, p).pow(2)).max() else panic("it has corners"), span(a, b))
+  }))
+
+  expect spots_across(outline, is_hole, (numerator / denominator).isqrt() + 1).size > 0
 }
