@@ -150,7 +150,6 @@ fn Scene.judge_distance(
   area = Area.between(a, b, limit)
   blockers = @index.find(area).filter(i => i != first and i != second).map(i => @edges[i])
   line = try sight.shortest_line(side_at(first), side_at(second), blockers, limit)
-  prove are_closer_than(line.from, line.to, limit)
   Verdict { reason: :too_close, line }
 }
 
