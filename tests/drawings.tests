@@ -93,6 +93,19 @@ pub fn circle(center: Point, radius: Int, sides: Int, first: F64 = 0.0) -> List<
   List.filled_by(sides, i => on_circle(center, radius, first + F64(i) / F64(sides)))
 }
 
+// Returns an outline that goes once around the origin, starting on the x axis. Each corner has a
+// radius of its own.
+pub fn random_star(edit rng: random.Rng, least: Int, most: Int) -> List<Point> {
+  origin = Point(0, 0)
+  loop {
+    size = rng.between(4, 14)
+    corners =
+      List.filled_by(size, i => on_circle(origin, rng.between(least, most), F64(i) / F64(size)))
+    turns = List.filled_by(size, i => turn(origin, corners[i], corners[(i + 1) % size]))
+    if turns.all(area => area > 0) { return corners }
+  }
+}
+
 // Each end is a half circle with the given number of sides.
 pub fn stroke(from: Point, to: Point, radius: Int, sides: Int) -> List<Point> {
   heading = F64(to.y - from.y).atan2(F64(to.x - from.x)) / tau

@@ -1,11 +1,13 @@
 // What a user relies on, said without any notion of edges that face each other: two separate shapes
-// are reported exactly when they're too close, and the report gives their true distance. A pad is
-// judged by its width across.
+// or dents are reported exactly when they're too close, and the report gives their true distance. A
+// pad is judged by its width across.
 
 import math { pi }
-import necks { Layer, Point, Polygon, Spot }
+import necks { Layer, MeasuringLine, Point, Polygon, Spot }
 import random
-import ./drawings { Kind, circle, random_convex, random_triangle, rule_of, stroke, turn }
+import ./drawings {
+  Kind, circle, random_convex, random_star, random_triangle, rule_of, stroke, turn,
+}
 
 // Returns the square of the distance from p to the edge from a to b, as a fraction.
 fn squared_distance(p: Point, a: Point, b: Point) -> (Int, Int) {
@@ -17,12 +19,19 @@ fn squared_distance(p: Point, a: Point, b: Point) -> (Int, Int) {
 
 fn span(a: Point, b: Point) -> Int { (b.x - a.x).pow(2) + (b.y - a.y).pow(2) }
 
-// Returns the square of the distance from each corner of either triangle to each edge of the other.
+// Returns the square of the distance from each corner of either loop to each edge of the other.
 fn squared_distances(a: [Point], b: [Point]) -> List<(Int, Int)> {
   var distances = List<(Int, Int)>()
-  for i in 0..3 {
-    for p in a { distances.push(squared_distance(p, b[i], b[(i + 1) % 3])) }
-    for p in b { distances.push(squared_distance(p, a[i], a[(i + 1) % 3])) }
+  for p in a {
+    for i, corner in b {
+      distances.push(squared_distance(p, corner, b[(i + 1) % b.size]))
+    }
+  }
+
+  for p in b {
+    for i, corner in a {
+      distances.push(squared_distance(p, corner, a[(i + 1) % a.size]))
+    }
   }
 
   distances
@@ -31,6 +40,27 @@ fn squared_distances(a: [Point], b: [Point]) -> List<(Int, Int)> {
 fn least(take fractions: List<(Int, Int)>) -> (Int, Int) {
   fractions.sort_with((x, y) => x.0 * y.1 < y.0 * x.1)
   fractions[0]
+}
+
+fn has_square(line: MeasuringLine, fraction: (Int, Int)) -> Bool {
+  square = line.squared_length()
+  square.numerator.mul_int(fraction.1) == square.denominator.mul_int(fraction.0)
+}
+
+// Expects no lines at a limit that the distance meets. Just above that, the shortest line has to be
+// that distance, whose square is given.
+fn expect_distance(square: (Int, Int), excess: Size, lines_at: fn(Size) -> List<MeasuringLine>) {
+  passing = (square.0 / square.1).isqrt()
+  expect lines_at(passing).is_empty()
+
+  var lines = lines_at(passing + 1 + excess)
+  lines.sort_with((x, y) => x.is_shorter_than(y))
+  expect lines.size > 0 and has_square(lines[0], square)
+}
+
+fn lines_of(layers: [Layer], kind: Kind, limit: necks.Distance) -> List<MeasuringLine> {
+  spots = necks.check(layers, [rule_of(kind, limit, 0)]) catch problem { panic("{problem}") }
+  spots.flat_map(spot => spot.findings.map(finding => finding.line))
 }
 
 // Whether one of the triangle's edges has all of the other triangle beyond it.
@@ -73,9 +103,7 @@ test "two triangles fail just when they're too close, by their true distance" (
 
   var found = necks.check(layers, [rule_of(kind, passing + 1 + rng.below(3), 0)])
   found.sort_with((x, y) => x.line.is_shorter_than(y.line))
-  expect found.size > 0
-  square = found[0].line.squared_length()
-  expect square.numerator.mul_int(denominator) == square.denominator.mul_int(numerator)
+  expect found.size > 0 and has_square(found[0].line, (numerator, denominator))
 }
 
 // Each piece is some triangles fused together, so it may have dents, flat corners and touches.
@@ -96,10 +124,92 @@ test "two ragged pieces or holes are reported at their true distance" (seed: u32
   rule = rule_of(if is_hole { :width } else { :spacing }, limit, 0)
   found = necks.check([Layer { name: "ink", polygons }], [rule]).flat_map(spot => spot.findings)
   expect found.any(finding => {
-    square = finding.line.squared_length()
-    square.numerator.mul_int(denominator) == square.denominator.mul_int(numerator)
+    has_square(finding.line, (numerator, denominator))
       and (finding.line.from().x() < 8.5) != (finding.line.to().x() < 8.5)
   })
+}
+
+// Returns a wide dent, from left to right. Its jagged tip is from y = 0 to 8, and it opens
+// downward.
+fn random_dent(edit rng: random.Rng) -> List<Point> {
+  var corners: List<Point> = [Point(-200, -200)], x = rng.below(12)
+  for _ in 0..=rng.below(8) {
+    corners.push(Point(x, rng.below(9)))
+    if rng.chance(0.3) {
+      corners.push(Point(x, (corners[corners.size - 1].y + 4) % 9))
+    }
+
+    x += 1 + rng.below(5)
+  }
+
+  corners + [Point(250, -200)]
+}
+
+// One outline has a dent from below and one from above. For a spacing, it's the outline of an
+// inlet.
+test "two dents of one piece fail just when they're too close, by their true distance" (
+  seed: u32,
+  is_inlet: Bool,
+) {
+  var rng = random.new(seed)
+  lower = random_dent(edit rng)
+  upper = random_dent(edit rng).map(p => Point(p.x, 17 - p.y)).reversed()
+  piece = if is_inlet {
+    Polygon { ..Polygon.rectangle("clamp", -150, -300, 300, 300), holes: [lower + upper] }
+  } else {
+    Polygon { label: "waist", outline: lower + upper }
+  }
+
+  layers: List<Layer> = [Layer { name: "ink", polygons: [piece] }]
+  expect_distance(least(squared_distances(lower, upper)), rng.below(9), limit => {
+    lines_of(layers, if is_inlet { :spacing } else { :width }, limit)
+      .filter(line => (line.from().y() < 8.5) != (line.to().y() < 8.5))
+  })
+}
+
+fn edges_meet(a: Point, b: Point, c: Point, d: Point) -> Bool {
+  turn(a, b, c) * turn(a, b, d) < 0 and turn(c, d, a) * turn(c, d, b) < 0
+    or least(squared_distances([a, b], [c, d])).0 == 0
+}
+
+fn loops_meet(a: [Point], b: [Point]) -> Bool {
+  for i, from in a {
+    for j, to in b {
+      if edges_meet(from, a[(i + 1) % a.size], to, b[(j + 1) % b.size]) { return true }
+    }
+  }
+
+  false
+}
+
+// The stars have one center, and their points may reach in between each other's. The card is either
+// the larger star, or a sheet whose hole is the smaller one, with the ink as a frame around that.
+test "a margin around a jagged shape fails just when it's too small, by its true distance" (
+  seed: u32,
+  is_frame: Bool,
+) {
+  var rng = random.new(seed)
+  var small = List<Point>(), large = List<Point>()
+  while small.is_empty() or loops_meet(small, large) or small[0].x > large[0].x {
+    (small, large) = (random_star(edit rng, 3, 20), random_star(edit rng, 14, 40))
+  }
+
+  (ink, card) = if is_frame {
+    (
+      Polygon { ..Polygon.rectangle("frame", -99, -99, 99, 99), holes: [large] },
+      Polygon { ..Polygon.rectangle("sheet", -999, -999, 999, 999), holes: [small] },
+    )
+  } else {
+    (Polygon { label: "logo", outline: small }, Polygon { label: "badge", outline: large })
+  }
+
+  layers: List<Layer> = [
+    Layer { name: "ink", polygons: [ink] },
+    Layer { name: "card", polygons: [card] },
+  ]
+
+  nearest = least(squared_distances(small, large))
+  expect_distance(nearest, rng.below(9), limit => lines_of(layers, :margin, limit))
 }
 
 // Checks the width of a pad with this outline, or else the spacing inside a hole with it.
