@@ -1,9 +1,12 @@
 // Compares the package with a model that tries every pair of edges, and many lines between them.
 
-import necks { Finding, Layer, Polygon, Position, Reason, Spot }
+import necks { Finding, Layer, Polygon, Reason, Spot }
 import random
 import ./drawings { Kind, random_layers, rule_of }
-import ./plain_geometry { Place, Side, boundary, covers, drawn_sides, is_same, tolerance }
+import ./plain_geometry {
+  Place, Side, boundary, covers, drawn_sides, is_measured, is_same, outline_of, place_of, side_of,
+  tolerance,
+}
 
 // The edges all face the space that's measured. For a margin, the inner layer's come first.
 data Model {
@@ -20,19 +23,9 @@ fn Model.new(layers: [Layer], kind: Kind, limit: Int, angle: Int) -> Model {
   (ink, card) = (layers[0].polygons, layers[1].polygons)
   var edges = boundary(drawn_sides(ink), place => covers(ink, place) == (kind == :width))
   ink_count = edges.size
-  if kind == :margin {
-    edges.append(boundary(drawn_sides(card), place => covers(card, place)))
-  }
+  if kind == :margin { edges.append(outline_of(card)) }
 
   Model { kind, limit: F64(limit), angle: F64(angle), ink, card, edges, ink_count }
-}
-
-fn Model.is_measured(self, place: Place) -> Bool {
-  match @kind {
-    :width => covers(@ink, place)
-    :spacing => not covers(@ink, place)
-    :margin => covers(@card, place) and not covers(@ink, place)
-  }
 }
 
 // Returns the length of the line from a place on one edge to the nearest on another, if it's clear.
@@ -44,7 +37,7 @@ fn Model.clear_length(self, source: Side, share: F64, target: Side) -> F64? {
     edge.divides(line) and line.height(edge.from) * line.height(edge.to) <= 0.0
   })
 
-  if is_blocked or not @is_measured(line.at(0.5)) { none } else { line.length() }
+  if is_blocked or not is_measured(@kind, @ink, @card, line.at(0.5)) { none } else { line.length() }
 }
 
 // Where two layers' edges run together, they're reported as touching, and no margin is measured.
@@ -107,15 +100,13 @@ fn Model.contact_reason(self, a: Side, b: Side, hub: Place) -> Reason? {
   if @limit > 0.0 { :touching } else { none }
 }
 
-fn place_of(position: Position) -> Place { Place { x: position.x(), y: position.y() } }
-
 fn line_of(finding: Finding) -> Side {
   Side { from: place_of(finding.line.from()), to: place_of(finding.line.to()) }
 }
 
 // Returns a finding's edges, turned to face the way that the model's do.
 fn Model.sides_of(self, finding: Finding) -> List<Side> {
-  var sides = finding.edges.map(edge => Side { from: place_of(edge.start), to: place_of(edge.end) })
+  var sides = finding.edges.map(edge => side_of(edge))
   if @kind != :width and finding.reason != :uncovered { sides[0] = sides[0].reversed() }
   if @kind == :spacing { sides[1] = sides[1].reversed() }
   sides

@@ -1,12 +1,16 @@
 // Slow geometry in floats, for the model. It shares nothing with the package. The drawings are on
 // a small grid, so numbers that are within the tolerance of each other are really equal.
 
-import necks { Point, Polygon }
+import necks { Edge, Point, Polygon, Position }
+import ./drawings { Kind }
 
 pub const tolerance = 1e-9
 
 pub data Place { x: F64, y: F64 }
 pub data Side { from: Place, to: Place }
+
+pub fn place_of(position: Position) -> Place { Place { x: position.x(), y: position.y() } }
+pub fn side_of(edge: Edge) -> Side { Side { from: place_of(edge.start), to: place_of(edge.end) } }
 
 pub fn distance(a: Place, b: Place) -> F64 { Side { from: a, to: b }.length() }
 pub fn is_same(a: Place, b: Place) -> Bool { distance(a, b) < tolerance }
@@ -19,7 +23,8 @@ pub fn Side.matches(self, other: Side) -> Bool {
   is_same(@from, other.from) and is_same(@to, other.to)
 }
 
-pub fn Side.has(self, place: Place) -> Bool { is_same(@nearest(place), place) }
+pub fn Side.has(self, place: Place) -> Bool { @distance_to(place) < tolerance }
+pub fn Side.distance_to(self, place: Place) -> F64 { distance(@nearest(place), place) }
 pub fn Side.nearest(self, place: Place) -> Place { @at(@share(place).clamp(0.0, 1.0)) }
 
 pub fn Side.dot(self, other: Side) -> F64 {
@@ -84,6 +89,19 @@ pub fn covers(polygons: [Polygon], place: Place) -> Bool {
   polygons.any(polygon => {
     goes_around(polygon.outline, place) and not polygon.holes.any(hole => goes_around(hole, place))
   })
+}
+
+pub fn outline_of(polygons: [Polygon]) -> List<Side> {
+  boundary(drawn_sides(polygons), place => covers(polygons, place))
+}
+
+// Whether a place is in the space that a rule measures.
+pub fn is_measured(kind: Kind, ink: [Polygon], card: [Polygon], place: Place) -> Bool {
+  match kind {
+    :width => covers(ink, place)
+    :spacing => not covers(ink, place)
+    :margin => covers(card, place) and not covers(ink, place)
+  }
 }
 
 // Cuts the sides wherever they meet, keeps the pieces that have the region on just their left, and
