@@ -5,7 +5,7 @@
 
 import necks { Finding, Layer }
 import random
-import ./drawings { Kind, random_layers, rule_of }
+import ./drawings { Kind, Layout, large_layers, random_layers, rule_of }
 import ./plain_geometry { Place, Side, is_measured, outline_of, side_of, tolerance }
 
 // Returns the diameters, from one point of contact to the other, of the wedged discs that are under
@@ -61,4 +61,11 @@ fn expect_discs_reported(layers: [Layer], kind: Kind, limit: necks.Distance) -> 
 test "wherever a disc under the limit is wedged, its diameter is reported" (seed: u32, kind: Kind) {
   var rng = random.new(seed)
   _ = expect_discs_reported(random_layers(edit rng), kind, 1 + rng.below(12))
+}
+
+test "every wedged disc of a large drawing is reported" {
+  set_time_limit(120s)
+  var rng = random.new(each(1, 2, 3, 4))
+  (kind, layout) = (each(Kind.all), each(Layout.all))
+  expect expect_discs_reported(large_layers(edit rng, layout), kind, 3 + rng.below(4)) > 0
 }

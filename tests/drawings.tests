@@ -17,8 +17,8 @@ pub fn rule_of(kind: Kind, distance: necks.Distance, angle: necks.Degrees) -> Ru
 
 // Returns the layers "ink" and "card".
 pub fn random_layers(edit rng: random.Rng) -> List<Layer> {
-  ink = List.filled_by(1 + rng.below(4), i => random_polygon(edit rng, "ink {i}"))
-  var card = List.filled_by(rng.below(3), i => random_polygon(edit rng, "card {i}"))
+  ink = List.filled_by(1 + rng.below(4), i => small_polygon(edit rng, "ink {i}"))
+  var card = List.filled_by(rng.below(3), i => small_polygon(edit rng, "card {i}"))
   if rng.chance(0.6) {
     hole = List.filled_by(3, _ => (rng.below(16), rng.below(16)))
     card.push(Polygon.rectangle("sheet", -1, 0, 17, 18).with_hole(hole))
@@ -27,8 +27,63 @@ pub fn random_layers(edit rng: random.Rng) -> List<Layer> {
   [Layer { name: "ink", polygons: ink }, Layer { name: "card", polygons: card }]
 }
 
-fn random_polygon(edit rng: random.Rng, label: Str) -> Polygon {
-  (x, y) = (rng.below(9), rng.below(9))
+// Large drawings. A crowd has hundreds of overlapping shapes, with long slanted bars among them. A
+// ladder has so many rungs that one vertical line crosses hundreds of edges, and shapes that join
+// them.
+pub type Layout = crowd | ladder
+
+pub fn large_layers(edit rng: random.Rng, layout: Layout) -> List<Layer> {
+  (width, height) = if layout == :crowd { (36, 36) } else { (12, 280) }
+  var ink = scattered(edit rng, "ink", if layout == :crowd { 200 } else { 80 }, width, height)
+  if layout == :crowd {
+    for i in 0..6 { ink.push(slanted_bar(edit rng, "bar {i}", width)) }
+  } else {
+    for y in -height..height by 4 {
+      (left, right) = (-1 - rng.below(width), 1 + rng.below(width))
+      ink.push(Polygon("rung {y}", [
+        (left, y),
+        (right, y),
+        (right, y + 1),
+        (left, y + 1 + rng.below(3)),
+      ]))
+    }
+  }
+
+  holes = scattered(edit rng, "hole", 30, width, height).map(hole => hole.outline)
+  sheet = Polygon.rectangle("sheet", -width - 1, -height - 2, width + 3, height + 5)
+  card = scattered(edit rng, "card", 30, width, height) + [Polygon { ..sheet, holes }]
+  [Layer { name: "ink", polygons: ink }, Layer { name: "card", polygons: card }]
+}
+
+// They start up to the width and the height away from the origin, on either side.
+fn scattered(
+  edit rng: random.Rng,
+  name: Str,
+  count: Size,
+  width: Int,
+  height: Int,
+) -> List<Polygon> {
+  List.filled_by(count, i => {
+    random_polygon(edit rng, "{name} {i}", rng.between(-width, width), rng.between(-height, height))
+  })
+}
+
+fn slanted_bar(edit rng: random.Rng, label: Str, reach: Int) -> Polygon {
+  (left, right) = (rng.between(-reach, reach), rng.between(-reach, reach))
+  thickness = 1 + rng.below(3)
+  Polygon(label, [
+    (-reach, left),
+    (reach, right),
+    (reach, right + thickness),
+    (-reach, left + thickness),
+  ])
+}
+
+fn small_polygon(edit rng: random.Rng, label: Str) -> Polygon {
+  random_polygon(edit rng, label, rng.below(9), rng.below(9))
+}
+
+fn random_polygon(edit rng: random.Rng, label: Str, x: Int, y: Int) -> Polygon {
   if rng.chance(0.4) {
     return Polygon.rectangle(label, x, y, x + 1 + rng.below(7), y + 1 + rng.below(7))
   }

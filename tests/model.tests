@@ -2,7 +2,7 @@
 
 import necks { Finding, Layer, Polygon, Reason, Spot }
 import random
-import ./drawings { Kind, random_layers, rule_of }
+import ./drawings { Kind, Layout, large_layers, random_layers, rule_of }
 import ./plain_geometry {
   Place, Side, boundary, covers, drawn_sides, is_measured, is_same, outline_of, place_of, side_of,
   tolerance,
@@ -112,14 +112,25 @@ fn Model.sides_of(self, finding: Finding) -> List<Side> {
   sides
 }
 
-// Checks what was reported of a pair of edges, and returns how many findings that was.
-fn Model.check_pair(self, a: Side, b: Side, findings: [Finding]) -> Int {
-  reported = findings.filter(finding => {
-    @sides_of(finding) is [first, second]
-      and (first.matches(a) and second.matches(b)
-        or @kind != :margin and first.matches(b) and second.matches(a))
-  })
+// Sorts the findings that have two edges by those edges' positions in the model.
+fn Model.by_pair(self, findings: [Finding]) -> Map<(Size, Size), List<Finding>> {
+  var pairs = Map<(Size, Size), List<Finding>>()
+  for finding in findings {
+    [a, b] = @sides_of(finding) else continue
+    first = @position_of(a, 0)
+    second = @position_of(b, if @kind == :margin { @ink_count } else { 0 })
+    pairs.get_or_insert((min(first, second), max(first, second)), []).push(finding)
+  }
 
+  pairs
+}
+
+fn Model.position_of(self, side: Side, from: Size) -> Size {
+  from + (@edges[from..].find_where(edge => edge.matches(side)) else panic("it isn't an edge"))
+}
+
+// Checks what was reported of a pair of edges, and returns how many findings that was.
+fn Model.check_pair(self, a: Side, b: Side, reported: [Finding]) -> Int {
   expect reported.size <= 1
   if a.contacts(b) is [hub, ..] {
     expect reported.first()?.reason == @contact_reason(a, b, hub)
@@ -135,6 +146,9 @@ fn Model.check_pair(self, a: Side, b: Side, findings: [Finding]) -> Int {
   reported.size
 }
 
+// The share of an edge by which a line is moved, to get the one right beside it.
+fn nudge(edge: Side) -> F64 { 1e-6 / max(1.0, edge.length() / 10.0) }
+
 // No clear line that counts may be shorter than the one that was reported, or than the limit if
 // none was. A line from the very end of an edge is clear if the one beside it is.
 fn Model.check_facing(self, source: Side, target: Side, reported: [Finding]) {
@@ -145,7 +159,7 @@ fn Model.check_facing(self, source: Side, target: Side, reported: [Finding]) {
     if line.length() < least - tolerance
         and source.height(line.to) > tolerance
         and @counts(line, source, target) {
-      expect @clear_length(source, share.clamp(1e-6, 1.0 - 1e-6), target) is none
+      expect @clear_length(source, share.clamp(nudge(source), 1.0 - nudge(source)), target) is none
     }
   }
 }
@@ -154,10 +168,10 @@ fn Model.check_facing(self, source: Side, target: Side, reported: [Finding]) {
 fn Model.check_is_clear(self, finding: Finding) {
   [a, b] = @sides_of(finding) else panic("it's a pair")
   line = line_of(finding)
-  lengths = [-1e-6, 1e-6].flat_map(nudge => {
+  lengths = [-1.0, 1.0].flat_map(way => {
     [
-      @clear_length(a, a.share(line.from) + nudge, b),
-      @clear_length(b, b.share(line.to) + nudge, a),
+      @clear_length(a, a.share(line.from) + way * nudge(a), b),
+      @clear_length(b, b.share(line.to) + way * nudge(b), a),
     ].filter_map(length => length)
   })
 
@@ -166,11 +180,12 @@ fn Model.check_is_clear(self, finding: Finding) {
 }
 
 fn Model.check_findings(self, findings: [Finding]) {
+  pairs = @by_pair(findings)
   var explained = 0
   for i, a in @edges {
     for j in i + 1..@edges.size {
-      if @kind != :margin or i < @ink_count <= j {
-        explained += @check_pair(a, @edges[j], findings)
+      if (@kind != :margin or i < @ink_count <= j) and a.may_be_within(@edges[j], @limit) {
+        explained += @check_pair(a, @edges[j], pairs.get((i, j)) else [])
       }
     }
   }
@@ -222,14 +237,51 @@ fn Model.check_merging(self, spots: [Spot]) {
   }
 }
 
-test "findings and spots agree with the model" (seed: u32, kind: Kind) {
-  set_time_limit(120s)
-  var rng = random.new(seed)
-  layers = random_layers(edit rng)
-  (limit, angle) = (rng.below(8), if rng.chance(0.5) { 90 } else { rng.below(181) })
-  spots = necks.check(layers, [rule_of(kind, limit, angle)])
+// A spot has the shortest of its lines, and names the polygons that they end on.
+fn Model.check_summaries(self, spots: [Spot]) {
+  polygons = if @kind == :margin { @ink + @card } else { copy @ink }
+  outlines = polygons.map(polygon => (polygon.label, outline_of([polygon])))
+  for spot in spots {
+    lines = spot.findings.map(finding => line_of(finding))
+    expect lines.all(line => line.length() > spot.line.length() - tolerance)
 
+    named = outlines.filter(((_, edges)) => {
+      edges.any(edge => lines.any(line => edge.has(line.from) or edge.has(line.to)))
+    })
+
+    expect spot.labels == named.map(((label, _)) => label).sorted()
+    for finding in spot.findings {
+      is_empty = @kind == :spacing or finding.reason == :uncovered
+      expect (finding.between == :empty_space) == is_empty
+    }
+  }
+}
+
+fn check_against_model(layers: [Layer], kind: Kind, limit: necks.Distance, angle: necks.Degrees) {
+  spots = necks.check(layers, [rule_of(kind, limit, angle)])
   model = Model(layers, kind, limit, angle)
   model.check_findings(spots.flat_map(spot => spot.findings))
   model.check_merging(spots)
+  model.check_summaries(spots)
+}
+
+fn random_angle(edit rng: random.Rng) -> necks.Degrees {
+  if rng.chance(0.5) { 90 } else { rng.below(181) }
+}
+
+test "findings and spots agree with the model" (seed: u32, kind: Kind) {
+  set_time_limit(120s)
+  var rng = random.new(seed)
+  check_against_model(random_layers(edit rng), kind, rng.below(8), random_angle(edit rng))
+}
+
+test "a large drawing agrees with the model" (seed: u32, kind: Kind, layout: Layout) {
+  set_time_limit(600s)
+  var rng = random.new(seed)
+  check_against_model(
+    large_layers(edit rng, layout),
+    kind,
+    1 + rng.below(5),
+    random_angle(edit rng),
+  )
 }

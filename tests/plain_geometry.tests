@@ -53,7 +53,17 @@ pub fn Side.divides(self, other: Side) -> Bool {
   min(a, b) < -1e-12 and max(a, b) > 1e-12
 }
 
+// This is false only if the sides are further apart than the distance in x alone, or in y alone.
+pub fn Side.may_be_within(self, other: Side, distance: F64) -> Bool {
+  reach = distance + 0.5
+  min(@from.x, @to.x) - reach < max(other.from.x, other.to.x)
+    and min(other.from.x, other.to.x) - reach < max(@from.x, @to.x)
+    and min(@from.y, @to.y) - reach < max(other.from.y, other.to.y)
+    and min(other.from.y, other.to.y) - reach < max(@from.y, @to.y)
+}
+
 pub fn Side.contacts(self, other: Side) -> List<Place> {
+  if not @may_be_within(other, 0.0) { return [] }
   var places = [@from, @to, other.from, other.to].filter(place => @has(place) and other.has(place))
   if @divides(other) and other.divides(self) {
     places.push(@at(other.height(@from) / (other.height(@from) - other.height(@to))))
