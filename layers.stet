@@ -37,6 +37,7 @@ pub data Layer { name: Text, polygons: List<Polygon> }
 
 // A layer after its polygons have been fused.
 type Material { boundary: List<Segment>, drawn: DrawnEdges }
+  claim has_no_repeats(@boundary)
 
 // Each polygon's own edges, which are kept to find the labels at a point.
 type DrawnEdges { edges: List<Segment>, owners: List<Size>, labels: List<Text>, index: Index }
@@ -55,7 +56,7 @@ fn Material.new(layer: Layer) -> Material {
     edges.append(boundary)
   }
 
-  boundary = region.fill(edges)
+  boundary = checked(region.fill(edges))
   index = Index(edges)
   labels = layer.polygons.map(polygon => polygon.label)
   Material { boundary, drawn: DrawnEdges { edges, owners, labels, index } }

@@ -3,12 +3,13 @@
 
 pub module
 
-part layers, rules, lines, trouble
+part layers, rules, lines, trouble, promises
 
 import big
 import ./checks/findings as judging
 import ./checks/spots
 import ./geometry/angle
+import ./geometry/boundary { checked, has_no_repeats }
 import ./geometry/measure { Measure, is_shorter }
 import ./geometry/nearby { Area, Index }
 import ./geometry/number { Number }
@@ -35,6 +36,11 @@ Problem is Shown {
 
 // Returns the trouble spots of each rule in turn. It's empty if the layers pass.
 pub fn check(layers: [Layer], rules: [Rule]) -> List<Spot> fails Problem {
+  // So check_rule's claims hold of each rule's spots, and none of those is left out.
+  claim if fuse_layers(layers, rules) returns fused {
+    succeeds and result == rules.flat_map(rule => check_rule(rule, fused))
+  }
+
   materials = fuse_layers(layers, rules)
   rules.flat_map(rule => check_rule(rule, materials))
 }
@@ -63,6 +69,9 @@ fn material_named(materials: Map<Text, Material>, name: Str) -> read Material {
 // A gap is a neck of the empty space, whose boundary is the material's with each edge turned
 // around.
 fn check_rule(rule: Rule, materials: Map<Text, Material>) -> List<Spot> {
+  claim every spot in result { spot.rule == rule }
+  claim has_each_pair_once(rule, findings_in(result))
+
   match rule {
     :width(Minimum { layer, distance, angle: min_angle }) => {
       scene = judging.Scene(material_named(materials, layer).boundary)

@@ -46,8 +46,19 @@ fn spots_of(
   materials: Map<Text, Material>,
 ) -> List<Spot> {
   proved require judging.are_justified(found, rule.distance())
+  proved require judging.are_within(found, edges)
+  claim every spot in result { spot.rule == rule }
+  claim is_permutation(findings_in(result), found.map(finding => described(rule, finding, edges)))
 
-  spots.merge(found, edges, rule.distance()).map(group => spot_of(rule, group, edges, materials))
+  groups = spots.merge(found, edges, rule.distance())
+  merged = groups.map(group => spot_of(rule, group, edges, materials))
+  proof flattens_alike(rule, groups, merged, edges)
+  proof permutation_map(
+    groups.flat_map(group => group),
+    found,
+    finding => described(rule, finding, edges),
+  )
+  merged
 }
 
 fn spot_of(
@@ -57,7 +68,8 @@ fn spot_of(
   materials: Map<Text, Material>,
 ) -> Spot {
   proved require judging.are_justified(group, rule.distance())
-  claim result.findings.size == group.size
+  claim result.rule == rule
+  claim result.findings == group.map(finding => described(rule, finding, edges))
 
   Spot {
     rule,
@@ -83,7 +95,7 @@ fn labels_of(rule: Rule, group: [judging.Finding], materials: Map<Text, Material
 // Edges that were turned to face empty space are turned back, so that the material is on their
 // left.
 fn describe(rule: Rule, finding: judging.Finding, edges: [Segment]) -> Finding {
-  claim result.reason == finding.reason and result.line.measure == finding.line
+  claim result == described(rule, finding, edges)
 
   first = edges[finding.first]
   second = edges[finding.second]
@@ -97,4 +109,40 @@ fn describe(rule: Rule, finding: judging.Finding, edges: [Segment]) -> Finding {
   (between, pair) = shown
   line = MeasuringLine { measure: finding.line }
   Finding { reason: finding.reason, between, edges: pair.map(edge => Edge.of(edge)), line }
+}
+
+spec fn described(rule: Rule, finding: judging.Finding, edges: [Segment]) -> Finding {
+  is_bare = rule is :enclosure(_) and finding.reason is :uncovered
+  Finding {
+    reason: finding.reason,
+    between: if is_bare or rule is :spacing(_) { :empty_space } else { :material },
+    edges: if is_bare {
+      shown_edge(edges, finding.first, false)
+    } else {
+      shown_edge(edges, finding.first, rule is not :width(_))
+        + shown_edge(edges, finding.second, rule is :spacing(_))
+    },
+    line: MeasuringLine { measure: finding.line },
+  }
+}
+
+spec fn shown_edge(edges: [Segment], at: Int, is_turned: Bool) -> [Edge] {
+  edge = edges.get(at) else return []
+  (start, end) = if is_turned { (edge.end, edge.start) } else { (edge.start, edge.end) }
+  [Edge { start: Position { point: start }, end: Position { point: end } }]
+}
+
+proof fn flattens_alike(
+  rule: Rule,
+  groups: [List<judging.Finding>],
+  merged: [Spot],
+  edges: [Segment],
+) {
+  require merged.size == groups.size
+  require every i in 0..groups.size {
+    merged[i].findings == groups[i].map(finding => described(rule, finding, edges))
+  }
+
+  claim findings_in(merged)
+    == groups.flat_map(group => group).map(finding => described(rule, finding, edges))
 }

@@ -1,6 +1,7 @@
 // Finds the pairs of edges that break a rule.
 
 import ../geometry/angle { Degrees }
+import ../geometry/boundary { checked, has_no_repeats }
 import ../geometry/measure { Measure, are_closer_than }
 import ../geometry/nearby { Area, Index }
 import ../geometry/plane { Point }
@@ -30,7 +31,8 @@ pub fn Scene.new(take edges: List<Segment>) -> Scene {
 
 // Finds where the region that the edges bound is narrower than the limit, or too sharp.
 pub fn Scene.narrows(self, limit: Distance, min_angle: Degrees) -> List<Finding> {
-  claim has_each_pair_once(result)
+  claim has_each_pair_once(result) and are_within(result, @edges)
+  claim every finding in result { finding.reason is not :uncovered }
   claim are_justified(result, limit)
 
   corners = Corners(@edges)
@@ -42,9 +44,24 @@ pub fn Scene.narrows(self, limit: Distance, min_angle: Degrees) -> List<Finding>
 // boundary of what's uncovered. Those last ones keep any line from being measured outside the
 // margin. A margin is a plain distance, so each edge is taken alone, without its corners.
 pub fn margins(inner: [Segment], outer: [Segment], margin: Distance) -> (Scene, List<Finding>) {
+  spec edges = result.0.edges
+  spec bare_start = inner.size + outer.size
+
+  claim edges.size >= bare_start and has_no_repeats(edges[bare_start..])
+  claim every i, edge in inner { edges[i].start == edge.end and edges[i].end == edge.start }
+  claim every i, edge in outer { edges[inner.size + i] == edge }
+  claim every finding in result.1 {
+    if finding.reason is :uncovered {
+      bare_start <= finding.first == finding.second
+    } else {
+      finding.first < inner.size <= finding.second < bare_start
+    }
+  }
+
+  claim has_each_pair_once(result.1) and are_within(result.1, edges)
   claim are_justified(result.1, margin)
 
-  uncovered = region.subtract(inner, outer)
+  uncovered = checked(region.subtract(inner, outer))
   scene = Scene(inner.map(edge => edge.reversed()) + outer + uncovered)
   outer_end = inner.size + outer.size
 
@@ -57,6 +74,9 @@ pub fn margins(inner: [Segment], outer: [Segment], margin: Distance) -> (Scene, 
   })
 
   for i, edge in uncovered {
+    invariant has_each_pair_once(found)
+      and every finding in found { finding.second < outer_end + i }
+
     middle = edge.start.halfway_to(edge.end).reduced()
     found.push(Finding {
       first: outer_end + i,
@@ -72,6 +92,12 @@ pub fn margins(inner: [Segment], outer: [Segment], margin: Distance) -> (Scene, 
 // Gives each pair of edges that might be under the limit to judge, once.
 fn Scene.judge_pairs(self, limit: Distance, judge: fn(Size, Size) -> Verdict?) -> List<Finding> {
   claim has_each_pair_once(result)
+  claim every finding in result { finding.first < finding.second }
+  claim every finding in result {
+    judge(finding.first, finding.second) is some(verdict)
+      and verdict.reason == finding.reason
+      and verdict.line == finding.line
+  }
 
   var found = List<Finding>()
   for first, edge in @edges {
@@ -103,6 +129,9 @@ fn Scene.judge(
   min_angle: Degrees,
 ) -> Verdict? {
   claim if result is some(verdict) { is_justified(verdict.reason, verdict.line, limit) }
+  claim if result is some(verdict) {
+    verdict.reason is not :uncovered and first < @edges.size and second < @edges.size
+  }
 
   if corners.is_inner(first, second) {
     return judge_corner(@edges[first], @edges[second], min_angle)
@@ -132,6 +161,7 @@ fn Scene.judge_distance(
   side_at: fn(Size) -> Side,
 ) -> Verdict? {
   claim if result is some(verdict) { are_closer_than(verdict.line.from, verdict.line.to, limit) }
+  claim if result is some(verdict) { verdict.reason is :touching | :too_close }
 
   if limit == 0 { return none }
   a = @edges[first]
@@ -155,10 +185,15 @@ fn Scene.judge_distance(
 
 pub spec fn has_each_pair_once(findings: [Finding]) -> Bool {
   every i in 0..findings.size {
-    findings[i].first < findings[i].second and every j in 0..i {
-      findings[j].first != findings[i].first or findings[j].second != findings[i].second
-    }
+    (findings[i].first < findings[i].second or findings[i].reason is :uncovered)
+      and every j in 0..i {
+        findings[j].first != findings[i].first or findings[j].second != findings[i].second
+      }
   }
+}
+
+pub spec fn are_within(findings: [Finding], edges: [Segment]) -> Bool {
+  every finding in findings { finding.first < edges.size and finding.second < edges.size }
 }
 
 pub spec fn are_justified(findings: [Finding], limit: Int) -> Bool {

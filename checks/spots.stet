@@ -20,6 +20,7 @@ pub fn merge(findings: [Finding], edges: [Segment], limit: Distance) -> List<Lis
     result.sum(group => group.count_of(one)) == findings.count_of(one)
   }
 
+  claim is_permutation(result.flat_map(group => group), findings)
   claim every group in result {
     group.size > 0 and every one in group { findings.has(one) }
   }
@@ -43,7 +44,28 @@ pub fn merge(findings: [Finding], edges: [Segment], limit: Distance) -> List<Lis
     groups.get_or_insert(links.find(i), []).push(finding)
   }
 
+  proof counts_make_a_permutation(groups.values(), findings)
   groups.values()
+}
+
+proof fn counts_make_a_permutation(groups: [List<Finding>], findings: [Finding]) {
+  require every one: Finding {
+    groups.sum(group => group.count_of(one)) == findings.count_of(one)
+  }
+
+  claim is_permutation(groups.flat_map(group => group), findings)
+
+  prove every one: Finding {
+    groups.flat_map(group => group).count_of(one) == groups.sum(group => group.count_of(one))
+  } by {
+    counts_add_up(groups, one)
+  }
+}
+
+proof fn counts_add_up(groups: [List<Finding>], one: Finding) {
+  claim groups.flat_map(group => group).count_of(one) == groups.sum(group => group.count_of(one))
+
+  if groups.size > 0 { counts_add_up(groups[..groups.size - 1], one) }
 }
 
 fn stretches_of(

@@ -1,0 +1,28 @@
+// What the proofs of the checks take for granted about a fused boundary. Fusing is only tested, so
+// these facts are checked on every call.
+
+import ./plane { Point }
+import ./segment { Segment }
+
+// Returns the edges as they are, and panics if fusing has gone wrong.
+pub fn checked(take edges: List<Segment>) -> List<Segment> {
+  claim result == edges and has_no_repeats(result)
+
+  var seen = Set<(Point, Point)>()
+  for at, edge in edges {
+    invariant every earlier in edges[..at] { seen.has((earlier.start, earlier.end)) }
+    invariant has_no_repeats(edges[..at])
+
+    if not seen.add((edge.start, edge.end)) { panic("a boundary has each edge once") }
+  }
+
+  edges
+}
+
+pub spec fn has_no_repeats(edges: [Segment]) -> Bool {
+  every i in 0..edges.size {
+    every j in 0..i {
+      edges[j].start != edges[i].start or edges[j].end != edges[i].end
+    }
+  }
+}

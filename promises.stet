@@ -1,0 +1,16 @@
+// The terms in which a check's claims are written. They speak of what the caller gets.
+
+part of necks
+
+spec fn findings_in(spots: [Spot]) -> [Finding] { spots.flat_map(spot => spot.findings) }
+
+spec fn has_each_pair_once(rule: Rule, findings: [Finding]) -> Bool {
+  every i in 0..findings.size {
+    every j in 0..i { not is_same_pair(rule, findings[j].edges, findings[i].edges) }
+  }
+}
+
+// A margin's edges are of different layers, so two that are swapped are another pair.
+spec fn is_same_pair(rule: Rule, a: [Edge], b: [Edge]) -> Bool {
+  a == b or (rule is not :enclosure(_) and a is [first, second] and b == [second, first])
+}
