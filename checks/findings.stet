@@ -77,7 +77,7 @@ pub fn margins(inner: [Segment], outer: [Segment], margin: Distance) -> (Scene, 
     invariant has_each_pair_once(found)
       and every finding in found { finding.second < outer_end + i }
 
-    middle = edge.start.halfway_to(edge.end).reduced()
+    middle = edge.middle()
     found.push(Finding {
       first: outer_end + i,
       second: outer_end + i,

@@ -96,12 +96,12 @@ fn Beam.shortest_from(self, part: Segment) -> Measure? {
     :toward(corner) => @shortest_toward(corner, part)
     :onto(line) => {
       from = match line.direction.cross(part.direction()).sign() {
-        0 => part.start.halfway_to(part.end).reduced()
+        0 => part.middle()
         1 => part.start
         else => part.end
       }
 
-      Measure(from, line.foot_of(from).reduced())
+      Measure(from, line.foot_of(from))
     }
   }
 }

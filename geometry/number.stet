@@ -95,8 +95,20 @@ pub fn Number.floor_div(self, divisor: Number) -> Number {
   from_big(division.quotient)
 }
 
-// Returns the greatest common divisor, which is never negative.
+// Divides by a factor. The gcd of large numbers isn't proved, so this checks that nothing is left.
+pub fn Number.exact_div(self, factor: Number) -> Number {
+  claim result.value() * factor.value() == @value() and factor.value() != 0
+
+  if self is :small(a) and factor is :small(b) and b > 0 and a % b == 0 { return :small(a / b) }
+  division = @to_big().div_rem_floor(factor.to_big()) else panic("a factor is never zero")
+  if not division.remainder.is_zero() { panic("a factor leaves no remainder") }
+  from_big(division.quotient)
+}
+
+// Returns the greatest common divisor.
 pub fn Number.gcd(self, other: Number) -> Number {
+  claim result.value() >= 0
+
   if self is :small(a) and other is :small(b) and min(a, b) > Int.min_value() {
     return :small(a.gcd(b))
   }

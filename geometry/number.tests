@@ -20,3 +20,8 @@ test "division rounds down, and a gcd isn't negative" {
   expect Number(Int.min_value()).gcd(Number(0)) == huge
   expect huge.times(Number(-3)).gcd(Number(12)) == Number(12)
 }
+
+test "a factor divides exactly, however large the numbers are" (n: Int, factor: Int) {
+  if factor == 0 { return }
+  expect Number(n).times(Number(factor)).exact_div(Number(factor)) == Number(n)
+}

@@ -1,11 +1,16 @@
 // Exact directions, points and lines. The y axis points up, which is what "left" and
 // "counterclockwise" assume.
 
+part proofs/plane
+
+import ./arrow { Arrow, multiple_points_alike, points_like, scaling_keeps_sign }
 import ./number { Number, sign_of }
 
 pub data Vector { x: Number, y: Number }
 
 pub fn Vector.new(x: Int, y: Int) -> Vector { Vector { x: Number(x), y: Number(y) } }
+
+pub spec fn Vector.value(self) -> Arrow { Arrow { x: @x.value(), y: @y.value() } }
 
 pub fn Vector.plus(self, other: Vector) -> Vector {
   Vector { x: @x.plus(other.x), y: @y.plus(other.y) }
@@ -47,10 +52,19 @@ pub fn Vector.cross(self, other: Vector) -> Number {
 }
 
 // Returns the shortest whole vector that points the same way.
-pub fn Vector.reduced(self) -> Vector { @divided_by(@x.gcd(@y)) }
+pub fn Vector.reduced(self) -> Vector {
+  claim points_like(result.value(), @value()) or @value().is_zero()
+
+  divisor = @x.gcd(@y)
+  shortest = @divided_by(divisor)
+  proof multiple_points_alike(shortest.value(), divisor.value())
+  shortest
+}
 
 fn Vector.divided_by(self, divisor: Number) -> Vector {
-  Vector { x: @x.floor_div(divisor), y: @y.floor_div(divisor) }
+  claim result.value().times(divisor.value()) == @value() and divisor.value() != 0
+
+  Vector { x: @x.exact_div(divisor), y: @y.exact_div(divisor) }
 }
 
 // The point at scaled / scale. Slanted edges cross between whole coordinates, and rounding those
@@ -61,13 +75,17 @@ pub fn Point.new(x: Int, y: Int) -> Point { Point { scaled: Vector(x, y), scale:
 
 // Returns the same point in lowest terms. Only such points can be compared by == or used as keys.
 pub fn Point.reduced(self) -> Point {
+  claim way(self, result).is_zero()
+
   if @scale == Number(1) { return self }
   divisor = @scale.gcd(@scaled.x).gcd(@scaled.y)
-  Point { scaled: @scaled.divided_by(divisor), scale: @scale.floor_div(divisor) }
+  Point { scaled: @scaled.divided_by(divisor), scale: @scale.exact_div(divisor) }
 }
 
 // Orders points by x and then by y, which also puts the points of any line in order along it.
 pub fn Point.compare(self, other: Point) -> Int {
+  claim result == -way(self, other).heading()
+
   by_x = @scaled.x.times(other.scale).compare(other.scaled.x.times(@scale))
   if by_x != 0 {
     by_x
@@ -78,12 +96,32 @@ pub fn Point.compare(self, other: Point) -> Int {
 
 pub fn Point.is_before(self, other: Point) -> Bool { @compare(other) < 0 }
 
-// Returns the way to the other point, multiplied by both points' scales.
+// The way from one point to another, multiplied by both points' scales.
+pub spec fn way(from: Point, to: Point) -> Arrow {
+  Arrow {
+    x: to.scaled.x.value() * from.scale.value() - from.scaled.x.value() * to.scale.value(),
+    y: to.scaled.y.value() * from.scale.value() - from.scaled.y.value() * to.scale.value(),
+  }
+}
+
+// Whether a point is on the straight line from a to b: they're in line with it, and not on one
+// side.
+pub spec fn lies_between(point: Point, a: Point, b: Point) -> Bool {
+  opaque
+
+  way(point, a).cross(way(point, b)) == 0 and way(point, a).dot(way(point, b)) <= 0
+}
+
 pub fn Point.direction_to(self, other: Point) -> Vector {
+  claim result.value() == way(self, other)
+
   other.scaled.times(@scale).minus(@scaled.times(other.scale))
 }
 
 pub fn Point.halfway_to(self, other: Point) -> Point {
+  claim way(self, result) == way(self, other).times(@scale.value())
+  claim way(result, other) == way(self, other).times(other.scale.value())
+
   Point {
     scaled: @scaled.times(other.scale).plus(other.scaled.times(@scale)),
     scale: @scale.times(other.scale).times(Number(2)),
@@ -110,6 +148,11 @@ pub spec fn Line.height(self, point: Point) -> Int {
     + @offset.value() * point.scale.value()
 }
 
+// A positive multiple of how much further along the line one point is than another.
+pub spec fn Line.advance(self, from: Point, to: Point) -> Int {
+  @direction.value().dot(way(from, to))
+}
+
 fn Line.height_of(self, point: Point) -> Number {
   claim result.value() == @height(point)
 
@@ -130,25 +173,36 @@ pub fn Line.is_far_from(self, point: Point, distance: Int) -> Bool {
   height.times(height).compare(reach.times(reach).times(@direction.dot(@direction))) >= 0
 }
 
-// Returns the point where two lines cross. They must not be parallel.
+// Returns the point where two lines cross, in lowest terms. They must not be parallel.
 pub fn Line.crossing(self, other: Line) -> Point {
   claim @height(result) == 0 and other.height(result) == 0
 
   scaled = @direction.times(other.offset).minus(other.direction.times(@offset))
   scale = @direction.cross(other.direction)
-  if scale.sign() < 0 {
-    return Point { scaled: scaled.negated(), scale: scale.negated() }
+  exact = if scale.sign() < 0 {
+    Point { scaled: scaled.negated(), scale: scale.negated() }
+  } else {
+    Point { scaled, scale }
   }
 
-  Point { scaled, scale }
+  prove @height(exact) == 0 and other.height(exact) == 0
+  cut = exact.reduced()
+  proof same_place_same_side(self, exact, cut)
+  proof same_place_same_side(other, exact, cut)
+  cut
 }
 
-// Returns the foot of the perpendicular from a point to this line.
+// Returns the foot of the perpendicular from a point to this line, in lowest terms.
 pub fn Line.foot_of(self, point: Point) -> Point {
   claim @height(result) == 0
-  claim point.direction_to(result).dot(@direction).value() == 0
+  claim @advance(point, result) == 0
 
   norm = @direction.dot(@direction)
   drop = @direction.turned_left().times(@height_of(point))
-  Point { scaled: point.scaled.times(norm).minus(drop), scale: point.scale.times(norm) }
+  exact = Point { scaled: point.scaled.times(norm).minus(drop), scale: point.scale.times(norm) }
+  prove @height(exact) == 0 and @advance(point, exact) == 0
+  foot = exact.reduced()
+  proof same_place_same_side(self, exact, foot)
+  proof advances_add(@direction.value(), point, exact, foot)
+  foot
 }

@@ -1,0 +1,64 @@
+// Facts about points and lines. A point's scale is positive, so each comes down to an identity
+// whose two sides have been multiplied by scales.
+
+part of plane
+
+// Going from a to b and then on to c, in any one direction.
+pub proof fn advances_add(direction: Arrow, a: Point, b: Point, c: Point) {
+  spec first = direction.dot(way(a, b))
+  spec second = direction.dot(way(b, c))
+  spec whole = direction.dot(way(a, c))
+
+  claim if first >= 0 and second >= 0 { whole >= 0 and (whole > 0) == (first > 0 or second > 0) }
+  claim if first <= 0 and second <= 0 { whole <= 0 and (whole < 0) == (first < 0 or second < 0) }
+
+  prove whole * b.scale.value() == first * c.scale.value() + second * a.scale.value()
+  scaling_keeps_sign(whole, b.scale.value())
+  scaling_keeps_sign(first, c.scale.value())
+  scaling_keeps_sign(second, a.scale.value())
+}
+
+pub proof fn same_place_same_side(line: Line, a: Point, b: Point) {
+  require way(a, b).is_zero()
+  claim sign_of(line.height(a)) == sign_of(line.height(b))
+
+  prove line.height(b) * a.scale.value() - line.height(a) * b.scale.value()
+    == line.direction.value().cross(way(a, b))
+
+  scaling_keeps_sign(line.height(b), a.scale.value())
+  scaling_keeps_sign(line.height(a), b.scale.value())
+}
+
+// The way between two points of a line runs along it.
+pub proof fn runs_along(line: Line, a: Point, b: Point) {
+  require line.height(a) == 0 and line.height(b) == 0
+  claim line.direction.value().cross(way(a, b)) == 0
+
+  prove line.height(b) * a.scale.value() - line.height(a) * b.scale.value()
+    == line.direction.value().cross(way(a, b))
+}
+
+// Along a line, the height above another line changes evenly.
+pub proof fn heights_interpolate(line: Line, other: Line, a: Point, b: Point, point: Point) {
+  require line.height(a) == 0 and line.height(b) == 0 and line.height(point) == 0
+  claim other.height(point) * line.advance(a, b)
+    == other.height(a) * line.advance(point, b) + other.height(b) * line.advance(a, point)
+
+  prove other.height(point) * line.advance(a, b)
+      - other.height(a) * line.advance(point, b)
+      - other.height(b) * line.advance(a, point)
+    == line.height(point) * other.advance(a, b)
+      - line.height(a) * other.advance(point, b)
+      - line.height(b) * other.advance(a, point)
+}
+
+// Seen from a point of a line, another point's height is how far the way to it turns left.
+pub proof fn height_from(line: Line, on: Point, point: Point) {
+  require line.height(on) == 0
+  claim sign_of(line.height(point)) == sign_of(line.direction.value().cross(way(on, point)))
+
+  prove line.height(point) * on.scale.value() - line.height(on) * point.scale.value()
+    == line.direction.value().cross(way(on, point))
+
+  scaling_keeps_sign(line.height(point), on.scale.value())
+}

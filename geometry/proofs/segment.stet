@@ -1,0 +1,154 @@
+// Facts about the points of a segment.
+
+part of segment
+
+pub proof fn spans_its_ends(segment: Segment) {
+  require segment.is_sound()
+  claim segment.spans(segment.start) and segment.spans(segment.end)
+}
+
+pub proof fn spans_same_place(segment: Segment, a: Point, b: Point) {
+  require way(a, b).is_zero()
+  claim segment.spans(a) == segment.spans(b)
+
+  plane.same_place_same_side(segment.line, a, b)
+  plane.advances_add(segment.course(), segment.start, a, b)
+  plane.advances_add(segment.course(), segment.start, b, a)
+  plane.advances_add(segment.course(), a, b, segment.end)
+  plane.advances_add(segment.course(), b, a, segment.end)
+}
+
+// Two points of a segment's line are sorted in the order that it passes them, or the opposite one.
+pub proof fn sorted_along(segment: Segment, a: Point, b: Point) {
+  require segment.is_sound() and segment.line.height(a) == 0 and segment.line.height(b) == 0
+  claim way(a, b).heading() == sign_of(segment.line.advance(a, b)) * segment.course().heading()
+  claim segment.course().heading() is 1 | -1
+
+  plane.runs_along(segment.line, a, b)
+  arrow.parallel_heads_alike(segment.course(), way(a, b))
+}
+
+// The points of a segment are those that lie between its ends.
+pub proof fn spans_between_ends(segment: Segment, point: Point) {
+  require segment.is_sound()
+  claim segment.spans(point) == lies_between(point, segment.start, segment.end)
+  claim segment.spans(point) == lies_between(point, segment.end, segment.start)
+
+  Segment { start, end, line } = segment
+  plane.runs_along(line, start, end)
+  arrow.parallel_scales(segment.course(), way(start, end), way(start, point))
+  plane.height_from(line, start, point)
+  spec twist = way(point, start).cross(way(point, end))
+  prove way(start, point).cross(way(start, end)) * point.scale.value()
+    == -twist * start.scale.value()
+  arrow.scaling_keeps_sign(way(start, point).cross(way(start, end)), point.scale.value())
+  arrow.scaling_keeps_sign(-twist, start.scale.value())
+  prove (twist == 0) == (line.height(point) == 0)
+  if line.height(point) == 0 {
+    plane.runs_along(line, point, end)
+    arrow.parallel_scales(segment.course(), way(point, end), way(point, start))
+    plane.advances_add(segment.course(), start, point, end)
+  }
+}
+
+// A point of a segment is between its ends in height above any line.
+pub proof fn height_is_between(segment: Segment, line: Line, point: Point) {
+  require segment.is_sound() and segment.spans(point)
+
+  spec (low, high, here) =
+    (line.height(segment.start), line.height(segment.end), line.height(point))
+  claim if low >= 0 and high >= 0 { here >= 0 }
+  claim if low <= 0 and high <= 0 { here <= 0 }
+  claim if low > 0 and high > 0 { here > 0 }
+  claim if low < 0 and high < 0 { here < 0 }
+
+  plane.heights_interpolate(segment.line, line, segment.start, segment.end, point)
+  plane.advances_add(segment.course(), segment.start, point, segment.end)
+  arrow.scaling_keeps_sign(here, segment.line.advance(segment.start, segment.end))
+  arrow.sign_of_product(low, segment.line.advance(point, segment.end))
+  arrow.sign_of_product(high, segment.line.advance(segment.start, point))
+}
+
+// A segment whose ends are on opposite sides of a line crosses it between them.
+proof fn crosses_inside(segment: Segment, line: Line, cut: Point) {
+  require segment.is_sound() and segment.line.height(cut) == 0 and line.height(cut) == 0
+  require sign_of(line.height(segment.start)) * sign_of(line.height(segment.end)) < 0
+  claim segment.line.advance(segment.start, cut) > 0 and segment.line.advance(cut, segment.end) > 0
+  claim segment.spans(cut)
+
+  plane.heights_interpolate(segment.line, line, segment.start, segment.end, cut)
+  plane.advances_add(segment.course(), segment.start, cut, segment.end)
+  arrow.sign_of_product(line.height(segment.start), segment.line.advance(cut, segment.end))
+  arrow.sign_of_product(line.height(segment.end), segment.line.advance(segment.start, cut))
+}
+
+spec fn left_part(segment: Segment, line: Line, cut: Point) -> Segment {
+  if line.height(segment.start) > 0 {
+    Segment { ..segment, end: cut }
+  } else {
+    Segment { ..segment, start: cut }
+  }
+}
+
+// What's left of the cut has just the points that aren't to the right of the line.
+proof fn cut_divides(segment: Segment, line: Line, cut: Point, point: Point) {
+  require segment.is_sound() and segment.line.height(cut) == 0 and line.height(cut) == 0
+  require segment.line.advance(segment.start, cut) > 0
+    and segment.line.advance(cut, segment.end) > 0
+  require sign_of(line.height(segment.start)) * sign_of(line.height(segment.end)) < 0
+
+  claim left_part(segment, line, cut).spans(point)
+    == (segment.spans(point) and line.height(point) >= 0)
+
+  if segment.line.height(point) == 0 {
+    plane.heights_interpolate(segment.line, line, segment.start, cut, point)
+    arrow.scaling_keeps_sign(line.height(point), segment.line.advance(segment.start, cut))
+    arrow.sign_of_product(line.height(segment.start), segment.line.advance(point, cut))
+    plane.advances_add(segment.course(), point, cut, segment.end)
+    plane.advances_add(segment.course(), segment.start, cut, point)
+    prove segment.line.advance(cut, point) == -segment.line.advance(point, cut)
+  }
+}
+
+proof fn has_if_spans(segment: Segment, point: Point) {
+  require segment.is_sound()
+  claim segment.spans(point)
+    == (segment.line.height(point) == 0
+      and way(segment.start, point).heading() * way(point, segment.end).heading() >= 0)
+
+  if segment.line.height(point) == 0 {
+    sorted_along(segment, segment.start, point)
+    sorted_along(segment, point, segment.end)
+    plane.advances_add(segment.course(), segment.start, point, segment.end)
+  }
+}
+
+// The foot of a point that's level with a segment is on it.
+pub proof fn spans_foot(segment: Segment, point: Point, foot: Point) {
+  require segment.line.height(foot) == 0 and segment.line.advance(point, foot) == 0
+  require segment.line.advance(segment.start, point) >= 0
+    and segment.line.advance(point, segment.end) >= 0
+  claim segment.spans(foot)
+
+  plane.advances_add(segment.course(), segment.start, point, foot)
+  plane.advances_add(segment.course(), foot, point, segment.end)
+}
+
+pub proof fn spans_middle(segment: Segment, middle: Point) {
+  require segment.is_sound()
+  require way(segment.start, middle)
+    == way(segment.start, segment.end).times(segment.start.scale.value())
+  require way(middle, segment.end)
+    == way(segment.start, segment.end).times(segment.end.scale.value())
+  claim segment.spans(middle)
+
+  Segment { start, end, line } = segment
+  plane.runs_along(line, start, end)
+  plane.height_from(line, start, middle)
+  prove segment.course().cross(way(start, middle))
+    == segment.course().cross(way(start, end)) * start.scale.value()
+  prove line.advance(start, middle) == line.advance(start, end) * start.scale.value()
+  prove line.advance(middle, end) == line.advance(start, end) * end.scale.value()
+  arrow.scaling_keeps_sign(line.advance(start, end), start.scale.value())
+  arrow.scaling_keeps_sign(line.advance(start, end), end.scale.value())
+}
