@@ -9,11 +9,11 @@ import big
 import ./checks/findings as judging
 import ./checks/spots
 import ./geometry/angle
-import ./geometry/boundary { checked, has_no_repeats }
+import ./geometry/boundary { are_sound, checked, has_no_repeats }
 import ./geometry/measure { Measure, is_shorter }
 import ./geometry/nearby { Area, Index }
 import ./geometry/number { Number }
-import ./geometry/plane
+import ./geometry/plane { lies_between }
 import ./geometry/region
 import ./geometry/segment { Segment }
 

@@ -14,3 +14,15 @@ spec fn has_each_pair_once(rule: Rule, findings: [Finding]) -> Bool {
 spec fn is_same_pair(rule: Rule, a: [Edge], b: [Edge]) -> Bool {
   a == b or (rule is not :enclosure(_) and a is [first, second] and b == [second, first])
 }
+
+// Whether its line goes from its first edge to its last, which are the same if it has only one.
+spec fn Finding.ends_on_its_edges(self) -> Bool {
+  @edges.first() is some(first)
+    and first.spans(@line.measure.from)
+    and @edges.last() is some(last)
+    and last.spans(@line.measure.to)
+}
+
+spec fn Edge.spans(self, point: plane.Point) -> Bool {
+  lies_between(point, @start.point, @end.point)
+}

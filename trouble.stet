@@ -24,6 +24,7 @@ pub type Spot {
   pub readonly labels: List<Text>,
   pub readonly findings: List<Finding>,
 }
+  claim every finding in @findings { finding.ends_on_its_edges() }
   claim any finding in @findings { finding.line.measure == @line.measure }
   claim every finding in @findings { not is_shorter(finding.line.measure, @line.measure) }
   claim every finding in @findings {
@@ -46,7 +47,7 @@ fn spots_of(
   materials: Map<Text, Material>,
 ) -> List<Spot> {
   proved require judging.are_justified(found, rule.distance())
-  proved require judging.are_within(found, edges)
+  proved require are_sound(edges) and judging.end_on_their_edges(found, edges)
   claim every spot in result { spot.rule == rule }
   claim is_permutation(findings_in(result), found.map(finding => described(rule, finding, edges)))
 
@@ -68,8 +69,17 @@ fn spot_of(
   materials: Map<Text, Material>,
 ) -> Spot {
   proved require judging.are_justified(group, rule.distance())
+  proved require are_sound(edges) and judging.end_on_their_edges(group, edges)
   claim result.rule == rule
   claim result.findings == group.map(finding => described(rule, finding, edges))
+
+  prove every finding in group { described(rule, finding, edges).ends_on_its_edges() } by {
+    segment.spans_between_ends(edges[finding.first], finding.line.from)
+    segment.spans_between_ends(edges[finding.second], finding.line.to)
+    if finding.reason is :uncovered {
+      segment.spans_between_ends(edges[finding.first], finding.line.to)
+    }
+  }
 
   Spot {
     rule,

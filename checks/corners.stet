@@ -15,6 +15,8 @@ pub type Corners { around_start: List<Size>, around_end: List<Size>, following: 
 data Spoke { hub: Point, direction: Vector, edge: Size, is_start: Bool }
 
 pub fn Corners.new(edges: [Segment]) -> Corners {
+  claim result.fit(edges)
+
   var spokes = List<Spoke>()
   for edge, segment in edges {
     spokes.push(Spoke { hub: segment.start, direction: segment.direction(), edge, is_start: true })
@@ -41,7 +43,41 @@ pub fn Corners.new(edges: [Segment]) -> Corners {
 
   var following = List.filled(edges.size, Size(0))
   for leaving, arriving in around_start { following[arriving] = leaving }
+
+  // Around a point of a boundary, edges arrive and leave by turns. That's only tested of fusing.
+  for i, edge in edges {
+    invariant every k in 0..i {
+      are_joined(edges, around_start[k], k)
+        and are_joined(edges, k, around_end[k])
+        and are_joined(edges, k, following[k])
+    }
+
+    if edges[around_start[i]].end != edge.start
+        or edges[around_end[i]].start != edge.end
+        or edges[following[i]].start != edge.end {
+      panic("a boundary is made of closed loops")
+    }
+  }
+
   Corners { around_start, around_end, following }
+}
+
+// Whether each of the corners is between two edges that meet.
+pub spec fn Corners.fit(self, edges: [Segment]) -> Bool {
+  @around_start.size == edges.size
+    and @around_end.size == edges.size
+    and @following.size == edges.size
+    and every i in 0..edges.size {
+      are_joined(edges, @around_start[i], i)
+        and are_joined(edges, i, @around_end[i])
+        and are_joined(edges, i, @following[i])
+    }
+}
+
+pub spec fn are_joined(edges: [Segment], arriving: Int, leaving: Int) -> Bool {
+  edges.get(arriving) is some(first)
+    and edges.get(leaving) is some(second)
+    and first.end == second.start
 }
 
 // Returns an edge with the corners that the region has at its ends.

@@ -1,7 +1,7 @@
 // Finds the pairs of edges that break a rule.
 
 import ../geometry/angle { Degrees }
-import ../geometry/boundary { checked, has_no_repeats }
+import ../geometry/boundary { are_sound, checked, has_no_repeats }
 import ../geometry/measure { Measure, are_closer_than }
 import ../geometry/nearby { Area, Index }
 import ../geometry/plane { Point }
@@ -23,15 +23,19 @@ data Verdict { reason: Reason, line: Measure }
 
 // The edges that one rule looks at. The space that it measures is on their left.
 pub type Scene { pub readonly edges: List<Segment>, index: Index }
+  claim are_sound(@edges)
 
 pub fn Scene.new(take edges: List<Segment>) -> Scene {
+  proved require are_sound(edges)
+  claim result.edges == edges
+
   index = Index(edges)
   Scene { edges, index }
 }
 
 // Finds where the region that the edges bound is narrower than the limit, or too sharp.
 pub fn Scene.narrows(self, limit: Distance, min_angle: Degrees) -> List<Finding> {
-  claim has_each_pair_once(result) and are_within(result, @edges)
+  claim has_each_pair_once(result) and end_on_their_edges(result, @edges)
   claim every finding in result { finding.reason is not :uncovered }
   claim are_justified(result, limit)
 
@@ -44,6 +48,8 @@ pub fn Scene.narrows(self, limit: Distance, min_angle: Degrees) -> List<Finding>
 // boundary of what's uncovered. Those last ones keep any line from being measured outside the
 // margin. A margin is a plain distance, so each edge is taken alone, without its corners.
 pub fn margins(inner: [Segment], outer: [Segment], margin: Distance) -> (Scene, List<Finding>) {
+  proved require are_sound(inner) and are_sound(outer)
+
   spec edges = result.0.edges
   spec bare_start = inner.size + outer.size
 
@@ -58,7 +64,7 @@ pub fn margins(inner: [Segment], outer: [Segment], margin: Distance) -> (Scene, 
     }
   }
 
-  claim has_each_pair_once(result.1) and are_within(result.1, edges)
+  claim has_each_pair_once(result.1) and end_on_their_edges(result.1, edges)
   claim are_justified(result.1, margin)
 
   uncovered = checked(region.subtract(inner, outer))
@@ -67,17 +73,20 @@ pub fn margins(inner: [Segment], outer: [Segment], margin: Distance) -> (Scene, 
 
   var found = scene.judge_pairs(margin, (first, second) => {
     if first < inner.size <= second < outer_end {
-      scene.judge_distance(first, second, margin, i => Side.alone(scene.edges[i]))
+      scene.judge_distance(first, second, margin, none)
     } else {
       none
     }
   })
 
+  prove end_on_their_edges(found, scene.edges)
   for i, edge in uncovered {
+    invariant end_on_their_edges(found, scene.edges)
     invariant has_each_pair_once(found)
       and every finding in found { finding.second < outer_end + i }
 
     middle = edge.middle()
+    prove scene.edges[outer_end + i] == edge
     found.push(Finding {
       first: outer_end + i,
       second: outer_end + i,
@@ -129,8 +138,9 @@ fn Scene.judge(
   min_angle: Degrees,
 ) -> Verdict? {
   claim if result is some(verdict) { is_justified(verdict.reason, verdict.line, limit) }
-  claim if result is some(verdict) {
-    verdict.reason is not :uncovered and first < @edges.size and second < @edges.size
+  claim if result is some(verdict) { verdict.reason is not :uncovered }
+  claim if corners.fit(@edges) and result is some(verdict) {
+    joins(verdict.line, @edges, first, second)
   }
 
   if corners.is_inner(first, second) {
@@ -142,10 +152,20 @@ fn Scene.judge(
   }
 
   if corners.is_outer(first, second) { return none }
-  @judge_distance(first, second, limit, i => corners.side(i, @edges))
+  @judge_distance(first, second, limit, corners)
 }
 
 fn judge_corner(arriving: Segment, leaving: Segment, min_angle: Degrees) -> Verdict? {
+  claim if result is some(verdict) { verdict.reason is :sharp_corner }
+  claim if arriving.is_sound()
+      and leaving.is_sound()
+      and arriving.end == leaving.start
+      and result is some(verdict) {
+    verdict.line.from == verdict.line.to
+      and arriving.spans(verdict.line.from)
+      and leaving.spans(verdict.line.from)
+  }
+
   if not angle.is_under(leaving.direction(), arriving.direction().negated(), min_angle) {
     return none
   }
@@ -158,10 +178,11 @@ fn Scene.judge_distance(
   first: Size,
   second: Size,
   limit: Distance,
-  side_at: fn(Size) -> Side,
+  corners: read Corners?,
 ) -> Verdict? {
   claim if result is some(verdict) { are_closer_than(verdict.line.from, verdict.line.to, limit) }
   claim if result is some(verdict) { verdict.reason is :touching | :too_close }
+  claim if result is some(verdict) { joins(verdict.line, @edges, first, second) }
 
   if limit == 0 { return none }
   a = @edges[first]
@@ -179,8 +200,15 @@ fn Scene.judge_distance(
 
   area = Area.between(a, b, limit)
   blockers = @index.find(area).filter(i => i != first and i != second).map(i => @edges[i])
-  line = try sight.shortest_line(side_at(first), side_at(second), blockers, limit)
+  line = try sight.shortest_line(@side(first, corners), @side(second, corners), blockers, limit)
   Verdict { reason: :too_close, line }
+}
+
+// Without corners, an edge is taken alone.
+fn Scene.side(self, edge: Size, corners: read Corners?) -> Side {
+  claim result.edge == @edges[edge]
+
+  if corners is some(known) { known.side(edge, @edges) } else { Side.alone(@edges[edge]) }
 }
 
 pub spec fn has_each_pair_once(findings: [Finding]) -> Bool {
@@ -192,8 +220,19 @@ pub spec fn has_each_pair_once(findings: [Finding]) -> Bool {
   }
 }
 
-pub spec fn are_within(findings: [Finding], edges: [Segment]) -> Bool {
-  every finding in findings { finding.first < edges.size and finding.second < edges.size }
+pub spec fn end_on_their_edges(findings: [Finding], edges: [Segment]) -> Bool {
+  every finding in findings {
+    joins(finding.line, edges, finding.first, finding.second)
+      and (finding.reason is not :uncovered or finding.first == finding.second)
+  }
+}
+
+// Whether a line goes from a point of one edge to a point of another.
+pub spec fn joins(line: Measure, edges: [Segment], first: Int, second: Int) -> Bool {
+  edges.get(first) is some(a)
+    and edges.get(second) is some(b)
+    and a.spans(line.from)
+    and b.spans(line.to)
 }
 
 pub spec fn are_justified(findings: [Finding], limit: Int) -> Bool {

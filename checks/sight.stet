@@ -5,8 +5,10 @@
 // the edges are a region's boundary, a clear line runs through that region and nothing else. Of the
 // clear lines, only those that go straight across count.
 
+part proofs/sight
+
 import ../geometry/measure { Measure, are_closer_than }
-import ../geometry/plane { Line, Point }
+import ../geometry/plane { Line, Point, way }
 import ../geometry/segment { Segment }
 import ./square { Side, is_straight_across }
 
@@ -15,6 +17,11 @@ data Beam { source: read Side, target: read Side, window: Segment, aim: Aim }
 
 // They either converge on one end of the target, or drop at right angles onto its line.
 type Aim = toward(Point) | onto(Line)
+
+// Whether a line leads from one side to the other.
+pub spec fn is_sight_line(line: Measure, from: Side, to: Side) -> Bool {
+  from.edge.spans(line.from) and to.edge.spans(line.to)
+}
 
 // Whether two edges' fronts are less than 90° from opposite, and one reaches in front of the other.
 pub fn face_each_other(a: Segment, b: Segment) -> Bool {
@@ -29,6 +36,9 @@ fn is_in_front(edge: Segment, other: Segment) -> Bool {
 // only if the lines just beside it are clear. The edges must face each other, and not touch.
 pub fn shortest_line(a: Side, b: Side, blockers: [Segment], limit: Int) -> Measure? {
   claim if result is some(line) { are_closer_than(line.from, line.to, limit) }
+  claim if a.edge.is_sound() and b.edge.is_sound() and result is some(line) {
+    is_sight_line(line, a, b)
+  }
 
   var best: Measure? = none
   for beam in beams(a, b) {
@@ -45,10 +55,17 @@ pub fn shortest_line(a: Side, b: Side, blockers: [Segment], limit: Int) -> Measu
 // Divides the source by which part of the target is nearest. The middle comes first, so that it
 // wins a tie, and two parallel edges are measured away from their ends.
 fn beams(source: Side, target: Side) -> List<Beam> {
+  claim every beam in result { beam.source == source and beam.target == target }
+  claim if source.edge.is_sound() and target.edge.is_sound() {
+    every beam in result { beam.is_sound() }
+  }
+
+  proof if target.edge.is_sound() { segment.spans_its_ends(target.edge) }
   Segment { start, end, line } = target.edge
-  front = line.direction.turned_left()
-  at_start = Line.through(start, front)
-  at_end = Line.through(end, front)
+  at_start = Line.across(start, line.direction)
+  at_end = Line.across(end, line.direction)
+  prove every point: Point { at_start.height(point) == -line.advance(start, point) }
+  prove every point: Point { at_end.height(point) == line.advance(point, end) }
 
   var found = List<Beam>()
   if part_within(source.edge, line, at_start.reversed(), at_end) is some(window) {
@@ -67,13 +84,24 @@ fn beams(source: Side, target: Side) -> List<Beam> {
 }
 
 // Returns the part of a segment that's to the left of three lines.
-fn part_within(segment: Segment, first: Line, second: Line, third: Line) -> Segment? {
-  (try (try segment.left_of(first)).left_of(second)).left_of(third)
+fn part_within(whole: Segment, first: Line, second: Line, third: Line) -> Segment? {
+  claim if whole.is_sound() and result is some(part) {
+    part.is_sound() and part.line == whole.line and every point: Point {
+      part.spans(point)
+        == (whole.spans(point)
+          and first.height(point) >= 0
+          and second.height(point) >= 0
+          and third.height(point) >= 0)
+    }
+  }
+
+  (try (try whole.left_of(first)).left_of(second)).left_of(third)
 }
 
 // Returns the beam's shortest clear line, if that beats both the best so far and the limit.
 fn Beam.shorter_line(self, best: Measure?, blockers: [Segment], limit: Int) -> Measure? {
   claim if result is some(line) { are_closer_than(line.from, line.to, limit) }
+  claim if @is_sound() and result is some(line) { is_sight_line(line, @source, @target) }
 
   if not beats(try @shortest_from(@window), best, limit) { return none }
 
@@ -92,6 +120,11 @@ fn beats(line: Measure, rival: Measure?, limit: Int) -> Bool {
 
 // Returns the shortest sight line that goes straight across from a part of the window, if any does.
 fn Beam.shortest_from(self, part: Segment) -> Measure? {
+  claim if @is_sound() and part.is_part_of(@window) and result is some(line) {
+    is_sight_line(line, @source, @target)
+  }
+
+  proof if part.is_sound() { segment.spans_its_ends(part) }
   match @aim {
     :toward(corner) => @shortest_toward(corner, part)
     :onto(line) => {
@@ -101,12 +134,20 @@ fn Beam.shortest_from(self, part: Segment) -> Measure? {
         else => part.end
       }
 
-      Measure(from, line.foot_of(from))
+      foot = line.foot_of(from)
+      proof if @is_sound() and part.is_part_of(@window) {
+        segment.spans_foot(@target.edge, from, foot)
+      }
+
+      Measure(from, foot)
     }
   }
 }
 
 fn Beam.shortest_toward(self, corner: Point, part: Segment) -> Measure? {
+  claim if part.is_sound() and result is some(line) { part.spans(line.from) and line.to == corner }
+
+  proof if part.is_sound() { segment.spans_its_ends(part) }
   nearest = part.measure_from(corner).reversed()
   if is_straight_across(nearest, @source, @target) { return nearest }
 
@@ -114,7 +155,8 @@ fn Beam.shortest_toward(self, corner: Point, part: Segment) -> Measure? {
   // end of the part, or on the perpendicular to the corner's other edge.
   other = if corner == @target.edge.start { @target.before } else { @target.after }
   var starts: List<Point> = [part.start, part.end]
-  if part.left_of(Line.through(corner, other.turned_left())) is some(cut) {
+  if part.left_of(Line.across(corner, other)) is some(cut) {
+    proof if part.is_sound() { segment.spans_its_ends(cut) }
     starts.extend([cut.start, cut.end])
   }
 
@@ -126,13 +168,39 @@ fn Beam.shortest_toward(self, corner: Point, part: Segment) -> Measure? {
 
 // Returns the parts of the window that are in no blocker's shadow.
 fn Beam.clear_parts(self, blockers: [Segment]) -> List<Segment> {
+  claim if @window.is_sound() {
+    every part in result { part.is_part_of(@window) }
+  }
+
   var shadows = blockers.filter_map(blocker => @shadow_of(blocker).map(shadow => shadow.forward()))
   shadows.sort_with((a, b) => a.start.is_before(b.start))
 
   var rest = @window.forward(), parts = List<Segment>()
+  spec whole = rest
+  proof if whole.is_sound() { segment.spans_its_ends(whole) }
+  prove if @window.is_sound() {
+    every shadow in shadows { shadow.is_part_of(@window) }
+  }
+
   for shadow in shadows {
+    invariant rest.line == whole.line and rest.end == whole.end
+    invariant if @window.is_sound() {
+      whole.spans(rest.start) and every part in parts { part.is_part_of(whole) }
+    }
+
+    proof if @window.is_sound() {
+      segment.spans_its_ends(shadow)
+      if way(rest.start, shadow.start).heading() == 1 {
+        segment.ends_make_a_part(whole, rest.start, shadow.start)
+      }
+    }
+
     if rest.start.is_before(shadow.start) { parts.push(Segment { ..rest, end: shadow.start }) }
     if rest.start.is_before(shadow.end) { rest.start = shadow.end }
+  }
+
+  proof if @window.is_sound() and way(rest.start, rest.end).heading() == 1 {
+    segment.ends_make_a_part(whole, rest.start, rest.end)
   }
 
   if rest.start.is_before(rest.end) { parts.push(rest) }
@@ -142,6 +210,8 @@ fn Beam.clear_parts(self, blockers: [Segment]) -> List<Segment> {
 // Returns the part of the window whose sight lines the blocker cuts. A blocker that lies along the
 // window hides the part that it covers.
 fn Beam.shadow_of(self, blocker: Segment) -> Segment? {
+  claim if @window.is_sound() and result is some(shadow) { shadow.is_part_of(@window) }
+
   match @aim {
     :toward(corner) => {
       side = blocker.line.side_of(corner)
@@ -156,9 +226,8 @@ fn Beam.shadow_of(self, blocker: Segment) -> Segment? {
       if along == 0 { return none }
       part = try blocker.left_of(line)
       wall = if along > 0 { part } else { part.reversed() }
-      front = line.direction.turned_left()
-      at_start = Line.through(wall.start, front.negated())
-      at_end = Line.through(wall.end, front)
+      at_start = Line.across(wall.start, line.direction).reversed()
+      at_end = Line.across(wall.end, line.direction)
       part_within(@window, wall.line, at_start, at_end)
     }
   }

@@ -11,6 +11,8 @@ pub data Side { edge: Segment, before: Vector, after: Vector }
 // Takes an edge by itself, as if the outline doubled back at both ends. The line from a point to
 // the nearest point of such a side is always square to it.
 pub fn Side.alone(take edge: Segment) -> Side {
+  claim result.edge == edge
+
   back = edge.direction().negated()
   Side { edge, before: back, after: back }
 }

@@ -6,17 +6,22 @@ import ./segment { Segment }
 
 // Returns the edges as they are, and panics if fusing has gone wrong.
 pub fn checked(take edges: List<Segment>) -> List<Segment> {
-  claim result == edges and has_no_repeats(result)
+  claim result == edges and are_sound(result) and has_no_repeats(result)
 
   var seen = Set<(Point, Point)>()
   for at, edge in edges {
     invariant every earlier in edges[..at] { seen.has((earlier.start, earlier.end)) }
     invariant has_no_repeats(edges[..at])
 
+    if not edge.follows_its_line() { panic("an edge runs along its line") }
     if not seen.add((edge.start, edge.end)) { panic("a boundary has each edge once") }
   }
 
   edges
+}
+
+pub spec fn are_sound(edges: [Segment]) -> Bool {
+  every edge in edges { edge.is_sound() }
 }
 
 pub spec fn has_no_repeats(edges: [Segment]) -> Bool {

@@ -1,7 +1,7 @@
 // Measuring lines, whose lengths are compared exactly.
 
 import ./number { Number }
-import ./plane { Point }
+import ./plane { Point, way }
 
 // A straight line from one point to another. Its length is usually irrational, so it keeps the
 // square of the length, as a fraction.
@@ -17,9 +17,16 @@ pub type Measure {
 pub fn Measure.new(take from: Point, take to: Point) -> Measure {
   claim result.from == old from and result.to == old to
 
-  way = from.direction_to(to)
+  numerator = squared_way(from, to)
   scale = from.scale.times(to.scale)
-  Measure { from, to, numerator: way.dot(way), denominator: scale.times(scale) }
+  Measure { from, to, numerator, denominator: scale.times(scale) }
+}
+
+fn squared_way(from: Point, to: Point) -> Number {
+  claim result.value() == scaled_square(from, to)
+
+  across = from.direction_to(to)
+  across.dot(across)
 }
 
 pub fn Measure.reversed(self) -> Measure { Measure { ..self, from: @to, to: @from } }
@@ -50,9 +57,6 @@ pub spec fn is_shorter(a: Measure, b: Measure) -> Bool {
     < scaled_square(b.from, b.to) * square(a.from.scale.value() * a.to.scale.value())
 }
 
-spec fn scaled_square(a: Point, b: Point) -> Int {
-  square(b.scaled.x.value() * a.scale.value() - a.scaled.x.value() * b.scale.value())
-    + square(b.scaled.y.value() * a.scale.value() - a.scaled.y.value() * b.scale.value())
-}
+spec fn scaled_square(a: Point, b: Point) -> Int { way(a, b).dot(way(a, b)) }
 
 spec fn square(n: Int) -> Int { n * n }

@@ -39,14 +39,14 @@ pub fn Vector.turned_left(self) -> Vector {
 }
 
 pub fn Vector.dot(self, other: Vector) -> Number {
-  claim result.value() == @x.value() * other.x.value() + @y.value() * other.y.value()
+  claim result.value() == @value().dot(other.value())
 
   @x.times(other.x).plus(@y.times(other.y))
 }
 
 // This is positive if the other vector points to the left of this one.
 pub fn Vector.cross(self, other: Vector) -> Number {
-  claim result.value() == @x.value() * other.y.value() - @y.value() * other.x.value()
+  claim result.value() == @value().cross(other.value())
 
   @x.times(other.y).minus(@y.times(other.x))
 }
@@ -133,11 +133,26 @@ pub data Line { direction: Vector, offset: Number }
 
 pub fn Line.through(point: Point, direction: Vector) -> Line {
   claim result.height(point) == 0
+  claim every other: Point {
+    result.height(other) == direction.value().cross(way(point, other))
+  }
 
   Line { direction: direction.times(point.scale), offset: point.scaled.cross(direction) }
 }
 
+// Returns the line through a point that's square to a direction, and has what's behind on its left.
+pub fn Line.across(point: Point, direction: Vector) -> Line {
+  claim every other: Point {
+    result.height(other) == direction.value().dot(way(other, point))
+  }
+
+  Line.through(point, direction.turned_left())
+}
+
 pub fn Line.reversed(self) -> Line {
+  claim result.direction.value() == @direction.value().times(-1)
+  claim every point: Point { result.height(point) == -@height(point) }
+
   Line { direction: @direction.negated(), offset: @offset.negated() }
 }
 

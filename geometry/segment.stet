@@ -25,6 +25,18 @@ pub spec fn Segment.spans(self, point: Point) -> Bool {
   @line.height(point) == 0 and @line.advance(@start, point) >= 0 and @line.advance(point, @end) >= 0
 }
 
+pub spec fn Segment.is_part_of(self, whole: Segment) -> Bool {
+  @is_sound() and every point: Point { not @spans(point) or whole.spans(point) }
+}
+
+pub fn Segment.follows_its_line(self) -> Bool {
+  claim result == @is_sound()
+
+  @line.side_of(@start) == 0
+    and @line.side_of(@end) == 0
+    and @start.direction_to(@end).dot(@direction()).sign() > 0
+}
+
 // If start is whole, the line is in lowest terms, so forward segments that are in line have equal
 // lines.
 pub fn Segment.new(take start: Point, take end: Point) -> Segment {
@@ -48,6 +60,9 @@ pub fn Segment.is_forward(self) -> Bool { (@direction().x.sign(), @direction().y
 
 // Returns the same points as a forward segment.
 pub fn Segment.forward(self) -> Segment {
+  claim if @is_sound() { result.is_sound() and result.course().heading() == 1 }
+  claim every point: Point { result.spans(point) == @spans(point) }
+
   if @is_forward() { self } else { @reversed() }
 }
 

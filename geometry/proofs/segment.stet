@@ -152,3 +152,18 @@ pub proof fn spans_middle(segment: Segment, middle: Point) {
   arrow.scaling_keeps_sign(line.advance(start, end), start.scale.value())
   arrow.scaling_keeps_sign(line.advance(start, end), end.scale.value())
 }
+
+// Two points of a forward segment, in their sorted order, are the ends of a part of it.
+pub proof fn ends_make_a_part(whole: Segment, start: Point, end: Point) {
+  require whole.is_sound() and whole.course().heading() == 1
+  require whole.spans(start) and whole.spans(end) and way(start, end).heading() == 1
+
+  spec part = Segment { start, end, line: whole.line }
+  claim part.is_part_of(whole)
+
+  sorted_along(whole, start, end)
+  prove every point: Point { not part.spans(point) or whole.spans(point) } by {
+    plane.advances_add(whole.course(), whole.start, start, point)
+    plane.advances_add(whole.course(), point, end, whole.end)
+  }
+}
