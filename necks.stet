@@ -8,12 +8,13 @@ part layers, rules, lines, trouble, promises
 import big
 import ./checks/findings as judging
 import ./checks/spots
+import ./checks/terms
 import ./geometry/angle
-import ./geometry/boundary { are_sound, checked, has_no_repeats }
+import ./geometry/boundary { are_sound, checked, has_no_repeats, outline_of }
 import ./geometry/measure { Measure, is_shorter }
 import ./geometry/nearby { Area, Index }
 import ./geometry/number { Number }
-import ./geometry/plane { lies_between }
+import ./geometry/plane { Ends, lies_between }
 import ./geometry/region
 import ./geometry/segment { Segment }
 
@@ -66,19 +67,20 @@ fn material_named(materials: Map<Text, Material>, name: Str) -> read Material {
   materials.get(name) else panic("every layer that a rule names has been fused")
 }
 
-// A gap is a neck of the empty space, whose boundary is the material's with each edge turned
-// around.
 fn check_rule(rule: Rule, materials: Map<Text, Material>) -> List<Spot> {
   claim every spot in result { spot.rule == rule }
   claim has_each_pair_once(rule, findings_in(result))
+  claim if rule is :width(minimum) | :spacing(minimum)
+      and materials.get(minimum.layer) is some(material) {
+    every finding in findings_in(result) {
+      finding.goes_straight_across(rule, material.outline_for(rule))
+    }
+  }
 
   match rule {
-    :width(Minimum { layer, distance, angle: min_angle }) => {
-      scene = judging.Scene(material_named(materials, layer).boundary)
-      spots_of(rule, scene.narrows(distance, min_angle), scene.edges, materials)
-    }
-    :spacing(Minimum { layer, distance, angle: min_angle }) => {
-      scene = judging.Scene(material_named(materials, layer).boundary.map(edge => edge.reversed()))
+    :width(Minimum { layer, distance, angle: min_angle })
+        | :spacing(Minimum { layer, distance, angle: min_angle }) => {
+      scene = material_named(materials, layer).scene_for(rule)
       spots_of(rule, scene.narrows(distance, min_angle), scene.edges, materials)
     }
     :enclosure(Enclosure { inner, outer, margin }) => {
@@ -87,4 +89,14 @@ fn check_rule(rule: Rule, materials: Map<Text, Material>) -> List<Spot> {
       spots_of(rule, found, scene.edges, materials)
     }
   }
+}
+
+// A gap is a neck of the empty space, whose boundary is the material's with each edge turned
+// around.
+fn Material.scene_for(self, rule: Rule) -> judging.Scene {
+  claim outline_of(result.edges) == @outline_for(rule) and has_no_repeats(result.edges)
+
+  judging.Scene(
+    if rule is :spacing(_) { @boundary.map(edge => edge.reversed()) } else { @boundary }
+  )
 }

@@ -26,3 +26,26 @@ spec fn Finding.ends_on_its_edges(self) -> Bool {
 spec fn Edge.spans(self, point: plane.Point) -> Bool {
   lies_between(point, @start.point, @end.point)
 }
+
+// An edge, turned if need be to have on its left the space that a width or a spacing measures.
+spec fn facing(rule: Rule, edge: Ends) -> Ends {
+  if rule is :spacing(_) { edge.turned() } else { edge }
+}
+
+spec fn Edge.ends(self) -> Ends { Ends { start: @start.point, end: @end.point } }
+
+spec fn Material.outline_for(self, rule: Rule) -> [Ends] {
+  @boundary.map(edge => facing(rule, edge.ends()))
+}
+
+spec fn Finding.goes_straight_across(self, rule: Rule, outline: [Ends]) -> Bool {
+  @reason is not :too_close
+    or (@edges is [a, b]
+      and terms.goes_straight_across(
+        @line.measure.from,
+        @line.measure.to,
+        facing(rule, a.ends()),
+        facing(rule, b.ends()),
+        outline,
+      ))
+}

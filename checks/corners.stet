@@ -82,6 +82,9 @@ pub spec fn are_joined(edges: [Segment], arriving: Int, leaving: Int) -> Bool {
 
 // Returns an edge with the corners that the region has at its ends.
 pub fn Corners.side(self, edge: Size, edges: [Segment]) -> Side {
+  claim result.edge == edges[edge]
+  claim if @fit(edges) { result.is_side_of(edges) }
+
   Side {
     edge: edges[edge],
     before: edges[@around_start[edge]].direction(),

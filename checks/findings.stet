@@ -1,15 +1,16 @@
 // Finds the pairs of edges that break a rule.
 
 import ../geometry/angle { Degrees }
-import ../geometry/boundary { are_sound, checked, has_no_repeats }
+import ../geometry/boundary { are_sound, checked, has_no_repeats, outline_of }
 import ../geometry/measure { Measure, are_closer_than }
 import ../geometry/nearby { Area, Index }
-import ../geometry/plane { Point }
+import ../geometry/plane { Point, way }
 import ../geometry/region
 import ../geometry/segment { Segment }
 import ./corners { Corners }
 import ./sight
 import ./square { Side }
+import ./terms
 
 pub type Distance = Int where 0 <= it
 
@@ -38,6 +39,10 @@ pub fn Scene.narrows(self, limit: Distance, min_angle: Degrees) -> List<Finding>
   claim has_each_pair_once(result) and end_on_their_edges(result, @edges)
   claim every finding in result { finding.reason is not :uncovered }
   claim are_justified(result, limit)
+  claim every finding in result {
+    finding.reason is not :too_close
+      or is_across(finding.line, @edges, finding.first, finding.second)
+  }
 
   corners = Corners(@edges)
   @judge_pairs(limit, (first, second) => @judge(first, second, corners, limit, min_angle))
@@ -143,6 +148,10 @@ fn Scene.judge(
     joins(verdict.line, @edges, first, second)
   }
 
+  claim if corners.fit(@edges) and result is some(verdict) and verdict.reason is :too_close {
+    is_across(verdict.line, @edges, first, second)
+  }
+
   if corners.is_inner(first, second) {
     return judge_corner(@edges[first], @edges[second], min_angle)
   }
@@ -184,6 +193,13 @@ fn Scene.judge_distance(
   claim if result is some(verdict) { verdict.reason is :touching | :too_close }
   claim if result is some(verdict) { joins(verdict.line, @edges, first, second) }
 
+  claim if corners is some(known)
+      and known.fit(@edges)
+      and result is some(verdict)
+      and verdict.reason is :too_close {
+    is_across(verdict.line, @edges, first, second)
+  }
+
   if limit == 0 { return none }
   a = @edges[first]
   b = @edges[second]
@@ -200,13 +216,20 @@ fn Scene.judge_distance(
 
   area = Area.between(a, b, limit)
   blockers = @index.find(area).filter(i => i != first and i != second).map(i => @edges[i])
-  line = try sight.shortest_line(@side(first, corners), @side(second, corners), blockers, limit)
+  (near, far) = (@side(first, corners), @side(second, corners))
+  line = try sight.shortest_line(near, far, blockers, limit)
+  proof if corners is some(known) and known.fit(@edges) {
+    square.square_to_outline(near, @edges, line.from, way(line.from, line.to))
+    square.square_to_outline(far, @edges, line.to, way(line.to, line.from))
+  }
+
   Verdict { reason: :too_close, line }
 }
 
 // Without corners, an edge is taken alone.
 fn Scene.side(self, edge: Size, corners: read Corners?) -> Side {
   claim result.edge == @edges[edge]
+  claim if corners is some(known) and known.fit(@edges) { result.is_side_of(@edges) }
 
   if corners is some(known) { known.side(edge, @edges) } else { Side.alone(@edges[edge]) }
 }
@@ -233,6 +256,12 @@ pub spec fn joins(line: Measure, edges: [Segment], first: Int, second: Int) -> B
     and edges.get(second) is some(b)
     and a.spans(line.from)
     and b.spans(line.to)
+}
+
+pub spec fn is_across(line: Measure, edges: [Segment], first: Int, second: Int) -> Bool {
+  edges.get(first) is some(a)
+    and edges.get(second) is some(b)
+    and terms.goes_straight_across(line.from, line.to, a.ends(), b.ends(), outline_of(edges))
 }
 
 pub spec fn are_justified(findings: [Finding], limit: Int) -> Bool {

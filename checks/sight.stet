@@ -10,7 +10,7 @@ part proofs/sight
 import ../geometry/measure { Measure, are_closer_than }
 import ../geometry/plane { Line, Point, way }
 import ../geometry/segment { Segment }
-import ./square { Side, is_straight_across }
+import ./square { Side, is_square_to_either, is_straight_across }
 
 // The sight lines that leave from a window, which is a part of the source.
 data Beam { source: read Side, target: read Side, window: Segment, aim: Aim }
@@ -18,9 +18,11 @@ data Beam { source: read Side, target: read Side, window: Segment, aim: Aim }
 // They either converge on one end of the target, or drop at right angles onto its line.
 type Aim = toward(Point) | onto(Line)
 
-// Whether a line leads from one side to the other.
+// Whether a line leads from one side straight across to the other.
 pub spec fn is_sight_line(line: Measure, from: Side, to: Side) -> Bool {
-  from.edge.spans(line.from) and to.edge.spans(line.to)
+  from.edge.spans(line.from)
+    and to.edge.spans(line.to)
+    and is_square_to_either(line.from, line.to, from, to)
 }
 
 // Whether two edges' fronts are less than 90° from opposite, and one reaches in front of the other.
@@ -115,7 +117,11 @@ fn Beam.shorter_line(self, best: Measure?, blockers: [Segment], limit: Int) -> M
 }
 
 fn beats(line: Measure, rival: Measure?, limit: Int) -> Bool {
-  line.is_under(limit) and (rival.map(other => line.is_shorter_than(other)) else true)
+  line.is_under(limit) and improves_on(line, rival)
+}
+
+fn improves_on(line: Measure, rival: Measure?) -> Bool {
+  if rival is some(other) { line.is_shorter_than(other) } else { true }
 }
 
 // Returns the shortest sight line that goes straight across from a part of the window, if any does.
@@ -139,6 +145,7 @@ fn Beam.shortest_from(self, part: Segment) -> Measure? {
         segment.spans_foot(@target.edge, from, foot)
       }
 
+      prove if @is_sound() { way(foot, from).dot(@target.edge.course()) == 0 }
       Measure(from, foot)
     }
   }
@@ -146,6 +153,7 @@ fn Beam.shortest_from(self, part: Segment) -> Measure? {
 
 fn Beam.shortest_toward(self, corner: Point, part: Segment) -> Measure? {
   claim if part.is_sound() and result is some(line) { part.spans(line.from) and line.to == corner }
+  claim if result is some(line) { is_square_to_either(line.from, line.to, @source, @target) }
 
   proof if part.is_sound() { segment.spans_its_ends(part) }
   nearest = part.measure_from(corner).reversed()
@@ -160,10 +168,13 @@ fn Beam.shortest_toward(self, corner: Point, part: Segment) -> Measure? {
     starts.extend([cut.start, cut.end])
   }
 
-  var lines = starts.map(start => Measure(start, corner))
-  lines.retain(line => is_straight_across(line, @source, @target))
-  lines.sort_with((a, b) => a.is_shorter_than(b))
-  lines.first()
+  var best: Measure? = none
+  for start in starts {
+    line = Measure(start, corner)
+    if is_straight_across(line, @source, @target) and improves_on(line, best) { best = line }
+  }
+
+  best
 }
 
 // Returns the parts of the window that are in no blocker's shadow.

@@ -1,12 +1,25 @@
 // Says where a line stands square to the outline. One that does so at neither of its ends only cuts
 // off a bend, and isn't a neck or a gap.
 
+import ../geometry/arrow { Arrow }
+import ../geometry/boundary { are_sound, outline_of }
 import ../geometry/measure { Measure }
-import ../geometry/plane { Point, Vector }
+import ../geometry/plane { Point, Vector, way }
 import ../geometry/segment { Segment }
+import ./terms { is_square_to_corner }
 
 // An edge, with the directions that the outline has just before it and just after it.
 pub data Side { edge: Segment, before: Vector, after: Vector }
+
+// Whether its directions are those of the edges that it meets in a boundary.
+pub spec fn Side.is_side_of(self, edges: [Segment]) -> Bool {
+  (any other in edges {
+    other.end == @edge.start and other.course() == @before.value()
+  })
+    and any other in edges {
+      other.start == @edge.end and other.course() == @after.value()
+    }
+}
 
 // Takes an edge by itself, as if the outline doubled back at both ends. The line from a point to
 // the nearest point of such a side is always square to it.
@@ -19,23 +32,68 @@ pub fn Side.alone(take edge: Segment) -> Side {
 
 // Whether a line from one side to another stands square to at least one of them.
 pub fn is_straight_across(line: Measure, from: Side, to: Side) -> Bool {
-  way = line.from.direction_to(line.to)
-  to.is_square_at(line.to, way.negated()) or from.is_square_at(line.from, way)
+  claim if result { is_square_to_either(line.from, line.to, from, to) }
+
+  out = line.from.direction_to(line.to)
+  prove out.value().times(-1) == way(line.to, line.from)
+  to.is_square_at(line.to, out.negated()) or from.is_square_at(line.from, out)
 }
 
-fn Side.is_square_at(self, point: Point, way: Vector) -> Bool {
+pub spec fn is_square_to_either(from: Point, to: Point, a: Side, b: Side) -> Bool {
+  a.stands_square(from, way(from, to)) or b.stands_square(to, way(to, from))
+}
+
+pub proof fn square_to_outline(side: Side, edges: [Segment], at: Point, out: Arrow) {
+  require are_sound(edges) and side.edge.is_sound() and side.is_side_of(edges)
+  claim if side.stands_square(at, out) {
+    terms.stands_square(at, out, side.edge.ends(), outline_of(edges))
+  }
+
+  segment.course_is_way(side.edge, out)
+  if edges.find_where(
+    other => other.end == side.edge.start and other.course() == side.before.value()
+  ) is some(i) {
+    segment.course_is_way(edges[i], out)
+    segment.courses_are_ways(edges[i], side.edge)
+    prove outline_of(edges)[i] == edges[i].ends()
+  }
+
+  if edges.find_where(
+    other => other.start == side.edge.end and other.course() == side.after.value()
+  ) is some(i) {
+    segment.course_is_way(edges[i], out)
+    segment.courses_are_ways(side.edge, edges[i])
+    prove outline_of(edges)[i] == edges[i].ends()
+  }
+}
+
+pub spec fn Side.stands_square(self, at: Point, out: Arrow) -> Bool {
+  opaque
+
+  out.dot(@edge.course()) == 0
+    or (at == @edge.start and is_square_to_corner(out, @before.value(), @edge.course()))
+    or (at == @edge.end and is_square_to_corner(out, @edge.course(), @after.value()))
+}
+
+fn Side.is_square_at(self, point: Point, out: Vector) -> Bool {
+  claim if result { @stands_square(point, out.value()) }
+
   along = @edge.direction()
-  if point == @edge.start { return is_between_perpendiculars(way, @before, along) }
-  if point == @edge.end { return is_between_perpendiculars(way, along, @after) }
-  way.dot(along).sign() == 0
+  if point == @edge.start { return is_between_perpendiculars(out, @before, along) }
+  if point == @edge.end { return is_between_perpendiculars(out, along, @after) }
+  out.dot(along).sign() == 0
 }
 
 // Whether a way out of a corner is along the perpendicular to the left of one of its edges, or
 // between those two.
-fn is_between_perpendiculars(way: Vector, arriving: Vector, leaving: Vector) -> Bool {
+fn is_between_perpendiculars(out: Vector, arriving: Vector, leaving: Vector) -> Bool {
+  claim if result {
+    is_square_to_corner(out.value(), arriving.value(), leaving.value())
+  }
+
   if arriving.cross(leaving).sign() > 0 {
-    way.dot(arriving).sign() <= 0 <= way.dot(leaving).sign()
+    out.dot(arriving).sign() <= 0 <= out.dot(leaving).sign()
   } else {
-    way.dot(leaving).sign() <= 0 <= way.dot(arriving).sign()
+    out.dot(leaving).sign() <= 0 <= out.dot(arriving).sign()
   }
 }

@@ -1,7 +1,7 @@
 // What the proofs of the checks take for granted about a fused boundary. Fusing is only tested, so
 // these facts are checked on every call.
 
-import ./plane { Point }
+import ./plane { Ends, Point }
 import ./segment { Segment }
 
 // Returns the edges as they are, and panics if fusing has gone wrong.
@@ -19,6 +19,8 @@ pub fn checked(take edges: List<Segment>) -> List<Segment> {
 
   edges
 }
+
+pub spec fn outline_of(edges: [Segment]) -> [Ends] { edges.map(edge => edge.ends()) }
 
 pub spec fn are_sound(edges: [Segment]) -> Bool {
   every edge in edges { edge.is_sound() }

@@ -17,16 +17,9 @@ pub type Measure {
 pub fn Measure.new(take from: Point, take to: Point) -> Measure {
   claim result.from == old from and result.to == old to
 
-  numerator = squared_way(from, to)
-  scale = from.scale.times(to.scale)
-  Measure { from, to, numerator, denominator: scale.times(scale) }
-}
-
-fn squared_way(from: Point, to: Point) -> Number {
-  claim result.value() == scaled_square(from, to)
-
   across = from.direction_to(to)
-  across.dot(across)
+  scale = from.scale.times(to.scale)
+  Measure { from, to, numerator: across.dot(across), denominator: scale.times(scale) }
 }
 
 pub fn Measure.reversed(self) -> Measure { Measure { ..self, from: @to, to: @from } }

@@ -30,7 +30,11 @@ pub fn Vector.times(self, factor: Number) -> Vector {
   Vector { x: @x.times(factor), y: @y.times(factor) }
 }
 
-pub fn Vector.negated(self) -> Vector { Vector { x: @x.negated(), y: @y.negated() } }
+pub fn Vector.negated(self) -> Vector {
+  claim result.value() == @value().times(-1)
+
+  Vector { x: @x.negated(), y: @y.negated() }
+}
 
 pub fn Vector.turned_left(self) -> Vector {
   claim result.x.value() == -@y.value() and result.y.value() == @x.value()
@@ -111,6 +115,12 @@ pub spec fn lies_between(point: Point, a: Point, b: Point) -> Bool {
 
   way(point, a).cross(way(point, b)) == 0 and way(point, a).dot(way(point, b)) <= 0
 }
+
+// An edge by its two ends alone, which is how a caller sees it.
+pub spec data Ends { start: Point, end: Point }
+
+pub spec fn Ends.way(self) -> Arrow { way(@start, @end) }
+pub spec fn Ends.turned(self) -> Ends { Ends { start: @end, end: @start } }
 
 pub fn Point.direction_to(self, other: Point) -> Vector {
   claim result.value() == way(self, other)

@@ -5,11 +5,13 @@ part proofs/segment
 import ./arrow { Arrow }
 import ./measure { Measure }
 import ./number { sign_of }
-import ./plane { Line, Point, Vector, lies_between, way }
+import ./plane { Ends, Line, Point, Vector, lies_between, way }
 
 // The part of a line from start to end, which are different points. The line is kept because its
 // numbers stay small however often the segment is cut.
 pub data Segment { start: Point, end: Point, line: Line }
+
+pub spec fn Segment.ends(self) -> Ends { Ends { start: @start, end: @end } }
 
 pub spec fn Segment.course(self) -> Arrow { @line.direction.value() }
 

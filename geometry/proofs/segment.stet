@@ -167,3 +167,23 @@ pub proof fn ends_make_a_part(whole: Segment, start: Point, end: Point) {
     plane.advances_add(whole.course(), point, end, whole.end)
   }
 }
+
+// A segment's direction can stand in for the way between its ends.
+pub proof fn course_is_way(segment: Segment, other: Arrow) {
+  require segment.is_sound()
+  claim sign_of(other.dot(segment.ends().way())) == sign_of(other.dot(segment.course()))
+  claim sign_of(other.cross(segment.ends().way())) == sign_of(other.cross(segment.course()))
+  claim arrow.points_like(segment.course(), segment.ends().way())
+
+  plane.runs_along(segment.line, segment.start, segment.end)
+  arrow.parallel_scales(segment.course(), segment.ends().way(), other)
+}
+
+pub proof fn courses_are_ways(a: Segment, b: Segment) {
+  require a.is_sound() and b.is_sound()
+  claim sign_of(a.ends().way().dot(b.ends().way())) == sign_of(a.course().dot(b.course()))
+  claim sign_of(a.ends().way().cross(b.ends().way())) == sign_of(a.course().cross(b.course()))
+
+  course_is_way(b, a.ends().way())
+  course_is_way(a, b.course())
+}

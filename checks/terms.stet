@@ -1,0 +1,35 @@
+// The rules in plain geometry, for claims. These terms know edges only by their ends, and share no
+// code with the checks. An outline has the space that's measured on the left of each edge.
+
+import ../geometry/arrow { Arrow }
+import ../geometry/number { sign_of }
+import ../geometry/plane { Ends, Point, way }
+
+// Whether a line from one edge to another stands square to the outline at one end or both.
+pub spec fn goes_straight_across(
+  from: Point,
+  to: Point,
+  a: Ends,
+  b: Ends,
+  outline: [Ends],
+) -> Bool {
+  stands_square(from, way(from, to), a, outline) or stands_square(to, way(to, from), b, outline)
+}
+
+// Whether a way out of an edge is at a right angle to it, or is square to a corner at its end.
+pub spec fn stands_square(at: Point, out: Arrow, edge: Ends, outline: [Ends]) -> Bool {
+  opaque
+
+  out.dot(edge.way()) == 0 or any other in outline {
+    (other.end == at == edge.start and is_square_to_corner(out, other.way(), edge.way()))
+      or (edge.end == at == other.start and is_square_to_corner(out, edge.way(), other.way()))
+  }
+}
+
+// Whether a way out of a corner is the left perpendicular of one of its edges, or a mix of the two.
+// A share of either one leans along the other edge, to a side that depends on the corner's turn.
+pub spec fn is_square_to_corner(out: Arrow, arriving: Arrow, leaving: Arrow) -> Bool {
+  turn = sign_of(arriving.cross(leaving))
+  (back, ahead) = (sign_of(out.dot(arriving)), sign_of(out.dot(leaving)))
+  back * ahead <= 0 and turn * back <= 0 <= turn * ahead
+}
