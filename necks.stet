@@ -77,6 +77,8 @@ fn check_rule(rule: Rule, materials: Map<Text, Material>) -> List<Spot> {
     }
   }
 
+  claim every finding in findings_in(result) { finding.is_sharp_if_said(rule) }
+
   match rule {
     :width(Minimum { layer, distance, angle: min_angle })
         | :spacing(Minimum { layer, distance, angle: min_angle }) => {

@@ -49,3 +49,17 @@ spec fn Finding.goes_straight_across(self, rule: Rule, outline: [Ends]) -> Bool 
         outline,
       ))
 }
+
+// A margin has no corners. Any other rule's are where their edges meet, and are under its angle.
+spec fn Finding.is_sharp_if_said(self, rule: Rule) -> Bool {
+  @reason is not :sharp_corner
+    or (rule is :width(minimum) | :spacing(minimum)
+      and @edges is [a, b]
+      and @line.measure.from == @line.measure.to
+      and terms.meet_sharply(
+        facing(rule, a.ends()),
+        facing(rule, b.ends()),
+        @line.measure.from,
+        minimum.angle,
+      ))
+}

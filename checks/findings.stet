@@ -44,6 +44,8 @@ pub fn Scene.narrows(self, limit: Distance, min_angle: Degrees) -> List<Finding>
       or is_across(finding.line, @edges, finding.first, finding.second)
   }
 
+  claim are_sharp(result, @edges, min_angle)
+
   corners = Corners(@edges)
   @judge_pairs(limit, (first, second) => @judge(first, second, corners, limit, min_angle))
 }
@@ -65,7 +67,8 @@ pub fn margins(inner: [Segment], outer: [Segment], margin: Distance) -> (Scene, 
     if finding.reason is :uncovered {
       bare_start <= finding.first == finding.second
     } else {
-      finding.first < inner.size <= finding.second < bare_start
+      finding.reason is not :sharp_corner
+        and finding.first < inner.size <= finding.second < bare_start
     }
   }
 
@@ -152,6 +155,10 @@ fn Scene.judge(
     is_across(verdict.line, @edges, first, second)
   }
 
+  claim if corners.fit(@edges) and result is some(verdict) and verdict.reason is :sharp_corner {
+    is_at_sharp_corner(verdict.line, @edges, first, second, min_angle)
+  }
+
   if corners.is_inner(first, second) {
     return judge_corner(@edges[first], @edges[second], min_angle)
   }
@@ -175,9 +182,26 @@ fn judge_corner(arriving: Segment, leaving: Segment, min_angle: Degrees) -> Verd
       and leaving.spans(verdict.line.from)
   }
 
-  if not angle.is_under(leaving.direction(), arriving.direction().negated(), min_angle) {
-    return none
+  claim if result is some(verdict) { verdict.line.from == arriving.end }
+  claim if arriving.is_sound() and leaving.is_sound() {
+    (result is not none)
+      == angle.is_sharper(leaving.ends().way(), arriving.ends().turned().way(), min_angle)
   }
+
+  back = arriving.direction().negated()
+  proof if arriving.is_sound() and leaving.is_sound() {
+    segment.course_is_way(arriving, back.value())
+    segment.course_is_way(leaving, back.value())
+    angle.lengths_play_no_part(
+      leaving.course(),
+      back.value(),
+      leaving.ends().way(),
+      arriving.ends().turned().way(),
+      min_angle,
+    )
+  }
+
+  if not angle.is_under(leaving.direction(), back, min_angle) { return none }
 
   Verdict { reason: :sharp_corner, line: Measure(arriving.end, arriving.end) }
 }
@@ -262,6 +286,26 @@ pub spec fn is_across(line: Measure, edges: [Segment], first: Int, second: Int) 
   edges.get(first) is some(a)
     and edges.get(second) is some(b)
     and terms.goes_straight_across(line.from, line.to, a.ends(), b.ends(), outline_of(edges))
+}
+
+pub spec fn are_sharp(findings: [Finding], edges: [Segment], limit: Int) -> Bool {
+  every finding in findings {
+    finding.reason is not :sharp_corner
+      or is_at_sharp_corner(finding.line, edges, finding.first, finding.second, limit)
+  }
+}
+
+pub spec fn is_at_sharp_corner(
+  line: Measure,
+  edges: [Segment],
+  first: Int,
+  second: Int,
+  limit: Int,
+) -> Bool {
+  line.from == line.to
+    and edges.get(first) is some(a)
+    and edges.get(second) is some(b)
+    and terms.meet_sharply(a.ends(), b.ends(), line.from, limit)
 }
 
 pub spec fn are_justified(findings: [Finding], limit: Int) -> Bool {

@@ -1,6 +1,7 @@
 // The rules in plain geometry, for claims. These terms know edges only by their ends, and share no
 // code with the checks. An outline has the space that's measured on the left of each edge.
 
+import ../geometry/angle { is_sharper }
 import ../geometry/arrow { Arrow }
 import ../geometry/number { sign_of }
 import ../geometry/plane { Ends, Point, way }
@@ -32,4 +33,10 @@ pub spec fn is_square_to_corner(out: Arrow, arriving: Arrow, leaving: Arrow) -> 
   turn = sign_of(arriving.cross(leaving))
   (back, ahead) = (sign_of(out.dot(arriving)), sign_of(out.dot(leaving)))
   back * ahead <= 0 and turn * back <= 0 <= turn * ahead
+}
+
+// Whether two edges meet at a point, in a corner that's sharper than the limit on their left.
+pub spec fn meet_sharply(a: Ends, b: Ends, at: Point, limit: Int) -> Bool {
+  (a.end == at == b.start and is_sharper(b.way(), a.turned().way(), limit))
+    or (b.end == at == a.start and is_sharper(a.way(), b.turned().way(), limit))
 }

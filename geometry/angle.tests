@@ -28,3 +28,18 @@ test "directions are sorted counterclockwise" {
   (i, j) = (each(0..6), each(0..6))
   expect comes_before(compass[i], compass[j]) == (i < j)
 }
+
+test "every whole degree is told from the angles a millionth of a degree to either side" {
+  for limit in 1..180 {
+    expect is_under(Vector(1, 0), toward(F64(limit) - 1e-6), limit)
+    expect not is_under(Vector(1, 0), toward(F64(limit) + 1e-6), limit)
+  }
+}
+
+fn toward(degrees: F64) -> Vector {
+  [x, y] = [degrees.to_radians().cos(), degrees.to_radians().sin()].map(share => {
+    (share * 1e10).round().to_int() else panic("it's small")
+  }) else panic("there are two")
+
+  Vector(x, y)
+}
