@@ -120,7 +120,7 @@ fn Scene.judge_pairs(self, limit: Distance, judge: fn(Size, Size) -> Verdict?) -
   for first, edge in @edges {
     invariant has_each_pair_once(found) and every finding in found { finding.first < first }
 
-    neighbors = @index.find(Area.near(edge, limit))
+    neighbors = @index.near(edge, limit)
     for at, second in neighbors {
       invariant has_each_pair_once(found)
       invariant every finding in found {

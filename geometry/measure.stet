@@ -45,6 +45,11 @@ pub spec fn are_closer_than(a: Point, b: Point, limit: Int) -> Bool {
   scaled_square(a, b) < square(limit * a.scale.value() * b.scale.value())
 }
 
+// A point is near itself, even at a limit of 0.
+pub spec fn are_near(a: Point, b: Point, limit: Int) -> Bool {
+  way(a, b).is_zero() or are_closer_than(a, b, limit)
+}
+
 pub spec fn is_shorter(a: Measure, b: Measure) -> Bool {
   scaled_square(a.from, a.to) * square(b.from.scale.value() * b.to.scale.value())
     < scaled_square(b.from, b.to) * square(a.from.scale.value() * a.to.scale.value())

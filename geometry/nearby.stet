@@ -1,6 +1,7 @@
 // An index of segments, so that only nearby ones have to be compared.
 
-import ./bounds { Bounds, Diagonal, Strip, around }
+import ./bounds { Bounds, Diagonal, Strip, around, holders_reach, near_segments_seem_near }
+import ./measure { are_near }
 import ./plane { Point }
 import ./segment { Segment }
 
@@ -8,10 +9,16 @@ const max_entries = 8
 
 // The points that are on a segment or less than a distance from it, and are inside the bounds.
 pub type Area { diagonal: Diagonal, strip: Strip, distance: Int, bounds: Bounds }
+  claim @strip.holds(@diagonal)
 
 pub fn Area.near(segment: Segment, distance: Int) -> Area { Area(Diagonal.of(segment), distance) }
 
 fn Area.new(diagonal: Diagonal, distance: Int) -> Area {
+  claim result.diagonal == diagonal and result.distance == distance
+  claim every other: Diagonal {
+    not diagonal.seems_near(other, distance) or result.takes_in(other)
+  }
+
   // Bounds are whole numbers, so a gap that's less than the distance is at least 1 less.
   bounds = diagonal.bounds.grown(max(distance - 1, 0))
   Area { diagonal, strip: Strip.along(diagonal), distance, bounds }
@@ -28,31 +35,89 @@ pub fn Area.between(a: Segment, b: Segment, distance: Int) -> Area {
   Area { ..near_a, bounds: both.within(near_a.bounds).within(near_b.bounds) }
 }
 
+spec fn Area.takes_in(self, other: Diagonal) -> Bool {
+  @diagonal.seems_near(other, @distance) and other.bounds.is_within(@bounds, 0)
+}
+
 // A tree in which each branch's bounds and strip cover all that's below it.
 pub type Index { root: Content }
 
 type Content = entries(List<Entry>) | branches(List<Branch>)
 type Entry { diagonal: Diagonal, position: Size }
+
 type Branch { bounds: Bounds, strip: Strip, content: Content }
+  claim every entry: Entry {
+    not has_entry(@content, entry) or is_covered(entry, @bounds, @strip)
+  }
+
+spec fn has_entry(content: Content, entry: Entry) -> Bool {
+  match content {
+    :entries(entries) => entries.has(entry)
+    :branches(branches) => any branch in branches { has_entry(branch.content, entry) }
+  }
+}
+
+spec fn is_covered(entry: Entry, box: Bounds, strip: Strip) -> Bool {
+  box.contains(entry.diagonal.bounds) and strip.holds(entry.diagonal)
+}
+
+// Whether it has a segment under that position.
+pub spec fn Index.has(self, edge: Segment, position: Int) -> Bool {
+  any entry: Entry {
+    has_entry(@root, entry) and entry.position == position and entry.diagonal.follows(edge)
+  }
+}
 
 pub fn Index.new(segments: [Segment]) -> Index {
+  claim every i, edge in segments { not edge.is_sound() or result.has(edge, i) }
+
   var entries =
     List.filled_by(segments.size, i => Entry { diagonal: Diagonal.of(segments[i]), position: i })
-  Index { root: divide(edit entries) }
+  spec all = entries
+  index = Index { root: divide(edit entries) }
+  prove every i, edge in segments {
+    has_entry(index.root, all[i])
+      and all[i].position == i
+      and (not edge.is_sound() or all[i].diagonal.follows(edge))
+  }
+
+  index
 }
 
 // Each level has at most a quarter of the entries of the one above, so the recursion is shallow.
 fn divide(edit entries: [Entry]) -> Content {
   decreases entries.size
+  claim every entry: Entry { entries.has(entry) == (old entries).has(entry) }
+  claim every entry: Entry { has_entry(result, entry) == (old entries).has(entry) }
 
   if entries.size <= max_entries { return :entries(copy entries) }
   sort_along_longer_side(edit entries)
 
   var branches = List<Branch>()
   for part in 0..4 {
-    edit share = entries[entries.size * part / 4..entries.size * (part + 1) / 4]
-    (bounds, strip) = outline_of(share)
-    branches.push(Branch { bounds, strip, content: divide(edit share) })
+    invariant every entry: Entry { entries.has(entry) == (old entries).has(entry) }
+    invariant every entry: Entry {
+      (any branch in branches { has_entry(branch.content, entry) })
+        == entries[..entries.size * part / 4].has(entry)
+    }
+
+    (from, to) = (entries.size * part / 4, entries.size * (part + 1) / 4)
+    spec before = entries
+    (bounds, strip) = outline_of(entries[from..to])
+    branches.push(Branch { bounds, strip, content: divide(edit entries[from..to]) })
+    prove entries[..from] == before[..from] and entries[to..] == before[to..]
+    prove every entry: Entry {
+      entries[..to].has(entry) == (entries[..from].has(entry) or entries[from..to].has(entry))
+    }
+
+    prove every entry: Entry {
+      entries.has(entry) == (entries[..to].has(entry) or entries[to..].has(entry))
+    }
+
+    prove every entry: Entry {
+      before.has(entry)
+        == (before[..from].has(entry) or before[from..to].has(entry) or before[to..].has(entry))
+    }
   }
 
   :branches(branches)
@@ -60,13 +125,17 @@ fn divide(edit entries: [Entry]) -> Content {
 
 // The strip follows the entry whose bounds are the most wasteful.
 fn outline_of(entries: [Entry]) -> (Bounds, Strip) {
+  claim every entry in entries { is_covered(entry, result.0, result.1) }
+
   leader = entries.max_by(entry => {
     (width, height) = entry.diagonal.bounds.extent()
     min(width, height)
   }) else panic("no branch is empty")
 
   var bounds = leader.diagonal.bounds, strip = Strip.along(leader.diagonal)
-  for entry in entries {
+  for at, entry in entries {
+    invariant every earlier in entries[..at] { is_covered(earlier, bounds, strip) }
+
     bounds = bounds.joined(entry.diagonal.bounds)
     strip.take_in(entry.diagonal)
   }
@@ -75,6 +144,8 @@ fn outline_of(entries: [Entry]) -> (Bounds, Strip) {
 }
 
 fn sort_along_longer_side(edit entries: [Entry]) {
+  claim is_permutation(entries, old entries)
+
   var low = entries[0].diagonal.bounds.center(), high = low
   for entry in entries {
     (x, y) = entry.diagonal.bounds.center()
@@ -90,10 +161,78 @@ fn sort_along_longer_side(edit entries: [Entry]) {
   })
 }
 
+// Whether some point of one segment is on the other, or less than the distance from it.
+pub spec fn are_within(a: Segment, b: Segment, distance: Int) -> Bool {
+  opaque
+
+  any on_a: Point {
+    a.spans(on_a) and any on_b: Point { b.spans(on_b) and are_near(on_a, on_b, distance) }
+  }
+}
+
+// Returns the positions of the segments that are within the distance of an edge, and perhaps of
+// some others, in rising order.
+pub fn Index.near(self, edge: Segment, distance: Int) -> List<Size> {
+  claim every i in 1..result.size { result[i - 1] < result[i] }
+  claim every other: Segment {
+    every position: Size {
+      if distance >= 0
+          and edge.is_sound()
+          and other.is_sound()
+          and @has(other, position)
+          and are_within(edge, other, distance) {
+        result.has(position)
+      }
+    }
+  }
+
+  area = Area.near(edge, distance)
+  prove every other: Segment {
+    every entry: Entry {
+      if distance >= 0
+          and edge.is_sound()
+          and other.is_sound()
+          and entry.diagonal.follows(other)
+          and are_within(edge, other, distance) {
+        area.takes_in(entry.diagonal)
+      }
+    }
+  } by {
+    within_seems_near(edge, other, area.diagonal, entry.diagonal, distance)
+  }
+
+  @find(area)
+}
+
+proof fn within_seems_near(
+  a: Segment,
+  b: Segment,
+  rough_a: Diagonal,
+  rough_b: Diagonal,
+  distance: Int,
+) {
+  require a.is_sound() and b.is_sound() and rough_a.follows(a) and rough_b.follows(b)
+  require distance >= 0 and are_within(a, b, distance)
+  claim rough_a.seems_near(rough_b, distance)
+
+  prove every on_a: Point {
+    every on_b: Point {
+      if a.spans(on_a) and b.spans(on_b) and are_near(on_a, on_b, distance) {
+        rough_a.seems_near(rough_b, distance)
+      }
+    }
+  } by {
+    near_segments_seem_near(a, b, rough_a, rough_b, on_a, on_b, distance)
+  }
+}
+
 // Returns the positions of the segments that reach into the area, and perhaps of some others that
 // are near it, in rising order.
 pub fn Index.find(self, area: Area) -> List<Size> {
   claim every i in 1..result.size { result[i - 1] < result[i] }
+  claim every entry: Entry {
+    if has_entry(@root, entry) and area.takes_in(entry.diagonal) { result.has(entry.position) }
+  }
 
   var found = List<Size>()
   collect(@root, area, edit found)
@@ -103,17 +242,49 @@ pub fn Index.find(self, area: Area) -> List<Size> {
 }
 
 fn collect(content: Content, area: Area, edit found: List<Size>) {
+  claim every position: Size { not (old found).has(position) or found.has(position) }
+  claim every entry: Entry {
+    if has_entry(content, entry) and area.takes_in(entry.diagonal) { found.has(entry.position) }
+  }
+
   match content {
-    :entries(entries) => for entry in entries {
+    :entries(entries) => for at, entry in entries {
+      invariant every position: Size { not (old found).has(position) or found.has(position) }
+      invariant every done in entries[..at] {
+        not area.takes_in(done.diagonal) or found.has(done.position)
+      }
+
       if entry.diagonal.bounds.meets(area.bounds) { found.push(entry.position) }
     }
-    :branches(branches) => for branch in branches {
+    :branches(branches) => for at, branch in branches {
+      invariant every position: Size { not (old found).has(position) or found.has(position) }
+      invariant every done in branches[..at] {
+        every entry: Entry {
+          if has_entry(done.content, entry) and area.takes_in(entry.diagonal) {
+            found.has(entry.position)
+          }
+        }
+      }
+
       if branch.may_reach(area) { collect(branch.content, area, edit found) }
     }
   }
 }
 
 fn Branch.may_reach(self, area: Area) -> Bool {
+  claim every entry: Entry {
+    if has_entry(@content, entry) and area.takes_in(entry.diagonal) { result }
+  }
+
+  prove every entry: Entry {
+    if is_covered(entry, @bounds, @strip) and area.takes_in(entry.diagonal) {
+      @strip.reaches(area.diagonal, area.distance)
+        and area.strip.reaches_bounds(@bounds, area.distance)
+    }
+  } by {
+    holders_reach(area.diagonal, entry.diagonal, area.distance, area.strip, @strip, @bounds)
+  }
+
   @bounds.meets(area.bounds)
     and @strip.may_be_near(area.diagonal, area.distance)
     and area.strip.may_be_near_bounds(@bounds, area.distance)

@@ -8,7 +8,7 @@ fn random_segment(edit rng: random.Rng) -> Segment {
   Segment(half, Point(x + 1 + rng.below(30), y + rise))
 }
 
-fn are_within(a: Segment, b: Segment, distance: Int) -> Bool {
+fn is_within(a: Segment, b: Segment, distance: Int) -> Bool {
   not a.contacts(b).is_empty()
     or [a.start, a.end].any(end => b.measure_from(end).is_under(distance))
     or [b.start, b.end].any(end => a.measure_from(end).is_under(distance))
@@ -22,8 +22,8 @@ test "the index finds all that a scan finds, and nothing out of bounds" (seed: u
   area = Area.near(probe, distance)
   found = index.find(area)
   for i, segment in segments {
-    if are_within(probe, segment, distance) { expect found.has(i) }
-    if found.has(i) { expect Bounds.of(segment).meets(area.bounds) }
+    if is_within(probe, segment, distance) { expect found.has(i) }
+    if found.has(i) { expect Diagonal.of(segment).bounds.meets(area.bounds) }
     expect index.find(Area.at(segment.start.halfway_to(segment.end))).has(i)
   }
 }

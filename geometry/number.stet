@@ -90,6 +90,10 @@ pub spec fn sign_of(n: Int) -> Int {
 
 // Divides, and rounds down.
 pub fn Number.floor_div(self, divisor: Number) -> Number {
+  claim if divisor.value() > 0 {
+    result.value() * divisor.value() <= @value() < (result.value() + 1) * divisor.value()
+  }
+
   if self is :small(a) and divisor is :small(b) and b > 0 { return :small(a.floor_div(b)) }
   division = @to_big().div_rem_floor(divisor.to_big()) else panic("a divisor is never zero")
   from_big(division.quotient)

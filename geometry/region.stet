@@ -4,7 +4,7 @@
 // each is as long as it can be: it ends only where the boundary turns or touches itself. They're
 // sorted by position. So a region has just one boundary, however it was drawn.
 
-import ./nearby { Area, Index }
+import ./nearby { Index }
 import ./plane { Point }
 import ./segment { Segment }
 
@@ -48,7 +48,7 @@ fn cut_into_pieces(solids: [Segment], cutters: [Segment]) -> List<Piece> {
   var pieces = List<Piece>()
   for i, segment in segments {
     var stops: List<Point> = [segment.start, segment.end]
-    for j in index.find(Area.near(segment, 0)) {
+    for j in index.near(segment, 0) {
       if j != i { stops.append(segment.contacts(segments[j])) }
     }
 
