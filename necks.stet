@@ -3,7 +3,7 @@
 
 pub module
 
-part layers, rules, lines, trouble, promises
+part layers, rules, lines, trouble, promises, proofs/necks
 
 import big
 import ./checks/findings as judging
@@ -70,25 +70,38 @@ fn material_named(materials: Map<Text, Material>, name: Str) -> read Material {
 fn check_rule(rule: Rule, materials: Map<Text, Material>) -> List<Spot> {
   claim every spot in result { spot.rule == rule }
   claim has_each_pair_once(rule, findings_in(result))
-  claim if rule is :width(minimum) | :spacing(minimum)
-      and materials.get(minimum.layer) is some(material) {
-    every finding in findings_in(result) {
-      finding.goes_straight_across(rule, material.outline_for(rule))
-    }
+  claim every finding in findings_in(result) { finding.is_sharp_if_said(rule) }
+  claim match rule {
+    :width(minimum) | :spacing(minimum) => materials.get(minimum.layer) is some(material)
+      and (every finding in findings_in(result) {
+        finding.goes_straight_across(rule, material.outline_for(rule))
+      })
+      and has_every_violation(rule, findings_in(result), material.outline_for(rule), minimum)
+    :enclosure(Enclosure { inner, outer, .. }) => materials.get(inner) is some(inside)
+      and materials.get(outer) is some(outside)
+      and has_every_thin_margin(
+        rule,
+        findings_in(result),
+        outline_of(inside.boundary),
+        outline_of(outside.boundary),
+      )
   }
 
-  claim every finding in findings_in(result) { finding.is_sharp_if_said(rule) }
-
   match rule {
-    :width(Minimum { layer, distance, angle: min_angle })
-        | :spacing(Minimum { layer, distance, angle: min_angle }) => {
-      scene = material_named(materials, layer).scene_for(rule)
-      spots_of(rule, scene.narrows(distance, min_angle), scene.edges, materials)
+    :width(minimum) | :spacing(minimum) => {
+      scene = material_named(materials, minimum.layer).scene_for(rule)
+      found = scene.narrows(minimum.distance, minimum.angle)
+      merged = spots_of(rule, found, scene.edges, materials)
+      proof narrows_are_shown(rule, minimum, found, scene.edges, findings_in(merged))
+      merged
     }
     :enclosure(Enclosure { inner, outer, margin }) => {
       inside = material_named(materials, inner).boundary
-      (scene, found) = judging.margins(inside, material_named(materials, outer).boundary, margin)
-      spots_of(rule, found, scene.edges, materials)
+      outside = material_named(materials, outer).boundary
+      (scene, found) = judging.margins(inside, outside, margin)
+      merged = spots_of(rule, found, scene.edges, materials)
+      proof margins_are_shown(rule, inside, outside, found, scene.edges, findings_in(merged))
+      merged
     }
   }
 }

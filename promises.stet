@@ -63,3 +63,44 @@ spec fn Finding.is_sharp_if_said(self, rule: Rule) -> Bool {
         minimum.angle,
       ))
 }
+
+spec fn shows_pair(rule: Rule, findings: [Finding], a: Ends, b: Ends) -> Bool {
+  opaque
+
+  any finding in findings {
+    finding.edges is [first, second]
+      and facing(rule, first.ends()) == a
+      and facing(rule, second.ends()) == b
+  }
+}
+
+spec fn has_every_violation(
+  rule: Rule,
+  findings: [Finding],
+  outline: [Ends],
+  minimum: Minimum,
+) -> Bool {
+  every i, a in outline {
+    every j, b in outline {
+      not terms.is_violation(outline, i, j, minimum.distance, minimum.angle)
+        or shows_pair(rule, findings, a, b)
+        or shows_pair(rule, findings, b, a)
+    }
+  }
+}
+
+// Where some of the inner layer is uncovered, it's enough that this is reported.
+spec fn has_every_thin_margin(
+  rule: Rule,
+  findings: [Finding],
+  inner: [Ends],
+  outer: [Ends],
+) -> Bool {
+  outline = inner.map(edge => edge.turned()) + outer
+  (any finding in findings { finding.reason is :uncovered }) or every i, a in inner {
+    every j, b in outer {
+      not terms.is_margin_violation(outline, i, inner.size + j, rule.distance())
+        or shows_pair(rule, findings, a, b)
+    }
+  }
+}

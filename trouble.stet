@@ -120,39 +120,3 @@ fn describe(rule: Rule, finding: judging.Finding, edges: [Segment]) -> Finding {
   line = MeasuringLine { measure: finding.line }
   Finding { reason: finding.reason, between, edges: pair.map(edge => Edge.of(edge)), line }
 }
-
-spec fn described(rule: Rule, finding: judging.Finding, edges: [Segment]) -> Finding {
-  is_bare = rule is :enclosure(_) and finding.reason is :uncovered
-  Finding {
-    reason: finding.reason,
-    between: if is_bare or rule is :spacing(_) { :empty_space } else { :material },
-    edges: if is_bare {
-      shown_edge(edges, finding.first, false)
-    } else {
-      shown_edge(edges, finding.first, rule is not :width(_))
-        + shown_edge(edges, finding.second, rule is :spacing(_))
-    },
-    line: MeasuringLine { measure: finding.line },
-  }
-}
-
-spec fn shown_edge(edges: [Segment], at: Int, is_turned: Bool) -> [Edge] {
-  edge = edges.get(at) else return []
-  (start, end) = if is_turned { (edge.end, edge.start) } else { (edge.start, edge.end) }
-  [Edge { start: Position { point: start }, end: Position { point: end } }]
-}
-
-proof fn flattens_alike(
-  rule: Rule,
-  groups: [List<judging.Finding>],
-  merged: [Spot],
-  edges: [Segment],
-) {
-  require merged.size == groups.size
-  require every i in 0..groups.size {
-    merged[i].findings == groups[i].map(finding => described(rule, finding, edges))
-  }
-
-  claim findings_in(merged)
-    == groups.flat_map(group => group).map(finding => described(rule, finding, edges))
-}

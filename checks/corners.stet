@@ -94,10 +94,23 @@ pub fn Corners.side(self, edge: Size, edges: [Segment]) -> Side {
 
 // Whether the boundary arrives by one edge and leaves by the other, with the region between them.
 pub fn Corners.is_inner(self, arriving: Size, leaving: Size) -> Bool {
+  claim result == @has_inner(arriving, leaving)
+
   @around_start[leaving] == arriving
 }
 
 // Whether two edges form a corner that the region isn't in.
 pub fn Corners.is_outer(self, a: Size, b: Size) -> Bool {
+  claim result == @has_outer(a, b)
+
   @around_end[a] == b or @around_end[b] == a
+}
+
+pub spec fn Corners.has_inner(self, arriving: Int, leaving: Int) -> Bool {
+  @around_start.get(leaving) is some(i) and i == arriving
+}
+
+pub spec fn Corners.has_outer(self, a: Int, b: Int) -> Bool {
+  (@around_end.get(a) is some(next) and next == b)
+    or (@around_end.get(b) is some(next) and next == a)
 }

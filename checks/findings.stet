@@ -1,9 +1,11 @@
 // Finds the pairs of edges that break a rule.
 
+part proofs/findings
+
 import ../geometry/angle { Degrees }
 import ../geometry/boundary { are_sound, checked, has_no_repeats, outline_of }
 import ../geometry/measure { Measure, are_closer_than }
-import ../geometry/nearby { Area, Index }
+import ../geometry/nearby { Area, Index, are_within }
 import ../geometry/plane { Point, way }
 import ../geometry/region
 import ../geometry/segment { Segment }
@@ -22,9 +24,16 @@ pub data Finding { first: Size, second: Size, reason: Reason, line: Measure }
 
 data Verdict { reason: Reason, line: Measure }
 
+// What a scene's pairs are judged for. A margin's scene has its inner edges first, and then its
+// outer ones.
+type Task = narrows(Narrows) | margin(Layers)
+
+data Narrows { corners: Corners, min_angle: Degrees }
+data Layers { inner_end: Size, outer_end: Size }
+
 // The edges that one rule looks at. The space that it measures is on their left.
 pub type Scene { pub readonly edges: List<Segment>, index: Index }
-  claim are_sound(@edges)
+  claim are_sound(@edges) and every i, edge in @edges { @index.has(edge, i) }
 
 pub fn Scene.new(take edges: List<Segment>) -> Scene {
   proved require are_sound(edges)
@@ -46,8 +55,20 @@ pub fn Scene.narrows(self, limit: Distance, min_angle: Degrees) -> List<Finding>
 
   claim are_sharp(result, @edges, min_angle)
 
-  corners = Corners(@edges)
-  @judge_pairs(limit, (first, second) => @judge(first, second, corners, limit, min_angle))
+  claim has_every_violation(result, @edges, limit, min_angle)
+
+  task = Task.narrows(Narrows { corners: Corners(@edges), min_angle })
+  prove every i in 0..@edges.size {
+    every j in 0..@edges.size {
+      if terms.is_violation(outline_of(@edges), i, j, limit, min_angle) {
+        i != j and task.demands(@edges, min(i, j), max(i, j), limit)
+      }
+    }
+  } by {
+    violation_is_demanded(@edges, i, j, task, limit)
+  }
+
+  @judge_pairs(task, limit)
 }
 
 // Finds where an outer region fails to surround an inner one by the margin, given their boundaries.
@@ -74,22 +95,27 @@ pub fn margins(inner: [Segment], outer: [Segment], margin: Distance) -> (Scene, 
 
   claim has_each_pair_once(result.1) and end_on_their_edges(result.1, edges)
   claim are_justified(result.1, margin)
+  claim has_every_thin_margin(result.1, edges, inner.size, bare_start, margin)
 
   uncovered = checked(region.subtract(inner, outer))
   scene = Scene(inner.map(edge => edge.reversed()) + outer + uncovered)
   outer_end = inner.size + outer.size
-
-  var found = scene.judge_pairs(margin, (first, second) => {
-    if first < inner.size <= second < outer_end {
-      scene.judge_distance(first, second, margin, none)
-    } else {
-      none
+  task = Task.margin(Layers { inner_end: inner.size, outer_end })
+  prove every i in 0..inner.size {
+    every j in inner.size..outer_end {
+      if terms.is_margin_violation(outline_of(scene.edges), i, j, margin) {
+        task.demands(scene.edges, i, j, margin)
+      }
     }
-  })
+  } by {
+    margin_violation_is_demanded(scene.edges, i, j, task, margin)
+  }
 
-  prove end_on_their_edges(found, scene.edges)
+  var found = scene.judge_pairs(task, margin)
+  spec pairs = found
   for i, edge in uncovered {
-    invariant end_on_their_edges(found, scene.edges)
+    invariant end_on_their_edges(found, scene.edges) and pairs.is_prefix_of(found)
+    invariant i == 0 or any finding in found { finding.reason is :uncovered }
     invariant has_each_pair_once(found)
       and every finding in found { finding.second < outer_end + i }
 
@@ -106,29 +132,39 @@ pub fn margins(inner: [Segment], outer: [Segment], margin: Distance) -> (Scene, 
   (scene, found)
 }
 
-// Gives each pair of edges that might be under the limit to judge, once.
-fn Scene.judge_pairs(self, limit: Distance, judge: fn(Size, Size) -> Verdict?) -> List<Finding> {
+// Judges each pair of edges that might be under the limit, once.
+fn Scene.judge_pairs(self, task: Task, limit: Distance) -> List<Finding> {
+  proved require task.fits(@edges)
   claim has_each_pair_once(result)
-  claim every finding in result { finding.first < finding.second }
   claim every finding in result {
-    judge(finding.first, finding.second) is some(verdict)
-      and verdict.reason == finding.reason
-      and verdict.line == finding.line
+    finding.first < finding.second and task.allows(finding, @edges, limit)
   }
+
+  claim meets_demands(result, task, @edges, limit, @edges.size)
 
   var found = List<Finding>()
   for first, edge in @edges {
+    invariant meets_demands(found, task, @edges, limit, first)
     invariant has_each_pair_once(found) and every finding in found { finding.first < first }
 
     neighbors = @index.near(edge, limit)
+    prove every j in first + 1..@edges.size {
+      not task.demands(@edges, first, j, limit) or neighbors.has(j)
+    }
+
     for at, second in neighbors {
+      invariant meets_demands(found, task, @edges, limit, first)
+      invariant every j in neighbors[..at] {
+        j <= first or not task.demands(@edges, first, j, limit) or has_pair(found, first, j)
+      }
+
       invariant has_each_pair_once(found)
       invariant every finding in found {
         finding.first < first
           or (finding.first == first and at > 0 and finding.second <= neighbors[at - 1])
       }
 
-      if first < second and judge(first, second) is some(Verdict { reason, line }) {
+      if first < second and @judge(first, second, task, limit) is some(Verdict { reason, line }) {
         found.push(Finding { first, second, reason, line })
       }
     }
@@ -137,72 +173,50 @@ fn Scene.judge_pairs(self, limit: Distance, judge: fn(Size, Size) -> Verdict?) -
   found
 }
 
-fn Scene.judge(
-  self,
-  first: Size,
-  second: Size,
-  corners: Corners,
-  limit: Distance,
-  min_angle: Degrees,
-) -> Verdict? {
-  claim if result is some(verdict) { is_justified(verdict.reason, verdict.line, limit) }
-  claim if result is some(verdict) { verdict.reason is not :uncovered }
-  claim if corners.fit(@edges) and result is some(verdict) {
-    joins(verdict.line, @edges, first, second)
+fn Scene.judge(self, first: Size, second: Size, task: Task, limit: Distance) -> Verdict? {
+  proved require task.fits(@edges)
+  claim if result is some(Verdict { reason, line }) {
+    task.allows(Finding { first, second, reason, line }, @edges, limit)
   }
 
-  claim if corners.fit(@edges) and result is some(verdict) and verdict.reason is :too_close {
-    is_across(verdict.line, @edges, first, second)
-  }
+  claim if task.demands(@edges, first, second, limit) { result is not none }
 
-  claim if corners.fit(@edges) and result is some(verdict) and verdict.reason is :sharp_corner {
-    is_at_sharp_corner(verdict.line, @edges, first, second, min_angle)
-  }
+  match task {
+    :margin(Layers { inner_end, outer_end }) => {
+      if first < inner_end <= second < outer_end {
+        @judge_distance(first, second, limit, none)
+      } else {
+        none
+      }
+    }
+    :narrows(Narrows { corners, min_angle }) => {
+      if corners.is_inner(first, second) {
+        return judge_corner(@edges[first], @edges[second], min_angle)
+      }
 
-  if corners.is_inner(first, second) {
-    return judge_corner(@edges[first], @edges[second], min_angle)
-  }
+      if corners.is_inner(second, first) {
+        return judge_corner(@edges[second], @edges[first], min_angle)
+      }
 
-  if corners.is_inner(second, first) {
-    return judge_corner(@edges[second], @edges[first], min_angle)
+      if corners.is_outer(first, second) { return none }
+      @judge_distance(first, second, limit, corners)
+    }
   }
-
-  if corners.is_outer(first, second) { return none }
-  @judge_distance(first, second, limit, corners)
 }
 
 fn judge_corner(arriving: Segment, leaving: Segment, min_angle: Degrees) -> Verdict? {
-  claim if result is some(verdict) { verdict.reason is :sharp_corner }
-  claim if arriving.is_sound()
-      and leaving.is_sound()
-      and arriving.end == leaving.start
-      and result is some(verdict) {
-    verdict.line.from == verdict.line.to
-      and arriving.spans(verdict.line.from)
-      and leaving.spans(verdict.line.from)
-  }
-
-  claim if result is some(verdict) { verdict.line.from == arriving.end }
-  claim if arriving.is_sound() and leaving.is_sound() {
-    (result is not none)
-      == angle.is_sharper(leaving.ends().way(), arriving.ends().turned().way(), min_angle)
+  proved require arriving.is_sound() and leaving.is_sound() and arriving.end == leaving.start
+  claim (result is not none) == is_sharp(arriving, leaving, min_angle)
+  claim if result is some(Verdict { reason, line }) {
+    reason is :sharp_corner
+      and line.from == line.to == arriving.end
+      and arriving.spans(line.from)
+      and leaving.spans(line.from)
   }
 
   back = arriving.direction().negated()
-  proof if arriving.is_sound() and leaving.is_sound() {
-    segment.course_is_way(arriving, back.value())
-    segment.course_is_way(leaving, back.value())
-    angle.lengths_play_no_part(
-      leaving.course(),
-      back.value(),
-      leaving.ends().way(),
-      arriving.ends().turned().way(),
-      min_angle,
-    )
-  }
-
+  proof courses_make_the_angle(arriving, leaving, min_angle)
   if not angle.is_under(leaving.direction(), back, min_angle) { return none }
-
   Verdict { reason: :sharp_corner, line: Measure(arriving.end, arriving.end) }
 }
 
@@ -223,6 +237,8 @@ fn Scene.judge_distance(
       and verdict.reason is :too_close {
     is_across(verdict.line, @edges, first, second)
   }
+
+  claim if are_too_close(@edges, first, second, limit) { result is not none }
 
   if limit == 0 { return none }
   a = @edges[first]
@@ -306,6 +322,39 @@ pub spec fn is_at_sharp_corner(
     and edges.get(first) is some(a)
     and edges.get(second) is some(b)
     and terms.meet_sharply(a.ends(), b.ends(), line.from, limit)
+}
+
+pub spec fn has_every_violation(
+  findings: [Finding],
+  edges: [Segment],
+  limit: Int,
+  min_angle: Int,
+) -> Bool {
+  every i in 0..edges.size {
+    every j in 0..edges.size {
+      not terms.is_violation(outline_of(edges), i, j, limit, min_angle)
+        or has_pair(findings, min(i, j), max(i, j))
+    }
+  }
+}
+
+pub spec fn has_every_thin_margin(
+  findings: [Finding],
+  edges: [Segment],
+  inner_end: Int,
+  outer_end: Int,
+  margin: Int,
+) -> Bool {
+  (edges.size == outer_end or any finding in findings { finding.reason is :uncovered })
+    and every i in 0..inner_end {
+      every j in inner_end..outer_end {
+        not terms.is_margin_violation(outline_of(edges), i, j, margin) or has_pair(findings, i, j)
+      }
+    }
+}
+
+pub spec fn has_pair(findings: [Finding], first: Int, second: Int) -> Bool {
+  any finding in findings { finding.first == first and finding.second == second }
 }
 
 pub spec fn are_justified(findings: [Finding], limit: Int) -> Bool {

@@ -40,3 +40,31 @@ pub spec fn meet_sharply(a: Ends, b: Ends, at: Point, limit: Int) -> Bool {
   (a.end == at == b.start and is_sharper(b.way(), a.turned().way(), limit))
     or (b.end == at == a.start and is_sharper(a.way(), b.turned().way(), limit))
 }
+
+// Whether two edges of an outline break a width or a spacing, in one of the ways that are proved to
+// be found.
+pub spec fn is_violation(outline: [Ends], i: Int, j: Int, limit: Int, angle: Int) -> Bool {
+  opaque
+
+  i != j
+    and outline.get(i) is some(a)
+    and outline.get(j) is some(b)
+    and b.end != a.start
+    and if a.end == b.start {
+      is_sharper(b.way(), a.turned().way(), angle)
+        and every k, other in outline { k == i or other.end != a.end }
+    } else {
+      limit > 0 and share_a_point(a, b)
+    }
+}
+
+// The same for an inner edge and an outer one, which never form a corner.
+pub spec fn is_margin_violation(outline: [Ends], i: Int, j: Int, limit: Int) -> Bool {
+  opaque
+
+  outline.get(i) is some(a) and outline.get(j) is some(b) and limit > 0 and share_a_point(a, b)
+}
+
+pub spec fn share_a_point(a: Ends, b: Ends) -> Bool {
+  any point: Point { a.spans(point) and b.spans(point) }
+}

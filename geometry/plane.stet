@@ -116,10 +116,18 @@ pub spec fn lies_between(point: Point, a: Point, b: Point) -> Bool {
   way(point, a).cross(way(point, b)) == 0 and way(point, a).dot(way(point, b)) <= 0
 }
 
+// This is 1 if the way from a to b to c turns left, 0 if they're in line, and -1 if it turns right.
+pub spec fn turn_of(a: Point, b: Point, c: Point) -> Int {
+  opaque
+
+  sign_of(way(a, b).cross(way(a, c)))
+}
+
 // An edge by its two ends alone, which is how a caller sees it.
 pub spec data Ends { start: Point, end: Point }
 
 pub spec fn Ends.way(self) -> Arrow { way(@start, @end) }
+pub spec fn Ends.spans(self, point: Point) -> Bool { lies_between(point, @start, @end) }
 pub spec fn Ends.turned(self) -> Ends { Ends { start: @end, end: @start } }
 
 pub fn Point.direction_to(self, other: Point) -> Vector {

@@ -121,6 +121,19 @@ pub fn Segment.contacts(self, other: Segment) -> List<Point> {
     every point in result { @spans(point) and other.spans(point) }
   }
 
+  claim every point: Point {
+    if @is_sound() and other.is_sound() and @spans(point) and other.spans(point) { result.size > 0 }
+  }
+
+  prove every point: Point {
+    if @is_sound() and other.is_sound() and @spans(point) and other.spans(point) {
+      may_touch(self, other) and may_touch(other, self)
+    }
+  } by {
+    sharing_is_contact(self, other, point)
+    sharing_is_contact(other, self, point)
+  }
+
   if @line.side_of(other.start) * @line.side_of(other.end) > 0 { return [] }
   if @straddles(other.line) and other.straddles(@line) {
     cut = @line.crossing(other.line)

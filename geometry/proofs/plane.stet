@@ -62,3 +62,12 @@ pub proof fn height_from(line: Line, on: Point, point: Point) {
 
   scaling_keeps_sign(line.height(point), on.scale.value())
 }
+
+pub proof fn turn_rotates(a: Point, b: Point, c: Point) {
+  claim turn_of(a, b, c) == turn_of(b, c, a) and turn_of(a, b, c) == -turn_of(a, c, b)
+
+  prove way(a, b).cross(way(a, c)) * b.scale.value() == way(b, c).cross(way(b, a)) * a.scale.value()
+
+  scaling_keeps_sign(way(a, b).cross(way(a, c)), b.scale.value())
+  scaling_keeps_sign(way(b, c).cross(way(b, a)), a.scale.value())
+}

@@ -187,3 +187,72 @@ pub proof fn courses_are_ways(a: Segment, b: Segment) {
   course_is_way(b, a.ends().way())
   course_is_way(a, b.course())
 }
+
+pub proof fn side_is_turn(segment: Segment, point: Point) {
+  require segment.is_sound()
+  claim sign_of(segment.line.height(point)) == plane.turn_of(segment.start, segment.end, point)
+
+  plane.height_from(segment.line, segment.start, point)
+  course_is_way(segment, way(segment.start, point))
+}
+
+// A point of a segment is between its ends in any direction.
+pub proof fn advance_is_between(segment: Segment, direction: Arrow, origin: Point, point: Point) {
+  require segment.is_sound() and segment.spans(point)
+
+  spec first = direction.dot(way(origin, segment.start))
+  spec last = direction.dot(way(origin, segment.end))
+  claim if first > 0 and last > 0 { direction.dot(way(origin, point)) > 0 }
+  claim if first < 0 and last < 0 { direction.dot(way(origin, point)) < 0 }
+
+  plane.runs_along(segment.line, segment.start, point)
+  plane.runs_along(segment.line, segment.end, point)
+  arrow.parallel_scales(segment.course(), way(segment.start, point), direction)
+  arrow.parallel_scales(segment.course(), way(segment.end, point), direction)
+  prove segment.course().dot(way(segment.end, point)) <= 0
+  plane.advances_add(direction, origin, segment.start, point)
+  plane.advances_add(direction, origin, segment.end, point)
+}
+
+// Whether one segment crosses the other's line, or else one of them has an end on the other.
+spec fn may_touch(a: Segment, b: Segment) -> Bool {
+  sides = sign_of(b.line.height(a.start)) * sign_of(b.line.height(a.end))
+  sides < 0 or (sides == 0 and (b.spans(a.start) or b.spans(a.end) or a.spans(b.start)))
+}
+
+proof fn sharing_is_contact(a: Segment, b: Segment, point: Point) {
+  require a.is_sound() and b.is_sound() and a.spans(point) and b.spans(point)
+
+  claim may_touch(a, b)
+
+  spec (first, last) = (b.line.height(a.start), b.line.height(a.end))
+  height_is_between(a, b.line, point)
+  if first == 0 and last == 0 {
+    overlap_has_an_end(a, b, point)
+  } else if first == 0 or last == 0 {
+    plane.heights_interpolate(a.line, b.line, a.start, a.end, point)
+    arrow.sign_of_product(first, a.line.advance(point, a.end))
+    arrow.sign_of_product(last, a.line.advance(a.start, point))
+    sorted_along(a, a.start, point)
+    sorted_along(a, point, a.end)
+    if first == 0 { spans_same_place(b, a.start, point) } else { spans_same_place(b, point, a.end) }
+  }
+}
+
+proof fn overlap_has_an_end(a: Segment, b: Segment, point: Point) {
+  require a.is_sound() and b.is_sound() and a.spans(point) and b.spans(point)
+  require b.line.height(a.start) == 0 and b.line.height(a.end) == 0
+  claim b.spans(a.start) or b.spans(a.end) or a.spans(b.start)
+
+  advance_is_between(a, b.course(), b.start, point)
+  advance_is_between(a, b.course(), b.end, point)
+  plane.advances_add(b.course(), b.start, b.end, a.start)
+  plane.advances_add(b.course(), b.start, b.end, a.end)
+  prove b.line.advance(b.end, point) == -b.line.advance(point, b.end)
+  prove b.line.advance(b.end, a.start) == -b.line.advance(a.start, b.end)
+  prove b.line.advance(b.end, a.end) == -b.line.advance(a.end, b.end)
+  plane.runs_along(b.line, b.start, a.start)
+  plane.runs_along(b.line, b.start, a.end)
+  arrow.parallel_scales(b.course(), way(b.start, a.end), way(b.start, a.start))
+  spans_between_ends(a, b.start)
+}

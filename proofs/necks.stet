@@ -1,0 +1,116 @@
+// Why what's proved of a scene's findings, by their edges' positions, holds of what the caller
+// gets.
+
+part of necks
+
+spec fn described(rule: Rule, finding: judging.Finding, edges: [Segment]) -> Finding {
+  is_bare = rule is :enclosure(_) and finding.reason is :uncovered
+  Finding {
+    reason: finding.reason,
+    between: if is_bare or rule is :spacing(_) { :empty_space } else { :material },
+    edges: if is_bare {
+      shown_edge(edges, finding.first, false)
+    } else {
+      shown_edge(edges, finding.first, rule is not :width(_))
+        + shown_edge(edges, finding.second, rule is :spacing(_))
+    },
+    line: MeasuringLine { measure: finding.line },
+  }
+}
+
+spec fn shown_edge(edges: [Segment], at: Int, is_turned: Bool) -> [Edge] {
+  edge = edges.get(at) else return []
+  (start, end) = if is_turned { (edge.end, edge.start) } else { (edge.start, edge.end) }
+  [Edge { start: Position { point: start }, end: Position { point: end } }]
+}
+
+proof fn flattens_alike(
+  rule: Rule,
+  groups: [List<judging.Finding>],
+  merged: [Spot],
+  edges: [Segment],
+) {
+  require merged.size == groups.size
+  require every i in 0..groups.size {
+    merged[i].findings == groups[i].map(finding => described(rule, finding, edges))
+  }
+
+  claim findings_in(merged)
+    == groups.flat_map(group => group).map(finding => described(rule, finding, edges))
+}
+
+spec fn is_shown(rule: Rule, found: [judging.Finding], edges: [Segment], shown: [Finding]) -> Bool {
+  is_permutation(shown, found.map(finding => described(rule, finding, edges)))
+}
+
+proof fn each_is_shown(rule: Rule, found: [judging.Finding], edges: [Segment], shown: [Finding]) {
+  require is_shown(rule, found, edges, shown)
+  claim every finding in found { shown.has(described(rule, finding, edges)) }
+
+  spec all = found.map(finding => described(rule, finding, edges))
+  prove every i in 0..found.size {
+    all[i] == described(rule, found[i], edges) and shown.has(all[i])
+  }
+}
+
+proof fn narrows_are_shown(
+  rule: Rule,
+  minimum: Minimum,
+  found: [judging.Finding],
+  edges: [Segment],
+  shown: [Finding],
+) {
+  require rule is not :enclosure(_) and is_shown(rule, found, edges, shown)
+  require judging.has_every_violation(found, edges, minimum.distance, minimum.angle)
+  claim has_every_violation(rule, shown, outline_of(edges), minimum)
+
+  each_is_shown(rule, found, edges, shown)
+  prove every finding in found {
+    if finding.first < edges.size and finding.second < edges.size {
+      shows_pair(rule, shown, outline_of(edges)[finding.first], outline_of(edges)[finding.second])
+    }
+  } by {
+    prove shown.has(described(rule, finding, edges))
+  }
+}
+
+proof fn margins_are_shown(
+  rule: Rule,
+  inner: [Segment],
+  outer: [Segment],
+  found: [judging.Finding],
+  edges: [Segment],
+  shown: [Finding],
+) {
+  require rule is :enclosure(_) and is_shown(rule, found, edges, shown)
+  require judging.has_every_thin_margin(
+    found,
+    edges,
+    inner.size,
+    inner.size + outer.size,
+    rule.distance(),
+  )
+  require edges.size >= inner.size + outer.size
+  require every i, edge in inner { edges[i].start == edge.end and edges[i].end == edge.start }
+  require every i, edge in outer { edges[inner.size + i] == edge }
+  claim has_every_thin_margin(rule, shown, outline_of(inner), outline_of(outer))
+
+  each_is_shown(rule, found, edges, shown)
+  if found.first_where(finding => finding.reason is :uncovered) is some(bare) {
+    prove shown.has(described(rule, bare, edges))
+  } else {
+    prove outline_of(edges) == outline_of(inner).map(edge => edge.turned()) + outline_of(outer)
+    prove every finding in found {
+      if finding.first < inner.size <= finding.second < edges.size {
+        shows_pair(
+          rule,
+          shown,
+          outline_of(inner)[finding.first],
+          outline_of(outer)[finding.second - inner.size],
+        )
+      }
+    } by {
+      prove shown.has(described(rule, finding, edges))
+    }
+  }
+}
