@@ -1,7 +1,10 @@
 // Measuring lines, whose lengths are compared exactly.
 
+part proofs/measure
+
+import ./arrow { Arrow }
 import ./number { Number }
-import ./plane { Point, way }
+import ./plane { Line, Point, way }
 
 // A straight line from one point to another. Its length is usually irrational, so it keeps the
 // square of the length, as a fraction.

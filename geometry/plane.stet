@@ -199,8 +199,18 @@ pub fn Line.side_of(self, point: Point) -> Int {
   @height_of(point).sign()
 }
 
+// This is positive if a point is less than the distance from the line.
+pub spec fn Line.room(self, point: Point, distance: Int) -> Int {
+  opaque
+
+  reach = distance * point.scale.value()
+  reach * reach * @direction.value().dot(@direction.value()) - @height(point) * @height(point)
+}
+
 // Whether a point is at least the distance away from the line, on either side.
 pub fn Line.is_far_from(self, point: Point, distance: Int) -> Bool {
+  claim result == (@room(point, distance) <= 0)
+
   height = @height_of(point)
   reach = Number(distance).times(point.scale)
   height.times(height).compare(reach.times(reach).times(@direction.dot(@direction))) >= 0

@@ -3,7 +3,7 @@
 part proofs/segment
 
 import ./arrow { Arrow }
-import ./measure { Measure }
+import ./measure { Measure, are_closer_than }
 import ./number { sign_of }
 import ./plane { Ends, Line, Point, Vector, lies_between, way }
 
@@ -85,6 +85,10 @@ pub fn Segment.left_of(self, line: Line) -> Segment? {
     }
   }
 
+  claim if sign_of(line.height(@start)) * sign_of(line.height(@end)) < 0 {
+    result is some(part) and (line.height(part.start) == 0 or line.height(part.end) == 0)
+  }
+
   claim if @is_sound() and result is none {
     every point: Point { not @spans(point) or line.height(point) <= 0 }
   }
@@ -162,6 +166,22 @@ fn Segment.straddles(self, line: Line) -> Bool { line.side_of(@start) * line.sid
 
 // Whether all of the segment is on one side of a line, and at least the distance away from it.
 pub fn Segment.stays_away_from(self, line: Line, distance: Int) -> Bool {
+  claim if @is_sound() and result {
+    every point: Point { not @spans(point) or line.room(point, distance) <= 0 }
+  }
+
+  prove every point: Point {
+    if @is_sound()
+        and @spans(point)
+        and sign_of(line.height(@start)) * sign_of(line.height(@end)) > 0
+        and line.room(@start, distance) <= 0
+        and line.room(@end, distance) <= 0 {
+      line.room(point, distance) <= 0
+    }
+  } by {
+    ends_keep_it_away(self, line, point, distance)
+  }
+
   line.side_of(@start) * line.side_of(@end) > 0
     and line.is_far_from(@start, distance)
     and line.is_far_from(@end, distance)
@@ -169,7 +189,7 @@ pub fn Segment.stays_away_from(self, line: Line, distance: Int) -> Bool {
 
 // Returns the segment's nearest point to the given one.
 pub fn Segment.nearest_to(self, point: Point) -> Point {
-  claim if @is_sound() { @spans(result) }
+  claim if @is_sound() { is_nearest(self, point, result) }
 
   proof if @is_sound() { spans_its_ends(self) }
   if @start.direction_to(point).dot(@direction()).sign() <= 0 { return @start }
@@ -190,4 +210,22 @@ pub fn Segment.middle(self) -> Point {
 }
 
 // Returns the shortest line from a point to the segment.
-pub fn Segment.measure_from(self, point: Point) -> Measure { Measure(point, @nearest_to(point)) }
+pub fn Segment.measure_from(self, point: Point) -> Measure {
+  claim result.from == point
+  claim if @is_sound() { @spans(result.to) and is_as_near(self, point, result.to) }
+
+  nearest = @nearest_to(point)
+  proof if @is_sound() { none_is_nearer(self, point, nearest) }
+  Measure(point, nearest)
+}
+
+// Whether a point is under every limit, from a center, that any point of the segment is under.
+pub spec fn is_as_near(segment: Segment, center: Point, nearest: Point) -> Bool {
+  every other: Point {
+    every limit: Int {
+      if segment.spans(other) and are_closer_than(center, other, limit) {
+        are_closer_than(center, nearest, limit)
+      }
+    }
+  }
+}

@@ -71,3 +71,21 @@ pub proof fn turn_rotates(a: Point, b: Point, c: Point) {
   scaling_keeps_sign(way(a, b).cross(way(a, c)), b.scale.value())
   scaling_keeps_sign(way(b, c).cross(way(b, a)), a.scale.value())
 }
+
+// A step that doesn't lean back toward a line leads no nearer to it.
+pub proof fn stepping_off(line: Line, near: Point, far: Point, distance: Int) {
+  spec rise = line.direction.value().cross(way(near, far))
+
+  require (line.height(near) >= 0 and rise >= 0) or (line.height(near) <= 0 and rise <= 0)
+
+  claim if line.room(far, distance) > 0 { line.room(near, distance) > 0 }
+
+  spec (n, f) = (near.scale.value(), far.scale.value())
+  prove line.room(near, distance) * (f * f)
+    == line.room(far, distance) * (n * n) + rise * rise + line.height(near) * rise * (2 * f)
+  arrow.sign_of_product(rise, rise)
+  arrow.sign_of_product(line.height(near), rise)
+  scaling_keeps_sign(line.height(near) * rise, 2 * f)
+  scaling_keeps_sign(line.room(near, distance), f * f)
+  scaling_keeps_sign(line.room(far, distance), n * n)
+}

@@ -256,3 +256,96 @@ proof fn overlap_has_an_end(a: Segment, b: Segment, point: Point) {
   arrow.parallel_scales(b.course(), way(b.start, a.end), way(b.start, a.start))
   spans_between_ends(a, b.start)
 }
+
+// Going along a segment from one of its points, the height above a line rises or falls as its
+// course does.
+pub proof fn rises_with_course(segment: Segment, line: Line, from: Point, to: Point) {
+  require segment.is_sound() and segment.spans(from) and segment.spans(to)
+
+  spec course = line.direction.value()
+  claim sign_of(course.cross(way(from, to)))
+    == sign_of(segment.line.advance(from, to)) * sign_of(course.cross(segment.course()))
+  claim segment.line.advance(segment.start, to) >= 0 and segment.line.advance(segment.end, to) <= 0
+
+  plane.runs_along(segment.line, from, to)
+  arrow.parallel_scales(segment.course(), way(from, to), course)
+}
+
+proof fn ends_keep_it_away(segment: Segment, line: Line, point: Point, distance: Int) {
+  require segment.is_sound() and segment.spans(point)
+  require sign_of(line.height(segment.start)) * sign_of(line.height(segment.end)) > 0
+  require line.room(segment.start, distance) <= 0 and line.room(segment.end, distance) <= 0
+  claim line.room(point, distance) <= 0
+
+  spans_its_ends(segment)
+  rises_with_course(segment, line, segment.start, point)
+  rises_with_course(segment, line, segment.end, point)
+  if sign_of(line.direction.value().cross(segment.course()))
+      == sign_of(line.height(segment.start)) {
+    plane.stepping_off(line, segment.start, point, distance)
+  } else {
+    plane.stepping_off(line, segment.end, point, distance)
+  }
+}
+
+// Along a segment, points get no nearer to a center once they're level with it.
+proof fn moving_away(segment: Segment, center: Point, near: Point, far: Point, limit: Int) {
+  require segment.is_sound() and segment.spans(near) and segment.spans(far)
+
+  spec (past, step) = (segment.line.advance(center, near), segment.line.advance(near, far))
+  claim if sign_of(past) * sign_of(step) >= 0 and are_closer_than(center, far, limit) {
+    are_closer_than(center, near, limit)
+  }
+
+  plane.runs_along(segment.line, near, far)
+  arrow.parallel_scales(segment.course(), way(near, far), way(center, near))
+  if sign_of(past) * sign_of(step) >= 0 { measure.stepping_away(center, near, far, limit) }
+}
+
+// Whether a point is level with the center, or is the end that's nearer to being so.
+spec fn is_nearest(segment: Segment, center: Point, point: Point) -> Bool {
+  past = segment.line.advance(center, point)
+  segment.spans(point)
+    and (past == 0 or (point == segment.start and past > 0) or (point == segment.end and past < 0))
+}
+
+proof fn none_is_nearer(segment: Segment, center: Point, nearest: Point) {
+  require segment.is_sound() and is_nearest(segment, center, nearest)
+  claim is_as_near(segment, center, nearest)
+
+  prove every other: Point {
+    every limit: Int {
+      if segment.spans(other) and are_closer_than(center, other, limit) {
+        are_closer_than(center, nearest, limit)
+      }
+    }
+  } by {
+    moving_away(segment, center, nearest, other, limit)
+    prove segment.line.advance(segment.start, other) >= 0
+      and segment.line.advance(segment.end, other) <= 0
+  }
+}
+
+// Where a line passes between two points of a segment, it's no farther from a center than both of
+// them.
+pub proof fn crossing_is_near(
+  segment: Segment,
+  line: Line,
+  center: Point,
+  a: Point,
+  b: Point,
+  cut: Point,
+  limit: Int,
+) {
+  require segment.is_sound() and segment.spans(a) and segment.spans(b) and segment.spans(cut)
+  require sign_of(line.height(a)) * sign_of(line.height(b)) < 0 and line.height(cut) == 0
+  require are_closer_than(center, a, limit) and are_closer_than(center, b, limit)
+  claim are_closer_than(center, cut, limit)
+
+  plane.heights_interpolate(segment.line, line, a, b, cut)
+  arrow.sign_of_product(line.height(a), segment.line.advance(cut, b))
+  arrow.sign_of_product(line.height(b), segment.line.advance(a, cut))
+  prove sign_of(segment.line.advance(cut, a)) == -sign_of(segment.line.advance(cut, b))
+  moving_away(segment, center, cut, a, limit)
+  moving_away(segment, center, cut, b, limit)
+}

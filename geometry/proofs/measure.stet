@@ -1,0 +1,61 @@
+// Facts about distances.
+
+part of measure
+
+pub proof fn closer_either_way(a: Point, b: Point, limit: Int) {
+  claim are_closer_than(a, b, limit) == are_closer_than(b, a, limit)
+  claim if are_closer_than(a, b, limit) { limit != 0 }
+
+  arrow.has_length(way(a, b))
+}
+
+// A step that doesn't lean back toward the center leads no nearer to it.
+pub proof fn stepping_away(center: Point, near: Point, far: Point, limit: Int) {
+  require way(center, near).dot(way(near, far)) >= 0
+  claim if are_closer_than(center, far, limit) { are_closer_than(center, near, limit) }
+
+  spec (c, n, f) = (center.scale.value(), near.scale.value(), far.scale.value())
+  spec (out, step) = (way(center, near), way(near, far))
+  spec near_room = square(limit * c * n) - scaled_square(center, near)
+  spec far_room = square(limit * c * f) - scaled_square(center, far)
+  sum_is_longer(way(center, far), out, step, n, f, c)
+  prove near_room * (f * f) >= far_room * (n * n)
+  arrow.scaling_keeps_sign(near_room, f * f)
+  arrow.scaling_keeps_sign(far_room, n * n)
+}
+
+proof fn sum_is_longer(sum: Arrow, a: Arrow, b: Arrow, n: Int, f: Int, c: Int) {
+  require f > 0 and c > 0 and a.dot(b) >= 0
+  require sum.x * n == a.x * f + b.x * c and sum.y * n == a.y * f + b.y * c
+  claim sum.dot(sum) * (n * n) >= a.dot(a) * (f * f)
+
+  prove square(sum.x * n) + square(sum.y * n)
+    == square(a.x * f + b.x * c) + square(a.y * f + b.y * c)
+  prove sum.dot(sum) * (n * n) == a.dot(a) * (f * f) + a.dot(b) * (2 * c * f) + b.dot(b) * (c * c)
+
+  arrow.has_length(b)
+  arrow.scaling_keeps_sign(a.dot(b), 2 * c * f)
+  arrow.scaling_keeps_sign(b.dot(b), c * c)
+}
+
+// No point of a line is nearer than the line is, and the foot of the perpendicular is just as near.
+pub proof fn foot_is_nearest(line: Line, point: Point, on: Point, limit: Int) {
+  require line.height(on) == 0 and not line.direction.value().is_zero()
+  claim if are_closer_than(point, on, limit) { line.room(point, limit) > 0 }
+  claim if line.advance(point, on) == 0 and line.room(point, limit) > 0 {
+    are_closer_than(point, on, limit)
+  }
+
+  spec (course, scale) = (line.direction.value(), on.scale.value())
+  spec (along, rise) = (line.advance(point, on), course.cross(way(on, point)))
+  spec room = square(limit * point.scale.value() * scale) - scaled_square(point, on)
+  prove rise == line.height(point) * scale - line.height(on) * point.scale.value()
+  prove rise == line.height(point) * scale
+  prove rise * rise == line.height(point) * line.height(point) * (scale * scale)
+  prove scaled_square(point, on) * course.dot(course) == rise * rise + along * along
+  prove room * course.dot(course) + along * along == line.room(point, limit) * (scale * scale)
+  arrow.has_length(course)
+  arrow.sign_of_product(along, along)
+  arrow.scaling_keeps_sign(room, course.dot(course))
+  arrow.scaling_keeps_sign(line.room(point, limit), scale * scale)
+}
