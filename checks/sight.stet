@@ -7,10 +7,14 @@
 
 part proofs/sight
 
+import ../geometry/arrow { Arrow }
+import ../geometry/boundary { are_sound }
+import ../geometry/number { sign_of }
 import ../geometry/measure { Measure, are_closer_than }
-import ../geometry/plane { Line, Point, way }
+import ../geometry/plane { Ends, Line, Point, turn_of, way }
 import ../geometry/segment { Segment }
 import ./square { Side, is_square_to_either, is_straight_across }
+import ./terms { is_in_the_way }
 
 // The sight lines that leave from a window, which is a part of the source.
 data Beam { source: read Side, target: read Side, window: Segment, aim: Aim }
@@ -23,6 +27,45 @@ pub spec fn is_sight_line(line: Measure, from: Side, to: Side) -> Bool {
   from.edge.spans(line.from)
     and to.edge.spans(line.to)
     and is_square_to_either(line.from, line.to, from, to)
+}
+
+// Whether a line from the source is one that's sure to be noticed. It's under the limit and clear,
+// and either drops onto the inside of the target or arrives inside the fan of one of its corners.
+pub spec fn is_open(
+  line: Ends,
+  source: Side,
+  target: Side,
+  blockers: [Segment],
+  limit: Int,
+) -> Bool {
+  opaque
+
+  source.edge.is_sound()
+    and target.edge.is_sound()
+    and lands(line, source, target)
+    and are_closer_than(line.start, line.end, limit)
+    and is_clear(line, target, blockers)
+}
+
+pub spec fn lands(line: Ends, source: Side, target: Side) -> Bool {
+  source.edge.spans(line.start)
+    and (drops_onto(line, target.edge)
+      or (source.edge.line.height(line.end) > 0
+        and target.is_inside_fan(line.end, way(line.end, line.start))))
+}
+
+pub spec fn drops_onto(line: Ends, edge: Segment) -> Bool {
+  edge.line.height(line.start) > 0
+    and edge.line.height(line.end) == 0
+    and edge.line.advance(line.start, line.end) == 0
+    and edge.line.advance(edge.start, line.start) > 0
+    and edge.line.advance(line.start, edge.end) > 0
+}
+
+pub spec fn is_clear(line: Ends, target: Side, blockers: [Segment]) -> Bool {
+  every blocker in blockers {
+    blocker.is_sound() and not is_in_the_way(blocker.ends(), line, target.edge.ends())
+  }
 }
 
 // Whether two edges' fronts are less than 90° from opposite, and one reaches in front of the other.
@@ -42,12 +85,25 @@ pub fn shortest_line(a: Side, b: Side, blockers: [Segment], limit: Int) -> Measu
     is_sight_line(line, a, b)
   }
 
+  claim every line: Ends {
+    if is_open(line, a, b, blockers, limit) or is_open(line, b, a, blockers, limit) {
+      result is not none
+    }
+  }
+
   var best: Measure? = none
-  for beam in beams(a, b) {
+  forward = beams(a, b)
+  for at, beam in forward {
+    invariant best is not none or every done in forward[..at] { done.is_dark(blockers, limit) }
+
     if beam.shorter_line(best, blockers, limit) is some(line) { best = line }
   }
 
-  for beam in beams(b, a) {
+  backward = beams(b, a)
+  for at, beam in backward {
+    invariant best is not none
+      or every done in forward + backward[..at] { done.is_dark(blockers, limit) }
+
     if beam.shorter_line(best, blockers, limit) is some(line) { best = line.reversed() }
   }
 
@@ -62,12 +118,20 @@ fn beams(source: Side, target: Side) -> List<Beam> {
     every beam in result { beam.is_sound() }
   }
 
+  claim every line: Ends {
+    if source.edge.is_sound() and target.edge.is_sound() and lands(line, source, target) {
+      any beam in result { beam.has(line) }
+    }
+  }
+
   proof if target.edge.is_sound() { segment.spans_its_ends(target.edge) }
   Segment { start, end, line } = target.edge
   at_start = Line.across(start, line.direction)
   at_end = Line.across(end, line.direction)
   prove every point: Point { at_start.height(point) == -line.advance(start, point) }
   prove every point: Point { at_end.height(point) == line.advance(point, end) }
+  prove every point: Point { at_end.height(point) == -line.advance(end, point) }
+  prove if target.edge.is_sound() { start != end }
 
   var found = List<Beam>()
   if part_within(source.edge, line, at_start.reversed(), at_end) is some(window) {
@@ -97,6 +161,13 @@ fn part_within(whole: Segment, first: Line, second: Line, third: Line) -> Segmen
     }
   }
 
+  claim if whole.is_sound() and result is none {
+    every point: Point {
+      not whole.spans(point)
+        or min(first.height(point), min(second.height(point), third.height(point))) <= 0
+    }
+  }
+
   (try (try whole.left_of(first)).left_of(second)).left_of(third)
 }
 
@@ -105,10 +176,17 @@ fn Beam.shorter_line(self, best: Measure?, blockers: [Segment], limit: Int) -> M
   claim if result is some(line) { are_closer_than(line.from, line.to, limit) }
   claim if @is_sound() and result is some(line) { is_sight_line(line, @source, @target) }
 
+  claim if @is_sound() and best is none and result is none { @is_dark(blockers, limit) }
+
   if not beats(try @shortest_from(@window), best, limit) { return none }
 
   var shortest: Measure? = none
-  for part in @clear_parts(blockers) {
+  parts = @clear_parts(blockers)
+  for at, part in parts {
+    invariant if @is_sound() and best is none and shortest is none {
+      every done in parts[..at] { @is_long_from(done, limit) }
+    }
+
     line = @shortest_from(part) else continue
     if beats(line, best, limit) and beats(line, shortest, limit) { shortest = line }
   }
@@ -126,6 +204,7 @@ fn improves_on(line: Measure, rival: Measure?) -> Bool {
 
 // Returns the shortest sight line that goes straight across from a part of the window, if any does.
 fn Beam.shortest_from(self, part: Segment) -> Measure? {
+  claim if @is_sound() and part.is_part_of(@window) { @is_as_short(part, result) }
   claim if @is_sound() and part.is_part_of(@window) and result is some(line) {
     is_sight_line(line, @source, @target)
   }
@@ -145,6 +224,10 @@ fn Beam.shortest_from(self, part: Segment) -> Measure? {
         segment.spans_foot(@target.edge, from, foot)
       }
 
+      proof if @is_sound() and part.is_part_of(@window) {
+        lowest_is_shortest(self, part, from, foot)
+      }
+
       prove if @is_sound() { way(foot, from).dot(@target.edge.course()) == 0 }
       Measure(from, foot)
     }
@@ -155,23 +238,47 @@ fn Beam.shortest_toward(self, corner: Point, part: Segment) -> Measure? {
   claim if part.is_sound() and result is some(line) { part.spans(line.from) and line.to == corner }
   claim if result is some(line) { is_square_to_either(line.from, line.to, @source, @target) }
 
+  claim if @is_sound() and @aim == :toward(corner) and part.is_part_of(@window) {
+    @is_as_short(part, result)
+  }
+
   proof if part.is_sound() { segment.spans_its_ends(part) }
   nearest = part.measure_from(corner).reversed()
+  prove every point: Point {
+    every limit: Int {
+      are_closer_than(point, corner, limit) == are_closer_than(corner, point, limit)
+    }
+  } by {
+    measure.closer_either_way(point, corner, limit)
+  }
+
   if is_straight_across(nearest, @source, @target) { return nearest }
 
   // Lines get longer away from the nearest, so the best is the first that's square. That's at an
   // end of the part, or on the perpendicular to the corner's other edge.
   other = if corner == @target.edge.start { @target.before } else { @target.after }
   var starts: List<Point> = [part.start, part.end]
-  if part.left_of(Line.across(corner, other)) is some(cut) {
+  border = Line.across(corner, other)
+  if part.left_of(border) is some(cut) {
     proof if part.is_sound() { segment.spans_its_ends(cut) }
     starts.extend([cut.start, cut.end])
   }
 
   var best: Measure? = none
-  for start in starts {
+  for at, start in starts {
+    invariant every done in starts[..at] {
+      if @target.is_fanned_at(corner, way(corner, done)) {
+        best is some(line) and is_under_whenever(line, done, corner)
+      }
+    }
+
     line = Measure(start, corner)
+    proof if best is some(rival) { measure.shorter_is_under(line, rival) }
     if is_straight_across(line, @source, @target) and improves_on(line, best) { best = line }
+  }
+
+  proof if @is_sound() and @aim == :toward(corner) and part.is_part_of(@window) {
+    border_is_shortest(self, part, corner, border, nearest.from, starts, best)
   }
 
   best
@@ -183,37 +290,65 @@ fn Beam.clear_parts(self, blockers: [Segment]) -> List<Segment> {
     every part in result { part.is_part_of(@window) }
   }
 
-  var shadows = blockers.filter_map(blocker => @shadow_of(blocker).map(shadow => shadow.forward()))
-  shadows.sort_with((a, b) => a.start.is_before(b.start))
-
-  var rest = @window.forward(), parts = List<Segment>()
-  spec whole = rest
-  proof if whole.is_sound() { segment.spans_its_ends(whole) }
-  prove if @window.is_sound() {
-    every shadow in shadows { shadow.is_part_of(@window) }
+  claim every line: Ends {
+    if @is_sound() and @has(line) and is_clear(line, @target, blockers) {
+      any part in result { part.spans(line.start) }
+    }
   }
 
+  var shadows = List<Segment>()
+  for blocker in blockers {
+    invariant if @window.is_sound() { are_forward_parts(shadows, @window) }
+    invariant every line: Ends {
+      if @is_sound() and @has(line) and is_clear(line, @target, blockers) {
+        every shadow in shadows { not shadow.spans(line.start) }
+      }
+    }
+
+    if @shadow_of(blocker) is some(shadow) { shadows.push(shadow.forward()) }
+  }
+
+  shadows.sort_with((a, b) => a.start.is_before(b.start))
+  between_shadows(@window.forward(), shadows)
+}
+
+// Returns what's left of a segment, without some parts that are sorted by their starts. They all
+// run forward.
+fn between_shadows(whole: Segment, shadows: [Segment]) -> List<Segment> {
+  spec is_sound =
+    whole.is_sound() and whole.course().heading() == 1 and are_forward_parts(shadows, whole)
+
+  claim if is_sound {
+    every part in result { part.is_part_of(whole) }
+  }
+
+  claim every point: Point {
+    if is_sound and is_lit(point, whole, shadows) {
+      any part in result { part.spans(point) }
+    }
+  }
+
+  var rest = whole, parts = List<Segment>()
+  proof if is_sound { segment.spans_its_ends(whole) }
   for shadow in shadows {
     invariant rest.line == whole.line and rest.end == whole.end
-    invariant if @window.is_sound() {
+    invariant if is_sound {
       whole.spans(rest.start) and every part in parts { part.is_part_of(whole) }
     }
 
-    proof if @window.is_sound() {
-      segment.spans_its_ends(shadow)
-      if way(rest.start, shadow.start).heading() == 1 {
-        segment.ends_make_a_part(whole, rest.start, shadow.start)
+    invariant every point: Point {
+      if is_sound and is_lit(point, whole, shadows) {
+        is_ahead(point, rest.start, whole) or any part in parts { part.spans(point) }
       }
     }
+
+    proof if is_sound { passing_a_shadow(whole, rest.start, shadow) }
 
     if rest.start.is_before(shadow.start) { parts.push(Segment { ..rest, end: shadow.start }) }
     if rest.start.is_before(shadow.end) { rest.start = shadow.end }
   }
 
-  proof if @window.is_sound() and way(rest.start, rest.end).heading() == 1 {
-    segment.ends_make_a_part(whole, rest.start, rest.end)
-  }
-
+  proof if is_sound { rest_has_what_is_ahead(whole, rest.start) }
   if rest.start.is_before(rest.end) { parts.push(rest) }
   parts
 }
@@ -223,6 +358,14 @@ fn Beam.clear_parts(self, blockers: [Segment]) -> List<Segment> {
 fn Beam.shadow_of(self, blocker: Segment) -> Segment? {
   claim if @window.is_sound() and result is some(shadow) { shadow.is_part_of(@window) }
 
+  claim if @is_sound() and blocker.is_sound() and result is some(shadow) {
+    every line: Ends {
+      if @has(line) and shadow.spans(line.start) {
+        is_in_the_way(blocker.ends(), line, @target.edge.ends())
+      }
+    }
+  }
+
   match @aim {
     :toward(corner) => {
       side = blocker.line.side_of(corner)
@@ -230,6 +373,10 @@ fn Beam.shadow_of(self, blocker: Segment) -> Segment? {
       wall = if side < 0 { blocker } else { blocker.reversed() }
       at_start = Line.through(corner, wall.start.direction_to(corner))
       at_end = Line.through(corner, corner.direction_to(wall.end))
+      proof if blocker.is_sound() {
+        wall_hides_corner(blocker, wall, corner, at_start, at_end, @target.edge.ends())
+      }
+
       part_within(@window, wall.line, at_start, at_end)
     }
     :onto(line) => {
@@ -239,6 +386,10 @@ fn Beam.shadow_of(self, blocker: Segment) -> Segment? {
       wall = if along > 0 { part } else { part.reversed() }
       at_start = Line.across(wall.start, line.direction).reversed()
       at_end = Line.across(wall.end, line.direction)
+      proof if @is_sound() and blocker.is_sound() {
+        wall_hides_edge(blocker, wall, @target.edge, at_start, at_end)
+      }
+
       part_within(@window, wall.line, at_start, at_end)
     }
   }

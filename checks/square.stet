@@ -21,10 +21,14 @@ pub spec fn Side.is_side_of(self, edges: [Segment]) -> Bool {
     }
 }
 
+pub spec fn Side.is_alone(self) -> Bool {
+  @before.value() == @after.value() == @edge.course().times(-1)
+}
+
 // Takes an edge by itself, as if the outline doubled back at both ends. The line from a point to
 // the nearest point of such a side is always square to it.
 pub fn Side.alone(take edge: Segment) -> Side {
-  claim result.edge == edge
+  claim result.edge == edge and result.is_alone()
 
   back = edge.direction().negated()
   Side { edge, before: back, after: back }
@@ -33,6 +37,8 @@ pub fn Side.alone(take edge: Segment) -> Side {
 // Whether a line from one side to another stands square to at least one of them.
 pub fn is_straight_across(line: Measure, from: Side, to: Side) -> Bool {
   claim if result { is_square_to_either(line.from, line.to, from, to) }
+
+  claim if to.is_fanned_at(line.to, way(line.to, line.from)) { result }
 
   out = line.from.direction_to(line.to)
   prove out.value().times(-1) == way(line.to, line.from)
@@ -75,8 +81,33 @@ pub spec fn Side.stands_square(self, at: Point, out: Arrow) -> Bool {
     or (at == @edge.end and is_square_to_corner(out, @edge.course(), @after.value()))
 }
 
+// Whether a corner juts out, and a way out of it is in the fan from one edge's perpendicular to the
+// other's.
+pub spec fn Side.is_fanned_at(self, corner: Point, out: Arrow) -> Bool {
+  (arriving, leaving) = @turn_at(corner)
+  @edge.ends().has_end(corner)
+    and arriving.cross(leaving) <= 0
+    and out.dot(leaving) <= 0 <= out.dot(arriving)
+}
+
+// The same, for a way that's along neither perpendicular.
+pub spec fn Side.is_inside_fan(self, corner: Point, out: Arrow) -> Bool {
+  (arriving, leaving) = @turn_at(corner)
+  @is_fanned_at(corner, out) and out.dot(leaving) < 0 < out.dot(arriving)
+}
+
+pub spec fn Side.turn_at(self, corner: Point) -> (Arrow, Arrow) {
+  if corner == @edge.start {
+    (@before.value(), @edge.course())
+  } else {
+    (@edge.course(), @after.value())
+  }
+}
+
 fn Side.is_square_at(self, point: Point, out: Vector) -> Bool {
   claim if result { @stands_square(point, out.value()) }
+
+  claim if @is_fanned_at(point, out.value()) { result }
 
   along = @edge.direction()
   if point == @edge.start { return is_between_perpendiculars(out, @before, along) }

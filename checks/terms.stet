@@ -3,8 +3,9 @@
 
 import ../geometry/angle { is_sharper }
 import ../geometry/arrow { Arrow }
+import ../geometry/measure { are_closer_than }
 import ../geometry/number { sign_of }
-import ../geometry/plane { Ends, Point, way }
+import ../geometry/plane { Ends, Point, turn_of, way }
 
 // Whether a line from one edge to another stands square to the outline at one end or both.
 pub spec fn goes_straight_across(
@@ -67,4 +68,19 @@ pub spec fn is_margin_violation(outline: [Ends], i: Int, j: Int, limit: Int) -> 
 
 pub spec fn share_a_point(a: Ends, b: Ends) -> Bool {
   any point: Point { a.spans(point) and b.spans(point) }
+}
+
+// Whether a third edge crosses or touches a line to the target, or is in line with it. One that
+// only meets the target at the corner where the line ends isn't in the way.
+pub spec fn is_in_the_way(other: Ends, line: Ends, target: Ends) -> Bool {
+  opaque
+
+  reaches_across(other, line)
+    and reaches_across(line, other)
+    and not (target.has_end(line.end) and other.has_end(line.end))
+}
+
+// Whether one isn't wholly to one side of the other.
+pub spec fn reaches_across(a: Ends, b: Ends) -> Bool {
+  turn_of(b.start, b.end, a.start) * turn_of(b.start, b.end, a.end) <= 0
 }

@@ -128,6 +128,7 @@ pub spec data Ends { start: Point, end: Point }
 
 pub spec fn Ends.way(self) -> Arrow { way(@start, @end) }
 pub spec fn Ends.spans(self, point: Point) -> Bool { lies_between(point, @start, @end) }
+pub spec fn Ends.has_end(self, point: Point) -> Bool { point == @start or point == @end }
 pub spec fn Ends.turned(self) -> Ends { Ends { start: @end, end: @start } }
 
 pub fn Point.direction_to(self, other: Point) -> Vector {

@@ -1,15 +1,340 @@
-// What the proofs about sight lines rest on.
+// What the proofs about sight lines rest on. A line here goes from a source to a target.
 
 part of sight
 
 // Whether the window is a part of the source, and each of its sight lines lands on the target.
 spec fn Beam.is_sound(self) -> Bool {
   @window.is_part_of(@source.edge) and @target.edge.is_sound() and match @aim {
-    :toward(corner) => @target.edge.spans(corner)
-    :onto(line) => line == @target.edge.line and every point: Point {
-      not @window.spans(point)
-        or (line.advance(@target.edge.start, point) >= 0
-          and line.advance(point, @target.edge.end) >= 0)
+    :toward(corner) => @target.edge.spans(corner) and every point: Point {
+      not @window.spans(point) or is_past(point, corner, @target.edge)
+    }
+    :onto(line) => line == @target.edge.line
+      and every point: Point { not @window.spans(point) or is_over(point, @target.edge) }
+  }
+}
+
+spec fn is_past(point: Point, corner: Point, edge: Segment) -> Bool {
+  if corner == edge.start {
+    edge.line.advance(corner, point) <= 0
+  } else {
+    edge.line.advance(corner, point) >= 0
+  }
+}
+
+spec fn is_over(point: Point, edge: Segment) -> Bool {
+  edge.line.height(point) >= 0
+    and edge.line.advance(edge.start, point) >= 0
+    and edge.line.advance(point, edge.end) >= 0
+}
+
+// Whether a line is one of its sight lines, and isn't at its very border.
+spec fn Beam.has(self, line: Ends) -> Bool {
+  @window.spans(line.start) and match @aim {
+    :toward(corner) => line.end == corner and @target.is_inside_fan(corner, way(corner, line.start))
+    :onto(_) => drops_onto(line, @target.edge)
+  }
+}
+
+// Whether it has no clear line under the limit.
+spec fn Beam.is_dark(self, blockers: [Segment], limit: Int) -> Bool {
+  not @is_sound() or every line: Ends {
+    not (@has(line)
+      and are_closer_than(line.start, line.end, limit)
+      and is_clear(line, @target, blockers))
+  }
+}
+
+spec fn Beam.is_long_from(self, part: Segment, limit: Int) -> Bool {
+  every line: Ends {
+    not (@has(line) and part.spans(line.start) and are_closer_than(line.start, line.end, limit))
+  }
+}
+
+// Whether there's a best line under every limit that one of its lines from the part is under.
+spec fn Beam.is_as_short(self, part: Segment, best: Measure?) -> Bool {
+  every limit: Int {
+    @is_long_from(part, limit)
+      or (best is some(line) and are_closer_than(line.from, line.to, limit))
+  }
+}
+
+spec fn is_under_whenever(line: Measure, from: Point, to: Point) -> Bool {
+  every limit: Int {
+    not are_closer_than(from, to, limit) or are_closer_than(line.from, line.to, limit)
+  }
+}
+
+// Of the lines that drop from a part, the shortest is from the end that it slopes down to.
+proof fn lowest_is_shortest(beam: Beam, part: Segment, from: Point, foot: Point) {
+  spec floor = beam.target.edge.line
+  spec slope = floor.direction.value().cross(part.course())
+
+  require beam.is_sound()
+    and beam.aim is :onto(_)
+    and part.is_part_of(beam.window)
+    and part.spans(from)
+  require slope == 0 or from == if slope > 0 { part.start } else { part.end }
+  require floor.height(foot) == 0 and floor.advance(from, foot) == 0
+
+  claim every limit: Int {
+    beam.is_long_from(part, limit) or are_closer_than(from, foot, limit)
+  }
+
+  prove every limit: Int {
+    every line: Ends {
+      if beam.has(line)
+          and part.spans(line.start)
+          and are_closer_than(line.start, line.end, limit) {
+        are_closer_than(from, foot, limit)
+      }
+    }
+  } by {
+    measure.foot_is_nearest(floor, line.start, line.end, limit)
+    segment.rises_with_course(part, floor, from, line.start)
+    plane.stepping_off(floor, from, line.start, limit)
+    measure.foot_is_nearest(floor, from, foot, limit)
+  }
+}
+
+// If the nearest point to a corner is outside its fan, and another is inside, then the fan's border
+// crosses between them, and the line along it is no longer.
+proof fn border_is_shortest(
+  beam: Beam,
+  part: Segment,
+  corner: Point,
+  border: Line,
+  nearest: Point,
+  starts: [Point],
+  best: Measure?,
+) {
+  spec other = if corner == beam.target.edge.start { beam.target.before } else { beam.target.after }
+
+  require beam.is_sound() and beam.aim == :toward(corner) and part.is_part_of(beam.window)
+  require every point: Point {
+    border.height(point) == other.value().dot(way(point, corner))
+  }
+
+  require part.spans(nearest)
+    and segment.is_as_near(part, corner, nearest)
+    and not beam.target.is_fanned_at(corner, way(corner, nearest))
+  require sign_of(border.height(part.start)) * sign_of(border.height(part.end)) >= 0
+    or any start in starts { part.spans(start) and border.height(start) == 0 }
+  require every start in starts {
+    if beam.target.is_fanned_at(corner, way(corner, start)) {
+      best is some(line) and is_under_whenever(line, start, corner)
     }
   }
+
+  claim beam.is_as_short(part, best)
+
+  prove every limit: Int {
+    every line: Ends {
+      if beam.has(line)
+          and part.spans(line.start)
+          and are_closer_than(line.start, line.end, limit) {
+        best is some(found) and are_closer_than(found.from, found.to, limit)
+      }
+    }
+  } by {
+    prove is_past(nearest, corner, beam.target.edge)
+    prove border.height(nearest) == -way(corner, nearest).dot(other.value())
+    prove border.height(line.start) == -way(corner, line.start).dot(other.value())
+    prove sign_of(border.height(nearest)) * sign_of(border.height(line.start)) < 0
+    segment.height_is_between(part, border, nearest)
+    segment.height_is_between(part, border, line.start)
+    measure.closer_either_way(line.start, corner, limit)
+    if starts.first_where(start => part.spans(start) and border.height(start) == 0) is some(cut) {
+      segment.crossing_is_near(part, border, corner, nearest, line.start, cut, limit)
+      measure.closer_either_way(cut, corner, limit)
+      prove is_past(cut, corner, beam.target.edge) and way(corner, cut).dot(other.value()) == 0
+      prove beam.target.is_fanned_at(corner, way(corner, cut))
+    }
+  }
+}
+
+spec fn are_forward_parts(parts: [Segment], whole: Segment) -> Bool {
+  every part in parts { part.is_part_of(whole) and part.course().heading() == 1 }
+}
+
+spec fn is_lit(point: Point, whole: Segment, shadows: [Segment]) -> Bool {
+  whole.spans(point) and every shadow in shadows { not shadow.spans(point) }
+}
+
+// Whether a point is in what's left of a segment from a place on, and that's more than a point.
+spec fn is_ahead(point: Point, from: Point, whole: Segment) -> Bool {
+  opaque
+
+  whole.line.advance(from, point) >= 0 and whole.line.advance(from, whole.end) > 0
+}
+
+// A point that isn't in a shadow is either in the part before it, or is still ahead after it.
+proof fn passing_a_shadow(whole: Segment, from: Point, shadow: Segment) {
+  require whole.is_sound()
+    and whole.course().heading() == 1
+    and whole.spans(from)
+    and shadow.is_part_of(whole)
+
+  spec part = Segment { start: from, end: shadow.start, line: whole.line }
+  spec has_part = way(from, shadow.start).heading() == 1
+  claim whole.spans(shadow.end) and if has_part { part.is_part_of(whole) }
+  claim every point: Point {
+    if whole.spans(point) and not shadow.spans(point) and is_ahead(point, from, whole) {
+      (has_part and part.spans(point)) or is_ahead(point, shadow.end, whole)
+    }
+  } by {
+    segment.spans_its_ends(shadow)
+    segment.sorted_along(whole, from, shadow.start)
+    plane.advances_add(whole.course(), from, point, shadow.start)
+    plane.advances_add(whole.course(), shadow.end, point, whole.end)
+    plane.runs_along(whole.line, point, shadow.start)
+    plane.runs_along(whole.line, point, shadow.end)
+    arrow.parallel_scales(whole.course(), way(point, shadow.end), way(point, shadow.start))
+    segment.spans_between_ends(shadow, point)
+    prove whole.line.advance(point, shadow.start) > 0 or whole.line.advance(shadow.end, point) > 0
+  }
+
+  segment.spans_its_ends(shadow)
+  if has_part { segment.ends_make_a_part(whole, from, shadow.start) }
+}
+
+proof fn rest_has_what_is_ahead(whole: Segment, from: Point) {
+  require whole.is_sound() and whole.course().heading() == 1 and whole.spans(from)
+
+  spec rest = Segment { start: from, end: whole.end, line: whole.line }
+  spec has_rest = way(from, whole.end).heading() == 1
+  claim if has_rest { rest.is_part_of(whole) }
+  claim every point: Point {
+    if whole.spans(point) and is_ahead(point, from, whole) { has_rest and rest.spans(point) }
+  }
+
+  segment.spans_its_ends(whole)
+  segment.sorted_along(whole, from, whole.end)
+  if has_rest { segment.ends_make_a_part(whole, from, whole.end) }
+}
+
+spec fn is_left_of_all(point: Point, first: Line, second: Line, third: Line) -> Bool {
+  first.height(point) >= 0 and second.height(point) >= 0 and third.height(point) >= 0
+}
+
+// Whether a wall lies along a blocker, running either way.
+spec fn is_wall_of(wall: Segment, blocker: Segment) -> Bool {
+  wall.is_part_of(blocker)
+    and (wall.line == blocker.line
+      or every point: Point { wall.line.height(point) == -blocker.line.height(point) })
+}
+
+// A wall is in the way of a line to a corner that starts behind it, between the rays through its
+// ends.
+proof fn wall_hides_corner(
+  blocker: Segment,
+  wall: Segment,
+  corner: Point,
+  at_start: Line,
+  at_end: Line,
+  target: Ends,
+) {
+  require blocker.is_sound() and is_wall_of(wall, blocker) and wall.line.height(corner) < 0
+  require wall.ends() == blocker.ends() or wall.ends() == blocker.ends().turned()
+  require every point: Point {
+    at_start.height(point) == way(wall.start, corner).cross(way(corner, point))
+  }
+
+  require every point: Point {
+    at_end.height(point) == way(corner, wall.end).cross(way(corner, point))
+  }
+
+  claim every line: Ends {
+    if line.end == corner and is_left_of_all(line.start, wall.line, at_start, at_end) {
+      is_in_the_way(blocker.ends(), line, target)
+    }
+  } by {
+    segment.side_is_turn(blocker, line.start)
+    segment.side_is_turn(blocker, corner)
+    prove terms.reaches_across(line, blocker.ends())
+    prove at_start.height(line.start) == way(corner, line.start).cross(way(corner, wall.start))
+    prove turn_of(corner, line.start, wall.start) >= 0
+      and turn_of(corner, wall.end, line.start) >= 0
+    plane.turn_rotates(line.start, wall.start, corner)
+    plane.turn_rotates(corner, line.start, wall.start)
+    plane.turn_rotates(line.start, corner, wall.end)
+    prove terms.reaches_across(blocker.ends(), line)
+  }
+}
+
+// A wall in front of an edge is in the way of a line that drops from behind it, between its ends.
+proof fn wall_hides_edge(
+  blocker: Segment,
+  wall: Segment,
+  edge: Segment,
+  at_start: Line,
+  at_end: Line,
+) {
+  require edge.is_sound() and blocker.is_sound() and is_wall_of(wall, blocker)
+  require every point: Point { not wall.spans(point) or edge.line.height(point) >= 0 }
+  require every point: Point {
+    at_start.height(point) == -edge.line.advance(point, wall.start)
+  }
+
+  require every point: Point { at_end.height(point) == edge.line.advance(point, wall.end) }
+  claim every line: Ends {
+    if drops_onto(line, edge) and is_left_of_all(line.start, wall.line, at_start, at_end) {
+      is_in_the_way(blocker.ends(), line, edge.ends())
+    }
+  } by {
+    segment.spans_its_ends(wall)
+    drop_passes_between(blocker, edge, line, wall.start, wall.end)
+    drop_ends_below(wall, edge, line)
+    segment.side_is_turn(blocker, line.start)
+    segment.side_is_turn(blocker, line.end)
+    prove terms.reaches_across(line, blocker.ends())
+    prove not edge.ends().has_end(line.end)
+  }
+}
+
+proof fn drop_passes_between(
+  blocker: Segment,
+  edge: Segment,
+  line: Ends,
+  before: Point,
+  after: Point,
+) {
+  require edge.is_sound() and blocker.is_sound() and drops_onto(line, edge)
+  require blocker.spans(before) and blocker.spans(after)
+  require edge.line.advance(line.start, before) <= 0 <= edge.line.advance(line.start, after)
+  claim terms.reaches_across(blocker.ends(), line)
+
+  spec up = Arrow { x: -edge.course().y, y: edge.course().x }
+  segment.advance_is_between(blocker, edge.course(), line.start, before)
+  segment.advance_is_between(blocker, edge.course(), line.start, after)
+  arrow.parallel_scales(up, line.way(), way(line.start, blocker.start))
+  arrow.parallel_scales(up, line.way(), way(line.start, blocker.end))
+  spec sense = sign_of(up.dot(line.way()))
+  prove turn_of(line.start, line.end, blocker.start)
+    == -sense * sign_of(edge.line.advance(line.start, blocker.start))
+  prove turn_of(line.start, line.end, blocker.end)
+    == -sense * sign_of(edge.line.advance(line.start, blocker.end))
+}
+
+proof fn drop_ends_below(wall: Segment, edge: Segment, line: Ends) {
+  require edge.is_sound() and wall.is_sound() and drops_onto(line, edge)
+  require edge.line.height(wall.start) >= 0 and edge.line.height(wall.end) >= 0
+  require edge.line.advance(line.start, wall.start) <= 0 <= edge.line.advance(line.start, wall.end)
+  claim wall.line.height(line.end) <= 0
+
+  spec (course, foot) = (edge.course(), line.end)
+  spec (back, ahead) = (way(foot, wall.start), way(foot, wall.end))
+  plane.advances_add(course, foot, line.start, wall.start)
+  plane.advances_add(course, foot, line.start, wall.end)
+  prove course.dot(way(foot, line.start)) == 0
+  plane.height_from(edge.line, foot, wall.start)
+  plane.height_from(edge.line, foot, wall.end)
+  prove back.cross(ahead) * course.dot(course)
+    == course.dot(back) * course.cross(ahead) - course.cross(back) * course.dot(ahead)
+  arrow.has_length(course)
+  arrow.scaling_keeps_sign(back.cross(ahead), course.dot(course))
+  arrow.sign_of_product(course.dot(back), course.cross(ahead))
+  arrow.sign_of_product(course.cross(back), course.dot(ahead))
+  prove turn_of(foot, wall.start, wall.end) <= 0
+  plane.turn_rotates(foot, wall.start, wall.end)
+  segment.side_is_turn(wall, foot)
 }

@@ -59,3 +59,42 @@ pub proof fn foot_is_nearest(line: Line, point: Point, on: Point, limit: Int) {
   arrow.scaling_keeps_sign(room, course.dot(course))
   arrow.scaling_keeps_sign(line.room(point, limit), scale * scale)
 }
+
+// The shorter of two lines is under any limit that the longer one is.
+pub proof fn shorter_is_under(a: Measure, b: Measure) {
+  claim every limit: Int {
+    if is_shorter(a, b) {
+      not are_closer_than(b.from, b.to, limit) or are_closer_than(a.from, a.to, limit)
+    } else {
+      not are_closer_than(a.from, a.to, limit) or are_closer_than(b.from, b.to, limit)
+    }
+  } by {
+    spec (of_a, of_b) = (
+      square(a.from.scale.value() * a.to.scale.value()),
+      square(b.from.scale.value() * b.to.scale.value()),
+    )
+    prove of_a > 0 and of_b > 0
+    fractions_chain(
+      scaled_square(a.from, a.to),
+      of_a,
+      scaled_square(b.from, b.to),
+      of_b,
+      square(limit),
+    )
+    fractions_chain(
+      scaled_square(b.from, b.to),
+      of_b,
+      scaled_square(a.from, a.to),
+      of_a,
+      square(limit),
+    )
+  }
+}
+
+proof fn fractions_chain(a: Int, under_a: Int, b: Int, under_b: Int, most: Int) {
+  require under_a > 0 and under_b > 0
+  claim if a * under_b <= b * under_a and b < most * under_b { a < most * under_a }
+
+  arrow.scaling_keeps_sign(most * under_b - b, under_a)
+  arrow.scaling_keeps_sign(most * under_a - a, under_b)
+}
