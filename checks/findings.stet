@@ -6,7 +6,7 @@ import ../geometry/angle { Degrees }
 import ../geometry/boundary { are_sound, checked, has_no_repeats, outline_of }
 import ../geometry/measure { Measure, are_closer_than }
 import ../geometry/nearby { Area, Index, are_within }
-import ../geometry/plane { Point, way }
+import ../geometry/plane { Ends, Point, way }
 import ../geometry/region
 import ../geometry/segment { Segment }
 import ./corners { Corners }
@@ -227,19 +227,22 @@ fn Scene.judge_distance(
   limit: Distance,
   corners: read Corners?,
 ) -> Verdict? {
+  proved require if corners is some(known) { known.fit(@edges) } else { true }
+
+  spec needs_square = corners is not none
+  spec is_due = terms.are_too_close(outline_of(@edges), first, second, limit, needs_square)
+
   claim if result is some(verdict) { are_closer_than(verdict.line.from, verdict.line.to, limit) }
   claim if result is some(verdict) { verdict.reason is :touching | :too_close }
   claim if result is some(verdict) { joins(verdict.line, @edges, first, second) }
 
-  claim if corners is some(known)
-      and known.fit(@edges)
-      and result is some(verdict)
-      and verdict.reason is :too_close {
+  claim if needs_square and result is some(verdict) and verdict.reason is :too_close {
     is_across(verdict.line, @edges, first, second)
   }
 
-  claim if are_too_close(@edges, first, second, limit) { result is not none }
+  claim if is_due { result is not none }
 
+  proof if is_due { close_edges_pass(@edges, first, second, limit, needs_square) }
   if limit == 0 { return none }
   a = @edges[first]
   b = @edges[second]
@@ -257,8 +260,13 @@ fn Scene.judge_distance(
   area = Area.between(a, b, limit)
   blockers = @index.find(area).filter(i => i != first and i != second).map(i => @edges[i])
   (near, far) = (@side(first, corners), @side(second, corners))
+  prove are_others(blockers, @edges, first, second)
+  proof if is_due {
+    neck_is_open(@edges, first, second, near, far, blockers, limit, needs_square)
+  }
+
   line = try sight.shortest_line(near, far, blockers, limit)
-  proof if corners is some(known) and known.fit(@edges) {
+  proof if needs_square {
     square.square_to_outline(near, @edges, line.from, way(line.from, line.to))
     square.square_to_outline(far, @edges, line.to, way(line.to, line.from))
   }
@@ -270,6 +278,7 @@ fn Scene.judge_distance(
 fn Scene.side(self, edge: Size, corners: read Corners?) -> Side {
   claim result.edge == @edges[edge]
   claim if corners is some(known) and known.fit(@edges) { result.is_side_of(@edges) }
+  claim corners is not none or result.is_alone()
 
   if corners is some(known) { known.side(edge, @edges) } else { Side.alone(@edges[edge]) }
 }

@@ -70,7 +70,17 @@ pub spec fn is_clear(line: Ends, target: Side, blockers: [Segment]) -> Bool {
 
 // Whether two edges' fronts are less than 90° from opposite, and one reaches in front of the other.
 pub fn face_each_other(a: Segment, b: Segment) -> Bool {
+  claim result == are_facing(a, b)
+
   a.direction().dot(b.direction()).sign() < 0 and (is_in_front(a, b) or is_in_front(b, a))
+}
+
+pub spec fn are_facing(a: Segment, b: Segment) -> Bool {
+  a.course().dot(b.course()) < 0
+    and max(
+      max(b.line.height(a.start), b.line.height(a.end)),
+      max(a.line.height(b.start), a.line.height(b.end)),
+    ) > 0
 }
 
 fn is_in_front(edge: Segment, other: Segment) -> Bool {

@@ -1,11 +1,13 @@
 // The rules in plain geometry, for claims. These terms know edges only by their ends, and share no
 // code with the checks. An outline has the space that's measured on the left of each edge.
 
+part proofs/terms
+
 import ../geometry/angle { is_sharper }
 import ../geometry/arrow { Arrow }
 import ../geometry/measure { are_closer_than }
 import ../geometry/number { sign_of }
-import ../geometry/plane { Ends, Point, turn_of, way }
+import ../geometry/plane { Ends, Point, Vector, turn_of, way }
 
 // Whether a line from one edge to another stands square to the outline at one end or both.
 pub spec fn goes_straight_across(
@@ -55,15 +57,78 @@ pub spec fn is_violation(outline: [Ends], i: Int, j: Int, limit: Int, angle: Int
       is_sharper(b.way(), a.turned().way(), angle)
         and every k, other in outline { k == i or other.end != a.end }
     } else {
-      limit > 0 and share_a_point(a, b)
+      are_too_close(outline, i, j, limit, true)
     }
 }
 
-// The same for an inner edge and an outer one, which never form a corner.
+// The same for an inner edge and an outer one. They never form a corner, and any line between them
+// counts.
 pub spec fn is_margin_violation(outline: [Ends], i: Int, j: Int, limit: Int) -> Bool {
+  are_too_close(outline, i, j, limit, false)
+}
+
+pub spec fn are_too_close(outline: [Ends], i: Int, j: Int, limit: Int, needs_square: Bool) -> Bool {
   opaque
 
-  outline.get(i) is some(a) and outline.get(j) is some(b) and limit > 0 and share_a_point(a, b)
+  limit > 0
+    and outline.get(i) is some(a)
+    and outline.get(j) is some(b)
+    and (share_a_point(a, b) or any line: Ends {
+      is_neck(line, outline, i, j, limit, needs_square)
+        or is_neck(line, outline, j, i, limit, needs_square)
+    })
+}
+
+// Whether a line from one edge to another that faces it is under the limit, with no third edge in
+// its way.
+pub spec fn is_neck(
+  line: Ends,
+  outline: [Ends],
+  i: Int,
+  j: Int,
+  limit: Int,
+  needs_square: Bool,
+) -> Bool {
+  opaque
+
+  outline.get(i) is some(source)
+    and outline.get(j) is some(target)
+    and source.way().dot(target.way()) < 0
+    and source.spans(line.start)
+    and are_closer_than(line.start, line.end, limit)
+    and (every k, other in outline { k == i or k == j or not is_in_the_way(other, line, target) })
+    and (drops_onto(line, target)
+      or (runs_to_corner(line, source, target)
+        and (not needs_square or is_inside_fan(line, target, outline))))
+}
+
+// Whether a line comes from in front of an edge, and meets it at a right angle between its ends.
+pub spec fn drops_onto(line: Ends, edge: Ends) -> Bool {
+  edge.spans(line.end)
+    and turn_of(edge.start, edge.end, line.start) > 0
+    and edge.way().dot(line.way()) == 0
+    and edge.way().dot(way(edge.start, line.start)) > 0
+    and edge.way().dot(way(line.start, edge.end)) > 0
+}
+
+// Whether a line leaves the front of the source, and comes to an end of the target from beyond it.
+pub spec fn runs_to_corner(line: Ends, source: Ends, target: Ends) -> Bool {
+  lean = line.turned().way().dot(target.way())
+  turn_of(source.start, source.end, line.end) > 0
+    and ((line.end == target.start and lean < 0) or (line.end == target.end and lean > 0))
+}
+
+// Whether the corner that such a line comes to juts out, with the line short of the perpendicular
+// to its other edge.
+pub spec fn is_inside_fan(line: Ends, target: Ends, outline: [Ends]) -> Bool {
+  every other in outline {
+    (if other.end == line.end == target.start {
+      other.way().cross(target.way()) <= 0 and line.turned().way().dot(other.way()) > 0
+    })
+      and if target.end == line.end == other.start {
+        target.way().cross(other.way()) <= 0 and line.turned().way().dot(other.way()) < 0
+      }
+  }
 }
 
 pub spec fn share_a_point(a: Ends, b: Ends) -> Bool {
