@@ -76,9 +76,6 @@ fn spot_of(
   prove every finding in group { described(rule, finding, edges).ends_on_its_edges() } by {
     segment.spans_between_ends(edges[finding.first], finding.line.from)
     segment.spans_between_ends(edges[finding.second], finding.line.to)
-    if finding.reason is :uncovered {
-      segment.spans_between_ends(edges[finding.first], finding.line.to)
-    }
   }
 
   Spot {

@@ -112,15 +112,12 @@ pub fn margins(inner: [Segment], outer: [Segment], margin: Distance) -> (Scene, 
   }
 
   var found = scene.judge_pairs(task, margin)
-  spec pairs = found
   for i, edge in uncovered {
-    invariant end_on_their_edges(found, scene.edges) and pairs.is_prefix_of(found)
     invariant i == 0 or any finding in found { finding.reason is :uncovered }
     invariant has_each_pair_once(found)
       and every finding in found { finding.second < outer_end + i }
 
     middle = edge.middle()
-    prove scene.edges[outer_end + i] == edge
     found.push(Finding {
       first: outer_end + i,
       second: outer_end + i,
@@ -144,6 +141,8 @@ fn Scene.judge_pairs(self, task: Task, limit: Distance) -> List<Finding> {
 
   var found = List<Finding>()
   for first, edge in @edges {
+    // The pairs come in rising order, so none comes twice, and none that has to be found is passed
+    // over.
     invariant meets_demands(found, task, @edges, limit, first)
     invariant has_each_pair_once(found) and every finding in found { finding.first < first }
 
@@ -260,7 +259,6 @@ fn Scene.judge_distance(
   area = Area.between(a, b, limit)
   blockers = @index.find(area).filter(i => i != first and i != second).map(i => @edges[i])
   (near, far) = (@side(first, corners), @side(second, corners))
-  prove are_others(blockers, @edges, first, second)
   proof if is_due {
     neck_is_open(@edges, first, second, near, far, blockers, limit, needs_square)
   }

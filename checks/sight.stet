@@ -252,14 +252,11 @@ fn Beam.shortest_toward(self, corner: Point, part: Segment) -> Measure? {
     @is_as_short(part, result)
   }
 
-  proof if part.is_sound() { segment.spans_its_ends(part) }
   nearest = part.measure_from(corner).reversed()
   prove every point: Point {
     every limit: Int {
       are_closer_than(point, corner, limit) == are_closer_than(corner, point, limit)
     }
-  } by {
-    measure.closer_either_way(point, corner, limit)
   }
 
   if is_straight_across(nearest, @source, @target) { return nearest }
@@ -339,9 +336,7 @@ fn between_shadows(whole: Segment, shadows: [Segment]) -> List<Segment> {
   }
 
   var rest = whole, parts = List<Segment>()
-  proof if is_sound { segment.spans_its_ends(whole) }
   for shadow in shadows {
-    invariant rest.line == whole.line and rest.end == whole.end
     invariant if is_sound {
       whole.spans(rest.start) and every part in parts { part.is_part_of(whole) }
     }

@@ -130,7 +130,6 @@ pub fn shortest_line(group: [Finding]) -> Measure {
 
   var best = group[0].line
   for at, finding in group {
-    invariant any other in group { other.line == best }
     invariant every other in group[..at] { not is_shorter(other.line, best) }
 
     if finding.line.is_shorter_than(best) { best = finding.line }

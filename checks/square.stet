@@ -41,7 +41,6 @@ pub fn is_straight_across(line: Measure, from: Side, to: Side) -> Bool {
   claim if to.is_fanned_at(line.to, way(line.to, line.from)) { result }
 
   out = line.from.direction_to(line.to)
-  prove out.value().times(-1) == way(line.to, line.from)
   to.is_square_at(line.to, out.negated()) or from.is_square_at(line.from, out)
 }
 
@@ -61,7 +60,6 @@ pub proof fn square_to_outline(side: Side, edges: [Segment], at: Point, out: Arr
   ) is some(i) {
     segment.course_is_way(edges[i], out)
     segment.courses_are_ways(edges[i], side.edge)
-    prove outline_of(edges)[i] == edges[i].ends()
   }
 
   if edges.find_where(
@@ -69,7 +67,6 @@ pub proof fn square_to_outline(side: Side, edges: [Segment], at: Point, out: Arr
   ) is some(i) {
     segment.course_is_way(edges[i], out)
     segment.courses_are_ways(side.edge, edges[i])
-    prove outline_of(edges)[i] == edges[i].ends()
   }
 }
 

@@ -14,13 +14,11 @@ pub fn is_under(from: Vector, to: Vector, limit: Degrees) -> Bool {
   claim result == is_sharper(from.value(), to.value(), limit)
 
   turn = Vector { x: from.dot(to), y: from.cross(to) }
-  prove turn.value() == turn_between(from.value(), to.value())
   if turn.y.sign() <= 0 { return false }
 
   // A limit that's a multiple of 45 is always settled here, with no long numbers.
   at_least = rounded_down_to_45(turn)
   proof eighths_passed(turn.value(), 180)
-  prove at_least <= half_circles_in(turn.value(), 180) < at_least + 45
   if limit <= at_least { return false }
   if limit >= at_least + 45 { return true }
   shortest = turn.reduced()

@@ -26,14 +26,6 @@ pub proof fn scaling_keeps_sign(n: Int, factor: Int) {
 
 pub proof fn has_length(a: Arrow) { claim a.dot(a) >= 0 and (a.dot(a) == 0) == a.is_zero() }
 
-pub proof fn multiple_points_alike(a: Arrow, factor: Int) {
-  require factor > 0
-  claim points_like(a, a.times(factor)) or a.is_zero()
-
-  has_length(a)
-  scaling_keeps_sign(a.dot(a), factor)
-}
-
 // An arrow that's parallel to a direction is a multiple of it, and so are its products with any
 // other.
 pub proof fn parallel_scales(direction: Arrow, a: Arrow, other: Arrow) {
@@ -44,20 +36,14 @@ pub proof fn parallel_scales(direction: Arrow, a: Arrow, other: Arrow) {
   claim sign_of(other.cross(a)) == sense * sign_of(other.cross(direction))
 
   spec norm = direction.dot(direction)
-  has_length(direction)
   prove other.dot(a) * norm
     == direction.dot(a) * other.dot(direction) - direction.cross(a) * other.cross(direction)
   prove other.cross(a) * norm
     == direction.dot(a) * other.cross(direction) + direction.cross(a) * other.dot(direction)
   scaling_keeps_sign(other.dot(a), norm)
-  scaling_keeps_sign(other.cross(a), norm)
-  sign_of_product(direction.dot(a), other.dot(direction))
-  sign_of_product(direction.dot(a), other.cross(direction))
 }
 
 pub proof fn parallel_heads_alike(direction: Arrow, a: Arrow) {
   require direction.cross(a) == 0 and not direction.is_zero()
   claim a.heading() == sign_of(direction.dot(a)) * direction.heading()
-
-  parallel_scales(direction, a, Arrow { x: 1, y: 0 })
 }

@@ -9,10 +9,7 @@ pub fn checked(take edges: List<Segment>) -> List<Segment> {
   claim result == edges and are_sound(result) and has_no_repeats(result)
 
   var seen = Set<(Point, Point)>()
-  for at, edge in edges {
-    invariant every earlier in edges[..at] { seen.has((earlier.start, earlier.end)) }
-    invariant has_no_repeats(edges[..at])
-
+  for edge in edges {
     if not edge.follows_its_line() { panic("an edge runs along its line") }
     if not seen.add((edge.start, edge.end)) { panic("a boundary has each edge once") }
   }

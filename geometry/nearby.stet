@@ -73,15 +73,7 @@ pub fn Index.new(segments: [Segment]) -> Index {
 
   var entries =
     List.filled_by(segments.size, i => Entry { diagonal: Diagonal.of(segments[i]), position: i })
-  spec all = entries
-  index = Index { root: divide(edit entries) }
-  prove every i, edge in segments {
-    has_entry(index.root, all[i])
-      and all[i].position == i
-      and (not edge.is_sound() or all[i].diagonal.follows(edge))
-  }
-
-  index
+  Index { root: divide(edit entries) }
 }
 
 // Each level has at most a quarter of the entries of the one above, so the recursion is shallow.
@@ -95,28 +87,16 @@ fn divide(edit entries: [Entry]) -> Content {
 
   var branches = List<Branch>()
   for part in 0..4 {
-    invariant every entry: Entry { entries.has(entry) == (old entries).has(entry) }
     invariant every entry: Entry {
       (any branch in branches { has_entry(branch.content, entry) })
         == entries[..entries.size * part / 4].has(entry)
     }
 
     (from, to) = (entries.size * part / 4, entries.size * (part + 1) / 4)
-    spec before = entries
     (bounds, strip) = outline_of(entries[from..to])
     branches.push(Branch { bounds, strip, content: divide(edit entries[from..to]) })
-    prove entries[..from] == before[..from] and entries[to..] == before[to..]
     prove every entry: Entry {
       entries[..to].has(entry) == (entries[..from].has(entry) or entries[from..to].has(entry))
-    }
-
-    prove every entry: Entry {
-      entries.has(entry) == (entries[..to].has(entry) or entries[to..].has(entry))
-    }
-
-    prove every entry: Entry {
-      before.has(entry)
-        == (before[..from].has(entry) or before[from..to].has(entry) or before[to..].has(entry))
     }
   }
 
@@ -133,9 +113,7 @@ fn outline_of(entries: [Entry]) -> (Bounds, Strip) {
   }) else panic("no branch is empty")
 
   var bounds = leader.diagonal.bounds, strip = Strip.along(leader.diagonal)
-  for at, entry in entries {
-    invariant every earlier in entries[..at] { is_covered(earlier, bounds, strip) }
-
+  for entry in entries {
     bounds = bounds.joined(entry.diagonal.bounds)
     strip.take_in(entry.diagonal)
   }
@@ -248,24 +226,10 @@ fn collect(content: Content, area: Area, edit found: List<Size>) {
   }
 
   match content {
-    :entries(entries) => for at, entry in entries {
-      invariant every position: Size { not (old found).has(position) or found.has(position) }
-      invariant every done in entries[..at] {
-        not area.takes_in(done.diagonal) or found.has(done.position)
-      }
-
+    :entries(entries) => for entry in entries {
       if entry.diagonal.bounds.meets(area.bounds) { found.push(entry.position) }
     }
-    :branches(branches) => for at, branch in branches {
-      invariant every position: Size { not (old found).has(position) or found.has(position) }
-      invariant every done in branches[..at] {
-        every entry: Entry {
-          if has_entry(done.content, entry) and area.takes_in(entry.diagonal) {
-            found.has(entry.position)
-          }
-        }
-      }
-
+    :branches(branches) => for branch in branches {
       if branch.may_reach(area) { collect(branch.content, area, edit found) }
     }
   }

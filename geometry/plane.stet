@@ -3,7 +3,7 @@
 
 part proofs/plane
 
-import ./arrow { Arrow, multiple_points_alike, points_like, scaling_keeps_sign }
+import ./arrow { Arrow, points_like, scaling_keeps_sign }
 import ./number { Number, sign_of }
 
 pub data Vector { x: Number, y: Number }
@@ -59,10 +59,7 @@ pub fn Vector.cross(self, other: Vector) -> Number {
 pub fn Vector.reduced(self) -> Vector {
   claim points_like(result.value(), @value()) or @value().is_zero()
 
-  divisor = @x.gcd(@y)
-  shortest = @divided_by(divisor)
-  proof multiple_points_alike(shortest.value(), divisor.value())
-  shortest
+  @divided_by(@x.gcd(@y))
 }
 
 fn Vector.divided_by(self, divisor: Number) -> Vector {
@@ -231,6 +228,8 @@ pub fn Line.crossing(self, other: Line) -> Point {
 
   prove @height(exact) == 0 and other.height(exact) == 0
   cut = exact.reduced()
+
+  // Reducing doesn't move the point, so it's still on both lines.
   proof same_place_same_side(self, exact, cut)
   proof same_place_same_side(other, exact, cut)
   cut

@@ -135,7 +135,6 @@ pub fn Segment.contacts(self, other: Segment) -> List<Point> {
     }
   } by {
     sharing_is_contact(self, other, point)
-    sharing_is_contact(other, self, point)
   }
 
   if @line.side_of(other.start) * @line.side_of(other.end) > 0 { return [] }

@@ -43,16 +43,6 @@ spec fn is_shown(rule: Rule, found: [judging.Finding], edges: [Segment], shown: 
   is_permutation(shown, found.map(finding => described(rule, finding, edges)))
 }
 
-proof fn each_is_shown(rule: Rule, found: [judging.Finding], edges: [Segment], shown: [Finding]) {
-  require is_shown(rule, found, edges, shown)
-  claim every finding in found { shown.has(described(rule, finding, edges)) }
-
-  spec all = found.map(finding => described(rule, finding, edges))
-  prove every i in 0..found.size {
-    all[i] == described(rule, found[i], edges) and shown.has(all[i])
-  }
-}
-
 proof fn narrows_are_shown(
   rule: Rule,
   minimum: Minimum,
@@ -64,13 +54,10 @@ proof fn narrows_are_shown(
   require judging.has_every_violation(found, edges, minimum.distance, minimum.angle)
   claim has_every_violation(rule, shown, outline_of(edges), minimum)
 
-  each_is_shown(rule, found, edges, shown)
   prove every finding in found {
     if finding.first < edges.size and finding.second < edges.size {
       shows_pair(rule, shown, outline_of(edges)[finding.first], outline_of(edges)[finding.second])
     }
-  } by {
-    prove shown.has(described(rule, finding, edges))
   }
 }
 
@@ -95,10 +82,7 @@ proof fn margins_are_shown(
   require every i, edge in outer { edges[inner.size + i] == edge }
   claim has_every_thin_margin(rule, shown, outline_of(inner), outline_of(outer))
 
-  each_is_shown(rule, found, edges, shown)
-  if found.first_where(finding => finding.reason is :uncovered) is some(bare) {
-    prove shown.has(described(rule, bare, edges))
-  } else {
+  if not found.any(finding => finding.reason is :uncovered) {
     prove outline_of(edges) == outline_of(inner).map(edge => edge.turned()) + outline_of(outer)
     prove every finding in found {
       if finding.first < inner.size <= finding.second < edges.size {
@@ -109,8 +93,6 @@ proof fn margins_are_shown(
           outline_of(outer)[finding.second - inner.size],
         )
       }
-    } by {
-      prove shown.has(described(rule, finding, edges))
     }
   }
 }

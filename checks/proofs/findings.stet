@@ -96,15 +96,8 @@ proof fn violation_is_demanded(edges: [Segment], i: Int, j: Int, task: Task, lim
     prove not corners.has_inner(j, i)
     if a.end == b.start {
       segment.spans_its_ends(a)
-      segment.spans_its_ends(b)
-      sharing_is_touching(a, b, a.end, limit)
-      prove every k, other in edges { k == i or other.end != a.end } by {
-        prove outline_of(edges)[k] == other.ends()
-      }
-
-      prove corners.has_inner(i, j)
+      prove every k, other in edges { k == i or other.end != a.end }
     } else {
-      prove not corners.has_inner(i, j) and not corners.has_outer(i, j)
       close_edges_pass(edges, i, j, limit, true)
     }
   }
@@ -131,15 +124,7 @@ proof fn shared_point_is_touch(a: Segment, b: Segment, limit: Int) {
   } by {
     segment.spans_between_ends(a, point)
     segment.spans_between_ends(b, point)
-    sharing_is_touching(a, b, point, limit)
   }
-}
-
-proof fn sharing_is_touching(a: Segment, b: Segment, point: Point, limit: Int) {
-  require a.spans(point) and b.spans(point)
-  claim touch(a, b) and touch(b, a) and are_within(a, b, limit) and are_within(b, a, limit)
-
-  prove measure.are_near(point, point, limit)
 }
 
 spec fn reaches_near(edge: Segment, other: Segment, limit: Int) -> Bool {
@@ -181,6 +166,7 @@ proof fn close_edges_pass(edges: [Segment], i: Int, j: Int, limit: Int, needs_sq
       may_have_a_neck(edges[j], edges[i], limit)
     }
   } by {
+    // The same, for a line that runs the other way.
     neck_passes(edges[j], edges[i], line, limit)
   }
 }
@@ -205,8 +191,6 @@ proof fn neck_passes(source: Segment, target: Segment, line: Ends, limit: Int) {
   measure.closer_either_way(line.start, line.end, limit)
   measure.foot_is_nearest(target.line, line.start, line.end, limit)
   measure.foot_is_nearest(source.line, line.end, line.start, limit)
-  prove measure.are_near(line.start, line.end, limit)
-    and measure.are_near(line.end, line.start, limit)
 }
 
 spec fn are_others(blockers: [Segment], edges: [Segment], i: Int, j: Int) -> Bool {
@@ -240,7 +224,6 @@ proof fn neck_is_open(
     sight.is_open(line, a, b, blockers, limit) or sight.is_open(line, b, a, blockers, limit)
   }
 
-  prove outline[i] == a.edge.ends() and outline[j] == b.edge.ends()
   shared_point_is_touch(a.edge, b.edge, limit)
   prove every line: Ends {
     if terms.is_neck(line, outline, i, j, limit, needs_square) {

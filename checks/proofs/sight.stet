@@ -207,7 +207,6 @@ proof fn rest_has_what_is_ahead(whole: Segment, from: Point) {
     if whole.spans(point) and is_ahead(point, from, whole) { has_rest and rest.spans(point) }
   }
 
-  segment.spans_its_ends(whole)
   segment.sorted_along(whole, from, whole.end)
   if has_rest { segment.ends_make_a_part(whole, from, whole.end) }
 }
@@ -250,14 +249,11 @@ proof fn wall_hides_corner(
   } by {
     segment.side_is_turn(blocker, line.start)
     segment.side_is_turn(blocker, corner)
-    prove terms.reaches_across(line, blocker.ends())
-    prove at_start.height(line.start) == way(corner, line.start).cross(way(corner, wall.start))
     prove turn_of(corner, line.start, wall.start) >= 0
       and turn_of(corner, wall.end, line.start) >= 0
     plane.turn_rotates(line.start, wall.start, corner)
     plane.turn_rotates(corner, line.start, wall.start)
     plane.turn_rotates(line.start, corner, wall.end)
-    prove terms.reaches_across(blocker.ends(), line)
   }
 }
 
@@ -286,8 +282,6 @@ proof fn wall_hides_edge(
     drop_ends_below(wall, edge, line)
     segment.side_is_turn(blocker, line.start)
     segment.side_is_turn(blocker, line.end)
-    prove terms.reaches_across(line, blocker.ends())
-    prove not edge.ends().has_end(line.end)
   }
 }
 
@@ -311,8 +305,6 @@ proof fn drop_passes_between(
   spec sense = sign_of(up.dot(line.way()))
   prove turn_of(line.start, line.end, blocker.start)
     == -sense * sign_of(edge.line.advance(line.start, blocker.start))
-  prove turn_of(line.start, line.end, blocker.end)
-    == -sense * sign_of(edge.line.advance(line.start, blocker.end))
 }
 
 proof fn drop_ends_below(wall: Segment, edge: Segment, line: Ends) {

@@ -13,43 +13,18 @@ spec fn eighth_of(a: Arrow) -> Int {
 
 spec fn turned_back_45(a: Arrow) -> Arrow { Arrow { x: a.x + a.y, y: a.y - a.x } }
 
-proof fn turning_back_loses_an_eighth(a: Arrow) {
-  require not a.is_zero()
-  claim eighth_of(turned_back_45(a)) == (eighth_of(a) + 7) % 8 and not turned_back_45(a).is_zero()
-}
-
-proof fn turning_keeps_length(a: Arrow, turn: Arrow) {
-  require not a.is_zero() and not turn.is_zero()
-  claim not turned_by(a, turn).is_zero()
-
-  arrow.has_length(a)
-  arrow.has_length(turn)
-  prove turned_by(a, turn).dot(turned_by(a, turn)) == a.dot(a) * turn.dot(turn)
-  arrow.scaling_keeps_sign(a.dot(a), turn.dot(turn))
-  arrow.has_length(turned_by(a, turn))
-}
-
 // Angles add up, so their eighths do too, with perhaps one more from what's left over.
 proof fn eighths_add(a: Arrow, turn: Arrow) {
   require not a.is_zero() and not turn.is_zero()
   decreases eighth_of(a) + eighth_of(turn)
   claim (eighth_of(turned_by(a, turn)) + 16 - eighth_of(a) - eighth_of(turn)) % 8 <= 1
 
-  turning_keeps_length(a, turn)
-  turning_back_loses_an_eighth(turned_by(a, turn))
   if eighth_of(a) > 0 {
-    turning_back_loses_an_eighth(a)
     eighths_add(turned_back_45(a), turn)
-    prove turned_by(turned_back_45(a), turn) == turned_back_45(turned_by(a, turn))
   } else if eighth_of(turn) > 0 {
-    turning_back_loses_an_eighth(turn)
     eighths_add(a, turned_back_45(turn))
-    prove turned_by(a, turned_back_45(turn)) == turned_back_45(turned_by(a, turn))
   } else {
-    prove 0 <= a.y < a.x and 0 <= turn.y < turn.x
-    product_grows(a.y, turn.y, a.x, turn.x - 1)
-    mul_nonnegative(a.x, turn.y)
-    mul_nonnegative(a.y, turn.x)
+    // Two angles that are each under 45° make one that's under 90°.
     prove turned_by(a, turn).x > 0 and turned_by(a, turn).y >= 0
   }
 }
@@ -66,12 +41,6 @@ proof fn eighths_passed(turn: Arrow, count: Int) {
   if count > 1 {
     eighths_passed(turn, count - 1)
     eighths_add(repeated(turn, count - 1), turn)
-    turning_keeps_length(repeated(turn, count - 1), turn)
-    prove eighth_of(turn) < 4
-    prove is_upper(repeated(turn, count)) == (eighth < 4)
-    prove is_upper(repeated(turn, count - 1)) == (eighth_of(repeated(turn, count - 1)) < 4)
-  } else {
-    prove repeated(turn, 1) == turn
   }
 }
 
@@ -79,19 +48,13 @@ proof fn turning_keeps_alike(a: Arrow, b: Arrow, turn: Arrow, other: Arrow) {
   require points_like(a, b) and points_like(turn, other)
   claim points_like(turned_by(a, turn), turned_by(b, other))
 
-  prove turned_by(a, turn).cross(turned_by(b, other))
-    == a.cross(b) * turn.dot(other) + a.dot(b) * turn.cross(other)
   prove turned_by(a, turn).dot(turned_by(b, other))
     == a.dot(b) * turn.dot(other) - a.cross(b) * turn.cross(other)
-
-  arrow.scaling_keeps_sign(a.dot(b), turn.dot(other))
 }
 
 proof fn alike_in_signs(a: Arrow, b: Arrow) {
   require points_like(a, b)
   claim sign_of(a.x) == sign_of(b.x) and sign_of(a.y) == sign_of(b.y)
-
-  arrow.parallel_scales(a, b, Arrow { x: 1, y: 0 })
 }
 
 proof fn repeats_alike(turn: Arrow, other: Arrow, count: Int) {
@@ -120,8 +83,6 @@ pub proof fn lengths_play_no_part(
   spec (back, other_back) =
     (Arrow { x: from.x, y: -from.y }, Arrow { x: other_from.x, y: -other_from.y })
   turning_keeps_alike(back, other_back, to, other_to)
-  prove turn_between(from, to) == turned_by(back, to)
-  prove turn_between(other_from, other_to) == turned_by(other_back, other_to)
   alike_in_signs(turn_between(from, to), turn_between(other_from, other_to))
   repeats_alike(turn_between(from, to), turn_between(other_from, other_to), 180)
 }

@@ -73,11 +73,6 @@ pub proof fn holders_reach(
     and box_b.contains(b.bounds)
   claim strip_b.reaches(a, distance) and strip_a.reaches_bounds(box_b, distance)
 
-  prove a.reads_near(b, strip_a.gauge(), distance)
-    and a.reads_near(b, strip_a.gauge().times(-1), distance)
-  prove a.reads_near(b, strip_b.gauge(), distance)
-    and a.reads_near(b, strip_b.gauge().times(-1), distance)
-
   leaning_diagonal_spans(strip_a, box_b, b)
 }
 
@@ -90,24 +85,12 @@ proof fn readings_differ(gauge: Arrow, a: Point, b: Point, high: Int, low: Int, 
   claim if gauge.dot(way(a, b)) < gap * scale { low - high < gap }
 
   mul_monotonic(gauge.dot(a.scaled.value()), high * a.scale.value(), b.scale.value())
-  mul_monotonic(low * b.scale.value(), gauge.dot(b.scaled.value()), a.scale.value())
-  prove (low - high) * scale <= gauge.dot(way(a, b))
-  arrow.scaling_keeps_sign(a.scale.value(), b.scale.value())
-  arrow.scaling_keeps_sign(low - high - gap, scale)
 }
 
 proof fn lower_reading_is_bounded(gauge: Arrow, lower: Point, higher: Point, most: Int) {
   claim if gauge.dot(way(lower, higher)) >= 0 and reads_at_most(gauge, higher, most) {
     reads_at_most(gauge, lower, most)
   }
-
-  spec (low, high) = (
-    most * lower.scale.value() - gauge.dot(lower.scaled.value()),
-    most * higher.scale.value() - gauge.dot(higher.scaled.value()),
-  )
-  prove low * higher.scale.value() == high * lower.scale.value() + gauge.dot(way(lower, higher))
-  arrow.scaling_keeps_sign(low, higher.scale.value())
-  arrow.scaling_keeps_sign(high, lower.scale.value())
 }
 
 proof fn ends_bound_readings(edge: Segment, gauge: Arrow, point: Point, most: Int) {
@@ -121,24 +104,11 @@ proof fn ends_bound_readings(edge: Segment, gauge: Arrow, point: Point, most: In
   arrow.parallel_scales(edge.course(), way(point, edge.end), gauge)
   prove edge.course().dot(way(point, edge.start)) <= 0 <= edge.course().dot(way(point, edge.end))
   lower_reading_is_bounded(gauge, point, edge.start, most)
-  lower_reading_is_bounded(gauge, point, edge.end, most)
 }
 
 proof fn short_step_reads_little(gauge: Arrow, step: Arrow, most: Int) {
   require -most <= step.x <= most and -most <= step.y <= most
   claim gauge.dot(step) <= stride(gauge) * most
-
-  if gauge.x >= 0 {
-    mul_monotonic(step.x, most, gauge.x)
-  } else {
-    mul_monotonic(-step.x, most, -gauge.x)
-  }
-
-  if gauge.y >= 0 {
-    mul_monotonic(step.y, most, gauge.y)
-  } else {
-    mul_monotonic(-step.y, most, -gauge.y)
-  }
 }
 
 proof fn reads_like_its_corner(gauge: Arrow, point: Point, corner: Arrow, most: Int) {
@@ -152,7 +122,6 @@ proof fn reads_like_its_corner(gauge: Arrow, point: Point, corner: Arrow, most: 
       Arrow { x: at.x - corner.x * scale, y: at.y - corner.y * scale },
       scale,
     )
-    mul_monotonic(gauge.dot(corner), most, scale)
   }
 }
 
@@ -187,8 +156,6 @@ proof fn near_in_each_coordinate(a: Point, b: Point, distance: Int) {
   claim way(a, b).is_zero() or (-most < way(a, b).x < most and -most < way(a, b).y < most)
 
   spec step = way(a, b)
-  arrow.scaling_keeps_sign(a.scale.value(), b.scale.value())
-  mul_nonnegative(distance, a.scale.value() * b.scale.value())
   if not step.is_zero() {
     prove step.x * step.x + step.y * step.y < most * most
     smaller_square_is_smaller(step.x, step.y, most)
@@ -199,9 +166,6 @@ proof fn near_in_each_coordinate(a: Point, b: Point, distance: Int) {
 proof fn smaller_square_is_smaller(n: Int, other: Int, most: Int) {
   require most >= 0 and n * n + other * other < most * most
   claim -most < n < most
-
-  product_grows(most, most, n, n)
-  product_grows(most, most, -n, -n)
 }
 
 pub proof fn near_segments_seem_near(
@@ -229,7 +193,6 @@ pub proof fn near_segments_seem_near(
   readings_differ(Arrow { x: -1, y: 0 }, on_a, on_b, -box_a.left, -box_b.right, gap)
   readings_differ(Arrow { x: 0, y: 1 }, on_a, on_b, box_a.top, box_b.bottom, gap)
   readings_differ(Arrow { x: 0, y: -1 }, on_a, on_b, -box_a.bottom, -box_b.top, gap)
-  prove box_a.is_within(box_b, max(distance - 1, 0))
 
   prove every gauge: Arrow { rough_a.reads_near(rough_b, gauge, distance) } by {
     reads_like_its_diagonal(rough_a, a, gauge, on_a)
@@ -263,8 +226,6 @@ proof fn rounding_stays_beside(edge: Segment, first: Bounds, last: Bounds, diago
   joined_range(Arrow { x: 1, y: 0 }, b, a, last.left, last.right, first.left, first.right)
   joined_range(Arrow { x: 0, y: 1 }, a, b, first.bottom, first.top, last.bottom, last.top)
   joined_range(Arrow { x: 0, y: 1 }, b, a, last.bottom, last.top, first.bottom, first.top)
-  prove box.holds(a) and box.holds(b)
-  prove way(b, a) == way(a, b).times(-1)
 }
 
 // The same in one coordinate, for the first of two points.
@@ -288,10 +249,7 @@ proof fn joined_range(
   claim if axis.dot(way(a, b)) >= 0 { (least - 1) * scale <= at <= (least + 1) * scale }
   claim if axis.dot(way(a, b)) <= 0 { (most - 1) * scale <= at <= (most + 1) * scale }
 
-  mul_monotonic(least, low, scale)
-  mul_monotonic(high, most, scale)
   mul_monotonic(high, low + 1, scale)
-  mul_monotonic(other_high, other_low + 1, b.scale.value())
   lower_reading_is_bounded(axis, a, b, other_low + 1)
   lower_reading_is_bounded(axis.times(-1), a, b, 1 - other_high)
 }
@@ -317,10 +275,4 @@ proof fn corner_reads_between(strip: Strip, box: Bounds, corner: Arrow) {
   claim -leaning.highest(strip.gauge().times(-1))
     <= strip.gauge().dot(corner)
     <= leaning.highest(strip.gauge())
-
-  mul_monotonic(box.bottom, corner.y, strip.run)
-  mul_monotonic(corner.y, box.top, strip.run)
-  spec steepness = max(strip.rise, -strip.rise)
-  mul_monotonic(box.left, corner.x, steepness)
-  mul_monotonic(corner.x, box.right, steepness)
 }

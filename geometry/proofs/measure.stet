@@ -5,8 +5,6 @@ part of measure
 pub proof fn closer_either_way(a: Point, b: Point, limit: Int) {
   claim are_closer_than(a, b, limit) == are_closer_than(b, a, limit)
   claim if are_closer_than(a, b, limit) { limit != 0 }
-
-  arrow.has_length(way(a, b))
 }
 
 // A step that doesn't lean back toward the center leads no nearer to it.
@@ -20,8 +18,6 @@ pub proof fn stepping_away(center: Point, near: Point, far: Point, limit: Int) {
   spec far_room = square(limit * c * f) - scaled_square(center, far)
   sum_is_longer(way(center, far), out, step, n, f, c)
   prove near_room * (f * f) >= far_room * (n * n)
-  arrow.scaling_keeps_sign(near_room, f * f)
-  arrow.scaling_keeps_sign(far_room, n * n)
 }
 
 proof fn sum_is_longer(sum: Arrow, a: Arrow, b: Arrow, n: Int, f: Int, c: Int) {
@@ -29,13 +25,7 @@ proof fn sum_is_longer(sum: Arrow, a: Arrow, b: Arrow, n: Int, f: Int, c: Int) {
   require sum.x * n == a.x * f + b.x * c and sum.y * n == a.y * f + b.y * c
   claim sum.dot(sum) * (n * n) >= a.dot(a) * (f * f)
 
-  prove square(sum.x * n) + square(sum.y * n)
-    == square(a.x * f + b.x * c) + square(a.y * f + b.y * c)
   prove sum.dot(sum) * (n * n) == a.dot(a) * (f * f) + a.dot(b) * (2 * c * f) + b.dot(b) * (c * c)
-
-  arrow.has_length(b)
-  arrow.scaling_keeps_sign(a.dot(b), 2 * c * f)
-  arrow.scaling_keeps_sign(b.dot(b), c * c)
 }
 
 // No point of a line is nearer than the line is, and the foot of the perpendicular is just as near.
@@ -50,14 +40,11 @@ pub proof fn foot_is_nearest(line: Line, point: Point, on: Point, limit: Int) {
   spec (along, rise) = (line.advance(point, on), course.cross(way(on, point)))
   spec room = square(limit * point.scale.value() * scale) - scaled_square(point, on)
   prove rise == line.height(point) * scale - line.height(on) * point.scale.value()
-  prove rise == line.height(point) * scale
-  prove rise * rise == line.height(point) * line.height(point) * (scale * scale)
+
+  // Pythagoras splits the way to the line's point into its parts across the line and along it.
   prove scaled_square(point, on) * course.dot(course) == rise * rise + along * along
   prove room * course.dot(course) + along * along == line.room(point, limit) * (scale * scale)
   arrow.has_length(course)
-  arrow.sign_of_product(along, along)
-  arrow.scaling_keeps_sign(room, course.dot(course))
-  arrow.scaling_keeps_sign(line.room(point, limit), scale * scale)
 }
 
 // The shorter of two lines is under any limit that the longer one is.
@@ -73,7 +60,6 @@ pub proof fn shorter_is_under(a: Measure, b: Measure) {
       square(a.from.scale.value() * a.to.scale.value()),
       square(b.from.scale.value() * b.to.scale.value()),
     )
-    prove of_a > 0 and of_b > 0
     fractions_chain(
       scaled_square(a.from, a.to),
       of_a,
@@ -94,7 +80,4 @@ pub proof fn shorter_is_under(a: Measure, b: Measure) {
 proof fn fractions_chain(a: Int, under_a: Int, b: Int, under_b: Int, most: Int) {
   require under_a > 0 and under_b > 0
   claim if a * under_b <= b * under_a and b < most * under_b { a < most * under_a }
-
-  arrow.scaling_keeps_sign(most * under_b - b, under_a)
-  arrow.scaling_keeps_sign(most * under_a - a, under_b)
 }

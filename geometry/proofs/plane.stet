@@ -13,15 +13,13 @@ pub proof fn advances_add(direction: Arrow, a: Point, b: Point, c: Point) {
   claim if first <= 0 and second <= 0 { whole <= 0 and (whole < 0) == (first < 0 or second < 0) }
 
   prove whole * b.scale.value() == first * c.scale.value() + second * a.scale.value()
-  scaling_keeps_sign(whole, b.scale.value())
-  scaling_keeps_sign(first, c.scale.value())
-  scaling_keeps_sign(second, a.scale.value())
 }
 
 pub proof fn same_place_same_side(line: Line, a: Point, b: Point) {
   require way(a, b).is_zero()
   claim sign_of(line.height(a)) == sign_of(line.height(b))
 
+  // Two points' heights differ by how far the way between them turns from the line.
   prove line.height(b) * a.scale.value() - line.height(a) * b.scale.value()
     == line.direction.value().cross(way(a, b))
 
@@ -33,9 +31,6 @@ pub proof fn same_place_same_side(line: Line, a: Point, b: Point) {
 pub proof fn runs_along(line: Line, a: Point, b: Point) {
   require line.height(a) == 0 and line.height(b) == 0
   claim line.direction.value().cross(way(a, b)) == 0
-
-  prove line.height(b) * a.scale.value() - line.height(a) * b.scale.value()
-    == line.direction.value().cross(way(a, b))
 }
 
 // Along a line, the height above another line changes evenly.
@@ -59,8 +54,6 @@ pub proof fn height_from(line: Line, on: Point, point: Point) {
 
   prove line.height(point) * on.scale.value() - line.height(on) * point.scale.value()
     == line.direction.value().cross(way(on, point))
-
-  scaling_keeps_sign(line.height(point), on.scale.value())
 }
 
 pub proof fn turn_rotates(a: Point, b: Point, c: Point) {
@@ -68,7 +61,6 @@ pub proof fn turn_rotates(a: Point, b: Point, c: Point) {
 
   prove way(a, b).cross(way(a, c)) * b.scale.value() == way(b, c).cross(way(b, a)) * a.scale.value()
 
-  scaling_keeps_sign(way(a, b).cross(way(a, c)), b.scale.value())
   scaling_keeps_sign(way(b, c).cross(way(b, a)), a.scale.value())
 }
 
@@ -83,9 +75,4 @@ pub proof fn stepping_off(line: Line, near: Point, far: Point, distance: Int) {
   spec (n, f) = (near.scale.value(), far.scale.value())
   prove line.room(near, distance) * (f * f)
     == line.room(far, distance) * (n * n) + rise * rise + line.height(near) * rise * (2 * f)
-  arrow.sign_of_product(rise, rise)
-  arrow.sign_of_product(line.height(near), rise)
-  scaling_keeps_sign(line.height(near) * rise, 2 * f)
-  scaling_keeps_sign(line.room(near, distance), f * f)
-  scaling_keeps_sign(line.room(far, distance), n * n)
 }

@@ -13,9 +13,7 @@ pub proof fn spans_same_place(segment: Segment, a: Point, b: Point) {
 
   plane.same_place_same_side(segment.line, a, b)
   plane.advances_add(segment.course(), segment.start, a, b)
-  plane.advances_add(segment.course(), segment.start, b, a)
   plane.advances_add(segment.course(), a, b, segment.end)
-  plane.advances_add(segment.course(), b, a, segment.end)
 }
 
 // Two points of a segment's line are sorted in the order that it passes them, or the opposite one.
@@ -149,8 +147,6 @@ pub proof fn spans_middle(segment: Segment, middle: Point) {
     == segment.course().cross(way(start, end)) * start.scale.value()
   prove line.advance(start, middle) == line.advance(start, end) * start.scale.value()
   prove line.advance(middle, end) == line.advance(start, end) * end.scale.value()
-  arrow.scaling_keeps_sign(line.advance(start, end), start.scale.value())
-  arrow.scaling_keeps_sign(line.advance(start, end), end.scale.value())
 }
 
 // Two points of a forward segment, in their sorted order, are the ends of a part of it.
@@ -277,7 +273,6 @@ proof fn ends_keep_it_away(segment: Segment, line: Line, point: Point, distance:
   require line.room(segment.start, distance) <= 0 and line.room(segment.end, distance) <= 0
   claim line.room(point, distance) <= 0
 
-  spans_its_ends(segment)
   rises_with_course(segment, line, segment.start, point)
   rises_with_course(segment, line, segment.end, point)
   if sign_of(line.direction.value().cross(segment.course()))
@@ -345,7 +340,6 @@ pub proof fn crossing_is_near(
   plane.heights_interpolate(segment.line, line, a, b, cut)
   arrow.sign_of_product(line.height(a), segment.line.advance(cut, b))
   arrow.sign_of_product(line.height(b), segment.line.advance(a, cut))
-  prove sign_of(segment.line.advance(cut, a)) == -sign_of(segment.line.advance(cut, b))
   moving_away(segment, center, cut, a, limit)
   moving_away(segment, center, cut, b, limit)
 }
