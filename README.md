@@ -95,29 +95,60 @@ margin is a plain distance, and doesn't use this rule.
   between two separate pieces, or two holes, is always square, so it gives their true distance.
 
 ## Speed
-Three rules take 1 to 2 seconds on 100,000 edges, and 8 to 25 seconds and about 2 GB on a million,
+Three rules take 1 to 3 seconds on 100,000 edges, and 10 to 35 seconds and about 2 GB on a million,
 even with trouble everywhere (bench/main.stet). The work grows with the number of pairs of edges
 that are within a limit of each other, so a limit that spans hundreds of edges is much slower.
 
 ## What's proved
-These hold for every call that returns:
+These hold for every call that returns spots. They start from the fused edges, so they say nothing
+of whether fusing gave the right ones. promises.stet and checks/terms.stet state them exactly.
+
+**What's reported is as it says.**
+- A finding's line starts on its first edge and ends on its last.
 - A `:too_close` or `:touching` finding's line is strictly shorter than its rule's distance, by exact
   arithmetic on its two ends.
+- For a width or a spacing, a `:too_close` line goes straight across. Where the outline touches
+  itself, the proof lets any corner at that point make it square.
+- A `:sharp_corner` is where its two edges meet, and is strictly under the rule's angle.
+- No pair of edges appears twice among a rule's spots, and nor does an uncovered edge. Merging
+  neither loses a finding nor makes one up.
 - A spot's line is one of its findings' lines, and none of them is shorter.
-- The search for pairs yields each pair of the fused edges at most once, and merging puts each
-  finding that it's given in exactly one spot.
+
+**These are never missed,** by a width, a spacing or a margin:
+- A neck: two edges that don't meet, are less than 90° from opposite, and are joined by a line under
+  the limit that no third edge crosses, touches or is in line with. The line either drops at a right
+  angle onto the front of one edge, between its ends, or leaves the front of one for a corner of the
+  other, from beyond that end of it. There the corner's other edge may touch it, and for a width or a
+  spacing it has to arrive strictly between the two perpendiculars of a corner that juts out.
+- A touch, at any distance but 0: two edges that share a point. For a width or a spacing, that
+  leaves out two of which one ends where the other starts.
+- A corner that's under a width's or a spacing's angle, unless the outline touches itself there.
+
+If a margin reports anything as uncovered, the proof doesn't say that its other findings are all
+there.
+
+## What's checked on every call
+The proofs rely on these, and a call panics if one is false, which would be a bug in the package:
+- Fused edges are straight, and none is repeated. For a width or a spacing, they make closed loops.
+- Putting a point or a direction in lowest terms leaves no remainder.
+
+Indexes, and the ranges of distances and angles, are checked at run time too.
 
 ## What's only tested
 The rest is tested by examples and on random drawings:
-- Fusing, which pairs are reported, that a line is clear, straight across and the shortest for its
-  pair, and which findings adjoin are compared with a separate, slow model.
+- Fusing, what's uncovered, that a line is clear and the shortest for its pair, that no other pairs
+  are reported, which findings adjoin, and the labels are compared with a separate, slow model. So
+  are the necks, touches and corners that the proof leaves out. The drawings have from one polygon
+  to over two hundred in a layer.
+- That nothing is missed, from the shapes alone: two separate triangles, two dents of one piece and
+  a margin around a jagged shape fail just when they're too close, by their true distance. Ragged
+  pieces and holes are reported at their true distance too. Wherever a disc under the limit is wedged
+  between a corner and the outline opposite, its diameter is reported. A convex pad with four or
+  more corners is reported if it fits a slot that's narrower than the limit.
 - Round pads, holes and strokes measure within 2% of their diameter, with 32 to 48 sides to a circle
   of radius 1000 or more. Regular ones with an even number of sides measure across their flats.
-- That nothing is missed: two separate triangles fail just when they're too close, by their true
-  distance. Ragged pieces and holes are reported at their true distance too. A convex pad with four
-  or more corners is reported if it fits a slot that's narrower than the limit.
-- Angles are compared exactly, and a corner is judged by its angle alone.
+- A corner is judged by its angle alone.
 - Redundant vertices and polygons change nothing. Nor does turning or enlarging a drawing change
   the spots' lengths or how many findings they have.
-
-Indexes, and the ranges of distances and angles, are checked at run time.
+- Which input is refused, that each rule gets the layers that it names, and the floats and fractions
+  that a line gives.

@@ -9,8 +9,7 @@ import ./drawings { Kind, Layout, large_layers, random_layers, rule_of }
 import ./plain_geometry { Place, Side, is_measured, outline_of, side_of, tolerance }
 
 // Returns the diameters, from one point of contact to the other, of the wedged discs that are under
-// the limit. One of the two points can always be taken at a corner, unless a third edge is in the
-// way.
+// the limit and touch a corner.
 fn wedged_discs(layers: [Layer], kind: Kind, limit: Int) -> List<Side> {
   ink = outline_of(layers[0].polygons)
   card = if kind == :margin { outline_of(layers[1].polygons) } else { [] }
