@@ -1,21 +1,53 @@
-// Checks that a wide margin takes about as long as a narrow one, where both give the same answer.
-// It's a script because time is simulated in a test.
+// A margin is between two layers, so edges that are only near others of their own layer mustn't
+// make a wide one slower than a narrow one. This is a script because time is simulated in a test.
 
 import necks { Layer, Polygon, Spot, min_margin }
+import random
 
-const side = 3200
+const side = 2400
 const wide = 2 * side
 
-// Comparing every two edges of a crowd takes dozens of times as long.
+// Comparing every two edges of a crowd takes over ten times as long.
 const max_slowdown = 5
 
-// Squares in rows, which fill a square of that side.
-fn pads() -> List<Polygon> {
+// A crowd is many small shapes that fill a square of that side. Only shards overlap.
+type Crowd = pads | stripes | shards
+
+// Where the crowd is. None of its edges comes within the wide margin of the other layer's.
+type Role = covered_ink | uncovered_ink | holes_in_ink | pieces_of_card | holes_in_card
+
+fn Crowd.shapes(self, left: Int) -> List<Polygon> {
+  var rng = random.new(1)
   count = side / 40
   List.filled_by(count * count, i => {
-    (x, y) = (40 * (i % count), 40 * (i / count))
-    Polygon.rectangle("pad", x, y, x + 30, y + 30)
+    (x, y) = (left + 40 * (i % count), 40 * (i / count))
+    match self {
+      :pads => Polygon.rectangle("pad", x, y, x + 30, y + 30)
+      :stripes => Polygon("stripe", [(x, y), (x + 9, y), (x + 39, y + 30), (x + 30, y + 30)])
+      :shards => {
+        (right, top) = (x + rng.between(25, 45), y + rng.between(25, 45))
+        Polygon("shard", [(x, y), (right, y + rng.below(20)), (x + rng.below(20), top)])
+      }
+    }
   })
+}
+
+// Returns the ink and the card.
+fn Role.polygons(self, crowd: Crowd) -> (List<Polygon>, List<Polygon>) {
+  logo = Polygon.rectangle("logo", -9, -9, side + 9, side + 9)
+  card = Polygon.rectangle("card", -2 * wide, -2 * wide, 4 * wide, 4 * wide)
+  (on_logo, on_card, off_card) = (0, 2 * wide, 6 * wide)
+  match self {
+    :covered_ink => (crowd.shapes(on_logo), [card])
+    :uncovered_ink => (crowd.shapes(off_card), [card])
+    :holes_in_ink => ([punched(logo, crowd.shapes(on_logo))], [card])
+    :pieces_of_card => ([logo], crowd.shapes(off_card) + [card])
+    :holes_in_card => ([logo], [punched(card, crowd.shapes(on_card))])
+  }
+}
+
+fn punched(polygon: Polygon, holes: [Polygon]) -> Polygon {
+  Polygon { ..polygon, holes: holes.map(hole => hole.outline) }
 }
 
 // Returns the spots, and the best of a few times, since the machine may be busy.
@@ -30,7 +62,8 @@ fn timed(layers: [Layer], margin: necks.Distance) -> (List<Spot>, Duration) {
   (spots, best)
 }
 
-fn is_as_fast(name: Str, take ink: List<Polygon>, take card: List<Polygon>) -> Bool {
+fn is_as_fast(crowd: Crowd, role: Role) -> Bool {
+  (ink, card) = role.polygons(crowd)
   layers: List<Layer> = [
     Layer { name: "ink", polygons: ink },
     Layer { name: "card", polygons: card },
@@ -38,11 +71,17 @@ fn is_as_fast(name: Str, take ink: List<Polygon>, take card: List<Polygon>) -> B
 
   (narrow_spots, narrow_time) = timed(layers, 1)
   (wide_spots, wide_time) = timed(layers, wide)
-  Console.print("{name}: {narrow_time} at a margin of 1, and {wide_time} at {wide}")
+  Console.print("{crowd} as {role}: {narrow_time} at a margin of 1, and {wide_time} at {wide}")
   narrow_spots.size == wide_spots.size and wide_time <= narrow_time * max_slowdown
 }
 
 fn main() -> u8 {
-  card = Polygon.rectangle("card", -wide, -wide, side + wide, side + wide)
-  if is_as_fast("pads on a card", pads(), [card]) { 0 } else { 1 }
+  var failures = 0
+  for crowd in Crowd.all {
+    for role in Role.all {
+      if not is_as_fast(crowd, role) { failures += 1 }
+    }
+  }
+
+  if failures == 0 { 0 } else { 1 }
 }
