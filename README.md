@@ -96,8 +96,14 @@ margin is a plain distance, and doesn't use this rule.
 
 ## Speed
 Three rules take 1 to 3 seconds on 100,000 edges, and 10 to 35 seconds and about 2 GB on a million,
-even with trouble everywhere (bench/main.stet). The work grows with the number of pairs of edges
-that are within a limit of each other, so a limit that spans hundreds of edges is much slower.
+even with trouble everywhere (bench/main.stet). A wide margin costs no more than a narrow one where
+the two layers' edges are far apart. These are much slower:
+- A width or a spacing that spans hundreds of edges. A pad with 2,000 sides that's too small takes
+  5 seconds.
+- A margin that fails deep into a crowded drawing. On 100,000 edges, that takes 4 seconds at 15 rows
+  of shapes deep, and 30 at 30 rows.
+- Thousands of polygons that overlap each other or meet at one point. A fan of 2,000 triangles takes
+  4 seconds, and the time grows with the square of their number.
 
 ## What's proved
 These hold for every call that returns spots. They start from the fused edges, so they say nothing

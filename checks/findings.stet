@@ -29,7 +29,9 @@ data Verdict { reason: Reason, line: Measure }
 type Task = narrows(Narrows) | margin(Layers)
 
 data Narrows { corners: Corners, min_angle: Degrees }
-data Layers { inner_end: Size, outer_end: Size }
+
+// The index has just the outer edges, whose positions in it count from 0.
+data Layers { inner_end: Size, outer_end: Size, outer_index: Index }
 
 // The edges that one rule looks at. The space that it measures is on their left.
 pub type Scene { pub readonly edges: List<Segment>, index: Index }
@@ -100,7 +102,7 @@ pub fn margins(inner: [Segment], outer: [Segment], margin: Distance) -> (Scene, 
   uncovered = checked(region.subtract(inner, outer))
   scene = Scene(inner.map(edge => edge.reversed()) + outer + uncovered)
   outer_end = inner.size + outer.size
-  task = Task.margin(Layers { inner_end: inner.size, outer_end })
+  task = Task.margin(Layers { inner_end: inner.size, outer_end, outer_index: Index(outer) })
   prove every i in 0..inner.size {
     every j in inner.size..outer_end {
       if terms.is_margin_violation(outline_of(scene.edges), i, j, margin) {
@@ -140,17 +142,13 @@ fn Scene.judge_pairs(self, task: Task, limit: Distance) -> List<Finding> {
   claim meets_demands(result, task, @edges, limit, @edges.size)
 
   var found = List<Finding>()
-  for first, edge in @edges {
+  for first in 0..@edges.size {
     // The pairs come in rising order, so none comes twice, and none that has to be found is passed
     // over.
     invariant meets_demands(found, task, @edges, limit, first)
     invariant has_each_pair_once(found) and every finding in found { finding.first < first }
 
-    neighbors = @index.near(edge, limit)
-    prove every j in first + 1..@edges.size {
-      not task.demands(@edges, first, j, limit) or neighbors.has(j)
-    }
-
+    neighbors = @neighbors(first, task, limit)
     for at, second in neighbors {
       invariant meets_demands(found, task, @edges, limit, first)
       invariant every j in neighbors[..at] {
@@ -172,6 +170,24 @@ fn Scene.judge_pairs(self, task: Task, limit: Distance) -> List<Finding> {
   found
 }
 
+// Returns the edges that one might break the rule with, in rising order. A wide margin can span a
+// whole layer, so it never looks among an edge's own layer.
+fn Scene.neighbors(self, edge: Size, task: Task, limit: Distance) -> List<Size> {
+  proved require task.fits(@edges)
+  claim every i in 1..result.size { result[i - 1] < result[i] }
+  claim every other in 0..@edges.size {
+    not task.demands(@edges, edge, other, limit) or result.has(other)
+  }
+
+  match task {
+    :narrows(_) => @index.near(@edges[edge], limit)
+    :margin(Layers { inner_end, outer_index, .. }) => {
+      if edge >= inner_end { return [] }
+      outer_index.near(@edges[edge], limit).map(i => inner_end + i)
+    }
+  }
+}
+
 fn Scene.judge(self, first: Size, second: Size, task: Task, limit: Distance) -> Verdict? {
   proved require task.fits(@edges)
   claim if result is some(Verdict { reason, line }) {
@@ -181,7 +197,7 @@ fn Scene.judge(self, first: Size, second: Size, task: Task, limit: Distance) -> 
   claim if task.demands(@edges, first, second, limit) { result is not none }
 
   match task {
-    :margin(Layers { inner_end, outer_end }) => {
+    :margin(Layers { inner_end, outer_end, .. }) => {
       if first < inner_end <= second < outer_end {
         @judge_distance(first, second, limit, none)
       } else {

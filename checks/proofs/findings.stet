@@ -13,14 +13,19 @@ spec fn is_sharp(arriving: Segment, leaving: Segment, limit: Int) -> Bool {
 }
 
 spec fn Task.fits(self, edges: [Segment]) -> Bool {
-  if self is :narrows(Narrows { corners, .. }) { corners.fit(edges) } else { true }
+  match self {
+    :narrows(Narrows { corners, .. }) => corners.fit(edges)
+    :margin(Layers { inner_end, outer_end, outer_index }) => every i, edge in edges {
+      not inner_end <= i < outer_end or outer_index.has(edge, i - inner_end)
+    }
+  }
 }
 
 // Whether a finding is one that may be made.
 spec fn Task.allows(self, finding: Finding, edges: [Segment], limit: Int) -> Bool {
   Finding { first, second, reason, line } = finding
   joins(line, edges, first, second) and is_justified(reason, line, limit) and match self {
-    :margin(Layers { inner_end, outer_end }) =>
+    :margin(Layers { inner_end, outer_end, .. }) =>
       reason is :too_close | :touching and first < inner_end <= second < outer_end
     :narrows(Narrows { min_angle, .. }) => match reason {
       :too_close => is_across(line, edges, first, second)
@@ -39,7 +44,7 @@ spec fn Task.demands(self, edges: [Segment], first: Int, second: Int, limit: Int
     and edges.get(second) is some(b)
     and are_within(a, b, limit)
     and match self {
-      :margin(Layers { inner_end, outer_end }) => first < inner_end <= second < outer_end
+      :margin(Layers { inner_end, outer_end, .. }) => first < inner_end <= second < outer_end
         and terms.are_too_close(outline_of(edges), first, second, limit, false)
       :narrows(Narrows { corners, min_angle }) => if corners.has_inner(first, second) {
         is_sharp(a, b, min_angle)
