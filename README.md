@@ -106,8 +106,9 @@ the two layers' edges are far apart. These are much slower:
   4 seconds, and the time grows with the square of their number.
 
 ## What's proved
-These hold for every call that returns spots. They start from the fused edges, so they say nothing
-of whether fusing gave the right ones. promises.stet and checks/terms.stet state them exactly.
+These hold for every call that returns spots. They start from the edges of the fused layers and of
+what's uncovered, and working those out is only tested. promises.stet and checks/terms.stet state
+them exactly.
 
 **What's reported is as it says.**
 - A finding's line starts on its first edge and ends on its last.
@@ -129,9 +130,7 @@ of whether fusing gave the right ones. promises.stet and checks/terms.stet state
 - A touch, at any distance but 0: two edges that share a point. For a width or a spacing, that
   leaves out two of which one ends where the other starts.
 - A corner that's under a width's or a spacing's angle, unless the outline touches itself there.
-
-If a margin reports anything as uncovered, the proof doesn't say that its other findings are all
-there.
+- An edge of what a margin's outer layer leaves uncovered.
 
 ## What's checked on every call
 The proofs rely on these, and a call panics if one is false, which would be a bug in the package:

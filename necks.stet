@@ -79,11 +79,12 @@ fn check_rule(rule: Rule, materials: Map<Text, Material>) -> List<Spot> {
       and has_every_violation(rule, findings_in(result), material.outline_for(rule), minimum)
     :enclosure(Enclosure { inner, outer, .. }) => materials.get(inner) is some(inside)
       and materials.get(outer) is some(outside)
-      and has_every_thin_margin(
+      and has_every_margin_fault(
         rule,
         findings_in(result),
         outline_of(inside.boundary),
         outline_of(outside.boundary),
+        outline_of(region.subtract(inside.boundary, outside.boundary)),
       )
   }
 

@@ -89,15 +89,36 @@ spec fn has_every_violation(
   }
 }
 
-// Where some of the inner layer is uncovered, it's enough that this is reported.
+// The bare edges are those that bound what's uncovered.
+spec fn has_every_margin_fault(
+  rule: Rule,
+  findings: [Finding],
+  inner: [Ends],
+  outer: [Ends],
+  bare: [Ends],
+) -> Bool {
+  (every edge in bare { shows_bare(findings, edge) })
+    and has_every_thin_margin(rule, findings, inner, outer, bare)
+}
+
+spec fn shows_bare(findings: [Finding], edge: Ends) -> Bool {
+  opaque
+
+  any finding in findings {
+    finding.reason is :uncovered and finding.edges is [only] and only.ends() == edge
+  }
+}
+
+// A bare edge may be in a line's way, like any other.
 spec fn has_every_thin_margin(
   rule: Rule,
   findings: [Finding],
   inner: [Ends],
   outer: [Ends],
+  bare: [Ends],
 ) -> Bool {
-  outline = inner.map(edge => edge.turned()) + outer
-  (any finding in findings { finding.reason is :uncovered }) or every i, a in inner {
+  outline = inner.map(edge => edge.turned()) + outer + bare
+  every i, a in inner {
     every j, b in outer {
       not terms.is_margin_violation(outline, i, inner.size + j, rule.distance())
         or shows_pair(rule, findings, a, b)

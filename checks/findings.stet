@@ -86,6 +86,8 @@ pub fn margins(inner: [Segment], outer: [Segment], margin: Distance) -> (Scene, 
   claim edges.size >= bare_start and has_no_repeats(edges[bare_start..])
   claim every i, edge in inner { edges[i].start == edge.end and edges[i].end == edge.start }
   claim every i, edge in outer { edges[inner.size + i] == edge }
+  claim edges[bare_start..] == region.subtract(inner, outer)
+  claim every i in bare_start..edges.size { has_uncovered(result.1, i) }
   claim every finding in result.1 {
     if finding.reason is :uncovered {
       bare_start <= finding.first == finding.second
@@ -115,7 +117,7 @@ pub fn margins(inner: [Segment], outer: [Segment], margin: Distance) -> (Scene, 
 
   var found = scene.judge_pairs(task, margin)
   for i, edge in uncovered {
-    invariant i == 0 or any finding in found { finding.reason is :uncovered }
+    invariant every k in outer_end..outer_end + i { has_uncovered(found, k) }
     invariant has_each_pair_once(found)
       and every finding in found { finding.second < outer_end + i }
 
@@ -368,16 +370,19 @@ pub spec fn has_every_thin_margin(
   outer_end: Int,
   margin: Int,
 ) -> Bool {
-  (edges.size == outer_end or any finding in findings { finding.reason is :uncovered })
-    and every i in 0..inner_end {
-      every j in inner_end..outer_end {
-        not terms.is_margin_violation(outline_of(edges), i, j, margin) or has_pair(findings, i, j)
-      }
+  every i in 0..inner_end {
+    every j in inner_end..outer_end {
+      not terms.is_margin_violation(outline_of(edges), i, j, margin) or has_pair(findings, i, j)
     }
+  }
 }
 
 pub spec fn has_pair(findings: [Finding], first: Int, second: Int) -> Bool {
   any finding in findings { finding.first == first and finding.second == second }
+}
+
+pub spec fn has_uncovered(findings: [Finding], edge: Int) -> Bool {
+  any finding in findings { finding.reason is :uncovered and finding.first == edge }
 }
 
 pub spec fn are_justified(findings: [Finding], limit: Int) -> Bool {

@@ -80,19 +80,33 @@ proof fn margins_are_shown(
   require edges.size >= inner.size + outer.size
   require every i, edge in inner { edges[i].start == edge.end and edges[i].end == edge.start }
   require every i, edge in outer { edges[inner.size + i] == edge }
-  claim has_every_thin_margin(rule, shown, outline_of(inner), outline_of(outer))
+  require every i in inner.size + outer.size..edges.size { judging.has_uncovered(found, i) }
+  require every finding in found {
+    finding.reason is not :uncovered or finding.first >= inner.size
+  }
 
-  if not found.any(finding => finding.reason is :uncovered) {
-    prove outline_of(edges) == outline_of(inner).map(edge => edge.turned()) + outline_of(outer)
-    prove every finding in found {
-      if finding.first < inner.size <= finding.second < edges.size {
-        shows_pair(
-          rule,
-          shown,
-          outline_of(inner)[finding.first],
-          outline_of(outer)[finding.second - inner.size],
-        )
-      }
+  spec bare = outline_of(edges[inner.size + outer.size..])
+  claim has_every_margin_fault(rule, shown, outline_of(inner), outline_of(outer), bare)
+
+  prove outline_of(edges) == outline_of(inner).map(edge => edge.turned()) + outline_of(outer) + bare
+  prove every finding in found {
+    if finding.reason is :uncovered and finding.first < edges.size {
+      shows_bare(shown, outline_of(edges)[finding.first])
+    }
+  }
+
+  prove every i in 0..bare.size {
+    judging.has_uncovered(found, inner.size + outer.size + i) and shows_bare(shown, bare[i])
+  }
+
+  prove every finding in found {
+    if finding.first < inner.size <= finding.second < inner.size + outer.size {
+      shows_pair(
+        rule,
+        shown,
+        outline_of(inner)[finding.first],
+        outline_of(outer)[finding.second - inner.size],
+      )
     }
   }
 }
