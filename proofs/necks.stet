@@ -89,11 +89,6 @@ proof fn margins_are_shown(
   claim has_every_margin_fault(rule, shown, outline_of(inner), outline_of(outer), bare)
 
   prove outline_of(edges) == outline_of(inner).map(edge => edge.turned()) + outline_of(outer) + bare
-  prove every finding in found {
-    if finding.reason is :uncovered and finding.first < edges.size {
-      shows_bare(shown, outline_of(edges)[finding.first])
-    }
-  }
 
   prove every i in 0..bare.size {
     judging.has_uncovered(found, inner.size + outer.size + i) and shows_bare(shown, bare[i])

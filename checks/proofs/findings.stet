@@ -98,7 +98,6 @@ proof fn violation_is_demanded(edges: [Segment], i: Int, j: Int, task: Task, lim
   spec (a, b) = (edges[i], edges[j])
   prove outline_of(edges)[i] == a.ends() and outline_of(edges)[j] == b.ends()
   if task is :narrows(Narrows { corners, .. }) {
-    prove not corners.has_inner(j, i)
     if a.end == b.start {
       segment.spans_its_ends(a)
       prove every k, other in edges { k == i or other.end != a.end }

@@ -83,8 +83,6 @@ proof fn readings_differ(gauge: Arrow, a: Point, b: Point, high: Int, low: Int, 
   spec scale = a.scale.value() * b.scale.value()
   claim if gauge.dot(way(a, b)) <= gap * scale { low - high <= gap }
   claim if gauge.dot(way(a, b)) < gap * scale { low - high < gap }
-
-  mul_monotonic(gauge.dot(a.scaled.value()), high * a.scale.value(), b.scale.value())
 }
 
 proof fn lower_reading_is_bounded(gauge: Arrow, lower: Point, higher: Point, most: Int) {
@@ -249,7 +247,6 @@ proof fn joined_range(
   claim if axis.dot(way(a, b)) >= 0 { (least - 1) * scale <= at <= (least + 1) * scale }
   claim if axis.dot(way(a, b)) <= 0 { (most - 1) * scale <= at <= (most + 1) * scale }
 
-  mul_monotonic(high, low + 1, scale)
   lower_reading_is_bounded(axis, a, b, other_low + 1)
   lower_reading_is_bounded(axis.times(-1), a, b, 1 - other_high)
 }

@@ -60,8 +60,6 @@ pub proof fn turn_rotates(a: Point, b: Point, c: Point) {
   claim turn_of(a, b, c) == turn_of(b, c, a) and turn_of(a, b, c) == -turn_of(a, c, b)
 
   prove way(a, b).cross(way(a, c)) * b.scale.value() == way(b, c).cross(way(b, a)) * a.scale.value()
-
-  scaling_keeps_sign(way(b, c).cross(way(b, a)), a.scale.value())
 }
 
 // A step that doesn't lean back toward a line leads no nearer to it.
