@@ -60,7 +60,6 @@ fn shards(edges: Int) -> List<Polygon> {
 }
 
 // Long diagonal stripes, whose bounding boxes all overlap.
-// smaller.
 fn hatch(edges: Int) -> List<Polygon> {
   length = 7 * edges
   List.filled_by(edges / 4, i => {
