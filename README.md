@@ -38,7 +38,8 @@ A `Polygon` has a label, an outline and any number of holes (`with_hole`). A coo
 Int. A loop may run either way, repeat points or cross itself, and covers whatever it goes around.
 A layer's polygons are fused where they overlap or abut. An *edge* is a straight side of the fused
 shape, which ends where the outline turns or touches itself. A spike, a bridge or a cut of no width
-isn't part of that shape, so no rule reports it.
+isn't material, so no rule reports it: two blocks that are joined by such a bridge pass any width
+that the blocks do.
 
 | Rule | What breaks it |
 |-|-|
@@ -88,14 +89,15 @@ margin is a plain distance, and doesn't use this rule.
   middle. An octagon that's 1000 across its flats measures exactly 1000. A circle that's drawn as a
   polygon measures a little under its diameter, since its sides are flat and its corners are rounded
   to whole points. **Keep its sides at least 8 units long,** in a finer unit if need be. Rounding
-  turns shorter ones into steps, which raise false alarms: a pad that's 200 across measures 198 with
-  128 sides, but 154 with 360.
-- **A cut-off tip** is measured from a corner of the tip, square to the side that ends there, over to
-  the other side. If the sides spread evenly, that's longer than the tip: by 1% when they're 10°
-  apart, 12% at 30° and 73% at 60°. Sides that are 90° or more apart don't face each other. Any side
-  can be such a tip, so a square that's 1000 across measures 800 if 200 is cut off one corner.
-- **A triangle** has only edges that meet at corners, so it's judged by its angles, however small it
-  is. With a low angle limit, a sliver can pass any width.
+  turns shorter ones into steps, which get no tolerance and raise false alarms: a pad that's 200
+  across measures 198 with 128 sides, but 154 with 360.
+- **A cut-off tip** isn't measured along the cut. Its line goes from a corner of the tip, square to
+  the side that ends there, over to the other side. If the sides spread evenly, that's longer than
+  the tip: by 1% when they're 10° apart, 12% at 30° and 73% at 60°. Sides that are 90° or more apart
+  don't face each other. Any side can be such a tip, so a square that's 1000 across measures 800 if
+  200 is cut off one corner.
+- **A triangle** has only edges that meet at corners, so it's judged by its angles alone, however
+  small it is. With a low angle limit, a sliver can pass any width.
 - **Two corners that point at each other** are measured from one to the other. The shortest line
   between two separate pieces, or two holes, is always square, so it gives their true distance.
 
