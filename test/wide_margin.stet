@@ -1,8 +1,9 @@
 // A margin is between two layers, so edges that are only near others of their own layer mustn't
-// make a wide one slower than a narrow one. This is a script because time is simulated in a test.
+// make a wide one slower than a narrow one.
 
-import necks { Layer, Polygon, Spot, min_margin }
+import necks { Polygon }
 import random
+import ./timing { layers_of, timed }
 
 const side = 2400
 const wide = 2 * side
@@ -50,25 +51,9 @@ fn punched(polygon: Polygon, holes: [Polygon]) -> Polygon {
   Polygon { ..polygon, holes: holes.map(hole => hole.outline) }
 }
 
-// Returns the spots, and the best of a few times, since the machine may be busy.
-fn timed(layers: [Layer], margin: necks.Distance) -> (List<Spot>, Duration) {
-  var spots = List<Spot>(), best: Duration = forever
-  for _ in 0..3 {
-    start = Clock.monotonic()
-    spots = necks.check(layers, [min_margin("ink", "card", margin)])
-    best = min(best, Clock.monotonic() - start)
-  }
-
-  (spots, best)
-}
-
 fn is_as_fast(crowd: Crowd, role: Role) -> Bool {
   (ink, card) = role.polygons(crowd)
-  layers: List<Layer> = [
-    Layer { name: "ink", polygons: ink },
-    Layer { name: "card", polygons: card },
-  ]
-
+  layers = layers_of(ink, card)
   (narrow_spots, narrow_time) = timed(layers, 1)
   (wide_spots, wide_time) = timed(layers, wide)
   Console.print("{crowd} as {role}: {narrow_time} at a margin of 1, and {wide_time} at {wide}")

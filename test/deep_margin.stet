@@ -1,0 +1,71 @@
+// A margin that fails deep into a crowded drawing mustn't take much longer than one that passes.
+// These are the owner's drawings, at their full size.
+
+import necks { Layer, Point, Polygon }
+import ./timing { layers_of, timed }
+
+const max_slowdown = 10
+
+fn dots() -> List<Layer> {
+  corners: List<(Int, Int)> = [
+    (50, -120),
+    (120, -50),
+    (120, 50),
+    (50, 120),
+    (-50, 120),
+    (-120, 50),
+    (-120, -50),
+    (-50, -120),
+  ]
+
+  ink = List.filled_by(100 * 100, i => {
+    Polygon("dot", corners.map(((x, y)) => (400 * (i % 100) + x, 400 * (i / 100) + y)))
+  })
+
+  layers_of(ink, [Polygon.rectangle("card", -1120, -1120, 40_720, 40_720)])
+}
+
+fn squares() -> List<Layer> {
+  ink = List.filled_by(160 * 160, i => {
+    (x, y) = (40 * (i % 160), 40 * (i / 160))
+    Polygon.rectangle("square", x, y, x + 30, y + 30)
+  })
+
+  layers_of(ink, [Polygon.rectangle("card", -10, -10, 6400, 6400)])
+}
+
+// This also makes the drawing five times as large.
+fn turned(take layers: List<Layer>) -> List<Layer> {
+  for edit layer in layers {
+    for edit polygon in layer.polygons {
+      polygon.outline = polygon.outline.map(p => Point(4 * p.x - 3 * p.y, 3 * p.x + 4 * p.y))
+    }
+  }
+
+  layers
+}
+
+// The failing margin has to give that many spots and findings, and its shortest line has to be as
+// long as the margin that passes.
+fn holds(name: Str, layers: [Layer], passing: Size, failing: Size, counts: (Int, Int)) -> Bool {
+  (passed, passing_time) = timed(layers, passing)
+  allowed = passing_time * max_slowdown
+  (spots, time) = timed(layers, failing, allowed)
+  findings = spots.sum(spot => spot.findings.size)
+  Console.print("{name}: {passing_time} to pass, and {time} for {findings} findings")
+  passed.is_empty()
+    and time <= allowed
+    and (spots.size, findings) == counts
+    and spots.map(spot => spot.line.length()).min() == F64(passing)
+}
+
+fn main() -> u8 {
+  results = [
+    holds("dots", dots(), 1000, 10_000, (1, 13_096)),
+    holds("dots, half as deep", dots(), 1000, 5000, (1, 6688)),
+    holds("dots, turned", turned(dots()), 5000, 25_000, (1, 6688)),
+    holds("squares", squares(), 10, 1200, (404, 19_200)),
+  ]
+
+  if results.has(false) { 1 } else { 0 }
+}
