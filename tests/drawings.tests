@@ -55,6 +55,19 @@ pub fn large_layers(edit rng: random.Rng, layout: Layout) -> List<Layer> {
   [Layer { name: "ink", polygons: ink }, Layer { name: "card", polygons: card }]
 }
 
+// A few dozen shapes, with room to see between them, on a card that has a few holes and whose edges
+// may slant.
+pub fn crowded_card(edit rng: random.Rng) -> List<Layer> {
+  ink = scattered(edit rng, "ink", 10 + rng.below(30), 20, 20)
+  holes = scattered(edit rng, "hole", rng.below(3), 20, 20).map(hole => hole.outline)
+  lean = if rng.chance(0.5) { 0 } else { rng.below(12) }
+  sheet = Polygon("sheet", [(-21 - lean, -21), (28, -21 - lean), (28 + lean, 28), (-21, 28 + lean)])
+  [
+    Layer { name: "ink", polygons: ink },
+    Layer { name: "card", polygons: [Polygon { ..sheet, holes }] },
+  ]
+}
+
 // They start up to the width and the height away from the origin, on either side.
 fn scattered(
   edit rng: random.Rng,

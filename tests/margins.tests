@@ -1,4 +1,5 @@
-import necks { Layer, Polygon, Reason, Spot, min_margin }
+import necks { Layer, Point, Polygon, Reason, Spot, min_margin }
+import random
 
 fn spots(
   take inner: List<Polygon>,
@@ -85,4 +86,70 @@ test "a corner that touches the middle of an uncovered edge is in the same spot"
   tooth = Polygon("tooth", [(7, 7), (4, 7), (5, 4)])
   found = spots([Polygon.rectangle("logo", 7, 5, 9, 12)], [tooth], 1)
   expect found.map(spot => (count(spot, :uncovered), count(spot, :touching))) == [(4, 2)]
+}
+
+fn spots_behind(take walls: List<Polygon>, margin: necks.Distance) -> List<Spot> {
+  block = Polygon.rectangle("block", 900, 2400, 950, 2600)
+  spots(walls + [block], [Polygon.rectangle("card", 0, 0, 5000, 5000)], margin)
+}
+
+fn lengths(spot: Spot) -> List<F64> { spot.findings.map(finding => finding.line.length()) }
+
+test "a block behind a wall is hidden, though the wall is far from it" {
+  found = spots_behind([Polygon.rectangle("wall", 10, 1000, 20, 4000)], 1000)
+  expect found.map(spot => (lengths(spot), spot.labels.join(" "))) == [([10.0], "card wall")]
+}
+
+test "a block is measured through a slit in a wall" {
+  walls: List<Polygon> = [
+    Polygon.rectangle("wall", 10, 1000, 20, 2499),
+    Polygon.rectangle("wall", 10, 2500, 20, 4000),
+  ]
+
+  [merged] = spots_behind(walls, 901) else panic("it's one spot")
+  expect lengths(merged) == [10.0, 10.0, 900.0]
+  expect "{merged.findings[2].line}" == "(900, 4999/2) to (0, 4999/2)"
+  expect spots_behind(walls, 900).map(spot => lengths(spot)) == [[10.0], [10.0]]
+}
+
+// This also makes it 5 times as large for (4, 3), and so on.
+fn turned(polygon: Polygon, run: Int, rise: Int) -> Polygon {
+  outline = polygon.outline.map(p => Point(run * p.x - rise * p.y, rise * p.x + run * p.y))
+  Polygon { ..polygon, outline }
+}
+
+// The slits are 1 wide and in line. The block's near side is either flat, or has a tip that points
+// through them. A speck between any two walls can plug them.
+test "a block is measured through any number of slits, unless one is plugged" (
+  seed: u32,
+  is_pointed: Bool,
+  is_plugged: Bool,
+) {
+  var rng = random.new(seed), ink = List<Polygon>()
+  (count, pitch) = (1 + rng.below(40), 10.pow(rng.between(1, 10)))
+  depth = (count + 1) * pitch
+  for x in pitch..depth by pitch {
+    ink.push(Polygon.rectangle("wall", x, -2 * depth, x + 3, 0))
+    ink.push(Polygon.rectangle("wall", x, 1, x + 3, 2 * depth))
+  }
+
+  if is_plugged {
+    x = pitch * rng.below(count + 1) + 5
+    ink.push(Polygon("speck", [(x, -1), (x + 2, 0), (x + 1, 2)]))
+  }
+
+  back = if is_pointed { 2 * depth } else { depth }
+  ink.push(Polygon("block", [(depth, 0), (back, -depth), (3 * depth, 0), (back, depth)]))
+
+  turns: List<(Int, Int, Int)> = [(1, 0, 1), (0, -1, 1), (-4, 3, 5), (-99, -20, 101)]
+  (run, rise, scale) = turns[rng.below(turns.size)]
+  sheet = Polygon.rectangle("card", 0, -9 * depth, 9 * depth, 9 * depth)
+  found =
+    spots(ink.map(shape => turned(shape, run, rise)), [turned(sheet, run, rise)], scale * depth + 1)
+  to_block = found
+    .flat_map(spot => spot.findings)
+    .filter(finding => not finding.line.is_under(scale * depth))
+  expect to_block.is_empty() == is_plugged
+  expect to_block.all(finding => finding.line.length() == F64(scale * depth))
+  expect found.any(spot => spot.labels.has("block")) != is_plugged
 }

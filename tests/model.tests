@@ -2,7 +2,7 @@
 
 import necks { Finding, Layer, Polygon, Reason, Spot }
 import random
-import ./drawings { Kind, Layout, large_layers, random_layers, rule_of }
+import ./drawings { Kind, Layout, crowded_card, large_layers, random_layers, rule_of }
 import ./plain_geometry {
   Place, Side, boundary, covers, drawn_sides, is_measured, is_same, outline_of, place_of, side_of,
   tolerance,
@@ -284,4 +284,10 @@ test "a large drawing agrees with the model" (seed: u32, kind: Kind, layout: Lay
     1 + rng.below(5),
     random_angle(edit rng),
   )
+}
+
+test "a margin that reaches deep into a crowd agrees with the model" (seed: u32) {
+  set_time_limit(120s)
+  var rng = random.new(seed)
+  check_against_model(crowded_card(edit rng), :margin, rng.between(10, 50), 90)
 }
