@@ -85,6 +85,12 @@ pub fn Bounds.meets(self, other: Bounds) -> Bool {
 
 pub fn Bounds.extent(self) -> (i128, i128) { (i128(@right) - @left, i128(@top) - @bottom) }
 
+// The gap between two in x, plus the gap in y.
+pub fn Bounds.gap_to(self, other: Bounds) -> i128 {
+  (width, height) = @within(other).extent()
+  max(-width, 0) + max(-height, 0)
+}
+
 // Rounding may put this off by one, which only affects how well the index is balanced.
 pub fn Bounds.center(self) -> (Int, Int) { (@left / 2 + @right / 2, @bottom / 2 + @top / 2) }
 

@@ -235,6 +235,35 @@ fn collect(content: Content, area: Area, edit found: List<Size>) {
   }
 }
 
+// Offers a function the positions of the segments that reach into the area, and perhaps of some
+// others, until it returns something. Those nearest to the point come first, roughly, so a search
+// that ends near it costs little however much the area holds.
+pub fn Index.search<T: Owned>(self, area: Area, point: Point, pick: fn(Size) -> T?) -> T? {
+  origin = around(point)
+  var content: read Content = @root, waiting = List<read Branch>()
+  loop {
+    match content {
+      :entries(entries) => for entry in entries {
+        if entry.may_reach(area) and pick(entry.position) is some(picked) { return picked }
+      }
+      :branches(branches) => {
+        older = waiting.size
+        for branch in branches {
+          if branch.may_reach(area) { waiting.push(branch) }
+        }
+
+        waiting[older..].sort_by(branch => -branch.bounds.gap_to(origin))
+      }
+    }
+
+    content = (try waiting.pop()).content
+  }
+}
+
+fn Entry.may_reach(self, area: Area) -> Bool {
+  @diagonal.bounds.meets(area.bounds) and area.strip.may_be_near(@diagonal, area.distance)
+}
+
 fn Branch.may_reach(self, area: Area) -> Bool {
   claim every entry: Entry {
     if has_entry(@content, entry) and area.takes_in(entry.diagonal) { result }
