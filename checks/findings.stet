@@ -5,12 +5,12 @@ part proofs/findings
 import ../geometry/angle { Degrees }
 import ../geometry/boundary { are_sound, checked, has_no_repeats, outline_of }
 import ../geometry/measure { Measure, are_closer_than }
-import ../geometry/nearby { Area, Index, are_within }
+import ../geometry/nearby { Index, are_within }
 import ../geometry/plane { Ends, Point, way }
 import ../geometry/region
 import ../geometry/segment { Segment }
 import ./corners { Corners }
-import ./sight
+import ./sight { Blockers }
 import ./square { Side }
 import ./terms
 
@@ -271,11 +271,10 @@ fn Scene.judge_distance(
   if not sight.face_each_other(a, b) { return none }
 
   // Long slanted edges can be far apart though their bounds overlap. Ruling those out here saves
-  // gathering everything that lies between them.
+  // looking for a line.
   if a.stays_away_from(b.line, limit) or b.stays_away_from(a.line, limit) { return none }
 
-  area = Area.between(a, b, limit)
-  blockers = @index.find(area).filter(i => i != first and i != second).map(i => @edges[i])
+  blockers = Blockers { edges: @edges, index: @index, first, second }
   (near, far) = (@side(first, corners), @side(second, corners))
   proof if is_due {
     neck_is_open(@edges, first, second, near, far, blockers, limit, needs_square)

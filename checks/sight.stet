@@ -9,12 +9,21 @@ part proofs/sight
 
 import ../geometry/arrow { Arrow }
 import ../geometry/boundary { are_sound }
+import ../geometry/bounds { length_bound }
+import ../geometry/nearby { Area, Index }
 import ../geometry/number { sign_of }
 import ../geometry/measure { Measure, are_closer_than }
 import ../geometry/plane { Ends, Line, Point, turn_of, way }
 import ../geometry/segment { Segment }
 import ./square { Side, is_square_to_either, is_straight_across }
 import ./terms { is_in_the_way }
+
+// All of a scene's edges but the two at these positions, which are being measured.
+pub data Blockers { edges: [Segment], index: read Index, first: Size, second: Size }
+
+pub spec fn Blockers.has(self, at: Int) -> Bool {
+  0 <= at < @edges.size and at != @first and at != @second
+}
 
 // The sight lines that leave from a window, which is a part of the source.
 data Beam { source: read Side, target: read Side, window: Segment, aim: Aim }
@@ -35,7 +44,7 @@ pub spec fn is_open(
   line: Ends,
   source: Side,
   target: Side,
-  blockers: [Segment],
+  blockers: Blockers,
   limit: Int,
 ) -> Bool {
   opaque
@@ -62,9 +71,10 @@ pub spec fn drops_onto(line: Ends, edge: Segment) -> Bool {
     and edge.line.advance(line.start, edge.end) > 0
 }
 
-pub spec fn is_clear(line: Ends, target: Side, blockers: [Segment]) -> Bool {
-  every blocker in blockers {
-    blocker.is_sound() and not is_in_the_way(blocker.ends(), line, target.edge.ends())
+pub spec fn is_clear(line: Ends, target: Side, blockers: Blockers) -> Bool {
+  every at, edge in blockers.edges {
+    not blockers.has(at)
+      or (edge.is_sound() and not is_in_the_way(edge.ends(), line, target.edge.ends()))
   }
 }
 
@@ -89,7 +99,7 @@ fn is_in_front(edge: Segment, other: Segment) -> Bool {
 
 // Returns the shortest clear line from a to b, if it's under the limit. It may graze a blocker, but
 // only if the lines just beside it are clear. The edges must face each other, and not touch.
-pub fn shortest_line(a: Side, b: Side, blockers: [Segment], limit: Int) -> Measure? {
+pub fn shortest_line(a: Side, b: Side, blockers: Blockers, limit: Int) -> Measure? {
   claim if result is some(line) { are_closer_than(line.from, line.to, limit) }
   claim if a.edge.is_sound() and b.edge.is_sound() and result is some(line) {
     is_sight_line(line, a, b)
@@ -181,8 +191,10 @@ fn part_within(whole: Segment, first: Line, second: Line, third: Line) -> Segmen
   (try (try whole.left_of(first)).left_of(second)).left_of(third)
 }
 
-// Returns the beam's shortest clear line, if that beats both the best so far and the limit.
-fn Beam.shorter_line(self, best: Measure?, blockers: [Segment], limit: Int) -> Measure? {
+// Returns the beam's shortest clear line, if that beats both the best so far and the limit. It
+// tries the window's shortest line, and if that's blocked, what's on either side of the blocker's
+// shadow. So it never looks at the crowd that's behind a blocker, or that only hides longer lines.
+fn Beam.shorter_line(self, best: Measure?, blockers: Blockers, limit: Int) -> Measure? {
   claim if result is some(line) { are_closer_than(line.from, line.to, limit) }
   claim if @is_sound() and result is some(line) { is_sight_line(line, @source, @target) }
 
@@ -190,15 +202,18 @@ fn Beam.shorter_line(self, best: Measure?, blockers: [Segment], limit: Int) -> M
 
   if not beats(try @shortest_from(@window), best, limit) { return none }
 
+  // The parts are tried in their sorted order, so that the first of those that tie wins.
   var shortest: Measure? = none
-  parts = @clear_parts(blockers)
-  for at, part in parts {
-    invariant if @is_sound() and best is none and shortest is none {
-      every done in parts[..at] { @is_long_from(done, limit) }
-    }
-
+  var waiting: List<Segment> = [@window.forward()]
+  while waiting.pop() is some(part) {
     line = @shortest_from(part) else continue
-    if beats(line, best, limit) and beats(line, shortest, limit) { shortest = line }
+    if not (beats(line, best, limit) and improves_on(line, shortest)) { continue }
+    if @shadow_against(line, part, blockers, limit) is some(shadow) {
+      if shadow.end.is_before(part.end) { waiting.push(Segment { ..part, start: shadow.end }) }
+      if part.start.is_before(shadow.start) { waiting.push(Segment { ..part, end: shadow.start }) }
+    } else {
+      shortest = line
+    }
   }
 
   shortest
@@ -291,79 +306,47 @@ fn Beam.shortest_toward(self, corner: Point, part: Segment) -> Measure? {
   best
 }
 
-// Returns the parts of the window that are in no blocker's shadow.
-fn Beam.clear_parts(self, blockers: [Segment]) -> List<Segment> {
-  claim if @window.is_sound() {
-    every part in result { part.is_part_of(@window) }
-  }
+// Returns a shadow that rules out the shortest line from a part of the window, if there is one. It
+// has to fall where the line starts, unless the edges are parallel. They're measured in the middle
+// of a clear stretch, so then any shadow on the part counts.
+fn Beam.shadow_against(
+  self,
+  line: Measure,
+  part: Segment,
+  blockers: Blockers,
+  limit: Int,
+) -> Segment? {
+  is_parallel = @aim is :onto(floor) and floor.direction.cross(part.direction()).sign() == 0
+  path = Segment.along(line)
+  area = if is_parallel { area_swept(part, path, @target.edge, limit) } else { Area.near(path, 0) }
 
-  claim every line: Ends {
-    if @is_sound() and @has(line) and is_clear(line, @target, blockers) {
-      any part in result { part.spans(line.start) }
-    }
-  }
-
-  var shadows = List<Segment>()
-  for blocker in blockers {
-    invariant if @window.is_sound() { are_forward_parts(shadows, @window) }
-    invariant every line: Ends {
-      if @is_sound() and @has(line) and is_clear(line, @target, blockers) {
-        every shadow in shadows { not shadow.spans(line.start) }
-      }
-    }
-
-    if @shadow_of(blocker) is some(shadow) { shadows.push(shadow.forward()) }
-  }
-
-  shadows.sort_with((a, b) => a.start.is_before(b.start))
-  between_shadows(@window.forward(), shadows)
+  // The nearer a blocker is to a corner, the more of the window it hides.
+  blockers.index.search(area, line.to, at => {
+    if at == blockers.first or at == blockers.second { return none }
+    shadow = try @shadow_of(blockers.edges[at], part)
+    if is_parallel or shadow.has(line.from) { shadow } else { none }
+  })
 }
 
-// Returns what's left of a segment, without some parts that are sorted by their starts. They all
-// run forward.
-fn between_shadows(whole: Segment, shadows: [Segment]) -> List<Segment> {
-  spec is_sound =
-    whole.is_sound() and whole.course().heading() == 1 and are_forward_parts(shadows, whole)
-
-  claim if is_sound {
-    every part in result { part.is_part_of(whole) }
+// Holds the rectangle between a part and a parallel target, given the path across from its middle,
+// which is under the limit. An area spreads from a segment, so this takes the longer of the two.
+fn area_swept(part: Segment, path: Segment, target: Segment, limit: Int) -> Area {
+  (width, depth) = (length_bound(part), Int(min(length_bound(path), limit)))
+  if width < depth {
+    Area.near(path, Int(width) / 2 + 1)
+  } else {
+    Area.between(part, target, depth)
   }
-
-  claim every point: Point {
-    if is_sound and is_lit(point, whole, shadows) {
-      any part in result { part.spans(point) }
-    }
-  }
-
-  var rest = whole, parts = List<Segment>()
-  for shadow in shadows {
-    invariant if is_sound {
-      whole.spans(rest.start) and every part in parts { part.is_part_of(whole) }
-    }
-
-    invariant every point: Point {
-      if is_sound and is_lit(point, whole, shadows) {
-        is_ahead(point, rest.start, whole) or any part in parts { part.spans(point) }
-      }
-    }
-
-    proof if is_sound { passing_a_shadow(whole, rest.start, shadow) }
-
-    if rest.start.is_before(shadow.start) { parts.push(Segment { ..rest, end: shadow.start }) }
-    if rest.start.is_before(shadow.end) { rest.start = shadow.end }
-  }
-
-  proof if is_sound { rest_has_what_is_ahead(whole, rest.start) }
-  if rest.start.is_before(rest.end) { parts.push(rest) }
-  parts
 }
 
-// Returns the part of the window whose sight lines the blocker cuts. A blocker that lies along the
-// window hides the part that it covers.
-fn Beam.shadow_of(self, blocker: Segment) -> Segment? {
-  claim if @window.is_sound() and result is some(shadow) { shadow.is_part_of(@window) }
+// Returns the stretch of a part of the window whose sight lines the blocker cuts. A blocker that
+// lies along the window hides what it covers.
+fn Beam.shadow_of(self, blocker: Segment, part: Segment) -> Segment? {
+  claim if part.is_sound() and result is some(shadow) {
+    shadow.is_part_of(part) and shadow.line == part.line
+  }
 
-  claim if @is_sound() and blocker.is_sound() and result is some(shadow) {
+  claim if @is_sound() and part.is_sound() and blocker.is_sound() and result is some(shadow) {
     every line: Ends {
       if @has(line) and shadow.spans(line.start) {
         is_in_the_way(blocker.ends(), line, @target.edge.ends())
@@ -382,20 +365,20 @@ fn Beam.shadow_of(self, blocker: Segment) -> Segment? {
         wall_hides_corner(blocker, wall, corner, at_start, at_end, @target.edge.ends())
       }
 
-      part_within(@window, wall.line, at_start, at_end)
+      part_within(part, wall.line, at_start, at_end)
     }
     :onto(line) => {
       along = blocker.direction().dot(line.direction).sign()
       if along == 0 { return none }
-      part = try blocker.left_of(line)
-      wall = if along > 0 { part } else { part.reversed() }
+      front = try blocker.left_of(line)
+      wall = if along > 0 { front } else { front.reversed() }
       at_start = Line.across(wall.start, line.direction).reversed()
       at_end = Line.across(wall.end, line.direction)
       proof if @is_sound() and blocker.is_sound() {
         wall_hides_edge(blocker, wall, @target.edge, at_start, at_end)
       }
 
-      part_within(@window, wall.line, at_start, at_end)
+      part_within(part, wall.line, at_start, at_end)
     }
   }
 }

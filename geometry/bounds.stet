@@ -107,6 +107,12 @@ pub fn Diagonal.of(edge: Segment) -> Diagonal {
   diagonal
 }
 
+// Returns a number that's more than a segment's length, but not by much.
+pub fn length_bound(edge: Segment) -> i128 {
+  (width, height) = around(edge.start).joined(around(edge.end)).extent()
+  width + height + 1
+}
+
 pub spec fn Diagonal.follows(self, edge: Segment) -> Bool {
   opaque
 

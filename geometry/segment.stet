@@ -46,6 +46,12 @@ pub fn Segment.new(take start: Point, take end: Point) -> Segment {
   Segment { start, end, line }
 }
 
+// The same for the ends of a measuring line. It saves putting the line in lowest terms.
+pub fn Segment.along(measure: Measure) -> Segment {
+  (start, end) = (measure.from, measure.to)
+  Segment { start, end, line: Line.through(start, start.direction_to(end)) }
+}
+
 pub fn Segment.direction(self) -> read Vector { @line.direction }
 
 pub fn Segment.reversed(self) -> Segment {

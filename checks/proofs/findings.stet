@@ -197,10 +197,8 @@ proof fn neck_passes(source: Segment, target: Segment, line: Ends, limit: Int) {
   measure.foot_is_nearest(source.line, line.end, line.start, limit)
 }
 
-spec fn are_others(blockers: [Segment], edges: [Segment], i: Int, j: Int) -> Bool {
-  every blocker in blockers {
-    any k, edge in edges { k != i and k != j and edge == blocker }
-  }
+spec fn are_others(blockers: Blockers, edges: [Segment], i: Int, j: Int) -> Bool {
+  blockers.edges == edges and not blockers.has(i) and not blockers.has(j)
 }
 
 spec fn is_side(side: Side, edges: [Segment], at: Int, needs_square: Bool) -> Bool {
@@ -213,7 +211,7 @@ proof fn neck_is_open(
   j: Int,
   a: Side,
   b: Side,
-  blockers: [Segment],
+  blockers: Blockers,
   limit: Int,
   needs_square: Bool,
 ) {
@@ -253,7 +251,7 @@ proof fn line_is_open(
   j: Int,
   source: Side,
   target: Side,
-  blockers: [Segment],
+  blockers: Blockers,
   limit: Int,
   needs_square: Bool,
 ) {

@@ -36,7 +36,7 @@ spec fn Beam.has(self, line: Ends) -> Bool {
 }
 
 // Whether it has no clear line under the limit.
-spec fn Beam.is_dark(self, blockers: [Segment], limit: Int) -> Bool {
+spec fn Beam.is_dark(self, blockers: Blockers, limit: Int) -> Bool {
   not @is_sound() or every line: Ends {
     not (@has(line)
       and are_closer_than(line.start, line.end, limit)
@@ -150,65 +150,6 @@ proof fn border_is_shortest(
       prove beam.target.is_fanned_at(corner, way(corner, cut))
     }
   }
-}
-
-spec fn are_forward_parts(parts: [Segment], whole: Segment) -> Bool {
-  every part in parts { part.is_part_of(whole) and part.course().heading() == 1 }
-}
-
-spec fn is_lit(point: Point, whole: Segment, shadows: [Segment]) -> Bool {
-  whole.spans(point) and every shadow in shadows { not shadow.spans(point) }
-}
-
-// Whether a point is in what's left of a segment from a place on, and that's more than a point.
-spec fn is_ahead(point: Point, from: Point, whole: Segment) -> Bool {
-  opaque
-
-  whole.line.advance(from, point) >= 0 and whole.line.advance(from, whole.end) > 0
-}
-
-// A point that isn't in a shadow is either in the part before it, or is still ahead after it.
-proof fn passing_a_shadow(whole: Segment, from: Point, shadow: Segment) {
-  require whole.is_sound()
-    and whole.course().heading() == 1
-    and whole.spans(from)
-    and shadow.is_part_of(whole)
-
-  spec part = Segment { start: from, end: shadow.start, line: whole.line }
-  spec has_part = way(from, shadow.start).heading() == 1
-  claim whole.spans(shadow.end) and if has_part { part.is_part_of(whole) }
-  claim every point: Point {
-    if whole.spans(point) and not shadow.spans(point) and is_ahead(point, from, whole) {
-      (has_part and part.spans(point)) or is_ahead(point, shadow.end, whole)
-    }
-  } by {
-    segment.spans_its_ends(shadow)
-    segment.sorted_along(whole, from, shadow.start)
-    plane.advances_add(whole.course(), from, point, shadow.start)
-    plane.advances_add(whole.course(), shadow.end, point, whole.end)
-    plane.runs_along(whole.line, point, shadow.start)
-    plane.runs_along(whole.line, point, shadow.end)
-    arrow.parallel_scales(whole.course(), way(point, shadow.end), way(point, shadow.start))
-    segment.spans_between_ends(shadow, point)
-    prove whole.line.advance(point, shadow.start) > 0 or whole.line.advance(shadow.end, point) > 0
-  }
-
-  segment.spans_its_ends(shadow)
-  if has_part { segment.ends_make_a_part(whole, from, shadow.start) }
-}
-
-proof fn rest_has_what_is_ahead(whole: Segment, from: Point) {
-  require whole.is_sound() and whole.course().heading() == 1 and whole.spans(from)
-
-  spec rest = Segment { start: from, end: whole.end, line: whole.line }
-  spec has_rest = way(from, whole.end).heading() == 1
-  claim if has_rest { rest.is_part_of(whole) }
-  claim every point: Point {
-    if whole.spans(point) and is_ahead(point, from, whole) { has_rest and rest.spans(point) }
-  }
-
-  segment.sorted_along(whole, from, whole.end)
-  if has_rest { segment.ends_make_a_part(whole, from, whole.end) }
 }
 
 spec fn is_left_of_all(point: Point, first: Line, second: Line, third: Line) -> Bool {
