@@ -206,17 +206,45 @@ fn Beam.shorter_line(self, best: Measure?, blockers: Blockers, limit: Int) -> Me
   var shortest: Measure? = none
   var waiting: List<Segment> = [@window.forward()]
   while waiting.pop() is some(part) {
+    invariant if @is_sound() { are_forward_parts(waiting, @window) }
+    invariant if @is_sound() and shortest is some(line) { is_sight_line(line, @source, @target) }
+    invariant every line: Ends {
+      if @is_sound()
+          and best is none
+          and shortest is none
+          and @lets_through(line, blockers, limit) {
+        any other in waiting { other.spans(line.start) }
+      }
+    }
+
     line = @shortest_from(part) else continue
     if not (beats(line, best, limit) and improves_on(line, shortest)) { continue }
     if @shadow_against(line, part, blockers, limit) is some(shadow) {
-      if shadow.end.is_before(part.end) { waiting.push(Segment { ..part, start: shadow.end }) }
-      if part.start.is_before(shadow.start) { waiting.push(Segment { ..part, end: shadow.start }) }
+      waiting.append(outside_of(shadow, part))
     } else {
       shortest = line
     }
   }
 
   shortest
+}
+
+// Returns what a shadow leaves of a forward part, with the later piece first.
+fn outside_of(shadow: Segment, part: Segment) -> List<Segment> {
+  spec is_sound = part.is_sound() and part.course().heading() == 1 and shadow.is_part_of(part)
+
+  claim if is_sound { are_forward_parts(result, part) }
+  claim every point: Point {
+    if is_sound and part.spans(point) and not shadow.spans(point) {
+      any piece in result { piece.spans(point) }
+    }
+  }
+
+  proof if is_sound { pieces_surround(shadow, part) }
+  var pieces = List<Segment>()
+  if shadow.end.is_before(part.end) { pieces.push(Segment { ..part, start: shadow.end }) }
+  if part.start.is_before(shadow.start) { pieces.push(Segment { ..part, end: shadow.start }) }
+  pieces
 }
 
 fn beats(line: Measure, rival: Measure?, limit: Int) -> Bool {
@@ -316,6 +344,12 @@ fn Beam.shadow_against(
   blockers: Blockers,
   limit: Int,
 ) -> Segment? {
+  claim if @is_sound() and part.is_sound() and result is some(shadow) {
+    shadow.is_part_of(part) and every other: Ends {
+      if @has(other) and is_clear(other, @target, blockers) { not shadow.spans(other.start) }
+    }
+  }
+
   is_parallel = @aim is :onto(floor) and floor.direction.cross(part.direction()).sign() == 0
   path = Segment.along(line)
   area = if is_parallel { area_swept(part, path, @target.edge, limit) } else { Area.near(path, 0) }
@@ -342,9 +376,7 @@ fn area_swept(part: Segment, path: Segment, target: Segment, limit: Int) -> Area
 // Returns the stretch of a part of the window whose sight lines the blocker cuts. A blocker that
 // lies along the window hides what it covers.
 fn Beam.shadow_of(self, blocker: Segment, part: Segment) -> Segment? {
-  claim if part.is_sound() and result is some(shadow) {
-    shadow.is_part_of(part) and shadow.line == part.line
-  }
+  claim if part.is_sound() and result is some(shadow) { shadow.is_part_of(part) }
 
   claim if @is_sound() and part.is_sound() and blocker.is_sound() and result is some(shadow) {
     every line: Ends {

@@ -35,13 +35,13 @@ spec fn Beam.has(self, line: Ends) -> Bool {
   }
 }
 
-// Whether it has no clear line under the limit.
+// Whether a line is one of its own that's clear and under the limit.
+spec fn Beam.lets_through(self, line: Ends, blockers: Blockers, limit: Int) -> Bool {
+  @has(line) and are_closer_than(line.start, line.end, limit) and is_clear(line, @target, blockers)
+}
+
 spec fn Beam.is_dark(self, blockers: Blockers, limit: Int) -> Bool {
-  not @is_sound() or every line: Ends {
-    not (@has(line)
-      and are_closer_than(line.start, line.end, limit)
-      and is_clear(line, @target, blockers))
-  }
+  not @is_sound() or every line: Ends { not @lets_through(line, blockers, limit) }
 }
 
 spec fn Beam.is_long_from(self, part: Segment, limit: Int) -> Bool {
@@ -150,6 +150,43 @@ proof fn border_is_shortest(
       prove beam.target.is_fanned_at(corner, way(corner, cut))
     }
   }
+}
+
+spec fn are_forward_parts(parts: [Segment], whole: Segment) -> Bool {
+  every part in parts { part.is_part_of(whole) and part.course().heading() == 1 }
+}
+
+// A point that isn't in a shadow is in the piece before it or the piece after it.
+proof fn pieces_surround(shadow: Segment, whole: Segment) {
+  require whole.is_sound() and whole.course().heading() == 1 and shadow.is_part_of(whole)
+
+  spec before = Segment { ..whole, end: shadow.start }
+  spec after = Segment { ..whole, start: shadow.end }
+  spec has_before = way(whole.start, shadow.start).heading() == 1
+  spec has_after = way(shadow.end, whole.end).heading() == 1
+  claim if has_before { before.is_part_of(whole) }
+  claim if has_after { after.is_part_of(whole) }
+  claim every point: Point {
+    if whole.spans(point) and not shadow.spans(point) {
+      (has_before and before.spans(point)) or (has_after and after.spans(point))
+    }
+  } by {
+    segment.spans_its_ends(shadow)
+    segment.sorted_along(whole, whole.start, shadow.start)
+    segment.sorted_along(whole, shadow.end, whole.end)
+    plane.advances_add(whole.course(), whole.start, point, shadow.start)
+    plane.advances_add(whole.course(), shadow.end, point, whole.end)
+    plane.runs_along(whole.line, point, shadow.start)
+    plane.runs_along(whole.line, point, shadow.end)
+    arrow.parallel_scales(whole.course(), way(point, shadow.end), way(point, shadow.start))
+    segment.spans_between_ends(shadow, point)
+    prove whole.line.advance(point, shadow.start) > 0 or whole.line.advance(shadow.end, point) > 0
+  }
+
+  segment.spans_its_ends(shadow)
+  segment.spans_its_ends(whole)
+  if has_before { segment.ends_make_a_part(whole, whole.start, shadow.start) }
+  if has_after { segment.ends_make_a_part(whole, shadow.end, whole.end) }
 }
 
 spec fn is_left_of_all(point: Point, first: Line, second: Line, third: Line) -> Bool {
