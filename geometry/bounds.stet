@@ -109,7 +109,12 @@ pub fn Diagonal.of(edge: Segment) -> Diagonal {
 
 // Returns a number that's more than a segment's length, but not by much.
 pub fn length_bound(edge: Segment) -> i128 {
-  (width, height) = around(edge.start).joined(around(edge.end)).extent()
+  claim result > 0
+  claim measure.are_closer_than(edge.start, edge.end, result)
+
+  box = around(edge.start).joined(around(edge.end))
+  (width, height) = box.extent()
+  proof shorter_than_around(box, edge.start, edge.end, width + height + 1)
   width + height + 1
 }
 

@@ -1,7 +1,9 @@
 // An index of segments, so that only nearby ones have to be compared.
 
-import ./bounds { Bounds, Diagonal, Strip, around, holders_reach, near_segments_seem_near }
-import ./measure { are_near }
+import ./bounds {
+  Bounds, Diagonal, Strip, around, holders_reach, meets_all_through, near_segments_seem_near,
+}
+import ./measure { are_closer_than, are_near }
 import ./plane { Point }
 import ./segment { Segment }
 
@@ -11,7 +13,45 @@ const max_entries = 8
 pub type Area { diagonal: Diagonal, strip: Strip, distance: Int, bounds: Bounds }
   claim @strip.holds(@diagonal)
 
-pub fn Area.near(segment: Segment, distance: Int) -> Area { Area(Diagonal.of(segment), distance) }
+// Whether it takes in every segment that passes through a point.
+pub spec fn Area.has(self, point: Point) -> Bool {
+  opaque
+
+  every other: Segment {
+    every rough: Diagonal {
+      if other.is_sound() and other.spans(point) and rough.follows(other) { @takes_in(rough) }
+    }
+  }
+}
+
+pub spec fn Area.is_reached_by(self, edge: Segment) -> Bool {
+  edge.is_sound() and any point: Point { edge.spans(point) and @has(point) }
+}
+
+pub fn Area.near(segment: Segment, distance: Int) -> Area {
+  claim every on: Point {
+    every point: Point {
+      if distance >= 0
+          and segment.is_sound()
+          and segment.spans(on)
+          and are_near(on, point, distance) {
+        result.has(point)
+      }
+    }
+  } by {
+    prove every other: Segment {
+      every rough: Diagonal {
+        if other.is_sound() and other.spans(point) and rough.follows(other) {
+          result.takes_in(rough)
+        }
+      }
+    } by {
+      near_segments_seem_near(segment, other, result.diagonal, rough, on, point, distance)
+    }
+  }
+
+  Area(Diagonal.of(segment), distance)
+}
 
 fn Area.new(diagonal: Diagonal, distance: Int) -> Area {
   claim result.diagonal == diagonal and result.distance == distance
@@ -30,9 +70,37 @@ pub fn Area.at(point: Point) -> Area {
 
 // Holds every line from one segment to the other that's shorter than the distance.
 pub fn Area.between(a: Segment, b: Segment, distance: Int) -> Area {
+  claim every line: Segment {
+    every point: Point {
+      if distance >= 0 and joins_within(line, a, b, distance) and line.spans(point) {
+        result.has(point)
+      }
+    }
+  }
+
   (near_a, near_b) = (Area.near(a, distance), Area.near(b, distance))
   both = near_a.diagonal.bounds.joined(near_b.diagonal.bounds)
+  prove every line: Segment {
+    every point: Point {
+      if distance >= 0 and joins_within(line, a, b, distance) and line.spans(point) {
+        near_a.has(point) and near_b.has(point) and meets_all_through(both, point)
+      }
+    }
+  } by {
+    segment.ends_are_near(line, point, distance)
+    bounds.joined_holds_line(a, b, near_a.diagonal, near_b.diagonal, both, line, point)
+  }
+
   Area { ..near_a, bounds: both.within(near_a.bounds).within(near_b.bounds) }
+}
+
+pub spec fn joins_within(line: Segment, a: Segment, b: Segment, distance: Int) -> Bool {
+  line.is_sound()
+    and a.is_sound()
+    and b.is_sound()
+    and a.spans(line.start)
+    and b.spans(line.end)
+    and are_closer_than(line.start, line.end, distance)
 }
 
 spec fn Area.takes_in(self, other: Diagonal) -> Bool {
@@ -239,20 +307,58 @@ fn collect(content: Content, area: Area, edit found: List<Size>) {
 // others, until it returns something. Those nearest to the point come first, roughly, so a search
 // that ends near it costs little however much the area holds.
 pub fn Index.search<T: Owned>(self, area: Area, point: Point, pick: fn(Size) -> T?) -> T? {
+  claim every other: Segment {
+    every position: Size {
+      if result is none and @has(other, position) and area.is_reached_by(other) {
+        pick(position) is none
+      }
+    }
+  }
+
   origin = around(point)
   var content: read Content = @root, waiting = List<read Branch>()
   loop {
+    invariant every entry: Entry {
+      if has_entry(@root, entry) and area.takes_in(entry.diagonal) {
+        pick(entry.position) is none or has_entry(content, entry) or is_waiting(entry, waiting)
+      }
+    }
+
     match content {
-      :entries(entries) => for entry in entries {
+      :entries(entries) => for at, entry in entries {
+        invariant every done in entries[..at] {
+          not area.takes_in(done.diagonal) or pick(done.position) is none
+        }
+
         if entry.may_reach(area) and pick(entry.position) is some(picked) { return picked }
       }
       :branches(branches) => {
         older = waiting.size
-        for branch in branches {
+        spec before = waiting
+        for at, branch in branches {
+          invariant older <= waiting.size and every entry: Entry {
+            if area.takes_in(entry.diagonal)
+                and (is_waiting(entry, before)
+                  or any done in branches[..at] { has_entry(done.content, entry) }) {
+              is_waiting(entry, waiting)
+            }
+          }
+
           if branch.may_reach(area) { waiting.push(branch) }
         }
 
+        spec unsorted = waiting
         waiting[older..].sort_by(branch => -branch.bounds.gap_to(origin))
+        prove is_permutation(waiting, unsorted)
+        prove every entry: Entry {
+          not is_waiting(entry, unsorted) or is_waiting(entry, waiting)
+        }
+      }
+    }
+
+    prove every entry: Entry {
+      if has_entry(@root, entry) and area.takes_in(entry.diagonal) {
+        pick(entry.position) is none or is_waiting(entry, waiting)
       }
     }
 
@@ -260,7 +366,17 @@ pub fn Index.search<T: Owned>(self, area: Area, point: Point, pick: fn(Size) -> 
   }
 }
 
+spec fn is_waiting(entry: Entry, waiting: [read Branch]) -> Bool {
+  any branch in waiting { has_entry(branch.content, entry) }
+}
+
 fn Entry.may_reach(self, area: Area) -> Bool {
+  claim if area.takes_in(@diagonal) { result }
+
+  proof if area.takes_in(@diagonal) {
+    bounds.holder_reaches(area.diagonal, @diagonal, area.distance, area.strip)
+  }
+
   @diagonal.bounds.meets(area.bounds) and area.strip.may_be_near(@diagonal, area.distance)
 }
 

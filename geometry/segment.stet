@@ -48,6 +48,9 @@ pub fn Segment.new(take start: Point, take end: Point) -> Segment {
 
 // The same for the ends of a measuring line. It saves putting the line in lowest terms.
 pub fn Segment.along(measure: Measure) -> Segment {
+  claim result.start == measure.from and result.end == measure.to
+  claim result.is_sound() or way(measure.from, measure.to).is_zero()
+
   (start, end) = (measure.from, measure.to)
   Segment { start, end, line: Line.through(start, start.direction_to(end)) }
 }

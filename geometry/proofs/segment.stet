@@ -343,3 +343,16 @@ pub proof fn crossing_is_near(
   moving_away(segment, center, cut, a, limit)
   moving_away(segment, center, cut, b, limit)
 }
+
+// A point of a segment is no farther from either end than the other end is.
+pub proof fn ends_are_near(segment: Segment, point: Point, limit: Int) {
+  require segment.is_sound()
+    and segment.spans(point)
+    and are_closer_than(segment.start, segment.end, limit)
+  claim are_closer_than(segment.start, point, limit) and are_closer_than(segment.end, point, limit)
+
+  spans_its_ends(segment)
+  measure.closer_either_way(segment.start, segment.end, limit)
+  moving_away(segment, segment.start, point, segment.end, limit)
+  moving_away(segment, segment.end, point, segment.start, limit)
+}
