@@ -355,11 +355,14 @@ fn Beam.shadow_against(
   area = if is_parallel { area_swept(part, path, @target.edge, limit) } else { Area.near(path, 0) }
 
   // The nearer a blocker is to a corner, the more of the window it hides.
-  blockers.index.search(area, line.to, at => {
-    if at == blockers.first or at == blockers.second { return none }
-    shadow = try @shadow_of(blockers.edges[at], part)
-    if is_parallel or shadow.has(line.from) { shadow } else { none }
-  })
+  var search = blockers.index.search(area, line.to)
+  while search.next() is some(at) {
+    if at == blockers.first or at == blockers.second { continue }
+    shadow = @shadow_of(blockers.edges[at], part) else continue
+    if is_parallel or shadow.has(line.from) { return shadow }
+  }
+
+  none
 }
 
 // Holds the rectangle between a part and a parallel target, given the path across from its middle,

@@ -303,71 +303,79 @@ fn collect(content: Content, area: Area, edit found: List<Size>) {
   }
 }
 
-// Offers a function the positions of the segments that reach into the area, and perhaps of some
-// others, until it returns something. Those nearest to the point come first, roughly, so a search
-// that ends near it costs little however much the area holds.
-pub fn Index.search<T: Owned>(self, area: Area, point: Point, pick: fn(Size) -> T?) -> T? {
+// Offers the positions of the segments that reach into an area, and perhaps of some others, one at
+// a time. Those nearest to its origin come first, roughly, so a search that stops near there costs
+// little however much the area holds.
+pub type Search { area: Area, origin: Bounds, entries: [Entry], waiting: List<Lead> }
+
+// A part of the index that a search has yet to open, with its gap from the origin.
+data Lead { content: read Content, gap: i128 }
+
+pub spec fn Search.will_offer(self, position: Int) -> Bool {
+  any entry: Entry { entry.position == position and @is_ahead(entry) }
+}
+
+spec fn Search.is_ahead(self, entry: Entry) -> Bool {
+  @area.takes_in(entry.diagonal) and (@entries.has(entry) or leads_to(@waiting, entry))
+}
+
+spec fn leads_to(leads: [Lead], entry: Entry) -> Bool {
+  any lead in leads { has_entry(lead.content, entry) }
+}
+
+pub fn Index.search(self, take area: Area, origin: Point) -> Search {
   claim every other: Segment {
     every position: Size {
-      if result is none and @has(other, position) and area.is_reached_by(other) {
-        pick(position) is none
-      }
+      if @has(other, position) and (old area).is_reached_by(other) { result.will_offer(position) }
     }
   }
 
-  origin = around(point)
-  var content: read Content = @root, waiting = List<read Branch>()
+  Search { area, origin: around(origin), entries: [], waiting: [Lead { content: @root, gap: 0 }] }
+}
+
+pub fn Search.next(edit self) -> Size? {
+  claim every position: Size {
+    if (old self).will_offer(position) {
+      result is some(offered) and (offered == position or @will_offer(position))
+    }
+  }
+
   loop {
-    invariant every entry: Entry {
-      if has_entry(@root, entry) and area.takes_in(entry.diagonal) {
-        pick(entry.position) is none or has_entry(content, entry) or is_waiting(entry, waiting)
-      }
+    invariant @area == old @area
+      and every entry: Entry { not (old self).is_ahead(entry) or @is_ahead(entry) }
+
+    if @entries is [entry, ..] {
+      @entries = @entries[1..]
+      if entry.may_reach(@area) { return entry.position }
+      continue
     }
 
-    match content {
-      :entries(entries) => for at, entry in entries {
-        invariant every done in entries[..at] {
-          not area.takes_in(done.diagonal) or pick(done.position) is none
-        }
-
-        if entry.may_reach(area) and pick(entry.position) is some(picked) { return picked }
-      }
+    match (try @waiting.pop()).content {
+      :entries(entries) => @entries = entries
       :branches(branches) => {
-        older = waiting.size
-        spec before = waiting
+        older = @waiting.size
+        spec before = @waiting
         for at, branch in branches {
-          invariant older <= waiting.size and every entry: Entry {
-            if area.takes_in(entry.diagonal)
-                and (is_waiting(entry, before)
+          invariant older <= @waiting.size and every entry: Entry {
+            if @area.takes_in(entry.diagonal)
+                and (leads_to(before, entry)
                   or any done in branches[..at] { has_entry(done.content, entry) }) {
-              is_waiting(entry, waiting)
+              leads_to(@waiting, entry)
             }
           }
 
-          if branch.may_reach(area) { waiting.push(branch) }
+          if branch.may_reach(@area) {
+            @waiting.push(Lead { content: branch.content, gap: branch.bounds.gap_to(@origin) })
+          }
         }
 
-        spec unsorted = waiting
-        waiting[older..].sort_by(branch => -branch.bounds.gap_to(origin))
-        prove is_permutation(waiting, unsorted)
-        prove every entry: Entry {
-          not is_waiting(entry, unsorted) or is_waiting(entry, waiting)
-        }
+        spec unsorted = @waiting
+        @waiting[older..].sort_by(lead => -lead.gap)
+        prove is_permutation(@waiting, unsorted)
+        prove every entry: Entry { not leads_to(unsorted, entry) or leads_to(@waiting, entry) }
       }
     }
-
-    prove every entry: Entry {
-      if has_entry(@root, entry) and area.takes_in(entry.diagonal) {
-        pick(entry.position) is none or is_waiting(entry, waiting)
-      }
-    }
-
-    content = (try waiting.pop()).content
   }
-}
-
-spec fn is_waiting(entry: Entry, waiting: [read Branch]) -> Bool {
-  any branch in waiting { has_entry(branch.content, entry) }
 }
 
 fn Entry.may_reach(self, area: Area) -> Bool {

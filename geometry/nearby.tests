@@ -28,16 +28,15 @@ test "the index finds all that a scan finds, and nothing out of bounds" (seed: u
   }
 }
 
-test "a search offers every segment that a scan finds" (seed: u32, count: u8) {
+test "a search offers every segment that a scan finds, once" (seed: u32, count: u8) {
   var rng = random.new(seed)
   segments = List.filled_by(count, _ => random_segment(edit rng))
-  index = Index(segments)
   (probe, distance) = (random_segment(edit rng), rng.below(6))
-  area = Area.near(probe, distance)
-  for wanted, segment in segments {
-    if is_within(probe, segment, distance) {
-      expect index.search(area, probe.end, i => if i == wanted { i } else { none }) == wanted
-    }
+  index = Index(segments)
+  var search = index.search(Area.near(probe, distance), probe.end), offered = Set<Size>()
+  while search.next() is some(position) { expect offered.add(position) }
+  for i, segment in segments {
+    if is_within(probe, segment, distance) { expect offered.has(i) }
   }
 }
 
@@ -45,7 +44,9 @@ test "a search starts near its point" {
   rungs = List.filled_by(500, i => Segment(Point(10 * i, -5), Point(10 * i, 5)))
   area = Area.near(Segment(Point(0, 0), Point(5000, 1)), 0)
   nearest = each(0, 123, 499)
-  first = Index(rungs).search(area, Point(10 * nearest, 0), i => some(i)) else panic("all reach it")
+  index = Index(rungs)
+  var search = index.search(area, Point(10 * nearest, 0))
+  first = search.next() else panic("they all reach into it")
   expect (first - nearest).abs() < max_entries
 }
 
