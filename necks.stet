@@ -76,9 +76,18 @@ fn check_rule(rule: Rule, materials: Map<Text, Material>) -> List<Spot> {
       and (every finding in findings_in(result) {
         finding.goes_straight_across(rule, material.outline_for(rule))
       })
+      and cross_no_edge(findings_in(result), material.outline_for(rule))
       and has_every_violation(rule, findings_in(result), material.outline_for(rule), minimum)
     :enclosure(Enclosure { inner, outer, .. }) => materials.get(inner) is some(inside)
       and materials.get(outer) is some(outside)
+      and cross_no_edge(
+        findings_in(result),
+        margin_outline(
+          outline_of(inside.boundary),
+          outline_of(outside.boundary),
+          outline_of(region.subtract(inside.boundary, outside.boundary)),
+        ),
+      )
       and has_every_margin_fault(
         rule,
         findings_in(result),

@@ -50,6 +50,18 @@ spec fn Finding.goes_straight_across(self, rule: Rule, outline: [Ends]) -> Bool 
       ))
 }
 
+spec fn cross_no_edge(findings: [Finding], outline: [Ends]) -> Bool {
+  every finding in findings {
+    finding.reason is not :too_close
+      or terms.crosses_nothing(finding.line.measure.from, finding.line.measure.to, outline)
+  }
+}
+
+// A margin's lines have to get past the edges of both layers, and of what's uncovered.
+spec fn margin_outline(inner: [Ends], outer: [Ends], bare: [Ends]) -> [Ends] {
+  inner.map(edge => edge.turned()) + outer + bare
+}
+
 // A margin has no corners. Any other rule's are where their edges meet, and are under its angle.
 spec fn Finding.is_sharp_if_said(self, rule: Rule) -> Bool {
   @reason is not :sharp_corner
@@ -109,7 +121,6 @@ spec fn shows_bare(findings: [Finding], edge: Ends) -> Bool {
   }
 }
 
-// A bare edge may be in a line's way, like any other.
 spec fn has_every_thin_margin(
   rule: Rule,
   findings: [Finding],
@@ -117,7 +128,7 @@ spec fn has_every_thin_margin(
   outer: [Ends],
   bare: [Ends],
 ) -> Bool {
-  outline = inner.map(edge => edge.turned()) + outer + bare
+  outline = margin_outline(inner, outer, bare)
   every i, a in inner {
     every j, b in outer {
       not terms.is_margin_violation(outline, i, inner.size + j, rule.distance())

@@ -49,7 +49,7 @@ pub fn Scene.new(take edges: List<Segment>) -> Scene {
 pub fn Scene.narrows(self, limit: Distance, min_angle: Degrees) -> List<Finding> {
   claim has_each_pair_once(result) and end_on_their_edges(result, @edges)
   claim every finding in result { finding.reason is not :uncovered }
-  claim are_justified(result, limit)
+  claim are_justified(result, limit) and are_clear(result, @edges)
   claim every finding in result {
     finding.reason is not :too_close
       or is_across(finding.line, @edges, finding.first, finding.second)
@@ -98,7 +98,7 @@ pub fn margins(inner: [Segment], outer: [Segment], margin: Distance) -> (Scene, 
   }
 
   claim has_each_pair_once(result.1) and end_on_their_edges(result.1, edges)
-  claim are_justified(result.1, margin)
+  claim are_justified(result.1, margin) and are_clear(result.1, edges)
   claim has_every_thin_margin(result.1, edges, inner.size, bare_start, margin)
 
   uncovered = checked(region.subtract(inner, outer))
@@ -253,6 +253,10 @@ fn Scene.judge_distance(
   claim if result is some(verdict) { verdict.reason is :touching | :too_close }
   claim if result is some(verdict) { joins(verdict.line, @edges, first, second) }
 
+  claim if result is some(verdict) and verdict.reason is :too_close {
+    is_clear(verdict.line, @edges)
+  }
+
   claim if needs_square and result is some(verdict) and verdict.reason is :too_close {
     is_across(verdict.line, @edges, first, second)
   }
@@ -286,6 +290,7 @@ fn Scene.judge_distance(
     square.square_to_outline(far, @edges, line.to, way(line.to, line.from))
   }
 
+  proof own_edges_are_not_crossed(blockers, line)
   Verdict { reason: :too_close, line }
 }
 
@@ -326,6 +331,16 @@ pub spec fn is_across(line: Measure, edges: [Segment], first: Int, second: Int) 
   edges.get(first) is some(a)
     and edges.get(second) is some(b)
     and terms.goes_straight_across(line.from, line.to, a.ends(), b.ends(), outline_of(edges))
+}
+
+pub spec fn are_clear(findings: [Finding], edges: [Segment]) -> Bool {
+  every finding in findings {
+    finding.reason is not :too_close or is_clear(finding.line, edges)
+  }
+}
+
+pub spec fn is_clear(line: Measure, edges: [Segment]) -> Bool {
+  terms.crosses_nothing(line.from, line.to, outline_of(edges))
 }
 
 pub spec fn are_sharp(findings: [Finding], edges: [Segment], limit: Int) -> Bool {

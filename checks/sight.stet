@@ -16,13 +16,24 @@ import ../geometry/measure { Measure, are_closer_than }
 import ../geometry/plane { Ends, Line, Point, turn_of, way }
 import ../geometry/segment { Segment }
 import ./square { Side, is_square_to_either, is_straight_across }
-import ./terms { is_in_the_way }
+import ./terms { cross, is_in_the_way }
 
 // All of a scene's edges but the two at these positions, which are being measured.
 pub data Blockers { edges: [Segment], index: read Index, first: Size, second: Size }
 
 pub spec fn Blockers.has(self, at: Int) -> Bool {
   0 <= at < @edges.size and at != @first and at != @second
+}
+
+pub spec fn Blockers.are_indexed(self) -> Bool {
+  are_sound(@edges) and every at, edge in @edges { @index.has(edge, at) }
+}
+
+// Whether the line between two points crosses none of them.
+pub spec fn Blockers.let_pass(self, from: Point, to: Point) -> Bool {
+  every at, edge in @edges {
+    not @has(at) or not cross(edge.ends(), Ends { start: from, end: to })
+  }
 }
 
 // The sight lines that leave from a window, which is a part of the source.
@@ -105,6 +116,14 @@ pub fn shortest_line(a: Side, b: Side, blockers: Blockers, limit: Int) -> Measur
     is_sight_line(line, a, b)
   }
 
+  claim if a.edge.is_sound()
+      and b.edge.is_sound()
+      and blockers.are_indexed()
+      and limit >= 0
+      and result is some(line) {
+    blockers.let_pass(line.from, line.to)
+  }
+
   claim every line: Ends {
     if is_open(line, a, b, blockers, limit) or is_open(line, b, a, blockers, limit) {
       result is not none
@@ -124,7 +143,10 @@ pub fn shortest_line(a: Side, b: Side, blockers: Blockers, limit: Int) -> Measur
     invariant best is not none
       or every done in forward + backward[..at] { done.is_dark(blockers, limit) }
 
-    if beam.shorter_line(best, blockers, limit) is some(line) { best = line.reversed() }
+    if beam.shorter_line(best, blockers, limit) is some(line) {
+      proof passes_either_way(blockers, line.from, line.to)
+      best = line.reversed()
+    }
   }
 
   best
@@ -198,6 +220,10 @@ fn Beam.shorter_line(self, best: Measure?, blockers: Blockers, limit: Int) -> Me
   claim if result is some(line) { are_closer_than(line.from, line.to, limit) }
   claim if @is_sound() and result is some(line) { is_sight_line(line, @source, @target) }
 
+  claim if @is_sound() and blockers.are_indexed() and limit >= 0 and result is some(line) {
+    blockers.let_pass(line.from, line.to)
+  }
+
   claim if @is_sound() and best is none and result is none { @is_dark(blockers, limit) }
 
   if not beats(try @shortest_from(@window), best, limit) { return none }
@@ -208,6 +234,10 @@ fn Beam.shorter_line(self, best: Measure?, blockers: Blockers, limit: Int) -> Me
   while waiting.pop() is some(part) {
     invariant if @is_sound() { are_forward_parts(waiting, @window) }
     invariant if @is_sound() and shortest is some(line) { is_sight_line(line, @source, @target) }
+    invariant if @is_sound() and blockers.are_indexed() and limit >= 0 and shortest is some(line) {
+      blockers.let_pass(line.from, line.to)
+    }
+
     invariant every line: Ends {
       if @is_sound()
           and best is none
@@ -258,6 +288,10 @@ fn improves_on(line: Measure, rival: Measure?) -> Bool {
 // Returns the shortest sight line that goes straight across from a part of the window, if any does.
 fn Beam.shortest_from(self, part: Segment) -> Measure? {
   claim if @is_sound() and part.is_part_of(@window) { @is_as_short(part, result) }
+  claim if @is_sound() and part.is_part_of(@window) and result is some(line) {
+    @casts(line.from, line.to, part)
+  }
+
   claim if @is_sound() and part.is_part_of(@window) and result is some(line) {
     is_sight_line(line, @source, @target)
   }
@@ -350,13 +384,33 @@ fn Beam.shadow_against(
     }
   }
 
+  spec is_due = @is_sound()
+    and part.is_part_of(@window)
+    and @casts(line.from, line.to, part)
+    and blockers.are_indexed()
+    and limit >= 0
+    and are_closer_than(line.from, line.to, limit)
+  claim if is_due and result is none { blockers.let_pass(line.from, line.to) }
+
   is_parallel = @aim is :onto(floor) and floor.direction.cross(part.direction()).sign() == 0
   path = Segment.along(line)
   area = if is_parallel { area_swept(part, path, @target.edge, limit) } else { Area.near(path, 0) }
 
+  prove every edge in blockers.edges {
+    if is_due and cross(edge.ends(), path.ends()) { area.is_reached_by(edge) }
+  } by {
+    crossing_is_on_both(edge, path)
+    segment.spans_its_ends(path)
+    prove every point: Point { not path.spans(point) or area.has(point) }
+  }
+
   // The nearer a blocker is to a corner, the more of the window it hides.
   var search = blockers.index.search(area, line.to)
   while search.next() is some(at) {
+    invariant every k, edge in blockers.edges {
+      if is_due and blockers.has(k) and cross(edge.ends(), path.ends()) { search.will_offer(k) }
+    }
+
     if at == blockers.first or at == blockers.second { continue }
     shadow = @shadow_of(blockers.edges[at], part) else continue
     if is_parallel or shadow.has(line.from) { return shadow }
@@ -368,6 +422,12 @@ fn Beam.shadow_against(
 // Holds the rectangle between a part and a parallel target, given the path across from its middle,
 // which is under the limit. An area spreads from a segment, so this takes the longer of the two.
 fn area_swept(part: Segment, path: Segment, target: Segment, limit: Int) -> Area {
+  claim every point: Point {
+    if limit >= 0 and nearby.joins_within(path, part, target, limit) and path.spans(point) {
+      result.has(point)
+    }
+  }
+
   (width, depth) = (length_bound(part), Int(min(length_bound(path), limit)))
   if width < depth {
     Area.near(path, Int(width) / 2 + 1)
@@ -389,8 +449,19 @@ fn Beam.shadow_of(self, blocker: Segment, part: Segment) -> Segment? {
     }
   }
 
+  claim every line: Ends {
+    if @is_sound()
+        and part.is_part_of(@window)
+        and blocker.is_sound()
+        and @casts(line.start, line.end, part)
+        and cross(blocker.ends(), line) {
+      result is some(shadow) and shadow.spans(line.start)
+    }
+  }
+
   match @aim {
     :toward(corner) => {
+      proof if blocker.is_sound() { crosser_is_beside_corner(blocker, corner) }
       side = blocker.line.side_of(corner)
       if side == 0 { return none }
       wall = if side < 0 { blocker } else { blocker.reversed() }
@@ -400,9 +471,14 @@ fn Beam.shadow_of(self, blocker: Segment, part: Segment) -> Segment? {
         wall_hides_corner(blocker, wall, corner, at_start, at_end, @target.edge.ends())
       }
 
+      proof if blocker.is_sound() {
+        crosser_hides_corner(blocker, wall, corner, at_start, at_end)
+      }
+
       part_within(part, wall.line, at_start, at_end)
     }
     :onto(line) => {
+      proof if @is_sound() and blocker.is_sound() { crosser_is_over_edge(blocker, @target.edge) }
       along = blocker.direction().dot(line.direction).sign()
       if along == 0 { return none }
       front = try blocker.left_of(line)
@@ -411,6 +487,10 @@ fn Beam.shadow_of(self, blocker: Segment, part: Segment) -> Segment? {
       at_end = Line.across(wall.end, line.direction)
       proof if @is_sound() and blocker.is_sound() {
         wall_hides_edge(blocker, wall, @target.edge, at_start, at_end)
+      }
+
+      proof if @is_sound() and blocker.is_sound() {
+        crosser_hides_edge(blocker, wall, @target.edge, at_start, at_end)
       }
 
       part_within(part, wall.line, at_start, at_end)

@@ -149,3 +149,22 @@ pub spec fn is_in_the_way(other: Ends, line: Ends, target: Ends) -> Bool {
 pub spec fn reaches_across(a: Ends, b: Ends) -> Bool {
   turn_of(b.start, b.end, a.start) * turn_of(b.start, b.end, a.end) <= 0
 }
+
+// Whether two cross each other, at a point that isn't an end of either.
+pub spec fn cross(a: Ends, b: Ends) -> Bool {
+  opaque
+
+  share_a_point(a, b) and straddles(a, b) and straddles(b, a)
+}
+
+// Whether the ends of one are on opposite sides of the other.
+pub spec fn straddles(a: Ends, b: Ends) -> Bool {
+  turn_of(b.start, b.end, a.start) * turn_of(b.start, b.end, a.end) < 0
+}
+
+// Whether the line between two points crosses no edge of an outline.
+pub spec fn crosses_nothing(from: Point, to: Point, outline: [Ends]) -> Bool {
+  opaque
+
+  every edge in outline { not cross(edge, Ends { start: from, end: to }) }
+}

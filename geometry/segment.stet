@@ -94,6 +94,11 @@ pub fn Segment.left_of(self, line: Line) -> Segment? {
     }
   }
 
+  claim if result is some(part) {
+    (part.start == @start or line.height(part.start) == 0)
+      and (part.end == @end or line.height(part.end) == 0)
+  }
+
   claim if sign_of(line.height(@start)) * sign_of(line.height(@end)) < 0 {
     result is some(part) and (line.height(part.start) == 0 or line.height(part.end) == 0)
   }

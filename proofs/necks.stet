@@ -52,7 +52,9 @@ proof fn narrows_are_shown(
 ) {
   require rule is not :enclosure(_) and is_shown(rule, found, edges, shown)
   require judging.has_every_violation(found, edges, minimum.distance, minimum.angle)
+  require judging.are_clear(found, edges)
   claim has_every_violation(rule, shown, outline_of(edges), minimum)
+  claim cross_no_edge(shown, outline_of(edges))
 
   prove every finding in found {
     if finding.first < edges.size and finding.second < edges.size {
@@ -77,7 +79,7 @@ proof fn margins_are_shown(
     inner.size + outer.size,
     rule.distance(),
   )
-  require edges.size >= inner.size + outer.size
+  require edges.size >= inner.size + outer.size and judging.are_clear(found, edges)
   require every i, edge in inner { edges[i].start == edge.end and edges[i].end == edge.start }
   require every i, edge in outer { edges[inner.size + i] == edge }
   require every i in inner.size + outer.size..edges.size { judging.has_uncovered(found, i) }
@@ -87,8 +89,9 @@ proof fn margins_are_shown(
 
   spec bare = outline_of(edges[inner.size + outer.size..])
   claim has_every_margin_fault(rule, shown, outline_of(inner), outline_of(outer), bare)
+  claim cross_no_edge(shown, margin_outline(outline_of(inner), outline_of(outer), bare))
 
-  prove outline_of(edges) == outline_of(inner).map(edge => edge.turned()) + outline_of(outer) + bare
+  prove outline_of(edges) == margin_outline(outline_of(inner), outline_of(outer), bare)
 
   prove every i in 0..bare.size {
     judging.has_uncovered(found, inner.size + outer.size + i) and shows_bare(shown, bare[i])

@@ -24,16 +24,19 @@ spec fn Task.fits(self, edges: [Segment]) -> Bool {
 // Whether a finding is one that may be made.
 spec fn Task.allows(self, finding: Finding, edges: [Segment], limit: Int) -> Bool {
   Finding { first, second, reason, line } = finding
-  joins(line, edges, first, second) and is_justified(reason, line, limit) and match self {
-    :margin(Layers { inner_end, outer_end, .. }) =>
-      reason is :too_close | :touching and first < inner_end <= second < outer_end
-    :narrows(Narrows { min_angle, .. }) => match reason {
-      :too_close => is_across(line, edges, first, second)
-      :sharp_corner => is_at_sharp_corner(line, edges, first, second, min_angle)
-      :touching => true
-      :uncovered => false
+  joins(line, edges, first, second)
+    and is_justified(reason, line, limit)
+    and (reason is not :too_close or is_clear(line, edges))
+    and match self {
+      :margin(Layers { inner_end, outer_end, .. }) =>
+        reason is :too_close | :touching and first < inner_end <= second < outer_end
+      :narrows(Narrows { min_angle, .. }) => match reason {
+        :too_close => is_across(line, edges, first, second)
+        :sharp_corner => is_at_sharp_corner(line, edges, first, second, min_angle)
+        :touching => true
+        :uncovered => false
+      }
     }
-  }
 }
 
 // Whether a pair is one that has to be found.
@@ -310,4 +313,20 @@ proof fn corner_is_fanned(line: Ends, edges: [Segment], side: Side, needs_square
     segment.courses_are_ways(edge, edges[k])
     prove outline_of(edges)[k] == edges[k].ends()
   }
+}
+
+// A line only touches the two edges that it ends on.
+proof fn own_edges_are_not_crossed(blockers: Blockers, line: Measure) {
+  spec (edges, first, second) = (blockers.edges, blockers.first, blockers.second)
+
+  require are_sound(edges) and joins(line, edges, first, second)
+  require blockers.let_pass(line.from, line.to)
+
+  claim is_clear(line, edges)
+
+  spec path = Ends { start: line.from, end: line.to }
+  segment.side_is_turn(edges[first], line.from)
+  segment.side_is_turn(edges[second], line.to)
+  prove not terms.cross(edges[first].ends(), path) and not terms.cross(edges[second].ends(), path)
+  prove every edge in edges { not terms.cross(edge.ends(), path) }
 }

@@ -308,3 +308,217 @@ proof fn drop_ends_below(wall: Segment, edge: Segment, line: Ends) {
   plane.turn_rotates(foot, wall.start, wall.end)
   segment.side_is_turn(wall, foot)
 }
+
+// Whether a line is its sight line from a point of a part of the window.
+spec fn Beam.casts(self, from: Point, to: Point, part: Segment) -> Bool {
+  part.spans(from) and @target.edge.spans(to) and match @aim {
+    :toward(corner) => to == corner
+    :onto(_) => is_drop(Ends { start: from, end: to }, @target.edge)
+  }
+}
+
+// Whether a line goes from a point that isn't behind an edge to its foot on the edge's line.
+spec fn is_drop(line: Ends, edge: Segment) -> Bool {
+  edge.line.height(line.start) >= 0
+    and edge.line.height(line.end) == 0
+    and edge.line.advance(line.start, line.end) == 0
+}
+
+proof fn passes_either_way(blockers: Blockers, from: Point, to: Point) {
+  claim blockers.let_pass(from, to) == blockers.let_pass(to, from)
+
+  spec line = Ends { start: from, end: to }
+  prove every edge in blockers.edges {
+    cross(edge.ends(), line) == cross(edge.ends(), line.turned())
+  } by {
+    terms.crosses_either_way(edge.ends(), line)
+  }
+}
+
+proof fn crossing_is_on_both(edge: Segment, path: Segment) {
+  require edge.is_sound() and cross(edge.ends(), path.ends())
+  require path.is_sound() or path.ends().way().is_zero()
+  claim path.is_sound() and any point: Point { edge.spans(point) and path.spans(point) }
+
+  prove turn_of(path.start, path.end, edge.start) != 0
+  prove path.is_sound()
+  prove every point: Point {
+    if edge.ends().spans(point) and path.ends().spans(point) {
+      edge.spans(point) and path.spans(point)
+    }
+  } by {
+    segment.spans_between_ends(edge, point)
+    segment.spans_between_ends(path, point)
+  }
+}
+
+spec fn is_inside_all(point: Point, first: Line, second: Line, third: Line) -> Bool {
+  first.height(point) > 0 and second.height(point) > 0 and third.height(point) > 0
+}
+
+proof fn crosser_is_beside_corner(blocker: Segment, corner: Point) {
+  require blocker.is_sound()
+  claim every line: Ends {
+    if line.end == corner and cross(blocker.ends(), line) { blocker.line.height(corner) != 0 }
+  }
+
+  segment.side_is_turn(blocker, corner)
+}
+
+// A line to a corner that crosses a wall starts behind it, between the rays through its ends.
+proof fn crosser_hides_corner(
+  blocker: Segment,
+  wall: Segment,
+  corner: Point,
+  at_start: Line,
+  at_end: Line,
+) {
+  require blocker.is_sound() and is_wall_of(wall, blocker) and wall.line.height(corner) < 0
+  require wall.ends() == blocker.ends() or wall.ends() == blocker.ends().turned()
+  require every point: Point {
+    at_start.height(point) == way(wall.start, corner).cross(way(corner, point))
+  }
+
+  require every point: Point {
+    at_end.height(point) == way(corner, wall.end).cross(way(corner, point))
+  }
+
+  claim every line: Ends {
+    if line.end == corner and cross(blocker.ends(), line) {
+      is_inside_all(line.start, wall.line, at_start, at_end)
+    }
+  } by {
+    segment.side_is_turn(blocker, line.start)
+    segment.side_is_turn(blocker, corner)
+    segment.side_is_turn(wall, line.start)
+    segment.side_is_turn(wall, corner)
+    prove wall.line.height(line.start) > 0
+    plane.turns_of_a_crossing(wall.start, wall.end, line.start, corner)
+    prove turn_of(line.start, corner, wall.start) < 0 and turn_of(line.start, corner, wall.end) > 0
+    plane.turn_rotates(line.start, wall.start, corner)
+    plane.turn_rotates(corner, line.start, wall.start)
+    plane.turn_rotates(line.start, corner, wall.end)
+    prove turn_of(corner, line.start, wall.start) > 0 and turn_of(corner, wall.end, line.start) > 0
+  }
+}
+
+// Whether a point of a blocker is in front of an edge, on a line that drops onto it, and the
+// blocker passes from one side of that line to the other.
+spec fn passes_under(blocker: Segment, point: Point, line: Ends, edge: Segment) -> Bool {
+  blocker.spans(point)
+    and edge.line.height(point) > 0
+    and edge.line.advance(line.start, point) == 0
+    and sign_of(edge.line.advance(line.start, blocker.start))
+        * sign_of(edge.line.advance(line.start, blocker.end))
+      < 0
+    and blocker.course().dot(edge.course()) != 0
+    and sign_of(blocker.line.height(line.start)) == sign_of(blocker.course().dot(edge.course()))
+}
+
+proof fn crosser_is_over_edge(blocker: Segment, edge: Segment) {
+  require blocker.is_sound() and edge.is_sound()
+  claim every line: Ends {
+    if is_drop(line, edge) and cross(blocker.ends(), line) {
+      any point: Point { passes_under(blocker, point, line, edge) }
+    }
+  } by {
+    prove every point: Point {
+      if blocker.ends().spans(point) and line.spans(point) {
+        passes_under(blocker, point, line, edge)
+      }
+    } by {
+      crossing_is_under(blocker, point, line, edge)
+    }
+  }
+}
+
+proof fn crossing_is_under(blocker: Segment, point: Point, line: Ends, edge: Segment) {
+  require blocker.is_sound() and edge.is_sound() and is_drop(line, edge)
+  require terms.straddles(blocker.ends(), line) and terms.straddles(line, blocker.ends())
+  require blocker.ends().spans(point) and line.spans(point)
+  claim passes_under(blocker, point, line, edge)
+
+  spec (course, top, foot) = (edge.course(), line.start, line.end)
+  spec up = Arrow { x: -course.y, y: course.x }
+  segment.spans_between_ends(blocker, point)
+  segment.side_is_turn(blocker, top)
+  segment.side_is_turn(blocker, foot)
+
+  // The blocker's ends are on either side.
+  arrow.parallel_scales(up, line.way(), way(top, blocker.start))
+  arrow.parallel_scales(up, line.way(), way(top, blocker.end))
+  spec sense = sign_of(up.dot(line.way()))
+  prove turn_of(top, foot, blocker.start) == -sense * sign_of(edge.line.advance(top, blocker.start))
+  prove turn_of(top, foot, blocker.end) == -sense * sign_of(edge.line.advance(top, blocker.end))
+  plane.height_from(edge.line, foot, top)
+  prove up.dot(line.way()) == -course.cross(way(foot, top))
+  prove edge.line.height(top) > 0 and sense == -1
+
+  // The point is straight below the top, and above the foot.
+  plane.between_is_level(course, top, foot, point)
+  plane.advances_add(course, point, top, foot)
+  plane.advances_add(up, foot, point, top)
+  plane.advances_add(up, point, foot, top)
+  prove edge.line.advance(top, point) == 0
+  plane.height_from(blocker.line, point, top)
+  plane.height_from(blocker.line, point, foot)
+  arrow.parallel_scales(up, way(point, top), blocker.course())
+  arrow.parallel_scales(up, way(point, foot), blocker.course())
+  arrow.parallel_scales(up, way(point, foot), way(point, top))
+  prove up.dot(way(point, top)) > 0 and up.dot(way(foot, point)) > 0
+  plane.height_from(edge.line, foot, point)
+  prove edge.line.height(point) > 0
+  prove blocker.course().cross(up) == blocker.course().dot(course)
+}
+
+// A line that drops across a blocker starts behind the wall that's in front of the edge, between
+// its ends.
+proof fn crosser_hides_edge(
+  blocker: Segment,
+  wall: Segment,
+  edge: Segment,
+  at_start: Line,
+  at_end: Line,
+) {
+  spec along = sign_of(blocker.course().dot(edge.course()))
+
+  require edge.is_sound() and blocker.is_sound() and wall.is_sound()
+  require wall.course() == blocker.course().times(along)
+  require every point: Point {
+    wall.line.height(point) == along * blocker.line.height(point)
+  }
+
+  require every point: Point {
+    not blocker.spans(point) or edge.line.height(point) < 0 or wall.spans(point)
+  }
+
+  require blocker.ends().has_end(wall.start) or edge.line.height(wall.start) == 0
+  require blocker.ends().has_end(wall.end) or edge.line.height(wall.end) == 0
+  require every point: Point {
+    at_start.height(point) == -edge.line.advance(point, wall.start)
+  }
+
+  require every point: Point { at_end.height(point) == edge.line.advance(point, wall.end) }
+
+  claim every line: Ends {
+    every point: Point {
+      if passes_under(blocker, point, line, edge) {
+        is_inside_all(line.start, wall.line, at_start, at_end)
+      }
+    }
+  } by {
+    prove wall.spans(point) and wall.course().dot(edge.course()) > 0
+    plane.runs_along(wall.line, point, wall.start)
+    plane.runs_along(wall.line, point, wall.end)
+    arrow.parallel_scales(wall.course(), way(point, wall.start), edge.course())
+    arrow.parallel_scales(wall.course(), way(point, wall.end), edge.course())
+    arrow.parallel_heads_alike(wall.course(), way(point, wall.start))
+    arrow.parallel_heads_alike(wall.course(), way(point, wall.end))
+    prove wall.line.advance(point, wall.start) <= 0 <= wall.line.advance(point, wall.end)
+    plane.advances_add(edge.course(), line.start, point, wall.start)
+    plane.advances_add(edge.course(), line.start, point, wall.end)
+    if way(point, wall.start).is_zero() { plane.same_place_same_side(edge.line, point, wall.start) }
+    if way(point, wall.end).is_zero() { plane.same_place_same_side(edge.line, point, wall.end) }
+    prove edge.line.advance(line.start, wall.start) < 0 < edge.line.advance(line.start, wall.end)
+  }
+}

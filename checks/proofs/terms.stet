@@ -32,3 +32,23 @@ pub proof fn a_waist_between_two_dents_is_a_violation() {
 
   prove is_neck(from_to(at(119, 90), f), glass, 1, 4, 31, true)
 }
+
+pub proof fn a_wall_is_crossed() {
+  spec (wall, line) = (from_to(at(10, -5), at(12, 5)), from_to(at(900, 0), at(0, 0)))
+  claim not crosses_nothing(line.start, line.end, [wall])
+
+  prove wall.spans(at(11, 0)) and line.spans(at(11, 0))
+  prove cross(wall, line)
+}
+
+pub proof fn crosses_either_way(edge: Ends, line: Ends) {
+  claim cross(edge, line) == cross(edge, line.turned())
+
+  plane.turn_rotates(line.start, line.end, edge.start)
+  plane.turn_rotates(line.end, edge.start, line.start)
+  plane.turn_rotates(line.end, line.start, edge.start)
+  plane.turn_rotates(line.start, line.end, edge.end)
+  plane.turn_rotates(line.end, edge.end, line.start)
+  plane.turn_rotates(line.end, line.start, edge.end)
+  prove every point: Point { line.spans(point) == line.turned().spans(point) }
+}

@@ -74,3 +74,27 @@ pub proof fn stepping_off(line: Line, near: Point, far: Point, distance: Int) {
   prove line.room(near, distance) * (f * f)
     == line.room(far, distance) * (n * n) + rise * rise + line.height(near) * rise * (2 * f)
 }
+
+// If c is to the left of the way from a to b and d is to its right, then that way leads leftward
+// across the way from c to d.
+pub proof fn turns_of_a_crossing(a: Point, b: Point, c: Point, d: Point) {
+  require turn_of(a, b, c) > 0 and turn_of(a, b, d) < 0
+  claim turn_of(c, d, a) < 0 or turn_of(c, d, b) > 0
+
+  spec (sa, sb, sc, sd) = (a.scale.value(), b.scale.value(), c.scale.value(), d.scale.value())
+  spec (to_c, to_d) = (way(a, b).cross(way(a, c)), way(a, b).cross(way(a, d)))
+  spec (to_a, to_b) = (way(c, d).cross(way(c, a)), way(c, d).cross(way(c, b)))
+  prove to_c * (sd * sc) - to_d * (sc * sc) == to_b * (sa * sa) - to_a * (sb * sa)
+}
+
+// A point between two that are level in some direction is level with them.
+pub proof fn between_is_level(direction: Arrow, a: Point, b: Point, point: Point) {
+  require direction.dot(way(a, b)) == 0 and not way(a, b).is_zero() and lies_between(point, a, b)
+  claim direction.dot(way(a, point)) == 0
+
+  prove way(a, point).cross(way(a, b)) * point.scale.value()
+    == -way(point, a).cross(way(point, b)) * a.scale.value()
+  prove way(a, b).cross(way(a, point)) == 0
+
+  arrow.parallel_scales(way(a, b), way(a, point), direction)
+}
