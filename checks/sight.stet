@@ -400,8 +400,6 @@ fn Beam.shadow_against(
     if is_due and cross(edge.ends(), path.ends()) { area.is_reached_by(edge) }
   } by {
     crossing_is_on_both(edge, path)
-    segment.spans_its_ends(path)
-    prove every point: Point { not path.spans(point) or area.has(point) }
   }
 
   // The nearer a blocker is to a corner, the more of the window it hides.

@@ -232,44 +232,7 @@ pub fn Index.near(self, edge: Segment, distance: Int) -> List<Size> {
     }
   }
 
-  area = Area.near(edge, distance)
-  prove every other: Segment {
-    every entry: Entry {
-      if distance >= 0
-          and edge.is_sound()
-          and other.is_sound()
-          and entry.diagonal.follows(other)
-          and are_within(edge, other, distance) {
-        area.takes_in(entry.diagonal)
-      }
-    }
-  } by {
-    within_seems_near(edge, other, area.diagonal, entry.diagonal, distance)
-  }
-
-  @find(area)
-}
-
-proof fn within_seems_near(
-  a: Segment,
-  b: Segment,
-  rough_a: Diagonal,
-  rough_b: Diagonal,
-  distance: Int,
-) {
-  require a.is_sound() and b.is_sound() and rough_a.follows(a) and rough_b.follows(b)
-  require distance >= 0 and are_within(a, b, distance)
-  claim rough_a.seems_near(rough_b, distance)
-
-  prove every on_a: Point {
-    every on_b: Point {
-      if a.spans(on_a) and b.spans(on_b) and are_near(on_a, on_b, distance) {
-        rough_a.seems_near(rough_b, distance)
-      }
-    }
-  } by {
-    near_segments_seem_near(a, b, rough_a, rough_b, on_a, on_b, distance)
-  }
+  @find(Area.near(edge, distance))
 }
 
 // Returns the positions of the segments that reach into the area, and perhaps of some others that
@@ -372,7 +335,6 @@ pub fn Search.next(edit self) -> Size? {
         spec unsorted = @waiting
         @waiting[older..].sort_by(lead => -lead.gap)
         prove is_permutation(@waiting, unsorted)
-        prove every entry: Entry { not leads_to(unsorted, entry) or leads_to(@waiting, entry) }
       }
     }
   }
@@ -380,10 +342,6 @@ pub fn Search.next(edit self) -> Size? {
 
 fn Entry.may_reach(self, area: Area) -> Bool {
   claim if area.takes_in(@diagonal) { result }
-
-  proof if area.takes_in(@diagonal) {
-    bounds.holder_reaches(area.diagonal, @diagonal, area.distance, area.strip)
-  }
 
   @diagonal.bounds.meets(area.bounds) and area.strip.may_be_near(@diagonal, area.distance)
 }

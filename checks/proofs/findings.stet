@@ -324,9 +324,6 @@ proof fn own_edges_are_not_crossed(blockers: Blockers, line: Measure) {
 
   claim is_clear(line, edges)
 
-  spec path = Ends { start: line.from, end: line.to }
   segment.side_is_turn(edges[first], line.from)
   segment.side_is_turn(edges[second], line.to)
-  prove not terms.cross(edges[first].ends(), path) and not terms.cross(edges[second].ends(), path)
-  prove every edge in edges { not terms.cross(edge.ends(), path) }
 }

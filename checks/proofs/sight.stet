@@ -184,9 +184,7 @@ proof fn pieces_surround(shadow: Segment, whole: Segment) {
   }
 
   segment.spans_its_ends(shadow)
-  segment.spans_its_ends(whole)
   if has_before { segment.ends_make_a_part(whole, whole.start, shadow.start) }
-  if has_after { segment.ends_make_a_part(whole, shadow.end, whole.end) }
 }
 
 spec fn is_left_of_all(point: Point, first: Line, second: Line, third: Line) -> Bool {
@@ -390,8 +388,6 @@ proof fn crosser_hides_corner(
   } by {
     segment.side_is_turn(blocker, line.start)
     segment.side_is_turn(blocker, corner)
-    segment.side_is_turn(wall, line.start)
-    segment.side_is_turn(wall, corner)
     prove wall.line.height(line.start) > 0
     plane.turns_of_a_crossing(wall.start, wall.end, line.start, corner)
     prove turn_of(line.start, corner, wall.start) < 0 and turn_of(line.start, corner, wall.end) > 0

@@ -38,7 +38,6 @@ pub proof fn a_wall_is_crossed() {
   claim not crosses_nothing(line.start, line.end, [wall])
 
   prove wall.spans(at(11, 0)) and line.spans(at(11, 0))
-  prove cross(wall, line)
 }
 
 pub proof fn crosses_either_way(edge: Ends, line: Ends) {
@@ -46,9 +45,7 @@ pub proof fn crosses_either_way(edge: Ends, line: Ends) {
 
   plane.turn_rotates(line.start, line.end, edge.start)
   plane.turn_rotates(line.end, edge.start, line.start)
-  plane.turn_rotates(line.end, line.start, edge.start)
   plane.turn_rotates(line.start, line.end, edge.end)
   plane.turn_rotates(line.end, edge.end, line.start)
-  plane.turn_rotates(line.end, line.start, edge.end)
   prove every point: Point { line.spans(point) == line.turned().spans(point) }
 }

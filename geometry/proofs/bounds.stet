@@ -76,14 +76,6 @@ pub proof fn holders_reach(
   leaning_diagonal_spans(strip_a, box_b, b)
 }
 
-pub proof fn holder_reaches(a: Diagonal, b: Diagonal, distance: Int, strip_a: Strip) {
-  require a.seems_near(b, distance) and strip_a.holds(a)
-  claim strip_a.reaches(b, distance)
-
-  prove a.reads_near(b, strip_a.gauge(), distance)
-    and a.reads_near(b, strip_a.gauge().times(-1), distance)
-}
-
 // What two points read bounds what the way between them does.
 proof fn readings_differ(gauge: Arrow, a: Point, b: Point, high: Int, low: Int, gap: Int) {
   require reads_at_most(gauge, a, high) and reads_at_most(gauge.times(-1), b, -low)
@@ -180,7 +172,6 @@ pub proof fn joined_holds_line(
   require line.is_sound() and a.spans(line.start) and b.spans(line.end) and line.spans(point)
   claim meets_all_through(box, point)
 
-  holds_all_between(rough_a.bounds, a, line.start)
   holds_all_between(rough_b.bounds, b, line.end)
   holds_all_between(box, line, point)
   prove every other: Segment {
@@ -201,17 +192,12 @@ proof fn shorter_than_around(box: Bounds, a: Point, b: Point, limit: Int) {
 
   spec (step, scale) = (way(a, b), a.scale.value() * b.scale.value())
   spec (width, height) = ((box.right - box.left) * scale, (box.top - box.bottom) * scale)
-  prove -width <= step.x <= width and -height <= step.y <= height
-  prove limit * scale > width + height
   under_the_sum(step, width, height, limit * scale)
 }
 
 proof fn under_the_sum(step: Arrow, width: Int, height: Int, most: Int) {
   require -width <= step.x <= width and -height <= step.y <= height and most > width + height
   claim step.dot(step) < most * most
-
-  prove step.x * step.x <= width * width and step.y * step.y <= height * height
-  prove (width + height) * (width + height) < most * most
 }
 
 proof fn near_in_each_coordinate(a: Point, b: Point, distance: Int) {

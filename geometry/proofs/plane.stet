@@ -94,7 +94,6 @@ pub proof fn between_is_level(direction: Arrow, a: Point, b: Point, point: Point
 
   prove way(a, point).cross(way(a, b)) * point.scale.value()
     == -way(point, a).cross(way(point, b)) * a.scale.value()
-  prove way(a, b).cross(way(a, point)) == 0
 
   arrow.parallel_scales(way(a, b), way(a, point), direction)
 }

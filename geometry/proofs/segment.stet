@@ -351,8 +351,6 @@ pub proof fn ends_are_near(segment: Segment, point: Point, limit: Int) {
     and are_closer_than(segment.start, segment.end, limit)
   claim are_closer_than(segment.start, point, limit) and are_closer_than(segment.end, point, limit)
 
-  spans_its_ends(segment)
-  measure.closer_either_way(segment.start, segment.end, limit)
   moving_away(segment, segment.start, point, segment.end, limit)
   moving_away(segment, segment.end, point, segment.start, limit)
 }
