@@ -18,6 +18,9 @@ import ../geometry/segment { Segment }
 import ./square { Side, is_square_to_either, is_straight_across }
 import ./terms { cross, is_in_the_way }
 
+// A search that tries more edges than this before it finds a blocker has started in a bad place.
+const max_quick_tries = 32
+
 // All of a scene's edges but the two at these positions, which are being measured.
 pub data Blockers { edges: [Segment], index: read Index, first: Size, second: Size }
 
@@ -230,7 +233,7 @@ fn Beam.shorter_line(self, best: Measure?, blockers: Blockers, limit: Int) -> Me
 
   // The parts are tried in their sorted order, so that the first of those that tie wins.
   var shortest: Measure? = none
-  var waiting: List<Segment> = [@window.forward()]
+  var waiting: List<Segment> = [@window.forward()], lookout: Point? = none
   while waiting.pop() is some(part) {
     invariant if @is_sound() { are_forward_parts(waiting, @window) }
     invariant if @is_sound() and shortest is some(line) { is_sight_line(line, @source, @target) }
@@ -249,7 +252,7 @@ fn Beam.shorter_line(self, best: Measure?, blockers: Blockers, limit: Int) -> Me
 
     line = @shortest_from(part) else continue
     if not (beats(line, best, limit) and improves_on(line, shortest)) { continue }
-    if @shadow_against(line, part, blockers, limit) is some(shadow) {
+    if @shadow_against(line, part, blockers, limit, edit lookout) is some(shadow) {
       waiting.append(outside_of(shadow, part))
     } else {
       shortest = line
@@ -377,6 +380,7 @@ fn Beam.shadow_against(
   part: Segment,
   blockers: Blockers,
   limit: Int,
+  edit lookout: Point?,
 ) -> Segment? {
   claim if @is_sound() and part.is_sound() and result is some(shadow) {
     shadow.is_part_of(part) and every other: Ends {
@@ -402,16 +406,22 @@ fn Beam.shadow_against(
     crossing_is_on_both(edge, path)
   }
 
-  // The nearer a blocker is to a corner, the more of the window it hides.
-  var search = blockers.index.search(area, line.to)
+  // The nearer a blocker is to a corner, the more of the window it hides, so the search starts
+  // there. But many edges may meet at the corner and hide nothing. The lookout then moves to the
+  // blocker that was found, so that the beam's later searches needn't try them all again.
+  var search = blockers.index.search(area, lookout else line.to), tries = 0
   while search.next() is some(at) {
     invariant every k, edge in blockers.edges {
       if is_due and blockers.has(k) and cross(edge.ends(), path.ends()) { search.will_offer(k) }
     }
 
+    tries += 1
     if at == blockers.first or at == blockers.second { continue }
     shadow = @shadow_of(blockers.edges[at], part) else continue
-    if is_parallel or shadow.has(line.from) { return shadow }
+    if is_parallel or shadow.has(line.from) {
+      if tries > max_quick_tries { lookout = blockers.edges[at].start }
+      return shadow
+    }
   }
 
   none

@@ -269,17 +269,19 @@ fn collect(content: Content, area: Area, edit found: List<Size>) {
 // Offers the positions of the segments that reach into an area, and perhaps of some others, one at
 // a time. Those nearest to its origin come first, roughly, so a search that stops near there costs
 // little however much the area holds.
-pub type Search { area: Area, origin: Bounds, entries: [Entry], waiting: List<Lead> }
+pub type Search { area: Area, origin: Bounds, entries: [Entry], waiting: Heap<Lead> }
 
 // A part of the index that a search has yet to open, with its gap from the origin.
 data Lead { content: read Content, gap: i128 }
+
+fn is_nearer(a: Lead, b: Lead) -> Bool { a.gap < b.gap }
 
 pub spec fn Search.will_offer(self, position: Int) -> Bool {
   any entry: Entry { entry.position == position and @is_ahead(entry) }
 }
 
 spec fn Search.is_ahead(self, entry: Entry) -> Bool {
-  @area.takes_in(entry.diagonal) and (@entries.has(entry) or leads_to(@waiting, entry))
+  @area.takes_in(entry.diagonal) and (@entries.has(entry) or leads_to(@waiting.items(), entry))
 }
 
 spec fn leads_to(leads: [Lead], entry: Entry) -> Bool {
@@ -293,7 +295,9 @@ pub fn Index.search(self, take area: Area, origin: Point) -> Search {
     }
   }
 
-  Search { area, origin: around(origin), entries: [], waiting: [Lead { content: @root, gap: 0 }] }
+  var waiting = Heap<Lead>()
+  waiting.push(Lead { content: @root, gap: 0 }, is_nearer)
+  Search { area, origin: around(origin), entries: [], waiting }
 }
 
 pub fn Search.next(edit self) -> Size? {
@@ -313,28 +317,19 @@ pub fn Search.next(edit self) -> Size? {
       continue
     }
 
-    match (try @waiting.pop()).content {
+    match (try @waiting.pop(is_nearer)).content {
       :entries(entries) => @entries = entries
-      :branches(branches) => {
-        older = @waiting.size
-        spec before = @waiting
-        for at, branch in branches {
-          invariant older <= @waiting.size and every entry: Entry {
-            if @area.takes_in(entry.diagonal)
-                and (leads_to(before, entry)
-                  or any done in branches[..at] { has_entry(done.content, entry) }) {
-              leads_to(@waiting, entry)
-            }
-          }
-
-          if branch.may_reach(@area) {
-            @waiting.push(Lead { content: branch.content, gap: branch.bounds.gap_to(@origin) })
-          }
+      :branches(branches) => for at, branch in branches {
+        invariant @area == old @area and every entry: Entry {
+          not (old self).is_ahead(entry)
+            or @is_ahead(entry)
+            or any later in branches[at..] { has_entry(later.content, entry) }
         }
 
-        spec unsorted = @waiting
-        @waiting[older..].sort_by(lead => -lead.gap)
-        prove is_permutation(@waiting, unsorted)
+        if branch.may_reach(@area) {
+          gap = branch.bounds.gap_to(@origin)
+          @waiting.push(Lead { content: branch.content, gap }, is_nearer)
+        }
       }
     }
   }
