@@ -6,8 +6,8 @@ None.
 ## Rules that must always hold
 1. A feature right at its limit passes, and one that's under it by any amount fails.
 2. No neck, gap or margin that's too small is missed, however deep in the artwork its edge lies and
-   however narrow the opening that it's seen through. Two separate pieces, or two holes, that are too
-   close are reported at their true distance, exactly.
+   however narrow the opening that it's seen through. Two separate pieces, or two holes, that are
+   too close are reported at their true distance, exactly.
 3. A neck is measured through material and a gap through empty space. No neck, gap or margin is
    measured across a third edge, wherever along the line that edge lies.
 4. Edges that meet at a corner are judged by the angle limit alone.

@@ -104,13 +104,18 @@ margin is a plain distance, and doesn't use this rule.
 ## Speed
 Three rules take 1 to 3 seconds on 100,000 edges, and 10 to 35 seconds and about 2 GB on a million,
 even with trouble everywhere (bench/main.stet). A wide margin costs no more than a narrow one where
-the two layers' edges are far apart. These are much slower:
+the two layers' edges are far apart. One that fails 25 or 30 rows deep into 100,000 edges of
+lettering, dots or pads takes 1 to 5 seconds, whichever way the card's edges run, where passing
+takes half a second (test/deep_margin.stet times some). These are slower:
 - A width or a spacing that spans hundreds of edges. A pad with 2,000 sides that's too small takes
-  5 seconds.
-- A margin that fails deep into a crowded drawing. On 100,000 edges, that takes 4 seconds at 15 rows
-  of shapes deep, and 30 at 30 rows.
+  over a second.
+- A margin that reaches much deeper into a regular pattern, whose rows it can see between. On 100 by
+  100 dots, 50 rows take 6 seconds, and all 100 take 30.
+- A deep margin inside a finely curved card, where each edge is paired with dozens of the card's.
+  With 360 sides, 25 rows deep into 80,000 edges takes 5 to 20 seconds.
 - Thousands of polygons that overlap each other or meet at one point. A fan of 2,000 triangles takes
-  4 seconds, and the time grows with the square of their number.
+  4 seconds, and the time grows with the square of their number. If they only touch at the point, a
+  width reports nearly every two edges there, which takes 11 seconds for 300 triangles.
 
 ## What's proved
 These hold for every call that returns spots. They start from the edges of the fused layers and of
@@ -121,6 +126,8 @@ them exactly.
 - A finding's line starts on its first edge and ends on its last.
 - A `:too_close` or `:touching` finding's line is strictly shorter than its rule's distance, by exact
   arithmetic on its two ends.
+- A `:too_close` line crosses no edge of its rule's layers, wherever along the line that edge lies.
+  That it doesn't pass through an outline exactly at a corner is only tested.
 - For a width or a spacing, a `:too_close` line goes straight across. Where the outline touches
   itself, the proof lets any corner at that point make it square.
 - A `:sharp_corner` is where its two edges meet, and is strictly under the rule's angle.
@@ -148,10 +155,12 @@ Indexes, and the ranges of distances and angles, are checked at run time too.
 
 ## What's only tested
 The rest is tested by examples and on random drawings:
-- Fusing, what's uncovered, that a line is clear and the shortest for its pair, that no other pairs
-  are reported, which findings adjoin, and the labels are compared with a separate, slow model. So
-  are the necks, touches and corners that the proof leaves out. The drawings have from one polygon
-  to over two hundred in a layer.
+- Fusing, what's uncovered, that a line runs through the right space and is the shortest for its
+  pair, that no other pairs are reported, which findings adjoin, and the labels are compared with a
+  separate, slow model. So are the necks, touches and corners that the proof leaves out. The
+  drawings have from one polygon to over two hundred in a layer.
+- The search for a pair's line gives the very same one as looking at every edge around the pair,
+  even where lines tie. A margin is measured through up to 40 narrow slits, unless one is plugged.
 - That nothing is missed, from the shapes alone: two separate triangles, two dents of one piece and
   a margin around a jagged shape fail just when they're too close, by their true distance. Ragged
   pieces and holes are reported at their true distance too. Wherever a disc under the limit is wedged
