@@ -145,9 +145,10 @@ fn Scene.judge_pairs(self, task: Task, limit: Distance) -> List<Finding> {
 
   var found = List<Finding>()
   for first in 0..@edges.size {
-    // The pairs come in rising order, so none comes twice, and none that has to be found is passed
-    // over.
+    // No pair that has to be found is passed over.
     invariant meets_demands(found, task, @edges, limit, first)
+
+    // The pairs come in rising order, so none comes twice.
     invariant has_each_pair_once(found) and every finding in found { finding.first < first }
 
     neighbors = @neighbors(first, task, limit)

@@ -171,7 +171,6 @@ proof fn pieces_surround(shadow: Segment, whole: Segment) {
       (has_before and before.spans(point)) or (has_after and after.spans(point))
     }
   } by {
-    segment.spans_its_ends(shadow)
     segment.sorted_along(whole, whole.start, shadow.start)
     segment.sorted_along(whole, shadow.end, whole.end)
     plane.advances_add(whole.course(), whole.start, point, shadow.start)
@@ -391,7 +390,6 @@ proof fn crosser_hides_corner(
     prove wall.line.height(line.start) > 0
     plane.turns_of_a_crossing(wall.start, wall.end, line.start, corner)
     prove turn_of(line.start, corner, wall.start) < 0 and turn_of(line.start, corner, wall.end) > 0
-    plane.turn_rotates(line.start, wall.start, corner)
     plane.turn_rotates(corner, line.start, wall.start)
     plane.turn_rotates(line.start, corner, wall.end)
     prove turn_of(corner, line.start, wall.start) > 0 and turn_of(corner, wall.end, line.start) > 0
