@@ -1,17 +1,23 @@
 # Notes
 
 ## Open questions
-None.
+1. A tip allowance is a fourth field of `Minimum`, since it's part of a rule. So a program that takes
+   a `Minimum` apart by a pattern with just the old three fields has to add `..`, and one that saves
+   rules as JSON writes the new field. A new case of `Rule` would have broken every match instead.
+   Is that close enough to "still build and print the same"?
+2. A stretch's depth is "from a corner on it to any point of it, counting its ends". Is it right that
+   it's never measured from one end to the other, unless one of them is a corner? That only matters
+   for a taper whose sides are more than 60° apart.
 
 ## Rules that must always hold
 1. A feature right at its limit passes, and one that's under it by any amount fails.
 2. No neck, gap or margin that's too small is missed, however deep in the artwork its edge lies and
    however narrow the opening that it's seen through. Two separate pieces, or two holes, that are
-   too close are reported at their true distance, exactly.
+   too close are reported at their true distance, exactly. The one exception is a forgiven tip.
 3. A neck is measured through material and a gap through empty space. No neck, gap or margin is
    measured across a third edge, wherever along the line that edge lies.
 4. Edges that meet at a corner are judged by the angle limit alone.
-5. Each violating pair of edges appears once per rule, in exactly one trouble spot.
+5. Each violating pair of edges appears once per rule, in exactly one spot, reported or forgiven.
 6. A trouble spot's measuring line is the shortest of all its findings.
 7. The same material gives the same trouble spots, however it's drawn. Redundant vertices never
    create a new one.
@@ -23,6 +29,13 @@ None.
 11. What the outer layer doesn't cover is reported, even at a margin of 0.
 12. A width or a gap is measured straight across, by a line that stands square to the outline at one
     end or both. So a round pad, hole or stroke end is judged by its width across.
+13. A spot is forgiven just if it's a tip whose depth is at most its rule's tip allowance. A tip has
+    only findings that are too close, is all on one loop, and is at most half as deep as that loop is
+    across. Both comparisons are exact.
+14. The reported and the forgiven spots together are exactly those that the rules give with no
+    allowance, each once and unchanged.
+15. Nothing is forgiven that lies between two loops, or that's deeper than the allowance.
+16. Raising an allowance never brings a spot back.
 
 ## Other rules that a user would notice
 - Where an inner edge and an outer edge run together, they're reported as touching, and no margin
@@ -36,3 +49,7 @@ None.
 - A spot where a hole in the outer layer lies wholly under the inner one has just the outer layer's
   labels, since its lines end on the hole.
 - A layer that no rule names isn't looked at, apart from its name.
+- A spot's `rule` is the one that the caller gave, with its tip allowance. A rule's text leaves the
+  allowance out, as it does the angle.
+- If an edge reaches the rule's distance exactly at a corner, that corner is on the tip's stretch. A
+  point where the outline touches itself is a corner of each loop there, even one that runs straight.
