@@ -33,6 +33,10 @@ pub fn Measure.is_under(self, limit: Int) -> Bool {
   @numerator.compare(Number(limit).times(Number(limit)).times(@denominator)) < 0
 }
 
+pub fn Measure.is_over(self, limit: Int) -> Bool {
+  @numerator.compare(Number(limit).times(Number(limit)).times(@denominator)) > 0
+}
+
 pub fn Measure.is_shorter_than(self, other: Measure) -> Bool {
   claim result == is_shorter(self, other)
 

@@ -99,6 +99,25 @@ pub fn Number.floor_div(self, divisor: Number) -> Number {
   from_big(division.quotient)
 }
 
+// Divides, and rounds up.
+pub fn Number.ceil_div(self, divisor: Number) -> Number { @negated().floor_div(divisor).negated() }
+
+// Returns the square root, rounded down.
+pub fn Number.floor_sqrt(self) -> Number {
+  require @sign() >= 0
+
+  match self {
+    :small(n) => :small(n.isqrt())
+    :large(n) => from_big(n.magnitude.sqrt().to_integer())
+  }
+}
+
+// Returns the square root, rounded up.
+pub fn Number.ceil_sqrt(self) -> Number {
+  root = @floor_sqrt()
+  if root.times(root) == self { root } else { root.plus(Number(1)) }
+}
+
 // Divides by a factor. The gcd of large numbers isn't proved, so this checks that nothing is left.
 pub fn Number.exact_div(self, factor: Number) -> Number {
   claim result.value() * factor.value() == @value() and factor.value() != 0

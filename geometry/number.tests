@@ -25,3 +25,11 @@ test "a factor divides exactly, however large the numbers are" (n: Int, factor: 
   if factor == 0 { return }
   expect Number(n).times(Number(factor)).exact_div(Number(factor)) == Number(n)
 }
+
+test "a square root is rounded only if it isn't whole" {
+  root = Number(each(2, 3_037_000_499, 3_037_000_500, Int.max_value()))
+  (square, one) = (root.times(root), Number(1))
+  expect square.floor_sqrt() == root and square.ceil_sqrt() == root
+  expect square.plus(one).floor_sqrt() == root and square.plus(one).ceil_sqrt() == root.plus(one)
+  expect square.minus(one).floor_sqrt() == root.minus(one) and square.minus(one).ceil_sqrt() == root
+}
