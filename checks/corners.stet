@@ -92,6 +92,25 @@ pub fn Corners.side(self, edge: Size, edges: [Segment]) -> Side {
   }
 }
 
+// Returns the edges of each closed loop in order. A loop follows the corners that the region lies in.
+pub fn Corners.loops(self) -> List<List<Size>> {
+  var loops = List<List<Size>>(), is_taken = List.filled(@following.size, false)
+  for start in 0..@following.size {
+    if is_taken[start] { continue }
+    var edges = List<Size>(), edge = start
+    while not is_taken[edge] {
+      is_taken[edge] = true
+      edges.push(edge)
+      edge = @following[edge]
+    }
+
+    if edge != start { panic("a boundary is made of closed loops") }
+    loops.push(edges)
+  }
+
+  loops
+}
+
 // Whether the boundary arrives by one edge and leaves by the other, with the region between them.
 pub fn Corners.is_inner(self, arriving: Size, leaving: Size) -> Bool {
   claim result == @has_inner(arriving, leaving)

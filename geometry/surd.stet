@@ -7,10 +7,6 @@ import ./number { Number }
 pub data Surd { whole: Number, factor: Number, radicand: Number, divisor: Number }
   where radicand.sign() >= 0 and divisor.sign() > 0
 
-pub fn Surd.fraction(take numerator: Number, take denominator: Number) -> Surd {
-  Surd { whole: numerator, factor: Number(0), radicand: Number(0), divisor: denominator }
-}
-
 pub fn Surd.times(self, scale: Number) -> Surd {
   Surd { ..self, whole: @whole.times(scale), factor: @factor.times(scale) }
 }
