@@ -9,6 +9,7 @@ import big
 import ./checks/findings as judging
 import ./checks/spots
 import ./checks/terms
+import ./checks/tips { Loops }
 import ./geometry/angle
 import ./geometry/boundary { are_sound, checked, has_no_repeats, outline_of }
 import ./geometry/measure { Measure, is_shorter }
@@ -35,8 +36,37 @@ Problem is Shown {
   }
 }
 
-// Returns the trouble spots of each rule in turn. It's empty if the layers pass.
+// Returns the trouble spots of each rule in turn, apart from the tips that it forgives. It's empty
+// if the layers pass.
 pub fn check(layers: [Layer], rules: [Rule]) -> List<Spot> fails Problem {
+  claim if check_rules(layers, rules) returns outcomes {
+    succeeds and result == reported_in(outcomes)
+  }
+
+  var reported = List<Spot>()
+  for outcome in take check_rules(layers, rules) {
+    if take outcome is :reported(spot) { reported.push(spot) }
+  }
+
+  reported
+}
+
+// Returns just the spots that check leaves out, in the order that it would have given them. It
+// refuses the same input.
+pub fn forgiven(layers: [Layer], rules: [Rule]) -> List<ForgivenSpot> fails Problem {
+  claim if check_rules(layers, rules) returns outcomes {
+    succeeds and result == forgiven_in(outcomes)
+  }
+
+  var let_through = List<ForgivenSpot>()
+  for outcome in take check_rules(layers, rules) {
+    if take outcome is :forgiven(tip) { let_through.push(tip) }
+  }
+
+  let_through
+}
+
+fn check_rules(layers: [Layer], rules: [Rule]) -> List<Outcome> {
   // So check_rule's claims hold of each rule's spots, and none of those is left out.
   claim if fuse_layers(layers, rules) returns fused {
     succeeds and result == rules.flat_map(rule => check_rule(rule, fused))
@@ -67,8 +97,8 @@ fn material_named(materials: Map<Text, Material>, name: Str) -> read Material {
   materials.get(name) else panic("every layer that a rule names has been fused")
 }
 
-fn check_rule(rule: Rule, materials: Map<Text, Material>) -> List<Spot> {
-  claim every spot in result { spot.rule == rule }
+fn check_rule(rule: Rule, materials: Map<Text, Material>) -> List<Outcome> {
+  claim every outcome in result { outcome.spot().rule == rule }
   claim has_each_pair_once(rule, findings_in(result))
   claim every finding in findings_in(result) { finding.is_sharp_if_said(rule) }
   claim match rule {
@@ -101,7 +131,7 @@ fn check_rule(rule: Rule, materials: Map<Text, Material>) -> List<Spot> {
     :width(minimum) | :spacing(minimum) => {
       scene = material_named(materials, minimum.layer).scene_for(rule)
       found = scene.narrows(minimum.distance, minimum.angle)
-      merged = spots_of(rule, found, scene.edges, materials)
+      merged = outcomes_of(rule, found, scene.edges, materials)
       proof narrows_are_shown(rule, minimum, found, scene.edges, findings_in(merged))
       merged
     }
@@ -109,7 +139,7 @@ fn check_rule(rule: Rule, materials: Map<Text, Material>) -> List<Spot> {
       inside = material_named(materials, inner).boundary
       outside = material_named(materials, outer).boundary
       (scene, found) = judging.margins(inside, outside, margin)
-      merged = spots_of(rule, found, scene.edges, materials)
+      merged = outcomes_of(rule, found, scene.edges, materials)
       proof margins_are_shown(rule, inside, outside, found, scene.edges, findings_in(merged))
       merged
     }

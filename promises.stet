@@ -2,7 +2,24 @@
 
 part of necks
 
-spec fn findings_in(spots: [Spot]) -> [Finding] { spots.flat_map(spot => spot.findings) }
+spec fn Outcome.spot(self) -> Spot {
+  match self {
+    :reported(spot) => spot
+    :forgiven(tip) => tip.spot
+  }
+}
+
+spec fn reported_in(outcomes: [Outcome]) -> [Spot] {
+  outcomes.filter_map(outcome => if outcome is :reported(spot) { spot } else { none })
+}
+
+spec fn forgiven_in(outcomes: [Outcome]) -> [ForgivenSpot] {
+  outcomes.filter_map(outcome => if outcome is :forgiven(tip) { tip } else { none })
+}
+
+spec fn findings_in(outcomes: [Outcome]) -> [Finding] {
+  outcomes.flat_map(outcome => outcome.spot().findings)
+}
 
 spec fn has_each_pair_once(rule: Rule, findings: [Finding]) -> Bool {
   every i in 0..findings.size {

@@ -12,19 +12,42 @@ pub type Rule = width(Minimum) | spacing(Minimum) | enclosure(Enclosure)
 
 // Edges that meet at a corner break the rule if it's sharper than the angle, whatever the distance.
 // Any others break it if they face each other at less than the distance, measured straight across.
-pub data Minimum { layer: Text, distance: Distance, angle: Degrees }
+// A tip or a notch that's no deeper than the tip allowance is forgiven.
+pub data Minimum { layer: Text, distance: Distance, angle: Degrees, tip_allowance: Distance = 0 }
+
+// It prints as any record does, but without an allowance of 0, which a caller may never have heard
+// of. Inside a list, a text is quoted as it is inside a record.
+Minimum is Shown {
+  fn text(self) -> Text {
+    listed = "{[@layer]}"
+    layer = listed[1..listed.size - 1]
+    allowance = if @tip_allowance == 0 { "" } else { ", tip_allowance: {@tip_allowance}" }
+    "Minimum \{ layer: {layer}, distance: {@distance}, angle: {@angle}{allowance} }"
+  }
+}
 
 pub data Enclosure { inner: Text, outer: Text, margin: Distance }
 
 // No part of the layer's material may be thinner than the distance, and no tip sharper than the
-// angle.
-pub fn min_width(take layer: Text, distance: Distance, angle: Degrees = 90) -> Rule {
-  :width(Minimum { layer, distance, angle })
+// angle. A thin tip that's no deeper than the allowance is forgiven.
+pub fn min_width(
+  take layer: Text,
+  distance: Distance,
+  angle: Degrees = 90,
+  tip_allowance: Distance = 0,
+) -> Rule {
+  :width(Minimum { layer, distance, angle, tip_allowance })
 }
 
-// No gap in the layer may be narrower than the distance, and no notch sharper than the angle.
-pub fn min_spacing(take layer: Text, distance: Distance, angle: Degrees = 90) -> Rule {
-  :spacing(Minimum { layer, distance, angle })
+// No gap in the layer may be narrower than the distance, and no notch sharper than the angle. A
+// narrow notch that's no deeper than the allowance is forgiven.
+pub fn min_spacing(
+  take layer: Text,
+  distance: Distance,
+  angle: Degrees = 90,
+  tip_allowance: Distance = 0,
+) -> Rule {
+  :spacing(Minimum { layer, distance, angle, tip_allowance })
 }
 
 // The outer layer has to cover the inner one, and reach at least the margin beyond it on all sides.
@@ -36,6 +59,14 @@ pub fn Rule.distance(self) -> Distance {
   match self {
     :width(minimum) | :spacing(minimum) => minimum.distance
     :enclosure(enclosure) => enclosure.margin
+  }
+}
+
+// A margin has none.
+pub fn Rule.tip_allowance(self) -> Distance {
+  match self {
+    :width(minimum) | :spacing(minimum) => minimum.tip_allowance
+    :enclosure(_) => 0
   }
 }
 

@@ -39,20 +39,46 @@ Spot is Shown {
   }
 }
 
-// Merges a rule's findings into spots.
-fn spots_of(
+// A tip or a notch that its rule's allowance lets through, with the least whole allowance that
+// would.
+pub type ForgivenSpot { pub readonly spot: Spot, pub readonly least_allowance: Distance }
+
+ForgivenSpot is Equal
+
+ForgivenSpot is Shown {
+  fn text(self) -> Text { "{@spot}, needs an allowance of {@least_allowance}" }
+}
+
+type Outcome = reported(Spot) | forgiven(ForgivenSpot)
+
+// The least allowance is none for a spot that none could forgive.
+fn outcome_of(take spot: Spot, least_allowance: Distance?) -> Outcome {
+  if least_allowance is some(least) and least <= spot.rule.tip_allowance() {
+    :forgiven(ForgivenSpot { spot, least_allowance: least })
+  } else {
+    :reported(spot)
+  }
+}
+
+// Merges a rule's findings into spots, and decides which of those are forgiven.
+fn outcomes_of(
   rule: Rule,
   found: [judging.Finding],
   edges: [Segment],
   materials: Map<Text, Material>,
-) -> List<Spot> {
+) -> List<Outcome> {
   proved require judging.are_justified(found, rule.distance())
   proved require are_sound(edges) and judging.end_on_their_edges(found, edges)
-  claim every spot in result { spot.rule == rule }
+  claim every outcome in result { outcome.spot().rule == rule }
   claim is_permutation(findings_in(result), found.map(finding => described(rule, finding, edges)))
 
   groups = spots.merge(found, edges, rule.distance())
-  merged = groups.map(group => spot_of(rule, group, edges, materials))
+  loops: Loops? = if rule.tip_allowance() > 0 and groups.size > 0 { Loops(edges) } else { none }
+  merged = groups.map(group => {
+    least = if loops is some(known) { known.least_allowance(group, rule.distance()) } else { none }
+    outcome_of(spot_of(rule, group, edges, materials), least)
+  })
+
   proof flattens_alike(rule, groups, merged, edges)
   proof permutation_map(
     groups.flat_map(group => group),

@@ -92,7 +92,8 @@ pub fn Corners.side(self, edge: Size, edges: [Segment]) -> Side {
   }
 }
 
-// Returns the edges of each closed loop in order. A loop follows the corners that the region lies in.
+// Returns the edges of each closed loop in order. A loop follows the corners that the region lies
+// in.
 pub fn Corners.loops(self) -> List<List<Size>> {
   var loops = List<List<Size>>(), is_taken = List.filled(@following.size, false)
   for start in 0..@following.size {

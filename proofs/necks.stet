@@ -27,12 +27,12 @@ spec fn shown_edge(edges: [Segment], at: Int, is_turned: Bool) -> [Edge] {
 proof fn flattens_alike(
   rule: Rule,
   groups: [List<judging.Finding>],
-  merged: [Spot],
+  merged: [Outcome],
   edges: [Segment],
 ) {
   require merged.size == groups.size
   require every i in 0..groups.size {
-    merged[i].findings == groups[i].map(finding => described(rule, finding, edges))
+    merged[i].spot().findings == groups[i].map(finding => described(rule, finding, edges))
   }
 
   claim findings_in(merged)
