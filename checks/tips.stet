@@ -4,7 +4,7 @@
 // stretch is the part of its loop that holds all of its thin points, and its depth is the greatest
 // distance from a corner of the stretch to any point of it.
 
-import ../geometry/hull { Hull }
+import ../geometry/hull { Hull, Trail }
 import ../geometry/measure { Measure }
 import ../geometry/number { Number }
 import ../geometry/plane { Point }
@@ -19,10 +19,10 @@ pub type Loops { edges: [Segment], loops: List<Loop>, places: List<Place> }
 data Place { loop_index: Size, position: Size }
 
 // Each corner has the position of the edge that leaves it. The poles are the diameter's ends.
-data Loop { corners: List<Point>, diameter: Measure, poles: [Size; 2] }
+data Loop { corners: Trail, diameter: Measure, poles: [Size; 2] }
 
-// The corners of a stretch, and the places between corners where a thin part of its first or last
-// edge stops. Its own ends are among them.
+// The outermost corners of a stretch, and the places between corners where a thin part of its first
+// or last edge stops. Its own ends are among them.
 data Stretch { corners: List<Point>, exits: List<Exit> = [] }
 
 pub fn Loops.new(edges: [Segment]) -> Loops {
@@ -35,10 +35,11 @@ pub fn Loops.new(edges: [Segment]) -> Loops {
   Loops { edges, loops, places }
 }
 
-fn Loop.new(take corners: List<Point>) -> Loop {
-  diameter = Hull(corners).diameter()
-  from = corners.find(diameter.from) else panic("a diameter starts at a corner")
-  to = corners.find(diameter.to) else panic("a diameter ends at a corner")
+fn Loop.new(take points: List<Point>) -> Loop {
+  corners = Trail(points)
+  diameter = Hull(corners.outermost(0, corners.points.size)).diameter()
+  from = corners.points.find(diameter.from) else panic("a diameter starts at a corner")
+  to = corners.points.find(diameter.to) else panic("a diameter ends at a corner")
   Loop { corners, diameter, poles: [from, to] }
 }
 
@@ -68,7 +69,7 @@ fn Loops.is_on(self, finding: Finding, loop_index: Size) -> Bool {
 // Returns the shortest stretch that holds a spot's thin points and doesn't run through the far
 // pole. Any that does is too deep for a tip, so if the spot is one, this stretch has its depth.
 fn Loops.stretch_of(self, spot: [Finding], home: Loop, limit: Distance) -> Stretch {
-  (size, pole) = (home.corners.size, home.pole_far_from(spot[0].line))
+  (size, pole) = (home.corners.points.size, home.pole_far_from(spot[0].line))
   var pairs = spot.flat_map(one => [(one.first, one.second), (one.second, one.first)])
   pairs.sort_by_int(((own, _)) => (@places[own].position - pole).floor_mod(size))
   (first, last) = (pairs[0].0, pairs[pairs.size - 1].0)
@@ -92,7 +93,8 @@ fn Loops.stretch_of(self, spot: [Finding], home: Loop, limit: Distance) -> Stret
 // only the diameter's middle is that near to both.
 fn Loop.pole_far_from(self, line: Measure) -> Size {
   (a, b) = (@poles[0], @poles[1])
-  if longest_from(@corners[a], line).is_shorter_than(longest_from(@corners[b], line)) {
+  if longest_from(@corners.points[a], line)
+      .is_shorter_than(longest_from(@corners.points[b], line)) {
     b
   } else {
     a
@@ -104,12 +106,12 @@ fn longest_from(point: Point, line: Measure) -> Measure {
   if a.is_shorter_than(b) { b } else { a }
 }
 
-// Returns the corners that the loop passes on its way from one edge to another.
+// Returns the outermost corners that the loop passes on its way from one edge to another.
 fn Loop.corners_between(self, first: Size, last: Size) -> List<Point> {
   if first < last {
-    @corners[first + 1..last + 1]
+    @corners.outermost(first + 1, last + 1)
   } else {
-    @corners[first + 1..] + @corners[..last + 1]
+    @corners.outermost(first + 1, @corners.points.size) + @corners.outermost(0, last + 1)
   }
 }
 

@@ -34,3 +34,16 @@ test "a hull leaves out the points that are inside it or along a side" {
   grid = List.filled_by(9, i => Point(i % 3, i / 3))
   expect Hull(grid).corners() == [Point(0, 0), Point(2, 0), Point(2, 2), Point(0, 2)]
 }
+
+test "any part of a trail has the hull of its points" (seed: u32) {
+  var rng = random.new(seed)
+  points = List.filled_by(1 + rng.below(600), i => Point(i + rng.below(99), rng.below(99)))
+  trail = Trail(points)
+  for _ in 0..5 {
+    from = rng.below(points.size)
+    to = from + 1 + rng.below(points.size - from)
+    expect Hull(trail.outermost(from, to)).corners() == Hull(points[from..to]).corners()
+  }
+
+  expect trail.outermost(points.size, points.size).is_empty()
+}
