@@ -51,15 +51,6 @@ ForgivenSpot is Shown {
 
 type Outcome = reported(Spot) | forgiven(ForgivenSpot)
 
-// The least allowance is none for a spot that none could forgive.
-fn outcome_of(take spot: Spot, least_allowance: Distance?) -> Outcome {
-  if least_allowance is some(least) and least <= spot.rule.tip_allowance() {
-    :forgiven(ForgivenSpot { spot, least_allowance: least })
-  } else {
-    :reported(spot)
-  }
-}
-
 // Merges a rule's findings into spots, and decides which of those are forgiven.
 fn outcomes_of(
   rule: Rule,
@@ -75,8 +66,12 @@ fn outcomes_of(
   groups = spots.merge(found, edges, rule.distance())
   loops: Loops? = if rule.tip_allowance() > 0 and groups.size > 0 { Loops(edges) } else { none }
   merged = groups.map(group => {
-    least = if loops is some(known) { known.least_allowance(group, rule.distance()) } else { none }
-    outcome_of(spot_of(rule, group, edges, materials), least)
+    spot = spot_of(rule, group, edges, materials)
+    if loops?.need_of(group, rule.distance(), rule.tip_allowance()) is some(least_allowance) {
+      Outcome.forgiven(ForgivenSpot { spot, least_allowance })
+    } else {
+      Outcome.reported(spot)
+    }
   })
 
   proof flattens_alike(rule, groups, merged, edges)

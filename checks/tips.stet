@@ -43,22 +43,22 @@ fn Loop.new(take points: List<Point>) -> Loop {
   Loop { corners, diameter, poles: [from, to] }
 }
 
-// Returns a tip's depth, rounded up, which is the least allowance that forgives it. It's none if
-// the spot isn't a tip, or is deeper than any allowance could be.
-pub fn Loops.least_allowance(self, spot: [Finding], limit: Distance) -> Distance? {
+// Returns the least allowance that forgives a spot, or none if the given one doesn't.
+pub fn Loops.need_of(self, spot: [Finding], limit: Distance, allowance: Distance) -> Distance? {
   require spot.size > 0
 
-  home = @places[spot[0].first].loop_index
-  if not spot.all(finding => finding.reason is :too_close and @is_on(finding, home)) { return none }
+  loop_index = @places[spot[0].first].loop_index
+  if not spot.all(finding => finding.reason is :too_close and @is_on(finding, loop_index)) {
+    return none
+  }
 
-  // Four times the square of the depth has to be at most the square of the diameter. With the
-  // diameter's denominator moved to the other side, rounding up doesn't change the answer.
-  diameter = @loops[home].diameter
-  scale = diameter.denominator.times(Number(4))
-  square = @stretch_of(spot, @loops[home], limit).squared_depth_times(scale)
-  if square.compare(diameter.numerator) > 0 { return none }
-  :small(depth) = square.ceil_div(scale).ceil_sqrt() else return none
-  depth
+  // One chord rules out most long stretches, which would be slow to measure if they're curved.
+  home = @loops[loop_index]
+  (first, last) = @end_edges(spot, home)
+  if home.chord(@places[first].position, @places[last].position).is_over(allowance) { return none }
+
+  depth = try @stretch_of(spot, home, first, last, limit).depth_as_tip(home.diameter)
+  if depth <= allowance { depth } else { none }
 }
 
 fn Loops.is_on(self, finding: Finding, loop_index: Size) -> Bool {
@@ -66,39 +66,49 @@ fn Loops.is_on(self, finding: Finding, loop_index: Size) -> Bool {
     and @places[finding.second].loop_index == loop_index
 }
 
-// Returns the shortest stretch that holds a spot's thin points and doesn't run through the far
-// pole. Any that does is too deep for a tip, so if the spot is one, this stretch has its depth.
-fn Loops.stretch_of(self, spot: [Finding], home: Loop, limit: Distance) -> Stretch {
-  (size, pole) = (home.corners.points.size, home.pole_far_from(spot[0].line))
-  var pairs = spot.flat_map(one => [(one.first, one.second), (one.second, one.first)])
-  pairs.sort_by_int(((own, _)) => (@places[own].position - pole).floor_mod(size))
-  (first, last) = (pairs[0].0, pairs[pairs.size - 1].0)
+// Returns the first and last of a spot's edges, going around from the far pole. A stretch that runs
+// through that pole is too deep for a tip, so a tip's stretch can only lie between those two.
+fn Loops.end_edges(self, spot: [Finding], home: Loop) -> (Size, Size) {
+  pole = home.pole_far_from(spot[0].line)
+  var edges = spot.flat_map(finding => [finding.first, finding.second])
+  edges.sort_by_int(edge => (@places[edge].position - pole).floor_mod(home.size()))
+  (edges[0], edges[edges.size - 1])
+}
 
-  var stretch = Stretch {
-    corners: home.corners_between(@places[first].position, @places[last].position),
-  }
+fn Loops.stretch_of(
+  self,
+  spot: [Finding],
+  home: Loop,
+  first: Size,
+  last: Size,
+  limit: Distance,
+) -> Stretch {
+  corners = home.corners_between(@places[first].position, @places[last].position)
+  var stretch = Stretch { corners }
+  for finding in spot {
+    for (own, other) in [(finding.first, finding.second), (finding.second, finding.first)] {
+      if own == first {
+        stretch.run_along(@edges[own].reversed(), @edges[other], limit)
+      }
 
-  for (own, other) in pairs {
-    if own == first {
-      stretch.run_along(@edges[own].reversed(), @edges[other], limit)
+      if own == last { stretch.run_along(@edges[own], @edges[other], limit) }
     }
-
-    if own == last { stretch.run_along(@edges[own], @edges[other], limit) }
   }
 
   stretch
 }
 
+fn Loop.size(self) -> Size { @corners.points.size }
+
+// Returns the corner at a position, which may count more than once around.
+fn Loop.corner(self, position: Size) -> read Point { @corners.points[position % @size()] }
+
 // Returns a pole that's more than half the diameter from an end of the line. There is one, since
 // only the diameter's middle is that near to both.
 fn Loop.pole_far_from(self, line: Measure) -> Size {
   (a, b) = (@poles[0], @poles[1])
-  if longest_from(@corners.points[a], line)
-      .is_shorter_than(longest_from(@corners.points[b], line)) {
-    b
-  } else {
-    a
-  }
+  (from_a, from_b) = (longest_from(@corner(a), line), longest_from(@corner(b), line))
+  if from_a.is_shorter_than(from_b) { b } else { a }
 }
 
 fn longest_from(point: Point, line: Measure) -> Measure {
@@ -111,8 +121,14 @@ fn Loop.corners_between(self, first: Size, last: Size) -> List<Point> {
   if first < last {
     @corners.outermost(first + 1, last + 1)
   } else {
-    @corners.outermost(first + 1, @corners.points.size) + @corners.outermost(0, last + 1)
+    @corners.outermost(first + 1, @size()) + @corners.outermost(0, last + 1)
   }
+}
+
+// Returns the line from the first of those corners to the middle one.
+fn Loop.chord(self, first: Size, last: Size) -> Measure {
+  count = (last - first).floor_mod(@size())
+  Measure(@corner(first + 1), @corner(first + 1 + count / 2))
 }
 
 // Takes in as much of an edge as is thin, by being under the limit from the other.
@@ -122,6 +138,18 @@ fn Stretch.run_along(edit self, edge: Segment, other: Segment, limit: Distance) 
   } else {
     @corners.push(edge.end)
   }
+}
+
+// Returns its depth, rounded up. That's none if it's over half of its loop's diameter, or over any
+// allowance.
+fn Stretch.depth_as_tip(take self, diameter: Measure) -> Distance? {
+  // Four times the square of the depth has to be at most the square of the diameter. With the
+  // diameter's denominator moved to the other side, rounding up doesn't change the answer.
+  scale = diameter.denominator.times(Number(4))
+  square = @squared_depth_times(scale)
+  if square.compare(diameter.numerator) > 0 { return none }
+  :small(depth) = square.ceil_div(scale).ceil_sqrt() else return none
+  depth
 }
 
 // The answer is rounded up.

@@ -11,11 +11,11 @@ fn boundary_of(outlines: [List<(Int, Int)>]) -> List<Segment> {
 
 test "where the outline touches itself, a loop keeps to the corners of the region on its left" {
   squares = boundary_of([[(0, 0), (2, 0), (2, 2), (0, 2)], [(2, 2), (5, 2), (5, 5), (2, 5)]])
-  expect Loops(squares).loops.map(one => one.corners.points.size) == [4, 4]
+  expect Loops(squares).loops.map(one => one.size()) == [4, 4]
 
   around = squares.map(edge => edge.reversed())
   [both] = Loops(around).loops else panic("the empty space has one outline")
-  expect both.corners.points.size == 8 and both.diameter == Measure(Point(0, 0), Point(5, 5))
+  expect both.size() == 8 and both.diameter == Measure(Point(0, 0), Point(5, 5))
 }
 
 test "a stub is as deep as its diagonal, on whichever side the loop starts" {
@@ -33,6 +33,6 @@ test "a stub is as deep as its diagonal, on whichever side the loop starts" {
     outline = outline.map(((x, y)) => (-y, x))
     scene = Scene(boundary_of([outline]))
     [spot] = spots.merge(scene.narrows(10, 90), scene.edges, 10) else panic("there's one stub")
-    expect Loops(scene.edges).least_allowance(spot, 10) == 5
+    expect Loops(scene.edges).need_of(spot, 10, 99) == 5
   }
 }
