@@ -107,6 +107,7 @@ fn check_rule(rule: Rule, materials: Map<Text, Material>) -> List<Outcome> {
         finding.goes_straight_across(rule, material.outline_for(rule))
       })
       and cross_no_edge(findings_in(result), material.outline_for(rule))
+      and forgive_only_within_loops(result, material.outline_for(rule))
       and has_every_violation(rule, findings_in(result), material.outline_for(rule), minimum)
     :enclosure(Enclosure { inner, outer, .. }) => materials.get(inner) is some(inside)
       and materials.get(outer) is some(outside)

@@ -21,6 +21,22 @@ spec fn findings_in(outcomes: [Outcome]) -> [Finding] {
   outcomes.flat_map(outcome => outcome.spot().findings)
 }
 
+spec fn forgive_only_within_loops(outcomes: [Outcome], outline: [Ends]) -> Bool {
+  every outcome in outcomes {
+    outcome is :reported(_) or outcome.spot().is_on_one_loop(outline)
+  }
+}
+
+spec fn Spot.is_on_one_loop(self, outline: [Ends]) -> Bool {
+  opaque
+
+  any chain: [Ends] {
+    terms.is_loop_of(chain, outline) and every finding in @findings {
+      every edge in finding.edges { chain.has(facing(@rule, edge.ends())) }
+    }
+  }
+}
+
 spec fn has_each_pair_once(rule: Rule, findings: [Finding]) -> Bool {
   every i in 0..findings.size {
     every j in 0..i { not is_same_pair(rule, findings[j].edges, findings[i].edges) }

@@ -42,6 +42,8 @@ Spot is Shown {
 // A tip or a notch that its rule's allowance lets through, with the least whole allowance that
 // would.
 pub type ForgivenSpot { pub readonly spot: Spot, pub readonly least_allowance: Distance }
+  claim @least_allowance <= @spot.rule.tip_allowance() and @spot.rule.tip_allowance() > 0
+  claim every finding in @spot.findings { finding.reason is :too_close }
 
 ForgivenSpot is Equal
 
@@ -61,19 +63,12 @@ fn outcomes_of(
   proved require judging.are_justified(found, rule.distance())
   proved require are_sound(edges) and judging.end_on_their_edges(found, edges)
   claim every outcome in result { outcome.spot().rule == rule }
+  claim forgive_only_within_loops(result, outline_of(edges))
   claim is_permutation(findings_in(result), found.map(finding => described(rule, finding, edges)))
 
   groups = spots.merge(found, edges, rule.distance())
   loops: Loops? = if rule.tip_allowance() > 0 and groups.size > 0 { Loops(edges) } else { none }
-  merged = groups.map(group => {
-    spot = spot_of(rule, group, edges, materials)
-    if loops?.need_of(group, rule.distance(), rule.tip_allowance()) is some(least_allowance) {
-      Outcome.forgiven(ForgivenSpot { spot, least_allowance })
-    } else {
-      Outcome.reported(spot)
-    }
-  })
-
+  merged = groups.map(group => outcome_of(rule, group, edges, materials, loops))
   proof flattens_alike(rule, groups, merged, edges)
   proof permutation_map(
     groups.flat_map(group => group),
@@ -81,6 +76,32 @@ fn outcomes_of(
     finding => described(rule, finding, edges),
   )
   merged
+}
+
+// There are no loops if the rule forgives nothing.
+fn outcome_of(
+  rule: Rule,
+  group: [judging.Finding],
+  edges: [Segment],
+  materials: Map<Text, Material>,
+  loops: Loops?,
+) -> Outcome {
+  proved require judging.are_justified(group, rule.distance())
+  proved require are_sound(edges) and judging.end_on_their_edges(group, edges)
+  proved require if loops is some(known) { known.edges == edges and rule.tip_allowance() > 0 }
+  claim result.spot() == spot_of(rule, group, edges, materials)
+  claim result is :reported(_) or result.spot().is_on_one_loop(outline_of(edges))
+
+  spot = spot_of(rule, group, edges, materials)
+  least_allowance =
+    loops?.need_of(group, rule.distance(), rule.tip_allowance()) else return :reported(spot)
+  prove every members: [Size] {
+    if tips.is_loop_through(members, group, edges) { spot.is_on_one_loop(outline_of(edges)) }
+  } by {
+    loop_is_shown(spot, group, edges, members)
+  }
+
+  :forgiven(ForgivenSpot { spot, least_allowance })
 }
 
 fn spot_of(

@@ -80,6 +80,13 @@ pub spec fn are_joined(edges: [Segment], arriving: Int, leaving: Int) -> Bool {
     and first.end == second.start
 }
 
+// Whether each of the edges at these positions leads to the next, and the last to the first.
+pub spec fn is_closed(members: [Size], edges: [Segment]) -> Bool {
+  every i, edge in members {
+    are_joined(edges, edge, members[if i + 1 < members.size { i + 1 } else { 0 }])
+  }
+}
+
 // Returns an edge with the corners that the region has at its ends.
 pub fn Corners.side(self, edge: Size, edges: [Segment]) -> Side {
   claim result.edge == edges[edge]
@@ -94,19 +101,29 @@ pub fn Corners.side(self, edge: Size, edges: [Segment]) -> Side {
 
 // Returns the edges of each closed loop in order. A loop follows the corners that the region lies
 // in.
-pub fn Corners.loops(self) -> List<List<Size>> {
+pub fn Corners.loops(self, edges: [Segment]) -> List<List<Size>> {
+  proved require @fit(edges)
+  claim every members in result { is_closed(members, edges) }
+
   var loops = List<List<Size>>(), is_taken = List.filled(@following.size, false)
   for start in 0..@following.size {
     if is_taken[start] { continue }
-    var edges = List<Size>(), edge = start
+    var members = List<Size>(), edge = start
     while not is_taken[edge] {
+      invariant every i in 1..members.size { are_joined(edges, members[i - 1], members[i]) }
+      invariant if members.last() is some(last) {
+        members[0] == start and are_joined(edges, last, edge)
+      } else {
+        edge == start
+      }
+
       is_taken[edge] = true
-      edges.push(edge)
+      members.push(edge)
       edge = @following[edge]
     }
 
     if edge != start { panic("a boundary is made of closed loops") }
-    loops.push(edges)
+    loops.push(members)
   }
 
   loops

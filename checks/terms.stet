@@ -162,6 +162,13 @@ pub spec fn straddles(a: Ends, b: Ends) -> Bool {
   turn_of(b.start, b.end, a.start) * turn_of(b.start, b.end, a.end) < 0
 }
 
+// Whether some of an outline's edges each start where the one before ends, all the way around.
+pub spec fn is_loop_of(chain: [Ends], outline: [Ends]) -> Bool {
+  every i, edge in chain {
+    outline.has(edge) and edge.end == chain[if i + 1 < chain.size { i + 1 } else { 0 }].start
+  }
+}
+
 // Whether the line between two points crosses no edge of an outline.
 pub spec fn crosses_nothing(from: Point, to: Point, outline: [Ends]) -> Bool {
   opaque

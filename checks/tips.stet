@@ -10,44 +10,62 @@ import ../geometry/number { Number }
 import ../geometry/plane { Point }
 import ../geometry/reach { Exit, exit_of }
 import ../geometry/segment { Segment }
-import ./corners { Corners }
+import ./corners { Corners, is_closed }
 import ./findings { Distance, Finding }
 
 // A boundary's loops, with the place that each edge has in them.
-pub type Loops { edges: [Segment], loops: List<Loop>, places: List<Place> }
+pub type Loops { pub readonly edges: [Segment], loops: List<Loop>, places: List<Place?> }
+  claim every one in @loops { is_closed(one.members, @edges) }
+  claim every edge, place in @places {
+    if place is some(Place { loop_index, position }) {
+      @loops.get(loop_index) is some(one) and one.members.get(position) == edge
+    }
+  }
 
 data Place { loop_index: Size, position: Size }
 
 // Each corner has the position of the edge that leaves it. The poles are the diameter's ends.
-data Loop { corners: Trail, diameter: Measure, poles: [Size; 2] }
+data Loop { members: List<Size>, corners: Trail, diameter: Measure, poles: [Size; 2] }
 
 // The outermost corners of a stretch, and the places between corners where a thin part of its first
 // or last edge stops. Its own ends are among them.
 data Stretch { corners: List<Point>, exits: List<Exit> = [] }
 
 pub fn Loops.new(edges: [Segment]) -> Loops {
-  var loops = List<Loop>(), places = List.filled(edges.size, Place { loop_index: 0, position: 0 })
-  for loop_index, members in Corners(edges).loops() {
+  claim result.edges == edges
+
+  var loops = List<Loop>(), places = List<Place?>.filled(edges.size, none)
+  for members in Corners(edges).loops(edges) {
+    loop_index = loops.size
     for position, edge in members { places[edge] = Place { loop_index, position } }
-    loops.push(Loop(members.map(edge => edges[edge].start)))
+    loops.push(Loop(members, edges))
   }
 
   Loops { edges, loops, places }
 }
 
-fn Loop.new(take points: List<Point>) -> Loop {
-  corners = Trail(points)
+fn Loops.place_of(self, edge: Size) -> Place { @places[edge] else panic("every edge is on a loop") }
+
+fn Loop.new(take members: List<Size>, edges: [Segment]) -> Loop {
+  claim result.members == old members
+
+  corners = Trail(members.map(edge => edges[edge].start))
   diameter = Hull(corners.outermost(0, corners.points.size)).diameter()
   from = corners.points.find(diameter.from) else panic("a diameter starts at a corner")
   to = corners.points.find(diameter.to) else panic("a diameter ends at a corner")
-  Loop { corners, diameter, poles: [from, to] }
+  Loop { members, corners, diameter, poles: [from, to] }
 }
 
 // Returns the least allowance that forgives a spot, or none if the given one doesn't.
 pub fn Loops.need_of(self, spot: [Finding], limit: Distance, allowance: Distance) -> Distance? {
   require spot.size > 0
+  claim if result is some(need) {
+    need <= allowance
+      and (every finding in spot { finding.reason is :too_close })
+      and any members: [Size] { is_loop_through(members, spot, @edges) }
+  }
 
-  loop_index = @places[spot[0].first].loop_index
+  loop_index = @place_of(spot[0].first).loop_index
   if not spot.all(finding => finding.reason is :too_close and @is_on(finding, loop_index)) {
     return none
   }
@@ -55,15 +73,23 @@ pub fn Loops.need_of(self, spot: [Finding], limit: Distance, allowance: Distance
   // One chord rules out most long stretches, which would be slow to measure if they're curved.
   home = @loops[loop_index]
   (first, last) = @end_edges(spot, home)
-  if home.chord(@places[first].position, @places[last].position).is_over(allowance) { return none }
+  if home.chord(@place_of(first).position, @place_of(last).position).is_over(allowance) {
+    return none
+  }
 
   depth = try @stretch_of(spot, home, first, last, limit).depth_as_tip(home.diameter)
   if depth <= allowance { depth } else { none }
 }
 
+// Whether the edges at these positions make a closed loop, and include all of a spot's.
+pub spec fn is_loop_through(members: [Size], spot: [Finding], edges: [Segment]) -> Bool {
+  is_closed(members, edges)
+    and every finding in spot { members.has(finding.first) and members.has(finding.second) }
+}
+
 fn Loops.is_on(self, finding: Finding, loop_index: Size) -> Bool {
-  @places[finding.first].loop_index == loop_index
-    and @places[finding.second].loop_index == loop_index
+  @place_of(finding.first).loop_index == loop_index
+    and @place_of(finding.second).loop_index == loop_index
 }
 
 // Returns the first and last of a spot's edges, going around from the far pole. A stretch that runs
@@ -71,7 +97,7 @@ fn Loops.is_on(self, finding: Finding, loop_index: Size) -> Bool {
 fn Loops.end_edges(self, spot: [Finding], home: Loop) -> (Size, Size) {
   pole = home.pole_far_from(spot[0].line)
   var edges = spot.flat_map(finding => [finding.first, finding.second])
-  edges.sort_by_int(edge => (@places[edge].position - pole).floor_mod(home.size()))
+  edges.sort_by_int(edge => (@place_of(edge).position - pole).floor_mod(home.size()))
   (edges[0], edges[edges.size - 1])
 }
 
@@ -83,7 +109,7 @@ fn Loops.stretch_of(
   last: Size,
   limit: Distance,
 ) -> Stretch {
-  corners = home.corners_between(@places[first].position, @places[last].position)
+  corners = home.corners_between(@place_of(first).position, @place_of(last).position)
   var stretch = Stretch { corners }
   for finding in spot {
     for (own, other) in [(finding.first, finding.second), (finding.second, finding.first)] {
@@ -98,7 +124,7 @@ fn Loops.stretch_of(
   stretch
 }
 
-fn Loop.size(self) -> Size { @corners.points.size }
+fn Loop.size(self) -> Size { @members.size }
 
 // Returns the corner at a position, which may count more than once around.
 fn Loop.corner(self, position: Size) -> read Point { @corners.points[position % @size()] }

@@ -108,3 +108,21 @@ proof fn margins_are_shown(
     }
   }
 }
+
+proof fn loop_is_shown(spot: Spot, group: [judging.Finding], edges: [Segment], members: [Size]) {
+  require spot.rule is not :enclosure(_) and tips.is_loop_through(members, group, edges)
+  require spot.findings == group.map(finding => described(spot.rule, finding, edges))
+  claim spot.is_on_one_loop(outline_of(edges))
+
+  prove every i in 0..members.size { members[i] < edges.size }
+
+  spec chain = members.map(member => outline_of(edges)[member])
+  prove terms.is_loop_of(chain, outline_of(edges))
+  prove every finding in group {
+    chain.has(edges[finding.first].ends()) and chain.has(edges[finding.second].ends())
+  }
+
+  prove every finding in spot.findings {
+    every edge in finding.edges { chain.has(facing(spot.rule, edge.ends())) }
+  }
+}
