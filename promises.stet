@@ -9,6 +9,10 @@ spec fn Outcome.spot(self) -> Spot {
   }
 }
 
+spec fn Outcome.need(self) -> Distance? {
+  if self is :forgiven(tip) { tip.least_allowance } else { none }
+}
+
 spec fn reported_in(outcomes: [Outcome]) -> [Spot] {
   outcomes.filter_map(outcome => if outcome is :reported(spot) { spot } else { none })
 }
@@ -168,4 +172,42 @@ spec fn has_every_thin_margin(
         or shows_pair(rule, findings, a, b)
     }
   }
+}
+
+// A rule gives the same spots whatever its allowance is. A spot that one allowance forgives is
+// forgiven by any larger one, and needs the same.
+pub proof fn allowance_only_forgives(strict: Rule, lenient: Rule, materials: Map<Text, Material>) {
+  require lenient.only_allows_more_than(strict)
+  claim if check_rule(lenient, materials) returns after
+      and check_rule(strict, materials) returns before {
+    only_forgive_more(after, before)
+  }
+
+  if strict is :width(minimum) | :spacing(minimum)
+      and materials.get(minimum.layer) is some(material)
+      and material.scene_for(strict) returns scene
+      and scene.narrows(minimum.distance, minimum.angle) returns found {
+    outcomes_only_forgive_more(strict, lenient, found, scene.edges, materials)
+  }
+}
+
+spec fn Rule.only_allows_more_than(self, other: Rule) -> Bool {
+  (self, other) is (:width(a), :width(b)) | (:spacing(a), :spacing(b))
+    and a.tip_allowance >= b.tip_allowance
+    and (a.layer, a.distance, a.angle) == (b.layer, b.distance, b.angle)
+}
+
+spec fn only_forgive_more(lenient: [Outcome], strict: [Outcome]) -> Bool {
+  lenient.size == strict.size
+    and every i in 0..strict.size { only_forgives_more(lenient[i], strict[i]) }
+}
+
+spec fn only_forgives_more(lenient: Outcome, strict: Outcome) -> Bool {
+  opaque
+
+  (a, b) = (lenient.spot(), strict.spot())
+  a.line == b.line
+    and a.labels == b.labels
+    and a.findings == b.findings
+    and (strict.need() is none or lenient.need() == strict.need())
 }

@@ -64,10 +64,18 @@ fn outcomes_of(
   proved require are_sound(edges) and judging.end_on_their_edges(found, edges)
   claim every outcome in result { outcome.spot().rule == rule }
   claim forgive_only_within_loops(result, outline_of(edges))
+  claim if spots.merge(found, edges, rule.distance()) returns parts
+      and loops_for(rule, edges) returns known {
+    result.size == parts.size and every i in 0..parts.size {
+      outcome_of(rule, parts[i], edges, materials, known) returns _
+        and result[i] == outcome_of(rule, parts[i], edges, materials, known)
+    }
+  }
+
   claim is_permutation(findings_in(result), found.map(finding => described(rule, finding, edges)))
 
   groups = spots.merge(found, edges, rule.distance())
-  loops: Loops? = if rule.tip_allowance() > 0 and groups.size > 0 { Loops(edges) } else { none }
+  loops = loops_for(rule, edges)
   merged = groups.map(group => outcome_of(rule, group, edges, materials, loops))
   proof flattens_alike(rule, groups, merged, edges)
   proof permutation_map(
@@ -78,7 +86,11 @@ fn outcomes_of(
   merged
 }
 
-// There are no loops if the rule forgives nothing.
+// A rule that forgives nothing doesn't pay for finding the loops.
+fn loops_for(rule: Rule, edges: [Segment]) -> Loops? {
+  if rule.tip_allowance() > 0 { Loops(edges) } else { none }
+}
+
 fn outcome_of(
   rule: Rule,
   group: [judging.Finding],
@@ -90,6 +102,7 @@ fn outcome_of(
   proved require are_sound(edges) and judging.end_on_their_edges(group, edges)
   proved require if loops is some(known) { known.edges == edges and rule.tip_allowance() > 0 }
   claim result.spot() == spot_of(rule, group, edges, materials)
+  claim result.need() == loops?.need_of(group, rule.distance(), rule.tip_allowance())
   claim result is :reported(_) or result.spot().is_on_one_loop(outline_of(edges))
 
   spot = spot_of(rule, group, edges, materials)
@@ -112,7 +125,8 @@ fn spot_of(
 ) -> Spot {
   proved require judging.are_justified(group, rule.distance())
   proved require are_sound(edges) and judging.end_on_their_edges(group, edges)
-  claim result.rule == rule
+  claim result.rule == rule and result.line.measure == spots.shortest_line(group)
+  claim result.labels == labels_of(rule.layer_names(), group, materials)
   claim result.findings == group.map(finding => described(rule, finding, edges))
 
   prove every finding in group { described(rule, finding, edges).ends_on_its_edges() } by {
@@ -123,14 +137,18 @@ fn spot_of(
   Spot {
     rule,
     line: MeasuringLine { measure: spots.shortest_line(group) },
-    labels: labels_of(rule, group, materials),
+    labels: labels_of(rule.layer_names(), group, materials),
     findings: group.map(finding => describe(rule, finding, edges)),
   }
 }
 
-fn labels_of(rule: Rule, group: [judging.Finding], materials: Map<Text, Material>) -> List<Text> {
+fn labels_of(
+  names: [Text],
+  group: [judging.Finding],
+  materials: Map<Text, Material>,
+) -> List<Text> {
   var labels = Set<Text>()
-  for name in rule.layer_names() {
+  for name in names {
     drawn = material_named(materials, name).drawn
     for finding in group {
       labels.extend(drawn.labels_at(finding.line.from))

@@ -27,6 +27,9 @@ data Place { loop_index: Size, position: Size }
 // Each corner has the position of the edge that leaves it. The poles are the diameter's ends.
 data Loop { members: List<Size>, corners: Trail, diameter: Measure, poles: [Size; 2] }
 
+// The positions in its loop of a stretch's first and last edges.
+data Extent { loop_index: Size, first: Size, last: Size }
+
 // The outermost corners of a stretch, and the places between corners where a thin part of its first
 // or last edge stops. Its own ends are among them.
 data Stretch { corners: List<Point>, exits: List<Exit> = [] }
@@ -65,20 +68,28 @@ pub fn Loops.need_of(self, spot: [Finding], limit: Distance, allowance: Distance
       and any members: [Size] { is_loop_through(members, spot, @edges) }
   }
 
-  loop_index = @place_of(spot[0].first).loop_index
-  if not spot.all(finding => finding.reason is :too_close and @is_on(finding, loop_index)) {
-    return none
-  }
-
   // One chord rules out most long stretches, which would be slow to measure if they're curved.
-  home = @loops[loop_index]
-  (first, last) = @end_edges(spot, home)
-  if home.chord(@place_of(first).position, @place_of(last).position).is_over(allowance) {
-    return none
+  extent = try @extent_of(spot)
+  if @chord_of(extent).is_over(allowance) { return none }
+  depth = try @depth_as_tip(spot, extent, limit)
+  if depth <= allowance { depth } else { none }
+}
+
+// The allowance decides whether a spot is forgiven, and never what it needs.
+pub proof fn more_allowance_forgives_too(
+  loops: Loops,
+  spot: [Finding],
+  limit: Distance,
+  less: Distance,
+  more: Distance,
+) {
+  require spot.size > 0 and less <= more
+  claim if loops.need_of(spot, limit, less) returns before
+      and loops.need_of(spot, limit, more) returns after {
+    before is none or after == before
   }
 
-  depth = try @stretch_of(spot, home, first, last, limit).depth_as_tip(home.diameter)
-  if depth <= allowance { depth } else { none }
+  prove every chord: Measure { not chord.is_over(more) or chord.is_over(less) }
 }
 
 // Whether the edges at these positions make a closed loop, and include all of a spot's.
@@ -87,30 +98,60 @@ pub spec fn is_loop_through(members: [Size], spot: [Finding], edges: [Segment]) 
     and every finding in spot { members.has(finding.first) and members.has(finding.second) }
 }
 
+// Returns the first and last of a spot's edges, going around from the far pole. A stretch that runs
+// through that pole is too deep for a tip, so a tip's stretch can only lie between those two. It's
+// none if the spot is on more than one loop, or has a sharp corner or a touch.
+fn Loops.extent_of(self, spot: [Finding]) -> Extent? {
+  require spot.size > 0
+  claim if result is not none {
+    (every finding in spot { finding.reason is :too_close })
+      and any members: [Size] { is_loop_through(members, spot, @edges) }
+  }
+
+  loop_index = @place_of(spot[0].first).loop_index
+  if not spot.all(finding => finding.reason is :too_close and @is_on(finding, loop_index)) {
+    return none
+  }
+
+  home = @loops[loop_index]
+  pole = home.pole_far_from(spot[0].line)
+  var positions = spot.flat_map(finding => [
+    @place_of(finding.first).position,
+    @place_of(finding.second).position,
+  ])
+  positions.sort_by_int(position => (position - pole).floor_mod(home.size()))
+  Extent { loop_index, first: positions[0], last: positions[positions.size - 1] }
+}
+
 fn Loops.is_on(self, finding: Finding, loop_index: Size) -> Bool {
   @place_of(finding.first).loop_index == loop_index
     and @place_of(finding.second).loop_index == loop_index
 }
 
-// Returns the first and last of a spot's edges, going around from the far pole. A stretch that runs
-// through that pole is too deep for a tip, so a tip's stretch can only lie between those two.
-fn Loops.end_edges(self, spot: [Finding], home: Loop) -> (Size, Size) {
-  pole = home.pole_far_from(spot[0].line)
-  var edges = spot.flat_map(finding => [finding.first, finding.second])
-  edges.sort_by_int(edge => (@place_of(edge).position - pole).floor_mod(home.size()))
-  (edges[0], edges[edges.size - 1])
+// Returns the line from a stretch's first corner to its middle one.
+fn Loops.chord_of(self, extent: Extent) -> Measure {
+  home = @loops[extent.loop_index]
+  count = (extent.last - extent.first).floor_mod(home.size())
+  Measure(home.corner(extent.first + 1), home.corner(extent.first + 1 + count / 2))
 }
 
-fn Loops.stretch_of(
-  self,
-  spot: [Finding],
-  home: Loop,
-  first: Size,
-  last: Size,
-  limit: Distance,
-) -> Stretch {
-  corners = home.corners_between(@place_of(first).position, @place_of(last).position)
-  var stretch = Stretch { corners }
+// Returns a spot's depth, rounded up. That's none if it's over half of its loop's diameter, or over
+// any allowance.
+fn Loops.depth_as_tip(self, spot: [Finding], extent: Extent, limit: Distance) -> Distance? {
+  // Four times the square of the depth has to be at most the square of the diameter. With the
+  // diameter's denominator moved to the other side, rounding up doesn't change the answer.
+  diameter = @loops[extent.loop_index].diameter
+  scale = diameter.denominator.times(Number(4))
+  square = @stretch_of(spot, extent, limit).squared_depth_times(scale)
+  if square.compare(diameter.numerator) > 0 { return none }
+  :small(depth) = square.ceil_div(scale).ceil_sqrt() else return none
+  depth
+}
+
+fn Loops.stretch_of(self, spot: [Finding], extent: Extent, limit: Distance) -> Stretch {
+  home = @loops[extent.loop_index]
+  (first, last) = (home.members[extent.first], home.members[extent.last])
+  var stretch = Stretch { corners: home.corners_between(extent.first, extent.last) }
   for finding in spot {
     for (own, other) in [(finding.first, finding.second), (finding.second, finding.first)] {
       if own == first {
@@ -151,12 +192,6 @@ fn Loop.corners_between(self, first: Size, last: Size) -> List<Point> {
   }
 }
 
-// Returns the line from the first of those corners to the middle one.
-fn Loop.chord(self, first: Size, last: Size) -> Measure {
-  count = (last - first).floor_mod(@size())
-  Measure(@corner(first + 1), @corner(first + 1 + count / 2))
-}
-
 // Takes in as much of an edge as is thin, by being under the limit from the other.
 fn Stretch.run_along(edit self, edge: Segment, other: Segment, limit: Distance) {
   if exit_of(edge, other, limit) is some(exit) {
@@ -164,18 +199,6 @@ fn Stretch.run_along(edit self, edge: Segment, other: Segment, limit: Distance) 
   } else {
     @corners.push(edge.end)
   }
-}
-
-// Returns its depth, rounded up. That's none if it's over half of its loop's diameter, or over any
-// allowance.
-fn Stretch.depth_as_tip(take self, diameter: Measure) -> Distance? {
-  // Four times the square of the depth has to be at most the square of the diameter. With the
-  // diameter's denominator moved to the other side, rounding up doesn't change the answer.
-  scale = diameter.denominator.times(Number(4))
-  square = @squared_depth_times(scale)
-  if square.compare(diameter.numerator) > 0 { return none }
-  :small(depth) = square.ceil_div(scale).ceil_sqrt() else return none
-  depth
 }
 
 // The answer is rounded up.

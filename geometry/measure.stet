@@ -34,6 +34,8 @@ pub fn Measure.is_under(self, limit: Int) -> Bool {
 }
 
 pub fn Measure.is_over(self, limit: Int) -> Bool {
+  claim result == (@numerator.value() > square(limit) * @denominator.value())
+
   @numerator.compare(Number(limit).times(Number(limit)).times(@denominator)) > 0
 }
 

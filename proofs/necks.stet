@@ -126,3 +126,64 @@ proof fn loop_is_shown(spot: Spot, group: [judging.Finding], edges: [Segment], m
     every edge in finding.edges { chain.has(facing(spot.rule, edge.ends())) }
   }
 }
+
+proof fn outcomes_only_forgive_more(
+  strict: Rule,
+  lenient: Rule,
+  found: [judging.Finding],
+  edges: [Segment],
+  materials: Map<Text, Material>,
+) {
+  require lenient.only_allows_more_than(strict)
+  require judging.are_justified(found, strict.distance())
+  require are_sound(edges) and judging.end_on_their_edges(found, edges)
+  claim if outcomes_of(lenient, found, edges, materials) returns after
+      and outcomes_of(strict, found, edges, materials) returns before {
+    only_forgive_more(after, before)
+  }
+
+  if spots.merge(found, edges, strict.distance()) returns groups {
+    prove every group in groups {
+      if loops_for(lenient, edges) returns more
+          and loops_for(strict, edges) returns less
+          and outcome_of(lenient, group, edges, materials, more) returns after
+          and outcome_of(strict, group, edges, materials, less) returns before {
+        only_forgives_more(after, before)
+      }
+    } by {
+      outcome_only_forgives_more(strict, lenient, group, edges, materials)
+    }
+  }
+}
+
+proof fn outcome_only_forgives_more(
+  strict: Rule,
+  lenient: Rule,
+  group: [judging.Finding],
+  edges: [Segment],
+  materials: Map<Text, Material>,
+) {
+  require lenient.only_allows_more_than(strict) and group.size > 0
+  require judging.are_justified(group, strict.distance())
+  require are_sound(edges) and judging.end_on_their_edges(group, edges)
+  claim if loops_for(lenient, edges) returns more
+      and loops_for(strict, edges) returns less
+      and outcome_of(lenient, group, edges, materials, more) returns after
+      and outcome_of(strict, group, edges, materials, less) returns before {
+    only_forgives_more(after, before)
+  }
+
+  prove identical(lenient.layer_names(), strict.layer_names())
+  prove group.map(finding => described(lenient, finding, edges))
+    == group.map(finding => described(strict, finding, edges))
+
+  if loops_for(strict, edges) returns some(loops) {
+    tips.more_allowance_forgives_too(
+      loops,
+      group,
+      strict.distance(),
+      strict.tip_allowance(),
+      lenient.tip_allowance(),
+    )
+  }
+}
