@@ -2,7 +2,7 @@
 
 import necks { Layer, Point, Polygon, Spot }
 import random
-import ./drawings { Kind, random_layers, rule_of }
+import ./drawings { Kind, random_layers, random_star, rule_of }
 
 fn moved(take layers: List<Layer>, move: fn(Point) -> Point) -> List<Layer> {
   for edit layer in layers {
@@ -76,4 +76,19 @@ test "turning, mirroring, enlarging and moving a drawing changes nothing" (seed:
   before = necks.check(layers, [rule_of(kind, distance, angle)])
   after = necks.check(far, [rule_of(kind, 5 * zoom * distance, angle)])
   expect summary(after, 5 * zoom) == summary(before, 1)
+}
+
+test "a tip that's turned and enlarged needs as much more" (seed: u32) {
+  var rng = random.new(seed)
+  star = Polygon { label: "star", outline: random_star(edit rng, 3, 30) }
+  layers: List<Layer> = [Layer { name: "ink", polygons: [star] }]
+  (distance, zoom) = (rng.between(5, 15), 1_000_000_000_000_037)
+  far = moved(layers, point => {
+    Point(zoom * (3 * point.x - 4 * point.y) - 77, -zoom * (4 * point.x + 3 * point.y) + 13)
+  })
+
+  before = necks.forgiven(layers, [necks.min_width("ink", distance, 0, 20)])
+  after = necks.forgiven(far, [necks.min_width("ink", 5 * zoom * distance, 0, 5 * zoom * 20)])
+  expect after.map(tip => tip.least_allowance.ceil_div(5 * zoom)).sorted()
+    == before.map(tip => Int(tip.least_allowance)).sorted()
 }

@@ -170,7 +170,17 @@ fn ragged_plate(edit rng: random.Rng) -> List<Polygon> {
   ink + [plate]
 }
 
-type Drawing = plate | star | overlaps
+// A string of beads of all sizes, whose one loop has too many corners to be measured in one go.
+fn necklace(edit rng: random.Rng) -> List<Polygon> {
+  count = rng.between(9, 20)
+  beads = List.filled_by(count, i => {
+    Polygon.rectangle("bead", 12 * i, -rng.between(3, 30), 12 * i + 7, rng.between(4, 30))
+  })
+
+  beads + [Polygon.rectangle("string", 0, 0, 12 * count - 7, 1)]
+}
+
+type Drawing = plate | star | overlaps | beads
 
 test "what's forgiven agrees with the model" (seed: u32, kind: Kind, drawing: Drawing) {
   set_time_limit(120s)
@@ -178,6 +188,7 @@ test "what's forgiven agrees with the model" (seed: u32, kind: Kind, drawing: Dr
   ink: List<Polygon> = match drawing {
     :plate => ragged_plate(edit rng)
     :star => [Polygon { label: "star", outline: random_star(edit rng, 3, 30) }]
+    :beads => necklace(edit rng)
     :overlaps => random_layers(edit rng)[0].polygons
   }
 

@@ -121,6 +121,18 @@ test "a depth that ends between corners is compared exactly" {
   expect_needs([wedge], min_width("ink", 300 * k, angle: 30), [375 * k])
 }
 
+test "a stretch isn't measured from end to end" {
+  // The sides are 80° apart, so their thin ends are 392 apart, and at most 302.3 from a corner.
+  flared = Polygon("flared", [(-10, 0), (10, 0), (8401, 10_000), (-8401, 10_000)])
+  expect_needs([flared], min_width("ink", 300, angle: 0), [303])
+}
+
+test "a very low angle lets a pointed sliver pass" {
+  sliver = Polygon("sliver", [(1000, 400), (9000, 415), (1000, 430)])
+  expect_needs([block(), sliver], min_width("ink", 100, angle: 0), [])
+  expect_needs([block(), sliver], min_width("ink", 100, angle: 20), [none])
+}
+
 test "a tip may be deeper than any allowance" {
   (low, high) = (Int.min_value(), Int.max_value())
   corner = box(low, low, low + 1000, high)
