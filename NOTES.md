@@ -1,12 +1,13 @@
 # Notes
 
 ## Open questions
-1. A tip allowance is a fourth field of `Minimum`, since it's part of a rule. So a program that takes
-   a `Minimum` apart by a pattern with just the old three fields has to add `..`, and one that saves
-   rules as JSON writes the new field. A new case of `Rule` would have broken every match instead.
-   Is that close enough to "still build and print the same"?
-2. A stretch's depth is "from a corner on it to any point of it, counting its ends". Is it right that
-   it's never measured from one end to the other, unless one of them is a corner? That only matters
+1. A tip allowance is a fourth field of `Minimum`, since it's part of a rule. So a program that
+   takes a `Minimum` apart by a pattern with just the old three fields has to add `..`, one that
+   saves rules as JSON writes the new field, and a `Minimum` is quoted in a log, though it prints as
+   before. A new case of `Rule` would have broken every match instead. Is that close enough to
+   "still build and print the same"?
+2. A stretch's depth is "from a corner on it to any point of it, counting its ends". Is it right
+   that it's never measured from one end to the other, unless one of them is a corner? That matters
    for a taper whose sides are more than 60° apart.
 
 ## Rules that must always hold

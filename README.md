@@ -43,8 +43,8 @@ that the blocks do.
 
 | Rule | What breaks it |
 |-|-|
-| `min_width(layer, distance, angle: 90)` | Material that's thinner than the distance, or a tip that's sharper than the angle |
-| `min_spacing(layer, distance, angle: 90)` | A gap that's narrower than the distance, even within one polygon, or a notch that's sharper than the angle |
+| `min_width(layer, distance, angle: 90, tip_allowance: 0)` | Material that's thinner than the distance, or a tip that's sharper than the angle |
+| `min_spacing(layer, distance, angle: 90, tip_allowance: 0)` | A gap that's narrower than the distance, even within one polygon, or a notch that's sharper than the angle |
 | `min_margin(inner, outer, margin)` | An inner edge that's nearer than the margin to an outer one, or any part of the inner layer that the outer doesn't cover |
 
 A `Distance` is an Int from 0 up, and `Degrees` is one from 0 to 180. Convert a number from outside
@@ -52,8 +52,9 @@ with `Distance.of` or `Degrees.of`. `check` fails with a `Problem` if two layers
 a rule names a layer that isn't given, or a polygon in a layer that a rule names has no area.
 
 ## What you get back
-`check` returns the trouble spots of each rule in turn. A `Spot` has its `rule`, its `findings`, the
-shortest `line` among them, and the `labels` of the polygons that their lines end on.
+`check` returns the trouble spots of each rule in turn, apart from any tips that it forgives. A
+`Spot` has its `rule`, its `findings`, the shortest `line` among them, and the `labels` of the
+polygons that their lines end on.
 
 A `Finding` has its `edges`, its own `line`, what's `between` the edges (`:material` or
 `:empty_space`) and a `reason`:
@@ -101,12 +102,67 @@ margin is a plain distance, and doesn't use this rule.
 - **Two corners that point at each other** are measured from one to the other. The shortest line
   between two separate pieces, or two holes, is always square, so it gives their true distance.
 
+## Tips and notches
+Nearly every letter tapers somewhere, and the process would only blunt it there. Give a width or a
+spacing a `tip_allowance`, and `check` leaves out the tips and notches that are no deeper than that.
+**Lettering also needs a low angle, such as 20,** since a sharp corner is never forgiven.
+
+`forgiven` takes the same layers and rules, refuses the same input, and returns just the spots that
+`check` leaves out, in the same order. Each `ForgivenSpot` has its `spot` and the `least_allowance`
+that forgives it. Use it to review what was let through, or try a generous allowance to choose a
+tight one.
+
+```stet
+import local/necks { Layer, Polygon, min_width }
+
+fn main() {
+  ink: List<Polygon> = [
+    Polygon.rectangle("stem", 0, 0, 1000, 1000),
+    Polygon.rectangle("serif", 1000, 400, 1040, 430),
+    Polygon.rectangle("hairline", 1000, 700, 1072, 730),
+  ]
+
+  layers: List<Layer> = [Layer { name: "ink", polygons: ink }]
+  rules = [min_width("ink", 100, angle: 20, tip_allowance: 60)]
+  for spot in necks.check(layers, rules) { Console.print("{spot}") }
+  for tip in necks.forgiven(layers, rules) { Console.print("forgiven: {tip}") }
+}
+```
+
+```text
+width 100 of ink: 30.00 from (1036, 700) to (1036, 730), at hairline
+forgiven: width 100 of ink: 30.00 from (1020, 400) to (1020, 430), at serif, needs an allowance of 50
+```
+
+- A **loop** is one closed outline of the fused layer, around a piece or a hole. Where the outline
+  touches itself, it follows the corners around material for a width, and around empty space for a
+  spacing.
+- A point on either edge of a finding is **thin** if it's under the rule's distance from the other
+  edge, whatever lies between. So a taper is thin out to where it reaches the limit.
+- A spot's **depth** is that of the shallowest unbroken stretch of its loop that holds all its thin
+  points: the greatest distance from a corner of the stretch to any point of it. The serif above is
+  as deep as its diagonal.
+
+A spot is a **tip** if all its findings are `:too_close`, all its edges are on one loop, and its
+depth is at most half the greatest distance between two corners of that loop. So a touch, a gap
+between two pieces, a speck, a pinhole or a wire that's thin from end to end is reported at any
+allowance. A tip is forgiven, whole, if its depth is at most the allowance. Both comparisons are
+exact.
+
+Know these limits:
+- **A small knob on a thin stalk counts as a tip,** as deep as the stalk and the knob together. An
+  allowance that covers them lets the stalk pass, though the knob could break off.
+- **At a very low angle, a pointed sliver can pass,** as a triangle can. Its two sides meet at a
+  corner, so they're judged by the angle alone, and its length doesn't count.
+
 ## Speed
 Three rules take 1 to 3 seconds on 100,000 edges, and 10 to 35 seconds and about 2 GB on a million,
 even with trouble everywhere (bench/main.stet). A wide margin costs no more than a narrow one where
 the two layers' edges are far apart. One that fails 25 or 30 rows deep into 100,000 edges of
 lettering, dots or pads takes 1 to 5 seconds, whichever way the card's edges run, where passing
-takes half a second (test/deep_margin.stet times some). These are slower:
+takes half a second (test/deep_margin.stet times some). With a tip allowance, either call takes
+about a quarter longer than a check without one, or half as long again if nearly everything tapers
+(test/tip_allowance.stet). These are slower:
 - A width or a spacing that spans hundreds of edges. A pad with 2,000 sides that's too small takes
   over a second.
 - A margin that reaches much deeper into a regular pattern, whose rows it can see between. On 100 by
@@ -116,11 +172,13 @@ takes half a second (test/deep_margin.stet times some). These are slower:
 - Thousands of polygons that overlap each other or meet at one point. A fan of 2,000 triangles takes
   4 seconds, and the time grows with the square of their number. If they only touch at the point, a
   width reports nearly every two edges there, which takes 11 seconds for 300 triangles.
+- An allowance that spans thousands of necks in a row along a curve. An arc of 3,000 beads takes 5
+  seconds, and one of 12,500 takes 50. With a small allowance, or in a straight row, that takes 1.
 
 ## What's proved
 These hold for every call that returns spots. They start from the edges of the fused layers and of
 what's uncovered, and working those out is only tested. promises.stet and checks/terms.stet state
-them exactly.
+them exactly. What's reported, or never missed, here takes in both `check`'s spots and `forgiven`'s.
 
 **What's reported is as it says.**
 - A finding's line starts on its first edge and ends on its last.
@@ -146,6 +204,19 @@ them exactly.
 - A corner that's under a width's or a spacing's angle, unless the outline touches itself there.
 - An edge of what a margin's outer layer leaves uncovered.
 
+**An allowance only sets spots aside.**
+- Each of a rule's spots is returned by either `check` or `forgiven`, once and in order.
+- A rule has the same spots whatever its allowance is, with the same findings, lines and labels.
+- Raising an allowance never brings a spot back, or changes the least allowance that it's given.
+- A forgiven spot has only `:too_close` findings, and its least allowance is at most its rule's. A
+  margin, or an allowance of 0, forgives nothing.
+- A forgiven spot's edges are all on one closed chain of the outline's edges, so it's never between
+  two outlines that are apart. Which way a loop goes where the outline touches itself is only
+  tested.
+
+Working out a spot's depth and its loop's size is only tested, and so is the rule that a spot is
+forgiven just when it's a tip that's no deeper than the allowance.
+
 ## What's checked on every call
 The proofs rely on these, and a call panics if one is false, which would be a bug in the package:
 - Fused edges are straight, and none is repeated. For a width or a spacing, they make closed loops.
@@ -169,6 +240,8 @@ The rest is tested by examples and on random drawings:
 - Round pads, holes and strokes measure within 2% of their diameter, with 32 to 48 sides to a circle
   of radius 1000 or more. Regular ones with an even number of sides measure across their flats.
 - A corner is judged by its angle alone.
+- Which spots are forgiven, and what each needs, are compared with a slow model that tries every
+  stretch of a spot's loop. Depths right at a limit are tested by examples, at small and huge sizes.
 - Redundant vertices and polygons change nothing. Nor does turning or enlarging a drawing change
   the spots' lengths or how many findings they have.
 - Which input is refused, that each rule gets the layers that it names, and the floats and fractions
