@@ -1,14 +1,15 @@
 # Notes
 
 ## Open questions
-1. A tip allowance is a fourth field of `Minimum`, since it's part of a rule. So a program that
-   takes a `Minimum` apart by a pattern with just the old three fields has to add `..`, one that
-   saves rules as JSON writes the new field, and a `Minimum` is quoted in a log, though it prints as
-   before. A new case of `Rule` would have broken every match instead. Is that close enough to
-   "still build and print the same"?
-2. A stretch's depth is "from a corner on it to any point of it, counting its ends". Is it right
-   that it's never measured from one end to the other, unless one of them is a corner? That matters
-   for a taper whose sides are more than 60° apart.
+1. Should a margin that ignores holes let ink lie over a hole? It "takes no notice" of them, but the
+   ticket only lets ink come "right up to" one, and doesn't name rule 11. So that rule stands, and
+   ink over a hole is reported as uncovered.
+2. Is it right that such a margin is measured straight through a hole, and through any piece that
+   lies in it? Rule 3 could be read to forbid that, but then a slot along the rim would hide the ink
+   behind it, against rules 2 and 17.
+3. Is a gap that's closed off only by touches at two or more points a hole? It's taken as rim, since
+   the material on its sides is separate pieces. So a hole that touches the rim twice, and cuts the
+   card in two, is not ignored.
 
 ## Rules that must always hold
 1. A feature right at its limit passes, and one that's under it by any amount fails.
@@ -16,7 +17,8 @@
    however narrow the opening that it's seen through. Two separate pieces, or two holes, that are
    too close are reported at their true distance, exactly. The one exception is a forgiven tip.
 3. A neck is measured through material and a gap through empty space. No neck, gap or margin is
-   measured across a third edge, wherever along the line that edge lies.
+   measured across a third edge, wherever along the line that edge lies. To a margin that ignores
+   holes, a piece's holes and the pieces in them have no edges.
 4. Edges that meet at a corner are judged by the angle limit alone.
 5. Each violating pair of edges appears once per rule, in exactly one spot, reported or forgiven.
 6. A trouble spot's measuring line is the shortest of all its findings.
@@ -27,7 +29,8 @@
    around the point form a corner, and the others are 0 apart.
 10. The angle limit applies only to corners. Edges that don't meet can face each other whenever
     they're less than 90° from opposite.
-11. What the outer layer doesn't cover is reported, even at a margin of 0.
+11. What the outer layer doesn't cover is reported, even at a margin of 0, and even over a hole that
+    the margin ignores.
 12. A width or a gap is measured straight across, by a line that stands square to the outline at one
     end or both. So a round pad, hole or stroke end is judged by its width across.
 13. A spot is forgiven just if it's a tip whose depth is at most its rule's tip allowance. A tip has
@@ -37,6 +40,10 @@
     allowance, each once and unchanged.
 15. Nothing is forgiven that lies between two loops, or that's deeper than the allowance.
 16. Raising an allowance never brings a spot back.
+17. A margin that ignores holes is measured only to the rim, and ink that's too near the rim of its
+    piece is reported, whatever holes lie between. Each separate piece has its own rim, even inside
+    another's hole. An open notch is rim, and a hole that touches the rim at a point is a hole.
+18. Ignoring holes changes nothing for any other rule.
 
 ## Other rules that a user would notice
 - Where an inner edge and an outer edge run together, they're reported as touching, and no margin
@@ -51,6 +58,11 @@
   labels, since its lines end on the hole.
 - A layer that no rule names isn't looked at, apart from its name.
 - A spot's `rule` is the one that the caller gave, with its tip allowance. A rule's text leaves the
-  allowance out, as it does the angle.
+  allowance out, as it does the angle and whether a margin ignores holes.
+- A depth always starts at a corner. It's never measured from one end of a stretch to the other,
+  unless one of them is a corner.
 - If an edge reaches the rule's distance exactly at a corner, that corner is on the tip's stretch. A
   point where the outline touches itself is a corner of each loop there, even one that runs straight.
+- To a margin that ignores holes, a straight side of the rim is one edge, even if a hole touches it.
+- An inner edge that runs off a piece in a hole is measured both to that piece's rim and to the rim
+  around the hole.
