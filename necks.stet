@@ -7,6 +7,7 @@ part layers, rules, lines, trouble, promises, proofs/necks
 
 import big
 import ./checks/findings as judging
+import ./checks/rim_margins
 import ./checks/spots
 import ./checks/terms
 import ./checks/tips { Loops }
@@ -136,9 +137,14 @@ fn check_rule(rule: Rule, materials: Map<Text, Material>) -> List<Outcome> {
       proof narrows_are_shown(rule, minimum, found, scene.edges, findings_in(merged))
       merged
     }
-    :enclosure(Enclosure { inner, outer, margin }) => {
+    :enclosure(Enclosure { inner, outer, margin, ignore_holes }) => {
       inside = material_named(materials, inner).boundary
       outside = material_named(materials, outer).boundary
+      if ignore_holes {
+        (edges, to_rims) = rim_margins.margins(inside, outside, margin)
+        return outcomes_of(rule, to_rims, edges, materials)
+      }
+
       (scene, found) = judging.margins(inside, outside, margin)
       merged = outcomes_of(rule, found, scene.edges, materials)
       proof margins_are_shown(rule, inside, outside, found, scene.edges, findings_in(merged))

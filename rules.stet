@@ -16,17 +16,30 @@ pub type Rule = width(Minimum) | spacing(Minimum) | enclosure(Enclosure)
 pub data Minimum { layer: Text, distance: Distance, angle: Degrees, tip_allowance: Distance = 0 }
 
 // It prints as any record does, but without an allowance of 0, which a caller may never have heard
-// of. Inside a list, a text is quoted as it is inside a record.
+// of.
 Minimum is Shown {
   fn text(self) -> Text {
-    listed = "{[@layer]}"
-    layer = listed[1..listed.size - 1]
     allowance = if @tip_allowance == 0 { "" } else { ", tip_allowance: {@tip_allowance}" }
-    "Minimum \{ layer: {layer}, distance: {@distance}, angle: {@angle}{allowance} }"
+    "Minimum \{ layer: {quoted(@layer)}, distance: {@distance}, angle: {@angle}{allowance} }"
   }
 }
 
-pub data Enclosure { inner: Text, outer: Text, margin: Distance }
+// A margin that ignores holes is measured only to the rim of each piece of the outer layer.
+pub data Enclosure { inner: Text, outer: Text, margin: Distance, ignore_holes: Bool = false }
+
+// Like a Minimum, it leaves out a choice that wasn't made.
+Enclosure is Shown {
+  fn text(self) -> Text {
+    choice = if @ignore_holes { ", ignore_holes: true" } else { "" }
+    "Enclosure \{ inner: {quoted(@inner)}, outer: {quoted(@outer)}, margin: {@margin}{choice} }"
+  }
+}
+
+// Inside a list, a text is quoted as it is inside a record.
+fn quoted(name: Text) -> Text {
+  listed = "{[name]}"
+  listed[1..listed.size - 1]
+}
 
 // No part of the layer's material may be thinner than the distance, and no tip sharper than the
 // angle. A thin tip that's no deeper than the allowance is forgiven.
@@ -51,8 +64,14 @@ pub fn min_spacing(
 }
 
 // The outer layer has to cover the inner one, and reach at least the margin beyond it on all sides.
-pub fn min_margin(take inner: Text, take outer: Text, margin: Distance) -> Rule {
-  :enclosure(Enclosure { inner, outer, margin })
+// If it ignores holes, the inner layer may come right up to those, but still not lie over them.
+pub fn min_margin(
+  take inner: Text,
+  take outer: Text,
+  margin: Distance,
+  ignore_holes: Bool = false,
+) -> Rule {
+  :enclosure(Enclosure { inner, outer, margin, ignore_holes })
 }
 
 pub fn Rule.distance(self) -> Distance {
@@ -82,7 +101,8 @@ Rule is Shown {
     match self {
       :width(minimum) => "width {minimum.distance} of {minimum.layer}"
       :spacing(minimum) => "spacing {minimum.distance} of {minimum.layer}"
-      :enclosure(Enclosure { inner, outer, margin }) => "margin {margin} of {outer} around {inner}"
+      :enclosure(Enclosure { inner, outer, margin, .. }) =>
+        "margin {margin} of {outer} around {inner}"
     }
   }
 }

@@ -22,6 +22,11 @@ pub type Reason = too_close | sharp_corner | touching | uncovered
 // uncovered has no partner, so it's both the first and the second.
 pub data Finding { first: Size, second: Size, reason: Reason, line: Measure }
 
+pub fn Finding.uncovered(edge: Segment, position: Size) -> Finding {
+  middle = edge.middle()
+  Finding { first: position, second: position, reason: :uncovered, line: Measure(middle, middle) }
+}
+
 data Verdict { reason: Reason, line: Measure }
 
 // What a scene's pairs are judged for. A margin's scene has its inner edges first, and then its
@@ -121,13 +126,7 @@ pub fn margins(inner: [Segment], outer: [Segment], margin: Distance) -> (Scene, 
     invariant has_each_pair_once(found)
       and every finding in found { finding.second < outer_end + i }
 
-    middle = edge.middle()
-    found.push(Finding {
-      first: outer_end + i,
-      second: outer_end + i,
-      reason: :uncovered,
-      line: Measure(middle, middle),
-    })
+    found.push(Finding.uncovered(edge, outer_end + i))
   }
 
   (scene, found)

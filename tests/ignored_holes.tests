@@ -1,0 +1,159 @@
+// Margins that ignore holes. The first seven tests are the owner's cases.
+
+import necks { Enclosure, Layer, Polygon, Reason, Rule, Spot, min_margin, min_width }
+
+fn ordinary(margin: necks.Distance = 30) -> Rule { min_margin("ink", "card", margin) }
+
+fn to_rim(margin: necks.Distance = 30) -> Rule {
+  min_margin("ink", "card", margin, ignore_holes: true)
+}
+
+fn punched(take card: Polygon, left: Int, bottom: Int, right: Int, top: Int) -> Polygon {
+  card.with_hole([(left, bottom), (right, bottom), (right, top), (left, top)])
+}
+
+fn blank() -> Polygon { Polygon.rectangle("tag", 0, 0, 850, 550) }
+fn tag() -> Polygon { punched(blank(), 60, 245, 120, 305) }
+
+fn logo(left: Int = 130, bottom: Int = 100, right: Int = 750, top: Int = 450) -> Polygon {
+  Polygon.rectangle("logo", left, bottom, right, top)
+}
+
+// A margin forgives nothing, so this checks that too.
+fn spots(ink: [Polygon], card: [Polygon], rules: [Rule]) -> List<Spot> {
+  layers: List<Layer> = [
+    Layer { name: "ink", polygons: ink },
+    Layer { name: "card", polygons: card },
+  ]
+  expect necks.forgiven(layers, rules).is_empty()
+  necks.check(layers, rules)
+}
+
+// Returns each spot's line, and how many findings it has.
+fn lines(ink: [Polygon], card: [Polygon], rule: Rule) -> List<Text> {
+  spots(ink, card, [rule]).map(spot => "{spot.line} of {spot.findings.size}")
+}
+
+fn reasons(spot: Spot) -> List<Reason> { spot.findings.map(finding => finding.reason) }
+
+test "ink may come right up to a hole" {
+  expect lines([logo()], [tag()], ordinary()) == ["(130, 275) to (120, 275) of 1"]
+  expect lines([logo(left: each(130, 120))], [tag()], to_rim()).is_empty()
+}
+
+test "ink that's too near the rim is reported, and ink right at the margin passes" {
+  expect lines([logo(right: 830)], [tag()], ordinary()).size == 2
+  expect spots([logo(right: 830)], [tag()], [to_rim()]).map(spot => "{spot}")
+    == ["margin 30 of card around ink: 20.00 from (830, 275) to (850, 275), at logo, tag"]
+  expect lines([logo(right: 821)], [tag()], to_rim()) == ["(821, 275) to (850, 275) of 1"]
+  expect lines([logo(right: 820)], [tag()], to_rim()).is_empty()
+}
+
+test "other rules still see the holes" {
+  width = "width 70 of card: 60.00 from (0, 275) to (60, 275), at tag"
+  expect spots([logo()], [tag()], [to_rim(), ordinary(11), min_width("card", 70)])
+      .map(spot => "{spot}")
+    == ["margin 11 of card around ink: 10.00 from (130, 275) to (120, 275), at logo, tag", width]
+  expect spots([logo()], [tag()], [to_rim(), ordinary(10), min_width("card", 70)])
+      .map(spot => "{spot}")
+    == [width]
+}
+
+test "an open notch is part of the rim" {
+  notched = Polygon("tag", [
+    (0, 0),
+    (850, 0),
+    (850, 550),
+    (0, 550),
+    (0, 305),
+    (120, 305),
+    (120, 245),
+    (0, 245),
+  ])
+  expect lines([logo()], [notched], each(ordinary(), to_rim())) == ["(130, 275) to (120, 275) of 1"]
+}
+
+test "a hole that touches the rim is still a hole" {
+  card = blank().with_hole([(0, 275), (120, 245), (120, 305)])
+  expect spots([logo()], [card], [ordinary()]).map(spot => spot.line.length()) == [10.0]
+  expect lines([logo()], [card], to_rim()).is_empty()
+}
+
+test "a spot at both a hole and the rim keeps just the rim's findings" {
+  card = punched(blank(), 60, 40, 120, 100)
+  expect lines([logo(bottom: 20)], [card], ordinary()) == ["(130, 70) to (120, 70) of 2"]
+  expect lines([logo(bottom: 20)], [card], to_rim()) == ["(440, 20) to (440, 0) of 1"]
+}
+
+test "each tag has its own rim" {
+  ink: List<Polygon> = [logo(), Polygon.rectangle("logo 2", 1030, 100, 1650, 535)]
+  second = punched(Polygon.rectangle("tag 2", 900, 0, 1750, 550), 960, 245, 1020, 305)
+  expect lines(ink, [tag(), second], ordinary()).size == 3
+  expect spots(ink, [tag(), second], [to_rim()]).map(spot => "{spot}")
+    == ["margin 30 of card around ink: 15.00 from (1340, 535) to (1340, 550), at logo 2, tag 2"]
+}
+
+test "ink over a hole is still uncovered" {
+  found = spots([logo(left: each(50, 119))], [tag()], [to_rim(each(0, 30))])
+  expect found.map(spot => reasons(spot)) == [List.filled(4, Reason.uncovered)]
+}
+
+test "ink past the rim is reported as by any margin" {
+  (ink, margin) = (logo(200, 100, each(850, 900)), each(0, 30))
+  expect spots([ink], [tag()], [to_rim(margin)]).map(spot => spot.findings)
+    == spots([ink], [tag()], [ordinary(margin)]).map(spot => spot.findings)
+}
+
+test "neither a slot nor a piece in it hides the rim" {
+  card: List<Polygon> = [
+    punched(blank(), 5, 10, 20, 540),
+    Polygon.rectangle("strip", 10, 15, 15, 535),
+  ]
+  expect lines([logo(left: 25)], card[..each(1, 2)], to_rim()) == ["(25, 275) to (0, 275) of 1"]
+  expect lines([logo(left: 30)], card[..each(1, 2)], to_rim()).is_empty()
+}
+
+test "ink on a piece in a hole is measured to just that piece's rim" {
+  island = punched(Polygon.rectangle("island", 10, 10, 840, 540), 760, 245, 800, 305)
+  card: List<Polygon> = [punched(blank(), 5, 5, 845, 545), island]
+  expect lines([logo(left: 40)], card, to_rim()).is_empty()
+  expect spots([logo(left: 20)], card, [to_rim()]).map(spot => (spot.findings.size, "{spot}"))
+    == [(1, "margin 30 of card around ink: 10.00 from (20, 275) to (10, 275), at island, logo")]
+}
+
+test "ink that runs off a piece in a hole is measured to the rim around it too" {
+  card: List<Polygon> = [
+    punched(blank(), 5, 5, 400, 545),
+    Polygon.rectangle("island", 10, 10, 390, 540),
+  ]
+  found = spots([logo(bottom: 20)], card, [to_rim()]).flat_map(spot => spot.findings)
+  expect found.filter(finding => finding.reason == :too_close).map(finding => finding.line.length())
+    == [20.0, 10.0]
+}
+
+test "spots are in order from left to right, whichever piece they're on" {
+  card: List<Polygon> = [tag(), Polygon.rectangle("island", 70, 255, 110, 295)]
+  expect spots([logo(right: 830), logo(80, 265, 100, 285)], card, [to_rim()])
+      .map(spot => spot.line.length())
+    == [10.0, 20.0]
+}
+
+test "a hole is one of the fused layer, however it's drawn" {
+  open = punched(blank(), 0, 245, 120, 305)
+  expect lines([logo()], [open], to_rim()).size == 1
+  expect lines([logo()], [open, Polygon.rectangle("bar", 0, 200, 60, 400)], to_rim()).is_empty()
+}
+
+test "a hole that cuts the card in two is rim" {
+  halves = blank().with_hole([(100, 0), (120, 275), (100, 550), (80, 275)])
+  expect spots([logo()], [halves], [to_rim()]).map(spot => spot.line.length()) == [10.0]
+}
+
+test "a margin prints the same either way, and its record as it always did" {
+  plain = Enclosure { inner: "a \"b\"", outer: "card", margin: 5 }
+  expect "{to_rim()}" == "{ordinary()}"
+  expect Rule.enclosure(plain) == min_margin("a \"b\"", "card", 5)
+  expect "{plain}" == `Enclosure { inner: "a \"b\"", outer: "card", margin: 5 }`
+  expect "{Enclosure { ..plain, inner: "ink", ignore_holes: true }}"
+    == `Enclosure { inner: "ink", outer: "card", margin: 5, ignore_holes: true }`
+}
