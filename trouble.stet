@@ -64,7 +64,7 @@ fn outcomes_of(
   proved require are_sound(edges) and judging.end_on_their_edges(found, edges)
   claim every outcome in result { outcome.spot().rule == rule }
   claim forgive_only_within_loops(result, outline_of(edges))
-  claim if spots.merge(found, edges, rule.distance()) returns parts
+  claim if spots.merge(found, edges, rule.distance(), rule.ignores_holes()) returns parts
       and loops_for(rule, edges) returns known {
     result.size == parts.size and every i in 0..parts.size {
       outcome_of(rule, parts[i], edges, materials, known) returns _
@@ -74,7 +74,7 @@ fn outcomes_of(
 
   claim is_permutation(findings_in(result), found.map(finding => described(rule, finding, edges)))
 
-  groups = spots.merge(found, edges, rule.distance())
+  groups = spots.merge(found, edges, rule.distance(), omits_touches: rule.ignores_holes())
   loops = loops_for(rule, edges)
   merged = groups.map(group => outcome_of(rule, group, edges, materials, loops))
   proof flattens_alike(rule, groups, merged, edges)

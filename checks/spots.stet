@@ -6,6 +6,7 @@
 
 import graph { UnionFind }
 import ../geometry/measure { Measure, is_shorter }
+import ../geometry/nearby { Area, Index }
 import ../geometry/plane { Point }
 import ../geometry/segment { Segment }
 import ./findings { Distance, Finding }
@@ -14,7 +15,15 @@ import ./findings { Distance, Finding }
 data Stretch { finding: Size, edge: Size, low: Point, high: Point }
 
 // Divides findings into groups that are linked by adjoining, in the order of their first findings.
-pub fn merge(findings: [Finding], edges: [Segment], limit: Distance) -> List<List<Finding>> {
+//
+// Where one edge ends in the middle of another, the touch is usually a finding that links them. A
+// caller whose findings leave out some touches has to say so.
+pub fn merge(
+  findings: [Finding],
+  edges: [Segment],
+  limit: Distance,
+  omits_touches: Bool = false,
+) -> List<List<Finding>> {
   // No finding is lost, repeated or made up.
   claim every one: Finding {
     result.sum(group => group.count_of(one)) == findings.count_of(one)
@@ -27,6 +36,7 @@ pub fn merge(findings: [Finding], edges: [Segment], limit: Distance) -> List<Lis
 
   var stretches = List<Stretch>()
   for i, finding in findings { stretches.extend(stretches_of(i, finding, edges, limit)) }
+  if omits_touches { stretches.append(junctions_of(stretches, edges)) }
 
   var links = UnionFind.new()
   link_at_ends(stretches, edit links)
@@ -100,6 +110,25 @@ fn take_in_ends(edit near: Stretch, edit far: Stretch, edges: [Segment], limit: 
 fn Stretch.take_in(edit self, point: Point) {
   if point.is_before(@low) { @low = point }
   if @high.is_before(point) { @high = point }
+}
+
+// Where a stretch reaches a corner that's in the middle of another edge, it marks that point of the
+// other edge too.
+fn junctions_of(stretches: [Stretch], edges: [Segment]) -> List<Stretch> {
+  index = Index(edges)
+  var junctions = List<Stretch>(), seen = Set<Point>()
+  for stretch in stretches {
+    for point in [stretch.low, stretch.high] {
+      if not (edges[stretch.edge].has_end(point) and seen.add(point)) { continue }
+      for edge in index.find(Area.at(point)) {
+        if not edges[edge].has_end(point) and edges[edge].has(point) {
+          junctions.push(Stretch { finding: stretch.finding, edge, low: point, high: point })
+        }
+      }
+    }
+  }
+
+  junctions
 }
 
 // Links stretches that end at the same point, as those of two edges do at their corner.

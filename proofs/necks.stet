@@ -142,7 +142,7 @@ proof fn outcomes_only_forgive_more(
     only_forgive_more(after, before)
   }
 
-  if spots.merge(found, edges, strict.distance()) returns groups {
+  if spots.merge(found, edges, strict.distance(), false) returns groups {
     prove every group in groups {
       if loops_for(lenient, edges) returns more
           and loops_for(strict, edges) returns less

@@ -68,6 +68,20 @@ pub fn crowded_card(edit rng: random.Rng) -> List<Layer> {
   ]
 }
 
+// A few shapes anywhere, and a sheet with a hole in each quarter. A hole may touch the rim, but
+// only at one point.
+pub fn punched_card(edit rng: random.Rng) -> List<Layer> {
+  var holes = List<List<Point>>()
+  for (x, y) in [(-8, -8), (-8, 1), (1, -8), (1, 1)] {
+    hole = random_triangle(edit rng, x, y, 8)
+    if hole.count(corner => corner.x.abs() == 8 or corner.y.abs() == 8) <= 1 { holes.push(hole) }
+  }
+
+  sheet = Polygon { ..Polygon.rectangle("sheet", -8, -8, 8, 8), holes }
+  ink = scattered(edit rng, "ink", 1 + rng.below(5), 8, 8)
+  [Layer { name: "ink", polygons: ink }, Layer { name: "card", polygons: [sheet] }]
+}
+
 // They start up to the width and the height away from the origin, on either side.
 fn scattered(
   edit rng: random.Rng,

@@ -98,6 +98,13 @@ test "ink over a hole is still uncovered" {
   expect found.map(spot => reasons(spot)) == [List.filled(4, Reason.uncovered)]
 }
 
+test "a covered hole is in the spot of a thin margin that its corner touches" {
+  card = blank().with_hole([(820, 260), each((830, 275), (829, 275)), (820, 290)])
+  is_touching = card.holes[0][1].x == 830
+  expect spots([logo(right: 830)], [card], [to_rim()]).map(spot => spot.findings.size)
+    == if is_touching { [4] } else { [1, 3] }
+}
+
 test "ink past the rim is reported as by any margin" {
   (ink, margin) = (logo(200, 100, each(850, 900)), each(0, 30))
   expect spots([ink], [tag()], [to_rim(margin)]).map(spot => spot.findings)

@@ -2,30 +2,32 @@
 
 import necks { Finding, Layer, Polygon, Reason, Spot }
 import random
-import ./drawings { Kind, Layout, crowded_card, large_layers, random_layers, rule_of }
+import ./drawings { Kind, Layout, crowded_card, large_layers, punched_card, random_layers, rule_of }
 import ./plain_geometry {
   Place, Side, boundary, covers, drawn_sides, is_measured, is_same, outline_of, place_of, side_of,
   tolerance,
 }
 
-// The edges all face the space that's measured. For a margin, the inner layer's come first.
+// The edges all face the space that's measured. For a margin, the inner layer's come first. It's
+// measured to the trimmed card, which is the card without any holes that it ignores.
 data Model {
   kind: Kind,
   limit: F64,
   angle: F64,
   ink: List<Polygon>,
   card: List<Polygon>,
+  trimmed: List<Polygon>,
   edges: List<Side>,
   ink_count: Size,
 }
 
-fn Model.new(layers: [Layer], kind: Kind, limit: Int, angle: Int) -> Model {
+fn Model.new(layers: [Layer], trimmed: [Polygon], kind: Kind, limit: Int, angle: Int) -> Model {
   (ink, card) = (layers[0].polygons, layers[1].polygons)
   var edges = boundary(drawn_sides(ink), place => covers(ink, place) == (kind == :width))
   ink_count = edges.size
-  if kind == :margin { edges.append(outline_of(card)) }
+  if kind == :margin { edges.append(outline_of(trimmed)) }
 
-  Model { kind, limit: F64(limit), angle: F64(angle), ink, card, edges, ink_count }
+  Model { kind, limit: F64(limit), angle: F64(angle), ink, card, trimmed, edges, ink_count }
 }
 
 // Returns the length of the line from a place on one edge to the nearest on another, if it's clear.
@@ -37,7 +39,11 @@ fn Model.clear_length(self, source: Side, share: F64, target: Side) -> F64? {
     edge.divides(line) and line.height(edge.from) * line.height(edge.to) <= 0.0
   })
 
-  if is_blocked or not is_measured(@kind, @ink, @card, line.at(0.5)) { none } else { line.length() }
+  if is_blocked or not is_measured(@kind, @ink, @trimmed, line.at(0.5)) {
+    none
+  } else {
+    line.length()
+  }
 }
 
 // Where two layers' edges run together, they're reported as touching, and no margin is measured.
@@ -257,12 +263,15 @@ fn Model.check_summaries(self, spots: [Spot]) {
   }
 }
 
+fn Model.check(self, spots: [Spot]) {
+  @check_findings(spots.flat_map(spot => spot.findings))
+  @check_merging(spots)
+  @check_summaries(spots)
+}
+
 fn check_against_model(layers: [Layer], kind: Kind, limit: necks.Distance, angle: necks.Degrees) {
   spots = necks.check(layers, [rule_of(kind, limit, angle)])
-  model = Model(layers, kind, limit, angle)
-  model.check_findings(spots.flat_map(spot => spot.findings))
-  model.check_merging(spots)
-  model.check_summaries(spots)
+  Model(layers, layers[1].polygons, kind, limit, angle).check(spots)
 }
 
 fn random_angle(edit rng: random.Rng) -> necks.Degrees {
@@ -290,4 +299,13 @@ test "a margin that reaches deep into a crowd agrees with the model" (seed: u32)
   set_time_limit(120s)
   var rng = random.new(seed)
   check_against_model(crowded_card(edit rng), :margin, rng.between(10, 50), 90)
+}
+
+test "a margin that ignores holes agrees with the model" (seed: u32) {
+  set_time_limit(120s)
+  var rng = random.new(seed)
+  (layers, margin) = (punched_card(edit rng), rng.below(12))
+  spots = necks.check(layers, [necks.min_margin("ink", "card", margin, ignore_holes: true)])
+  trimmed = layers[1].polygons.map(polygon => Polygon { ..polygon, holes: [] })
+  Model(layers, trimmed, :margin, margin, 90).check(spots)
 }
