@@ -8,8 +8,9 @@ part layers, rules, lines, trouble, promises, proofs/necks
 import big
 import ./checks/findings as judging
 import ./checks/rim_margins
+import ./checks/rims
 import ./checks/spots
-import ./checks/terms
+import ./checks/terms { margin_outline }
 import ./checks/tips { Loops }
 import ./geometry/angle
 import ./geometry/boundary { are_sound, checked, has_no_repeats, outline_of }
@@ -110,6 +111,23 @@ fn check_rule(rule: Rule, materials: Map<Text, Material>) -> List<Outcome> {
       and cross_no_edge(findings_in(result), material.outline_for(rule))
       and forgive_only_within_loops(result, material.outline_for(rule))
       and has_every_violation(rule, findings_in(result), material.outline_for(rule), minimum)
+    :enclosure(Enclosure { inner, outer, ignore_holes: true, .. }) => materials.get(inner)
+        is some(inside)
+      and materials.get(outer) is some(outside)
+      and are_measured_to_rims(
+        findings_in(result),
+        inside.boundary,
+        rims.tiers_of(outside.boundary),
+      )
+      and has_every_thin_rim(
+        rule,
+        findings_in(result),
+        inside.boundary,
+        rims.tiers_of(outside.boundary),
+      )
+      and every edge in outline_of(region.subtract(inside.boundary, outside.boundary)) {
+        shows_bare(findings_in(result), edge)
+      }
     :enclosure(Enclosure { inner, outer, .. }) => materials.get(inner) is some(inside)
       and materials.get(outer) is some(outside)
       and cross_no_edge(
@@ -137,14 +155,19 @@ fn check_rule(rule: Rule, materials: Map<Text, Material>) -> List<Outcome> {
       proof narrows_are_shown(rule, minimum, found, scene.edges, findings_in(merged))
       merged
     }
-    :enclosure(Enclosure { inner, outer, margin, ignore_holes }) => {
+    :enclosure(Enclosure { inner, outer, margin, ignore_holes: true }) => {
       inside = material_named(materials, inner).boundary
       outside = material_named(materials, outer).boundary
-      if ignore_holes {
-        (edges, to_rims) = rim_margins.margins(inside, outside, margin)
-        return outcomes_of(rule, to_rims, edges, materials)
-      }
-
+      tiers = rims.tiers_of(outside)
+      uncovered = checked(region.subtract(inside, outside))
+      (edges, found) = rim_margins.margins(inside, tiers, uncovered, margin)
+      merged = outcomes_of(rule, found, edges, materials)
+      proof rim_margins_are_shown(rule, inside, tiers, uncovered, found, edges, findings_in(merged))
+      merged
+    }
+    :enclosure(Enclosure { inner, outer, margin, .. }) => {
+      inside = material_named(materials, inner).boundary
+      outside = material_named(materials, outer).boundary
       (scene, found) = judging.margins(inside, outside, margin)
       merged = outcomes_of(rule, found, scene.edges, materials)
       proof margins_are_shown(rule, inside, outside, found, scene.edges, findings_in(merged))

@@ -94,9 +94,18 @@ spec fn cross_no_edge(findings: [Finding], outline: [Ends]) -> Bool {
   }
 }
 
-// A margin's lines have to get past the edges of both layers, and of what's uncovered.
-spec fn margin_outline(inner: [Ends], outer: [Ends], bare: [Ends]) -> [Ends] {
-  inner.map(edge => edge.turned()) + outer + bare
+// Each finding is either uncovered, or runs to the rim of one tier of the outer layer's pieces.
+spec fn are_measured_to_rims(
+  findings: [Finding],
+  inner: [Segment],
+  tiers: [List<Segment>],
+) -> Bool {
+  every finding in findings {
+    finding.reason is :uncovered
+      or (finding.edges is [_, outer] and any tier in tiers {
+        rim_margins.runs_to_rim(finding.reason, finding.line.measure, outer.ends(), inner, tier)
+      })
+  }
 }
 
 // A margin has no corners. Any other rule's are where their edges meet, and are under its angle.
@@ -170,6 +179,22 @@ spec fn has_every_thin_margin(
     every j, b in outer {
       not terms.is_margin_violation(outline, i, inner.size + j, rule.distance())
         or shows_pair(rule, findings, a, b)
+    }
+  }
+}
+
+spec fn has_every_thin_rim(
+  rule: Rule,
+  findings: [Finding],
+  inner: [Segment],
+  tiers: [List<Segment>],
+) -> Bool {
+  every depth, tier in tiers {
+    every i, a in inner {
+      every j, b in tier {
+        not rim_margins.is_too_near(inner, tiers, depth, i, j, rule.distance())
+          or shows_pair(rule, findings, a.ends(), b.ends())
+      }
     }
   }
 }

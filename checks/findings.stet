@@ -90,6 +90,10 @@ pub fn margins(inner: [Segment], outer: [Segment], margin: Distance) -> (Scene, 
 
   claim edges.size >= bare_start and has_no_repeats(edges[bare_start..])
   claim every i, edge in inner { edges[i].start == edge.end and edges[i].end == edge.start }
+  claim every i, edge in inner {
+    every point: Point { edges[i].spans(point) == edge.spans(point) }
+  }
+
   claim every i, edge in outer { edges[inner.size + i] == edge }
   claim edges[bare_start..] == region.subtract(inner, outer)
   claim every i in bare_start..edges.size { has_uncovered(result.1, i) }

@@ -67,6 +67,11 @@ pub spec fn is_margin_violation(outline: [Ends], i: Int, j: Int, limit: Int) -> 
   are_too_close(outline, i, j, limit, false)
 }
 
+// A margin's lines have to get past the edges of both layers, and of what's uncovered.
+pub spec fn margin_outline(inner: [Ends], outer: [Ends], bare: [Ends]) -> [Ends] {
+  inner.map(edge => edge.turned()) + outer + bare
+}
+
 pub spec fn are_too_close(outline: [Ends], i: Int, j: Int, limit: Int, needs_square: Bool) -> Bool {
   opaque
 

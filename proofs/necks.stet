@@ -109,6 +109,39 @@ proof fn margins_are_shown(
   }
 }
 
+proof fn rim_margins_are_shown(
+  rule: Rule,
+  inner: [Segment],
+  tiers: [List<Segment>],
+  uncovered: [Segment],
+  found: [judging.Finding],
+  edges: [Segment],
+  shown: [Finding],
+) {
+  require rule is :enclosure(_) and is_shown(rule, found, edges, shown)
+  require has_no_repeats(inner) and has_no_repeats(uncovered)
+  require rim_margins.are_laid_out(edges, inner, uncovered)
+  require rim_margins.are_placed(found, inner.size, edges.size - uncovered.size, edges.size)
+  require judging.has_each_pair_once(found)
+  require rim_margins.run_to_rims(found, edges, inner, tiers)
+  require rim_margins.miss_no_rim(found, edges, inner, tiers, tiers.size, rule.distance())
+  require every i in edges.size - uncovered.size..edges.size { judging.has_uncovered(found, i) }
+  claim are_measured_to_rims(shown, inner, tiers) and has_every_thin_rim(rule, shown, inner, tiers)
+  claim every edge in outline_of(uncovered) { shows_bare(shown, edge) }
+  claim has_each_pair_once(rule, shown)
+
+  prove every i in 0..uncovered.size {
+    judging.has_uncovered(found, edges.size - uncovered.size + i)
+      and shows_bare(shown, outline_of(uncovered)[i])
+  }
+
+  prove every finding in found {
+    if finding.reason is not :uncovered {
+      shows_pair(rule, shown, inner[finding.first].ends(), edges[finding.second].ends())
+    }
+  }
+}
+
 proof fn loop_is_shown(spot: Spot, group: [judging.Finding], edges: [Segment], members: [Size]) {
   require spot.rule is not :enclosure(_) and tips.is_loop_through(members, group, edges)
   require spot.findings == group.map(finding => described(spot.rule, finding, edges))
