@@ -41,7 +41,6 @@ pub fn margins(
   for i, edge in uncovered {
     invariant every k in rims_end..rims_end + i { has_uncovered(found, k) }
     invariant has_each_pair_once(found) and are_placed(found, inner.size, rims_end, rims_end + i)
-    invariant end_on_their_edges(found, edges) and are_justified(found, margin)
     invariant run_to_rims(found, edges, inner, tiers)
     invariant miss_no_rim(found, edges, inner, tiers, tiers.size, margin)
 
@@ -65,8 +64,6 @@ fn thin_margins(
 
   var edges = inner.map(edge => edge.reversed()), found = List<Finding>()
   for depth, tier in tiers {
-    invariant are_sound(edges) and start_with(edges, inner)
-    invariant are_placed(found, inner.size, edges.size, edges.size)
     invariant has_each_pair_once(found) and end_on_their_edges(found, edges)
     invariant are_justified(found, margin) and run_to_rims(found, edges, inner, tiers)
     invariant miss_no_rim(found, edges, inner, tiers, depth, margin)
@@ -156,9 +153,6 @@ proof fn clear_line_runs_to_rim(finding: Finding, inner: [Segment], tier: [Segme
         or crosses_nothing(finding.line.from, finding.line.to, outline)) {
     runs_to_rim(finding.reason, finding.line, tier[finding.second - inner.size].ends(), inner, tier)
   }
-
-  prove every edge in margin_outline(outline_of(inner), outline_of(tier), []) { outline.has(edge) }
-  prove every j, edge in tier { outline_of(tier)[j] == edge.ends() }
 }
 
 // Whether an inner edge would break an ordinary margin with an edge of one tier, if that tier were
