@@ -45,7 +45,7 @@ that the blocks do.
 |-|-|
 | `min_width(layer, distance, angle: 90, tip_allowance: 0)` | Material that's thinner than the distance, or a tip that's sharper than the angle |
 | `min_spacing(layer, distance, angle: 90, tip_allowance: 0)` | A gap that's narrower than the distance, even within one polygon, or a notch that's sharper than the angle |
-| `min_margin(inner, outer, margin)` | An inner edge that's nearer than the margin to an outer one, or any part of the inner layer that the outer doesn't cover |
+| `min_margin(inner, outer, margin, ignore_holes: false)` | An inner edge that's nearer than the margin to an outer one, or any part of the inner layer that the outer doesn't cover |
 
 A `Distance` is an Int from 0 up, and `Degrees` is one from 0 to 180. Convert a number from outside
 with `Distance.of` or `Degrees.of`. `check` fails with a `Problem` if two layers have the same name,
@@ -155,6 +155,38 @@ Know these limits:
 - **At a very low angle, a pointed sliver can pass,** as a triangle can. Its two sides meet at a
   corner, so they're judged by the angle alone, and its length doesn't count.
 
+## Ignoring holes
+A card is trimmed far less accurately than it's punched. With `ignore_holes: true`, a margin is
+measured only to the rim of its outer layer, and ink may come right up to a hole. For a smaller
+margin at the holes, add an ordinary one beside it.
+
+```stet
+import local/necks { Layer, Polygon, min_margin }
+
+fn main() {
+  blank = Polygon.rectangle("tag", 0, 0, 850, 550)
+  tag = blank.with_hole([(60, 245), (120, 245), (120, 305), (60, 305)])
+  layers: List<Layer> = [
+    Layer { name: "ink", polygons: [Polygon.rectangle("logo", 130, 100, 830, 450)] },
+    Layer { name: "card", polygons: [tag] },
+  ]
+
+  rules = [min_margin("ink", "card", 30, ignore_holes: true), min_margin("ink", "card", 10)]
+  for spot in necks.check(layers, rules) { Console.print("{spot}") }
+}
+```
+
+```text
+margin 30 of card around ink: 20.00 from (830, 275) to (850, 275), at logo, tag
+```
+
+- **Ink over a hole is still reported,** as `:uncovered`.
+- **A hole never hides the rim.** The line runs straight through it, and through any piece in it.
+- Each separate piece of the fused layer has its own rim, even one that lies in a hole. Pieces that
+  only touch at points are separate. A notch that's open to the outside is part of the rim.
+- A hole that touches the rim at a point is still a hole, and the rim's edge runs on past it. One
+  that cuts the card in two is the rim of both halves.
+
 ## Speed
 Three rules take 1 to 3 seconds on 100,000 edges, and 10 to 35 seconds and about 2 GB on a million,
 even with trouble everywhere (bench/main.stet). A wide margin costs no more than a narrow one where
@@ -162,7 +194,8 @@ the two layers' edges are far apart. One that fails 25 or 30 rows deep into 100,
 lettering, dots or pads takes 1 to 5 seconds, whichever way the card's edges run, where passing
 takes half a second (test/deep_margin.stet times some). With a tip allowance, either call takes
 about a quarter longer than a check without one, or half as long again if nearly everything tapers
-(test/tip_allowance.stet). These are slower:
+(test/tip_allowance.stet). A margin that ignores holes takes up to twice as long as an ordinary one
+(test/ignored_holes.stet). These are slower:
 - A width or a spacing that spans hundreds of edges. A pad with 2,000 sides that's too small takes
   over a second.
 - A margin that reaches much deeper into a regular pattern, whose rows it can see between. On 100 by
@@ -174,6 +207,8 @@ about a quarter longer than a check without one, or half as long again if nearly
   width reports nearly every two edges there, which takes 11 seconds for 300 triangles.
 - An allowance that spans thousands of necks in a row along a curve. An arc of 3,000 beads takes 5
   seconds, and one of 12,500 takes 50. With a small allowance, or in a straight row, that takes 1.
+- Ignoring holes where pieces lie deep inside each other's holes, since each level costs another
+  margin. 100 frames, one in another, take half a second, and 1,000 take 40.
 
 ## What's proved
 These hold for every call that returns spots. They start from the edges of the fused layers and of
@@ -185,7 +220,8 @@ them exactly. What's reported, or never missed, here takes in both `check`'s spo
 - A `:too_close` or `:touching` finding's line is strictly shorter than its rule's distance, by exact
   arithmetic on its two ends.
 - A `:too_close` line crosses no edge of its rule's layers, wherever along the line that edge lies.
-  That it doesn't pass through an outline exactly at a corner is only tested.
+  That it doesn't pass through an outline exactly at a corner is only tested. A margin that ignores
+  holes promises less, as is said below.
 - For a width or a spacing, a `:too_close` line goes straight across. Where the outline touches
   itself, the proof lets any corner at that point make it square.
 - A `:sharp_corner` is where its two edges meet, and is strictly under the rule's angle.
@@ -193,7 +229,7 @@ them exactly. What's reported, or never missed, here takes in both `check`'s spo
   neither loses a finding nor makes one up.
 - A spot's line is one of its findings' lines, and none of them is shorter.
 
-**These are never missed,** by a width, a spacing or a margin:
+**These are never missed,** by a width, a spacing or an ordinary margin:
 - A neck: two edges that don't meet, are less than 90° from opposite, and are joined by a line under
   the limit that no third edge crosses, touches or is in line with. The line either drops at a right
   angle onto the front of one edge, between its ends, or leaves the front of one for a corner of the
@@ -203,6 +239,15 @@ them exactly. What's reported, or never missed, here takes in both `check`'s spo
   leaves out two of which one ends where the other starts.
 - A corner that's under a width's or a spacing's angle, unless the outline touches itself there.
 - An edge of what a margin's outer layer leaves uncovered.
+
+**A margin that ignores holes keeps to the rims.** These start from the outer layer's rims, in tiers:
+those of the pieces that are in no hole, those of the pieces in their holes, and so on. Finding the
+rims, and which inner edges lie wholly on the next tier, is only tested.
+- Every edge of what the outer layer leaves uncovered is reported, even over a hole.
+- Every other finding's outer edge is on a rim. A `:too_close` line crosses no inner edge, and no rim
+  of its own tier.
+- No neck or touch, as above, is missed between an inner edge and a tier's rims, unless that edge
+  lies wholly on the next tier. Holes and other tiers don't count as third edges.
 
 **An allowance only sets spots aside.**
 - Each of a rule's spots is returned by either `check` or `forgiven`, once and in order.
@@ -219,7 +264,8 @@ forgiven just when it's a tip that's no deeper than the allowance.
 
 ## What's checked on every call
 The proofs rely on these, and a call panics if one is false, which would be a bug in the package:
-- Fused edges are straight, and none is repeated. For a width or a spacing, they make closed loops.
+- Fused edges are straight, and none is repeated. For a width, a spacing or the outer layer of a
+  margin that ignores holes, they make closed loops. The rims' edges are straight and unrepeated too.
 - Putting a point or a direction in lowest terms leaves no remainder.
 
 Indexes, and the ranges of distances and angles, are checked at run time too.
@@ -239,6 +285,9 @@ The rest is tested by examples and on random drawings:
   more corners is reported if it fits a slot that's narrower than the limit.
 - Round pads, holes and strokes measure within 2% of their diameter, with 32 to 48 sides to a circle
   of radius 1000 or more. Regular ones with an even number of sides measure across their flats.
+- A margin that ignores holes is compared with the slow model on punched cards. On cards made of
+  square cells, with pieces that touch and nest, its rims are compared with ones found by flooding,
+  and a dot fails just when it's too near the rim of its own piece, by its true distance.
 - A corner is judged by its angle alone.
 - Which spots are forgiven, and what each needs, are compared with a slow model that tries every
   stretch of a spot's loop. Depths right at a limit are tested by examples, at small and huge sizes.
