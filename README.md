@@ -194,8 +194,9 @@ the two layers' edges are far apart. One that fails 25 or 30 rows deep into 100,
 lettering, dots or pads takes 1 to 5 seconds, whichever way the card's edges run, where passing
 takes half a second (test/deep_margin.stet times some). With a tip allowance, either call takes
 about a quarter longer than a check without one, or half as long again if nearly everything tapers
-(test/tip_allowance.stet). A margin that ignores holes takes up to twice as long as an ordinary one
-(test/ignored_holes.stet). These are slower:
+(test/tip_allowance.stet). A margin that ignores holes takes up to half as long again as an ordinary
+one, or up to 2.5 times as long if there are pieces in the holes (test/ignored_holes.stet times
+some). These are slower:
 - A width or a spacing that spans hundreds of edges. A pad with 2,000 sides that's too small takes
   over a second.
 - A margin that reaches much deeper into a regular pattern, whose rows it can see between. On 100 by
