@@ -212,56 +212,70 @@ some). These are slower:
   margin. 100 frames, one in another, take half a second, and 1,000 take 40.
 
 ## What's proved
-These hold for every call that returns spots. They start from the edges of the fused layers and of
-what's uncovered, and working those out is only tested. promises.stet and checks/terms.stet state
-them exactly. What's reported, or never missed, here takes in both `check`'s spots and `forgiven`'s.
+These rules hold whenever a call succeeds. promises.stet and checks/terms.stet state them exactly.
+Three limits apply to them all:
+- **They start from the fused outlines.** Fusing the polygons, working out what's uncovered and
+  finding the rims are only tested.
+- **A forgiven spot counts as reported.** So a neck that's never missed may be returned by
+  `forgiven`, and not by `check`.
+- **They say less at a point where an outline touches itself.** There, it's only tested that a sharp
+  corner or a neck is found, that the right corner makes a line square, and which way a loop goes.
 
-**What's reported is as it says.**
+**Findings and spots are as they say.**
 - A finding's line starts on its first edge and ends on its last.
-- A `:too_close` or `:touching` finding's line is strictly shorter than its rule's distance, by exact
-  arithmetic on its two ends.
-- A `:too_close` line crosses no edge of its rule's layers, wherever along the line that edge lies.
-  That it doesn't pass through an outline exactly at a corner is only tested. A margin that ignores
-  holes promises less, as is said below.
-- For a width or a spacing, a `:too_close` line goes straight across. Where the outline touches
-  itself, the proof lets any corner at that point make it square.
-- A `:sharp_corner` is where its two edges meet, and is strictly under the rule's angle.
-- No pair of edges appears twice among a rule's spots, and nor does an uncovered edge. Merging
-  neither loses a finding nor makes one up.
-- A spot's line is one of its findings' lines, and none of them is shorter.
+- A `:too_close` or `:touching` line is shorter than its rule's distance, by exact arithmetic. A
+  line right at the limit is never reported as either.
+- A `:too_close` line crosses no edge of its rule's layers, unless the rule ignores holes (see
+  below). That it doesn't slip through an outline exactly at a corner is only tested.
+- For a width or a spacing, a `:too_close` line goes straight across.
+- A `:sharp_corner` is where its two edges meet, and is under the rule's angle.
+- A rule reports no pair of edges twice, and no uncovered edge twice.
+- Merging findings into spots neither loses one nor makes one up.
+- A spot's line is the shortest of its findings' lines.
 
-**These are never missed,** by a width, a spacing or an ordinary margin:
-- A neck: two edges that don't meet, are less than 90° from opposite, and are joined by a line under
-  the limit that no third edge crosses, touches or is in line with. The line either drops at a right
-  angle onto the front of one edge, between its ends, or leaves the front of one for a corner of the
-  other, from beyond that end of it. There the corner's other edge may touch it, and for a width or a
-  spacing it has to arrive strictly between the two perpendiculars of a corner that juts out.
-- A touch, at any distance but 0: two edges that share a point. For a width or a spacing, that
-  leaves out two of which one ends where the other starts.
-- A corner that's under a width's or a spacing's angle, unless the outline touches itself there.
+That doesn't rule out a false alarm, or a neck that's narrower than its line. It's only tested that
+a line runs through the right space, that it's the shortest for its two edges, and that nothing else
+is reported.
+
+**A width, a spacing or an ordinary margin never misses these:**
+- A neck, gap or margin that's too small, if it's seen clearly (see below).
+- Two edges that touch, unless the rule's distance is 0. For a width or a spacing, they don't count
+  if one ends where the other starts.
+- A corner that's sharper than a width's or a spacing's angle.
 - An edge of what a margin's outer layer leaves uncovered.
 
-**A margin that ignores holes keeps to the rims.** These start from the outer layer's rims, in tiers:
-those of the pieces that are in no hole, those of the pieces in their holes, and so on. Finding the
-rims, and which inner edges lie wholly on the next tier, is only tested.
-- Every edge of what the outer layer leaves uncovered is reported, even over a hole.
-- Every other finding's outer edge is on a rim. A `:too_close` line crosses no inner edge, and no rim
-  of its own tier.
-- No neck or touch, as above, is missed between an inner edge and a tier's rims, unless that edge
-  lies wholly on the next tier. Holes and other tiers don't count as third edges.
+The proof is that those edges are in a finding. That a pair gets the right reason is only tested.
+
+A neck, gap or margin is *seen clearly* if its two edges don't meet, are less than 90° from
+opposite, and are joined by a line like this:
+- It's under the limit, and runs through the space that the rule measures.
+- It lands on one of the edges at a right angle, between its ends. Or it comes from beyond an end of
+  that edge, and lands on the corner there. For a width or a spacing, that corner has to jut into
+  the neck or gap, and the line has to lie strictly between its two perpendiculars.
+- No third edge crosses it, touches it or is in line with it, apart from the edges of that corner.
+
+**A margin that ignores holes keeps to the rims.** It takes the outer layer's pieces a *tier* at a
+time: first those that are in no hole, then those in their holes, and so on.
+- Every edge of what's uncovered is reported, even over a hole.
+- Every other finding runs to a rim. It isn't proved that this is the rim of the piece that the ink
+  lies on.
+- A `:too_close` line crosses no inner edge, and no rim of its own tier.
+- A touch with a rim, or a margin to it that's too small and seen clearly, is never missed. Holes
+  and other tiers don't block the view, but other ink does.
+- The exception is an inner edge that lies wholly on a piece in a hole, which isn't measured to the
+  rim around that hole. Finding those edges is only tested.
 
 **An allowance only sets spots aside.**
-- Each of a rule's spots is returned by either `check` or `forgiven`, once and in order.
+- Each spot is returned by either `check` or `forgiven`, once and in order.
 - A rule has the same spots whatever its allowance is, with the same findings, lines and labels.
-- Raising an allowance never brings a spot back, or changes the least allowance that it's given.
-- A forgiven spot has only `:too_close` findings, and its least allowance is at most its rule's. A
-  margin, or an allowance of 0, forgives nothing.
-- A forgiven spot's edges are all on one closed chain of the outline's edges, so it's never between
-  two outlines that are apart. Which way a loop goes where the outline touches itself is only
-  tested.
+- Raising an allowance never brings a spot back, or changes its `least_allowance`.
+- A forgiven spot has only `:too_close` findings, and its `least_allowance` is at most the rule's
+  allowance.
+- A margin, or an allowance of 0, forgives nothing.
+- A forgiven spot is all on one closed outline, so it's never between two outlines that are apart.
 
-Working out a spot's depth and its loop's size is only tested, and so is the rule that a spot is
-forgiven just when it's a tip that's no deeper than the allowance.
+Which spots are tips, and how deep they are, is only tested. So it isn't proved that a wire that's
+thin from end to end is never forgiven.
 
 ## What's checked on every call
 The proofs rely on these, and a call panics if one is false, which would be a bug in the package:
