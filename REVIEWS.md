@@ -70,3 +70,68 @@ All of it went through a caller that isn't committed.
 - Times on pages of lettering, stencils, halftones in round and misplaced cards, perforated sheets,
   pads, rings, spirals, spokes, bent tracks, bitmaps and hatching. Ignoring the holes of a
   checkerboard took 4 times as long as an ordinary margin (3 s), where README.md says up to 2.5.
+
+## 2027-01-09, of 28ea4cc
+A second look at the same code, where the review above didn't go. One more bug, a slow case. I found
+no wrong answer and no panic. The two bugs above are still open.
+
+### Bugs
+**3. A wide margin that passes can take minutes, though nothing is within it.** Take a round
+halftone in the clear middle of a perforated panel. A dot has the corners (50, -120), (120, -50),
+(120, 50), (50, 120), (-50, 120), (-120, 50), (-120, -50) and (-50, -120) around its center. The ink
+has a dot at (400i, 400j) wherever i² + j² ≤ 80². The card is (-200000, -200000) to (200000, 200000),
+with a dot as a hole at (400i, 400j) wherever 240² ≤ i² + j² ≤ 256². That's 360,300 edges, and the
+rule is one ordinary margin.
+
+| Margin | 1,000 | 48,000 | 56,000 | 63,600 |
+|-|-|-|-|-|
+| Time | 2.6 s | 3.2 s | 68 s | 335 s |
+
+Each rightly gives no spots, and each should take about 3 s. README.md says that "a wide margin costs
+no more than a narrow one where the two layers' edges are far apart", and here they're over 63,700
+apart. Its slow margins all reach into the artwork. So does question 2 above, and this one doesn't.
+
+Smaller drawings show it too, and these all pass:
+- With 40, 120 and 128 for the three radii (90,000 edges), a margin of 1,000 takes 0.6 s, and one of
+  31,600 takes 20 s.
+- Make those radii square, by using the larger of |i| and |j|, and 31,600 takes 0.8 s. Then move
+  every point (x, y) to (4x - 3y, 3x + 4y), and the same margin, now 158,000, takes 28 s.
+- It needs no holes. A disc of radius 30,000,000, in the middle of one of 50,000,000, each with
+  50,000 sides, takes 0.4 s at a margin of 1,000,000 and 19 s at 19,000,000.
+
+### For the owner to decide
+4. **Should a tiny arrowhead pass at the angle that lettering needs?** The speck (0, 0), (10, -5),
+   (7, 0), (10, 5) passes a width of 1000 at an angle of 20, or of 32. As a hole it passes a spacing
+   of 1000 at 20, and so does the triangle (0, 0), (4, 0), (2, 3), which could be the clogged counter
+   of an A. Rules 4 and 10 allow this. But README.md warns only of triangles and slivers, and says
+   that a speck or a pinhole "is reported at any allowance".
+5. **Should a spot name every polygon that's too thin?** Abut A, (0, 0) to (1000, 10), B, (1000, 0)
+   to (1010, 10), and C, (1010, 0) to (2010, 10). At a width of 11, the one spot names only B, where
+   its line ends, though A and C are just as thin. Likewise, a logo over a hole in its card gives a
+   spot that names only the card. Both are as documented.
+6. **May a spot print a length that seems to pass?** The bar (0, 0), (1000, 1), (1000, 11), (0, 10)
+   rightly fails a width of 10 at an angle of 45, but prints as "width 10 of ink: 10.00".
+7. **Should README.md list these smaller costs?** It gives three rules 1 to 3 s on 100,000 edges.
+   - Overlapping triangles like bench/main.stet's take 2 s, but 9 s in a unit a million times finer.
+   - A saw with corners near 20° takes 8 s at an angle of 20, and 0.6 s at 0.
+   - A plate drawn as one loop, with a cut of no width from its left side to each of 158 by 158 holes,
+     takes 18 s (150,000 edges). With the cuts running from hole to hole, it takes 1 s.
+
+### What I tried
+All of it went through a caller that isn't committed, which took the package by `stet add`.
+- Widths and spacings on 7,000 random drawings, against a separate model in exact fractions: the
+  fused edges, every pair with its reason and length, merging, labels, refusals, and which spots are
+  tips and what each needs. That covered 80,000 findings and 1,300 tips, with loops that cross or
+  touch themselves, and coordinates around 10^15. I also compared 124 tips on loops of 70 to 600
+  corners.
+- 21,000 drawings of square and half-square cells, which are full of ties, under all three rules.
+  Mirroring and turning changed no length. Shuffling, repeating and reversing polygons, and adding
+  spikes and redundant vertices, changed nothing at all. Both kinds of margin merged, labeled and
+  ordered their spots as documented. Bitmaps of up to 8,000 rows fused correctly.
+- 48,000 small polygons against a width far too large for them. At angles of 45, 60 and 90, none
+  passed that had more than three edges.
+- Empty layers, empty loops and holes, a margin of a layer around itself, and README.md's examples,
+  which print what it shows.
+- Times on plotter strokes, meshes, triangle strips, coils, gears, blades, barcodes, tracks with vias,
+  traced outlines and fine units. bench/main.stet at a million edges took 9 to 29 s and 2.1 GB, as
+  README.md says.
