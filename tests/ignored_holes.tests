@@ -164,3 +164,38 @@ test "a margin prints the same either way, and its record as it always did" {
   expect "{Enclosure { ..plain, inner: "ink", ignore_holes: true }}"
     == `Enclosure { inner: "ink", outer: "card", margin: 5, ignore_holes: true }`
 }
+
+// A piece in a hole, which touches the hole's wall at (400, 500).
+fn card_with_piece() -> List<Polygon> {
+  [
+    punched(Polygon.rectangle("card", 0, 0, 1000, 1000), 400, 400, 600, 600),
+    Polygon("piece", [(400, 500), (410, 490), (420, 500), (410, 510)]),
+  ]
+}
+
+test "ink may come up to a hole where a piece in it touches the wall" {
+  expect lines([logo(200, 200, 400, 800)], card_with_piece(), to_rim()).is_empty()
+  expect lines([logo(20, 200, 400, 800)], card_with_piece(), to_rim())
+    == ["(20, 500) to (0, 500) of 1"]
+}
+
+test "ink that touches a piece in a hole doesn't join the spot of ink that's on it" {
+  mark = Polygon.rectangle("mark", 408, 498, 412, 502)
+  found = spots([logo(200, 200, 400, 800), mark], card_with_piece(), [to_rim()])
+  expect found.map(spot => (spot.findings.size, spot.line.length().to_fixed(2), spot.labels))
+    == [(8, "4.24", ["mark", "piece"])]
+  expect found == spots([logo(200, 200, 399, 800), mark], card_with_piece(), [to_rim()])
+}
+
+test "ink may come up to a piece that four holes cut off" {
+  var card = Polygon.rectangle("card", 0, 0, 1000, 1000)
+  for (x, y) in [(480, 500), (520, 500), (500, 480), (500, 520)] {
+    card = punched(card, x, y, x + 20, y + 20)
+  }
+
+  (ink, mark) = (logo(400, 400, 500, 500), Polygon.rectangle("mark", 505, 505, 515, 515))
+  expect lines([ink], [card], to_rim()).is_empty()
+  expect spots([ink, mark], [card], [to_rim()])
+      .map(spot => (spot.findings.size, spot.line.length(), spot.labels))
+    == [(4, 5.0, ["card", "mark"])]
+}
