@@ -52,11 +52,14 @@ fn pieces_of(card: Set<Cell>) -> List<Piece> {
   pieces
 }
 
-fn checked(ink: [Polygon], card: [Cell], margin: necks.Distance, ignore_holes: Bool) -> List<Spot> {
-  polygons = card.map(((x, y)) => {
-    Polygon.rectangle("card", pitch * x, pitch * y, pitch * (x + 1), pitch * (y + 1))
+fn squares_of(label: Str, cells: [Cell]) -> List<Polygon> {
+  cells.map(((x, y)) => {
+    Polygon.rectangle(label, pitch * x, pitch * y, pitch * (x + 1), pitch * (y + 1))
   })
+}
 
+fn checked(ink: [Polygon], card: [Cell], margin: necks.Distance, ignore_holes: Bool) -> List<Spot> {
+  polygons = squares_of("card", card)
   layers: List<Layer> = [Layer { name: "ink", polygons: ink }, Layer { name: "card", polygons }]
   necks.check(layers, [min_margin("ink", "card", margin, ignore_holes)])
 }
@@ -85,26 +88,103 @@ fn cell_at(coordinate: F64) -> Int {
   (coordinate / F64(pitch)).floor().to_int() else panic("the drawing is small")
 }
 
+// Returns a place that's just to the left of an edge, where it starts.
+fn beside(edge: necks.Edge) -> (F64, F64) {
+  (x, y) = (edge.start.x(), edge.start.y())
+  length = (edge.end.x() - x).abs() + (edge.end.y() - y).abs()
+  (dx, dy) = ((edge.end.x() - x) / length, (edge.end.y() - y) / length)
+  (x + (dx - dy) / 2.0, y + (dy + dx) / 2.0)
+}
+
+// How far two rectangles overlap in x and in y. It's negative where there's a gap.
+fn overlap(a: Polygon, b: Polygon) -> (Int, Int) {
+  (
+    min(a.outline[2].x, b.outline[2].x) - max(a.outline[0].x, b.outline[0].x),
+    min(a.outline[2].y, b.outline[2].y) - max(a.outline[0].y, b.outline[0].y),
+  )
+}
+
+// A piece of the ink, with the cells that it covers any of.
+data Blot { rectangles: List<Polygon>, cells: Set<Cell> }
+
+fn blots_of(take ink: List<Polygon>) -> List<Blot> {
+  var blots = List<Blot>()
+  while ink.pop() is some(first) {
+    var blot = Blot { rectangles: [], cells: Set() }, waiting: List<Polygon> = [first]
+    while waiting.pop() is some(next) {
+      waiting.append(ink.filter(other => are_fused(next, other)))
+      ink.retain(other => not are_fused(next, other))
+      (low, high) = (next.outline[0], next.outline[2])
+      for x in low.x.floor_div(pitch)..high.x.ceil_div(pitch) {
+        for y in low.y.floor_div(pitch)..high.y.ceil_div(pitch) { _ = blot.cells.add((x, y)) }
+      }
+
+      blot.rectangles.push(next)
+    }
+
+    blots.push(blot)
+  }
+
+  blots
+}
+
+fn are_fused(a: Polygon, b: Polygon) -> Bool {
+  (x, y) = overlap(a, b)
+  min(x, y) >= 0 and max(x, y) > 0
+}
+
+fn Blot.has(self, place: (F64, F64)) -> Bool {
+  @rectangles.any(rectangle => {
+    (low, high) = (rectangle.outline[0], rectangle.outline[2])
+    F64(low.x) < place.0 < F64(high.x) and F64(low.y) < place.1 < F64(high.y)
+  })
+}
+
+// Whether a finding's ink is on a piece that has the other piece in a hole, and not on that other.
+fn reaches_into_hole(finding: Finding, blots: [Blot], pieces: [Piece]) -> Bool {
+  (on_ink, (x, y)) = (beside(finding.edges[0]), beside(finding.edges[1]))
+  blot = blots.first_where(blot => blot.has(on_ink)) else panic("ink is on its edges' left")
+  cell = (cell_at(x), cell_at(y))
+  own = pieces.first_where(piece => piece.cells.has(cell)) else panic("a rim has a piece")
+  not blot.cells.has_any(own.cells)
+    and pieces.any(piece => piece.inside.has(cell) and blot.cells.has_any(piece.cells))
+}
+
+// Ink that's made of cells often touches a piece, and its blots have holes of their own.
+type Ink = rectangles | cells | frames
+
+fn Ink.drawn(self, edit rng: random.Rng) -> List<Polygon> {
+  match self {
+    :rectangles => List.filled_by(1 + rng.below(8), _ => {
+      (x, y) = (rng.between(-2, side * pitch), rng.between(-2, side * pitch))
+      size = if rng.chance(0.3) { 4 * pitch } else { pitch }
+      Polygon.rectangle("ink", x, y, x + 1 + rng.below(size), y + 1 + rng.below(size))
+    })
+    :cells => {
+      density = rng.float()
+      squares_of("ink", all_cells().filter(_ => rng.chance(density)))
+    }
+    :frames => squares_of("ink", random_card(edit rng).keys())
+  }
+}
+
 test "the findings are those of the filled pieces, and what the real ones leave uncovered" (
   seed: u32,
 ) {
   set_time_limit(120s)
   var rng = random.new(seed)
   (card, margin) = (random_card(edit rng), rng.below(5 * pitch))
-  ink = List.filled_by(1 + rng.below(8), _ => {
-    (x, y) = (rng.between(-2, side * pitch), rng.between(-2, side * pitch))
-    size = if rng.chance(0.3) { 4 * pitch } else { pitch }
-    Polygon.rectangle("ink", x, y, x + 1 + rng.below(size), y + 1 + rng.below(size))
-  })
-
-  pieces = pieces_of(card)
+  ink = each(Ink.all).drawn(edit rng)
+  (pieces, blots) = (pieces_of(card), blots_of(ink))
   var expected = findings_of(checked(ink, card.keys(), 0, false))
   for depth in 0..side {
     filled = all_cells().filter(cell => pieces.count(piece => piece.inside.has(cell)) > depth)
     if filled.is_empty() { break }
     islands = filled.filter(cell => pieces.count(piece => piece.inside.has(cell)) > depth + 1)
     for finding in findings_of(checked(ink, filled, margin, false)) {
-      if finding.reason != :uncovered and not lies_on(finding.edges[0], islands) {
+      if finding.reason != :uncovered
+          and not lies_on(finding.edges[0], islands)
+          and not reaches_into_hole(finding, blots, pieces) {
         expected.push(finding)
       }
     }
@@ -138,4 +218,27 @@ test "a dot fails just when it's too near its own piece's rim, by its true dista
   lengths = checked([dot], card.keys(), least.isqrt() + 1 + rng.below(4 * pitch), true)
     .map(spot => spot.line.length())
   expect lengths.min() is some(length) and (length * length - F64(least)).abs() < 1e-9
+}
+
+// Whether all of a cell is at least the margin from a piece's rim.
+fn Piece.has_room_for(self, cell: Cell, margin: Int) -> Bool {
+  (x, y) = (pitch * cell.0, pitch * cell.1)
+  all_cells().all(((i, j)) => {
+    @inside.has((i, j))
+      or gap(i, x, x + pitch).pow(2) + gap(j, y, y + pitch).pow(2) >= margin.pow(2)
+  })
+}
+
+test "ink that's covered, and is the margin away from its own piece's rim, passes" (seed: u32) {
+  set_time_limit(120s)
+  var rng = random.new(seed)
+  (card, margin, density) = (random_card(edit rng), rng.between(1, 2 * pitch), rng.float())
+  var ink = List<Cell>()
+  for piece in pieces_of(card) {
+    for cell in piece.cells {
+      if rng.chance(density) and piece.has_room_for(cell, margin) { ink.push(cell) }
+    }
+  }
+
+  expect checked(squares_of("ink", ink), card.keys(), margin, true).is_empty()
 }
