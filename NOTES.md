@@ -44,6 +44,9 @@
     piece is reported, whatever holes lie between. Each separate piece has its own rim, even inside
     another's hole. An open notch is rim, and a hole that touches the rim at a point is a hole.
 18. Ignoring holes changes nothing for any other rule.
+19. Ink that's all covered, and is at least the margin from the rim of the piece that it lies on,
+    passes a margin that ignores holes. Ink on a surrounding piece is never measured to the rim of a
+    piece in its hole, even where they touch, unless it lies on that piece too.
 
 ## Other rules that a user would notice
 - Where an inner edge and an outer edge run together, they're reported as touching, and no margin
@@ -66,3 +69,6 @@
 - To a margin that ignores holes, a straight side of the rim is one edge, even if a hole touches it.
 - An inner edge that runs off a piece in a hole is measured both to that piece's rim and to the rim
   around the hole.
+- Rule 19 takes each piece of ink whole. If any of it lies on a piece in a hole, all of it is measured
+  to that piece's rim. Ink that hangs over the hole from around it, and only touches the piece, isn't.
+  Ink that touches the piece and doesn't lie on any piece around it is.

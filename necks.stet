@@ -123,6 +123,7 @@ fn check_rule(rule: Rule, materials: Map<Text, Material>) -> List<Outcome> {
         rule,
         findings_in(result),
         inside.boundary,
+        outside.boundary,
         rims.tiers_of(outside.boundary),
       )
       and every edge in outline_of(region.subtract(inside.boundary, outside.boundary)) {
@@ -160,9 +161,18 @@ fn check_rule(rule: Rule, materials: Map<Text, Material>) -> List<Outcome> {
       outside = material_named(materials, outer).boundary
       tiers = rims.tiers_of(outside)
       uncovered = checked(region.subtract(inside, outside))
-      (edges, found) = rim_margins.margins(inside, tiers, uncovered, margin)
+      (edges, found) = rim_margins.margins(inside, outside, tiers, uncovered, margin)
       merged = outcomes_of(rule, found, edges, materials)
-      proof rim_margins_are_shown(rule, inside, tiers, uncovered, found, edges, findings_in(merged))
+      proof rim_margins_are_shown(
+        rule,
+        inside,
+        outside,
+        tiers,
+        uncovered,
+        found,
+        edges,
+        findings_in(merged),
+      )
       merged
     }
     :enclosure(Enclosure { inner, outer, margin, .. }) => {

@@ -187,12 +187,14 @@ spec fn has_every_thin_rim(
   rule: Rule,
   findings: [Finding],
   inner: [Segment],
+  outer: [Segment],
   tiers: [List<Segment>],
 ) -> Bool {
   every depth, tier in tiers {
     every i, a in inner {
       every j, b in tier {
         not rim_margins.is_too_near(inner, tiers, depth, i, j, rule.distance())
+          or not rim_margins.is_held_to(inner, outer, tiers, i, b)
           or shows_pair(rule, findings, a.ends(), b.ends())
       }
     }

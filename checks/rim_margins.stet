@@ -1,7 +1,8 @@
 // Measures a margin just to the rims of the outer region's pieces.
 //
 // Each tier of pieces gets an ordinary margin of its own, with its holes filled in. So neither a
-// hole nor a piece inside one can hide the rim around it.
+// hole nor a piece inside one can hide the rim around it. What only lies around a hole isn't
+// measured to the pieces in it.
 
 import ../geometry/boundary { are_sound, checked, has_no_repeats, outline_of }
 import ../geometry/measure { Measure }
@@ -12,12 +13,14 @@ import ../geometry/segment { Segment }
 import ./findings {
   Distance, Finding, Reason, are_justified, end_on_their_edges, has_each_pair_once, has_uncovered,
 }
+import ./pieces { Placement }
 import ./terms { crosses_nothing, is_margin_violation, margin_outline }
 
 // Returns the findings, and the edges that they refer to: the inner ones turned to face outward,
 // the rims, and then the boundary of what's uncovered.
 pub fn margins(
   inner: [Segment],
+  outer: [Segment],
   tiers: [List<Segment>],
   uncovered: [Segment],
   margin: Distance,
@@ -32,17 +35,17 @@ pub fn margins(
   claim are_placed(result.1, inner.size, bare_start, result.0.size)
   claim has_each_pair_once(result.1) and end_on_their_edges(result.1, result.0)
   claim are_justified(result.1, margin) and run_to_rims(result.1, result.0, inner, tiers)
-  claim miss_no_rim(result.1, result.0, inner, tiers, tiers.size, margin)
+  claim miss_no_rim(result.1, result.0, inner, outer, tiers, tiers.size, margin)
   claim every i in bare_start..result.0.size { has_uncovered(result.1, i) }
 
-  var (edges, found) = thin_margins(inner, tiers, margin)
+  var (edges, found) = thin_margins(inner, outer, tiers, margin)
   rims_end = edges.size
   edges.extend(uncovered)
   for i, edge in uncovered {
     invariant every k in rims_end..rims_end + i { has_uncovered(found, k) }
     invariant has_each_pair_once(found) and are_placed(found, inner.size, rims_end, rims_end + i)
     invariant run_to_rims(found, edges, inner, tiers)
-    invariant miss_no_rim(found, edges, inner, tiers, tiers.size, margin)
+    invariant miss_no_rim(found, edges, inner, outer, tiers, tiers.size, margin)
 
     found.push(Finding.uncovered(edge, rims_end + i))
   }
@@ -52,6 +55,7 @@ pub fn margins(
 
 fn thin_margins(
   inner: [Segment],
+  outer: [Segment],
   tiers: [List<Segment>],
   margin: Distance,
 ) -> (List<Segment>, List<Finding>) {
@@ -60,13 +64,13 @@ fn thin_margins(
   claim are_placed(result.1, inner.size, result.0.size, result.0.size)
   claim has_each_pair_once(result.1) and end_on_their_edges(result.1, result.0)
   claim are_justified(result.1, margin) and run_to_rims(result.1, result.0, inner, tiers)
-  claim miss_no_rim(result.1, result.0, inner, tiers, tiers.size, margin)
+  claim miss_no_rim(result.1, result.0, inner, outer, tiers, tiers.size, margin)
 
   var edges = inner.map(edge => edge.reversed()), found = List<Finding>()
   for depth, tier in tiers {
     invariant has_each_pair_once(found) and end_on_their_edges(found, edges)
     invariant are_justified(found, margin) and run_to_rims(found, edges, inner, tiers)
-    invariant miss_no_rim(found, edges, inner, tiers, depth, margin)
+    invariant miss_no_rim(found, edges, inner, outer, tiers, depth, margin)
 
     shift = edges.size - inner.size
     own = margins_to(inner, tiers, depth, margin)
@@ -76,6 +80,14 @@ fn thin_margins(
 
   // No two tiers share an edge, or a pair could be shown twice.
   _ = checked(edges[inner.size..])
+
+  // What stays off a piece can only be measured to it if they touch, which is rare.
+  islands_start = inner.size + (tiers.first()?.size else 0)
+  if found.any(finding => finding.reason is :touching and finding.second >= islands_start) {
+    placement = Placement(inner, outer, tiers)
+    found.retain(finding => not placement.only_lies_around(finding.first, edges[finding.second]))
+  }
+
   found.sort_by_int(finding => finding.first)
   (edges, found)
 }
@@ -182,6 +194,22 @@ pub spec fn is_too_near(
     }
 }
 
+// Whether an inner edge has to keep the margin from a rim. It needn't if its piece only lies around
+// the hole that the rim is in.
+pub spec fn is_held_to(
+  inner: [Segment],
+  outer: [Segment],
+  tiers: [List<Segment>],
+  edge: Size,
+  rim: Segment,
+) -> Bool {
+  opaque
+
+  Placement(inner, outer, tiers) returns _
+    and Placement(inner, outer, tiers).only_lies_around(edge, rim) returns _
+    and not Placement(inner, outer, tiers).only_lies_around(edge, rim)
+}
+
 // Whether a finding's outer edge is one of a tier's. If it's too close, its line crosses neither
 // those nor the inner edges.
 pub spec fn runs_to_rim(
@@ -221,16 +249,18 @@ pub spec fn miss_no_rim(
   found: [Finding],
   edges: [Segment],
   inner: [Segment],
+  outer: [Segment],
   tiers: [List<Segment>],
   count: Int,
   margin: Int,
 ) -> Bool {
   every depth, tier in tiers {
     every i in 0..inner.size {
-      every j, outer in tier {
+      every j, rim in tier {
         depth >= count
           or not is_too_near(inner, tiers, depth, i, j, margin)
-          or has_finding(found, edges, i, outer)
+          or not is_held_to(inner, outer, tiers, i, rim)
+          or has_finding(found, edges, i, rim)
       }
     }
   }

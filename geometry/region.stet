@@ -31,17 +31,56 @@ pub fn fill(loops: [Segment]) -> List<Segment> { subtract(loops, []) }
 
 // Returns the boundary of the area that the solid loops go around and the cutting loops don't.
 pub fn subtract(solids: [Segment], cutters: [Segment]) -> List<Segment> {
-  pieces = without_overlaps(cut_into_pieces(solids, cutters))
+  pieces = without_overlaps(cut_into_pieces(solids, cutters, _ => 1))
 
   // A vertical line sweeps from left to right. It leans a little, so that it meets the points in
   // their sorted order, and the left of a forward piece is always above it.
   var sweep = Sweep {}
-  for vertex in vertices_of(pieces) { sweep.pass(vertex, pieces) }
+  for vertex in vertices_of(pieces) { _ = sweep.pass(vertex, pieces) }
   sweep.edges
 }
 
-// Cuts the segments wherever they meet each other.
-fn cut_into_pieces(solids: [Segment], cutters: [Segment]) -> List<Piece> {
+// A boundary with a number for each edge, which says what part of the region is on its left.
+pub data Numbered { edges: [Segment], numbers: List<Size> }
+
+// Returns the numbers of each part of one region and part of another that have some area in common.
+pub fn overlaps(a: Numbered, b: Numbered) -> Set<(Size, Size)> {
+  // A part's edges go around it once more than its number, so a winding tells which part it's in.
+  numbers = a.numbers + b.numbers
+  pieces = without_overlaps(cut_into_pieces(a.edges, b.edges, i => numbers[i] + 1))
+
+  var lefts = List<Winding>(), pairs = Set<(Size, Size)>()
+  for i, below in pieces_below(pieces) {
+    left = (below.map(other => lefts[other]) else Winding {}).plus(pieces[i].change)
+    if left.solid > 0 and left.cut > 0 { _ = pairs.add((left.solid - 1, left.cut - 1)) }
+    lefts.push(left)
+  }
+
+  pairs
+}
+
+// For each of a boundary's edges, returns the one that's next below its first point in sorted
+// order.
+pub fn edges_below(boundary: [Segment]) -> List<Size?> {
+  pieces_below(boundary.map(edge => Piece { segment: edge.forward(), change: Winding {} }))
+}
+
+fn pieces_below(pieces: [Piece]) -> List<Size?> {
+  var sweep = Sweep {}, found = List<Size?>()
+  for vertex in vertices_of(pieces) {
+    var below = sweep.pass(vertex, pieces)
+    for piece in found.size..sweep.next_piece {
+      found.push(below)
+      below = piece
+    }
+  }
+
+  found
+}
+
+// Cuts the segments wherever they meet each other. Each counts for the turns that its position is
+// given, where the cutters follow the solids.
+fn cut_into_pieces(solids: [Segment], cutters: [Segment], turns: fn(Size) -> Int) -> List<Piece> {
   segments = solids + cutters
   index = Index(segments)
 
@@ -55,7 +94,7 @@ fn cut_into_pieces(solids: [Segment], cutters: [Segment]) -> List<Piece> {
     stops.sort_with((a, b) => a.is_before(b))
     stops.dedup()
 
-    step = if segment.is_forward() { 1 } else { -1 }
+    step = if segment.is_forward() { turns(i) } else { -turns(i) }
     change = if i < solids.size { Winding { solid: step } } else { Winding { cut: step } }
     line = segment.forward().line
     for k in 1..stops.size {
@@ -107,8 +146,9 @@ type Sweep {
   edges: List<Segment> = [],
 }
 
-// Replaces the open pieces that end at a vertex with those that start there.
-fn Sweep.pass(edit self, vertex: Point, pieces: [Piece]) {
+// Replaces the open pieces that end at a vertex with those that start there, and returns the piece
+// that's next below it.
+fn Sweep.pass(edit self, vertex: Point, pieces: [Piece]) -> Size? {
   block = @gather_block(vertex, pieces)
   edit open = @blocks[block]
   first = open.partition_point(other => other.is_below(vertex, pieces))
@@ -118,7 +158,8 @@ fn Sweep.pass(edit self, vertex: Point, pieces: [Piece]) {
     end += 1
   }
 
-  var winding = if first == 0 { Winding {} } else { open[first - 1].left }
+  below: OpenPiece? = if first == 0 { none } else { open[first - 1] }
+  var winding = below?.left else Winding {}
   var starting = List<OpenPiece>(), leaving = List<Segment>()
   while pieces.get(@next_piece) is some(piece) and piece.segment.start == vertex {
     left = winding.plus(piece.change)
@@ -144,6 +185,8 @@ fn Sweep.pass(edit self, vertex: Point, pieces: [Piece]) {
     upper = open.split_off(open.size / 2)
     @blocks.insert(block + 1, upper)
   }
+
+  below?.piece
 }
 
 // Returns the block that has the piece just below a vertex, after moving into it all the pieces

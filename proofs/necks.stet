@@ -112,6 +112,7 @@ proof fn margins_are_shown(
 proof fn rim_margins_are_shown(
   rule: Rule,
   inner: [Segment],
+  outer: [Segment],
   tiers: [List<Segment>],
   uncovered: [Segment],
   found: [judging.Finding],
@@ -124,9 +125,10 @@ proof fn rim_margins_are_shown(
   require rim_margins.are_placed(found, inner.size, edges.size - uncovered.size, edges.size)
   require judging.has_each_pair_once(found)
   require rim_margins.run_to_rims(found, edges, inner, tiers)
-  require rim_margins.miss_no_rim(found, edges, inner, tiers, tiers.size, rule.distance())
+  require rim_margins.miss_no_rim(found, edges, inner, outer, tiers, tiers.size, rule.distance())
   require every i in edges.size - uncovered.size..edges.size { judging.has_uncovered(found, i) }
-  claim are_measured_to_rims(shown, inner, tiers) and has_every_thin_rim(rule, shown, inner, tiers)
+  claim are_measured_to_rims(shown, inner, tiers)
+    and has_every_thin_rim(rule, shown, inner, outer, tiers)
   claim every edge in outline_of(uncovered) { shows_bare(shown, edge) }
   claim has_each_pair_once(rule, shown)
 

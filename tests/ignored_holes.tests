@@ -199,3 +199,49 @@ test "ink may come up to a piece that four holes cut off" {
       .map(spot => (spot.findings.size, spot.line.length(), spot.labels))
     == [(4, 5.0, ["card", "mark"])]
 }
+
+// Returns the points where the ink is reported to touch a rim.
+fn touches(ink: [Polygon], card: [Polygon]) -> List<Text> {
+  found = spots(ink, card, [to_rim()]).flat_map(spot => spot.findings)
+  found.filter(finding => finding.reason == :touching).map(finding => "{finding.line.from()}")
+}
+
+test "ink that lies on a piece in a hole, even in part, is measured to it everywhere" {
+  arm = Polygon("arm", [(300, 700), (300, 650), (408, 650), (408, 502), (412, 502), (412, 700)])
+  expect touches([logo(200, 200, 400, 800), arm], card_with_piece()).has("(400, 500)")
+}
+
+test "ink that lies on one piece in a hole isn't measured to another that it only touches" {
+  card = card_with_piece() + [Polygon.rectangle("other", 450, 550, 550, 590)]
+  arm = Polygon("arm", [(300, 700), (300, 650), (490, 650), (490, 570), (510, 570), (510, 700)])
+  expect touches([logo(200, 200, 400, 800), arm], card) == ["(490, 590)", "(510, 590)"]
+}
+
+test "ink that hangs over a hole isn't measured to a piece that it only touches" {
+  ink = logo(500, 200, 550, 450)
+  card = card_with_piece() + [Polygon.rectangle("other", 450, 450, 590, 590)]
+  expect spots([ink], card, [to_rim()]).map(spot => reasons(spot))
+    == [List.filled(4, Reason.uncovered)]
+}
+
+test "ink that's all over a hole is measured to a piece that it touches" {
+  expect touches([logo(420, 450, 450, 550)], card_with_piece()) == ["(420, 500)", "(420, 500)"]
+}
+
+test "two pieces of ink that touch at a hole's wall are each measured to their own rim" {
+  mark = Polygon("mark", [(400, 500), (410, 498), (410, 502)])
+  found = spots([logo(200, 200, 400, 800), mark], card_with_piece(), [to_rim()])
+  expect found.map(spot => spot.findings)
+    == spots([mark], card_with_piece(), [to_rim()]).map(spot => spot.findings)
+}
+
+test "ink may surround a hole, however deep in it a piece that touches the wall lies" {
+  card: List<Polygon> = [
+    card_with_piece()[0],
+    Polygon("piece", [(400, 500), (500, 410), (590, 500), (500, 590)])
+      .with_hole([(400, 500), (500, 450), (500, 550)]),
+    Polygon("chip", [(400, 500), (480, 490), (480, 510)]),
+  ]
+
+  expect lines([punched(logo(200, 200, 800, 800), 400, 400, 600, 600)], card, to_rim()).is_empty()
+}
