@@ -46,6 +46,7 @@ fn floor_and_ceiling(scaled: Number, scale: Number) -> (Int, Int) {
 
   claim result.0 <= result.1 <= result.0 + 1
 
+  if scale is :small(1) and scaled is :small(whole) { return (whole, whole) }
   floor = scaled.floor_div(scale)
   :small(low) = floor else panic("every point lies between the caller's coordinates")
   (low, if floor.times(scale) == scaled { low } else { low + 1 })

@@ -2,6 +2,7 @@
 // the products are small, so a number only goes on the heap once it has outgrown an Int.
 
 import big
+import hint
 
 // A number is large only if it doesn't fit in an Int, so equal numbers are stored alike.
 pub type Number = small(Int) | large(Frozen<big.Integer>)
@@ -41,7 +42,7 @@ pub fn Number.plus(self, other: Number) -> Number {
     return :small(sum)
   }
 
-  from_big(@to_big().add(other.to_big()))
+  big_sum(self, other)
 }
 
 pub fn Number.minus(self, other: Number) -> Number {
@@ -51,7 +52,7 @@ pub fn Number.minus(self, other: Number) -> Number {
     return :small(difference)
   }
 
-  from_big(@to_big().sub(other.to_big()))
+  big_difference(self, other)
 }
 
 pub fn Number.times(self, other: Number) -> Number {
@@ -61,7 +62,7 @@ pub fn Number.times(self, other: Number) -> Number {
     return :small(product)
   }
 
-  from_big(@to_big().mul(other.to_big()))
+  big_product(self, other)
 }
 
 pub fn Number.negated(self) -> Number {
@@ -75,7 +76,37 @@ pub fn Number.compare(self, other: Number) -> Int {
   claim result == sign_of(@value() - other.value())
 
   if self is :small(a) and other is :small(b) { return Int(a > b) - Int(a < b) }
-  @to_big().compare(other.to_big())
+  big_order(self, other)
+}
+
+// These four are kept out of line, so that what's left of their callers is small enough to inline.
+
+fn big_sum(a: Number, b: Number) -> Number {
+  claim result.value() == a.value() + b.value()
+
+  hint.no_inline()
+  from_big(a.to_big().add(b.to_big()))
+}
+
+fn big_difference(a: Number, b: Number) -> Number {
+  claim result.value() == a.value() - b.value()
+
+  hint.no_inline()
+  from_big(a.to_big().sub(b.to_big()))
+}
+
+fn big_product(a: Number, b: Number) -> Number {
+  claim result.value() == a.value() * b.value()
+
+  hint.no_inline()
+  from_big(a.to_big().mul(b.to_big()))
+}
+
+fn big_order(a: Number, b: Number) -> Int {
+  claim result == sign_of(a.value() - b.value())
+
+  hint.no_inline()
+  a.to_big().compare(b.to_big())
 }
 
 pub fn Number.sign(self) -> Int {
