@@ -1,27 +1,13 @@
 // A margin that fails deep into a crowded drawing mustn't take much longer than one that passes.
 // These are the owner's drawings, at their full size.
 
-import necks { Layer, Point, Polygon }
-import ./timing { layers_of, timed }
+import necks { Layer, Polygon }
+import ./timing { dot, layers_of, timed, turned }
 
 const max_slowdown = 10
 
 fn dots() -> List<Layer> {
-  corners: List<(Int, Int)> = [
-    (50, -120),
-    (120, -50),
-    (120, 50),
-    (50, 120),
-    (-50, 120),
-    (-120, 50),
-    (-120, -50),
-    (-50, -120),
-  ]
-
-  ink = List.filled_by(100 * 100, i => {
-    Polygon("dot", corners.map(((x, y)) => (400 * (i % 100) + x, 400 * (i / 100) + y)))
-  })
-
+  ink = List.filled_by(100 * 100, i => dot(400 * (i % 100), 400 * (i / 100)))
   layers_of(ink, [Polygon.rectangle("card", -1120, -1120, 40_720, 40_720)])
 }
 
@@ -32,17 +18,6 @@ fn squares() -> List<Layer> {
   })
 
   layers_of(ink, [Polygon.rectangle("card", -10, -10, 6400, 6400)])
-}
-
-// This also makes the drawing five times as large.
-fn turned(take layers: List<Layer>) -> List<Layer> {
-  for edit layer in layers {
-    for edit polygon in layer.polygons {
-      polygon.outline = polygon.outline.map(p => Point(4 * p.x - 3 * p.y, 3 * p.x + 4 * p.y))
-    }
-  }
-
-  layers
 }
 
 // The failing margin has to give that many spots and findings, and its shortest line has to be as
