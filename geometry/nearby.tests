@@ -28,6 +28,28 @@ test "the index finds all that a scan finds, and nothing out of bounds" (seed: u
   }
 }
 
+// It starts within the size of the origin, in x and in y, and is at most the length in each.
+fn random_stroke(edit rng: random.Rng, size: Int, length: Int) -> Segment {
+  (x, y) = (rng.between(-size, size), rng.between(-size, size))
+  (run, rise) = (rng.between(1, length), rng.between(-length, length))
+  Segment(
+    Point(x, y),
+    if rng.chance(0.5) { Point(x + run, y + rise) } else { Point(x + rise, y + run) },
+  )
+}
+
+test "a wide area reaches equally far every way" (seed: u32, count: u8) {
+  var rng = random.new(seed)
+  size = 1 << rng.between(8, 61)
+  segments = List.filled_by(count, _ => random_stroke(edit rng, size, size / 100))
+  (probe, distance) = (random_stroke(edit rng, size, size), rng.below(2 * size))
+  found = Index(segments).near(probe, distance)
+  for i, segment in segments {
+    if is_within(probe, segment, distance) { expect found.has(i) }
+    if found.has(i) { expect is_within(probe, segment, distance + size / 20) }
+  }
+}
+
 test "a search offers every segment that a scan finds, once" (seed: u32, count: u8) {
   var rng = random.new(seed)
   segments = List.filled_by(count, _ => random_segment(edit rng))

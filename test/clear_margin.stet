@@ -1,58 +1,113 @@
-// A wide margin with nothing in it mustn't take much longer than a narrow one.
+// A wide margin with nothing in it mustn't take over three times as long as a narrow one.
 
 import math { tau }
-import necks { Layer, Polygon }
-import ./timing { dot, layers_of, timed, turned }
+import necks { Layer, Point, Polygon, min_margin }
+import ./timing { Job, dot, keeps_up, layers_of, turned }
 
-const max_slowdown = 3
+type Shape = round | square
 
-// A panel's dots fill a disc or a square, and its holes lie in a band of that shape.
-type Panel = round | square
+// How far a point is from the origin, in a shape's radii.
+fn Shape.radius_at(self, x: F64, y: F64) -> F64 {
+  if self == :round { (x * x + y * y).sqrt() } else { max(x.abs(), y.abs()) }
+}
 
-fn Panel.layers(self, ink_radius: Int, first_holes: Int, last_holes: Int) -> List<Layer> {
-  var ink = List<Polygon>(), card = Polygon.rectangle("card", -200_000, -200_000, 200_000, 200_000)
-  for i in -last_holes..=last_holes {
-    for j in -last_holes..=last_holes {
-      squared = if self == :round { i * i + j * j } else { max(i * i, j * j) }
-      if squared <= ink_radius.pow(2) { ink.push(dot(400 * i, 400 * j)) }
-      if first_holes.pow(2) <= squared <= last_holes.pow(2) {
-        card.holes.push(dot(400 * i, 400 * j).outline)
-      }
+fn whole(x: F64) -> Int { x.round().to_int() else panic("the drawings fit") }
+
+// Every other corner is set back by the depth, so that a square has many edges too.
+fn Shape.outline(self, radius: Int, sides: Int, depth: Int = 0) -> Polygon {
+  Polygon("outline", List.filled_by(sides, i => {
+    angle = tau * F64(i) / F64(sides)
+    scale = F64(radius - i % 2 * depth) / @radius_at(angle.cos(), angle.sin())
+    (whole(scale * angle.cos()), whole(scale * angle.sin()))
+  }))
+}
+
+// The dots whose centers are between two radii, which count in rows.
+fn Shape.dots(self, first: Int, last: Int) -> List<Polygon> {
+  var dots = List<Polygon>()
+  for i in -last..=last {
+    for j in -last..=last {
+      if F64(first) <= @radius_at(F64(i), F64(j)) <= F64(last) { dots.push(dot(400 * i, 400 * j)) }
     }
   }
 
-  layers_of(ink, [card])
+  dots
 }
 
-fn polar(radius: Int, share: F64) -> (Int, Int) {
-  (x, y) = (F64(radius) * (tau * share).cos(), F64(radius) * (tau * share).sin())
-  (x.round().to_int() else panic("it fits"), y.round().to_int() else panic("it fits"))
+// Level bars that are 2 high, and reach nearly to the outline.
+fn Shape.hatching(self, radius: Int) -> List<Polygon> {
+  List.filled_by(radius / 2 - 2, i => {
+    y = 4 * i - radius + 4
+    end = if self == :round { (radius.pow(2) - (y.abs() + 2).pow(2)).isqrt() } else { radius }
+    Polygon.rectangle("bar", -end, y, end, y + 2)
+  })
 }
 
-fn circle(radius: Int, sides: Int = 50_000) -> List<(Int, Int)> {
-  List.filled_by(sides, i => polar(radius, F64(i) / F64(sides)))
+fn sheet_with(holes: [Polygon]) -> Polygon {
+  sheet = Polygon.rectangle("card", -200_000, -200_000, 200_000, 200_000)
+  Polygon { ..sheet, holes: holes.map(hole => hole.outline) }
+}
+
+fn Shape.panel(self, ink_rows: Int, first_holes: Int, last_holes: Int) -> List<Layer> {
+  layers_of(@dots(0, ink_rows), [sheet_with(@dots(first_holes, last_holes))])
 }
 
 fn discs(ink_radius: Int, card_radius: Int) -> List<Layer> {
-  layers_of([Polygon("ink", circle(ink_radius))], [Polygon("card", circle(card_radius))])
+  layers_of([Shape.round.outline(ink_radius, 50_000)], [Shape.round.outline(card_radius, 50_000)])
+}
+
+type Ink = halftone | solid | hatched
+type Card = perforated | cut_out
+
+// Returns the layers, and a margin that's within a few units of the widest that would pass.
+fn Shape.drawing(self, ink: Ink, card: Card) -> (List<Layer>, Size) {
+  inner: List<Polygon> = match ink {
+    :halftone => @dots(0, 25)
+    :solid => [@outline(10_000, 8000, 3)]
+    :hatched => @hatching(10_000)
+  }
+
+  outer = match card {
+    :perforated => sheet_with(@dots(100, 103))
+    :cut_out => @outline(40_000, 20_000, 3)
+  }
+
+  reach = @radii_of(inner.flat_map(polygon => polygon.outline)).max() else panic("there's ink")
+  room =
+    @radii_of(outer.outline + outer.holes.flat_map(hole => hole)).min() else panic("it has one")
+  (layers_of(inner, [outer]), whole(room - reach) - 2)
+}
+
+fn Shape.radii_of(self, corners: [Point]) -> List<F64> {
+  corners.map(corner => @radius_at(F64(corner.x), F64(corner.y)))
 }
 
 fn holds(name: Str, layers: [Layer], narrow: Size, wide: necks.Distance) -> Bool {
-  (narrow_spots, narrow_time) = timed(layers, narrow)
-  allowed = narrow_time * max_slowdown
-  (wide_spots, wide_time) = timed(layers, wide, allowed)
-  Console.print("{name}: {narrow_time} at a margin of {narrow}, and {wide_time} at {wide}")
-  narrow_spots.is_empty() and wide_spots.is_empty() and wide_time <= allowed
+  keeps_up(
+    name,
+    Job { layers, rules: [min_margin("ink", "card", narrow)] },
+    Job { layers, rules: [min_margin("ink", "card", wide)] },
+  )
 }
 
 fn main() -> u8 {
   // These are the owner's drawings.
-  results = [
-    holds("panel", Panel.round.layers(40, 120, 128), 1000, 31_600),
-    holds("large panel", Panel.round.layers(80, 240, 256), 1000, 56_000),
-    holds("square panel, turned", turned(Panel.square.layers(40, 120, 128)), 5000, 158_000),
+  var results: List<Bool> = [
+    holds("panel", Shape.round.panel(40, 120, 128), 1000, 31_600),
+    holds("large panel", Shape.round.panel(80, 240, 256), 1000, 56_000),
+    holds("square panel, turned", turned(Shape.square.panel(40, 120, 128)), 5000, 158_000),
     holds("discs", discs(30_000_000, 50_000_000), 1_000_000, 19_000_000),
   ]
+
+  for shape in Shape.all {
+    for ink in Ink.all {
+      for card in Card.all {
+        (layers, widest) = shape.drawing(ink, card)
+        results.push(holds("{shape}, {ink}, {card}", layers, 1, widest))
+        results.push(holds("{shape}, {ink}, {card}, turned", turned(layers), 1, 5 * widest))
+      }
+    }
+  }
 
   if results.has(false) { 1 } else { 0 }
 }

@@ -1,7 +1,7 @@
-// Times a margin for the scripts in this folder. They're scripts because time is simulated in a
+// Draws and times for the scripts in this folder. They're scripts because time is simulated in a
 // test.
 
-import necks { Layer, Point, Polygon, Spot, min_margin }
+import necks { Layer, Point, Polygon, Rule, Spot, min_margin }
 
 pub fn layers_of(take ink: List<Polygon>, take card: List<Polygon>) -> List<Layer> {
   [Layer { name: "ink", polygons: ink }, Layer { name: "card", polygons: card }]
@@ -55,4 +55,26 @@ pub fn timed(
   }
 
   (spots, best)
+}
+
+pub data Job { layers: [Layer], rules: [Rule] }
+
+// Whether two jobs both pass, and the second takes at most three times as long. They take turns,
+// and get a few tries, since the machine may be busy.
+pub fn keeps_up(name: Str, easy: Job, hard: Job) -> Bool {
+  for _ in 0..3 {
+    easy_time = easy.time_to_pass() else return false
+    hard_time = hard.time_to_pass() else return false
+    Console.print("{name}: {hard_time}, against {easy_time}")
+    if hard_time <= easy_time * 3 { return true }
+  }
+
+  false
+}
+
+fn Job.time_to_pass(self) -> Duration? {
+  start = Clock.monotonic()
+  [spot, ..] = necks.check(@layers, @rules) else return Clock.monotonic() - start
+  Console.print("it should pass, but: {spot}")
+  none
 }
