@@ -87,6 +87,11 @@ pub fn Point.reduced(self) -> Point {
 pub fn Point.compare(self, other: Point) -> Int {
   claim result == -way(self, other).heading()
 
+  if @scale is :small(1) and other.scale is :small(1) {
+    order = @scaled.x.compare(other.scaled.x)
+    return if order != 0 { order } else { @scaled.y.compare(other.scaled.y) }
+  }
+
   by_x = @scaled.x.times(other.scale).compare(other.scaled.x.times(@scale))
   if by_x != 0 {
     by_x
