@@ -20,10 +20,6 @@ pub spec fn Bounds.hugs(self, point: Point) -> Bool {
   @holds(point) and @left <= @right <= @left + 1 and @bottom <= @top <= @bottom + 1
 }
 
-pub spec fn Bounds.contains(self, other: Bounds) -> Bool {
-  @left <= other.left and other.right <= @right and @bottom <= other.bottom and other.top <= @top
-}
-
 pub spec fn Bounds.is_within(self, other: Bounds, gap: Int) -> Bool {
   @left - gap <= other.right
     and other.left <= @right + gap
@@ -80,11 +76,34 @@ pub fn Bounds.grown(self, margin: Int) -> Bounds {
   }
 }
 
+pub fn Bounds.contains(self, other: Bounds) -> Bool {
+  @left <= other.left and other.right <= @right and @bottom <= other.bottom and other.top <= @top
+}
+
 pub fn Bounds.meets(self, other: Bounds) -> Bool {
   @left <= other.right and other.left <= @right and @bottom <= other.top and other.bottom <= @top
 }
 
+fn Bounds.is_point(self) -> Bool { @left == @right and @bottom == @top }
+
 pub fn Bounds.extent(self) -> (i128, i128) { (i128(@right) - @left, i128(@top) - @bottom) }
+
+pub fn Bounds.longer_side(self) -> u64 {
+  (width, height) = @extent()
+  max(u64(width), u64(height))
+}
+
+// This is true if two are within the distance. It only looks from corner to corner, since growing
+// one of them already tells how near they are from side to side.
+pub inline fn Bounds.may_be_near(self, other: Bounds, distance: Int) -> Bool {
+  claim if @reaches(other, distance) { result }
+
+  if @left <= other.right and other.left <= @right { return true }
+  if @bottom <= other.top and other.bottom <= @top { return true }
+  x = Int.of(max(i128(other.left) - @right, i128(@left) - other.right)) else return false
+  y = Int.of(max(i128(other.bottom) - @top, i128(@bottom) - other.top)) else return false
+  i128(x) * x + i128(y) * y <= i128(distance) * distance
+}
 
 // The gap between two in x, plus the gap in y.
 pub fn Bounds.gap_to(self, other: Bounds) -> i128 {
@@ -95,17 +114,26 @@ pub fn Bounds.gap_to(self, other: Bounds) -> i128 {
 // Rounding may put this off by one, which only affects how well the index is balanced.
 pub fn Bounds.center(self) -> (Int, Int) { (@left / 2 + @right / 2, @bottom / 2 + @top / 2) }
 
-// A diagonal of a segment's bounds, whose ends are within 1 of the segment's in x and in y.
-pub data Diagonal { bounds: Bounds, is_rising: Bool }
+// A diagonal of a segment's bounds. Its ends are the segment's own if those are whole, and
+// otherwise within 1 of them in x and in y.
+pub data Diagonal { bounds: Bounds, is_rising: Bool, is_exact: Bool = false }
 
 pub fn Diagonal.of(edge: Segment) -> Diagonal {
   claim if edge.is_sound() { result.follows(edge) }
 
   (first, last) = (around(edge.start), around(edge.end))
   is_rising = edge.direction().x.sign() == edge.direction().y.sign()
-  diagonal = Diagonal { bounds: first.joined(last), is_rising }
+  is_exact = first.is_point() and last.is_point()
+  diagonal = Diagonal { bounds: first.joined(last), is_rising, is_exact }
   proof if edge.is_sound() { rounding_stays_beside(edge, first, last, diagonal) }
   diagonal
+}
+
+// The way from its left end to its right one.
+pub fn Diagonal.step(self) -> (F64, F64) {
+  (width, height) = @bounds.extent()
+  rise = F64(u64(height))
+  (F64(u64(width)), if @is_rising { rise } else { -rise })
 }
 
 // Returns a number that's more than a segment's length, but not by much.
@@ -126,8 +154,8 @@ pub spec fn Diagonal.follows(self, edge: Segment) -> Bool {
     and @bounds.holds(edge.end)
     and @bounds.left <= @bounds.right
     and @bounds.bottom <= @bounds.top
-    and (is_beside(edge.start, @left_end()) and is_beside(edge.end, @right_end())
-      or is_beside(edge.start, @right_end()) and is_beside(edge.end, @left_end()))
+    and (is_beside(edge.start, @left_end(), @play()) and is_beside(edge.end, @right_end(), @play())
+      or is_beside(edge.start, @right_end(), @play()) and is_beside(edge.end, @left_end(), @play()))
 }
 
 // Whether no box or strip could tell that the two are the distance apart.
@@ -135,66 +163,131 @@ pub spec fn Diagonal.seems_near(self, other: Diagonal, distance: Int) -> Bool {
   other.bounds.left <= other.bounds.right
     and other.bounds.bottom <= other.bounds.top
     and @bounds.is_within(other.bounds, max(distance - 1, 0))
-    and every gauge: Arrow { @reads_near(other, gauge, distance) }
+    and @comes_within(other, distance)
 }
 
-// A slanted strip, in which run * y - rise * x is between low and high. Long slanted segments that
-// run side by side have nearly the same bounds, but they're in different strips.
-pub type Strip { run: Size, rise: Int, low: i128, high: i128 }
+// Strips measure in parts this fine, which is about as fine as a float can aim them.
+const unit = 1 << 52
+
+type Component = Int where -unit <= it <= unit
+
+// A vector that's nearly a unit long, and never longer. So it never overstates a distance.
+pub type Heading { run: Component, rise: Component }
+  where i128(run) * run + i128(rise) * rise <= i128(unit) * unit
+
+// Any heading will do for a step of no length.
+pub fn Heading.new(step: (F64, F64)) -> Heading {
+  (x, y) = step
+  length = (x * x + y * y).sqrt()
+  if length == 0.0 { return Heading { run: unit, rise: 0 } }
+
+  // Rounding lengthens it by 2 parts at most.
+  scale = F64(unit - 8) / length
+  Heading { run: component(x * scale), rise: component(y * scale) }
+}
+
+fn component(x: F64) -> Component {
+  x.to_int(-unit, unit) else panic("a heading is under a unit long")
+}
+
+// The least and the most that some points have as their dot product with a vector.
+data Span { low: i128, high: i128 }
+
+fn Span.joined(self, other: Span) -> Span {
+  Span { low: min(@low, other.low), high: max(@high, other.high) }
+}
+
+fn Span.gap_to(self, other: Span) -> i128 {
+  claim result == @range().gap_to(other.range())
+
+  max(max(other.low - @high, @low - other.high), 0)
+}
+
+inline fn Diagonal.span(self, x: Component, y: Component) -> Span {
+  claim result.range() == @range(Arrow { x, y })
+
+  Bounds { left, bottom, right, top } = @bounds
+  (left_y, right_y) = if @is_rising { (bottom, top) } else { (top, bottom) }
+  at_left = i128(x) * left + i128(y) * left_y
+  at_right = i128(x) * right + i128(y) * right_y
+  play = if @is_exact { 0 } else { x.abs() + y.abs() }
+  Span { low: min(at_left, at_right) - play, high: max(at_left, at_right) + play }
+}
+
+inline fn Bounds.span(self, x: Component, y: Component) -> Span {
+  claim result.range() == @range(Arrow { x, y })
+
+  (low_x, high_x) = if x < 0 { (@right, @left) } else { (@left, @right) }
+  (low_y, high_y) = if y < 0 { (@top, @bottom) } else { (@bottom, @top) }
+  Span { low: i128(x) * low_x + i128(y) * low_y, high: i128(x) * high_x + i128(y) * high_y }
+}
+
+// A rectangle at any slant. Long slanted segments that run side by side have nearly the same
+// bounds, but they're in different strips. A strip also fits a part of a curve far better than
+// bounds do.
+pub type Strip { heading: Heading, lengthwise: Span, crosswise: Span }
 
 pub spec fn Strip.holds(self, diagonal: Diagonal) -> Bool {
-  @low <= -diagonal.highest(@gauge().times(-1)) and diagonal.highest(@gauge()) <= @high
+  @lengthwise.range().contains(diagonal.range(@ahead()))
+    and @crosswise.range().contains(diagonal.range(@aside()))
 }
 
-// Returns the strip that runs along a diagonal and just holds it.
+// Returns the strip with a heading that just holds a diagonal.
+pub fn Strip.new(heading: Heading, diagonal: Diagonal) -> Strip {
+  claim result.holds(diagonal)
+
+  Heading { run, rise } = heading
+  Strip { heading, lengthwise: diagonal.span(run, rise), crosswise: diagonal.span(-rise, run) }
+}
+
 pub fn Strip.along(diagonal: Diagonal) -> Strip {
   claim result.holds(diagonal)
 
-  // The slope only has to be close, and keeping it short lets the products fit.
-  (width, height) = diagonal.bounds.extent()
-  shrink = max(width, height) / (1 << 30) + 1
-  rise = Int(height / shrink)
-  var strip = Strip {
-    run: Int(width / shrink),
-    rise: if diagonal.is_rising { rise } else { -rise },
-    low: 0,
-    high: 0,
-  }
-
-  (strip.low, strip.high) = strip.range_of(diagonal)
-  strip
+  Strip(Heading(diagonal.step()), diagonal)
 }
 
 pub fn Strip.take_in(edit self, diagonal: Diagonal) {
   claim @holds(diagonal) and every other: Diagonal { not (old self).holds(other) or @holds(other) }
 
-  (low, high) = @range_of(diagonal)
-  (@low, @high) = (min(@low, low), max(@high, high))
+  Heading { run, rise } = @heading
+  @lengthwise = @lengthwise.joined(diagonal.span(run, rise))
+  @crosswise = @crosswise.joined(diagonal.span(-rise, run))
 }
 
 // This is true if the diagonal's segment is within the distance of a segment that was taken in.
-pub fn Strip.may_be_near(self, diagonal: Diagonal, distance: Int) -> Bool {
-  claim result == @reaches(diagonal, distance)
+// What's in line with the strip is left to the bounds, which saves most calls half of their work.
+pub inline fn Strip.may_be_near(self, diagonal: Diagonal, distance: Int) -> Bool {
+  claim if @reaches(diagonal, distance) { result }
 
-  // Each of the two diagonals may be 1 away from its segment.
-  slack = (i128(distance) + 2) * (@run + @rise.abs())
-  (low, high) = @range_of(diagonal)
-  low - slack <= @high and @low <= high + slack
+  Heading { run, rise } = @heading
+  aside = @crosswise.gap_to(diagonal.span(-rise, run))
+  aside == 0
+    or (distance > 0 and is_in_reach(aside, @lengthwise.gap_to(diagonal.span(run, rise)), distance))
 }
 
-// The same for any segment inside the bounds. The diagonal that leans against the strip spans them.
-pub fn Strip.may_be_near_bounds(self, bounds: Bounds, distance: Int) -> Bool {
-  claim result == @reaches_bounds(bounds, distance)
+// The same for any segment inside the bounds.
+pub inline fn Strip.may_be_near_bounds(self, bounds: Bounds, distance: Int) -> Bool {
+  claim if @reaches_bounds(bounds, distance) { result }
 
-  @may_be_near(Diagonal { bounds, is_rising: @rise < 0 }, distance)
+  Heading { run, rise } = @heading
+  aside = @crosswise.gap_to(bounds.span(-rise, run))
+  aside == 0
+    or (distance > 0 and is_in_reach(aside, @lengthwise.gap_to(bounds.span(run, rise)), distance))
 }
 
-fn Strip.range_of(self, diagonal: Diagonal) -> (i128, i128) {
-  claim result.0 == -diagonal.highest(@gauge().times(-1)) and result.1 == diagonal.highest(@gauge())
+// This is true if two gaps at right angles, in parts of a unit, come to at most the distance.
+fn is_in_reach(aside: i128, ahead: i128, distance: Int) -> Bool {
+  claim if aside >= 0 and ahead >= 0 and is_short(aside, ahead, distance * unit) { result }
 
-  Bounds { left, bottom, right, top } = diagonal.bounds
-  (left_y, right_y) = if diagonal.is_rising { (bottom, top) } else { (top, bottom) }
-  at_left = i128(@run) * left_y - i128(@rise) * left
-  at_right = i128(@run) * right_y - i128(@rise) * right
-  (min(at_left, at_right), max(at_left, at_right))
+  reach = i128(distance) * unit
+  if max(aside, ahead) > reach { return false }
+  if aside + ahead <= reach { return true }
+
+  // Dividing first lets the squares fit.
+  proof if aside >= 0 and ahead >= 0 and is_short(aside, ahead, distance * unit) {
+    quotients_are_short(aside, ahead, distance)
+  }
+
+  (a, b) = (Int(aside / distance), Int(ahead / distance))
+  i128(a) * a + i128(b) * b <= i128(unit) * unit
 }

@@ -1,7 +1,8 @@
 // An index of segments, so that only nearby ones have to be compared.
 
 import ./bounds {
-  Bounds, Diagonal, Strip, around, holders_reach, meets_all_through, near_segments_seem_near,
+  Bounds, Diagonal, Heading, Strip, around, bounds_are_reached, meets_all_through,
+  near_segments_seem_near, strip_reaches,
 }
 import ./measure { are_closer_than, are_near }
 import ./plane { Point }
@@ -161,8 +162,9 @@ fn divide(edit entries: [Entry]) -> Content {
     }
 
     (from, to) = (entries.size * part / 4, entries.size * (part + 1) / 4)
-    (bounds, strip) = outline_of(entries[from..to])
-    branches.push(Branch { bounds, strip, content: divide(edit entries[from..to]) })
+    outline = outline_of(entries[from..to])
+    content = divide(edit entries[from..to])
+    branches.push(Branch { bounds: outline.bounds, strip: outline.strip, content })
     prove every entry: Entry {
       entries[..to].has(entry) == (entries[..from].has(entry) or entries[from..to].has(entry))
     }
@@ -171,22 +173,51 @@ fn divide(edit entries: [Entry]) -> Content {
   :branches(branches)
 }
 
-// The strip follows the entry whose bounds are the most wasteful.
-fn outline_of(entries: [Entry]) -> (Bounds, Strip) {
-  claim every entry in entries { is_covered(entry, result.0, result.1) }
+data Outline { bounds: Bounds, strip: Strip }
 
-  leader = entries.max_by(entry => {
-    (width, height) = entry.diagonal.bounds.extent()
-    min(width, height)
-  }) else panic("no branch is empty")
+// Long entries give the strip their own direction. Short ones may make up a curve, so it then runs
+// from the first to the last, as their parent sorted them.
+fn outline_of(entries: [Entry]) -> Outline {
+  claim every entry in entries { is_covered(entry, result.bounds, result.strip) }
 
-  var bounds = leader.diagonal.bounds, strip = Strip.along(leader.diagonal)
+  (first, last) = (entries[0], entries[entries.size - 1])
+  var bounds = first.diagonal.bounds, longest = u64(0)
   for entry in entries {
     bounds = bounds.joined(entry.diagonal.bounds)
-    strip.take_in(entry.diagonal)
+    longest = max(longest, entry.diagonal.bounds.longer_side())
   }
 
-  (bounds, strip)
+  has_long_entries = is_long(F64(longest), F64(bounds.longer_side()))
+  step = if has_long_entries { leader_of(entries).diagonal.step() } else { first.way_to(last) }
+  var strip = Strip(Heading(step), first.diagonal)
+  for entry in entries[1..] { strip.take_in(entry.diagonal) }
+  Outline { bounds, strip }
+}
+
+fn is_long(part: F64, whole: F64) -> Bool { 4.0 * part > whole }
+
+// Returns the entry that's halfway through them by weight, which is usually of the commonest long
+// kind. The very longest may be the side of a card, which runs another way.
+fn leader_of(entries: [Entry]) -> read Entry {
+  var remaining = entries.sum(entry => entry.weight()) / 2.0
+  for entry in entries {
+    remaining -= entry.weight()
+    if remaining <= 0.0 { return entry }
+  }
+
+  panic("the weights add up to more than their half")
+}
+
+// The square of its length.
+fn Entry.weight(self) -> F64 {
+  (x, y) = @diagonal.step()
+  x * x + y * y
+}
+
+// Which way another's middle lies from its own. It's halved, to fit an Int.
+fn Entry.way_to(self, other: Entry) -> (F64, F64) {
+  (from, to) = (@diagonal.bounds.center(), other.diagonal.bounds.center())
+  (F64(to.0 / 2 - from.0 / 2), F64(to.1 / 2 - from.1 / 2))
 }
 
 fn sort_along_longer_side(edit entries: [Entry]) {
@@ -258,7 +289,7 @@ fn collect(content: Content, area: Area, edit found: List<Size>) {
 
   match content {
     :entries(entries) => for entry in entries {
-      if entry.diagonal.bounds.meets(area.bounds) { found.push(entry.position) }
+      if entry.may_reach(area) { found.push(entry.position) }
     }
     :branches(branches) => for branch in branches {
       if branch.may_reach(area) { collect(branch.content, area, edit found) }
@@ -335,13 +366,20 @@ pub fn Search.next(edit self) -> Size? {
   }
 }
 
-fn Entry.may_reach(self, area: Area) -> Bool {
+inline fn Entry.may_reach(self, area: Area) -> Bool {
   claim if area.takes_in(@diagonal) { result }
 
-  @diagonal.bounds.meets(area.bounds) and area.strip.may_be_near(@diagonal, area.distance)
+  proof if area.takes_in(@diagonal) {
+    strip_reaches(area.strip, area.diagonal, @diagonal, area.distance)
+    bounds_are_reached(area.strip, area.diagonal, @diagonal, @diagonal.bounds, area.distance)
+  }
+
+  @diagonal.bounds.meets(area.bounds)
+    and area.diagonal.bounds.may_be_near(@diagonal.bounds, area.distance)
+    and area.strip.may_be_near(@diagonal, area.distance)
 }
 
-fn Branch.may_reach(self, area: Area) -> Bool {
+inline fn Branch.may_reach(self, area: Area) -> Bool {
   claim every entry: Entry {
     if has_entry(@content, entry) and area.takes_in(entry.diagonal) { result }
   }
@@ -350,12 +388,16 @@ fn Branch.may_reach(self, area: Area) -> Bool {
     if is_covered(entry, @bounds, @strip) and area.takes_in(entry.diagonal) {
       @strip.reaches(area.diagonal, area.distance)
         and area.strip.reaches_bounds(@bounds, area.distance)
+        and area.diagonal.bounds.reaches(@bounds, area.distance)
     }
   } by {
-    holders_reach(area.diagonal, entry.diagonal, area.distance, area.strip, @strip, @bounds)
+    strip_reaches(@strip, entry.diagonal, area.diagonal, area.distance)
+    bounds_are_reached(area.strip, area.diagonal, entry.diagonal, @bounds, area.distance)
   }
 
   @bounds.meets(area.bounds)
+    and area.diagonal.bounds.may_be_near(@bounds, area.distance)
     and @strip.may_be_near(area.diagonal, area.distance)
-    and area.strip.may_be_near_bounds(@bounds, area.distance)
+    and (@bounds.contains(area.diagonal.bounds)
+      or area.strip.may_be_near_bounds(@bounds, area.distance))
 }
