@@ -53,14 +53,66 @@ fn long_strip_holds() -> Bool {
   holds("a long strip", even(width, rows), on_card(bars, width, rows), [min_width("ink", 20)])
 }
 
+type Ends = ragged | one_sided | staggered | any_length
+
+// Returns where a bar starts and stops.
+fn Ends.drawn(self, edit rng: random.Rng, width: Int) -> (Int, Int) {
+  (start, length) = (rng.below(width / 2), rng.between(pitch, width / 2))
+  match self {
+    :ragged => (start, width / 2 + length)
+    :one_sided => (0, 2 * length)
+    :staggered => (start, start + width / 4)
+    :any_length => (start, start + pitch + ((length - pitch) >> rng.below(12)))
+  }
+}
+
+// Only the bars slant on a level sheet. A second patch runs at right angles to the first, right
+// beside it.
+type Layout = level | turned | on_level_sheet | two_patches
+
+fn Layout.of(self, take bars: List<Polygon>, width: Int) -> List<Layer> {
+  rows = bars.size
+  sheet = Polygon.rectangle("sheet", -9 * width, -9 * width, 20 * width, 20 * width)
+  match self {
+    :level => on_card(bars, width, rows)
+    :turned => turned(on_card(bars, width, rows))
+    :on_level_sheet => layers_of(turned(layers_of(bars, []))[0].polygons, [sheet])
+    :two_patches => {
+      upright = bars[..rows / 3].map(bar => {
+        Polygon("upright", bar.outline.map(p => (width + pitch + p.y, p.x)))
+      })
+
+      turned(layers_of(bars + upright, [sheet]))
+    }
+  }
+}
+
+fn drawn_bars_hold(ends: Ends, layout: Layout, width: Int) -> Bool {
+  var rng = random.new(1)
+  neat = List.filled_by(5000, row => bar(row, 0, width))
+  ragged = List.filled_by(neat.size, row => {
+    (left, right) = ends.drawn(edit rng, width)
+    bar(row, left, right)
+  })
+
+  rules = rules_at(if layout == :level { 1 } else { 5 })
+  holds("{ends}, {layout}, {width} wide", layout.of(neat, width), layout.of(ragged, width), rules)
+}
+
 fn main() -> u8 {
   // These are the owner's drawings.
-  results = [
+  var results: List<Bool> = [
     owners_bars_hold(100_000, is_turned: false),
     owners_bars_hold(25_000, is_turned: true),
     owners_bars_hold(50_000, is_turned: true),
     long_strip_holds(),
   ]
+
+  for ends in Ends.all {
+    for layout in Layout.all {
+      for width in [200_000, 200_000_000] { results.push(drawn_bars_hold(ends, layout, width)) }
+    }
+  }
 
   if results.has(false) { 1 } else { 0 }
 }
