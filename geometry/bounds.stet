@@ -167,7 +167,8 @@ pub spec fn Diagonal.seems_near(self, other: Diagonal, distance: Int) -> Bool {
 }
 
 // Strips measure in parts this fine, which is about as fine as a float can aim them.
-const unit = 1 << 52
+const unit_bits = 52
+const unit = 1 << unit_bits
 
 type Component = Int where -unit <= it <= unit
 
@@ -190,8 +191,23 @@ fn component(x: F64) -> Component {
   x.to_int(-unit, unit) else panic("a heading is under a unit long")
 }
 
+// How far a diagonal runs along it, and across it.
+pub fn Heading.runs_of(self, diagonal: Diagonal) -> (F64, F64) {
+  (x, y) = diagonal.step()
+  (run, rise) = (F64(@run) / F64(unit), F64(@rise) / F64(unit))
+  ((run * x + rise * y).abs(), (run * y - rise * x).abs())
+}
+
+// How far to its left a diagonal's middle is. That's halved, to fit an Int.
+pub fn Heading.lane_of(self, diagonal: Diagonal) -> Int {
+  span = diagonal.span(-@rise, @run)
+  Int((span.low + span.high) >> (unit_bits + 2))
+}
+
 // The least and the most that some points have as their dot product with a vector.
 data Span { low: i128, high: i128 }
+
+fn Span.size(self) -> F64 { F64(@high - @low) / F64(unit) }
 
 fn Span.joined(self, other: Span) -> Span {
   Span { low: min(@low, other.low), high: max(@high, other.high) }
@@ -225,7 +241,7 @@ inline fn Bounds.span(self, x: Component, y: Component) -> Span {
 // A rectangle at any slant. Long slanted segments that run side by side have nearly the same
 // bounds, but they're in different strips. A strip also fits a part of a curve far better than
 // bounds do.
-pub type Strip { heading: Heading, lengthwise: Span, crosswise: Span }
+pub type Strip { pub readonly heading: Heading, lengthwise: Span, crosswise: Span }
 
 pub spec fn Strip.holds(self, diagonal: Diagonal) -> Bool {
   @lengthwise.range().contains(diagonal.range(@ahead()))
@@ -245,6 +261,9 @@ pub fn Strip.along(diagonal: Diagonal) -> Strip {
 
   Strip(Heading(diagonal.step()), diagonal)
 }
+
+// Its length and its width, which only have to be close.
+pub fn Strip.size(self) -> (F64, F64) { (@lengthwise.size(), @crosswise.size()) }
 
 pub fn Strip.take_in(edit self, diagonal: Diagonal) {
   claim @holds(diagonal) and every other: Diagonal { not (old self).holds(other) or @holds(other) }

@@ -1,5 +1,7 @@
 // An index of segments, so that only nearby ones have to be compared.
 
+part grouping
+
 import ./bounds {
   Bounds, Diagonal, Heading, Strip, around, bounds_are_reached, meets_all_through,
   near_segments_seem_near, strip_reaches,
@@ -142,17 +144,19 @@ pub fn Index.new(segments: [Segment]) -> Index {
 
   var entries =
     List.filled_by(segments.size, i => Entry { diagonal: Diagonal.of(segments[i]), position: i })
-  Index { root: divide(edit entries) }
+  if entries.size <= max_entries { return Index { root: :entries(entries) } }
+  whole = outline_of(entries)
+  Index { root: divide(edit entries, whole) }
 }
 
 // Each level has at most a quarter of the entries of the one above, so the recursion is shallow.
-fn divide(edit entries: [Entry]) -> Content {
+fn divide(edit entries: [Entry], whole: Outline) -> Content {
   decreases entries.size
   claim every entry: Entry { entries.has(entry) == (old entries).has(entry) }
   claim every entry: Entry { has_entry(result, entry) == (old entries).has(entry) }
 
   if entries.size <= max_entries { return :entries(copy entries) }
-  sort_along_longer_side(edit entries)
+  sort_for_dividing(edit entries, whole)
 
   var branches = List<Branch>()
   for part in 0..4 {
@@ -163,7 +167,7 @@ fn divide(edit entries: [Entry]) -> Content {
 
     (from, to) = (entries.size * part / 4, entries.size * (part + 1) / 4)
     outline = outline_of(entries[from..to])
-    content = divide(edit entries[from..to])
+    content = divide(edit entries[from..to], outline)
     branches.push(Branch { bounds: outline.bounds, strip: outline.strip, content })
     prove every entry: Entry {
       entries[..to].has(entry) == (entries[..from].has(entry) or entries[from..to].has(entry))
@@ -173,7 +177,7 @@ fn divide(edit entries: [Entry]) -> Content {
   :branches(branches)
 }
 
-data Outline { bounds: Bounds, strip: Strip }
+data Outline { bounds: Bounds, strip: Strip, has_long_entries: Bool }
 
 // Long entries give the strip their own direction. Short ones may make up a curve, so it then runs
 // from the first to the last, as their parent sorted them.
@@ -191,51 +195,7 @@ fn outline_of(entries: [Entry]) -> Outline {
   step = if has_long_entries { leader_of(entries).diagonal.step() } else { first.way_to(last) }
   var strip = Strip(Heading(step), first.diagonal)
   for entry in entries[1..] { strip.take_in(entry.diagonal) }
-  Outline { bounds, strip }
-}
-
-fn is_long(part: F64, whole: F64) -> Bool { 4.0 * part > whole }
-
-// Returns the entry that's halfway through them by weight, which is usually of the commonest long
-// kind. The very longest may be the side of a card, which runs another way.
-fn leader_of(entries: [Entry]) -> read Entry {
-  var remaining = entries.sum(entry => entry.weight()) / 2.0
-  for entry in entries {
-    remaining -= entry.weight()
-    if remaining <= 0.0 { return entry }
-  }
-
-  panic("the weights add up to more than their half")
-}
-
-// The square of its length.
-fn Entry.weight(self) -> F64 {
-  (x, y) = @diagonal.step()
-  x * x + y * y
-}
-
-// Which way another's middle lies from its own. It's halved, to fit an Int.
-fn Entry.way_to(self, other: Entry) -> (F64, F64) {
-  (from, to) = (@diagonal.bounds.center(), other.diagonal.bounds.center())
-  (F64(to.0 / 2 - from.0 / 2), F64(to.1 / 2 - from.1 / 2))
-}
-
-fn sort_along_longer_side(edit entries: [Entry]) {
-  claim is_permutation(entries, old entries)
-
-  var low = entries[0].diagonal.bounds.center(), high = low
-  for entry in entries {
-    (x, y) = entry.diagonal.bounds.center()
-    low = (min(low.0, x), min(low.1, y))
-    high = (max(high.0, x), max(high.1, y))
-  }
-
-  is_wide = i128(high.0) - low.0 > i128(high.1) - low.1
-  entries.sort_by_int(entry => if is_wide {
-    entry.diagonal.bounds.center().0
-  } else {
-    entry.diagonal.bounds.center().1
-  })
+  Outline { bounds, strip, has_long_entries }
 }
 
 // Whether some point of one segment is on the other, or less than the distance from it.

@@ -79,6 +79,21 @@ test "long slanted segments are told apart" {
   expect found.has(249) and found.has(251) and found.size <= 3 * max_entries
 }
 
+// Many of these coincide, or lie in one line.
+test "long segments are found however they run across each other" (seed: u32, count: u8) {
+  var rng = random.new(seed)
+  (scale, columns) = (1 << rng.below(57), rng.between(1, 30))
+  steps = List.filled_by(rng.between(1, 3), _ => (rng.below(3) * rng.below(15), rng.between(1, 30)))
+  segments = List.filled_by(count, _ => {
+    (x, y) = (rng.below(columns) - 60, rng.below(30))
+    (run, rise) = rng.choice(steps) else panic("there's a step")
+    Segment(Point(scale * x, scale * y), Point(scale * (x + run), scale * (y + rise)))
+  })
+
+  index = Index(segments)
+  for i, segment in segments { expect index.find(Area.at(segment.middle())).has(i) }
+}
+
 test "a long slanted segment isn't near all the short ones that are inside its bounds" {
   segments = List.filled_by(500, i => Segment(Point(10 * i, 0), Point(10 * i + 5, 0)))
   found =
