@@ -47,6 +47,8 @@
 19. Ink that's all covered, and is at least the margin from the rim of the piece that it lies on,
     passes a margin that ignores holes. Ink on a surrounding piece is never measured to the rim of a
     piece in its hole, even where they touch, unless it lies on that piece too.
+20. A line that's under its rule's distance never prints as long as that distance. If rounding would
+    make it, it prints as the distance less 0.01.
 
 ## Other rules that a user would notice
 - Where an inner edge and an outer edge run together, they're reported as touching, and no margin

@@ -35,8 +35,16 @@ Spot is Equal
 
 Spot is Shown {
   fn text(self) -> Text {
-    "{@rule}: {@line.length().to_fixed(2)} from {@line}, at {@labels.join(", ")}"
+    "{@rule}: {@printed_length()} from {@line}, at {@labels.join(", ")}"
   }
+}
+
+// A length that's under the limit mustn't be rounded up to it, or the spot would seem to pass.
+fn Spot.printed_length(self) -> Text {
+  (rounded, limit) = (@line.length().to_fixed(2), @rule.distance())
+  if not @line.is_under(limit) { return rounded }
+  whole = rounded.cut('.').0.to_u64() else panic("a length under any limit rounds to a u64")
+  if whole < u64(limit) { rounded } else { "{limit - 1}.99" }
 }
 
 // A tip or a notch that its rule's allowance lets through, with the least whole allowance that

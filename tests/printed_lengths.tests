@@ -77,3 +77,10 @@ test "a length prints as near to its rounded value as it can while under the lim
   longest = big.Integer.from_int(limit).mul_int(100).sub_int(1)
   expect printed == if rounded.compare(longest) <= 0 { rounded } else { longest }
 }
+
+test "the largest limit holds a length under it too, and a limit of 0 leaves a corner at 0" {
+  (low, high) = (Int.min_value(), Int.max_value())
+  text = text_at(Polygon.rectangle("bar", low, 1, high, high), high)
+  expect text.contains(": {high - 1}.99 from")
+  expect text_at(Polygon("spike", [(0, 0), (90, 0), (0, 9)]), 0).contains(": 0.00 from")
+}
