@@ -107,6 +107,10 @@ Nearly every letter tapers somewhere, and the process would only blunt it there.
 spacing a `tip_allowance`, and `check` leaves out the tips and notches that are no deeper than that.
 **Lettering also needs a low angle, such as 20,** since a sharp corner is never forgiven.
 
+**But at a low angle, a shape whose edges only meet, or don't face each other, can pass however
+small it is.** At 20, the speck (0, 0), (10, -5), (7, 0), (10, 5) passes a width of 1000. As a hole
+it passes a spacing of 1000, and so does the triangle (0, 0), (4, 0), (2, 3).
+
 `forgiven` takes the same layers and rules, refuses the same input, and returns just the spots that
 `check` leaves out, in the same order. Each `ForgivenSpot` has its `spot` and the `least_allowance`
 that forgives it. Use it to review what was let through, or try a generous allowance to choose a
@@ -144,10 +148,12 @@ forgiven: width 100 of ink: 30.00 from (1020, 400) to (1020, 430), at serif, nee
   as deep as its diagonal.
 
 A spot is a **tip** if all its findings are `:too_close`, all its edges are on one loop, and its
-depth is at most half the greatest distance between two corners of that loop. So a touch, a gap
-between two pieces, a speck, a pinhole or a wire that's thin from end to end is reported at any
-allowance. A tip is forgiven, whole, if its depth is at most the allowance. Both comparisons are
-exact.
+depth is at most half the greatest distance between two corners of that loop. A tip is forgiven,
+whole, if its depth is at most the allowance. Both comparisons are exact.
+
+So no allowance forgives a touch, a gap between two pieces, or a spot that's thin from one end of a
+speck, a pinhole or a wire to the other. That doesn't mean that every speck or pinhole is reported,
+since one may have no such spot, like those above.
 
 Know these limits:
 - **A small knob on a thin stalk counts as a tip,** as deep as the stalk and the knob together. An

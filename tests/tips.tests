@@ -99,6 +99,14 @@ test "a speck, a pinhole, a wall and a touch aren't tips" {
   expect_needs([block(), box(1000, 1000, 2000, 2000)], min_spacing("ink", 100), [none])
 }
 
+test "a speck or a pinhole whose edges only meet or don't face each other passes at a low angle" {
+  arrowhead: List<(Int, Int)> = [(0, 0), (10, -5), (7, 0), (10, 5)]
+  corners: List<(Int, Int)> = each(arrowhead, [(0, 0), (4, 0), (2, 3)])
+  expect_needs([Polygon("speck", corners)], min_width("ink", 1000, angle: 20), [])
+  plate = box(-2000, -2000, 2000, 2000).with_hole(corners)
+  expect_needs([plate], min_spacing("ink", 1000, angle: 20), [])
+}
+
 test "a stroke's round ends are tips, until the whole stroke is thin" {
   rounded = Polygon { label: "stroke", outline: stroke(Point(0, 0), Point(3000, 0), 100, 16) }
   expect necks.check(ink([rounded]), [min_width("ink", 200)])
