@@ -1,15 +1,9 @@
 # Notes
 
 ## Open questions
-1. Should a margin that ignores holes let ink lie over a hole? It "takes no notice" of them, but the
-   ticket only lets ink come "right up to" one, and doesn't name rule 11. So that rule stands, and
-   ink over a hole is reported as uncovered.
-2. Is it right that such a margin is measured straight through a hole, and through any piece that
-   lies in it? Rule 3 could be read to forbid that, but then a slot along the rim would hide the ink
-   behind it, against rules 2 and 17.
-3. Is a gap that's closed off only by touches at two or more points a hole? It's taken as rim, since
-   the material on its sides is separate pieces. So a hole that touches the rim twice, and cuts the
-   card in two, is not ignored.
+1. Is "ink" in rule 19 a whole piece of ink? It's taken so. A piece that lies partly on a piece in a
+   hole is measured to that rim everywhere, even by an edge that only touches it from the wall.
+   One that hangs over the hole from around it, and only touches the piece, is just uncovered.
 
 ## Rules that must always hold
 1. A feature right at its limit passes, and one that's under it by any amount fails.
@@ -40,9 +34,11 @@
     allowance, each once and unchanged.
 15. Nothing is forgiven that lies between two loops, or that's deeper than the allowance.
 16. Raising an allowance never brings a spot back.
-17. A margin that ignores holes is measured only to the rim, and ink that's too near the rim of its
-    piece is reported, whatever holes lie between. Each separate piece has its own rim, even inside
-    another's hole. An open notch is rim, and a hole that touches the rim at a point is a hole.
+17. A margin that ignores holes is measured only to the rim, straight through any hole and any piece
+    in it. Ink that's too near the rim of its piece is reported, unless nearer ink hides it, which
+    even ink on a piece in a hole does. Each separate piece has its own rim, even inside another's
+    hole. An open notch is rim, and so is a hole that cuts the card in two. A hole that touches the
+    rim at one point is a hole.
 18. Ignoring holes changes nothing for any other rule.
 19. Ink that's all covered, and is at least the margin from the rim of the piece that it lies on,
     passes a margin that ignores holes. Ink on a surrounding piece is never measured to the rim of a
@@ -71,6 +67,5 @@
 - To a margin that ignores holes, a straight side of the rim is one edge, even if a hole touches it.
 - An inner edge that runs off a piece in a hole is measured both to that piece's rim and to the rim
   around the hole.
-- Rule 19 takes each piece of ink whole. If any of it lies on a piece in a hole, all of it is measured
-  to that piece's rim. Ink that hangs over the hole from around it, and only touches the piece, isn't.
-  Ink that touches the piece and doesn't lie on any piece around it is.
+- Ink that touches a piece in a hole is measured to it if it doesn't lie on any piece around it, as
+  when it's all over the hole.
