@@ -53,8 +53,10 @@ a rule names a layer that isn't given, or a polygon in a layer that a rule names
 
 ## What you get back
 `check` returns the trouble spots of each rule in turn, apart from any tips that it forgives. A
-`Spot` has its `rule`, its `findings`, the shortest `line` among them, and the `labels` of the
-polygons that their lines end on.
+`Spot` has its `rule`, its `findings`, the shortest `line` among them, and the `labels` of just the
+polygons that their lines end on. So a thin wire of abutting polygons may name only one of them. A
+spot's text rounds its length to two places, but never up to a limit that it's under: 9.999 prints
+as 9.99 at a limit of 10.
 
 A `Finding` has its `edges`, its own `line`, what's `between` the edges (`:material` or
 `:empty_space`) and a `reason`:
@@ -188,6 +190,9 @@ margin 30 of card around ink: 20.00 from (830, 275) to (850, 275), at logo, tag
 
 - **Ink over a hole is still reported,** as `:uncovered`.
 - **A hole never hides the rim.** The line runs straight through it, and through any piece in it.
+  Nearer ink does hide other ink from the rim, even if it lies on a piece in a hole.
+- Ink around a hole isn't measured to a piece in it, even where they touch. If any part of a piece
+  of ink lies on the piece in the hole, all of it is measured to that piece too.
 - Each separate piece of the fused layer has its own rim, even one that lies in a hole. Pieces that
   only touch at points are separate. A notch that's open to the outside is part of the rim.
 - A hole that touches the rim at a point is still a hole, and the rim's edge runs on past it. One
@@ -195,27 +200,47 @@ margin 30 of card around ink: 20.00 from (830, 275) to (850, 275), at logo, tag
 
 ## Speed
 Three rules take 1 to 3 seconds on 100,000 edges, and 10 to 35 seconds and about 2 GB on a million,
-even with trouble everywhere (bench/main.stet). A wide margin costs no more than a narrow one where
-the two layers' edges are far apart. One that fails 25 or 30 rows deep into 100,000 edges of
-lettering, dots or pads takes 1 to 5 seconds, whichever way the card's edges run, where passing
-takes half a second (test/deep_margin.stet times some). With a tip allowance, either call takes
-about a quarter longer than a check without one, or half as long again if nearly everything tapers
-(test/tip_allowance.stet). A margin that ignores holes takes up to half as long again as an ordinary
-one, or up to 2.5 times as long if there are pieces in the holes (test/ignored_holes.stet times
-some). These are slower:
+even with trouble everywhere (bench/main.stet).
+- A wide margin that passes takes about as long as a narrow one, and seldom half as long again,
+  whether the outlines are round, level or turned. That's under a second on 100,000 edges, and 3
+  seconds on 360,000 (test/clear_margin.stet).
+- A margin that fails 25 or 30 rows deep into 100,000 edges of lettering, dots or pads takes 1 to 5
+  seconds, whichever way the card's edges run (test/deep_margin.stet times some).
+- Hatching with ragged ends takes up to half as long again as with even ones, slanted or level, or
+  twice as long where it zigzags. Three rules take 1.5 seconds on 25,000 bars, and 6 on 100,000
+  (test/ragged_hatching.stet).
+- With a tip allowance, either call takes about a quarter longer than a check without one, or half
+  as long again if nearly everything tapers (test/tip_allowance.stet).
+- A margin that ignores holes takes up to half as long again as an ordinary one, or up to 2.5 times
+  as long if there are pieces in the holes or thousands that touch (test/ignored_holes.stet times
+  some).
+
+These are slower:
+- A margin that only just passes, where thousands of edges are all nearly as close. That can take 3
+  times as long as a narrow one, or 8 times for fine ink at the very center of a card with 50,000
+  sides that's 100,000 times as wide.
+- Ragged bars that fan out from a point, or that lie in a narrow band on a far larger card with tens
+  of thousands of sides. They take 3 times as long as even ones.
 - A width or a spacing that spans hundreds of edges. A pad with 2,000 sides that's too small takes
   over a second.
 - A margin that reaches much deeper into a regular pattern, whose rows it can see between. On 100 by
   100 dots, 50 rows take 6 seconds, and all 100 take 30.
 - A deep margin inside a finely curved card, where each edge is paired with dozens of the card's.
   With 360 sides, 25 rows deep into 80,000 edges takes 5 to 20 seconds.
+- A margin that's far too wide for a crowded outer layer. With 100 by 100 dots, each on its own pad,
+  one that fails just at the pads takes 2 seconds, and one that spans 8 rows takes a minute.
+- Slanted edges that cross in a very fine unit. 100,000 edges of overlapping triangles take 3
+  seconds, but 12 in a unit a million times finer.
+- Many corners very near the angle limit. A saw with 100,000 of them takes 8 to 13 seconds.
+- Cuts of no width that overlap. A plate that's drawn as one loop, with a cut from its side to each
+  of 158 by 158 holes, takes 15 seconds. Give the holes by `with_hole` instead.
 - Thousands of polygons that overlap each other or meet at one point. A fan of 2,000 triangles takes
   4 seconds, and the time grows with the square of their number. If they only touch at the point, a
   width reports nearly every two edges there, which takes 11 seconds for 300 triangles.
 - An allowance that spans thousands of necks in a row along a curve. An arc of 3,000 beads takes 5
   seconds, and one of 12,500 takes 50. With a small allowance, or in a straight row, that takes 1.
 - Ignoring holes where pieces lie deep inside each other's holes, since each level costs another
-  margin. 100 frames, one in another, take half a second, and 1,000 take 40.
+  margin. 100 frames, one in another, take under half a second, and 1,000 take 15 or more.
 
 ## What's proved
 These rules hold whenever a call succeeds. promises.stet and checks/terms.stet state them exactly.
@@ -268,8 +293,9 @@ time: first those that are in no hole, then those in their holes, and so on.
 - A `:too_close` line crosses no inner edge, and no rim of its own tier.
 - A touch with a rim, or a margin to it that's too small and seen clearly, is never missed. Holes
   and other tiers don't block the view, but other ink does.
-- The exception is an inner edge that lies wholly on a piece in a hole, which isn't measured to the
-  rim around that hole. Finding those edges is only tested.
+- There are two exceptions. An inner edge that lies wholly on a piece in a hole isn't measured to
+  the rim around that hole. Ink that lies around a hole, and not on a piece in it, isn't measured to
+  that piece. Finding those edges is only tested.
 
 **An allowance only sets spots aside.**
 - Each spot is returned by either `check` or `forgiven`, once and in order.
@@ -288,6 +314,8 @@ The proofs rely on these, and a call panics if one is false, which would be a bu
 - Fused edges are straight, and none is repeated. For a width, a spacing or the outer layer of a
   margin that ignores holes, they make closed loops. The rims' edges are straight and unrepeated too.
 - Putting a point or a direction in lowest terms leaves no remainder.
+- The search for nearby edges picks its directions in floats, but measures along them exactly. None
+  of them is long enough to overstate a distance.
 
 Indexes, and the ranges of distances and angles, are checked at run time too.
 
@@ -308,7 +336,9 @@ The rest is tested by examples and on random drawings:
   of radius 1000 or more. Regular ones with an even number of sides measure across their flats.
 - A margin that ignores holes is compared with the slow model on punched cards. On cards made of
   square cells, with pieces that touch and nest, its rims are compared with ones found by flooding,
-  and a dot fails just when it's too near the rim of its own piece, by its true distance.
+  and a dot fails just when it's too near the rim of its own piece, by its true distance. Covered
+  ink that's the margin away from its own piece's rim passes there, whatever it touches in a hole.
+- A length that's under its limit never prints as long as the limit, for any rule or size.
 - A corner is judged by its angle alone.
 - Which spots are forgiven, and what each needs, are compared with a slow model that tries every
   stretch of a spot's loop. Depths right at a limit are tested by examples, at small and huge sizes.
