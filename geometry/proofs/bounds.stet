@@ -132,7 +132,6 @@ pub proof fn strip_reaches(strip: Strip, held: Diagonal, other: Diagonal, distan
       }
     }
   } by {
-    measure.closer_either_way(a, b, distance)
     strip_reaches_point(
       strip,
       held,
@@ -168,7 +167,7 @@ pub proof fn bounds_are_reached(
       }
     }
   } by {
-    prove box.holds(b)
+    // The box has the far point, both across the strip and along it.
     box_has_reading(box, strip.aside(), b)
     box_has_reading(box, strip.ahead(), b)
     strip_reaches_point(
@@ -213,8 +212,6 @@ proof fn strip_reaches_point(
   require aside.has(strip.aside(), b) and ahead.has(strip.ahead(), b)
   claim strip.reaches_ranges(aside, ahead, distance)
 
-  wider_range_has(strip.crosswise.range(), held.range(strip.aside()), strip.aside(), a)
-  wider_range_has(strip.lengthwise.range(), held.range(strip.ahead()), strip.ahead(), a)
   gaps_are_short(
     strip.ahead(),
     unit,
@@ -224,11 +221,6 @@ proof fn strip_reaches_point(
     (strip.lengthwise.range(), ahead),
     distance,
   )
-}
-
-proof fn wider_range_has(wide: Range, narrow: Range, gauge: Arrow, point: Point) {
-  require wide.contains(narrow) and narrow.has(gauge, point)
-  claim wide.has(gauge, point)
 }
 
 // The way from one point to another crosses the gap between their ranges, both along a gauge and
@@ -251,7 +243,6 @@ proof fn gaps_are_short(
   spec (step, scale) = (way(a, b), a.scale.value() * b.scale.value())
   gap_is_crossed(left_of(gauge), a, b, aside.0, aside.1)
   gap_is_crossed(gauge, a, b, ahead.0, ahead.1)
-  prove step.dot(step) <= distance * scale * (distance * scale)
   readings_are_short(gauge, length, step, distance * scale)
   scaled_steps_are_short(
     aside.0.gap_to(aside.1),
@@ -297,7 +288,6 @@ proof fn scaled_steps_are_short(a: Int, b: Int, scale: Int, over_a: Int, over_b:
 
   prove a * scale * (a * scale) <= over_a * over_a
   prove b * scale * (b * scale) <= over_b * over_b
-  prove (a * a + b * b) * (scale * scale) <= limit * limit * (scale * scale)
 }
 
 // What two points read bounds what the way between them does.
@@ -361,6 +351,7 @@ proof fn reads_like_its_diagonal(diagonal: Diagonal, edge: Segment, gauge: Arrow
   spec (most, play) = (diagonal.range(gauge).high, diagonal.play())
   claim reads_at_most(gauge, point, most)
 
+  // Either end of the edge may be beside either end of the diagonal.
   reads_like_its_corner(gauge, edge.start, diagonal.left_end(), play, most)
   reads_like_its_corner(gauge, edge.start, diagonal.right_end(), play, most)
   reads_like_its_corner(gauge, edge.end, diagonal.left_end(), play, most)
@@ -376,7 +367,6 @@ proof fn may_have_its_points(diagonal: Diagonal, edge: Segment, point: Point) {
   prove every gauge: Arrow { diagonal.range(gauge).has(gauge, point) } by {
     reads_like_its_diagonal(diagonal, edge, gauge, point)
     reads_like_its_diagonal(diagonal, edge, gauge.times(-1), point)
-    prove diagonal.range(gauge).low == -diagonal.range(gauge.times(-1)).high
   }
 }
 
