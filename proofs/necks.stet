@@ -53,6 +53,12 @@ proof fn narrows_are_shown(
   require rule is not :enclosure(_) and is_shown(rule, found, edges, shown)
   require judging.has_every_violation(found, edges, minimum.distance, minimum.angle)
   require judging.are_clear(found, edges)
+  require has_no_repeats(edges) and judging.has_each_pair_once(found)
+  require every finding in found {
+    finding.reason is not :uncovered and finding.second < edges.size
+  }
+
+  claim has_each_pair_once(rule, shown)
   claim has_every_violation(rule, shown, outline_of(edges), minimum)
   claim cross_no_edge(shown, outline_of(edges))
 
@@ -87,7 +93,12 @@ proof fn margins_are_shown(
     finding.reason is not :uncovered or finding.first >= inner.size
   }
 
+  require has_no_repeats(inner) and has_no_repeats(outer)
+  require has_no_repeats(edges[inner.size + outer.size..]) and judging.has_each_pair_once(found)
+  require rim_margins.are_placed(found, inner.size, inner.size + outer.size, edges.size)
+
   spec bare = outline_of(edges[inner.size + outer.size..])
+  claim has_each_pair_once(rule, shown)
   claim has_every_margin_fault(rule, shown, outline_of(inner), outline_of(outer), bare)
   claim cross_no_edge(shown, margin_outline(outline_of(inner), outline_of(outer), bare))
 
