@@ -2,7 +2,6 @@
 // the products are small, so a number only goes on the heap once it has outgrown an Int.
 
 import big
-import hint
 
 // A number is large only if it doesn't fit in an Int, so equal numbers are stored alike.
 pub type Number = small(Int) | large(Frozen<big.Integer>)
@@ -79,33 +78,29 @@ pub fn Number.compare(self, other: Number) -> Int {
   big_order(self, other)
 }
 
-// These four are kept out of line, so that what's left of their callers is small enough to inline.
+// These four are separate, so that what's left of their callers is small enough to inline.
 
 fn big_sum(a: Number, b: Number) -> Number {
   claim result.value() == a.value() + b.value()
 
-  hint.no_inline()
   from_big(a.to_big().add(b.to_big()))
 }
 
 fn big_difference(a: Number, b: Number) -> Number {
   claim result.value() == a.value() - b.value()
 
-  hint.no_inline()
   from_big(a.to_big().sub(b.to_big()))
 }
 
 fn big_product(a: Number, b: Number) -> Number {
   claim result.value() == a.value() * b.value()
 
-  hint.no_inline()
   from_big(a.to_big().mul(b.to_big()))
 }
 
 fn big_order(a: Number, b: Number) -> Int {
   claim result == sign_of(a.value() - b.value())
 
-  hint.no_inline()
   a.to_big().compare(b.to_big())
 }
 
