@@ -20,6 +20,10 @@ pub spec fn Bounds.hugs(self, point: Point) -> Bool {
   @holds(point) and @left <= @right <= @left + 1 and @bottom <= @top <= @bottom + 1
 }
 
+pub spec fn Bounds.contains(self, other: Bounds) -> Bool {
+  @left <= other.left and other.right <= @right and @bottom <= other.bottom and other.top <= @top
+}
+
 pub spec fn Bounds.is_within(self, other: Bounds, gap: Int) -> Bool {
   @left - gap <= other.right
     and other.left <= @right + gap
@@ -76,7 +80,7 @@ pub fn Bounds.grown(self, margin: Int) -> Bounds {
   }
 }
 
-pub fn Bounds.contains(self, other: Bounds) -> Bool {
+pub fn Bounds.surrounds(self, other: Bounds) -> Bool {
   @left <= other.left and other.right <= @right and @bottom <= other.bottom and other.top <= @top
 }
 

@@ -65,7 +65,7 @@ fn core_of(entries: [Entry], bounds: Bounds) -> List<Entry>? {
 
   if core.longer_side() >= bounds.longer_side() / 2 { return none }
   around_core = core.grown(Int(core.longer_side() / 2))
-  entries.filter(entry => around_core.contains(entry.diagonal.bounds))
+  entries.filter(entry => around_core.surrounds(entry.diagonal.bounds))
 }
 
 // Long entries overlap however far apart their middles are, unless they're divided side by side.

@@ -358,6 +358,6 @@ inline fn Branch.may_reach(self, area: Area) -> Bool {
   @bounds.meets(area.bounds)
     and area.diagonal.bounds.may_be_near(@bounds, area.distance)
     and @strip.may_be_near(area.diagonal, area.distance)
-    and (@bounds.contains(area.diagonal.bounds)
+    and (@bounds.surrounds(area.diagonal.bounds)
       or area.strip.may_be_near_bounds(@bounds, area.distance))
 }
