@@ -120,6 +120,19 @@ test "neither a slot nor a piece in it hides the rim" {
   expect lines([logo(left: 30)], card[..each(1, 2)], to_rim()).is_empty()
 }
 
+test "ink on a piece in a slot hides other ink from the rim" {
+  card: List<Polygon> = [
+    punched(Polygon.rectangle("card", 0, 0, 1000, 1000), 5, 100, 45, 900),
+    Polygon.rectangle("piece", 10, 110, 40, 890),
+  ]
+
+  (ink, mark) = (logo(50, 400, 500, 600), Polygon.rectangle("mark", 20, 200, 30, 800))
+  expect lines([ink], card, to_rim(60)) == ["(50, 500) to (0, 500) of 1"]
+  expect spots([ink, mark], card, [to_rim(60)])
+      .map(spot => "{spot.line} at {spot.labels.join(" ")}")
+    == ["(20, 500) to (10, 500) at mark piece", "(30, 500) to (40, 500) at mark piece"]
+}
+
 test "ink on a piece in a hole is measured to just that piece's rim" {
   island = punched(Polygon.rectangle("island", 10, 10, 840, 540), 760, 245, 800, 305)
   card: List<Polygon> = [punched(blank(), 5, 5, 845, 545), island]
@@ -143,6 +156,16 @@ test "spots are in order from left to right, whichever piece they're on" {
   expect spots([logo(right: 830), logo(80, 265, 100, 285)], card, [to_rim()])
       .map(spot => spot.line.length())
     == [10.0, 20.0]
+}
+
+test "a spot that's only uncovered comes last, and a covered hole names just the card" {
+  card = punched(Polygon.rectangle("card", 0, 0, 1000, 1000), 200, 400, 300, 500)
+  [thin, bare] = spots([logo(100, 100, 980, 900)], [card], [each(ordinary(), to_rim())])
+    else panic("there are two spots")
+
+  expect thin.findings.map(finding => "{finding.line}") == ["(980, 500) to (1000, 500)"]
+  expect thin.labels == ["card", "logo"]
+  expect reasons(bare) == List.filled(4, Reason.uncovered) and bare.labels == ["card"]
 }
 
 test "a hole is one of the fused layer, however it's drawn" {

@@ -54,6 +54,13 @@ test "edges that are flush pass only a margin of 0" {
   expect spots([logo], [card()], 1).map(spot => count(spot, :touching)) == [3]
 }
 
+test "a layer around itself passes only a margin of 0" {
+  layers: List<Layer> = [Layer { name: "ink", polygons: [Polygon.rectangle("bar", 0, 0, 40, 4)] }]
+  expect necks.check(layers, [min_margin("ink", "ink", 0)]).is_empty()
+  [spot] = necks.check(layers, [min_margin("ink", "ink", 1)]) else panic("it's one spot")
+  expect spot.findings.size == 12 and count(spot, :touching) == 12
+}
+
 test "a shape that sticks out is one spot, whatever the margin" {
   found = spots([Polygon.rectangle("logo", 30, -9, 70, 50)], [card()], each(0, 1, 20))
   expect found.map(spot => (count(spot, :uncovered), count(spot, :too_close))) == [(4, 0)]

@@ -73,6 +73,15 @@ test "a taper is reported at its blunt tip" {
   expect spot.line.from().x() > 990.0 and spot.line.to().x() > 990.0
 }
 
+test "a cut corner is a tip, which is measured from each of its ends" {
+  pad = Polygon("pad", [(0, 0), (1000, 0), (1000, 800), (800, 1000), (0, 1000)])
+  expect spots([pad], min_width("ink", 800)).is_empty()
+
+  found = spots([pad], min_width("ink", 801))
+  expect lines(found) == ["(1000, 0) to (1000, 800)", "(0, 1000) to (800, 1000)"]
+  expect found.map(spot => spot.findings.size) == [1, 1]
+}
+
 test "an hourglass is measured between the corners of its waist" {
   glass = Polygon("glass", [(0, 0), (200, 0), (110, 100), (200, 200), (0, 200), (90, 100)])
   expect spots([glass], min_width("ink", 20, angle: 45)).is_empty()

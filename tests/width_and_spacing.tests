@@ -90,6 +90,46 @@ test "pieces that touch at a point are both a neck and a gap" {
   expect lines(spots([wall, diamond], rule)) == ["(20, 0) to (20, 0)"]
 }
 
+test "a bridge of no width isn't material" {
+  blocks = Polygon("blocks", [
+    (0, 0),
+    (200, 0),
+    (200, 100),
+    (400, 100),
+    (400, 0),
+    (600, 0),
+    (600, 200),
+    (400, 200),
+    (400, 100),
+    (200, 100),
+    (200, 200),
+    (0, 200),
+  ])
+
+  expect spots([blocks], each(min_width("ink", 200), min_spacing("ink", 200))).is_empty()
+  expect spots([blocks], min_spacing("ink", 201)).map(spot => ("{spot.line}", spot.findings.size))
+    == [("(200, 100) to (400, 100)", 1)]
+}
+
+test "a wire of three polygons names just the one that its line ends on" {
+  wire: List<Polygon> = [
+    Polygon.rectangle("A", 0, 0, 1000, 10),
+    Polygon.rectangle("B", 1000, 0, 1010, 10),
+    Polygon.rectangle("C", 1010, 0, 2010, 10),
+  ]
+
+  expect spots(wire, min_width("ink", 11)).map(spot => "{spot}")
+    == ["width 11 of ink: 10.00 from (1005, 0) to (1005, 10), at B"]
+}
+
+test "a loop that crosses itself touches there" {
+  bow = Polygon("bow", [(0, 0), (200, 200), (200, 0), (0, 200)])
+  expect spots([bow], min_width("ink", 0, angle: 45)).is_empty()
+  [spot] = spots([bow], min_width("ink", 1, angle: 45)) else panic("it's one spot")
+  expect spot.findings.map(finding => (finding.reason, "{finding.line}"))
+    == List.filled(2, (necks.Reason.touching, "(100, 100) to (100, 100)"))
+}
+
 test "bad input is refused, and says why" {
   ink = Layer { name: "ink", polygons: [] }
   expect necks.check([ink], [min_width("ink", 5)]).is_empty()
@@ -97,6 +137,17 @@ test "bad input is refused, and says why" {
   expect necks.check([ink, ink], []) fails :duplicate_layer("ink")
   expect spots([Polygon("dot", [(1, 1)])], min_width("ink", 5)) fails :no_area(_)
   expect "{necks.Problem.unknown_layer("inc")}" == `a rule names the layer "inc", which isn't given`
+}
+
+test "a layer that no rule names is only looked at for its name" {
+  ink = Layer { name: "ink", polygons: [Polygon.rectangle("bar", 0, 0, 40, 4)] }
+  notes = Layer { name: "notes", polygons: [Polygon("hair", [(0, 0), (9, 9)])] }
+  width = min_width("ink", 5)
+  expect lines(necks.check([ink, notes], [width])) == ["(20, 0) to (20, 4)"]
+  expect necks.check([ink, notes], [width, min_width("notes", 5)]) fails :no_area(
+    necks.EmptyPolygon { layer: "notes", position: 0, label: "hair" }
+  )
+  expect necks.check([ink, notes, notes], [width]) fails :duplicate_layer("notes")
 }
 
 test "a refusal names the layer and the polygon" {
