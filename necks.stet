@@ -7,6 +7,7 @@ part layers, rules, lines, trouble, promises, proofs/necks
 
 import big
 import ./checks/findings as judging
+import ./checks/margins { MarginFindings, uncovered_by }
 import ./checks/rim_margins
 import ./checks/rims
 import ./checks/spots
@@ -150,27 +151,25 @@ fn check_rule(rule: Rule, materials: Map<Text, Material>) -> List<Outcome> {
 
   match rule {
     :width(minimum) | :spacing(minimum) => {
-      scene = material_named(materials, minimum.layer).scene_for(rule)
-      found = scene.narrows(minimum.distance, minimum.angle)
-      merged = outcomes_of(rule, found, scene.edges, materials)
-      proof narrows_are_shown(rule, minimum, found, scene.edges, findings_in(merged))
+      edges = material_named(materials, minimum.layer).edges_for(rule)
+      found = judging.Scene(edges).narrows(minimum.distance, minimum.angle)
+      merged = outcomes_of(rule, found, edges, materials)
+      proof narrows_are_shown(rule, minimum, found, edges, findings_in(merged))
       merged
     }
     :enclosure(Enclosure { inner, outer, margin, ignore_holes: true }) => {
       inside = material_named(materials, inner).boundary
       outside = material_named(materials, outer).boundary
       tiers = rims.tiers_of(outside)
-      uncovered = checked(region.subtract(inside, outside))
-      (edges, found) = rim_margins.margins(inside, outside, tiers, uncovered, margin)
-      merged = outcomes_of(rule, found, edges, materials)
+      measured = rim_margins.measure(inside, outside, tiers, margin)
+      merged = outcomes_of(rule, measured.found, measured.edges.all, materials)
       proof rim_margins_are_shown(
         rule,
         inside,
         outside,
         tiers,
-        uncovered,
-        found,
-        edges,
+        uncovered_by(inside, outside),
+        measured,
         findings_in(merged),
       )
       merged
@@ -178,9 +177,16 @@ fn check_rule(rule: Rule, materials: Map<Text, Material>) -> List<Outcome> {
     :enclosure(Enclosure { inner, outer, margin, .. }) => {
       inside = material_named(materials, inner).boundary
       outside = material_named(materials, outer).boundary
-      (scene, found) = judging.margins(inside, outside, margin)
-      merged = outcomes_of(rule, found, scene.edges, materials)
-      proof margins_are_shown(rule, inside, outside, found, scene.edges, findings_in(merged))
+      measured = margins.measure(inside, outside, margin)
+      merged = outcomes_of(rule, measured.found, measured.edges.all, materials)
+      proof margins_are_shown(
+        rule,
+        inside,
+        outside,
+        uncovered_by(inside, outside),
+        measured,
+        findings_in(merged),
+      )
       merged
     }
   }
@@ -188,10 +194,8 @@ fn check_rule(rule: Rule, materials: Map<Text, Material>) -> List<Outcome> {
 
 // A gap is a neck of the empty space, whose boundary is the material's with each edge turned
 // around.
-fn Material.scene_for(self, rule: Rule) -> judging.Scene {
-  claim outline_of(result.edges) == @outline_for(rule) and has_no_repeats(result.edges)
+fn Material.edges_for(self, rule: Rule) -> List<Segment> {
+  claim outline_of(result) == @outline_for(rule) and are_sound(result) and has_no_repeats(result)
 
-  judging.Scene(
-    if rule is :spacing(_) { @boundary.map(edge => edge.reversed()) } else { @boundary }
-  )
+  if rule is :spacing(_) { @boundary.map(edge => edge.reversed()) } else { @boundary }
 }

@@ -212,9 +212,10 @@ pub proof fn allowance_only_forgives(strict: Rule, lenient: Rule, materials: Map
 
   if strict is :width(minimum) | :spacing(minimum)
       and materials.get(minimum.layer) is some(material)
-      and material.scene_for(strict) returns scene
+      and material.edges_for(strict) returns edges
+      and judging.Scene(edges) returns scene
       and scene.narrows(minimum.distance, minimum.angle) returns found {
-    outcomes_only_forgive_more(strict, lenient, found, scene.edges, materials)
+    outcomes_only_forgive_more(strict, lenient, found, edges, materials)
   }
 }
 

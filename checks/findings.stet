@@ -3,11 +3,10 @@
 part proofs/findings
 
 import ../geometry/angle { Degrees }
-import ../geometry/boundary { are_sound, checked, has_no_repeats, outline_of }
+import ../geometry/boundary { are_sound, outline_of }
 import ../geometry/measure { Measure, are_closer_than }
 import ../geometry/nearby { Index, are_within }
 import ../geometry/plane { Ends, Point, way }
-import ../geometry/region
 import ../geometry/segment { Segment }
 import ./corners { Corners }
 import ./sight { Blockers }
@@ -29,25 +28,23 @@ pub fn Finding.uncovered(edge: Segment, position: Size) -> Finding {
 
 data Verdict { reason: Reason, line: Measure }
 
-// What a scene's pairs are judged for. A margin's scene has its inner edges first, and then its
-// outer ones.
-type Task = narrows(Narrows) | margin(Layers)
+// What a scene's pairs are judged for.
+type Task = narrows(Narrows) | thin_margins(ThinMargins)
 
 data Narrows { corners: Corners, min_angle: Degrees }
 
 // The index has just the outer edges, whose positions in it count from 0.
-data Layers { inner_end: Size, outer_end: Size, outer_index: Index }
+data ThinMargins { inner_end: Size, outer_end: Size, outer_index: Index }
 
 // The edges that one rule looks at. The space that it measures is on their left.
-pub type Scene { pub readonly edges: List<Segment>, index: Index }
+pub type Scene { pub readonly edges: [Segment], index: Index }
   claim are_sound(@edges) and every i, edge in @edges { @index.has(edge, i) }
 
-pub fn Scene.new(take edges: List<Segment>) -> Scene {
+pub fn Scene.new(edges: [Segment]) -> Scene {
   proved require are_sound(edges)
   claim result.edges == edges
 
-  index = Index(edges)
-  Scene { edges, index }
+  Scene { edges, index: Index(edges) }
 }
 
 // Finds where the region that the edges bound is narrower than the limit, or too sharp.
@@ -78,62 +75,38 @@ pub fn Scene.narrows(self, limit: Distance, min_angle: Degrees) -> List<Finding>
   @judge_pairs(task, limit)
 }
 
-// Finds where an outer region fails to surround an inner one by the margin, given their boundaries.
-// The scene has the inner edges, turned to face outward, then the outer edges, and then the
-// boundary of what's uncovered. Those last ones keep any line from being measured outside the
-// margin. A margin is a plain distance, so each edge is taken alone, without its corners.
-pub fn margins(inner: [Segment], outer: [Segment], margin: Distance) -> (Scene, List<Finding>) {
-  proved require are_sound(inner) and are_sound(outer)
-
-  spec edges = result.0.edges
-  spec bare_start = inner.size + outer.size
-
-  claim edges.size >= bare_start and has_no_repeats(edges[bare_start..])
-  claim every i, edge in inner { edges[i].start == edge.end and edges[i].end == edge.start }
-  claim every i, edge in inner {
-    every point: Point { edges[i].spans(point) == edge.spans(point) }
+// Finds where an edge before inner_end is under the margin from one between there and outer_end.
+// Any later edges can only block a line. A margin is a plain distance, so each edge is taken alone,
+// without its corners.
+pub fn Scene.thin_margins(
+  self,
+  inner_end: Size,
+  outer_end: Size,
+  margin: Distance,
+) -> List<Finding> {
+  proved require inner_end <= outer_end <= @edges.size
+  claim every finding in result {
+    finding.reason is :too_close | :touching
+      and finding.first < inner_end <= finding.second < outer_end
   }
 
-  claim every i, edge in outer { edges[inner.size + i] == edge }
-  claim edges[bare_start..] == region.subtract(inner, outer)
-  claim every i in bare_start..edges.size { has_uncovered(result.1, i) }
-  claim every finding in result.1 {
-    if finding.reason is :uncovered {
-      bare_start <= finding.first == finding.second
-    } else {
-      finding.reason is not :sharp_corner
-        and finding.first < inner.size <= finding.second < bare_start
-    }
-  }
+  claim has_each_pair_once(result) and end_on_their_edges(result, @edges)
+  claim are_justified(result, margin) and are_clear(result, @edges)
+  claim has_every_thin_margin(result, @edges, inner_end, outer_end, margin)
 
-  claim has_each_pair_once(result.1) and end_on_their_edges(result.1, edges)
-  claim are_justified(result.1, margin) and are_clear(result.1, edges)
-  claim has_every_thin_margin(result.1, edges, inner.size, bare_start, margin)
-
-  uncovered = checked(region.subtract(inner, outer))
-  scene = Scene(inner.map(edge => edge.reversed()) + outer + uncovered)
-  outer_end = inner.size + outer.size
-  task = Task.margin(Layers { inner_end: inner.size, outer_end, outer_index: Index(outer) })
-  prove every i in 0..inner.size {
-    every j in inner.size..outer_end {
-      if terms.is_margin_violation(outline_of(scene.edges), i, j, margin) {
-        task.demands(scene.edges, i, j, margin)
+  outer_index = Index(@edges[inner_end..outer_end])
+  task = Task.thin_margins(ThinMargins { inner_end, outer_end, outer_index })
+  prove every i in 0..inner_end {
+    every j in inner_end..outer_end {
+      if terms.is_margin_violation(outline_of(@edges), i, j, margin) {
+        task.demands(@edges, i, j, margin)
       }
     }
   } by {
-    margin_violation_is_demanded(scene.edges, i, j, task, margin)
+    margin_violation_is_demanded(@edges, i, j, task, margin)
   }
 
-  var found = scene.judge_pairs(task, margin)
-  for i, edge in uncovered {
-    invariant every k in outer_end..outer_end + i { has_uncovered(found, k) }
-    invariant has_each_pair_once(found)
-      and every finding in found { finding.second < outer_end + i }
-
-    found.push(Finding.uncovered(edge, outer_end + i))
-  }
-
-  (scene, found)
+  @judge_pairs(task, margin)
 }
 
 // Judges each pair of edges that might be under the limit, once.
@@ -187,7 +160,7 @@ fn Scene.neighbors(self, edge: Size, task: Task, limit: Distance) -> List<Size> 
 
   match task {
     :narrows(_) => @index.near(@edges[edge], limit)
-    :margin(Layers { inner_end, outer_index, .. }) => {
+    :thin_margins(ThinMargins { inner_end, outer_index, .. }) => {
       if edge >= inner_end { return [] }
       outer_index.near(@edges[edge], limit).map(i => inner_end + i)
     }
@@ -203,7 +176,7 @@ fn Scene.judge(self, first: Size, second: Size, task: Task, limit: Distance) -> 
   claim if task.demands(@edges, first, second, limit) { result is not none }
 
   match task {
-    :margin(Layers { inner_end, outer_end, .. }) => {
+    :thin_margins(ThinMargins { inner_end, outer_end, .. }) => {
       if first < inner_end <= second < outer_end {
         @judge_distance(first, second, limit, none)
       } else {

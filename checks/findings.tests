@@ -1,25 +1,28 @@
-fn shape(rings: [List<(Int, Int)>]) -> Scene {
-  Scene(region.fill(rings.flat_map(ring => region.loop_through(ring.map(((x, y)) => Point(x, y))))))
+import ../geometry/region
+
+fn shape(rings: [List<(Int, Int)>]) -> List<Segment> {
+  region.fill(rings.flat_map(ring => region.loop_through(ring.map(((x, y)) => Point(x, y)))))
 }
 
 fn reasons(findings: [Finding]) -> List<Reason> { findings.map(finding => finding.reason) }
 
 test "a bar's long sides are one pair" {
   bar = shape([[(0, 0), (20, 0), (20, 4), (0, 4)]])
-  expect bar.narrows(4, 90).is_empty()
-  expect bar.narrows(5, 90).map(finding => finding.line) == [Measure(Point(10, 0), Point(10, 4))]
+  expect Scene(bar).narrows(4, 90).is_empty()
+  expect Scene(bar).narrows(5, 90).map(finding => finding.line)
+    == [Measure(Point(10, 0), Point(10, 4))]
 }
 
 test "a corner is judged by its angle, whatever the limit" {
   limit = each(0, 1, 1000)
   triangle = shape([[(0, 0), (10, 0), (0, 10)]])
-  expect triangle.narrows(limit, 45).is_empty()
-  expect reasons(triangle.narrows(limit, 46)) == [:sharp_corner, :sharp_corner]
-  expect triangle.narrows(limit, 91).size == 3
+  expect Scene(triangle).narrows(limit, 45).is_empty()
+  expect reasons(Scene(triangle).narrows(limit, 46)) == [:sharp_corner, :sharp_corner]
+  expect Scene(triangle).narrows(limit, 91).size == 3
 }
 
 test "squares that touch at a point are 0 apart" {
   squares = shape([[(0, 0), (9, 0), (9, 9), (0, 9)], [(9, 9), (18, 9), (18, 18), (9, 18)]])
-  expect squares.narrows(0, 90).is_empty()
-  expect reasons(squares.narrows(1, 90)) == [:touching, :touching]
+  expect Scene(squares).narrows(0, 90).is_empty()
+  expect reasons(Scene(squares).narrows(1, 90)) == [:touching, :touching]
 }

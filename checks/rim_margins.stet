@@ -10,49 +10,33 @@ import ../geometry/nearby { Index }
 import ../geometry/plane { Ends }
 import ../geometry/region
 import ../geometry/segment { Segment }
-import ./findings {
-  Distance, Finding, Reason, are_justified, end_on_their_edges, has_each_pair_once, has_uncovered,
-}
+import ./findings { Distance, Finding, Reason, are_justified, has_each_pair_once, has_pair }
+import ./margins { MarginEdges, MarginFindings, is_pair, uncovered_by }
 import ./pieces { Placement }
 import ./terms { crosses_nothing, is_margin_violation, margin_outline }
 
-// Returns the findings, and the edges that they refer to: the inner ones turned to face outward,
-// the rims, and then the boundary of what's uncovered.
-pub fn margins(
+// The outer edges of what it returns are the rims, a tier at a time. What's uncovered is the same
+// as for an ordinary margin.
+pub fn measure(
   inner: [Segment],
   outer: [Segment],
   tiers: [List<Segment>],
-  uncovered: [Segment],
   margin: Distance,
-) -> (List<Segment>, List<Finding>) {
-  proved require are_sound(inner)
-    and are_sound(uncovered)
-    and every tier in tiers { are_sound(tier) }
+) -> MarginFindings {
+  proved require are_sound(inner) and every tier in tiers { are_sound(tier) }
 
-  spec bare_start = result.0.size - uncovered.size
+  spec rims = result.edges.all[result.edges.inner_end..result.edges.outer_end]
 
-  claim are_sound(result.0) and are_laid_out(result.0, inner, uncovered)
-  claim are_placed(result.1, inner.size, bare_start, result.0.size)
-  claim has_each_pair_once(result.1) and end_on_their_edges(result.1, result.0)
-  claim are_justified(result.1, margin) and run_to_rims(result.1, result.0, inner, tiers)
-  claim miss_no_rim(result.1, result.0, inner, outer, tiers, tiers.size, margin)
-  claim every i in bare_start..result.0.size { has_uncovered(result.1, i) }
+  claim result.edges.come_from(inner, rims, uncovered_by(inner, outer)) and has_no_repeats(rims)
+  claim are_justified(result.found, margin) and run_to_rims(result.found, rims, inner, tiers)
+  claim miss_no_rim(result.found, rims, inner, outer, tiers, tiers.size, margin)
 
-  var (edges, found) = thin_margins(inner, outer, tiers, margin)
-  rims_end = edges.size
-  edges.extend(uncovered)
-  for i, edge in uncovered {
-    invariant every k in rims_end..rims_end + i { has_uncovered(found, k) }
-    invariant has_each_pair_once(found) and are_placed(found, inner.size, rims_end, rims_end + i)
-    invariant run_to_rims(found, edges, inner, tiers)
-    invariant miss_no_rim(found, edges, inner, outer, tiers, tiers.size, margin)
-
-    found.push(Finding.uncovered(edge, rims_end + i))
-  }
-
-  (edges, found)
+  (all_rims, pairs) = thin_margins(inner, outer, tiers, margin)
+  MarginFindings(MarginEdges(inner, all_rims, uncovered_by(inner, outer)), pairs)
 }
 
+// Returns all the tiers' edges, and the pairs that are too near. A rim's position follows the inner
+// edges'.
 fn thin_margins(
   inner: [Segment],
   outer: [Segment],
@@ -60,41 +44,39 @@ fn thin_margins(
   margin: Distance,
 ) -> (List<Segment>, List<Finding>) {
   proved require are_sound(inner) and every tier in tiers { are_sound(tier) }
-  claim are_sound(result.0) and are_laid_out(result.0, inner, [])
-  claim are_placed(result.1, inner.size, result.0.size, result.0.size)
-  claim has_each_pair_once(result.1) and end_on_their_edges(result.1, result.0)
+  claim are_sound(result.0) and has_no_repeats(result.0)
+  claim has_each_pair_once(result.1) and join_inner_to(result.1, result.0, inner)
   claim are_justified(result.1, margin) and run_to_rims(result.1, result.0, inner, tiers)
   claim miss_no_rim(result.1, result.0, inner, outer, tiers, tiers.size, margin)
 
-  var edges = inner.map(edge => edge.reversed()), found = List<Finding>()
+  var rims = List<Segment>(), found = List<Finding>()
   for depth, tier in tiers {
-    invariant has_each_pair_once(found) and end_on_their_edges(found, edges)
-    invariant are_justified(found, margin) and run_to_rims(found, edges, inner, tiers)
-    invariant miss_no_rim(found, edges, inner, outer, tiers, depth, margin)
+    invariant has_each_pair_once(found) and join_inner_to(found, rims, inner)
+    invariant are_justified(found, margin) and run_to_rims(found, rims, inner, tiers)
+    invariant miss_no_rim(found, rims, inner, outer, tiers, depth, margin)
 
-    shift = edges.size - inner.size
-    own = margins_to(inner, tiers, depth, margin)
-    found.append(own.map(finding => Finding { ..finding, second: finding.second + shift }))
-    edges.extend(tier)
+    own = thin_margins_to(inner, tiers, depth, margin)
+    found.append(own.map(finding => Finding { ..finding, second: finding.second + rims.size }))
+    rims.extend(tier)
   }
-
-  // No two tiers share an edge, or a pair could be shown twice.
-  _ = checked(edges[inner.size..])
 
   // What stays off a piece can only be measured to it if they touch, which is rare.
   islands_start = inner.size + (tiers.first()?.size else 0)
   if found.any(finding => finding.reason is :touching and finding.second >= islands_start) {
     placement = Placement(inner, outer, tiers)
-    found.retain(finding => not placement.only_lies_around(finding.first, edges[finding.second]))
+    found.retain(finding => {
+      not placement.only_lies_around(finding.first, rims[finding.second - inner.size])
+    })
   }
 
   found.sort_by_int(finding => finding.first)
-  (edges, found)
+
+  // No two tiers may share an edge, or a pair could be shown twice.
+  (checked(rims), found)
 }
 
-// Measures to one tier, whose edges' positions follow the inner ones'. What lies on the pieces in
-// its holes is left to the next tier.
-fn margins_to(
+// Measures to one tier. What lies on the pieces in its holes is left to the next tier.
+fn thin_margins_to(
   inner: [Segment],
   tiers: [List<Segment>],
   depth: Size,
@@ -105,46 +87,24 @@ fn margins_to(
   spec tier = tiers[depth]
 
   claim has_each_pair_once(result) and are_justified(result, margin)
-  claim every finding in result {
-    finding.reason is not :uncovered | :sharp_corner
-      and finding.first < inner.size <= finding.second < inner.size + tier.size
-      and inner[finding.first].spans(finding.line.from)
-      and tier[finding.second - inner.size].spans(finding.line.to)
-      and runs_to_rim(
-        finding.reason,
-        finding.line,
-        tier[finding.second - inner.size].ends(),
-        inner,
-        tier,
-      )
-  }
-
+  claim join_inner_to(result, tier, inner)
+  claim every finding in result { runs_to_tier(finding, inner, tier) }
   claim every i in 0..inner.size {
     every j in 0..tier.size {
-      not is_too_near(inner, tiers, depth, i, j, margin)
-        or findings.has_pair(result, i, inner.size + j)
+      not is_too_near(inner, tiers, depth, i, j, margin) or has_pair(result, i, inner.size + j)
     }
   }
 
-  (scene, found) = findings.margins(inner, tiers[depth], margin)
-  spec bare = outline_of(scene.edges[inner.size + tier.size..])
-  prove outline_of(scene.edges) == margin_outline(outline_of(inner), outline_of(tier), bare)
-  prove every finding in found {
-    if finding.reason is not :uncovered {
-      runs_to_rim(
-        finding.reason,
-        finding.line,
-        tier[finding.second - inner.size].ends(),
-        inner,
-        tier,
-      )
-    }
-  } by {
-    clear_line_runs_to_rim(finding, inner, tier, bare)
+  uncovered = uncovered_by(inner, tiers[depth])
+  edges = MarginEdges(inner, tiers[depth], uncovered)
+  found = edges.thin_margins(margin)
+  proof margins.edges_make_the_outline(edges, inner, tier, uncovered)
+  prove every finding in found { runs_to_tier(finding, inner, tier) } by {
+    clear_line_runs_to_rim(finding, inner, tier, outline_of(uncovered))
   }
 
   is_on_island = lie_wholly_on(inner, tiers.get(depth + 1) else [])
-  found.filter(finding => finding.reason is not :uncovered and not is_on_island[finding.first])
+  found.filter(finding => not is_on_island[finding.first])
 }
 
 // For each of a boundary's edges, returns whether the islands cover its region all along it.
@@ -163,7 +123,7 @@ proof fn clear_line_runs_to_rim(finding: Finding, inner: [Segment], tier: [Segme
   claim if inner.size <= finding.second < inner.size + tier.size
       and (finding.reason is not :too_close
         or crosses_nothing(finding.line.from, finding.line.to, outline)) {
-    runs_to_rim(finding.reason, finding.line, tier[finding.second - inner.size].ends(), inner, tier)
+    runs_to_tier(finding, inner, tier)
   }
 }
 
@@ -230,16 +190,30 @@ pub spec fn runs_to_rim(
       ))
 }
 
+// Whether each finding's line goes from its inner edge to its rim.
+spec fn join_inner_to(found: [Finding], rims: [Segment], inner: [Segment]) -> Bool {
+  every finding in found {
+    is_pair(finding, inner.size, inner.size + rims.size)
+      and inner[finding.first].spans(finding.line.from)
+      and rims[finding.second - inner.size].spans(finding.line.to)
+  }
+}
+
+spec fn runs_to_tier(finding: Finding, inner: [Segment], tier: [Segment]) -> Bool {
+  tier.get(finding.second - inner.size) is some(rim)
+    and runs_to_rim(finding.reason, finding.line, rim.ends(), inner, tier)
+}
+
 pub spec fn run_to_rims(
   found: [Finding],
-  edges: [Segment],
+  rims: [Segment],
   inner: [Segment],
   tiers: [List<Segment>],
 ) -> Bool {
   every finding in found {
     finding.reason is :uncovered
-      or (edges.get(finding.second) is some(outer) and any tier in tiers {
-        runs_to_rim(finding.reason, finding.line, outer.ends(), inner, tier)
+      or (rims.get(finding.second - inner.size) is some(rim) and any tier in tiers {
+        runs_to_rim(finding.reason, finding.line, rim.ends(), inner, tier)
       })
   }
 }
@@ -247,7 +221,7 @@ pub spec fn run_to_rims(
 // This covers the first so many tiers.
 pub spec fn miss_no_rim(
   found: [Finding],
-  edges: [Segment],
+  rims: [Segment],
   inner: [Segment],
   outer: [Segment],
   tiers: [List<Segment>],
@@ -260,39 +234,10 @@ pub spec fn miss_no_rim(
         depth >= count
           or not is_too_near(inner, tiers, depth, i, j, margin)
           or not is_held_to(inner, outer, tiers, i, rim)
-          or has_finding(found, edges, i, rim)
+          or any finding in found {
+            finding.first == i and rims.get(finding.second - inner.size) == rim
+          }
       }
-    }
-  }
-}
-
-pub spec fn has_finding(found: [Finding], edges: [Segment], first: Int, outer: Segment) -> Bool {
-  any finding in found {
-    finding.reason is not :uncovered
-      and finding.first == first
-      and edges.get(finding.second) == outer
-  }
-}
-
-pub spec fn start_with(edges: [Segment], inner: [Segment]) -> Bool {
-  edges.size >= inner.size
-    and every i, edge in inner { edges[i].start == edge.end and edges[i].end == edge.start }
-}
-
-pub spec fn are_laid_out(edges: [Segment], inner: [Segment], uncovered: [Segment]) -> Bool {
-  start_with(edges, inner)
-    and edges.size >= inner.size + uncovered.size
-    and has_no_repeats(edges[inner.size..edges.size - uncovered.size])
-    and edges[edges.size - uncovered.size..] == uncovered
-}
-
-// Whether each finding is of an inner edge and a rim, or else of one uncovered edge.
-pub spec fn are_placed(found: [Finding], inner_end: Int, rims_end: Int, end: Int) -> Bool {
-  every finding in found {
-    if finding.reason is :uncovered {
-      finding.first == finding.second and rims_end <= finding.first < end
-    } else {
-      finding.reason is not :sharp_corner and finding.first < inner_end <= finding.second < rims_end
     }
   }
 }

@@ -4,8 +4,8 @@ import ./findings { Scene }
 // Returns how many findings each group has, for the material inside the rings.
 fn group_sizes(rings: [List<(Int, Int)>], limit: Distance) -> List<Int> {
   loops = rings.flat_map(ring => region.loop_through(ring.map(((x, y)) => Point(x, y))))
-  scene = Scene(region.fill(loops))
-  merge(scene.narrows(limit, 0), scene.edges, limit).map(group => group.size)
+  edges = region.fill(loops)
+  merge(Scene(edges).narrows(limit, 0), edges, limit).map(group => group.size)
 }
 
 test "a thin wire is one group, even around a bend" {

@@ -31,8 +31,8 @@ test "a stub is as deep as its diagonal, on whichever side the loop starts" {
   ]
   for _ in 0..4 {
     outline = outline.map(((x, y)) => (-y, x))
-    scene = Scene(boundary_of([outline]))
-    [spot] = spots.merge(scene.narrows(10, 90), scene.edges, 10) else panic("there's one stub")
-    expect Loops(scene.edges).need_of(spot, 10, 99) == 5
+    edges = boundary_of([outline])
+    [spot] = spots.merge(Scene(edges).narrows(10, 90), edges, 10) else panic("there's one stub")
+    expect Loops(edges).need_of(spot, 10, 99) == 5
   }
 }

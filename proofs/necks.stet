@@ -69,55 +69,68 @@ proof fn narrows_are_shown(
   }
 }
 
-proof fn margins_are_shown(
+// What holds of either kind of margin. For one that ignores holes, the outer edges are the rims.
+proof fn margin_findings_are_shown(
   rule: Rule,
   inner: [Segment],
   outer: [Segment],
-  found: [judging.Finding],
-  edges: [Segment],
+  uncovered: [Segment],
+  measured: MarginFindings,
   shown: [Finding],
 ) {
-  require rule is :enclosure(_) and is_shown(rule, found, edges, shown)
-  require judging.has_every_thin_margin(
-    found,
-    edges,
-    inner.size,
-    inner.size + outer.size,
-    rule.distance(),
-  )
-  require edges.size >= inner.size + outer.size and judging.are_clear(found, edges)
-  require every i, edge in inner { edges[i].start == edge.end and edges[i].end == edge.start }
-  require every i, edge in outer { edges[inner.size + i] == edge }
-  require every i in inner.size + outer.size..edges.size { judging.has_uncovered(found, i) }
-  require every finding in found {
-    finding.reason is not :uncovered or finding.first >= inner.size
-  }
+  spec (found, edges) = (measured.found, measured.edges)
 
-  require has_no_repeats(inner) and has_no_repeats(outer)
-  require has_no_repeats(edges[inner.size + outer.size..]) and judging.has_each_pair_once(found)
-  require rim_margins.are_placed(found, inner.size, inner.size + outer.size, edges.size)
+  require rule is :enclosure(_) and is_shown(rule, found, edges.all, shown)
+  require edges.come_from(inner, outer, uncovered)
+  require has_no_repeats(inner) and has_no_repeats(outer) and has_no_repeats(uncovered)
 
-  spec bare = outline_of(edges[inner.size + outer.size..])
   claim has_each_pair_once(rule, shown)
-  claim has_every_margin_fault(rule, shown, outline_of(inner), outline_of(outer), bare)
-  claim cross_no_edge(shown, margin_outline(outline_of(inner), outline_of(outer), bare))
-
-  prove outline_of(edges) == margin_outline(outline_of(inner), outline_of(outer), bare)
-
-  prove every i in 0..bare.size {
-    judging.has_uncovered(found, inner.size + outer.size + i) and shows_bare(shown, bare[i])
-  }
-
-  prove every finding in found {
+  claim every edge in outline_of(uncovered) { shows_bare(shown, edge) }
+  claim every finding in found {
     if finding.first < inner.size <= finding.second < inner.size + outer.size {
       shows_pair(
         rule,
         shown,
-        outline_of(inner)[finding.first],
-        outline_of(outer)[finding.second - inner.size],
+        inner[finding.first].ends(),
+        outer[finding.second - inner.size].ends(),
       )
     }
   }
+
+  prove every i in 0..uncovered.size {
+    judging.has_uncovered(found, edges.outer_end + i)
+      and shows_bare(shown, outline_of(uncovered)[i])
+  }
+}
+
+proof fn margins_are_shown(
+  rule: Rule,
+  inner: [Segment],
+  outer: [Segment],
+  uncovered: [Segment],
+  measured: MarginFindings,
+  shown: [Finding],
+) {
+  spec (found, edges) = (measured.found, measured.edges)
+  spec bare = outline_of(uncovered)
+
+  require rule is :enclosure(_) and is_shown(rule, found, edges.all, shown)
+  require edges.come_from(inner, outer, uncovered) and judging.are_clear(found, edges.all)
+  require has_no_repeats(inner) and has_no_repeats(outer) and has_no_repeats(uncovered)
+  require judging.has_every_thin_margin(
+    found,
+    edges.all,
+    edges.inner_end,
+    edges.outer_end,
+    rule.distance(),
+  )
+
+  claim has_each_pair_once(rule, shown)
+  claim has_every_margin_fault(rule, shown, outline_of(inner), outline_of(outer), bare)
+  claim cross_no_edge(shown, margin_outline(outline_of(inner), outline_of(outer), bare))
+
+  margin_findings_are_shown(rule, inner, outer, uncovered, measured, shown)
+  margins.edges_make_the_outline(edges, inner, outer, uncovered)
 }
 
 proof fn rim_margins_are_shown(
@@ -126,33 +139,24 @@ proof fn rim_margins_are_shown(
   outer: [Segment],
   tiers: [List<Segment>],
   uncovered: [Segment],
-  found: [judging.Finding],
-  edges: [Segment],
+  measured: MarginFindings,
   shown: [Finding],
 ) {
-  require rule is :enclosure(_) and is_shown(rule, found, edges, shown)
-  require has_no_repeats(inner) and has_no_repeats(uncovered)
-  require rim_margins.are_laid_out(edges, inner, uncovered)
-  require rim_margins.are_placed(found, inner.size, edges.size - uncovered.size, edges.size)
-  require judging.has_each_pair_once(found)
-  require rim_margins.run_to_rims(found, edges, inner, tiers)
-  require rim_margins.miss_no_rim(found, edges, inner, outer, tiers, tiers.size, rule.distance())
-  require every i in edges.size - uncovered.size..edges.size { judging.has_uncovered(found, i) }
+  spec (found, edges) = (measured.found, measured.edges)
+  spec all_rims = edges.all[edges.inner_end..edges.outer_end]
+
+  require rule is :enclosure(_) and is_shown(rule, found, edges.all, shown)
+  require edges.come_from(inner, all_rims, uncovered)
+  require has_no_repeats(inner) and has_no_repeats(all_rims) and has_no_repeats(uncovered)
+  require rim_margins.run_to_rims(found, all_rims, inner, tiers)
+  require rim_margins.miss_no_rim(found, all_rims, inner, outer, tiers, tiers.size, rule.distance())
+
+  claim has_each_pair_once(rule, shown)
+  claim every edge in outline_of(uncovered) { shows_bare(shown, edge) }
   claim are_measured_to_rims(shown, inner, tiers)
     and has_every_thin_rim(rule, shown, inner, outer, tiers)
-  claim every edge in outline_of(uncovered) { shows_bare(shown, edge) }
-  claim has_each_pair_once(rule, shown)
 
-  prove every i in 0..uncovered.size {
-    judging.has_uncovered(found, edges.size - uncovered.size + i)
-      and shows_bare(shown, outline_of(uncovered)[i])
-  }
-
-  prove every finding in found {
-    if finding.reason is not :uncovered {
-      shows_pair(rule, shown, inner[finding.first].ends(), edges[finding.second].ends())
-    }
-  }
+  margin_findings_are_shown(rule, inner, all_rims, uncovered, measured, shown)
 }
 
 proof fn loop_is_shown(spot: Spot, group: [judging.Finding], edges: [Segment], members: [Size]) {

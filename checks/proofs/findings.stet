@@ -15,7 +15,7 @@ spec fn is_sharp(arriving: Segment, leaving: Segment, limit: Int) -> Bool {
 spec fn Task.fits(self, edges: [Segment]) -> Bool {
   match self {
     :narrows(Narrows { corners, .. }) => corners.fit(edges)
-    :margin(Layers { inner_end, outer_end, outer_index }) => every i, edge in edges {
+    :thin_margins(ThinMargins { inner_end, outer_end, outer_index }) => every i, edge in edges {
       not inner_end <= i < outer_end or outer_index.has(edge, i - inner_end)
     }
   }
@@ -28,7 +28,7 @@ spec fn Task.allows(self, finding: Finding, edges: [Segment], limit: Int) -> Boo
     and is_justified(reason, line, limit)
     and (reason is not :too_close or is_clear(line, edges))
     and match self {
-      :margin(Layers { inner_end, outer_end, .. }) =>
+      :thin_margins(ThinMargins { inner_end, outer_end, .. }) =>
         reason is :too_close | :touching and first < inner_end <= second < outer_end
       :narrows(Narrows { min_angle, .. }) => match reason {
         :too_close => is_across(line, edges, first, second)
@@ -47,7 +47,10 @@ spec fn Task.demands(self, edges: [Segment], first: Int, second: Int, limit: Int
     and edges.get(second) is some(b)
     and are_within(a, b, limit)
     and match self {
-      :margin(Layers { inner_end, outer_end, .. }) => first < inner_end <= second < outer_end
+      :thin_margins(ThinMargins { inner_end, outer_end, .. }) => first
+          < inner_end
+          <= second
+          < outer_end
         and terms.are_too_close(outline_of(edges), first, second, limit, false)
       :narrows(Narrows { corners, min_angle }) => if corners.has_inner(first, second) {
         is_sharp(a, b, min_angle)
@@ -111,8 +114,8 @@ proof fn violation_is_demanded(edges: [Segment], i: Int, j: Int, task: Task, lim
 }
 
 proof fn margin_violation_is_demanded(edges: [Segment], i: Int, j: Int, task: Task, limit: Int) {
-  require task is :margin(layers)
-    and 0 <= i < layers.inner_end <= j < layers.outer_end <= edges.size
+  require task is :thin_margins(ThinMargins { inner_end, outer_end, .. })
+    and 0 <= i < inner_end <= j < outer_end <= edges.size
   require are_sound(edges) and terms.is_margin_violation(outline_of(edges), i, j, limit)
   claim task.demands(edges, i, j, limit)
 
