@@ -10,7 +10,7 @@ import ./checks/findings as judging
 import ./checks/margins { MarginFindings, uncovered_by }
 import ./checks/rim_margins
 import ./checks/rims
-import ./checks/spots
+import ./checks/spots { Marks }
 import ./checks/terms { margin_outline }
 import ./checks/tips { Loops }
 import ./geometry/angle
@@ -153,7 +153,7 @@ fn check_rule(rule: Rule, materials: Map<Text, Material>) -> List<Outcome> {
     :width(minimum) | :spacing(minimum) => {
       edges = material_named(materials, minimum.layer).edges_for(rule)
       found = judging.Scene(edges).narrows(minimum.distance, minimum.angle)
-      merged = outcomes_of(rule, found, edges, materials)
+      merged = outcomes_of(rule, Marks(found, edges, minimum.distance), materials)
       proof narrows_are_shown(rule, minimum, found, edges, findings_in(merged))
       merged
     }
@@ -162,7 +162,10 @@ fn check_rule(rule: Rule, materials: Map<Text, Material>) -> List<Outcome> {
       outside = material_named(materials, outer).boundary
       tiers = rims.tiers_of(outside)
       measured = rim_margins.measure(inside, outside, tiers, margin)
-      merged = outcomes_of(rule, measured.found, measured.edges.all, materials)
+
+      // An uncovered edge around a hole can touch an inner edge, and there's no finding for that.
+      marks = Marks(measured.found, measured.edges.all, margin).with_junctions()
+      merged = outcomes_of(rule, marks, materials)
       proof rim_margins_are_shown(
         rule,
         inside,
@@ -178,7 +181,7 @@ fn check_rule(rule: Rule, materials: Map<Text, Material>) -> List<Outcome> {
       inside = material_named(materials, inner).boundary
       outside = material_named(materials, outer).boundary
       measured = margins.measure(inside, outside, margin)
-      merged = outcomes_of(rule, measured.found, measured.edges.all, materials)
+      merged = outcomes_of(rule, Marks(measured.found, measured.edges.all, margin), materials)
       proof margins_are_shown(
         rule,
         inside,

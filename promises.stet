@@ -214,8 +214,9 @@ pub proof fn allowance_only_forgives(strict: Rule, lenient: Rule, materials: Map
       and materials.get(minimum.layer) is some(material)
       and material.edges_for(strict) returns edges
       and judging.Scene(edges) returns scene
-      and scene.narrows(minimum.distance, minimum.angle) returns found {
-    outcomes_only_forgive_more(strict, lenient, found, edges, materials)
+      and scene.narrows(minimum.distance, minimum.angle) returns found
+      and Marks(found, edges, minimum.distance) returns marks {
+    outcomes_only_forgive_more(strict, lenient, marks, materials)
   }
 }
 

@@ -89,8 +89,6 @@ pub fn Rule.tip_allowance(self) -> Distance {
   }
 }
 
-fn Rule.ignores_holes(self) -> Bool { self is :enclosure(enclosure) and enclosure.ignore_holes }
-
 fn Rule.layer_names(self) -> List<Text> {
   match self {
     :width(minimum) | :spacing(minimum) => [minimum.layer]

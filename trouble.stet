@@ -62,29 +62,26 @@ ForgivenSpot is Shown {
 type Outcome = reported(Spot) | forgiven(ForgivenSpot)
 
 // Merges a rule's findings into spots, and decides which of those are forgiven.
-fn outcomes_of(
-  rule: Rule,
-  found: [judging.Finding],
-  edges: [Segment],
-  materials: Map<Text, Material>,
-) -> List<Outcome> {
+fn outcomes_of(rule: Rule, marks: Marks, materials: Map<Text, Material>) -> List<Outcome> {
+  spec found = marks.findings
+  spec edges = marks.edges
+
   proved require judging.are_justified(found, rule.distance())
   proved require are_sound(edges) and judging.end_on_their_edges(found, edges)
   claim every outcome in result { outcome.spot().rule == rule }
   claim forgive_only_within_loops(result, outline_of(edges))
-  claim if spots.merge(found, edges, rule.distance(), rule.ignores_holes()) returns parts
-      and loops_for(rule, edges) returns known {
+  claim if marks.merged() returns parts and loops_for(rule, edges) returns known {
     result.size == parts.size and every i in 0..parts.size {
       outcome_of(rule, parts[i], edges, materials, known) returns _
         and result[i] == outcome_of(rule, parts[i], edges, materials, known)
     }
   }
 
-  claim is_permutation(findings_in(result), found.map(finding => described(rule, finding, edges)))
+  claim is_shown(rule, found, edges, findings_in(result))
 
-  groups = spots.merge(found, edges, rule.distance(), omits_touches: rule.ignores_holes())
-  loops = loops_for(rule, edges)
-  merged = groups.map(group => outcome_of(rule, group, edges, materials, loops))
+  groups = marks.merged()
+  loops = loops_for(rule, marks.edges)
+  merged = groups.map(group => outcome_of(rule, group, marks.edges, materials, loops))
   proof flattens_alike(rule, groups, merged, edges)
   proof permutation_map(
     groups.flat_map(group => group),

@@ -14,47 +14,60 @@ import ./findings { Distance, Finding }
 // The points of an edge from low to high, in their sorted order.
 data Stretch { finding: Size, edge: Size, low: Point, high: Point }
 
-// Divides findings into groups that are linked by adjoining, in the order of their first findings.
-//
-// Where one edge ends in the middle of another, the touch is usually a finding that links them. A
-// caller whose findings leave out some touches has to say so.
-pub fn merge(
-  findings: [Finding],
-  edges: [Segment],
-  limit: Distance,
-  omits_touches: Bool = false,
-) -> List<List<Finding>> {
-  // No finding is lost, repeated or made up.
-  claim every one: Finding {
-    result.sum(group => group.count_of(one)) == findings.count_of(one)
-  }
+// Some findings, with the stretches that they mark.
+pub type Marks {
+  pub readonly findings: [Finding],
+  pub readonly edges: [Segment],
+  stretches: List<Stretch>,
+}
 
-  claim is_permutation(result.flat_map(group => group), findings)
-  claim every group in result {
-    group.size > 0 and every one in group { findings.has(one) }
-  }
+pub fn Marks.new(findings: [Finding], edges: [Segment], limit: Distance) -> Marks {
+  claim result.findings == findings and result.edges == edges
 
   var stretches = List<Stretch>()
   for i, finding in findings { stretches.extend(stretches_of(i, finding, edges, limit)) }
-  if omits_touches { stretches.append(junctions_of(stretches, edges)) }
+  Marks { findings, edges, stretches }
+}
+
+// Where a stretch reaches a corner that's in the middle of another edge, this marks that point of
+// the other edge too. That isn't needed if every such touch is a finding, which links them itself.
+pub fn Marks.with_junctions(take self) -> Marks {
+  claim result.findings == old @findings and result.edges == old @edges
+
+  @stretches.append(junctions_of(@stretches, @edges))
+  self
+}
+
+// Divides the findings into groups that are linked by adjoining, in the order of their first
+// findings.
+pub fn Marks.merged(self) -> List<List<Finding>> {
+  // No finding is lost, repeated or made up.
+  claim every one: Finding {
+    result.sum(group => group.count_of(one)) == @findings.count_of(one)
+  }
+
+  claim is_permutation(result.flat_map(group => group), @findings)
+  claim every group in result {
+    group.size > 0 and every one in group { @findings.has(one) }
+  }
 
   var links = UnionFind.new()
-  link_at_ends(stretches, edit links)
+  link_at_ends(@stretches, edit links)
 
   // An uncovered edge lies along one of a layer's edges, so stretches are compared by their lines.
-  by_line = stretches.group_by(stretch => edges[stretch.edge].forward().line)
+  by_line = @stretches.group_by(stretch => @edges[stretch.edge].forward().line)
   for _, along in by_line { link_overlaps(along, edit links) }
 
   var groups = Map<Size, List<Finding>>()
-  for i, finding in findings {
+  for i, finding in @findings {
     invariant every one: Finding {
-      groups.values().sum(group => group.count_of(one)) == findings[..i].count_of(one)
+      groups.values().sum(group => group.count_of(one)) == @findings[..i].count_of(one)
     }
 
     groups.get_or_insert(links.find(i), []).push(finding)
   }
 
-  proof counts_make_a_permutation(groups.values(), findings)
+  proof counts_make_a_permutation(groups.values(), @findings)
   groups.values()
 }
 
@@ -112,8 +125,6 @@ fn Stretch.take_in(edit self, point: Point) {
   if @high.is_before(point) { @high = point }
 }
 
-// Where a stretch reaches a corner that's in the middle of another edge, it marks that point of the
-// other edge too.
 fn junctions_of(stretches: [Stretch], edges: [Segment]) -> List<Stretch> {
   index = Index(edges)
   var junctions = List<Stretch>(), seen = Set<Point>()

@@ -5,7 +5,8 @@ import ./findings { Scene }
 fn group_sizes(rings: [List<(Int, Int)>], limit: Distance) -> List<Int> {
   loops = rings.flat_map(ring => region.loop_through(ring.map(((x, y)) => Point(x, y))))
   edges = region.fill(loops)
-  merge(Scene(edges).narrows(limit, 0), edges, limit).map(group => group.size)
+  found = Scene(edges).narrows(limit, 0)
+  Marks(found, edges, limit).merged().map(group => group.size)
 }
 
 test "a thin wire is one group, even around a bend" {

@@ -1,7 +1,7 @@
 import ../geometry/boundary { checked }
 import ../geometry/region
 import ./findings { Scene }
-import ./spots
+import ./spots { Marks }
 
 fn boundary_of(outlines: [List<(Int, Int)>]) -> List<Segment> {
   checked(region.fill(outlines.flat_map(outline => {
@@ -32,7 +32,8 @@ test "a stub is as deep as its diagonal, on whichever side the loop starts" {
   for _ in 0..4 {
     outline = outline.map(((x, y)) => (-y, x))
     edges = boundary_of([outline])
-    [spot] = spots.merge(Scene(edges).narrows(10, 90), edges, 10) else panic("there's one stub")
+    found = Scene(edges).narrows(10, 90)
+    [spot] = Marks(found, edges, 10).merged() else panic("there's one stub")
     expect Loops(edges).need_of(spot, 10, 99) == 5
   }
 }

@@ -180,19 +180,21 @@ proof fn loop_is_shown(spot: Spot, group: [judging.Finding], edges: [Segment], m
 proof fn outcomes_only_forgive_more(
   strict: Rule,
   lenient: Rule,
-  found: [judging.Finding],
-  edges: [Segment],
+  marks: Marks,
   materials: Map<Text, Material>,
 ) {
+  spec (found, edges) = (marks.findings, marks.edges)
+
   require lenient.only_allows_more_than(strict)
   require judging.are_justified(found, strict.distance())
   require are_sound(edges) and judging.end_on_their_edges(found, edges)
-  claim if outcomes_of(lenient, found, edges, materials) returns after
-      and outcomes_of(strict, found, edges, materials) returns before {
+
+  claim if outcomes_of(lenient, marks, materials) returns after
+      and outcomes_of(strict, marks, materials) returns before {
     only_forgive_more(after, before)
   }
 
-  if spots.merge(found, edges, strict.distance(), false) returns groups {
+  if marks.merged() returns groups {
     prove every group in groups {
       if loops_for(lenient, edges) returns more
           and loops_for(strict, edges) returns less
