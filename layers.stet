@@ -37,7 +37,7 @@ pub data Layer { name: Text, polygons: List<Polygon> }
 
 // A layer after its polygons have been fused.
 type Material { boundary: List<Segment>, drawn: DrawnEdges }
-  claim are_sound(@boundary) and has_no_repeats(@boundary)
+  claim is_boundary(@boundary)
 
 // Each polygon's own edges, which are kept to find the labels at a point.
 type DrawnEdges { edges: List<Segment>, owners: List<Size>, labels: List<Text>, index: Index }

@@ -7,14 +7,14 @@ part layers, rules, lines, trouble, promises, proofs/necks
 
 import big
 import ./checks/findings as judging
-import ./checks/margins { MarginFindings, uncovered_by }
+import ./checks/margins { MarginFindings }
 import ./checks/rim_margins
 import ./checks/rims
 import ./checks/spots { Marks }
 import ./checks/terms { margin_outline }
 import ./checks/tips { Loops }
 import ./geometry/angle
-import ./geometry/boundary { are_sound, checked, has_no_repeats, outline_of }
+import ./geometry/boundary { are_sound, checked, has_no_repeats, is_boundary, outline_of }
 import ./geometry/measure { Measure, is_shorter }
 import ./geometry/nearby { Area, Index }
 import ./geometry/number { Number }
@@ -70,7 +70,7 @@ pub fn forgiven(layers: [Layer], rules: [Rule]) -> List<ForgivenSpot> fails Prob
 }
 
 fn check_rules(layers: [Layer], rules: [Rule]) -> List<Outcome> {
-  // So check_rule's claims hold of each rule's spots, and none of those is left out.
+  // So each rule's spots keep its promises, and none of them is left out.
   claim if fuse_layers(layers, rules) returns fused {
     succeeds and result == rules.flat_map(rule => check_rule(rule, fused))
   }
@@ -101,96 +101,22 @@ fn material_named(materials: Map<Text, Material>, name: Str) -> read Material {
 }
 
 fn check_rule(rule: Rule, materials: Map<Text, Material>) -> List<Outcome> {
-  claim every outcome in result { outcome.spot().rule == rule }
-  claim has_each_pair_once(rule, findings_in(result))
-  claim every finding in findings_in(result) { finding.is_sharp_if_said(rule) }
-  claim match rule {
-    :width(minimum) | :spacing(minimum) => materials.get(minimum.layer) is some(material)
-      and (every finding in findings_in(result) {
-        finding.goes_straight_across(rule, material.outline_for(rule))
-      })
-      and cross_no_edge(findings_in(result), material.outline_for(rule))
-      and forgive_only_within_loops(result, material.outline_for(rule))
-      and has_every_violation(rule, findings_in(result), material.outline_for(rule), minimum)
-    :enclosure(Enclosure { inner, outer, ignore_holes: true, .. }) => materials.get(inner)
-        is some(inside)
-      and materials.get(outer) is some(outside)
-      and are_measured_to_rims(
-        findings_in(result),
-        inside.boundary,
-        rims.tiers_of(outside.boundary),
-      )
-      and has_every_thin_rim(
-        rule,
-        findings_in(result),
-        inside.boundary,
-        outside.boundary,
-        rims.tiers_of(outside.boundary),
-      )
-      and every edge in outline_of(region.subtract(inside.boundary, outside.boundary)) {
-        shows_bare(findings_in(result), edge)
-      }
-    :enclosure(Enclosure { inner, outer, .. }) => materials.get(inner) is some(inside)
-      and materials.get(outer) is some(outside)
-      and cross_no_edge(
-        findings_in(result),
-        margin_outline(
-          outline_of(inside.boundary),
-          outline_of(outside.boundary),
-          outline_of(region.subtract(inside.boundary, outside.boundary)),
-        ),
-      )
-      and has_every_margin_fault(
-        rule,
-        findings_in(result),
-        outline_of(inside.boundary),
-        outline_of(outside.boundary),
-        outline_of(region.subtract(inside.boundary, outside.boundary)),
-      )
-  }
+  claim keeps_promises(rule, result, materials)
 
   match rule {
     :width(minimum) | :spacing(minimum) => {
       edges = material_named(materials, minimum.layer).edges_for(rule)
-      found = judging.Scene(edges).narrows(minimum.distance, minimum.angle)
-      merged = outcomes_of(rule, Marks(found, edges, minimum.distance), materials)
-      proof narrows_are_shown(rule, minimum, found, edges, findings_in(merged))
-      merged
+      check_minimum(rule, minimum.angle, edges, materials)
     }
-    :enclosure(Enclosure { inner, outer, margin, ignore_holes: true }) => {
-      inside = material_named(materials, inner).boundary
-      outside = material_named(materials, outer).boundary
-      tiers = rims.tiers_of(outside)
-      measured = rim_margins.measure(inside, outside, tiers, margin)
-
-      // An uncovered edge around a hole can touch an inner edge, and there's no finding for that.
-      marks = Marks(measured.found, measured.edges.all, margin).with_junctions()
-      merged = outcomes_of(rule, marks, materials)
-      proof rim_margins_are_shown(
-        rule,
-        inside,
-        outside,
-        tiers,
-        uncovered_by(inside, outside),
-        measured,
-        findings_in(merged),
-      )
-      merged
-    }
-    :enclosure(Enclosure { inner, outer, margin, .. }) => {
-      inside = material_named(materials, inner).boundary
-      outside = material_named(materials, outer).boundary
-      measured = margins.measure(inside, outside, margin)
-      merged = outcomes_of(rule, Marks(measured.found, measured.edges.all, margin), materials)
-      proof margins_are_shown(
-        rule,
-        inside,
-        outside,
-        uncovered_by(inside, outside),
-        measured,
-        findings_in(merged),
-      )
-      merged
+    :enclosure(enclosure) => {
+      inner = material_named(materials, enclosure.inner).boundary
+      outer = material_named(materials, enclosure.outer).boundary
+      uncovered = margins.uncovered_by(inner, outer)
+      if enclosure.ignore_holes {
+        check_rim_margin(rule, inner, outer, uncovered, materials)
+      } else {
+        check_margin(rule, inner, outer, uncovered, materials)
+      }
     }
   }
 }
@@ -198,7 +124,68 @@ fn check_rule(rule: Rule, materials: Map<Text, Material>) -> List<Outcome> {
 // A gap is a neck of the empty space, whose boundary is the material's with each edge turned
 // around.
 fn Material.edges_for(self, rule: Rule) -> List<Segment> {
-  claim outline_of(result) == @outline_for(rule) and are_sound(result) and has_no_repeats(result)
+  claim outline_of(result) == @outline_for(rule) and is_boundary(result)
 
   if rule is :spacing(_) { @boundary.map(edge => edge.reversed()) } else { @boundary }
+}
+
+// Checks a width or a spacing.
+fn check_minimum(
+  rule: Rule,
+  min_angle: Degrees,
+  edges: [Segment],
+  materials: Map<Text, Material>,
+) -> List<Outcome> {
+  proved require rule is :width(minimum) | :spacing(minimum) and minimum.angle == min_angle
+  proved require is_boundary(edges)
+  claim keeps_common_promises(rule, result)
+  claim keeps_minimum_promises(rule, min_angle, result, outline_of(edges))
+
+  found = judging.Scene(edges).narrows(rule.distance(), min_angle)
+  outcomes = outcomes_of(rule, Marks(found, edges, rule.distance()), materials)
+  proof narrows_are_shown(rule, min_angle, found, edges, findings_in(outcomes))
+  outcomes
+}
+
+fn check_margin(
+  rule: Rule,
+  inner: [Segment],
+  outer: [Segment],
+  uncovered: [Segment],
+  materials: Map<Text, Material>,
+) -> List<Outcome> {
+  proved require rule is :enclosure(_)
+  proved require is_boundary(inner) and is_boundary(outer) and is_boundary(uncovered)
+  claim keeps_common_promises(rule, result)
+    and shows_every_bare_edge(findings_in(result), uncovered)
+  claim keeps_margin_promises(rule, findings_in(result), inner, outer, uncovered)
+
+  measured = margins.measure(inner, outer, uncovered, rule.distance())
+  marks = Marks(measured.found, measured.edges.all, rule.distance())
+  outcomes = outcomes_of(rule, marks, materials)
+  proof margins_are_shown(rule, inner, outer, uncovered, measured, findings_in(outcomes))
+  outcomes
+}
+
+// Checks a margin that ignores holes.
+fn check_rim_margin(
+  rule: Rule,
+  inner: [Segment],
+  outer: [Segment],
+  uncovered: [Segment],
+  materials: Map<Text, Material>,
+) -> List<Outcome> {
+  proved require rule is :enclosure(_) and is_boundary(inner) and is_boundary(uncovered)
+  claim keeps_common_promises(rule, result)
+    and shows_every_bare_edge(findings_in(result), uncovered)
+  claim keeps_rim_promises(rule, findings_in(result), inner, outer)
+
+  tiers = rims.tiers_of(outer)
+  measured = rim_margins.measure(inner, outer, tiers, uncovered, rule.distance())
+
+  // The uncovered edges around a hole can touch an inner edge, and there's no finding for that.
+  marks = Marks(measured.found, measured.edges.all, rule.distance()).with_junctions()
+  outcomes = outcomes_of(rule, marks, materials)
+  proof rim_margins_are_shown(rule, inner, outer, tiers, uncovered, measured, findings_in(outcomes))
+  outcomes
 }

@@ -1,6 +1,87 @@
-// The terms in which a check's claims are written. They speak of what the caller gets.
+// What a check promises, in terms of what the caller gets.
+//
+// keeps_promises is claimed of each rule's spots, and allowance_only_forgives compares two
+// allowances. The rest is claimed of every Spot and ForgivenSpot, in trouble.stet. The geometry
+// that they speak of is defined in checks/terms.stet, and for rims in checks/rim_terms.stet.
 
 part of necks
+
+spec fn keeps_promises(rule: Rule, outcomes: [Outcome], materials: Map<Text, Material>) -> Bool {
+  findings = findings_in(outcomes)
+  keeps_common_promises(rule, outcomes) and match rule {
+    :width(minimum) | :spacing(minimum) => materials.get(minimum.layer) is some(material)
+      and keeps_minimum_promises(rule, minimum.angle, outcomes, material.outline_for(rule))
+    :enclosure(enclosure) => materials.get(enclosure.inner) is some(inner)
+      and materials.get(enclosure.outer) is some(outer)
+      and keeps_enclosure_promises(
+        rule, enclosure.ignore_holes, findings, inner.boundary, outer.boundary,
+      )
+  }
+}
+
+// Every kind of rule keeps these.
+spec fn keeps_common_promises(rule: Rule, outcomes: [Outcome]) -> Bool {
+  (every outcome in outcomes { outcome.spot().rule == rule })
+    and has_each_pair_once(rule, findings_in(outcomes))
+    and every finding in findings_in(outcomes) { finding.is_sharp_if_said(rule) }
+}
+
+// A width or a spacing keeps these.
+spec fn keeps_minimum_promises(
+  rule: Rule,
+  min_angle: Int,
+  outcomes: [Outcome],
+  outline: [Ends],
+) -> Bool {
+  findings = findings_in(outcomes)
+  (every finding in findings { finding.goes_straight_across(rule, outline) })
+    and cross_no_edge(findings, outline)
+    and has_every_violation(rule, min_angle, findings, outline)
+    and forgive_only_within_loops(outcomes, outline)
+}
+
+// Either kind of margin shows what's uncovered, and then has promises of its own.
+spec fn keeps_enclosure_promises(
+  rule: Rule,
+  ignores_holes: Bool,
+  findings: [Finding],
+  inner: [Segment],
+  outer: [Segment],
+) -> Bool {
+  if not (region.subtract(inner, outer) returns _) { return false }
+  uncovered = region.subtract(inner, outer)
+  shows_every_bare_edge(findings, uncovered)
+    and if ignores_holes {
+      keeps_rim_promises(rule, findings, inner, outer)
+    } else {
+      keeps_margin_promises(rule, findings, inner, outer, uncovered)
+    }
+}
+
+// An ordinary margin keeps these.
+spec fn keeps_margin_promises(
+  rule: Rule,
+  findings: [Finding],
+  inner: [Segment],
+  outer: [Segment],
+  uncovered: [Segment],
+) -> Bool {
+  outline = margin_outline(outline_of(inner), outline_of(outer), outline_of(uncovered))
+  cross_no_edge(findings, outline) and has_every_thin_margin(rule, findings, inner, outer, outline)
+}
+
+// A margin that ignores holes keeps these.
+spec fn keeps_rim_promises(
+  rule: Rule,
+  findings: [Finding],
+  inner: [Segment],
+  outer: [Segment],
+) -> Bool {
+  if not (rims.tiers_of(outer) returns _) { return false }
+  tiers = rims.tiers_of(outer)
+  are_measured_to_rims(findings, inner, tiers)
+    and has_every_thin_rim(rule, findings, inner, outer, tiers)
+}
 
 spec fn Outcome.spot(self) -> Spot {
   match self {
@@ -134,13 +215,13 @@ spec fn shows_pair(rule: Rule, findings: [Finding], a: Ends, b: Ends) -> Bool {
 
 spec fn has_every_violation(
   rule: Rule,
+  min_angle: Int,
   findings: [Finding],
   outline: [Ends],
-  minimum: Minimum,
 ) -> Bool {
   every i, a in outline {
     every j, b in outline {
-      not terms.is_violation(outline, i, j, minimum.distance, minimum.angle)
+      not terms.is_violation(outline, i, j, rule.distance(), min_angle)
         or shows_pair(rule, findings, a, b)
         or shows_pair(rule, findings, b, a)
     }
@@ -148,15 +229,8 @@ spec fn has_every_violation(
 }
 
 // The bare edges are those that bound what's uncovered.
-spec fn has_every_margin_fault(
-  rule: Rule,
-  findings: [Finding],
-  inner: [Ends],
-  outer: [Ends],
-  bare: [Ends],
-) -> Bool {
-  (every edge in bare { shows_bare(findings, edge) })
-    and has_every_thin_margin(rule, findings, inner, outer, bare)
+spec fn shows_every_bare_edge(findings: [Finding], uncovered: [Segment]) -> Bool {
+  every edge in outline_of(uncovered) { shows_bare(findings, edge) }
 }
 
 spec fn shows_bare(findings: [Finding], edge: Ends) -> Bool {
@@ -170,15 +244,14 @@ spec fn shows_bare(findings: [Finding], edge: Ends) -> Bool {
 spec fn has_every_thin_margin(
   rule: Rule,
   findings: [Finding],
-  inner: [Ends],
-  outer: [Ends],
-  bare: [Ends],
+  inner: [Segment],
+  outer: [Segment],
+  outline: [Ends],
 ) -> Bool {
-  outline = margin_outline(inner, outer, bare)
   every i, a in inner {
     every j, b in outer {
       not terms.is_margin_violation(outline, i, inner.size + j, rule.distance())
-        or shows_pair(rule, findings, a, b)
+        or shows_pair(rule, findings, a.ends(), b.ends())
     }
   }
 }

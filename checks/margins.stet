@@ -1,7 +1,7 @@
 // Finds where an outer region fails to surround an inner one by a margin. One that ignores holes
 // shares these types, and is in rim_margins.stet.
 
-import ../geometry/boundary { are_sound, checked, has_no_repeats, outline_of }
+import ../geometry/boundary { are_sound, checked, is_boundary, outline_of }
 import ../geometry/plane { Point }
 import ../geometry/region
 import ../geometry/segment { Segment }
@@ -34,7 +34,7 @@ pub fn MarginEdges.new(inner: [Segment], outer: [Segment], uncovered: [Segment])
 
 // Returns the boundary of the part of the inner region that the outer one doesn't cover.
 pub fn uncovered_by(inner: [Segment], outer: [Segment]) -> List<Segment> {
-  claim result == region.subtract(inner, outer) and are_sound(result) and has_no_repeats(result)
+  claim result == region.subtract(inner, outer) and is_boundary(result)
 
   checked(region.subtract(inner, outer))
 }
@@ -72,16 +72,21 @@ pub fn MarginFindings.new(take edges: MarginEdges, take pairs: List<Finding>) ->
   MarginFindings { edges, found }
 }
 
-// Measures an ordinary margin, given the two regions' boundaries.
-pub fn measure(inner: [Segment], outer: [Segment], margin: Distance) -> MarginFindings {
-  proved require are_sound(inner) and are_sound(outer)
-  claim result.edges.come_from(inner, outer, uncovered_by(inner, outer))
+// Measures an ordinary margin, given the boundaries of the two regions and of what's uncovered.
+pub fn measure(
+  inner: [Segment],
+  outer: [Segment],
+  uncovered: [Segment],
+  margin: Distance,
+) -> MarginFindings {
+  proved require are_sound(inner) and are_sound(outer) and are_sound(uncovered)
+  claim result.edges.come_from(inner, outer, uncovered)
   claim are_justified(result.found, margin) and are_clear(result.found, result.edges.all)
   claim has_every_thin_margin(
     result.found, result.edges.all, inner.size, result.edges.outer_end, margin,
   )
 
-  edges = MarginEdges(inner, outer, uncovered_by(inner, outer))
+  edges = MarginEdges(inner, outer, uncovered)
   pairs = edges.thin_margins(margin)
   MarginFindings(edges, pairs)
 }

@@ -4,7 +4,7 @@
 // hole nor a piece inside one can hide the rim around it. What only lies around a hole isn't
 // measured to the pieces in it.
 
-import ../geometry/boundary { are_sound, checked, has_no_repeats, outline_of }
+import ../geometry/boundary { are_sound, checked, has_no_repeats, is_boundary, outline_of }
 import ../geometry/measure { Measure }
 import ../geometry/nearby { Index }
 import ../geometry/plane { Ends }
@@ -15,24 +15,25 @@ import ./margins { MarginEdges, MarginFindings, is_pair, uncovered_by }
 import ./pieces { Placement }
 import ./terms { crosses_nothing, is_margin_violation, margin_outline }
 
-// The outer edges of what it returns are the rims, a tier at a time. What's uncovered is the same
-// as for an ordinary margin.
+// The outer edges of what it returns are the rims, a tier at a time.
 pub fn measure(
   inner: [Segment],
   outer: [Segment],
   tiers: [List<Segment>],
+  uncovered: [Segment],
   margin: Distance,
 ) -> MarginFindings {
-  proved require are_sound(inner) and every tier in tiers { are_sound(tier) }
+  proved require are_sound(inner) and are_sound(uncovered)
+  proved require every tier in tiers { are_sound(tier) }
 
   spec rims = result.edges.all[result.edges.inner_end..result.edges.outer_end]
 
-  claim result.edges.come_from(inner, rims, uncovered_by(inner, outer)) and has_no_repeats(rims)
+  claim result.edges.come_from(inner, rims, uncovered) and has_no_repeats(rims)
   claim are_justified(result.found, margin) and run_to_rims(result.found, rims, inner, tiers)
   claim miss_no_rim(result.found, rims, inner, outer, tiers, tiers.size, margin)
 
   (all_rims, pairs) = thin_margins(inner, outer, tiers, margin)
-  MarginFindings(MarginEdges(inner, all_rims, uncovered_by(inner, outer)), pairs)
+  MarginFindings(MarginEdges(inner, all_rims, uncovered), pairs)
 }
 
 // Returns all the tiers' edges, and the pairs that are too near. A rim's position follows the inner
@@ -44,7 +45,7 @@ fn thin_margins(
   margin: Distance,
 ) -> (List<Segment>, List<Finding>) {
   proved require are_sound(inner) and every tier in tiers { are_sound(tier) }
-  claim are_sound(result.0) and has_no_repeats(result.0)
+  claim is_boundary(result.0)
   claim has_each_pair_once(result.1) and join_inner_to(result.1, result.0, inner)
   claim are_justified(result.1, margin) and run_to_rims(result.1, result.0, inner, tiers)
   claim miss_no_rim(result.1, result.0, inner, outer, tiers, tiers.size, margin)

@@ -6,7 +6,7 @@ import ./segment { Segment }
 
 // Returns the edges as they are, and panics if fusing has gone wrong.
 pub fn checked(take edges: List<Segment>) -> List<Segment> {
-  claim result == edges and are_sound(result) and has_no_repeats(result)
+  claim result == edges and is_boundary(result)
 
   var seen = Set<(Point, Point)>()
   for edge in edges {
@@ -18,6 +18,8 @@ pub fn checked(take edges: List<Segment>) -> List<Segment> {
 }
 
 pub spec fn outline_of(edges: [Segment]) -> [Ends] { edges.map(edge => edge.ends()) }
+
+pub spec fn is_boundary(edges: [Segment]) -> Bool { are_sound(edges) and has_no_repeats(edges) }
 
 pub spec fn are_sound(edges: [Segment]) -> Bool {
   every edge in edges { edge.is_sound() }

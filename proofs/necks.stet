@@ -45,13 +45,13 @@ spec fn is_shown(rule: Rule, found: [judging.Finding], edges: [Segment], shown: 
 
 proof fn narrows_are_shown(
   rule: Rule,
-  minimum: Minimum,
+  min_angle: Int,
   found: [judging.Finding],
   edges: [Segment],
   shown: [Finding],
 ) {
   require rule is not :enclosure(_) and is_shown(rule, found, edges, shown)
-  require judging.has_every_violation(found, edges, minimum.distance, minimum.angle)
+  require judging.has_every_violation(found, edges, rule.distance(), min_angle)
   require judging.are_clear(found, edges)
   require has_no_repeats(edges) and judging.has_each_pair_once(found)
   require every finding in found {
@@ -59,7 +59,7 @@ proof fn narrows_are_shown(
   }
 
   claim has_each_pair_once(rule, shown)
-  claim has_every_violation(rule, shown, outline_of(edges), minimum)
+  claim has_every_violation(rule, min_angle, shown, outline_of(edges))
   claim cross_no_edge(shown, outline_of(edges))
 
   prove every finding in found {
@@ -84,8 +84,7 @@ proof fn margin_findings_are_shown(
   require edges.come_from(inner, outer, uncovered)
   require has_no_repeats(inner) and has_no_repeats(outer) and has_no_repeats(uncovered)
 
-  claim has_each_pair_once(rule, shown)
-  claim every edge in outline_of(uncovered) { shows_bare(shown, edge) }
+  claim has_each_pair_once(rule, shown) and shows_every_bare_edge(shown, uncovered)
   claim every finding in found {
     if finding.first < inner.size <= finding.second < inner.size + outer.size {
       shows_pair(
@@ -112,7 +111,6 @@ proof fn margins_are_shown(
   shown: [Finding],
 ) {
   spec (found, edges) = (measured.found, measured.edges)
-  spec bare = outline_of(uncovered)
 
   require rule is :enclosure(_) and is_shown(rule, found, edges.all, shown)
   require edges.come_from(inner, outer, uncovered) and judging.are_clear(found, edges.all)
@@ -125,9 +123,8 @@ proof fn margins_are_shown(
     rule.distance(),
   )
 
-  claim has_each_pair_once(rule, shown)
-  claim has_every_margin_fault(rule, shown, outline_of(inner), outline_of(outer), bare)
-  claim cross_no_edge(shown, margin_outline(outline_of(inner), outline_of(outer), bare))
+  claim has_each_pair_once(rule, shown) and shows_every_bare_edge(shown, uncovered)
+  claim keeps_margin_promises(rule, shown, inner, outer, uncovered)
 
   margin_findings_are_shown(rule, inner, outer, uncovered, measured, shown)
   margins.edges_make_the_outline(edges, inner, outer, uncovered)
@@ -151,8 +148,7 @@ proof fn rim_margins_are_shown(
   require rim_margins.run_to_rims(found, all_rims, inner, tiers)
   require rim_margins.miss_no_rim(found, all_rims, inner, outer, tiers, tiers.size, rule.distance())
 
-  claim has_each_pair_once(rule, shown)
-  claim every edge in outline_of(uncovered) { shows_bare(shown, edge) }
+  claim has_each_pair_once(rule, shown) and shows_every_bare_edge(shown, uncovered)
   claim are_measured_to_rims(shown, inner, tiers)
     and has_every_thin_rim(rule, shown, inner, outer, tiers)
 
