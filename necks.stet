@@ -3,19 +3,20 @@
 
 pub module
 
-part layers, rules, lines, trouble, promises, proofs/necks
+part layers, rules, lines, trouble, outcomes, promises, proofs/necks
 
 import big
 import ./checks/findings as judging
 import ./checks/margins { MarginFindings }
 import ./checks/rim_margins
+import ./checks/rim_terms
 import ./checks/rims
 import ./checks/spots { Marks }
 import ./checks/terms { margin_outline }
 import ./checks/tips { Loops }
 import ./geometry/angle
 import ./geometry/boundary { are_sound, checked, has_no_repeats, is_boundary, outline_of }
-import ./geometry/measure { Measure, is_shorter }
+import ./geometry/measure { Measure, are_closer_than, is_shorter }
 import ./geometry/nearby { Area, Index }
 import ./geometry/number { Number }
 import ./geometry/plane { Ends, lies_between }

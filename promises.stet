@@ -184,9 +184,15 @@ spec fn are_measured_to_rims(
   every finding in findings {
     finding.reason is :uncovered
       or (finding.edges is [_, outer] and any tier in tiers {
-        rim_margins.runs_to_rim(finding.reason, finding.line.measure, outer.ends(), inner, tier)
+        rim_terms.runs_to_rim(finding.reason, finding.line.measure, outer.ends(), inner, tier)
       })
   }
+}
+
+// A finding that's about distance has to be under the limit.
+spec fn Finding.is_under_if_said(self, limit: Int) -> Bool {
+  @reason is :sharp_corner | :uncovered
+    or are_closer_than(@line.measure.from, @line.measure.to, limit)
 }
 
 // A margin has no corners. Any other rule's are where their edges meet, and are under its angle.
@@ -266,8 +272,8 @@ spec fn has_every_thin_rim(
   every depth, tier in tiers {
     every i, a in inner {
       every j, b in tier {
-        not rim_margins.is_too_near(inner, tiers, depth, i, j, rule.distance())
-          or not rim_margins.is_held_to(inner, outer, tiers, i, b)
+        not rim_terms.is_too_near(inner, tiers, depth, i, j, rule.distance())
+          or not rim_terms.is_held_to(inner, outer, tiers, i, b)
           or shows_pair(rule, findings, a.ends(), b.ends())
       }
     }

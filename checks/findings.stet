@@ -381,6 +381,6 @@ pub spec fn are_justified(findings: [Finding], limit: Int) -> Bool {
 }
 
 // A finding that's about distance has to be under the limit.
-pub spec fn is_justified(reason: Reason, line: Measure, limit: Int) -> Bool {
+spec fn is_justified(reason: Reason, line: Measure, limit: Int) -> Bool {
   reason is :sharp_corner | :uncovered or are_closer_than(line.from, line.to, limit)
 }

@@ -2,6 +2,7 @@
 // touch at points are separate.
 
 import graph { UnionFind }
+import ../geometry/nearby { Index }
 import ../geometry/plane { Point, Vector }
 import ../geometry/region { Numbered }
 import ../geometry/segment { Segment }
@@ -71,4 +72,14 @@ fn numbered_by_piece(edges: [Segment]) -> Numbered {
   }
 
   Numbered { edges, numbers: links.labels(edges.size) }
+}
+
+// For each of a boundary's edges, returns whether the islands cover its region all along it.
+pub fn lie_wholly_on(edges: [Segment], islands: [Segment]) -> List<Bool> {
+  claim result.size == edges.size and (islands.size > 0 or not result.has(true))
+
+  if islands.is_empty() { return List.filled(edges.size, false) }
+  rest = region.subtract(edges, islands)
+  index = Index(rest)
+  edges.map(edge => index.near(edge, 0).all(i => edge.contacts(rest[i]).size < 2))
 }

@@ -5,15 +5,13 @@
 // measured to the pieces in it.
 
 import ../geometry/boundary { are_sound, checked, has_no_repeats, is_boundary, outline_of }
-import ../geometry/measure { Measure }
-import ../geometry/nearby { Index }
 import ../geometry/plane { Ends }
-import ../geometry/region
 import ../geometry/segment { Segment }
-import ./findings { Distance, Finding, Reason, are_justified, has_each_pair_once, has_pair }
+import ./findings { Distance, Finding, are_justified, has_each_pair_once, has_pair }
 import ./margins { MarginEdges, MarginFindings, is_pair, uncovered_by }
-import ./pieces { Placement }
-import ./terms { crosses_nothing, is_margin_violation, margin_outline }
+import ./pieces { Placement, lie_wholly_on }
+import ./rim_terms { is_held_to, is_too_near, runs_to_rim }
+import ./terms { crosses_nothing, margin_outline }
 
 // The outer edges of what it returns are the rims, a tier at a time.
 pub fn measure(
@@ -108,16 +106,6 @@ fn thin_margins_to(
   found.filter(finding => not is_on_island[finding.first])
 }
 
-// For each of a boundary's edges, returns whether the islands cover its region all along it.
-fn lie_wholly_on(edges: [Segment], islands: [Segment]) -> List<Bool> {
-  claim result.size == edges.size and (islands.size > 0 or not result.has(true))
-
-  if islands.is_empty() { return List.filled(edges.size, false) }
-  rest = region.subtract(edges, islands)
-  index = Index(rest)
-  edges.map(edge => index.near(edge, 0).all(i => edge.contacts(rest[i]).size < 2))
-}
-
 proof fn clear_line_runs_to_rim(finding: Finding, inner: [Segment], tier: [Segment], bare: [Ends]) {
   spec outline = margin_outline(outline_of(inner), outline_of(tier), bare)
 
@@ -126,69 +114,6 @@ proof fn clear_line_runs_to_rim(finding: Finding, inner: [Segment], tier: [Segme
         or crosses_nothing(finding.line.from, finding.line.to, outline)) {
     runs_to_tier(finding, inner, tier)
   }
-}
-
-// Whether an inner edge would break an ordinary margin with an edge of one tier, if that tier were
-// the whole outer layer. One that lies wholly on the next tier doesn't count.
-pub spec fn is_too_near(
-  inner: [Segment],
-  tiers: [List<Segment>],
-  depth: Int,
-  i: Int,
-  j: Int,
-  margin: Int,
-) -> Bool {
-  opaque
-
-  tiers.get(depth) is some(tier)
-    and region.subtract(inner, tier) returns _
-    and is_margin_violation(
-      margin_outline(outline_of(inner), outline_of(tier), outline_of(region.subtract(inner, tier))),
-      i,
-      inner.size + j,
-      margin,
-    )
-    and if tiers.get(depth + 1) is some(islands) {
-      lie_wholly_on(inner, islands) returns _ and lie_wholly_on(inner, islands).get(i) == false
-    } else {
-      true
-    }
-}
-
-// Whether an inner edge has to keep the margin from a rim. It needn't if its piece only lies around
-// the hole that the rim is in.
-pub spec fn is_held_to(
-  inner: [Segment],
-  outer: [Segment],
-  tiers: [List<Segment>],
-  edge: Size,
-  rim: Segment,
-) -> Bool {
-  opaque
-
-  Placement(inner, outer, tiers) returns _
-    and Placement(inner, outer, tiers).only_lies_around(edge, rim) returns _
-    and not Placement(inner, outer, tiers).only_lies_around(edge, rim)
-}
-
-// Whether a finding's outer edge is one of a tier's. If it's too close, its line crosses neither
-// those nor the inner edges.
-pub spec fn runs_to_rim(
-  reason: Reason,
-  line: Measure,
-  outer: Ends,
-  inner: [Segment],
-  tier: [Segment],
-) -> Bool {
-  opaque
-
-  outline_of(tier).has(outer)
-    and (reason is not :too_close
-      or crosses_nothing(
-        line.from,
-        line.to,
-        margin_outline(outline_of(inner), outline_of(tier), []),
-      ))
 }
 
 // Whether each finding's line goes from its inner edge to its rim.
