@@ -1,8 +1,11 @@
 // A wide margin with nothing in it mustn't take over three times as long as a narrow one.
 
 import math { tau }
-import necks { Layer, Point, Polygon, min_margin }
-import ./timing { Job, dot, keeps_up, layers_of, turned }
+import necks { Layer, Point, Polygon }
+import ./shapes { dot, layers_of, punched, turned, whole }
+import ./timing { Bound, compare_margins, passes_in_time }
+
+const bound = Bound { max_slowdown: 3, turns: 3 }
 
 type Shape = round | square
 
@@ -10,8 +13,6 @@ type Shape = round | square
 fn Shape.radius_at(self, x: F64, y: F64) -> F64 {
   if self == :round { (x * x + y * y).sqrt() } else { max(x.abs(), y.abs()) }
 }
-
-fn whole(x: F64) -> Int { x.round().to_int() else panic("the drawings fit") }
 
 // Every other corner is set back by the depth, so that a square has many edges too.
 fn Shape.outline(self, radius: Int, sides: Int, depth: Int = 0) -> Polygon {
@@ -44,8 +45,7 @@ fn Shape.hatching(self, radius: Int) -> List<Polygon> {
 }
 
 fn sheet_with(holes: [Polygon]) -> Polygon {
-  sheet = Polygon.rectangle("card", -200_000, -200_000, 200_000, 200_000)
-  Polygon { ..sheet, holes: holes.map(hole => hole.outline) }
+  punched(Polygon.rectangle("card", -200_000, -200_000, 200_000, 200_000), holes)
 }
 
 fn Shape.panel(self, ink_rows: Int, first_holes: Int, last_holes: Int) -> List<Layer> {
@@ -83,11 +83,7 @@ fn Shape.radii_of(self, corners: [Point]) -> List<F64> {
 }
 
 fn holds(name: Str, layers: [Layer], narrow: Size, wide: necks.Distance) -> Bool {
-  keeps_up(
-    name,
-    Job { layers, rules: [min_margin("ink", "card", narrow)] },
-    Job { layers, rules: [min_margin("ink", "card", wide)] },
-  )
+  passes_in_time(compare_margins(name, bound, layers, narrow, wide))
 }
 
 fn main() -> u8 {

@@ -4,14 +4,15 @@
 import math { tau }
 import necks { Point, Polygon }
 import random
-import ./timing { layers_of, timed }
+import ./shapes { layers_of, polar }
+import ./timing { Bound, compare_margins }
 
 // Each shape is in a square cell of this size.
 const cell = 400
 const edges_per_drawing = 20_000
 
 // Looking at the whole crowd for each pair takes many times as long as this allows.
-const max_slowdown = 10
+const bound = Bound { max_slowdown: 10, runs: 3 }
 
 // Specks leave most lines clear, and pads leave streets. Only shards overlap.
 type Artwork = lettering | pads | specks | shards
@@ -22,11 +23,6 @@ table Card | sides: Int | turn: F64 {
   askew    | 4          | 0.003
   diamond  | 4          | 0.125
   hexagon  | 6          | 0.061
-}
-
-fn polar(radius: F64, share: F64) -> (Int, Int) {
-  (x, y) = (radius * (tau * share).cos(), radius * (tau * share).sin())
-  (x.round().to_int() else panic("it's small"), y.round().to_int() else panic("it's small"))
 }
 
 fn Card.polygon(self, reach: Int) -> Polygon {
@@ -109,11 +105,8 @@ fn is_fast_enough(artwork: Artwork, card: Card) -> Bool {
   }
 
   layers = layers_of(ink, [card.polygon(reach)])
-  (passed, passing_time) = timed(layers, 1)
-  allowed = passing_time * max_slowdown
-  (spots, time) = timed(layers, reach / 2, allowed)
-  Console.print("{artwork}, {card}: {passing_time} to pass, and {time} to fail")
-  passed.is_empty() and not spots.is_empty() and time <= allowed
+  spots = compare_margins("{artwork}, {card}", bound, layers, 1, reach / 2)
+  spots.keeps_up and spots.easy.is_empty() and not spots.hard.is_empty()
 }
 
 fn main() -> u8 {

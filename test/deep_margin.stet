@@ -2,9 +2,10 @@
 // These are the owner's drawings, at their full size.
 
 import necks { Layer, Polygon }
-import ./timing { dot, layers_of, timed, turned }
+import ./shapes { dot, layers_of, turned }
+import ./timing { Bound, compare_margins }
 
-const max_slowdown = 10
+const bound = Bound { max_slowdown: 10, runs: 3 }
 
 fn dots() -> List<Layer> {
   ink = List.filled_by(100 * 100, i => dot(400 * (i % 100), 400 * (i / 100)))
@@ -23,15 +24,11 @@ fn squares() -> List<Layer> {
 // The failing margin has to give that many spots and findings, and its shortest line has to be as
 // long as the margin that passes.
 fn holds(name: Str, layers: [Layer], passing: Size, failing: Size, counts: (Int, Int)) -> Bool {
-  (passed, passing_time) = timed(layers, passing)
-  allowed = passing_time * max_slowdown
-  (spots, time) = timed(layers, failing, allowed)
-  findings = spots.sum(spot => spot.findings.size)
-  Console.print("{name}: {passing_time} to pass, and {time} for {findings} findings")
-  passed.is_empty()
-    and time <= allowed
-    and (spots.size, findings) == counts
-    and spots.map(spot => spot.line.length()).min() == F64(passing)
+  spots = compare_margins(name, bound, layers, passing, failing)
+  spots.keeps_up
+    and spots.easy.is_empty()
+    and (spots.hard.size, spots.hard.sum(spot => spot.findings.size)) == counts
+    and spots.hard.map(spot => spot.line.length()).min() == F64(passing)
 }
 
 fn main() -> u8 {

@@ -2,13 +2,14 @@
 // argument is roughly how many edges each drawing should have.
 
 import necks { Layer, Polygon, min_margin }
-import ./timing { layers_of }
+import ./shapes { layers_of }
+import ./timing { Bound, compare }
 
 const pitch = 100
 const margin = 30
 
 // Following each hole or piece against all the others would take hundreds of times as long.
-const max_slowdown = 6
+const bound = Bound { max_slowdown: 6, runs: 2 }
 
 // Each cell of the card has a hole, with a mark that's 10 from it. The card is one sheet, a tag for
 // each cell, or a sheet with a piece and another mark in each hole.
@@ -39,16 +40,8 @@ fn Card.layers(self, side: Int) -> List<Layer> {
   layers_of(ink, card)
 }
 
-// Returns how many spots there are, and the better of two times, since the machine may be busy.
-fn timed(layers: [Layer], ignore_holes: Bool) -> (Int, Duration) {
-  var count = 0, best: Duration = forever
-  for _ in 0..2 {
-    start = Clock.monotonic()
-    count = necks.check(layers, [min_margin("ink", "card", margin, ignore_holes)]).size
-    best = min(best, Clock.monotonic() - start)
-  }
-
-  (count, best)
+fn count_spots(layers: [Layer], ignore_holes: Bool) -> Int {
+  necks.check(layers, [min_margin("ink", "card", margin, ignore_holes)]).size
 }
 
 fn main() -> u8 {
@@ -63,11 +56,10 @@ fn main() -> u8 {
       }
     ).isqrt()
     layers = card.layers(side)
-    (_, usual) = timed(layers, false)
-    (count, time) = timed(layers, true)
-    Console.print("{card}: {usual} with its holes, and {time} without, for {count} spots")
+    counts =
+      compare("{card}", bound, () => count_spots(layers, false), () => count_spots(layers, true))
     expected = if card == :islands { side * side } else { 0 }
-    if count != expected or time > usual * max_slowdown { failures += 1 }
+    if counts.hard != expected or not counts.keeps_up { failures += 1 }
   }
 
   if failures == 0 { 0 } else { 1 }

@@ -2,7 +2,10 @@
 
 import necks { Layer, Polygon, Rule, min_margin, min_spacing, min_width }
 import random
-import ./timing { Job, keeps_up, layers_of, turned }
+import ./shapes { layers_of, turned }
+import ./timing { Bound, compare, passes_in_time }
+
+const bound = Bound { max_slowdown: 3, turns: 3 }
 
 // A bar is half as high as this, and the card reaches the border beyond them all.
 const pitch = 40
@@ -31,7 +34,9 @@ fn rules_at(scale: Size) -> List<Rule> {
 }
 
 fn holds(name: Str, neat: [Layer], ragged: [Layer], rules: [Rule]) -> Bool {
-  keeps_up(name, Job { layers: neat, rules }, Job { layers: ragged, rules })
+  passes_in_time(
+    compare(name, bound, () => necks.check(neat, rules), () => necks.check(ragged, rules))
+  )
 }
 
 fn owners_bars_hold(rows: Int, is_turned: Bool) -> Bool {

@@ -1,80 +1,69 @@
-// Draws and times for the scripts in this folder. They're scripts because time is simulated in a
-// test.
+// Times calls for the scripts in this folder. They're scripts because time is simulated in a test.
 
-import necks { Layer, Point, Polygon, Rule, Spot, min_margin }
+import necks { Distance, Layer, Problem, Spot, min_margin }
 
-pub fn layers_of(take ink: List<Polygon>, take card: List<Polygon>) -> List<Layer> {
-  [Layer { name: "ink", polygons: ink }, Layer { name: "card", polygons: card }]
-}
+// How many times as long as an easy call a hard one may take. The machine may be busy, so a call's
+// time is the best of some runs, and the two calls may take several turns.
+pub data Bound { max_slowdown: Int, runs: Int = 1, turns: Int = 1 }
 
-// An octagon that's 240 across.
-pub fn dot(x: Int, y: Int) -> Polygon {
-  corners: List<(Int, Int)> = [
-    (50, -120),
-    (120, -50),
-    (120, 50),
-    (50, 120),
-    (-50, 120),
-    (-120, 50),
-    (-120, -50),
-    (-50, -120),
-  ]
+// What the two calls returned, and whether the hard one kept to its bound.
+pub data Comparison<T> { easy: T, hard: T, keeps_up: Bool }
 
-  Polygon("dot", corners.map(((dx, dy)) => (x + dx, y + dy)))
-}
-
-// This also makes the drawing five times as large.
-pub fn turned(take layers: List<Layer>) -> List<Layer> {
-  for edit layer in layers {
-    for edit polygon in layer.polygons {
-      polygon.outline = turned_loop(polygon.outline)
-      polygon.holes = polygon.holes.map(hole => turned_loop(hole))
-    }
-  }
-
-  layers
-}
-
-fn turned_loop(corners: [Point]) -> List<Point> {
-  corners.map(p => Point(4 * p.x - 3 * p.y, 3 * p.x + 4 * p.y))
-}
-
-// Returns the spots, and the best of a few times, since the machine may be busy. It doesn't try
-// again after a time that's good enough.
-pub fn timed(
-  layers: [Layer],
-  margin: necks.Distance,
-  good_enough: Duration = 0s,
-) -> (List<Spot>, Duration) {
-  var spots = List<Spot>(), best: Duration = forever
-  for _ in 0..3 {
-    start = Clock.monotonic()
-    spots = necks.check(layers, [min_margin("ink", "card", margin)])
-    best = min(best, Clock.monotonic() - start)
-    if best <= good_enough { break }
-  }
-
-  (spots, best)
-}
-
-pub data Job { layers: [Layer], rules: [Rule] }
-
-// Whether two jobs both pass, and the second takes at most three times as long. They take turns,
-// and get a few tries, since the machine may be busy.
-pub fn keeps_up(name: Str, easy: Job, hard: Job) -> Bool {
-  for _ in 0..3 {
-    easy_time = easy.time_to_pass() else return false
-    hard_time = hard.time_to_pass() else return false
+pub fn compare<T: Owned>(
+  name: Str,
+  bound: Bound,
+  easy: fn() -> T fails Problem,
+  hard: fn() -> T fails Problem,
+) -> Comparison<T> {
+  var turn = 1
+  loop {
+    (easy_answer, easy_time) = timed(bound.runs, 0s, easy)
+    allowed = easy_time * bound.max_slowdown
+    (hard_answer, hard_time) = timed(bound.runs, allowed, hard)
     Console.print("{name}: {hard_time}, against {easy_time}")
-    if hard_time <= easy_time * 3 { return true }
-  }
+    if hard_time <= allowed or turn == bound.turns {
+      return Comparison { easy: easy_answer, hard: hard_answer, keeps_up: hard_time <= allowed }
+    }
 
+    turn += 1
+  }
+}
+
+// Compares a wide margin of the card around the ink with a narrow one.
+pub fn compare_margins(
+  name: Str,
+  bound: Bound,
+  layers: [Layer],
+  narrow: Distance,
+  wide: Distance,
+) -> Comparison<List<Spot>> {
+  compare(
+    name,
+    bound,
+    () => necks.check(layers, [min_margin("ink", "card", narrow)]),
+    () => necks.check(layers, [min_margin("ink", "card", wide)]),
+  )
+}
+
+// Whether the hard check kept up, and neither one found a spot.
+pub fn passes_in_time(checks: Comparison<List<Spot>>) -> Bool {
+  [spot, ..] = (checks.easy + checks.hard) else return checks.keeps_up
+  Console.print("it should pass, but: {spot}")
   false
 }
 
-fn Job.time_to_pass(self) -> Duration? {
-  start = Clock.monotonic()
-  [spot, ..] = necks.check(@layers, @rules) else return Clock.monotonic() - start
-  Console.print("it should pass, but: {spot}")
-  none
+// Returns a call's answer and its best time. It doesn't run again after a time that's good enough.
+fn timed<T: Owned>(
+  runs: Int,
+  good_enough: Duration,
+  call: fn() -> T fails Problem,
+) -> (T, Duration) {
+  var run = 1, best: Duration = forever
+  loop {
+    start = Clock.monotonic()
+    answer = call()
+    best = min(best, Clock.monotonic() - start)
+    if best <= good_enough or run == runs { return (answer, best) }
+    run += 1
+  }
 }

@@ -3,8 +3,10 @@
 import math { tau }
 import necks { Layer, Point, Polygon, Rule, min_spacing, min_width }
 import random
+import ./shapes { polar, whole }
+import ./timing { Bound, compare }
 
-const max_slowdown = 2
+const bound = Bound { max_slowdown: 2, turns: 5 }
 
 // The owner's drawing, at its full size.
 fn comb() -> List<Polygon> {
@@ -15,17 +17,11 @@ fn comb() -> List<Polygon> {
   teeth + [Polygon.rectangle("bar", 0, 0, 5_000_000, 1000)]
 }
 
-fn whole(x: F64) -> Int { x.round().to_int() else panic("it's small") }
-
-fn polar(x: Int, radius: F64, share: F64) -> (Int, Int) {
-  (x + whole(radius * (tau * share).cos()), whole(radius * (tau * share).sin()))
-}
-
 // A curved stroke whose inside is moved over, so that it tapers toward both ends.
 fn crescent(sides: Int) -> List<(Int, Int)> {
   shares = List.filled_by(sides + 1, i => 0.1 + 0.8 * F64(i) / F64(sides))
-  shares.map(share => polar(0, 2000.0, share))
-    + shares.reversed().map(share => polar(330, 1700.0, share))
+  shares.map(share => polar(2000.0, share))
+    + shares.reversed().map(share => polar(1700.0, share)).map(((x, y)) => (x + 330, y))
 }
 
 fn letter(edit rng: random.Rng) -> List<(Int, Int)> {
@@ -45,8 +41,8 @@ fn letter(edit rng: random.Rng) -> List<(Int, Int)> {
     else => {
       // A stem with a serif on each side of its foot, and a round-tipped spur at its top.
       spur = List
-        .filled_by(7, i => polar(700, 40.0, F64(i) / 12.0 - 0.25))
-        .map(((x, y)) => (x, y + 1900))
+        .filled_by(7, i => polar(40.0, F64(i) / 12.0 - 0.25))
+        .map(((x, y)) => (x + 700, y + 1900))
       foot: List<(Int, Int)> = [
         (-300, 2000),
         (-300, -1800),
@@ -84,22 +80,15 @@ fn necklace(count: Int, radius: F64) -> List<Polygon> {
   for i in 0..count {
     for (along, reach) in [(0.0, 15.0), (10.0, 150.0), (350.0, 150.0), (360.0, 15.0)] {
       share = (500.0 * F64(i) + along) / radius / tau
-      outside.push(polar(0, radius + reach, share))
-      inside.push(polar(0, radius - reach, share))
+      outside.push(polar(radius + reach, share))
+      inside.push(polar(radius - reach, share))
     }
   }
 
   [Polygon("necklace", outside + inside.reversed())]
 }
 
-fn time_of(call: fn() -> Size fails necks.Problem) -> (Size, Duration) {
-  start = Clock.monotonic()
-  count = call()
-  (count, Clock.monotonic() - start)
-}
-
-// The machine may be busy, so the calls take turns, and there are a few tries. The allowance has to
-// forgive that many spots.
+// The allowance has to forgive that many spots.
 fn holds(
   name: Str,
   take polygons: List<Polygon>,
@@ -108,18 +97,24 @@ fn holds(
   tips: Size,
 ) -> Bool {
   layers: List<Layer> = [Layer { name: "ink", polygons }]
-  for _ in 0..5 {
-    (all, plain_time) = time_of(() => necks.check(layers, plain).size)
-    (reported, check_time) = time_of(() => necks.check(layers, allowing).size)
-    (forgiven, list_time) = time_of(() => necks.forgiven(layers, allowing).size)
-    Console.print(
-      "{name}: {plain_time} for {all} spots, {check_time} to forgive {forgiven}, and {list_time} to list them"
-    )
-    if forgiven != tips or reported + forgiven != all { return false }
-    if max(check_time, list_time) <= plain_time * max_slowdown { return true }
-  }
+  reported = compare(
+    "{name}, checked",
+    bound,
+    () => necks.check(layers, plain).size,
+    () => necks.check(layers, allowing).size,
+  )
 
-  false
+  forgiven = compare(
+    "{name}, listed",
+    bound,
+    () => necks.check(layers, plain).size,
+    () => necks.forgiven(layers, allowing).size,
+  )
+
+  reported.keeps_up
+    and forgiven.keeps_up
+    and forgiven.hard == tips
+    and reported.hard + forgiven.hard == reported.easy
 }
 
 fn width(allowance: necks.Distance) -> Rule { min_width("ink", 100, 20, allowance) }

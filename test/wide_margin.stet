@@ -3,13 +3,14 @@
 
 import necks { Polygon }
 import random
-import ./timing { layers_of, timed }
+import ./shapes { layers_of, punched }
+import ./timing { Bound, compare_margins }
 
 const side = 2400
 const wide = 2 * side
 
 // Comparing every two edges of a crowd takes over ten times as long.
-const max_slowdown = 5
+const bound = Bound { max_slowdown: 5, runs: 3 }
 
 // A crowd is many small shapes that fill a square of that side. Only shards overlap.
 type Crowd = pads | stripes | shards
@@ -47,17 +48,10 @@ fn Role.polygons(self, crowd: Crowd) -> (List<Polygon>, List<Polygon>) {
   }
 }
 
-fn punched(polygon: Polygon, holes: [Polygon]) -> Polygon {
-  Polygon { ..polygon, holes: holes.map(hole => hole.outline) }
-}
-
 fn is_as_fast(crowd: Crowd, role: Role) -> Bool {
   (ink, card) = role.polygons(crowd)
-  layers = layers_of(ink, card)
-  (narrow_spots, narrow_time) = timed(layers, 1)
-  (wide_spots, wide_time) = timed(layers, wide)
-  Console.print("{crowd} as {role}: {narrow_time} at a margin of 1, and {wide_time} at {wide}")
-  narrow_spots.size == wide_spots.size and wide_time <= narrow_time * max_slowdown
+  spots = compare_margins("{crowd} as {role}", bound, layers_of(ink, card), 1, wide)
+  spots.keeps_up and spots.easy.size == spots.hard.size
 }
 
 fn main() -> u8 {
