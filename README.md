@@ -203,9 +203,9 @@ Three rules take 1 to 3 seconds on 100,000 edges, and 10 to 35 seconds and about
 even with trouble everywhere (bench/main.stet).
 - A wide margin that passes takes about as long as a narrow one, and seldom half as long again,
   whether the outlines are round, level or turned. That's under a second on 100,000 edges, and 3
-  seconds on 360,000 (test/clear_margin.stet).
+  seconds on 360,000 (test/margin_spans_clear_space.stet).
 - A margin that fails 25 or 30 rows deep into 100,000 edges of lettering, dots or pads takes 1 to 5
-  seconds, whichever way the card's edges run (test/deep_margin.stet times some).
+  seconds, whichever way the card's edges run (test/margin_fails_on_grids.stet times some).
 - Hatching with ragged ends takes up to half as long again as with even ones, slanted or level, or
   twice as long where it zigzags. Three rules take 1.5 seconds on 25,000 bars, and 6 on 100,000
   (test/ragged_hatching.stet).

@@ -1,5 +1,5 @@
-// What it costs to judge a margin's pair of edges mustn't grow with the crowd that lies around
-// them, whatever the artwork is and whichever way the card's edges run.
+// A margin that fails deep into a crowd mustn't cost more for each pair of edges as the crowd
+// around them grows, whatever the artwork is and whichever way the card's edges run.
 
 import math { tau }
 import necks { Point, Polygon }

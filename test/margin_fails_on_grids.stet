@@ -1,5 +1,5 @@
-// A margin that fails deep into a crowded drawing mustn't take much longer than one that passes.
-// These are the owner's drawings, at their full size.
+// A margin that fails many rows deep into a full-size grid of dots or squares mustn't take much
+// longer than one that passes, and has to give just the expected findings.
 
 import necks { Layer, Polygon }
 import ./shapes { dot, layers_of, turned }

@@ -1,4 +1,5 @@
-// A wide margin with nothing in it mustn't take over three times as long as a narrow one.
+// A wide margin that spans the clear space between two layers, and passes, mustn't take over three
+// times as long as a narrow one.
 
 import math { tau }
 import necks { Layer, Point, Polygon }
