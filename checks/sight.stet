@@ -262,22 +262,22 @@ fn Beam.shorter_line(self, best: Measure?, blockers: Blockers, limit: Int) -> Me
   shortest
 }
 
-// Returns what a shadow leaves of a forward part, with the later piece first.
+// Returns what a shadow leaves of a forward part, with the later remnant first.
 fn outside_of(shadow: Segment, part: Segment) -> List<Segment> {
   spec is_sound = part.is_sound() and part.course().heading() == 1 and shadow.is_part_of(part)
 
   claim if is_sound { are_forward_parts(result, part) }
   claim every point: Point {
     if is_sound and part.spans(point) and not shadow.spans(point) {
-      any piece in result { piece.spans(point) }
+      any remnant in result { remnant.spans(point) }
     }
   }
 
-  proof if is_sound { pieces_surround(shadow, part) }
-  var pieces = List<Segment>()
-  if shadow.end.is_before(part.end) { pieces.push(Segment { ..part, start: shadow.end }) }
-  if part.start.is_before(shadow.start) { pieces.push(Segment { ..part, end: shadow.start }) }
-  pieces
+  proof if is_sound { remnants_surround(shadow, part) }
+  var remnants = List<Segment>()
+  if shadow.end.is_before(part.end) { remnants.push(Segment { ..part, start: shadow.end }) }
+  if part.start.is_before(shadow.start) { remnants.push(Segment { ..part, end: shadow.start }) }
+  remnants
 }
 
 fn beats(line: Measure, rival: Measure?, limit: Int) -> Bool {

@@ -61,7 +61,8 @@ pub fn Bounds.joined(self, other: Bounds) -> Bounds {
   }
 }
 
-pub fn Bounds.within(self, other: Bounds) -> Bounds {
+// If the two don't meet, its sides are the wrong way around, and as far apart as the two are.
+pub fn Bounds.intersection(self, other: Bounds) -> Bounds {
   Bounds {
     left: max(@left, other.left),
     bottom: max(@bottom, other.bottom),
@@ -111,7 +112,7 @@ pub inline fn Bounds.may_be_near(self, other: Bounds, distance: Int) -> Bool {
 
 // The gap between two in x, plus the gap in y.
 pub fn Bounds.gap_to(self, other: Bounds) -> i128 {
-  (width, height) = @within(other).extent()
+  (width, height) = @intersection(other).extent()
   max(-width, 0) + max(-height, 0)
 }
 

@@ -3,14 +3,19 @@
 
 part of nearby
 
-// It takes this many long entries to make a patch of hatching. One in so many may also run across
-// it and be ignored, as the side of a card is.
+// It takes this many long entries to make a patch of hatching.
 const min_patch_size = 32
+
+// An entry that runs across the lanes is ignored, as the side of a card is, if there are more than
+// this many long ones for each that does.
+const long_per_crossing = 32
 
 // This many entries, evenly spaced, are enough to tell where most of them are.
 const samples = 8
 
-fn is_long(part: F64, whole: F64) -> Bool { 4.0 * part > whole }
+// Whether an entry is longer than one branch's share of the whole, so that it would reach into
+// another branch wherever the cuts fell.
+fn is_long(part: F64, whole: F64) -> Bool { F64(branch_count) * part > whole }
 
 // Returns the entry that's halfway through them by weight, which is usually of the commonest long
 // kind. The very longest may be the side of a card, which runs another way.
@@ -37,11 +42,11 @@ fn Entry.way_to(self, other: Entry) -> (F64, F64) {
 }
 
 // Sorts entries so that each run of them overlaps the others as little as it can.
-fn sort_for_dividing(edit entries: [Entry], whole: Outline) {
+fn sort_for_dividing(edit entries: [Entry], whole: Cover) {
   claim is_permutation(entries, old entries)
 
   lanes = if core_of(entries, whole.bounds) is some(core) {
-    lanes_for(core, outline_of(core))
+    lanes_for(core, cover_of(core))
   } else {
     lanes_for(entries, whole)
   }
@@ -70,9 +75,9 @@ fn core_of(entries: [Entry], bounds: Bounds) -> List<Entry>? {
 
 // Long entries overlap however far apart their middles are, unless they're divided side by side.
 // This returns the way that those cuts should run, or none if the middles are a good enough guide.
-fn lanes_for(entries: [Entry], outline: Outline) -> Heading? {
-  if not outline.has_long_entries { return none }
-  strip = outline.strip
+fn lanes_for(entries: [Entry], cover: Cover) -> Heading? {
+  if not cover.has_long_entries { return none }
+  strip = cover.strip
   (length, width) = strip.size()
   var long_count = 0, crossing_count = 0
   for entry in entries {
@@ -81,7 +86,7 @@ fn lanes_for(entries: [Entry], outline: Outline) -> Heading? {
     crossing_count += Int(is_long(across, width))
   }
 
-  if crossing_count * min_patch_size < long_count { return strip.heading }
+  if crossing_count * long_per_crossing < long_count { return strip.heading }
   if long_count < min_patch_size { return none }
 
   // No lanes suit two patches that run different ways, so they're parted first. The cuts are square

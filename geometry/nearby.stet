@@ -11,6 +11,7 @@ import ./plane { Point }
 import ./segment { Segment }
 
 const max_entries = 8
+const branch_count = 4
 
 // The points that are on a segment or less than a distance from it, and are inside the bounds.
 pub type Area { diagonal: Diagonal, strip: Strip, distance: Int, bounds: Bounds }
@@ -94,7 +95,7 @@ pub fn Area.between(a: Segment, b: Segment, distance: Int) -> Area {
     bounds.joined_holds_line(a, b, near_a.diagonal, near_b.diagonal, both, line, point)
   }
 
-  Area { ..near_a, bounds: both.within(near_a.bounds).within(near_b.bounds) }
+  Area { ..near_a, bounds: both.intersection(near_a.bounds).intersection(near_b.bounds) }
 }
 
 pub spec fn joins_within(line: Segment, a: Segment, b: Segment, distance: Int) -> Bool {
@@ -145,12 +146,12 @@ pub fn Index.new(segments: [Segment]) -> Index {
   var entries =
     List.filled_by(segments.size, i => Entry { diagonal: Diagonal.of(segments[i]), position: i })
   if entries.size <= max_entries { return Index { root: :entries(entries) } }
-  whole = outline_of(entries)
+  whole = cover_of(entries)
   Index { root: divide(edit entries, whole) }
 }
 
-// Each level has at most a quarter of the entries of the one above, so the recursion is shallow.
-fn divide(edit entries: [Entry], whole: Outline) -> Content {
+// The branches share the entries evenly, so the recursion is shallow.
+fn divide(edit entries: [Entry], whole: Cover) -> Content {
   decreases entries.size
   claim every entry: Entry { entries.has(entry) == (old entries).has(entry) }
   claim every entry: Entry { has_entry(result, entry) == (old entries).has(entry) }
@@ -159,16 +160,16 @@ fn divide(edit entries: [Entry], whole: Outline) -> Content {
   sort_for_dividing(edit entries, whole)
 
   var branches = List<Branch>()
-  for part in 0..4 {
+  for part in 0..branch_count {
     invariant every entry: Entry {
       (any branch in branches { has_entry(branch.content, entry) })
-        == entries[..entries.size * part / 4].has(entry)
+        == entries[..entries.size * part / branch_count].has(entry)
     }
 
-    (from, to) = (entries.size * part / 4, entries.size * (part + 1) / 4)
-    outline = outline_of(entries[from..to])
-    content = divide(edit entries[from..to], outline)
-    branches.push(Branch { bounds: outline.bounds, strip: outline.strip, content })
+    (from, to) = (entries.size * part / branch_count, entries.size * (part + 1) / branch_count)
+    cover = cover_of(entries[from..to])
+    content = divide(edit entries[from..to], cover)
+    branches.push(Branch { bounds: cover.bounds, strip: cover.strip, content })
     prove every entry: Entry {
       entries[..to].has(entry) == (entries[..from].has(entry) or entries[from..to].has(entry))
     }
@@ -177,11 +178,12 @@ fn divide(edit entries: [Entry], whole: Outline) -> Content {
   :branches(branches)
 }
 
-data Outline { bounds: Bounds, strip: Strip, has_long_entries: Bool }
+// The bounds and the strip that cover some entries.
+data Cover { bounds: Bounds, strip: Strip, has_long_entries: Bool }
 
 // Long entries give the strip their own direction. Short ones may make up a curve, so it then runs
 // from the first to the last, as their parent sorted them.
-fn outline_of(entries: [Entry]) -> Outline {
+fn cover_of(entries: [Entry]) -> Cover {
   claim every entry in entries { is_covered(entry, result.bounds, result.strip) }
 
   (first, last) = (entries[0], entries[entries.size - 1])
@@ -195,7 +197,7 @@ fn outline_of(entries: [Entry]) -> Outline {
   step = if has_long_entries { leader_of(entries).diagonal.step() } else { first.way_to(last) }
   var strip = Strip(Heading(step), first.diagonal)
   for entry in entries[1..] { strip.take_in(entry.diagonal) }
-  Outline { bounds, strip, has_long_entries }
+  Cover { bounds, strip, has_long_entries }
 }
 
 // Whether some point of one segment is on the other, or less than the distance from it.

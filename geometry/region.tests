@@ -71,7 +71,7 @@ test "a boundary goes once around just what's solid and not cut" (seed: u32) {
   expect fill(edges.reversed()) == edges
 }
 
-test "more pieces may be open at once than fit in a block" {
+test "more fragments may be open at once than fit in a block" {
   var rng = random.new(each(1, 2, 3))
   var bars = List<Segment>(), halves = List<Segment>()
   for row in 0..2 * max_block_size {
@@ -85,7 +85,7 @@ test "more pieces may be open at once than fit in a block" {
   expect edges.size == bars.size and Set.of(edges) == Set.of(bars)
 }
 
-test "more pieces may meet at a point than fit in a block" {
+test "more fragments may meet at a point than fit in a block" {
   side = each(-1, 1)
   rays =
     List.filled_by(max_block_size, i => ring([(0, 0), (side * 9, 2 * i), (side * 9, 2 * i + 1)]))

@@ -114,34 +114,36 @@ pub fn is_measured(kind: Kind, ink: [Polygon], card: [Polygon], place: Place) ->
   }
 }
 
-// Cuts the sides wherever they meet, keeps the pieces that have the region on just their left, and
-// joins those that carry straight on.
+// Cuts the sides wherever they meet, keeps the fragments that have the region on just their left,
+// and joins those that carry straight on.
 pub fn boundary(sides: [Side], is_inside: fn(Place) -> Bool) -> List<Side> {
-  var pieces = List<Side>()
+  var fragments = List<Side>()
   for side in sides {
     stops = sides.flat_map(other => side.contacts(other)).sorted_by(place => side.share(place))
     for i in 1..stops.size {
       cut = Side { from: stops[i - 1], to: stops[i] }
       if cut.length() < tolerance { continue }
       is_left_inside = is_inside(cut.at(0.5, 1e-8))
-      piece = if is_left_inside { cut } else { cut.reversed() }
+      fragment = if is_left_inside { cut } else { cut.reversed() }
       if is_left_inside != is_inside(cut.at(0.5, -1e-8))
-          and not pieces.any(other => other.matches(piece)) {
-        pieces.push(piece)
+          and not fragments.any(other => other.matches(fragment)) {
+        fragments.push(fragment)
       }
     }
   }
 
-  for vertex in pieces.map(piece => piece.to) {
-    if pieces.count(piece => is_same(piece.to, vertex)) != 1 { continue }
-    arriving = pieces.find_where(piece => is_same(piece.to, vertex)) else panic("it was counted")
-    leaving = pieces.find_where(piece => is_same(piece.from, vertex)) else panic("loops are closed")
-    joined = Side { from: pieces[arriving].from, to: pieces[leaving].to }
+  for vertex in fragments.map(fragment => fragment.to) {
+    if fragments.count(fragment => is_same(fragment.to, vertex)) != 1 { continue }
+    arriving =
+      fragments.find_where(fragment => is_same(fragment.to, vertex)) else panic("it was counted")
+    leaving = fragments.find_where(fragment => is_same(fragment.from, vertex))
+      else panic("loops are closed")
+    joined = Side { from: fragments[arriving].from, to: fragments[leaving].to }
     if joined.has(vertex) {
-      pieces[arriving] = joined
-      pieces.remove(leaving)
+      fragments[arriving] = joined
+      fragments.remove(leaving)
     }
   }
 
-  pieces
+  fragments
 }

@@ -156,8 +156,8 @@ spec fn are_forward_parts(parts: [Segment], whole: Segment) -> Bool {
   every part in parts { part.is_part_of(whole) and part.course().heading() == 1 }
 }
 
-// A point that isn't in a shadow is in the piece before it or the piece after it.
-proof fn pieces_surround(shadow: Segment, whole: Segment) {
+// A point that isn't in a shadow is in the remnant before it or the remnant after it.
+proof fn remnants_surround(shadow: Segment, whole: Segment) {
   require whole.is_sound() and whole.course().heading() == 1 and shadow.is_part_of(whole)
 
   spec before = Segment { ..whole, end: shadow.start }
