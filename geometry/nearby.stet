@@ -2,13 +2,12 @@
 
 part grouping
 
-import ./bounds {
-  Bounds, Diagonal, Heading, Strip, around, bounds_are_reached, meets_all_through,
-  near_segments_seem_near, strip_reaches,
-}
+import ./bounds { Bounds, around }
+import ./diagonal { Diagonal, joined_holds_line, meets_all_through, near_segments_seem_near }
 import ./measure { are_closer_than, are_near }
 import ./plane { Point }
 import ./segment { Segment }
+import ./strip { Heading, Strip, bounds_are_reached, strip_reaches }
 
 const max_entries = 8
 const branch_count = 4
@@ -92,7 +91,7 @@ pub fn Area.between(a: Segment, b: Segment, distance: Int) -> Area {
     }
   } by {
     segment.ends_are_near(line, point, distance)
-    bounds.joined_holds_line(a, b, near_a.diagonal, near_b.diagonal, both, line, point)
+    joined_holds_line(a, b, near_a.diagonal, near_b.diagonal, both, line, point)
   }
 
   Area { ..near_a, bounds: both.intersection(near_a.bounds).intersection(near_b.bounds) }
