@@ -7,8 +7,7 @@
 import ./nearby { Index }
 import ./plane { Point }
 import ./segment { Segment }
-
-const max_block_size = 256
+import ./sweep { Stop, Sweep, next_below }
 
 // How many times the solid loops, and the cutting loops, go counterclockwise around a place.
 data Winding { solid: Int = 0, cut: Int = 0 }
@@ -22,22 +21,15 @@ fn Winding.is_filled(self) -> Bool { @solid != 0 and @cut == 0 }
 // A forward segment that nothing crosses. Stepping from its right to its left adds the change.
 data Fragment { segment: Segment, change: Winding }
 
-// A fragment that the sweep has begun and not finished. If it's on the boundary, it's part of the
-// edge at that position.
-data OpenFragment { fragment: Size, left: Winding, edge: Size? }
-
 // Returns the boundary of the area that the loops go around, in either direction.
 pub fn fill(loops: [Segment]) -> List<Segment> { subtract(loops, []) }
 
 // Returns the boundary of the area that the solid loops go around and the cutting loops don't.
 pub fn subtract(solids: [Segment], cutters: [Segment]) -> List<Segment> {
-  fragments = without_overlaps(cut_into_fragments(solids, cutters, _ => 1))
-
-  // A vertical line sweeps from left to right. It leans a little, so that it meets the points in
-  // their sorted order, and the left of a forward fragment is always above it.
-  var sweep = Sweep {}
-  for vertex in vertices_of(fragments) { _ = sweep.pass(vertex, fragments) }
-  sweep.edges
+  (segments, changes) = without_overlaps(cut_into_fragments(solids, cutters, _ => 1))
+  var tracer = Tracer { segments, changes }
+  for stop in Sweep(segments) { tracer.pass(stop) }
+  tracer.edges
 }
 
 // A boundary with a number for each edge, which says what part of the region is on its left.
@@ -47,11 +39,11 @@ pub data Numbered { edges: [Segment], numbers: List<Size> }
 pub fn overlaps(a: Numbered, b: Numbered) -> Set<(Size, Size)> {
   // A part's edges go around it once more than its number, so a winding tells which part it's in.
   numbers = a.numbers + b.numbers
-  fragments = without_overlaps(cut_into_fragments(a.edges, b.edges, i => numbers[i] + 1))
+  (segments, changes) = without_overlaps(cut_into_fragments(a.edges, b.edges, i => numbers[i] + 1))
 
   var lefts = List<Winding>(), pairs = Set<(Size, Size)>()
-  for i, below in fragments_below(fragments) {
-    left = (below.map(other => lefts[other]) else Winding {}).plus(fragments[i].change)
+  for i, below in next_below(segments) {
+    left = (below.map(other => lefts[other]) else Winding {}).plus(changes[i])
     if left.solid > 0 and left.cut > 0 { _ = pairs.add((left.solid - 1, left.cut - 1)) }
     lefts.push(left)
   }
@@ -62,20 +54,7 @@ pub fn overlaps(a: Numbered, b: Numbered) -> Set<(Size, Size)> {
 // For each of a boundary's edges, returns the one that's next below its first point in sorted
 // order.
 pub fn edges_below(boundary: [Segment]) -> List<Size?> {
-  fragments_below(boundary.map(edge => Fragment { segment: edge.forward(), change: Winding {} }))
-}
-
-fn fragments_below(fragments: [Fragment]) -> List<Size?> {
-  var sweep = Sweep {}, found = List<Size?>()
-  for vertex in vertices_of(fragments) {
-    var below = sweep.pass(vertex, fragments)
-    for fragment in found.size..sweep.next_fragment {
-      found.push(below)
-      below = fragment
-    }
-  }
-
-  found
+  next_below(boundary.map(edge => edge.forward()))
 }
 
 // Cuts the segments wherever they meet each other. Each counts for the turns that its position is
@@ -113,104 +92,60 @@ fn cut_into_fragments(
 }
 
 // Sorts the fragments by their start and then from bottom to top, and adds up those that coincide.
-fn without_overlaps(take fragments: List<Fragment>) -> List<Fragment> {
+// Returns their segments, and the change across each.
+fn without_overlaps(take fragments: List<Fragment>) -> (List<Segment>, List<Winding>) {
   fragments.sort_with((a, b) => {
     order = a.segment.start.compare(b.segment.start)
     order < 0 or (order == 0 and a.segment.direction().cross(b.segment.direction()).sign() > 0)
   })
 
-  var merged = List<Fragment>()
+  var segments = List<Segment>(), changes = List<Winding>()
   for fragment in take fragments {
-    if edit merged.last() is some(last)
-        and last.segment.start == fragment.segment.start
-        and last.segment.end == fragment.segment.end {
-      last.change = last.change.plus(fragment.change)
+    Fragment { segment, change } = take fragment
+    if segments.last() is some(last) and last.start == segment.start and last.end == segment.end {
+      changes[changes.size - 1] = changes[changes.size - 1].plus(change)
     } else {
-      merged.push(fragment)
+      segments.push(segment)
+      changes.push(change)
     }
   }
 
-  merged
+  (segments, changes)
 }
 
-fn vertices_of(fragments: [Fragment]) -> List<Point> {
-  var vertices = List<Point>()
-  for fragment in fragments {
-    vertices.push(fragment.segment.start)
-    vertices.push(fragment.segment.end)
-  }
-
-  vertices.sort_with((a, b) => a.is_before(b))
-  vertices.dedup()
-  vertices
-}
-
-type Sweep {
-  next_fragment: Size = 0,
-  // The open fragments, from bottom to top. They're kept in blocks, so that a change doesn't have
-  // to shift them all. Only the first block may be empty.
-  blocks: List<List<OpenFragment>> = [[]],
+// Follows a sweep over the fragments, and makes edges of those that are filled on just one side.
+type Tracer {
+  segments: [Segment],
+  changes: [Winding],
+  traced: List<Traced> = [],
   edges: List<Segment> = [],
 }
 
-// Replaces the open fragments that end at a vertex with those that start there, and returns the
-// fragment that's next below it.
-fn Sweep.pass(edit self, vertex: Point, fragments: [Fragment]) -> Size? {
-  block = @gather_block(vertex, fragments)
-  edit open = @blocks[block]
-  first = open.partition_point(other => other.is_below(vertex, fragments))
-  var end = first, arriving = List<Size>()
-  while end < open.size and fragments[open[end].fragment].segment.end == vertex {
-    if open[end].edge is some(edge) { arriving.push(edge) }
-    end += 1
-  }
+// A fragment that the sweep has reached. If it's on the boundary, it's part of the edge at that
+// position.
+data Traced { left: Winding, edge: Size? }
 
-  below: OpenFragment? = if first == 0 { none } else { open[first - 1] }
-  var winding = below?.left else Winding {}
-  var starting = List<OpenFragment>(), leaving = List<Segment>()
-  while fragments.get(@next_fragment) is some(fragment) and fragment.segment.start == vertex {
-    left = winding.plus(fragment.change)
+fn Tracer.pass(edit self, stop: Stop) {
+  var winding = stop.below.map(at => @traced[at].left) else Winding {}
+  var leaving = List<Segment>()
+  for at in stop.from..stop.to {
+    left = winding.plus(@changes[at])
     var edge: Size? = none
     if left.is_filled() != winding.is_filled() {
       edge = @edges.size + leaving.size
-      leaving.push(if left.is_filled() { fragment.segment } else { fragment.segment.reversed() })
+      leaving.push(if left.is_filled() { @segments[at] } else { @segments[at].reversed() })
     }
 
-    starting.push(OpenFragment { fragment: @next_fragment, left, edge })
+    @traced.push(Traced { left, edge })
     winding = left
-    @next_fragment += 1
   }
 
+  arriving = stop.ending.filter_map(at => @traced[at].edge)
   if arriving is [edge] and leaving is [next] and try_extend(edit @edges[edge], next) {
-    for edit started in starting { started.edge = started.edge.map(_ => edge) }
+    for edit started in @traced[stop.from..] { started.edge = started.edge.map(_ => edge) }
   } else {
     @edges.append(leaving)
   }
-
-  open.replace_range(first, end, starting)
-  if open.size > max_block_size {
-    upper = open.split_off(open.size / 2)
-    @blocks.insert(block + 1, upper)
-  }
-
-  below?.fragment
-}
-
-// Returns the block that has the fragment just below a vertex, after moving into it all the
-// fragments that end there.
-fn Sweep.gather_block(edit self, vertex: Point, fragments: [Fragment]) -> Size {
-  block = @blocks[1..].partition_point(open => open[0].is_below(vertex, fragments))
-  while block + 1 < @blocks.size
-      and fragments[@blocks[block + 1][0].fragment].segment.end == vertex {
-    next = @blocks.remove(block + 1)
-    @blocks[block].append(next)
-  }
-
-  block
-}
-
-fn OpenFragment.is_below(self, vertex: Point, fragments: [Fragment]) -> Bool {
-  fragments[@fragment].segment.line.side_of(vertex) > 0
 }
 
 // Lengthens an edge by the next fragment of the boundary, if that carries straight on.

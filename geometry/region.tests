@@ -1,4 +1,5 @@
 import random
+import ./sweep { max_block_size }
 
 fn ring(corners: [(Int, Int)]) -> List<Segment> {
   loop_through(corners.map(((x, y)) => Point(x, y)))
