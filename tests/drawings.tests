@@ -4,6 +4,7 @@
 import math { tau }
 import necks { Layer, Point, Polygon, Rule }
 import random
+import ./helpers { ink_on_card, margin_of }
 
 pub type Kind = width | spacing | margin
 
@@ -11,7 +12,7 @@ pub fn rule_of(kind: Kind, distance: necks.Distance, angle: necks.Degrees) -> Ru
   match kind {
     :width => necks.min_width("ink", distance, angle)
     :spacing => necks.min_spacing("ink", distance, angle)
-    :margin => necks.min_margin("ink", "card", distance)
+    :margin => margin_of(distance)
   }
 }
 
@@ -24,7 +25,7 @@ pub fn random_layers(edit rng: random.Rng) -> List<Layer> {
     card.push(Polygon.rectangle("sheet", -1, 0, 17, 18).with_hole(hole))
   }
 
-  [Layer { name: "ink", polygons: ink }, Layer { name: "card", polygons: card }]
+  ink_on_card(ink, card)
 }
 
 // Large drawings. A crowd has hundreds of overlapping shapes, with long slanted bars among them. A
@@ -52,7 +53,7 @@ pub fn large_layers(edit rng: random.Rng, layout: Layout) -> List<Layer> {
   holes = scattered(edit rng, "hole", 30, width, height).map(hole => hole.outline)
   sheet = Polygon.rectangle("sheet", -width - 1, -height - 2, width + 3, height + 5)
   card = scattered(edit rng, "card", 30, width, height) + [Polygon { ..sheet, holes }]
-  [Layer { name: "ink", polygons: ink }, Layer { name: "card", polygons: card }]
+  ink_on_card(ink, card)
 }
 
 // A few dozen shapes, with room to see between them, on a card that has a few holes and whose edges
@@ -62,10 +63,7 @@ pub fn crowded_card(edit rng: random.Rng) -> List<Layer> {
   holes = scattered(edit rng, "hole", rng.below(3), 20, 20).map(hole => hole.outline)
   lean = if rng.chance(0.5) { 0 } else { rng.below(12) }
   sheet = Polygon("sheet", [(-21 - lean, -21), (28, -21 - lean), (28 + lean, 28), (-21, 28 + lean)])
-  [
-    Layer { name: "ink", polygons: ink },
-    Layer { name: "card", polygons: [Polygon { ..sheet, holes }] },
-  ]
+  ink_on_card(ink, [Polygon { ..sheet, holes }])
 }
 
 // A few shapes anywhere, and a sheet with a hole in each quarter. A hole may touch the rim, but
@@ -79,7 +77,7 @@ pub fn punched_card(edit rng: random.Rng) -> List<Layer> {
 
   sheet = Polygon { ..Polygon.rectangle("sheet", -8, -8, 8, 8), holes }
   ink = scattered(edit rng, "ink", 1 + rng.below(5), 8, 8)
-  [Layer { name: "ink", polygons: ink }, Layer { name: "card", polygons: [sheet] }]
+  ink_on_card(ink, [sheet])
 }
 
 // They start up to the width and the height away from the origin, on either side.

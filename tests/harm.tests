@@ -8,6 +8,7 @@ import random
 import ./drawings {
   Kind, circle, random_convex, random_star, random_triangle, rule_of, stroke, turn,
 }
+import ./helpers { ink_alone, ink_on_card }
 
 // Returns the square of the distance from p to the edge from a to b, as a fraction.
 fn squared_distance(p: Point, a: Point, b: Point) -> (Int, Int) {
@@ -82,7 +83,7 @@ fn layers_for(kind: Kind, a: [Point], b: [Point]) -> List<Layer> {
   }
 
   card = Polygon { ..sheet, holes: [copy b] }
-  [Layer { name: "ink", polygons: ink }, Layer { name: "card", polygons: [card] }]
+  ink_on_card(ink, [card])
 }
 
 test "two triangles fail just when they're too close, by their true distance" (
@@ -122,7 +123,7 @@ test "two ragged pieces or holes are reported at their true distance" (seed: u32
 
   limit = (numerator / denominator).isqrt() + 1 + rng.below(3)
   rule = rule_of(if is_hole { :width } else { :spacing }, limit, 0)
-  found = necks.check([Layer { name: "ink", polygons }], [rule]).flat_map(spot => spot.findings)
+  found = necks.check(ink_alone(polygons), [rule]).flat_map(spot => spot.findings)
   expect found.any(finding => {
     has_square(finding.line, (numerator, denominator))
       and (finding.line.from().x() < 8.5) != (finding.line.to().x() < 8.5)
@@ -160,7 +161,7 @@ test "two dents of one piece fail just when they're too close, by their true dis
     Polygon { label: "waist", outline: lower + upper }
   }
 
-  layers: List<Layer> = [Layer { name: "ink", polygons: [piece] }]
+  layers = ink_alone([piece])
   expect_distance(least(squared_distances(lower, upper)), rng.below(9), limit => {
     lines_of(layers, if is_inlet { :spacing } else { :width }, limit)
       .filter(line => (line.from().y() < 8.5) != (line.to().y() < 8.5))
@@ -203,10 +204,7 @@ test "a margin around a jagged shape fails just when it's too small, by its true
     (Polygon { label: "logo", outline: small }, Polygon { label: "badge", outline: large })
   }
 
-  layers: List<Layer> = [
-    Layer { name: "ink", polygons: [ink] },
-    Layer { name: "card", polygons: [card] },
-  ]
+  layers = ink_on_card([ink], [card])
 
   nearest = least(squared_distances(small, large))
   expect_distance(nearest, rng.below(9), limit => lines_of(layers, :margin, limit))
@@ -224,7 +222,7 @@ fn spots_across(outline: [Point], is_hole: Bool, limit: necks.Distance) -> List<
   }
 
   rule = rule_of(if is_hole { :spacing } else { :width }, limit, 0)
-  necks.check([Layer { name: "ink", polygons: [shape] }], [rule])
+  necks.check(ink_alone([shape]), [rule])
 }
 
 test "a round pad, hole or stroke is judged by its diameter" (

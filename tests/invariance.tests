@@ -3,6 +3,7 @@
 import necks { Layer, Point, Polygon, Spot }
 import random
 import ./drawings { Kind, random_layers, random_star, rule_of }
+import ./helpers { ink_alone }
 
 fn moved(take layers: List<Layer>, move: fn(Point) -> Point) -> List<Layer> {
   for edit layer in layers {
@@ -81,7 +82,7 @@ test "turning, mirroring, enlarging and moving a drawing changes nothing" (seed:
 test "a tip that's turned and enlarged needs as much more" (seed: u32) {
   var rng = random.new(seed)
   star = Polygon { label: "star", outline: random_star(edit rng, 3, 30) }
-  layers: List<Layer> = [Layer { name: "ink", polygons: [star] }]
+  layers = ink_alone([star])
   (distance, zoom) = (rng.between(5, 15), 1_000_000_000_000_037)
   far = moved(layers, point => {
     Point(zoom * (3 * point.x - 4 * point.y) - 77, -zoom * (4 * point.x + 3 * point.y) + 13)

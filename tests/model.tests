@@ -3,6 +3,7 @@
 import necks { Finding, Layer, Polygon, Reason, Spot }
 import random
 import ./drawings { Kind, Layout, crowded_card, large_layers, punched_card, random_layers, rule_of }
+import ./helpers { margin_of }
 import ./plain_geometry {
   Place, Side, boundary, covers, drawn_sides, is_measured, is_same, outline_of, place_of, side_of,
   tolerance,
@@ -305,7 +306,7 @@ test "a margin that ignores holes agrees with the model" (seed: u32) {
   set_time_limit(120s)
   var rng = random.new(seed)
   (layers, margin) = (punched_card(edit rng), rng.below(12))
-  spots = necks.check(layers, [necks.min_margin("ink", "card", margin, ignore_holes: true)])
+  spots = necks.check(layers, [margin_of(margin, ignore_holes: true)])
   trimmed = layers[1].polygons.map(polygon => Polygon { ..polygon, holes: [] })
   Model(layers, trimmed, :margin, margin, 90).check(spots)
 }

@@ -1,8 +1,9 @@
 // The length in a spot's text, which is rounded.
 
 import big
-import necks { Layer, Polygon, Spot, min_margin, min_spacing, min_width }
+import necks { Polygon, Spot, min_spacing, min_width }
 import random
+import ./helpers { ink_on_card, margin_of, spots }
 
 // It's a little thinner than its height.
 fn leaning_bar(length: Int, height: Int) -> Polygon {
@@ -10,8 +11,8 @@ fn leaning_bar(length: Int, height: Int) -> Polygon {
 }
 
 fn text_at(bar: Polygon, width: necks.Distance) -> Text {
-  spots = necks.check([Layer { name: "ink", polygons: [bar] }], [min_width("ink", width, 45)])
-  "{spots[0]}"
+  found = spots([bar], min_width("ink", width, 45))
+  "{found[0]}"
 }
 
 test "a length that's just under the limit doesn't print as the limit" {
@@ -40,15 +41,12 @@ fn Fault.spots(self, length: Int, height: Int, limit: necks.Distance) -> List<Sp
   }
 
   card = Polygon("card", [(-far, -far), (far, -far), (far, height + 3), (-far, height - 3)])
-  layers: List<Layer> = [
-    Layer { name: "ink", polygons: ink },
-    Layer { name: "card", polygons: [card] },
-  ]
+  layers = ink_on_card(ink, [card])
   rules = [
     match self {
       :width => min_width("ink", limit, 45)
       :spacing => min_spacing("ink", limit, 45)
-      :margin | :margin_to_rim => min_margin("ink", "card", limit, self == :margin_to_rim)
+      :margin | :margin_to_rim => margin_of(limit, self == :margin_to_rim)
       :forgiven_tip => min_width("ink", limit, 45, tip_allowance: Int.max_value())
     },
   ]

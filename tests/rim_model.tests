@@ -1,8 +1,9 @@
 // Margins that ignore holes, on cards that are made of square cells. The model finds their pieces
 // and rims by flooding from cell to cell, which never passes where two only touch at a corner.
 
-import necks { Finding, Layer, Polygon, Spot, min_margin }
+import necks { Finding, Polygon, Spot }
 import random
+import ./helpers { ink_on_card, margin_of }
 
 const side = 11
 const pitch = 6
@@ -59,9 +60,7 @@ fn squares_of(label: Str, cells: [Cell]) -> List<Polygon> {
 }
 
 fn checked(ink: [Polygon], card: [Cell], margin: necks.Distance, ignore_holes: Bool) -> List<Spot> {
-  polygons = squares_of("card", card)
-  layers: List<Layer> = [Layer { name: "ink", polygons: ink }, Layer { name: "card", polygons }]
-  necks.check(layers, [min_margin("ink", "card", margin, ignore_holes)])
+  necks.check(ink_on_card(ink, squares_of("card", card)), [margin_of(margin, ignore_holes)])
 }
 
 fn findings_of(spots: [Spot]) -> List<Finding> { spots.flat_map(spot => spot.findings) }

@@ -1,7 +1,8 @@
 // A width or a gap is measured straight across, and never by a line that only cuts off a bend.
 
-import necks { Layer, Point, Polygon, Rule, Spot, min_spacing, min_width }
+import necks { Point, Polygon, Spot, min_spacing, min_width }
 import ./drawings { circle, stroke }
+import ./helpers { counted_lines, lines, spots }
 
 const octagon: List<(Int, Int)> = [
   (290, 0),
@@ -13,12 +14,6 @@ const octagon: List<(Int, Int)> = [
   (0, 710),
   (0, 290),
 ]
-
-fn spots(take polygons: List<Polygon>, take rule: Rule) -> List<Spot> {
-  necks.check([Layer { name: "ink", polygons }], [rule])
-}
-
-fn lines(found: [Spot]) -> List<Text> { found.map(spot => "{spot.line}") }
 
 fn squared_lengths(found: [Spot]) -> List<Text> {
   found.map(spot => "{spot.line.squared_length()}")
@@ -76,10 +71,8 @@ test "a taper is reported at its blunt tip" {
 test "a cut corner is a tip, which is measured from each of its ends" {
   pad = Polygon("pad", [(0, 0), (1000, 0), (1000, 800), (800, 1000), (0, 1000)])
   expect spots([pad], min_width("ink", 800)).is_empty()
-
-  found = spots([pad], min_width("ink", 801))
-  expect lines(found) == ["(1000, 0) to (1000, 800)", "(0, 1000) to (800, 1000)"]
-  expect found.map(spot => spot.findings.size) == [1, 1]
+  expect counted_lines(spots([pad], min_width("ink", 801)))
+    == ["(1000, 0) to (1000, 800) of 1", "(0, 1000) to (800, 1000) of 1"]
 }
 
 test "an hourglass is measured between the corners of its waist" {

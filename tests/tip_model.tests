@@ -1,9 +1,10 @@
 // Compares what's forgiven with a model that follows the definition word for word, in floats: it
 // tries every stretch of a spot's loop, and every two points of each.
 
-import necks { Layer, Point, Polygon, Spot }
+import necks { Point, Polygon, Spot }
 import random
 import ./drawings { random_layers, random_star }
+import ./helpers { ink_alone }
 import ./plain_geometry { Place, Side, boundary, covers, distance, drawn_sides, is_same, side_of }
 
 type Kind = width | spacing
@@ -122,7 +123,7 @@ fn content(spot: Spot) -> (Text, List<necks.Finding>) { ("{spot}", spot.findings
 
 fn check_against_model(take ink: List<Polygon>, kind: Kind, limit: Size, angle: necks.Degrees) {
   loops = loops_of(boundary(drawn_sides(ink), place => covers(ink, place) == (kind == :width)))
-  layers: List<Layer> = [Layer { name: "ink", polygons: ink }]
+  layers = ink_alone(ink)
   judged = necks.check(layers, [rule_of(kind, limit, angle, 0)])
     .map(spot => (content(spot), need_of(spot, kind, loops)))
 

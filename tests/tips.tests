@@ -1,7 +1,8 @@
 // Which spots a tip allowance forgives. Most of these are the owner's cases.
 
-import necks { Layer, Minimum, Point, Polygon, Rule, min_margin, min_spacing, min_width }
+import necks { Minimum, Point, Polygon, Rule, min_spacing, min_width }
 import ./drawings { stroke }
+import ./helpers { ink_alone, ink_on_card, margin_of, punched }
 
 const generous = 1_000_000
 
@@ -11,11 +12,6 @@ fn box(left: Int, bottom: Int, right: Int, top: Int) -> Polygon {
 
 fn block() -> Polygon { box(0, 0, 1000, 1000) }
 fn stub() -> Polygon { box(1000, 400, 1040, 430) }
-fn ink(take polygons: List<Polygon>) -> List<Layer> { [Layer { name: "ink", polygons }] }
-
-fn cut(take polygon: Polygon, left: Int, bottom: Int, right: Int, top: Int) -> Polygon {
-  polygon.with_hole([(left, bottom), (right, bottom), (right, top), (left, top)])
-}
 
 fn allowing(rule: Rule, tip_allowance: necks.Distance) -> Rule {
   match rule {
@@ -27,7 +23,7 @@ fn allowing(rule: Rule, tip_allowance: necks.Distance) -> Rule {
 
 // For each of the rule's spots, there's the allowance that it needs, or none if it stays.
 fn expect_needs(take polygons: List<Polygon>, rule: Rule, needs: [necks.Distance?]) {
-  layers = ink(polygons)
+  layers = ink_alone(polygons)
   all = necks.check(layers, [rule]).map(spot => spot.findings)
   expect all.size == needs.size
 
@@ -55,9 +51,9 @@ test "a stub needs its diagonal" {
   expect_needs(stubs, min_width("ink", 100), [50, 78])
 
   rules = [min_width("ink", 100, tip_allowance: 60)]
-  expect necks.check(ink(stubs), rules).map(spot => "{spot}")
+  expect necks.check(ink_alone(stubs), rules).map(spot => "{spot}")
     == ["width 100 of ink: 30.00 from (1036, 700) to (1036, 730), at box"]
-  expect necks.forgiven(ink(stubs), rules).map(tip => "{tip}")
+  expect necks.forgiven(ink_alone(stubs), rules).map(tip => "{tip}")
     == ["width 100 of ink: 30.00 from (1020, 400) to (1020, 430), at box, needs an allowance of 50"]
 }
 
@@ -72,14 +68,15 @@ test "a sharp corner keeps its whole spot" {
   expect_needs([block(), pointed], min_width("ink", 100, angle: 45), [72])
   expect_needs([block(), pointed], min_width("ink", 100), [none])
 
-  spots = necks.check(ink([block(), pointed]), [min_width("ink", 100, 45), min_width("ink", 100)])
+  spots =
+    necks.check(ink_alone([block(), pointed]), [min_width("ink", 100, 45), min_width("ink", 100)])
   expect spots.map(spot => spot.findings.size) == [3, 4]
 }
 
 test "a notch may be half as deep as its loop is across, and no more" {
   k = each(1, 1 << 55)
   notched =
-    List.filled_by(2, i => cut(box(0, 0, 60 * k, (80 - i) * k), 20 * k, 25 * k, 60 * k, 55 * k))
+    List.filled_by(2, i => punched(box(0, 0, 60 * k, (80 - i) * k), 20 * k, 25 * k, 60 * k, 55 * k))
   expect_needs([notched[0]], min_spacing("ink", 100 * k), [50 * k])
   expect_needs([notched[1]], min_spacing("ink", 100 * k), [none])
 }
@@ -94,8 +91,8 @@ test "a small knob on a stalk is a tip, and a neck between two blocks isn't" {
 
 test "a speck, a pinhole, a wall and a touch aren't tips" {
   expect_needs([stub()], min_width("ink", 100), [none])
-  expect_needs([cut(block(), 500, 500, 540, 530)], min_spacing("ink", 100), [none])
-  expect_needs([cut(block(), 10, 500, 40, 530)], min_width("ink", 100), [none])
+  expect_needs([punched(block(), 500, 500, 540, 530)], min_spacing("ink", 100), [none])
+  expect_needs([punched(block(), 10, 500, 40, 530)], min_width("ink", 100), [none])
   expect_needs([block(), box(1000, 1000, 2000, 2000)], min_spacing("ink", 100), [none])
 }
 
@@ -109,7 +106,7 @@ test "a speck or a pinhole whose edges only meet or don't face each other passes
 
 test "a stroke's round ends are tips, until the whole stroke is thin" {
   rounded = Polygon { label: "stroke", outline: stroke(Point(0, 0), Point(3000, 0), 100, 16) }
-  expect necks.check(ink([rounded]), [min_width("ink", 200)])
+  expect necks.check(ink_alone([rounded]), [min_width("ink", 200)])
       .map(spot => spot.line.length().to_fixed(2))
     == ["198.97", "198.97"]
   expect_needs([rounded], min_width("ink", 200), [202, 202])
@@ -150,10 +147,10 @@ test "a tip may be deeper than any allowance" {
 }
 
 test "each rule has its own allowance, and a margin has none" {
-  layers = ink([block(), stub()]) + [Layer { name: "card", polygons: [box(-99, -99, 1041, 1099)] }]
+  layers = ink_on_card([block(), stub()], [box(-99, -99, 1041, 1099)])
   rules = [
     min_width("ink", 100, tip_allowance: 50),
-    min_margin("ink", "card", 5),
+    margin_of(5),
     min_width("ink", 100),
     min_width("ink", 31, tip_allowance: 70),
   ]
@@ -166,8 +163,8 @@ test "each rule has its own allowance, and a margin has none" {
 test "both calls refuse the same input, even with no allowance" {
   rule = min_width("ink", 5, tip_allowance: each(0, 9))
   expect necks.forgiven([], [rule]) fails :unknown_layer("ink")
-  expect necks.forgiven(ink([]) + ink([]), []) fails :duplicate_layer("ink")
-  expect necks.forgiven(ink([Polygon("dot", [(1, 1)])]), [rule]) fails :no_area(_)
+  expect necks.forgiven(ink_alone([]) + ink_alone([]), []) fails :duplicate_layer("ink")
+  expect necks.forgiven(ink_alone([Polygon("dot", [(1, 1)])]), [rule]) fails :no_area(_)
 }
 
 test "a minimum with no allowance is built and printed as it always was" {

@@ -1,10 +1,5 @@
-import necks { Layer, Polygon, Rule, Spot, min_spacing, min_width }
-
-fn spots(take polygons: List<Polygon>, take rule: Rule) -> List<Spot> {
-  necks.check([Layer { name: "ink", polygons }], [rule])
-}
-
-fn lines(found: [Spot]) -> List<Text> { found.map(spot => "{spot.line}") }
+import necks { Layer, Polygon, min_spacing, min_width }
+import ./helpers { counted_lines, ink_alone, lines, spots }
 
 test "a neck is reported with its edges, its line and what's between them" {
   bells: List<Polygon> = [
@@ -107,8 +102,8 @@ test "a bridge of no width isn't material" {
   ])
 
   expect spots([blocks], each(min_width("ink", 200), min_spacing("ink", 200))).is_empty()
-  expect spots([blocks], min_spacing("ink", 201)).map(spot => ("{spot.line}", spot.findings.size))
-    == [("(200, 100) to (400, 100)", 1)]
+  expect counted_lines(spots([blocks], min_spacing("ink", 201)))
+    == ["(200, 100) to (400, 100) of 1"]
 }
 
 test "a wire of three polygons names just the one that its line ends on" {
@@ -131,23 +126,22 @@ test "a loop that crosses itself touches there" {
 }
 
 test "bad input is refused, and says why" {
-  ink = Layer { name: "ink", polygons: [] }
-  expect necks.check([ink], [min_width("ink", 5)]).is_empty()
-  expect necks.check([ink], [min_width("inc", 5)]) fails :unknown_layer("inc")
-  expect necks.check([ink, ink], []) fails :duplicate_layer("ink")
+  expect spots([], min_width("ink", 5)).is_empty()
+  expect spots([], min_width("inc", 5)) fails :unknown_layer("inc")
+  expect necks.check(ink_alone([]) + ink_alone([]), []) fails :duplicate_layer("ink")
   expect spots([Polygon("dot", [(1, 1)])], min_width("ink", 5)) fails :no_area(_)
   expect "{necks.Problem.unknown_layer("inc")}" == `a rule names the layer "inc", which isn't given`
 }
 
 test "a layer that no rule names is only looked at for its name" {
-  ink = Layer { name: "ink", polygons: [Polygon.rectangle("bar", 0, 0, 40, 4)] }
+  ink = ink_alone([Polygon.rectangle("bar", 0, 0, 40, 4)])
   notes = Layer { name: "notes", polygons: [Polygon("hair", [(0, 0), (9, 9)])] }
   width = min_width("ink", 5)
-  expect lines(necks.check([ink, notes], [width])) == ["(20, 0) to (20, 4)"]
-  expect necks.check([ink, notes], [width, min_width("notes", 5)]) fails :no_area(
+  expect lines(necks.check(ink + [notes], [width])) == ["(20, 0) to (20, 4)"]
+  expect necks.check(ink + [notes], [width, min_width("notes", 5)]) fails :no_area(
     necks.EmptyPolygon { layer: "notes", position: 0, label: "hair" }
   )
-  expect necks.check([ink, notes, notes], [width]) fails :duplicate_layer("notes")
+  expect necks.check(ink + [notes, notes], [width]) fails :duplicate_layer("notes")
 }
 
 test "a refusal names the layer and the polygon" {
@@ -158,7 +152,7 @@ test "a refusal names the layer and the polygon" {
 }
 
 test "a pair appears once for each rule that it breaks" {
-  ink = Layer { name: "ink", polygons: [Polygon.rectangle("bar", 0, 0, 40, 4)] }
-  found = necks.check([ink], [min_width("ink", 9), min_width("ink", 4), min_width("ink", 5)])
+  ink = ink_alone([Polygon.rectangle("bar", 0, 0, 40, 4)])
+  found = necks.check(ink, [min_width("ink", 9), min_width("ink", 4), min_width("ink", 5)])
   expect found.map(spot => (spot.rule.distance(), spot.findings.size)) == [(9, 1), (5, 1)]
 }
