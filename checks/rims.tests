@@ -1,9 +1,7 @@
-fn shape(corners: [(Int, Int)]) -> List<Segment> {
-  region.fill(region.loop_through(corners.map(((x, y)) => Point(x, y))))
-}
+import ../geometry/shapes { boundary_of }
 
 fn square(low: Int, high: Int) -> List<Segment> {
-  shape([(low, low), (high, low), (high, high), (low, high)])
+  boundary_of([[(low, low), (high, low), (high, high), (low, high)]])
 }
 
 fn frame(low: Int, high: Int) -> List<Segment> {
@@ -19,18 +17,18 @@ test "a piece's rim is its boundary without its holes" {
 }
 
 test "an open notch is part of the rim" {
-  notched = region.subtract(square(0, 9), shape([(0, 4), (5, 2), (5, 7), (0, 5)]))
+  notched = region.subtract(square(0, 9), boundary_of([[(0, 4), (5, 2), (5, 7), (0, 5)]]))
   expect tiers_of(notched) == [notched]
 }
 
 test "a hole may touch the rim, or another hole, and leaves no mark on the rim" {
-  touching = shape([each((0, 4), (0, 0), (4, 9)), (3, 3), (3, 5)])
-  beyond = shape([(3, 3), (6, 1), (6, 3)])
+  touching = boundary_of([[each((0, 4), (0, 0), (4, 9)), (3, 3), (3, 5)]])
+  beyond = boundary_of([[(3, 3), (6, 1), (6, 3)]])
   expect tiers_of(region.subtract(square(0, 9), touching + beyond)) == [square(0, 9)]
 }
 
 test "a gap between pieces that only touch at points is rim" {
-  halves = region.subtract(square(0, 8), shape([(0, 4), (4, 3), (8, 4), (4, 5)]))
+  halves = region.subtract(square(0, 8), boundary_of([[(0, 4), (4, 3), (8, 4), (4, 5)]]))
   expect tiers_of(halves) == [halves]
 }
 
@@ -41,6 +39,6 @@ test "a piece in a hole is in the next tier" {
 }
 
 test "a piece that touches the hole that it's in has its own rim" {
-  island = shape([(1, 4), (5, 2), each((5, 6), (5, 8))])
+  island = boundary_of([[(1, 4), (5, 2), each((5, 6), (5, 8))]])
   expect tiers_of(region.fill(frame(0, 9) + island)) == [square(0, 9), island]
 }

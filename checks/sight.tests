@@ -1,7 +1,6 @@
 import random
 import ../geometry/plane { Vector }
-
-fn edge(x0: Int, y0: Int, x1: Int, y1: Int) -> Segment { Segment(Point(x0, y0), Point(x1, y1)) }
+import ../geometry/shapes { edge }
 
 fn line(x0: Int, y0: Int, x1: Int, y1: Int) -> Measure { Measure(Point(x0, y0), Point(x1, y1)) }
 

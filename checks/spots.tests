@@ -1,10 +1,9 @@
-import ../geometry/region
+import ../geometry/shapes { boundary_of }
 import ./findings { Scene }
 
 // Returns how many findings each group has, for the material inside the rings.
 fn group_sizes(rings: [List<(Int, Int)>], limit: Distance) -> List<Int> {
-  loops = rings.flat_map(ring => region.loop_through(ring.map(((x, y)) => Point(x, y))))
-  edges = region.fill(loops)
+  edges = boundary_of(rings)
   found = Scene(edges).narrows(limit, 0)
   Marks(found, edges, limit).merged().map(group => group.size)
 }

@@ -1,13 +1,6 @@
-import ../geometry/boundary { checked }
-import ../geometry/region
+import ../geometry/shapes { boundary_of }
 import ./findings { Scene }
 import ./spots { Marks }
-
-fn boundary_of(outlines: [List<(Int, Int)>]) -> List<Segment> {
-  checked(region.fill(outlines.flat_map(outline => {
-    region.loop_through(outline.map(((x, y)) => Point(x, y)))
-  })))
-}
 
 test "where the outline touches itself, a loop keeps to the corners of the region on its left" {
   squares = boundary_of([[(0, 0), (2, 0), (2, 2), (0, 2)], [(2, 2), (5, 2), (5, 5), (2, 5)]])

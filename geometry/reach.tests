@@ -1,6 +1,5 @@
 import random
-
-fn edge(x1: Int, y1: Int, x2: Int, y2: Int) -> Segment { Segment(Point(x1, y1), Point(x2, y2)) }
+import ./shapes { edge }
 
 // Whether an edge along the x axis gets 5 away from the other exactly at x.
 fn leaves_at(other: Segment, x: Int) -> Bool {

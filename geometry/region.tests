@@ -1,9 +1,6 @@
 import random
+import ./shapes { ring }
 import ./sweep { max_block_size }
-
-fn ring(corners: [(Int, Int)]) -> List<Segment> {
-  loop_through(corners.map(((x, y)) => Point(x, y)))
-}
 
 fn rectangle(left: Int, bottom: Int, right: Int, top: Int) -> List<Segment> {
   ring([(left, bottom), (right, bottom), (right, top), (left, top)])

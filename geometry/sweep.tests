@@ -1,4 +1,4 @@
-fn edge(x0: Int, y0: Int, x1: Int, y1: Int) -> Segment { Segment(Point(x0, y0), Point(x1, y1)) }
+import ./shapes { edge }
 
 // A floor, and over it a fork whose lower prong carries on.
 fn floor_and_fork() -> List<Segment> {

@@ -8,10 +8,16 @@ import ./helpers { ink_on_card, margin_of }
 
 pub type Kind = width | spacing | margin
 
-pub fn rule_of(kind: Kind, distance: necks.Distance, angle: necks.Degrees) -> Rule {
+// A margin has no angle or allowance.
+pub fn rule_of(
+  kind: Kind,
+  distance: necks.Distance,
+  angle: necks.Degrees,
+  tip_allowance: necks.Distance = 0,
+) -> Rule {
   match kind {
-    :width => necks.min_width("ink", distance, angle)
-    :spacing => necks.min_spacing("ink", distance, angle)
+    :width => necks.min_width("ink", distance, angle, tip_allowance)
+    :spacing => necks.min_spacing("ink", distance, angle, tip_allowance)
     :margin => margin_of(distance)
   }
 }

@@ -65,34 +65,25 @@ fn checked(ink: [Polygon], card: [Cell], margin: necks.Distance, ignore_holes: B
 
 fn findings_of(spots: [Spot]) -> List<Finding> { spots.flat_map(spot => spot.findings) }
 
-// Whether the ink just beside an edge is on the cells all the way along. The edge is level or
-// upright, with the ink on its left.
-fn lies_on(edge: necks.Edge, cells: [Cell]) -> Bool {
+// Returns a place that's just to the left of each unit of an edge, in order. The edge is level or
+// upright.
+fn places_beside(edge: necks.Edge) -> List<(F64, F64)> {
   (x, y) = (edge.start.x(), edge.start.y())
   length = (edge.end.x() - x).abs() + (edge.end.y() - y).abs()
   (dx, dy) = ((edge.end.x() - x) / length, (edge.end.y() - y) / length)
-  var along = 0.5
-  while along < length {
-    if not cells.has((cell_at(x + along * dx - dy / 2.0), cell_at(y + along * dy + dx / 2.0))) {
-      return false
-    }
+  List.filled_by(length.to_int() else panic("the drawing is small"), unit => {
+    along = F64(unit) + 0.5
+    (x + along * dx - dy / 2.0, y + along * dy + dx / 2.0)
+  })
+}
 
-    along += 1.0
-  }
-
-  true
+// Whether the ink, which is on an edge's left, is on the cells all the way along.
+fn lies_on(edge: necks.Edge, cells: [Cell]) -> Bool {
+  places_beside(edge).all(((x, y)) => cells.has((cell_at(x), cell_at(y))))
 }
 
 fn cell_at(coordinate: F64) -> Int {
   (coordinate / F64(pitch)).floor().to_int() else panic("the drawing is small")
-}
-
-// Returns a place that's just to the left of an edge, where it starts.
-fn beside(edge: necks.Edge) -> (F64, F64) {
-  (x, y) = (edge.start.x(), edge.start.y())
-  length = (edge.end.x() - x).abs() + (edge.end.y() - y).abs()
-  (dx, dy) = ((edge.end.x() - x) / length, (edge.end.y() - y) / length)
-  (x + (dx - dy) / 2.0, y + (dy + dx) / 2.0)
 }
 
 // How far two rectangles overlap in x and in y. It's negative where there's a gap.
@@ -141,7 +132,7 @@ fn Blot.has(self, place: (F64, F64)) -> Bool {
 
 // Whether a finding's ink is on a piece that has the other piece in a hole, and not on that other.
 fn reaches_into_hole(finding: Finding, blots: [Blot], pieces: [Piece]) -> Bool {
-  (on_ink, (x, y)) = (beside(finding.edges[0]), beside(finding.edges[1]))
+  (on_ink, (x, y)) = (places_beside(finding.edges[0])[0], places_beside(finding.edges[1])[0])
   blot = blots.first_where(blot => blot.has(on_ink)) else panic("ink is on its edges' left")
   cell = (cell_at(x), cell_at(y))
   own = pieces.first_where(piece => piece.cells.has(cell)) else panic("a rim has a piece")

@@ -3,11 +3,9 @@
 
 import necks { Point, Polygon, Spot }
 import random
-import ./drawings { random_layers, random_star }
+import ./drawings { Kind, random_layers, random_star, rule_of }
 import ./helpers { ink_alone }
 import ./plain_geometry { Place, Side, boundary, covers, distance, drawn_sides, is_same, side_of }
-
-type Kind = width | spacing
 
 // This covers rounding errors. It has to be small, since a depth can be a ten-millionth over a
 // whole number.
@@ -111,13 +109,6 @@ fn need_of(spot: Spot, kind: Kind, loops: [Loop]) -> Int? {
   if depth > diameter / 2.0 + slack { none } else { (depth - slack).ceil().to_int() }
 }
 
-fn rule_of(kind: Kind, limit: Size, angle: necks.Degrees, allowance: Size) -> necks.Rule {
-  match kind {
-    :width => necks.min_width("ink", limit, angle, allowance)
-    :spacing => necks.min_spacing("ink", limit, angle, allowance)
-  }
-}
-
 // All that a spot says, apart from its rule.
 fn content(spot: Spot) -> (Text, List<necks.Finding>) { ("{spot}", spot.findings) }
 
@@ -183,7 +174,7 @@ fn necklace(edit rng: random.Rng) -> List<Polygon> {
 
 type Drawing = plate | star | overlaps | beads
 
-test "what's forgiven agrees with the model" (seed: u32, kind: Kind, drawing: Drawing) {
+test "what's forgiven agrees with the model" (seed: u32, is_notch: Bool, drawing: Drawing) {
   set_time_limit(120s)
   var rng = random.new(seed)
   ink: List<Polygon> = match drawing {
@@ -193,6 +184,7 @@ test "what's forgiven agrees with the model" (seed: u32, kind: Kind, drawing: Dr
     :overlaps => random_layers(edit rng)[0].polygons
   }
 
+  kind: Kind = if is_notch { :spacing } else { :width }
   limit = rng.between(1, if drawing == :star { 15 } else { 6 })
   check_against_model(ink, kind, limit, if rng.chance(0.8) { 0 } else { rng.below(100) })
 }
