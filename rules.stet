@@ -15,8 +15,7 @@ pub type Rule = width(Minimum) | spacing(Minimum) | enclosure(Enclosure)
 // A tip or a notch that's no deeper than the tip allowance is forgiven.
 pub data Minimum { layer: Text, distance: Distance, angle: Degrees, tip_allowance: Distance = 0 }
 
-// It prints as any record does, but without an allowance of 0, which a caller may never have heard
-// of.
+// It prints as any record does, but leaves out an allowance of 0.
 Minimum is Shown {
   fn text(self) -> Text {
     allowance = if @tip_allowance == 0 { "" } else { ", tip_allowance: {@tip_allowance}" }
@@ -27,7 +26,7 @@ Minimum is Shown {
 // A margin that ignores holes is measured only to the rim of each piece of the outer layer.
 pub data Enclosure { inner: Text, outer: Text, margin: Distance, ignore_holes: Bool = false }
 
-// Like a Minimum, it leaves out a choice that wasn't made.
+// It prints as any record does, but leaves out ignore_holes if that's false.
 Enclosure is Shown {
   fn text(self) -> Text {
     choice = if @ignore_holes { ", ignore_holes: true" } else { "" }

@@ -88,7 +88,7 @@ fn holds(name: Str, layers: [Layer], narrow: Size, wide: necks.Distance) -> Bool
 }
 
 fn main() -> u8 {
-  // These are the owner's drawings.
+  // These have from 90,000 to 360,000 edges. The rest are smaller, and try every combination.
   var results: List<Bool> = [
     holds("panel", Shape.round.panel(40, 120, 128), 1000, 31_600),
     holds("large panel", Shape.round.panel(80, 240, 256), 1000, 56_000),

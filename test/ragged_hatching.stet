@@ -39,7 +39,8 @@ fn holds(name: Str, neat: [Layer], ragged: [Layer], rules: [Rule]) -> Bool {
   )
 }
 
-fn owners_bars_hold(rows: Int, is_turned: Bool) -> Bool {
+// Each bar crosses the middle of the card, and its ends are scattered by a formula.
+fn long_bars_hold(rows: Int, is_turned: Bool) -> Bool {
   half = 20 * rows + 9
   bars = List.filled_by(rows, i => bar(i, 7919 * i * i % half, half + 104_729 * i * i % half))
   (neat, ragged) = (even(2 * half, rows), on_card(bars, 2 * half, rows))
@@ -105,11 +106,11 @@ fn drawn_bars_hold(ends: Ends, layout: Layout, width: Int) -> Bool {
 }
 
 fn main() -> u8 {
-  // These are the owner's drawings.
+  // These have from 100,000 to 400,000 edges. The rest are smaller, and try every combination.
   var results: List<Bool> = [
-    owners_bars_hold(100_000, is_turned: false),
-    owners_bars_hold(25_000, is_turned: true),
-    owners_bars_hold(50_000, is_turned: true),
+    long_bars_hold(100_000, is_turned: false),
+    long_bars_hold(25_000, is_turned: true),
+    long_bars_hold(50_000, is_turned: true),
     long_strip_holds(),
   ]
 

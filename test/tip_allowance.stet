@@ -8,7 +8,7 @@ import ./timing { Bound, compare }
 
 const bound = Bound { max_slowdown: 2, turns: 5 }
 
-// The owner's drawing, at its full size.
+// A bar with 25,000 teeth, each of which is a tip.
 fn comb() -> List<Polygon> {
   teeth = List.filled_by(25_000, i => {
     Polygon.rectangle("tooth", 200 * i + 100, 1000, 200 * i + 130, 1040)

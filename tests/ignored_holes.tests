@@ -1,4 +1,4 @@
-// Margins that ignore holes. The first seven tests are the owner's cases.
+// Examples of margins that ignore holes.
 
 import necks { Enclosure, Polygon, Reason, Rule, Spot, min_margin, min_width }
 import ./helpers { counted_lines, margin_of, punched, spots_on }
@@ -165,7 +165,7 @@ test "a hole that cuts the card in two is rim" {
   expect spots_on([logo()], [halves], [to_rim()]).map(spot => spot.line.length()) == [10.0]
 }
 
-test "a margin prints the same either way, and its record as it always did" {
+test "a margin prints the same either way, and its record shows ignore_holes only if it's set" {
   plain = Enclosure { inner: "a \"b\"", outer: "card", margin: 5 }
   expect "{to_rim()}" == "{ordinary()}"
   expect Rule.enclosure(plain) == min_margin("a \"b\"", "card", 5)

@@ -160,8 +160,8 @@ fn nudge(edge: Side) -> F64 { 1e-6 / max(1.0, edge.length() / 10.0) }
 // none was. A line from the very end of an edge is clear if the one beside it is.
 fn Model.check_facing(self, source: Side, target: Side, reported: [Finding]) {
   least = reported.first().map(finding => finding.line.length()) else @limit
-  for share in [0.0, 1e-5, 1.0 - 1e-5, 1.0].map(end => end)
-      + List.filled_by(12, i => (F64(i) + 0.37) / 12.0) {
+  ends: List<F64> = [0.0, 1e-5, 1.0 - 1e-5, 1.0]
+  for share in ends + List.filled_by(12, i => (F64(i) + 0.37) / 12.0) {
     line = Side { from: source.at(share), to: target.nearest(source.at(share)) }
     if line.length() < least - tolerance
         and source.height(line.to) > tolerance

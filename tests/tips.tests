@@ -1,4 +1,4 @@
-// Which spots a tip allowance forgives. Most of these are the owner's cases.
+// Which spots a tip allowance forgives.
 
 import necks { Minimum, Point, Polygon, Rule, min_spacing, min_width }
 import ./drawings { stroke }
@@ -167,7 +167,7 @@ test "both calls refuse the same input, even with no allowance" {
   expect necks.forgiven(ink_alone([Polygon("dot", [(1, 1)])]), [rule]) fails :no_area(_)
 }
 
-test "a minimum with no allowance is built and printed as it always was" {
+test "a minimum's allowance is 0 unless it's given, and 0 isn't printed" {
   plain = Minimum { layer: "a \"b\"", distance: 5, angle: 90 }
   expect Rule.width(plain) == min_width("a \"b\"", 5)
   expect "{plain}" == `Minimum { layer: "a \"b\"", distance: 5, angle: 90 }`
