@@ -190,16 +190,16 @@ proof fn outcomes_only_forgive_more(
     only_forgive_more(after, before)
   }
 
-  if marks.merged() returns groups {
-    prove every group in groups {
-      if loops_for(lenient, edges) returns more
-          and loops_for(strict, edges) returns less
-          and outcome_of(lenient, group, edges, materials, more) returns after
-          and outcome_of(strict, group, edges, materials, less) returns before {
-        only_forgives_more(after, before)
-      }
-    } by {
-      outcome_only_forgives_more(strict, lenient, group, edges, materials)
+  if marks.merged() returns groups
+      and loops_for(lenient, edges) returns more
+      and loops_for(strict, edges) returns less
+      and outcomes_of(lenient, marks, materials) returns after
+      and outcomes_of(strict, marks, materials) returns before {
+    prove after.size == groups.size and before.size == groups.size
+    prove every i in 0..groups.size { only_forgives_more(after[i], before[i]) } by {
+      outcome_only_forgives_more(strict, lenient, groups[i], edges, materials)
+      prove after[i] == outcome_of(lenient, groups[i], edges, materials, more)
+      prove before[i] == outcome_of(strict, groups[i], edges, materials, less)
     }
   }
 }
