@@ -129,12 +129,10 @@ fn Scene.judge_pairs(self, task: Task, limit: Distance) -> List<Finding> {
 
     neighbors = @neighbors(first, task, limit)
     for at, second in neighbors {
-      invariant meets_demands(found, task, @edges, limit, first)
       invariant every j in neighbors[..at] {
         j <= first or not task.demands(@edges, first, j, limit) or has_pair(found, first, j)
       }
 
-      invariant has_each_pair_once(found)
       invariant every finding in found {
         finding.first < first
           or (finding.first == first and at > 0 and finding.second <= neighbors[at - 1])

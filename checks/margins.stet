@@ -62,7 +62,6 @@ pub fn MarginFindings.new(take edges: MarginEdges, take pairs: List<Finding>) ->
 
   var found = pairs
   for at in edges.outer_end..edges.all.size {
-    invariant only_adds_uncovered(found, old pairs)
     invariant every k in edges.outer_end..at { has_uncovered(found, k) }
     invariant has_each_pair_once(found) and every finding in found { finding.second < at }
 

@@ -47,10 +47,7 @@ spec fn Task.demands(self, edges: [Segment], first: Int, second: Int, limit: Int
     and edges.get(second) is some(b)
     and are_within(a, b, limit)
     and match self {
-      :thin_margins(ThinMargins { inner_end, outer_end, .. }) => first
-          < inner_end
-          <= second
-          < outer_end
+      :thin_margins(margins) => first < margins.inner_end <= second < margins.outer_end
         and terms.are_too_close(outline_of(edges), first, second, limit, false)
       :narrows(Narrows { corners, min_angle }) => if corners.has_inner(first, second) {
         is_sharp(a, b, min_angle)

@@ -390,6 +390,8 @@ proof fn crosser_hides_corner(
     prove wall.line.height(line.start) > 0
     plane.turns_of_a_crossing(wall.start, wall.end, line.start, corner)
     prove turn_of(line.start, corner, wall.start) < 0 and turn_of(line.start, corner, wall.end) > 0
+
+    // The same two turns, as they're seen from the corner.
     plane.turn_rotates(corner, line.start, wall.start)
     plane.turn_rotates(line.start, corner, wall.end)
     prove turn_of(corner, line.start, wall.start) > 0 and turn_of(corner, wall.end, line.start) > 0

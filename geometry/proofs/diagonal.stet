@@ -42,9 +42,11 @@ proof fn reads_like_its_diagonal(diagonal: Diagonal, edge: Segment, gauge: Arrow
   spec (most, play) = (diagonal.range(gauge).high, diagonal.play())
   claim reads_at_most(gauge, point, most)
 
-  // Either end of the edge may be beside either end of the diagonal.
+  // The edge's start may be beside either end of the diagonal.
   reads_like_its_corner(gauge, edge.start, diagonal.left_end(), play, most)
   reads_like_its_corner(gauge, edge.start, diagonal.right_end(), play, most)
+
+  // So may its end.
   reads_like_its_corner(gauge, edge.end, diagonal.left_end(), play, most)
   reads_like_its_corner(gauge, edge.end, diagonal.right_end(), play, most)
   ends_bound_readings(edge, gauge, point, most)
@@ -87,7 +89,6 @@ pub proof fn joined_holds_line(
   require line.is_sound() and a.spans(line.start) and b.spans(line.end) and line.spans(point)
   claim meets_all_through(box, point)
 
-  holds_all_between(rough_b.bounds, b, line.end)
   holds_all_between(box, line, point)
   prove every other: Segment {
     every rough: Diagonal {
