@@ -50,9 +50,6 @@ There are none.
 - Two parallel edges are measured in the middle of the first stretch where they see each other.
 - A rule's spots are in a fixed order, roughly from left to right, whatever order the polygons are in.
   Those with only uncovered edges come last.
-- A spot where a hole in the outer layer lies wholly under the inner one has just the outer layer's
-  labels, since its lines end on the hole.
-- A layer that no rule names isn't looked at, apart from its name.
 - A spot's `rule` is the one that the caller gave, with its tip allowance. A rule's text leaves the
   allowance out, as it does the angle and whether a margin ignores holes.
 - If an edge reaches the rule's distance exactly at a corner, that corner is on the tip's stretch. A

@@ -1,10 +1,13 @@
 # Thin Necks and Narrow Gaps
 
-A Stet package that checks labeled polygons for parts that are too thin, too close together or too
+This Stet package checks labeled polygons for parts that are too thin, too close together or too
 near the edge of what should enclose them. Use it on a stencil, a logo or an etched pattern before
 it's made. Distances are compared exactly, so a feature right at its limit passes.
 
-Add it to a program with `stet add PATH_TO_THIS_FOLDER local/necks`, and then:
+## Running a check
+You give `check` some named layers of polygons and some rules, and it returns the trouble spots. In
+your program's folder, add the package with `stet add PATH_TO_THIS_FOLDER local/necks`. Then put
+this in src/main.stet, and run it with `stet run src/main.stet`.
 
 ```stet
 import local/necks { Layer, Polygon, min_margin, min_spacing, min_width }
@@ -25,21 +28,41 @@ fn main() {
 }
 ```
 
+It prints each spot's rule, its shortest measuring line and the polygons that are involved:
+
 ```text
 width 5 of ink: 4.00 from (10, 35) to (14, 35), at stem
 spacing 4 of ink: 3.00 from (14, 45) to (17, 45), at flag, stem
 margin 10 of card around ink: 5.00 from (45, 45) to (50, 45), at card, flag
 ```
 
-demo/main.stet is a longer example, which also prints each spot's findings.
+A drawing that passes has no spots. demo/main.stet is a longer example, which also prints the pairs
+of edges, or *findings*, that make up each spot.
+
+## What you can trust
+The package first fuses each layer's polygons into outlines. From there on, **these are proved:**
+- Whatever is reported as too close really has a line that's under the limit.
+- A neck, gap or margin that's too small is never missed if it can be seen straight across, with no
+  other edge in the way. Nor is a corner that's too sharp. The proofs say less where an outline
+  touches itself, and where a margin that ignores holes meets a piece in one.
+- No pair of edges is reported twice for a rule, and a spot's line is the shortest of its findings'.
+- A tip allowance only sets spots aside, and `forgiven` returns every one of those.
+
+**These are only tested,** by examples and against slow models on random drawings:
+- The polygons are fused correctly, and so the outlines, the rims and what's uncovered are right.
+- Nothing that keeps the rules is reported, and each line is the shortest for its two edges.
+- Findings are grouped and labeled correctly, and only real tips are forgiven.
+
+A drawing can pass and still be too fine to make, such as a tiny triangle, so read
+[the limits](#limits). The rest of this page gives [the exact rules](#what-you-give-it),
+[the slow cases](#speed) and [the fine print on the proofs](#whats-proved).
 
 ## What you give it
 A `Polygon` has a label, an outline and any number of holes (`with_hole`). A coordinate may be any
 Int. A loop may run either way, repeat points or cross itself, and covers whatever it goes around.
 A layer's polygons are fused where they overlap or abut. An *edge* is a straight side of the fused
 shape, which ends where the outline turns or touches itself. A spike, a bridge or a cut of no width
-isn't material, so no rule reports it: two blocks that are joined by such a bridge pass any width
-that the blocks do.
+isn't material.
 
 | Rule | What breaks it |
 |-|-|
@@ -49,14 +72,14 @@ that the blocks do.
 
 A `Distance` is an Int from 0 up, and `Degrees` is one from 0 to 180. Convert a number from outside
 with `Distance.of` or `Degrees.of`. `check` fails with a `Problem` if two layers have the same name,
-a rule names a layer that isn't given, or a polygon in a layer that a rule names has no area.
+a rule names a layer that isn't given, or a polygon in a layer that a rule names has no area. A
+layer that no rule names isn't looked at, apart from its name.
 
 ## What you get back
 `check` returns the trouble spots of each rule in turn, apart from any tips that it forgives. A
 `Spot` has its `rule`, its `findings`, the shortest `line` among them, and the `labels` of just the
-polygons that their lines end on. So a thin wire of abutting polygons may name only one of them. A
-spot's text rounds its length to two places, but never up to a limit that it's under: 9.999 prints
-as 9.99 at a limit of 10.
+polygons that their lines end on. A spot's text rounds its length to two places, but never up to a
+limit that it's under: 9.999 prints as 9.99 at a limit of 10.
 
 A `Finding` has its `edges`, its own `line`, what's `between` the edges (`:material` or
 `:empty_space`) and a `reason`:
@@ -91,27 +114,20 @@ margin is a plain distance, and doesn't use this rule.
 - **A round pad, hole or stroke end** is measured from a side to the far side, through about its
   middle. An octagon that's 1000 across its flats measures exactly 1000. A circle that's drawn as a
   polygon measures a little under its diameter, since its sides are flat and its corners are rounded
-  to whole points. **Keep its sides at least 8 units long,** in a finer unit if need be. Rounding
-  turns shorter ones into steps, which get no tolerance and raise false alarms: a pad that's 200
-  across measures 198 with 128 sides, but 154 with 360.
+  to whole points.
 - **A cut-off tip** isn't measured along the cut. Its line goes from a corner of the tip, square to
   the side that ends there, over to the other side. If the sides spread evenly, that's longer than
   the tip: by 1% when they're 10° apart, 12% at 30° and 73% at 60°. Sides that are 90° or more apart
   don't face each other. Any side can be such a tip, so a square that's 1000 across measures 800 if
   200 is cut off one corner.
-- **A triangle** has only edges that meet at corners, so it's judged by its angles alone, however
-  small it is. With a low angle limit, a sliver can pass any width.
 - **Two corners that point at each other** are measured from one to the other. The shortest line
   between two separate pieces, or two holes, is always square, so it gives their true distance.
 
 ## Tips and notches
 Nearly every letter tapers somewhere, and the process would only blunt it there. Give a width or a
 spacing a `tip_allowance`, and `check` leaves out the tips and notches that are no deeper than that.
-**Lettering also needs a low angle, such as 20,** since a sharp corner is never forgiven.
-
-**But at a low angle, a shape whose edges only meet, or don't face each other, can pass however
-small it is.** At 20, the speck (0, 0), (10, -5), (7, 0), (10, 5) passes a width of 1000. As a hole
-it passes a spacing of 1000, and so does the triangle (0, 0), (4, 0), (2, 3).
+**Lettering also needs a low angle, such as 20,** since a sharp corner is never forgiven. But a low
+angle and an allowance each have their [limits](#limits).
 
 `forgiven` takes the same layers and rules, refuses the same input, and returns just the spots that
 `check` leaves out, in the same order. Each `ForgivenSpot` has its `spot` and the `least_allowance`
@@ -154,14 +170,7 @@ depth is at most half the greatest distance between two corners of that loop. A 
 whole, if its depth is at most the allowance. Both comparisons are exact.
 
 So no allowance forgives a touch, a gap between two pieces, or a spot that's thin from one end of a
-speck, a pinhole or a wire to the other. That doesn't mean that every speck or pinhole is reported,
-since one may have no such spot, like those above.
-
-Know these limits:
-- **A small knob on a thin stalk counts as a tip,** as deep as the stalk and the knob together. An
-  allowance that covers them lets the stalk pass, though the knob could break off.
-- **At a very low angle, a pointed sliver can pass,** as a triangle can. Its two sides meet at a
-  corner, so they're judged by the angle alone, and its length doesn't count.
+speck, a pinhole or a wire to the other.
 
 ## Ignoring holes
 A card is trimmed far less accurately than it's punched. With `ignore_holes: true`, a margin is
@@ -190,13 +199,40 @@ margin 30 of card around ink: 20.00 from (830, 275) to (850, 275), at logo, tag
 
 - **Ink over a hole is still reported,** as `:uncovered`.
 - **A hole never hides the rim.** The line runs straight through it, and through any piece in it.
-  Nearer ink does hide other ink from the rim, even if it lies on a piece in a hole.
-- Ink around a hole isn't measured to a piece in it, even where they touch. If any part of a piece
-  of ink lies on the piece in the hole, all of it is measured to that piece too.
+- Ink around a hole isn't measured to a piece in it, even where they touch. If any part of a
+  connected piece of ink lies on the piece in the hole, all of it is measured to that piece too.
 - Each separate piece of the fused layer has its own rim, even one that lies in a hole. Pieces that
   only touch at points are separate. A notch that's open to the outside is part of the rim.
 - A hole that touches the rim at a point is still a hole, and the rim's edge runs on past it. One
   that cuts the card in two is the rim of both halves.
+
+## Limits
+These follow the rules above, but can let through a part that couldn't be made:
+- **A bridge of no width isn't reported,** and nor is such a spike or cut. Two blocks that are
+  joined by one pass any width that the blocks do.
+- **A triangle is judged by its angles alone,** however small it is, since its edges only meet at
+  corners. At an angle of 45, the triangle (0, 0), (4, 0), (2, 3) passes a width of 100.
+- **At a low angle, a shape whose edges only meet, or don't face each other, can pass however small
+  it is.** At 20, the speck (0, 0), (10, -5), (7, 0), (10, 5) passes a width of 1000. As a hole it
+  passes a spacing of 1000, and so does that triangle. So not every speck or pinhole is reported.
+- **At a very low angle, a pointed sliver can pass any width.** Its two sides meet at a corner, so
+  they're judged by the angle alone, and its length doesn't count.
+- **A cut-off tip can pass a width that's many times its own.** One that's 2 wide, between sides
+  that are 85° apart, passes a width of 15.
+- **A small knob on a thin stalk counts as a tip,** as deep as the stalk and the knob together. An
+  allowance that covers them lets the stalk pass, though the knob could break off.
+- **So does a stencil's island on one thin bridge.** An island that's 200 square, on a bridge that's
+  200 long and 1 wide, is forgiven at an allowance of 413, though it could fall out.
+
+A report may not name all that's wrong:
+- **Labels are only those of the polygons that a line ends on.** A thin wire of abutting polygons
+  may name just one of them. A hole that lies wholly under a logo names just the card.
+- **Nearer ink hides other ink from a margin's outer edge,** so the other is only reported once the
+  nearer has moved. When holes are ignored, even ink on a piece in a hole hides it from the rim.
+
+A finely drawn curve can raise a false alarm. **Keep a circle's sides at least 8 units long,** in a
+finer unit if need be. Rounding turns shorter ones into steps, which get no tolerance: a pad that's
+200 across measures 198 with 128 sides, but 154 with 360.
 
 ## Speed
 Three rules take 1 to 3 seconds on 100,000 edges, and 10 to 35 seconds and about 2 GB on a million,
@@ -213,7 +249,7 @@ even with trouble everywhere (bench/main.stet).
   as long again if nearly everything tapers (test/tip_allowance.stet).
 - A margin that ignores holes takes up to half as long again as an ordinary one, or up to 2.5 times
   as long if there are pieces in the holes or thousands that touch (test/ignored_holes.stet times
-  some).
+  some). A checkerboard is slower.
 
 These are slower:
 - A margin that only just passes, where thousands of edges are all nearly as close. That can take 3
@@ -239,12 +275,15 @@ These are slower:
   width reports nearly every two edges there, which takes 11 seconds for 300 triangles.
 - An allowance that spans thousands of necks in a row along a curve. An arc of 3,000 beads takes 5
   seconds, and one of 12,500 takes 50. With a small allowance, or in a straight row, that takes 1.
+- Ignoring the holes of a checkerboard, whose pieces all touch. That takes 3 or 4 times as long as
+  an ordinary margin.
 - Ignoring holes where pieces lie deep inside each other's holes, since each level costs another
   margin. 100 frames, one in another, take under half a second, and 1,000 take 15 or more.
 
 ## What's proved
-These rules hold whenever a call succeeds. promises.stet and checks/terms.stet state them exactly.
-Three limits apply to them all:
+These rules hold whenever a call succeeds. promises.stet states them exactly, along with the claims
+on `Spot` and `ForgivenSpot` in trouble.stet. Their geometry is defined in checks/terms.stet, and
+for rims in checks/rim_terms.stet. Three limits apply to them all:
 - **They start from the fused outlines.** Fusing the polygons, working out what's uncovered and
   finding the rims are only tested.
 - **A forgiven spot counts as reported.** So a neck that's never missed may be returned by

@@ -68,6 +68,12 @@ test "a taper is reported at its blunt tip" {
   expect spot.line.from().x() > 990.0 and spot.line.to().x() > 990.0
 }
 
+test "a tip that's 2 wide measures over 16 if its sides are 85° apart" {
+  tip = Polygon("tip", [(-1, 0), (1, 0), (9164, 10_000), (-9164, 10_000)])
+  expect spots([tip], min_width("ink", each(15, 16), angle: 45)).is_empty()
+  expect spots([tip], min_width("ink", 17, angle: 45)).size == 1
+}
+
 test "a cut corner is a tip, which is measured from each of its ends" {
   pad = Polygon("pad", [(0, 0), (1000, 0), (1000, 800), (800, 1000), (0, 1000)])
   expect spots([pad], min_width("ink", 800)).is_empty()

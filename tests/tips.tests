@@ -89,6 +89,12 @@ test "a small knob on a stalk is a tip, and a neck between two blocks isn't" {
   expect_needs(bridged, min_spacing("ink", 100), [402, 572])
 }
 
+test "a stencil's island on one thin bridge is a tip" {
+  sheet = punched(box(0, 0, 3000, 3000), 1200, 1200, 1800, 1800)
+  (island, bridge) = (box(1400, 1400, 1600, 1600), box(1200, 1500, 1400, 1501))
+  expect_needs([sheet, island, bridge], min_width("ink", 100), [413])
+}
+
 test "a speck, a pinhole, a wall and a touch aren't tips" {
   expect_needs([stub()], min_width("ink", 100), [none])
   expect_needs([punched(block(), 500, 500, 540, 530)], min_spacing("ink", 100), [none])
