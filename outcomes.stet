@@ -4,15 +4,15 @@ part of necks
 
 type Outcome = reported(Spot) | forgiven(ForgivenSpot)
 
-fn outcomes_of(rule: Rule, marks: Marks, materials: Map<Text, Material>) -> List<Outcome> {
-  spec found = marks.findings
-  spec edges = marks.edges
+fn outcomes_of(rule: Rule, take marks: Marks, materials: Map<Text, Material>) -> List<Outcome> {
+  spec found = (old marks).findings
+  spec edges = (old marks).edges
 
   proved require judging.are_justified(found, rule.distance())
   proved require are_sound(edges) and judging.end_on_their_edges(found, edges)
   claim every outcome in result { outcome.spot().rule == rule }
   claim forgive_only_within_loops(result, outline_of(edges))
-  claim if marks.merged() returns parts and loops_for(rule, edges) returns known {
+  claim if (old marks).merged() returns parts and loops_for(rule, edges) returns known {
     result.size == parts.size and every i in 0..parts.size {
       outcome_of(rule, parts[i], edges, materials, known) returns _
         and result[i] == outcome_of(rule, parts[i], edges, materials, known)
@@ -21,9 +21,10 @@ fn outcomes_of(rule: Rule, marks: Marks, materials: Map<Text, Material>) -> List
 
   claim is_shown(rule, found, edges, findings_in(result))
 
+  segments = marks.edges
   groups = marks.merged()
-  loops = loops_for(rule, marks.edges)
-  merged = groups.map(group => outcome_of(rule, group, marks.edges, materials, loops))
+  loops = loops_for(rule, segments)
+  merged = groups.map(group => outcome_of(rule, group, segments, materials, loops))
   proof flattens_alike(rule, groups, merged, edges)
   proof permutation_map(
     groups.flat_map(group => group),

@@ -39,16 +39,18 @@ pub fn Marks.with_junctions(take self) -> Marks {
 }
 
 // Divides the findings into groups that are linked by adjoining, in the order of their first
-// findings.
-pub fn Marks.merged(self) -> List<List<Finding>> {
+// findings. It uses up the marks, which can be large.
+pub fn Marks.merged(take self) -> List<List<Finding>> {
+  spec given = old @findings
+
   // No finding is lost, repeated or made up.
   claim every one: Finding {
-    result.sum(group => group.count_of(one)) == @findings.count_of(one)
+    result.sum(group => group.count_of(one)) == given.count_of(one)
   }
 
-  claim is_permutation(result.flat_map(group => group), @findings)
+  claim is_permutation(result.flat_map(group => group), given)
   claim every group in result {
-    group.size > 0 and every one in group { @findings.has(one) }
+    group.size > 0 and every one in group { given.has(one) }
   }
 
   var links = UnionFind.new()
